@@ -1,0 +1,13 @@
+# Notes
+
+## Open questions about the spec
+- **Is a bond that turns from together to opposed still one bond?** We say no. It stops, and a new one starts in the same tick.
+- **How does a reading go missing, when each tick has one for every series?** We take NaN and the infinities to mean "no reading".
+- **Can series come and go?** The spec doesn't say, so their number is fixed. One that hasn't begun, or has ended, is given missing readings.
+
+## Rules that must always hold
+1. I'm told of just the pairs that a full comparison would find, apart from rounding at the threshold. That holds however long the watcher has run, and however large, small or spiky my numbers are.
+2. A pair's reports go start, stop, start, stop. I never get two of a kind in a row, or a stop first.
+3. A series that's constant or incomplete over the window is listed as such, and is never paired.
+4. A bond's length is the number of ticks in a row at which it has held.
+5. A tick that's refused changes nothing.
