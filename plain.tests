@@ -1,0 +1,51 @@
+// The textbook correlation, and awkward data to try the package on. It uses none of the package.
+import random
+
+// Takes the mean off, and makes the length 1. The readings can be of any size, but have to vary.
+pub fn normalized(readings: [F64]) -> List<F64> {
+  (_, exponent) = (readings.map(x => x.abs()).max() else 0.0).frexp()
+  shifted = readings.map(x => x.ldexp(-exponent) - readings[0].ldexp(-exponent))
+  mean = shifted.sum() / F64(shifted.size)
+  length = shifted.sum(x => (x - mean) * (x - mean)).sqrt()
+  shifted.map(x => (x - mean) / length)
+}
+
+pub fn dot(a: [F64], b: [F64]) -> F64 {
+  var total = 0.0
+  for i, x in a { total += x * b[i] }
+  total
+}
+
+pub fn pearson(a: [F64], b: [F64]) -> F64 { dot(normalized(a), normalized(b)) }
+
+// Ways to turn an ordinary signal into readings that are hard on sliding sums.
+pub type Distortion =
+  | plain
+  | offset
+  | last_bits
+  | huge
+  | tiny
+  | spikes
+  | level_shifts
+  | growing
+  | fading
+  | any_size
+  | steps
+  | gaps
+
+pub fn distort(distortion: Distortion, signal: F64, tick: Int, edit rng: random.Rng) -> F64 {
+  match distortion {
+    :plain => signal
+    :offset => 1e12 + signal
+    :last_bits => 0.1 + signal * 1e-17
+    :huge => F64.max_value() * (signal / (1.0 + signal.abs()))
+    :tiny => signal * 1e-320
+    :spikes => if rng.chance(0.03) { F64(10.0).powi(rng.below(300)) } else { signal }
+    :level_shifts => signal + 1e9 * F64(tick / 40 % 2)
+    :growing => signal.ldexp(7 * tick % 1900 - 950)
+    :fading => signal.ldexp(950 - tick % 1900)
+    :any_size => signal.ldexp(rng.below(2000) - 1000)
+    :steps => (signal / 3.0).round()
+    :gaps => if rng.chance(0.02) { F64.nan() } else { signal }
+  }
+}

@@ -1,0 +1,61 @@
+import random
+import ./plain { Distortion, distort, pearson }
+
+fn series_of(window: Window, readings: [F64]) -> Series {
+  var series = Series.new(window)
+  for reading in readings { series.add(reading) }
+  series
+}
+
+test "a correlation is of the latest window" {
+  a = series_of(4, [9.0, 1.0, 2.0, 3.0, 4.0])
+  b = series_of(4, [-9.0, 1.0, 3.0, 2.0, 4.0])
+  expect a.correlation(b) is some(r) and r.is_near(0.8, 1e-14)
+}
+
+test "a constant or incomplete series has no correlation" {
+  moving = series_of(3, [1.0, 2.0, 3.0])
+  other = series_of(3, [7.0, each(7.0, F64.nan()), 7.0])
+  expect moving.correlation(other) is none and other.correlation(moving) is none
+}
+
+test "a spike leaves no trace once it's out of the window" {
+  a = series_of(3, [1.0, 2.0, 4.0, each(1e6, 1e30, F64.max_value()), 1.0, 2.0, 3.0])
+  b = series_of(3, [1.0, 2.0, 4.0, 8.0, 1.0, 3.0, 2.0])
+  expect a.correlation(b) is some(r) and r.is_near(0.5, 1e-14)
+}
+
+// Feeds a distorted walk and a noisy copy of it, and checks the correlation at every tick.
+fn expect_accuracy(window: Window, distortion: Distortion, ticks: Int) {
+  var rng = random.new(window), level = 0.0, compared = 0
+  var a = Series.new(window), b = Series.new(window), xs = List<F64>(), ys = List<F64>()
+  for tick in 0..ticks {
+    level += rng.normal()
+    xs.push(distort(distortion, level, tick, edit rng))
+    ys.push(level + rng.normal())
+    a.add(xs[tick])
+    b.add(ys[tick])
+    found = a.correlation(b) else continue
+    expect (found - pearson(xs.last_items(window), ys.last_items(window))).abs() < 1e-11
+    compared += 1
+  }
+
+  expect compared > ticks / 10
+}
+
+test "awkward readings don't spoil a correlation" {
+  expect_accuracy(each(2, 3, 10, 50), each(Distortion.all), 600)
+}
+
+test "errors don't build up over a long run" { expect_accuracy(8, :plain, 50_000) }
+
+test "a steady series is seldom added up afresh" {
+  var rng = random.new(1), series = Series.new(100), refits = 0
+  for _ in 0..50_000 {
+    origin = series.sums?.frame.origin
+    series.add(1e6 + rng.normal())
+    if series.sums?.frame.origin != origin { refits += 1 }
+  }
+
+  expect 2 <= refits <= 10
+}
