@@ -1,0 +1,64 @@
+fn bond(first: Size, second: Size, direction: Direction, ticks: Int) -> (Pair, Direction, Int) {
+  (Pair { first, second }, direction, ticks)
+}
+
+fn outline(bonds: [Bond]) -> List<(Pair, Direction, Int)> {
+  bonds.map(found => (found.pair, found.direction, found.ticks))
+}
+
+test "bonds start, last and stop" {
+  var watcher = Watcher.new(3, window: 3, threshold: 0.9)
+  expect watcher.tick([1.0, 10.0, 5.0])
+    == Report { events: [], constant: [], incomplete: [0, 1, 2] }
+  expect watcher.tick([2.0, 20.0, 4.0]).events == []
+  expect watcher.tick([3.0, 30.0, 3.0]).events == watcher.bonds().map(found => Event.started(found))
+  expect outline(watcher.bonds())
+    == [bond(0, 1, :together, 1), bond(0, 2, :opposed, 1), bond(1, 2, :opposed, 1)]
+
+  expect watcher.tick([4.0, 40.0, 2.0]).events == []
+  expect watcher.tick([5.0, 30.0, 1.0]).events is [:stopped(a), :stopped(b)]
+    and outline([a, b]) == [bond(0, 1, :together, 2), bond(1, 2, :opposed, 2)]
+  expect outline(watcher.bonds()) == [bond(0, 2, :opposed, 3)]
+}
+
+test "a series that goes flat or misses a reading is listed, and loses its bonds" {
+  var watcher = Watcher.new(3, window: 2, threshold: 0.9)
+  _ = watcher.tick([1.0, 1.0, 1.0])
+  expect watcher.tick([2.0, 2.0, 2.0]).events.size == 3
+  report = watcher.tick([3.0, 2.0, missing])
+  expect report.constant == [1] and report.incomplete == [2]
+  expect report.events is [:stopped(_), :stopped(_), :stopped(_)]
+  expect watcher.bonds().is_empty()
+}
+
+test "a scaled copy stays bonded at a threshold of 1" {
+  var watcher = Watcher.new(3, window: 20, threshold: 1.0)
+  for tick in 0..500 {
+    x = F64(tick * tick % 37) / 7.0
+    _ = watcher.tick([x, 1.8 * x + 32.0, -x])
+  }
+
+  expect outline(watcher.bonds())
+    == [bond(0, 1, :together, 481), bond(0, 2, :opposed, 481), bond(1, 2, :opposed, 481)]
+}
+
+test "settings that make no sense are refused" {
+  expect Watcher.new(-1, 10, 0.9) fails :negative_series_count
+  expect Watcher.new(5, each(-1, 0, 1), 0.9) fails :window_too_short
+  expect Watcher.new(5, 10, each(0.0, -0.9, 1.01, F64.nan())) fails :threshold_out_of_range
+}
+
+test "a tick with the wrong number of readings is refused, and doesn't count" {
+  var watcher = Watcher.new(2, window: 2, threshold: 0.9)
+  expect watcher.tick([1.0]) fails WrongReadingCount { expected: 2, given: 1 }
+  expect watcher.tick([1.0, 2.0, 3.0]) fails WrongReadingCount { expected: 2, given: 3 }
+  expect watcher.tick([1.0, 2.0]).incomplete == [0, 1]
+}
+
+test "fewer than two series have no bonds" {
+  count = each(0, 1)
+  var watcher = Watcher.new(count, window: 2, threshold: 0.5)
+  for tick in 0..4 {
+    expect watcher.tick(List.filled(count, F64(tick))).events == []
+  }
+}
