@@ -1,5 +1,5 @@
 import random
-import ./plain { Distortion, distort, pearson }
+import ./tests/plain { Distortion, distort, pearson }
 
 fn series_of(window: Window, readings: [F64]) -> Series {
   var series = Series.new(window)

@@ -1,0 +1,152 @@
+// Runs the package beside a full comparison that's written from the spec alone.
+import lockstep { Bond, Pair, Watcher }
+import math { tau }
+import random
+import ./plain { Distortion, distort, dot, normalized }
+
+// How near the threshold a correlation has to be for either answer to do.
+const rounding = 1e-9
+
+// `open` has the bonds that a user would believe in from the events alone.
+type Audit {
+  watcher: Watcher,
+  window: Int,
+  threshold: F64,
+  history: List<List<F64>>,
+  open: Map<Pair, Bond> = Map(),
+  starts: Int = 0,
+}
+
+fn Audit.new(count: Size, window: Int, threshold: F64) -> Audit {
+  watcher = Watcher.new(count, window, threshold)
+  Audit { watcher, window, threshold, history: List.filled(count, List<F64>()) }
+}
+
+fn Audit.tick(edit self, readings: [F64]) {
+  report = @watcher.tick(readings)
+  var constant = List<Size>(), incomplete = List<Size>(), shapes = Map<Size, List<F64>>()
+  for id, reading in readings {
+    @history[id].push(reading)
+    recent = @history[id].last_items(@window)
+    if recent.size < @window or recent.any(x => not x.is_finite()) {
+      incomplete.push(id)
+    } else if recent.all(x => x == recent[0]) {
+      constant.push(id)
+    } else {
+      shapes[id] = normalized(recent)
+    }
+  }
+
+  expect report.constant == constant and report.incomplete == incomplete
+  @follow_events(report.events)
+  @expect_full_comparison(shapes)
+}
+
+fn Audit.follow_events(edit self, events: [lockstep.Event]) {
+  var started = Set<Pair>()
+  for event in events {
+    match event {
+      :stopped(bond) => expect @open.swap_remove(bond.pair) == bond
+      :started(bond) => {
+        expect not @open.has(bond.pair) and bond.ticks == 1
+        @open[bond.pair] = bond
+        started.add(bond.pair)
+        @starts += 1
+      }
+    }
+  }
+
+  expect @watcher.bonds().size == @open.size
+  for bond in @watcher.bonds() {
+    known = @open[bond.pair]
+    expect bond.direction == known.direction
+    expect bond.ticks == if started.has(bond.pair) { 1 } else { known.ticks + 1 }
+    @open[bond.pair] = bond
+  }
+}
+
+fn Audit.expect_full_comparison(self, shapes: Map<Size, List<F64>>) {
+  for pair, _ in @open { expect shapes.has(pair.first) and shapes.has(pair.second) }
+  for first, a in shapes {
+    for second, b in shapes {
+      if first >= second { continue }
+      correlation = dot(a, b)
+      if @open.get(Pair { first, second }) is some(bond) {
+        expect correlation.abs() >= @threshold - rounding
+        expect (bond.correlation - correlation).abs() < rounding
+        expect (bond.direction == :together) == (correlation > 0.0)
+      } else {
+        expect correlation.abs() < @threshold + rounding
+      }
+    }
+  }
+}
+
+// Each series follows one of six drivers, with its own sign, phase and amount of noise, so that
+// many pairs cross any threshold. The drivers are two walks, two waves, noise and a zigzag.
+fn audit_crowd(edit audit: Audit, ticks: Int, seed: Int, distortion_of: fn(Int) -> Distortion) {
+  var rng = random.new(seed), walks = [0.0, 0.0]
+  for tick in 0..ticks {
+    for edit walk in walks { walk += rng.normal() }
+    turn = tau * F64(tick) / F64(audit.window)
+    noise = rng.normal()
+    var readings = List<F64>()
+    for id in 0..audit.history.size {
+      phase = F64(id) * 0.37
+      zigzag = F64(tick % 2)
+      drivers = [
+        walks[0],
+        walks[1],
+        (turn + phase).sin(),
+        (3.0 * turn + phase).sin(),
+        noise,
+        zigzag,
+      ]
+      sign = if id % 5 < 2 { -1.0 } else { 1.0 }
+      signal = sign * drivers[id % 6] + [0.0, 0.05, 0.2, 0.6][id / 6 % 4] * rng.normal()
+      readings.push(distort(distortion_of(id), signal, tick, edit rng))
+    }
+
+    audit.tick(readings)
+  }
+}
+
+test "a crowd gets the full comparison's pairs, at any window and threshold" {
+  window = each(2, 3, 4, 7, 16, 17, 64, 150)
+  var audit = Audit.new(48, window, each(0.05, 0.5, 0.8, 0.95, 0.999))
+  audit_crowd(edit audit, window + 20, seed: window, _ => :plain)
+  expect audit.starts > 0
+}
+
+test "awkward readings get the full comparison's pairs" {
+  distortion = each(Distortion.all)
+  var audit = Audit.new(24, window: each(5, 24), threshold: 0.8)
+  audit_crowd(edit audit, 150, seed: 1, id => if id % 7 == 0 { :plain } else { distortion })
+  expect audit.starts > 0
+}
+
+test "a large crowd gets the full comparison's pairs" {
+  var audit = Audit.new(400, window: 40, threshold: each(0.7, 0.9, 0.99))
+  audit_crowd(edit audit, 43, seed: 2, _ => :plain)
+  expect audit.starts > 1000
+}
+
+type ShortWindow = Int where 2 <= it <= 6
+
+test "any floats at all get the full comparison's pairs" (
+  window: ShortWindow,
+  ticks: List<[F64; 4]>,
+) {
+  var audit = Audit.new(4, window, threshold: 0.75)
+  for readings in ticks { audit.tick(readings) }
+}
+
+// With so few values, ties, flat stretches and gaps are common.
+type Level = low | middle | high | gap
+
+test "a few levels get the full comparison's pairs" (window: ShortWindow, ticks: List<[Level; 4]>) {
+  var audit = Audit.new(4, window, threshold: 0.5)
+  for levels in ticks {
+    audit.tick(levels.map(level => if level == :gap { lockstep.missing } else { F64(Int(level)) }))
+  }
+}
