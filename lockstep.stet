@@ -69,11 +69,59 @@ pub fn Watcher.tick(edit self, readings: [F64]) -> Report fails WrongReadingCoun
   claim fails == (readings.size != old @series.size)
   claim if fails { identical(self, old self) }
 
+  // Each series gets its own reading.
+  claim @window == old @window and @series.size == old @series.size
+  claim if succeeds {
+    every id, one in @series {
+      identical(one.streak.readings, (old @series)[id].streak.readings + [readings[id]])
+    }
+  }
+
+  // Just the constant and the incomplete series are listed, and none of them is paired.
+  claim if succeeds {
+    every id in 0..@series.size {
+      result.constant.has(id) == (@status(id) == :constant)
+        and result.incomplete.has(id) == (@status(id) == :incomplete)
+    }
+  }
+
+  claim if succeeds {
+    every bond in @bonds() {
+      @status(bond.pair.first) == :varying and @status(bond.pair.second) == :varying
+    }
+  }
+
+  // Over the watcher's whole life, each pair's events alternate, and they lead to its bonds.
+  claim if succeeds {
+    identical(@ledger.reported, old @ledger.reported + result.events)
+  }
+
+  claim ledger.alternates(@ledger.reported)
+  claim every pair: Pair {
+    ledger.is_open(@ledger.reported, pair) == ledger.has_pair(@bonds(), pair)
+  }
+
+  claim if succeeds {
+    every bond in @bonds() { ledger.follows(bond, (old self).bonds()) }
+  }
+
   if readings.size != @series.size {
     fail WrongReadingCount { expected: @series.size, given: readings.size }
   }
 
-  for id, reading in readings { @series[id].add(reading) }
+  for id, reading in readings {
+    invariant @series.size == readings.size
+      and every one in @series { one.streak.window == @window }
+    invariant every i, one in @series {
+      identical(
+        one.streak.readings,
+        (old @series)[i].streak.readings + if i < id { [readings[i]] } else { [] },
+      )
+    }
+
+    @series[id].add(reading)
+  }
+
   events = @ledger.update(search.find_matches(@series, @threshold))
   Report {
     events,
@@ -86,10 +134,19 @@ pub fn Watcher.tick(edit self, readings: [F64]) -> Report fails WrongReadingCoun
 pub fn Watcher.bonds(self) -> [Bond] { @ledger.bonds }
 
 fn with_status(all: [Series], status: streak.Status) -> List<Size> {
+  claim every id: Size {
+    result.has(id) == (id < all.size and all[id].status() == status)
+  }
+
   var ids = List<Size>()
   for id, one in all {
     if one.status() == status { ids.push(id) }
   }
 
   ids
+}
+
+// The status that a series should have, going by all the readings that it has been given.
+spec fn Watcher.status(self, id: Int) -> streak.Status {
+  streak.status_of(@series[id].streak.readings, @window)
 }
