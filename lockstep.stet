@@ -7,6 +7,7 @@ import ./ledger { Ledger }
 import ./search
 import ./series { Series }
 import ./streak { Window }
+import ./summary { Spectrum }
 
 pub type Pair = ledger.Pair
 pub type Direction = ledger.Direction
@@ -39,7 +40,13 @@ WrongReadingCount is Shown {
 // What one tick found. The events are in order of pair, and the series in ascending order.
 pub data Report { events: List<Event>, constant: List<Size>, incomplete: List<Size> }
 
-pub type Watcher { window: Window, threshold: F64, series: List<Series>, ledger: Ledger }
+pub type Watcher {
+  window: Window,
+  threshold: F64,
+  waves: List<Spectrum>,
+  series: List<Series>,
+  ledger: Ledger,
+}
   claim every one in @series { one.streak.window == @window }
 
 // Two series are bonded while their correlation over the last `window` ticks is at least
@@ -59,6 +66,7 @@ pub fn Watcher.new(series_count: Int, window: Int, threshold: F64) -> Watcher fa
   Watcher {
     window,
     threshold,
+    waves: summary.waves(window),
     series: List.filled(series_count, Series.new(window)),
     ledger: Ledger.new(),
   }
@@ -119,7 +127,7 @@ pub fn Watcher.tick(edit self, readings: [F64]) -> Report fails WrongReadingCoun
       )
     }
 
-    @series[id].add(reading)
+    @series[id].add(reading, @waves)
   }
 
   events = @ledger.update(search.find_matches(@series, @threshold))

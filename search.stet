@@ -14,8 +14,12 @@ pub fn find_matches(all: [Series], threshold: F64) -> List<Match> {
 
   cutoff = threshold * (1.0 - allowance)
   var matches = List<Match>()
+  summaries = all.map(one => one.summary())
   for first in 0..all.size {
+    a = summaries[first] else continue
     for second in first + 1..all.size {
+      b = summaries[second] else continue
+      if a.ceiling(b) < cutoff { continue }
       if check_in_full(all, Pair { first, second }, cutoff) is some(found) { matches.push(found) }
     }
   }

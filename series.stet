@@ -1,5 +1,6 @@
 // One series' window of readings, with its status and its sliding sums.
 import ./streak { Status, Streak, Window }
+import ./summary { Spectrum, Summary }
 import ./sums { Sums }
 
 // Each reading overwrites the oldest one in `ring`. Series that get their readings together have
@@ -14,7 +15,9 @@ pub fn Series.new(window: Window) -> Series {
   Series { streak: Streak.new(window), ring: List.filled(window, 0.0), next_slot: 0, sums: none }
 }
 
-pub fn Series.add(edit self, reading: F64) {
+pub fn Series.add(edit self, reading: F64, waves: [Spectrum]) {
+  require waves.size == @streak.window
+
   claim @streak.window == old @streak.window
   claim identical(@streak.readings, old @streak.readings + [reading])
 
@@ -28,14 +31,17 @@ pub fn Series.add(edit self, reading: F64) {
   }
 
   if edit @sums is some(kept) {
-    kept.slide(leaving, reading)
+    kept.slide(leaving, reading, waves[slot])
     if not kept.is_worn() { return }
   }
 
-  @sums = Sums.of(@ring)
+  @sums = Sums.of(@ring, waves)
 }
 
 pub fn Series.status(self) -> Status { @streak.status() }
+
+// It's none unless the series is varying.
+pub fn Series.summary(self) -> Summary? { (try @sums).summary() }
 
 // Compares the two windows in full. It's none unless both series are varying.
 pub fn Series.correlation(self, other: Series) -> F64? {

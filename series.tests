@@ -1,9 +1,10 @@
 import random
-import ./tests/plain { Distortion, distort, pearson }
+import ./summary { waves }
+import ./tests/plain { Distortion, distort, dot, normalized, pearson }
 
 fn series_of(window: Window, readings: [F64]) -> Series {
   var series = Series.new(window)
-  for reading in readings { series.add(reading) }
+  for reading in readings { series.add(reading, waves(window)) }
   series
 }
 
@@ -25,35 +26,47 @@ test "a spike leaves no trace once it's out of the window" {
   expect a.correlation(b) is some(r) and r.is_near(0.5, 1e-14)
 }
 
-// Feeds a distorted walk and a noisy copy of it, and checks the correlation at every tick.
+// Feeds a distorted walk and a noisy copy of it, and checks the correlation and summary at every
+// tick.
 fn expect_accuracy(window: Window, distortion: Distortion, ticks: Int) {
+  table = waves(window)
   var rng = random.new(window), level = 0.0, compared = 0
   var a = Series.new(window), b = Series.new(window), xs = List<F64>(), ys = List<F64>()
   for tick in 0..ticks {
     level += rng.normal()
     xs.push(distort(distortion, level, tick, edit rng))
     ys.push(level + rng.normal())
-    a.add(xs[tick])
-    b.add(ys[tick])
+    a.add(xs[tick], table)
+    b.add(ys[tick], table)
     found = a.correlation(b) else continue
     expect (found - pearson(xs.last_items(window), ys.last_items(window))).abs() < 1e-11
+    expect_summary(a, table)
     compared += 1
   }
 
   expect compared > ticks / 10
 }
 
-test "awkward readings don't spoil a correlation" {
+fn expect_summary(series: Series, table: [Spectrum]) {
+  kept = series.summary() else panic("the series is varying")
+  shape = normalized(series.ring)
+  for k, component in kept.components {
+    expect (F64(component) - dot(shape, table.map(values => values[k]))).abs() < 1e-7
+  }
+}
+
+test "awkward readings don't spoil a correlation or a summary" {
   expect_accuracy(each(2, 3, 10, 50), each(Distortion.all), 600)
 }
 
 test "errors don't build up over a long run" { expect_accuracy(8, :plain, 50_000) }
 
 test "a steady series is seldom added up afresh" {
+  table = waves(100)
   var rng = random.new(1), series = Series.new(100), refits = 0
   for _ in 0..50_000 {
     origin = series.sums?.frame.origin
-    series.add(1e6 + rng.normal())
+    series.add(1e6 + rng.normal(), table)
     if series.sums?.frame.origin != origin { refits += 1 }
   }
 
