@@ -1,4 +1,5 @@
 // Finds the pairs of series whose correlation reaches a threshold.
+import ./grid { Entry, Grid }
 import ./ledger { Match, Pair }
 import ./series { Series }
 
@@ -13,17 +14,18 @@ pub fn find_matches(all: [Series], threshold: F64) -> List<Match> {
   }
 
   cutoff = threshold * (1.0 - allowance)
-  var matches = List<Match>()
-  summaries = all.map(one => one.summary())
-  for first in 0..all.size {
-    a = summaries[first] else continue
-    for second in first + 1..all.size {
-      b = summaries[second] else continue
-      if a.ceiling(b) < cutoff { continue }
-      if check_in_full(all, Pair { first, second }, cutoff) is some(found) { matches.push(found) }
-    }
+  var entries = List<Entry>()
+  for id, one in all {
+    if one.summary() is some(summary) { entries.push(Entry { id, summary }) }
   }
 
+  var matches = List<Match>()
+  Grid.new(entries, cutoff).each_near_pair((a, b) => {
+    pair = Pair { first: min(a, b), second: max(a, b) }
+    if check_in_full(all, pair, cutoff) is some(found) { matches.push(found) }
+  })
+
+  matches.sort_by_int(found => found.pair.first * all.size + found.pair.second)
   matches
 }
 

@@ -51,8 +51,3 @@ pub fn Summary.of(spectrum: Spectrum, spread: F64) -> Summary {
 
   Summary { components, rest: F32((1.0 + slack - covered).sqrt()) }
 }
-
-// The most that the correlation of the two windows could be, in either direction.
-pub fn Summary.ceiling(self, other: Summary) -> F32 {
-  math.dot(@components, other.components).abs() + @rest * other.rest
-}

@@ -10,6 +10,10 @@ fn summarize(readings: [F64]) -> Summary {
   Summary.of(spectrum, spread: 1.0)
 }
 
+fn Summary.ceiling(self, other: Summary) -> F32 {
+  math.dot(@components, other.components).abs() + @rest * other.rest
+}
+
 test "the waves are perpendicular, and have a mean of 0 and a length of 1 or 0" {
   window = each(2..=20)
   for j in 0..wave_count {
