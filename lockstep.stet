@@ -130,7 +130,8 @@ pub fn Watcher.tick(edit self, readings: [F64]) -> Report fails WrongReadingCoun
     @series[id].add(reading, @waves)
   }
 
-  events = @ledger.update(search.find_matches(@series, @threshold))
+  // allow(slow-guard): checking that the matches are in order costs far less than finding them.
+  events = @ledger.update(search.find_matches(@series, @window, @threshold))
   Report {
     events,
     constant: with_status(@series, :constant),

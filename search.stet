@@ -1,4 +1,5 @@
 // Finds the pairs of series whose correlation reaches a threshold.
+import ./glimpse { Glimpse }
 import ./grid { Entry, Grid }
 import ./ledger { Match, Pair }
 import ./series { Series }
@@ -7,20 +8,28 @@ import ./series { Series }
 // rounding would start and stop a pair that sits just on it, such as two copies of one series.
 const allowance = 1e-10
 
+// A series gets a glimpse if the part that its summary misses is longer than this, which is about a
+// third of its variance. For smoother ones, a glimpse costs more than it saves.
+const noisy_rest: F32 = 0.6
+
 // Returns the matches in order of pair.
-pub fn find_matches(all: [Series], threshold: F64) -> List<Match> {
-  claim every found in result {
-    is_varying(all, found.pair.first) and is_varying(all, found.pair.second)
-  }
+pub fn find_matches(all: [Series], window: Size, threshold: F64) -> List<Match> {
+  claim every found in result { joins_varying(all, found.pair) }
 
   cutoff = threshold * (1.0 - allowance)
-  var entries = List<Entry>()
+  glimpse_size = glimpse.size_for(window, cutoff)
+  var entries = List<Entry>(), glimpses = List.filled<Glimpse?>(all.size, none)
   for id, one in all {
-    if one.summary() is some(summary) { entries.push(Entry { id, summary }) }
+    summary = one.summary() else continue
+    entries.push(Entry { id, summary })
+    if summary.rest > noisy_rest { glimpses[id] = one.glimpse(glimpse_size) }
   }
 
   var matches = List<Match>()
   Grid.new(entries, cutoff).each_near_pair((a, b) => {
+    invariant every found in matches { joins_varying(all, found.pair) }
+
+    if glimpses[a] is some(x) and glimpses[b] is some(y) and x.ceiling(y) < cutoff { return }
     pair = Pair { first: min(a, b), second: max(a, b) }
     if check_in_full(all, pair, cutoff) is some(found) { matches.push(found) }
   })
@@ -35,6 +44,8 @@ fn check_in_full(all: [Series], pair: Pair, cutoff: F64) -> Match? {
   Match { pair, direction: if correlation > 0.0 { :together } else { :opposed }, correlation }
 }
 
-pub spec fn is_varying(all: [Series], id: Int) -> Bool {
-  0 <= id < all.size and all[id].status() == :varying
+pub spec fn joins_varying(all: [Series], pair: Pair) -> Bool {
+  pair.second < all.size
+    and all[pair.first].status() == :varying
+    and all[pair.second].status() == :varying
 }

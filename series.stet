@@ -1,4 +1,5 @@
 // One series' window of readings, with its status and its sliding sums.
+import ./glimpse { Glimpse }
 import ./streak { Status, Streak, Window }
 import ./summary { Spectrum, Summary }
 import ./sums { Sums }
@@ -42,6 +43,11 @@ pub fn Series.status(self) -> Status { @streak.status() }
 
 // It's none unless the series is varying.
 pub fn Series.summary(self) -> Summary? { (try @sums).summary() }
+
+// It's none unless the series is varying.
+pub fn Series.glimpse(self, size: Size) -> Glimpse? {
+  Glimpse.of((try @sums).normalize(@ring[..size]))
+}
 
 // Compares the two windows in full. It's none unless both series are varying.
 pub fn Series.correlation(self, other: Series) -> F64? {

@@ -82,6 +82,13 @@ pub fn Sums.spread(self) -> F64 { @squares - @total * @mean() }
 
 pub fn Sums.summary(self) -> Summary { Summary.of(@spectrum, @spread()) }
 
+// Some of the window's readings, as components of its unit vector.
+pub fn Sums.normalize(self, readings: [F64]) -> List<F32> {
+  mean = @mean()
+  shrink = 1.0 / @spread().sqrt()
+  readings.map(reading => F32((@frame.place(reading) - mean) * shrink))
+}
+
 // Pearson's correlation of two windows, whose readings are in the same order.
 pub simd fn correlation(a: Sums, a_readings: [F64], b: Sums, b_readings: [F64]) -> F64 {
   require a_readings.size == b_readings.size
