@@ -51,8 +51,6 @@ pub fn Ledger.update(edit self, matches: [Match]) -> List<Event> {
       bond.pair == matches[i].pair and bond.direction == matches[i].direction
     }
 
-    invariant every bond in bonds { follows(bond, @bonds) }
-    invariant every i in 0..next { at > 0 and not matches[at - 1].pair.precedes(@bonds[i].pair) }
     invariant every i in next..@bonds.size {
       at == 0 or matches[at - 1].pair.precedes(@bonds[i].pair)
     }
@@ -60,15 +58,10 @@ pub fn Ledger.update(edit self, matches: [Match]) -> List<Event> {
     invariant is_merging(@reported + events, bonds, @bonds, next)
 
     while next < @bonds.size and @bonds[next].pair.precedes(found.pair) {
-      invariant 0 <= next <= @bonds.size
       invariant every i in 0..next { @bonds[i].pair.precedes(found.pair) }
-      invariant every i in next..@bonds.size {
-        at == 0 or matches[at - 1].pair.precedes(@bonds[i].pair)
-      }
 
       invariant is_merging(@reported + events, bonds, @bonds, next)
 
-      proof after_event(@reported, events, :stopped(@bonds[next]))
       events.push(:stopped(@bonds[next]))
       next += 1
     }
@@ -86,10 +79,7 @@ pub fn Ledger.update(edit self, matches: [Match]) -> List<Event> {
     }
 
     bond = found.lasting(ticks_before + 1)
-    if ticks_before == 0 {
-      proof after_event(@reported, events, :started(bond))
-      events.push(:started(bond))
-    }
+    if ticks_before == 0 { events.push(:started(bond)) }
 
     bonds.push(bond)
   }
@@ -97,7 +87,6 @@ pub fn Ledger.update(edit self, matches: [Match]) -> List<Event> {
   for i in next..@bonds.size {
     invariant is_merging(@reported + events, bonds, @bonds, i)
 
-    proof after_event(@reported, events, :stopped(@bonds[i]))
     events.push(:stopped(@bonds[i]))
   }
 

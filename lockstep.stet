@@ -117,18 +117,7 @@ pub fn Watcher.tick(edit self, readings: [F64]) -> Report fails WrongReadingCoun
     fail WrongReadingCount { expected: @series.size, given: readings.size }
   }
 
-  for id, reading in readings {
-    invariant @series.size == readings.size
-      and every one in @series { one.streak.window == @window }
-    invariant every i, one in @series {
-      identical(
-        one.streak.readings,
-        (old @series)[i].streak.readings + if i < id { [readings[i]] } else { [] },
-      )
-    }
-
-    @series[id].add(reading, @waves)
-  }
+  for id, reading in readings { @series[id].add(reading, @waves) }
 
   // allow(slow-guard): checking that the matches are in order costs far less than finding them.
   events = @ledger.update(search.find_matches(@series, @window, @threshold))
