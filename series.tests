@@ -1,4 +1,5 @@
 import random
+import ./glimpse { Glimpse }
 import ./summary { waves }
 import ./tests/plain { Distortion, distort, dot, normalized, pearson }
 
@@ -53,6 +54,11 @@ fn expect_summary(series: Series, table: [Spectrum]) {
   for k, component in kept.components {
     expect (F64(component) - dot(shape, table.map(values => values[k]))).abs() < 1e-7
   }
+
+  // A glimpse of the whole window is the window's unit vector.
+  whole = series.glimpse(shape.size) else panic("the series is varying")
+  expect whole.ceiling(Glimpse.of(shape.map(x => F32(x)))).is_near(1.0, 1e-4)
+  expect whole.ceiling(whole).is_near(1.0, 1e-4)
 }
 
 test "awkward readings don't spoil a correlation or a summary" {
@@ -71,4 +77,10 @@ test "a steady series is seldom added up afresh" {
   }
 
   expect 2 <= refits <= 10
+}
+
+test "fresh sums aren't worn, wherever an outlier is" {
+  var readings = List.filled(2000, 1.0)
+  readings[each(0, 1999)] = each(1e9, F64(1.0).nextafter(2.0))
+  expect not Sums.of(readings, waves(2000)).is_worn()
 }
