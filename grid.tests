@@ -1,14 +1,15 @@
 import math
 import random
-import ./summary { Spectrum }
 
 // Summaries that lie wholly in the given components, so that a ceiling is the correlation itself.
 fn scattered(count: Size, components: [Int], seed: Int) -> List<Entry> {
   var rng = random.new(seed), entries = List<Entry>()
   for id in 0..count {
-    var spectrum: Spectrum = [0.0; wave_count]
-    for k in components { spectrum[k] = rng.normal() }
-    entries.push(Entry { id, summary: Summary.of(spectrum, spectrum.sum(x => x * x)) })
+    var point = [F32(0); wave_count]
+    for k in components { point[k] = F32(rng.normal()) }
+    length = math.dot(point, point).sqrt()
+    for edit component in point { component /= length }
+    entries.push(Entry { id, summary: Summary { components: point, rest: F32(slack.sqrt()) } })
   }
 
   entries

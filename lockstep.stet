@@ -7,7 +7,7 @@ import ./ledger { Ledger }
 import ./search
 import ./series { Series }
 import ./streak { Window }
-import ./summary { Spectrum }
+import ./summary { Waves }
 
 pub type Pair = ledger.Pair
 pub type Direction = ledger.Direction
@@ -43,7 +43,7 @@ pub data Report { events: List<Event>, constant: List<Size>, incomplete: List<Si
 pub type Watcher {
   window: Window,
   threshold: F64,
-  waves: List<Spectrum>,
+  waves: Waves,
   series: List<Series>,
   ledger: Ledger,
 }
@@ -66,7 +66,7 @@ pub fn Watcher.new(series_count: Int, window: Int, threshold: F64) -> Watcher fa
   Watcher {
     window,
     threshold,
-    waves: summary.waves(window),
+    waves: Waves.new(window),
     series: List.filled(series_count, Series.new(window)),
     ledger: Ledger.new(),
   }
@@ -117,10 +117,10 @@ pub fn Watcher.tick(edit self, readings: [F64]) -> Report fails WrongReadingCoun
     fail WrongReadingCount { expected: @series.size, given: readings.size }
   }
 
-  for id, reading in readings { @series[id].add(reading, @waves) }
+  for id, reading in readings { @series[id].add(reading) }
 
   // allow(slow-guard): checking that the matches are in order costs far less than finding them.
-  events = @ledger.update(search.find_matches(@series, @window, @threshold))
+  events = @ledger.update(search.find_matches(@series, @waves, @threshold))
   Report {
     events,
     constant: with_status(@series, :constant),

@@ -3,6 +3,7 @@ import ./glimpse { Glimpse }
 import ./grid { Entry, Grid }
 import ./ledger { Match, Pair }
 import ./series { Series }
+import ./summary { Waves }
 
 // A correlation that falls short of the threshold by this share of it still counts. Otherwise
 // rounding would start and stop a pair that sits just on it, such as two copies of one series.
@@ -13,14 +14,14 @@ const allowance = 1e-10
 const noisy_rest: F32 = 0.6
 
 // Returns the matches in order of pair.
-pub fn find_matches(all: [Series], window: Size, threshold: F64) -> List<Match> {
+pub fn find_matches(all: [Series], waves: Waves, threshold: F64) -> List<Match> {
   claim every found in result { joins_varying(all, found.pair) }
 
   cutoff = threshold * (1.0 - allowance)
-  glimpse_size = glimpse.size_for(window, cutoff)
+  glimpse_size = glimpse.size_for(waves.size, cutoff)
   var entries = List<Entry>(), glimpses = List.filled<Glimpse?>(all.size, none)
   for id, one in all {
-    summary = one.summary() else continue
+    summary = one.summary(waves) else continue
     entries.push(Entry { id, summary })
     if summary.rest > noisy_rest { glimpses[id] = one.glimpse(glimpse_size) }
   }

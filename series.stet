@@ -1,7 +1,7 @@
 // One series' window of readings, with its status and its sliding sums.
 import ./glimpse { Glimpse }
 import ./streak { Status, Streak, Window }
-import ./summary { Spectrum, Summary }
+import ./summary { Summary, Waves }
 import ./sums { Sums }
 
 // Each reading overwrites the oldest one in `ring`. Series that get their readings together have
@@ -16,9 +16,7 @@ pub fn Series.new(window: Window) -> Series {
   Series { streak: Streak.new(window), ring: List.filled(window, 0.0), next_slot: 0, sums: none }
 }
 
-pub fn Series.add(edit self, reading: F64, waves: [Spectrum]) {
-  require waves.size == @streak.window
-
+pub fn Series.add(edit self, reading: F64) {
   claim @streak.window == old @streak.window
   claim identical(@streak.readings, old @streak.readings + [reading])
 
@@ -32,21 +30,23 @@ pub fn Series.add(edit self, reading: F64, waves: [Spectrum]) {
   }
 
   if edit @sums is some(kept) {
-    kept.slide(leaving, reading, waves[slot])
+    kept.slide(leaving, reading)
     if not kept.is_worn() { return }
   }
 
-  @sums = Sums.of(@ring, waves)
+  @sums = Sums.of(@ring)
 }
 
 pub fn Series.status(self) -> Status { @streak.status() }
 
 // It's none unless the series is varying.
-pub fn Series.summary(self) -> Summary? { (try @sums).summary() }
+pub fn Series.summary(self, waves: Waves) -> Summary? {
+  Summary.of((try @sums).normalize(@ring[@next_slot..] + @ring[..@next_slot]), waves)
+}
 
 // It's none unless the series is varying.
 pub fn Series.glimpse(self, size: Size) -> Glimpse? {
-  Glimpse.of((try @sums).normalize(@ring[..size]))
+  Glimpse.of((try @sums).normalize(@ring[..size]).map(x => F32(x)))
 }
 
 // Compares the two windows in full. It's none unless both series are varying.

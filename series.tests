@@ -1,11 +1,11 @@
 import random
 import ./glimpse { Glimpse }
-import ./summary { waves }
-import ./tests/plain { Distortion, distort, dot, normalized, pearson }
+import ./summary { Waves }
+import ./tests/plain { Distortion, distort, normalized, pearson }
 
 fn series_of(window: Window, readings: [F64]) -> Series {
   var series = Series.new(window)
-  for reading in readings { series.add(reading, waves(window)) }
+  for reading in readings { series.add(reading) }
   series
 }
 
@@ -30,32 +30,32 @@ test "a spike leaves no trace once it's out of the window" {
 // Feeds a distorted walk and a noisy copy of it, and checks the correlation and summary at every
 // tick.
 fn expect_accuracy(window: Window, distortion: Distortion, ticks: Int) {
-  table = waves(window)
+  waves = Waves.new(window)
   var rng = random.new(window), level = 0.0, compared = 0
   var a = Series.new(window), b = Series.new(window), xs = List<F64>(), ys = List<F64>()
   for tick in 0..ticks {
     level += rng.normal()
     xs.push(distort(distortion, level, tick, edit rng))
     ys.push(level + rng.normal())
-    a.add(xs[tick], table)
-    b.add(ys[tick], table)
+    a.add(xs[tick])
+    b.add(ys[tick])
     found = a.correlation(b) else continue
     expect (found - pearson(xs.last_items(window), ys.last_items(window))).abs() < 1e-11
-    expect_summary(a, table)
+    expect_summary(a, xs.last_items(window), waves)
     compared += 1
   }
 
   expect compared > ticks / 10
 }
 
-fn expect_summary(series: Series, table: [Spectrum]) {
-  kept = series.summary() else panic("the series is varying")
-  shape = normalized(series.ring)
-  for k, component in kept.components {
-    expect (F64(component) - dot(shape, table.map(values => values[k]))).abs() < 1e-7
+fn expect_summary(series: Series, readings: [F64], waves: Waves) {
+  kept = series.summary(waves) else panic("the series is varying")
+  for k, component in Summary.of(normalized(readings), waves).components {
+    expect (kept.components[k] - component).abs() < 1e-7
   }
 
   // A glimpse of the whole window is the window's unit vector.
+  shape = normalized(series.ring)
   whole = series.glimpse(shape.size) else panic("the series is varying")
   expect whole.ceiling(Glimpse.of(shape.map(x => F32(x)))).is_near(1.0, 1e-4)
   expect whole.ceiling(whole).is_near(1.0, 1e-4)
@@ -68,11 +68,10 @@ test "awkward readings don't spoil a correlation or a summary" {
 test "errors don't build up over a long run" { expect_accuracy(8, :plain, 50_000) }
 
 test "a steady series is seldom added up afresh" {
-  table = waves(100)
   var rng = random.new(1), series = Series.new(100), refits = 0
   for _ in 0..50_000 {
     origin = series.sums?.frame.origin
-    series.add(1e6 + rng.normal(), table)
+    series.add(1e6 + rng.normal())
     if series.sums?.frame.origin != origin { refits += 1 }
   }
 
@@ -82,5 +81,5 @@ test "a steady series is seldom added up afresh" {
 test "fresh sums aren't worn, wherever an outlier is" {
   var readings = List.filled(2000, 1.0)
   readings[each(0, 1999)] = each(1e9, F64(1.0).nextafter(2.0))
-  expect not Sums.of(readings, waves(2000)).is_worn()
+  expect not Sums.of(readings).is_worn()
 }

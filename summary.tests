@@ -1,28 +1,33 @@
 import random
 import ./tests/plain { dot, normalized, pearson }
 
-fn wave(window: Window, k: Int) -> List<F64> { waves(window).map(values => values[k]) }
+fn wave(size: Size, k: Int) -> List<F64> {
+  var values = List<F64>()
+  for segment in Waves.new(size).segments { values.grow_to(segment.end, segment.heights[k]) }
+  values
+}
 
 fn summarize(readings: [F64]) -> Summary {
-  shape = normalized(readings)
-  var spectrum: Spectrum = [0.0; wave_count]
-  for k in 0..wave_count { spectrum[k] = dot(shape, wave(readings.size, k)) }
-  Summary.of(spectrum, spread: 1.0)
+  Summary.of(normalized(readings), Waves.new(readings.size))
 }
 
 fn Summary.ceiling(self, other: Summary) -> F32 {
   math.dot(@components, other.components).abs() + @rest * other.rest
 }
 
-test "the waves are perpendicular, and have a mean of 0 and a length of 1 or 0" {
-  window = each(2..=20)
-  for j in 0..wave_count {
-    expect wave(window, j).sum().abs() < 1e-13
-    for k in 0..wave_count {
-      expected = if j == k and 2 * (k / 2 + 1) < window { 1.0 } else { 0.0 }
-      expect (dot(wave(window, j), wave(window, k)) - expected).abs() < 1e-13
+test "the waves are perpendicular, and have a length of 1 or 0" {
+  size = each(1, 2, 3, 4, 15, 16, 17, 18, 47, 48, 49, 100, 311)
+  waves = List.filled_by(wave_count, k => wave(size, k))
+  for j, a in waves {
+    expect a.size == size
+    for k, b in waves {
+      expect (dot(a, b) - if j == k and k + 1 < size { 1.0 } else { 0.0 }).abs() < 1e-13
     }
   }
+}
+
+test "a summary holds nearly all of a trend" {
+  expect summarize(List.filled_by(each(20, 100, 311), tick => F64(tick))).rest < 0.06
 }
 
 // The waves cover all of a window of 3 or 17, so there the ceiling has only its slack to spare.
@@ -38,5 +43,5 @@ test "a ceiling is above the correlation" {
 }
 
 test "slow waves of different frequencies are ruled out" {
-  expect summarize(wave(100, 0)).ceiling(summarize(wave(100, 5))) < 0.001
+  expect summarize(wave(96, 0)).ceiling(summarize(wave(96, 5))) < 0.001
 }

@@ -1,6 +1,5 @@
 // Sliding sums over a varying series' window, which know when rounding has worn them out.
 import math
-import ./summary { Spectrum, Summary, wave_count }
 
 // Each update can be off by a rounding error of the sum of squares at that time, so a spike leaves
 // its errors behind when it goes. Once those sums add up to this many times the window's present
@@ -33,41 +32,26 @@ fn Frame.fit(readings: [F64]) -> Frame {
 
 pub fn Frame.place(self, reading: F64) -> F64 { reading * @scale - @origin }
 
-// The sums are of the window's readings, as `frame` places them. Those in `spectrum` are weighted
-// by each wave.
-pub type Sums {
-  pub readonly frame: Frame,
-  count: F64,
-  total: F64,
-  squares: F64,
-  spectrum: Spectrum,
-  wear: F64,
-}
+// The sums are of the window's readings, as `frame` places them.
+pub type Sums { pub readonly frame: Frame, count: F64, total: F64, squares: F64, wear: F64 }
 
 // The readings have to be finite, and not all equal.
-pub fn Sums.of(readings: [F64], waves: [Spectrum]) -> Sums {
-  require readings.size >= 2, waves.size == readings.size
+pub fn Sums.of(readings: [F64]) -> Sums {
+  require readings.size >= 2
 
   frame = Frame.fit(readings)
   total = math.sum_of(readings, reading => frame.place(reading))
   squares = math.sum_of(readings, reading => frame.place(reading) * frame.place(reading))
-  var spectrum: Spectrum = [0.0; wave_count]
-  for slot, reading in readings { add_scaled(edit spectrum, waves[slot], frame.place(reading)) }
-  Sums { frame, count: F64(readings.size), total, squares, spectrum, wear: fresh_wear * squares }
+  Sums { frame, count: F64(readings.size), total, squares, wear: fresh_wear * squares }
 }
 
-// Replaces one slot's reading. `weights` has the waves' values at that slot.
-pub fn Sums.slide(edit self, leaving: F64, entering: F64, weights: Spectrum) {
+// Replaces one slot's reading.
+pub fn Sums.slide(edit self, leaving: F64, entering: F64) {
   before = @frame.place(leaving)
   after = @frame.place(entering)
   @total += after - before
   @squares += after * after - before * before
-  add_scaled(edit @spectrum, weights, after - before)
   @wear += @squares.abs()
-}
-
-fn add_scaled(edit spectrum: Spectrum, weights: Spectrum, amount: F64) {
-  for k in 0..wave_count { spectrum[k] += weights[k] * amount }
 }
 
 // Worn sums have to be made again from the readings. Ones that have become NaN are worn too.
@@ -80,13 +64,11 @@ pub fn Sums.mean(self) -> F64 { @total / @count }
 // The sum of the squared distances from the mean.
 pub fn Sums.spread(self) -> F64 { @squares - @total * @mean() }
 
-pub fn Sums.summary(self) -> Summary { Summary.of(@spectrum, @spread()) }
-
 // Some of the window's readings, as components of its unit vector.
-pub fn Sums.normalize(self, readings: [F64]) -> List<F32> {
+pub fn Sums.normalize(self, readings: [F64]) -> List<F64> {
   mean = @mean()
   shrink = 1.0 / @spread().sqrt()
-  readings.map(reading => F32((@frame.place(reading) - mean) * shrink))
+  readings.map(reading => (@frame.place(reading) - mean) * shrink)
 }
 
 // Pearson's correlation of two windows, whose readings are in the same order.
