@@ -1,5 +1,4 @@
 // One series' window of readings, with its status and its sliding sums.
-import ./glimpse { Glimpse }
 import ./streak { Status, Streak, Window }
 import ./summary { Summary, Waves }
 import ./sums { Sums }
@@ -39,15 +38,14 @@ pub fn Series.add(edit self, reading: F64) {
 
 pub fn Series.status(self) -> Status { @streak.status() }
 
-// It's none unless the series is varying.
-pub fn Series.summary(self, waves: Waves) -> Summary? {
-  Summary.of((try @sums).normalize(@ring[@next_slot..] + @ring[..@next_slot]), waves)
+// The window from its oldest reading on, with its mean taken off and its length made 1. It's none
+// unless the series is varying.
+pub fn Series.unit_vector(self) -> List<F64>? {
+  (try @sums).normalize(@ring[@next_slot..] + @ring[..@next_slot])
 }
 
 // It's none unless the series is varying.
-pub fn Series.glimpse(self, size: Size) -> Glimpse? {
-  Glimpse.of((try @sums).normalize(@ring[..size]).map(x => F32(x)))
-}
+pub fn Series.summary(self, waves: Waves) -> Summary? { Summary.of(try @unit_vector(), waves) }
 
 // Compares the two windows in full. It's none unless both series are varying.
 pub fn Series.correlation(self, other: Series) -> F64? {

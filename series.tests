@@ -1,5 +1,4 @@
 import random
-import ./glimpse { Glimpse }
 import ./summary { Waves }
 import ./tests/plain { Distortion, distort, normalized, pearson }
 
@@ -54,11 +53,8 @@ fn expect_summary(series: Series, readings: [F64], waves: Waves) {
     expect (kept.components[k] - component).abs() < 1e-7
   }
 
-  // A glimpse of the whole window is the window's unit vector.
-  shape = normalized(series.ring)
-  whole = series.glimpse(shape.size) else panic("the series is varying")
-  expect whole.ceiling(Glimpse.of(shape.map(x => F32(x)))).is_near(1.0, 1e-4)
-  expect whole.ceiling(whole).is_near(1.0, 1e-4)
+  unit = series.unit_vector() else panic("the series is varying")
+  for at, component in normalized(readings) { expect (unit[at] - component).abs() < 1e-9 }
 }
 
 test "awkward readings don't spoil a correlation or a summary" {

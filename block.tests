@@ -1,0 +1,54 @@
+import random
+import ./summary { Waves }
+import ./tests/plain { normalized, pearson }
+
+fn block_of(series: [List<F64>], cutoff: F64) -> Block {
+  rows = Rows.new(series[0].size, cutoff)
+  var block = Block.new(rows)
+  for id, readings in series {
+    unit = normalized(readings)
+    var padded = unit.map(x => F32(x))
+    padded.grow_to(2 * rows.all, 0.0)
+    block.add(id, Summary.of(unit, Waves.new(unit.size)), padded)
+  }
+
+  block
+}
+
+test "a screen keeps the pairs that reach the cutoff, and few that don't" {
+  window = each(2, 33, 500)
+  cutoff = each(0.1, 0.9, 0.999)
+  var rng = random.new(window)
+  source = List.filled_by(window, _ => rng.normal())
+  series = List.filled_by(29, _ => {
+    share = rng.normal()
+    source.map(x => share * x + 0.1 * rng.normal())
+  })
+
+  (ours, theirs) = (block_of(series[..16], cutoff), block_of(series[16..], cutoff))
+  var tile = Tile { open: [theirs.occupied(); lanes] }
+  left = ours.screen(theirs, F32(cutoff), ours.occupied(), edit tile)
+  for own, a in series[..16] {
+    expect ((left >> own) & 1 == 1) == (tile.open[own] != 0)
+    for lane, b in series[16..] {
+      is_open = (tile.open[own] >> lane) & 1 == 1
+      if pearson(a, b).abs() >= cutoff { expect is_open }
+      if pearson(a, b).abs() < cutoff - 0.003 { expect not is_open }
+    }
+  }
+}
+
+test "a glimpse of a fifth of the window rules out nearly all unrelated noises" {
+  var rng = random.new(1), products = [[F32(0); lanes]; lanes], passed = 0
+  noises = List.filled_by(32, _ => List.filled_by(256, _ => rng.normal()))
+  (ours, theirs) = (block_of(noises[..16], 0.9), block_of(noises[16..], 0.9))
+  expect ours.rows == Rows { glimpse: 27, all: 128 }
+  ours.samples.add_products(theirs.samples, 0, ours.rows.glimpse, 0xffff, edit products)
+  for own, row in products {
+    for lane, seen in row {
+      passed += Int(seen.abs() + ours.unseen[own] * theirs.unseen[lane] >= 0.9)
+    }
+  }
+
+  expect passed <= 5
+}

@@ -1,0 +1,46 @@
+import random
+
+fn length(values: [F32]) -> F64 { dot(values, values).sqrt() }
+
+fn dot(a: [F32], b: [F32]) -> F64 {
+  var total = 0.0
+  for at, x in a { total += F64(x) * F64(b[at]) }
+  total
+}
+
+test "the largest sum fits an i32" {
+  expect 2 * rows_per_sum * largest_sample * largest_sample <= Int(i32.max_value())
+}
+
+// The lanes are noises of many sizes, a spike, zeros, and the square waves whose sums are largest.
+fn lane_values(lane: Int, size: Size, edit rng: random.Rng) -> List<F32> {
+  List.filled_by(size, at => match lane {
+    0 => F32(0)
+    1 => F32(1)
+    2 => F32(-1)
+    3 => if at == 1 { F32(5) } else { F32(0.0001) }
+    else => F32(rng.normal().ldexp(lane - 10))
+  })
+}
+
+test "a product is as near as the errors say, for just the lanes that were asked for" {
+  rows = each(1, 64, 65, 150)
+  owns = each(u16(0), 0b10, 0b1000_0000_0000_1100, 0b1_1111, 0xffff)
+  var rng = random.new(rows), samples = Samples.new(rows), products = [[F32(0); lanes]; lanes]
+  values = List.filled_by(lanes, lane => lane_values(lane, 2 * rows, edit rng))
+  errors = List.filled_by(lanes, lane => F64(samples.put(lane, values[lane])))
+  samples.add_products(samples, 0, rows / 2, owns, edit products)
+  samples.add_products(samples, rows / 2, rows, owns, edit products)
+  for a in 0..lanes {
+    expect errors[a] <= 0.003 * length(values[a]) + 1e-20
+    for b in 0..lanes {
+      if (owns >> a) & 1 == 0 {
+        expect products[a][b] == 0.0
+        continue
+      }
+
+      margin = errors[a] * (length(values[b]) + errors[b]) + errors[b] * length(values[a])
+      expect (F64(products[a][b]) - dot(values[a], values[b])).abs() <= margin
+    }
+  }
+}
