@@ -1,12 +1,15 @@
 // Remembers which pairs are bonded, and turns each tick's matches into start and stop reports.
+import parallel
+import ./splice
+import ./step { Step }
 
 // Two series, by their positions in a tick's readings.
 pub data Pair { first: Size, second: Size } where first < second
 
 pub type Direction = together | opposed
 
-// A pair whose correlation reaches the threshold at one tick.
-pub data Match { pair: Pair, direction: Direction, correlation: F64 }
+// A pair whose correlation reaches the cutoff at one tick, in either direction.
+pub data Match { pair: Pair, correlation: F64 }
 
 // A pair that has matched in the same direction at `ticks` ticks in a row. The correlation is from
 // the last of them.
@@ -17,9 +20,9 @@ pub type Event = started(Bond) | stopped(Bond)
 
 // `reported` is every event that `update` has returned so far.
 pub type Ledger { pub readonly bonds: List<Bond>, pub readonly reported: ProofOnly<List<Event>> }
-  claim alternates(@reported)
-  claim every pair: Pair { is_open(@reported, pair) == has_pair(@bonds, pair) }
-  claim is_in_order(@bonds)
+  tested claim alternates(@reported)
+  tested claim every pair: Pair { is_open(@reported, pair) == has_pair(@bonds, pair) }
+  tested claim is_in_order(@bonds)
 
 pub fn Ledger.new() -> Ledger {
   claim result.bonds.is_empty() and result.reported.is_empty()
@@ -27,80 +30,148 @@ pub fn Ledger.new() -> Ledger {
   Ledger { bonds: [], reported: proof_only([]) }
 }
 
-// Makes the matches the current bonds, and returns what changed, in order of pair. A pair that
-// changes direction stops and then starts.
-pub fn Ledger.update(edit self, matches: [Match]) -> List<Event> {
+// The bonds are shared among cores in parts of at least this many, and in no more parts than this.
+const least_part = 1024
+const most_parts = 16
+
+// The events of some neighboring bonds, with the places in the list that they change.
+type Part = splice.Part<Event>
+
+// Moves on by a tick, and returns what changed, in order of pair. Each bond's correlation is
+// carried by its series' steps, and it goes on if that still reaches the cutoff. The matches start
+// bonds, or stand in for what's carried. A pair that changes direction stops and then starts.
+pub fn Ledger.update(edit self, steps: [Step], matches: [Match], cutoff: F64) -> List<Event> {
   require every i in 1..matches.size { matches[i - 1].pair.precedes(matches[i].pair) }
 
   claim identical(@reported, old @reported + result)
-  claim @bonds.size == matches.size
-  claim every i, bond in @bonds {
-    bond.pair == matches[i].pair and bond.direction == matches[i].direction
-  }
+  tested claim every bond in @bonds { follows(bond, old @bonds) }
 
-  claim every bond in @bonds { follows(bond, old @bonds) }
+  @update_in_parts((@bonds.size / least_part).clamp(1, most_parts), steps, matches, cutoff)
+}
 
-  proof neighbors_give_order(matches)
-  var bonds = List<Bond>(), events = List<Event>(), next = 0
-  bonds.reserve(matches.size)
+fn Ledger.update_in_parts(
+  edit self,
+  count: Size,
+  steps: [Step],
+  matches: [Match],
+  cutoff: F64,
+) -> List<Event> {
+  bounds = List.filled_by(count + 1, at => at * @bonds.size / count)
+  match_bounds = List.filled_by(count + 1, at => {
+    if at == 0 { return 0 }
+    first = @bonds.get(bounds[at]) else return matches.size
+    matches.partition_point(found => found.pair.precedes(first.pair))
+  })
 
-  // Both lists are in order of pair, so one pass merges them.
-  for at, found in matches {
-    invariant 0 <= next <= @bonds.size and bonds.size == at
-    invariant every i, bond in bonds {
-      bond.pair == matches[i].pair and bond.direction == matches[i].direction
-    }
+  var parts = parallel.map_parts(edit @bonds, bounds, (at, edit bonds) => {
+    advance(edit bonds, bounds[at], steps, matches[match_bounds[at]..match_bounds[at + 1]], cutoff)
+  })
 
-    invariant every i in next..@bonds.size {
-      at == 0 or matches[at - 1].pair.precedes(@bonds[i].pair)
-    }
+  filler = Match { pair: Pair { first: 0, second: 1 }, correlation: 1.0 }.first_bond()
+  splice.apply(edit @bonds, parts, filler, event => if event is :started(bond) {
+    bond
+  } else {
+    none
+  })
 
-    invariant is_merging(@reported + events, bonds, @bonds, next)
-
-    while next < @bonds.size and @bonds[next].pair.precedes(found.pair) {
-      invariant every i in 0..next { @bonds[i].pair.precedes(found.pair) }
-
-      invariant is_merging(@reported + events, bonds, @bonds, next)
-
-      events.push(:stopped(@bonds[next]))
-      next += 1
-    }
-
-    var ticks_before = 0
-    if @bonds.get(next) is some(bond) and bond.pair == found.pair {
-      if bond.direction == found.direction {
-        ticks_before = bond.ticks
-      } else {
-        proof after_event(@reported, events, :stopped(bond))
-        events.push(:stopped(bond))
-      }
-
-      next += 1
-    }
-
-    bond = found.lasting(ticks_before + 1)
-    if ticks_before == 0 { events.push(:started(bond)) }
-
-    bonds.push(bond)
-  }
-
-  for i in next..@bonds.size {
-    invariant is_merging(@reported + events, bonds, @bonds, i)
-
-    events.push(:stopped(@bonds[i]))
-  }
-
-  @bonds = bonds
+  var events = parts[0].changes.take()
+  events.reserve_exact(parts.sum(part => part.changes.size))
+  for part in parts { events.extend(part.changes) }
   @reported = proof_only(@reported + events)
   events
 }
 
-pub fn Pair.precedes(self, other: Pair) -> Bool {
-  @first < other.first or (@first == other.first and @second < other.second)
+// Updates the bonds that go on, and notes those that stop or start. `from` is the first one's
+// index.
+simd fn advance(
+  edit bonds: [Bond],
+  from: Size,
+  steps: [Step],
+  matches: [Match],
+  cutoff: F64,
+) -> Part {
+  var part = Part { from, to: from + bonds.size }, at: Size = 0
+  part.places.reserve(2 * matches.size)
+  part.changes.reserve(2 * matches.size)
+  for next in 0..=matches.size {
+    limit = matches.get(next)?.pair else Pair { first: steps.size, second: steps.size + 1 }
+    loop {
+      at = carry_on(edit bonds, at, limit, steps, cutoff)
+      if at == bonds.size or not bonds[at].pair.precedes(limit) { break }
+      Bond { pair, correlation, .. } = bonds[at]
+      carried = step.carry(correlation, steps[pair.first], steps[pair.second])
+      stop(edit part, at, bonds[at])
+      at += 1
+      if carried.abs() >= cutoff {
+        start(edit part, at, Match { pair, correlation: carried.clamp(-1.0, 1.0) })
+      }
+    }
+
+    found = matches.get(next) else break
+    if edit bonds.get(at) is some(bond) and bond.pair == found.pair {
+      at += 1
+      if bond.direction == found.direction() {
+        (bond.correlation, bond.ticks) = (found.correlation, bond.ticks + 1)
+        continue
+      }
+
+      stop(edit part, at - 1, bond)
+    }
+
+    start(edit part, at, found)
+  }
+
+  part
 }
 
-fn Match.lasting(self, ticks: Int) -> Bond {
-  Bond { pair: @pair, direction: @direction, correlation: @correlation, ticks }
+// Carries the bonds from `from` on, until one doesn't go on or doesn't precede `limit`. Returns
+// that one's index, and leaves it as it was.
+inline fn carry_on(
+  edit bonds: [Bond],
+  from: Size,
+  limit: Pair,
+  steps: [Step],
+  cutoff: F64,
+) -> Size {
+  for at in from..bonds.size {
+    edit bond = bonds[at]
+    if not bond.pair.precedes(limit) { return at }
+    carried = step.carry(bond.correlation, steps[bond.pair.first], steps[bond.pair.second])
+    sign = F64(1).copysign(bond.correlation)
+    strength = carried * sign
+    if not (strength >= cutoff) { return at }
+
+    // Rounding can take a perfect correlation just past 1.
+    bond.correlation = sign * if strength < 1.0 { strength } else { 1.0 }
+    bond.ticks += 1
+  }
+
+  bonds.size
+}
+
+fn stop(edit part: Part, at: Size, bond: Bond) {
+  part.places.push(part.from + at)
+  part.changes.push(:stopped(bond))
+  part.growth -= 1
+}
+
+fn start(edit part: Part, before: Size, found: Match) {
+  part.places.push(part.from + before)
+  part.changes.push(:started(found.first_bond()))
+  part.growth += 1
+}
+
+// This is written to take one branch, as it's asked of every bond at every tick.
+pub fn Pair.precedes(self, other: Pair) -> Bool {
+  @first < other.first + Int(@second < other.second)
+}
+
+fn Match.direction(self) -> Direction {
+  if @correlation > 0.0 { :together } else { :opposed }
+}
+
+fn Match.first_bond(self) -> Bond {
+  Bond { pair: @pair, direction: @direction(), correlation: @correlation, ticks: 1 }
 }
 
 pub fn Event.pair(self) -> Pair {
@@ -141,33 +212,4 @@ spec fn is_in_order(bonds: [Bond]) -> Bool {
   every j in 0..bonds.size {
     every i in 0..j { bonds[i].pair.precedes(bonds[j].pair) }
   }
-}
-
-// Partway through a merge, the open pairs are the new bonds so far, and the old ones from `next`
-// on.
-spec fn is_merging(events: [Event], new: [Bond], before: [Bond], next: Int) -> Bool {
-  alternates(events) and every pair: Pair {
-    is_open(events, pair)
-      == (has_pair(new, pair) or any i in next..before.size { before[i].pair == pair })
-  }
-}
-
-proof fn after_event(earlier: [Event], events: [Event], event: Event) {
-  claim alternates(earlier + (events + [event]))
-    == (alternates(earlier + events)
-      and (event is :stopped(_)) == is_open(earlier + events, event.pair()))
-  claim every pair: Pair {
-    is_open(earlier + (events + [event]), pair)
-      == if event.pair() == pair { event is :started(_) } else { is_open(earlier + events, pair) }
-  }
-}
-
-proof fn neighbors_give_order(matches: [Match]) {
-  require every i in 1..matches.size { matches[i - 1].pair.precedes(matches[i].pair) }
-
-  claim every j in 0..matches.size {
-    every i in 0..j { matches[i].pair.precedes(matches[j].pair) }
-  }
-
-  if matches.size > 0 { neighbors_give_order(matches[..matches.size - 1]) }
 }

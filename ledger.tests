@@ -4,25 +4,28 @@ const pairs = [
   Pair { first: 1, second: 2 },
 ]
 
-fn together(pair: Pair, correlation: F64) -> Match {
-  Match { pair, direction: :together, correlation }
+// With these steps, no bond goes on unless it's matched again.
+fn Ledger.rematch(edit self, matches: [Match]) -> List<Event> {
+  @update([step.broken; 3], matches, cutoff: 0.5)
 }
+
+fn together(pair: Pair, correlation: F64) -> Match { Match { pair, correlation } }
 
 test "a bond is reported once as it starts, and once with its length as it stops" {
   var ledger = Ledger.new()
   first = Bond { pair: pairs[0], direction: :together, correlation: 0.9, ticks: 1 }
   last = Bond { ..first, correlation: 0.95, ticks: 2 }
-  expect ledger.update([together(pairs[0], 0.9)]) == [:started(first)]
-  expect ledger.update([together(pairs[0], 0.95)]) == []
+  expect ledger.rematch([together(pairs[0], 0.9)]) == [:started(first)]
+  expect ledger.rematch([together(pairs[0], 0.95)]) == []
   expect ledger.bonds == [last]
-  expect ledger.update([]) == [:stopped(last)]
-  expect ledger.update([]) == []
+  expect ledger.rematch([]) == [:stopped(last)]
+  expect ledger.rematch([]) == []
 }
 
 test "a bond that changes direction stops, and then starts afresh" {
   var ledger = Ledger.new()
-  _ = ledger.update([together(pairs[0], 1.0)])
-  expect ledger.update([Match { pair: pairs[0], direction: :opposed, correlation: -1.0 }]) == [
+  _ = ledger.rematch([together(pairs[0], 1.0)])
+  expect ledger.rematch([Match { pair: pairs[0], correlation: -1.0 }]) == [
     :stopped(Bond { pair: pairs[0], direction: :together, correlation: 1.0, ticks: 1 }),
     :started(Bond { pair: pairs[0], direction: :opposed, correlation: -1.0, ticks: 1 }),
   ]
@@ -39,13 +42,53 @@ test "each pair's reports are those it would get alone" (ticks: List<[Direction?
       }
 
       direction = directions[i] else continue
-      bond = Bond { pair, direction, correlation: 0.5, ticks: (held[i]?.ticks else 0) + 1 }
+      correlation = if direction == :together { 0.5 } else { -0.5 }
+      bond = Bond { pair, direction, correlation, ticks: (held[i]?.ticks else 0) + 1 }
       if held[i] is none { expected.push(:started(bond)) }
       held[i] = bond
-      matches.push(Match { pair, direction, correlation: 0.5 })
+      matches.push(Match { pair, correlation })
     }
 
-    expect ledger.update(matches) == expected
+    expect ledger.rematch(matches) == expected
+    expect ledger.bonds == held.filter_map(bond => bond)
+  }
+}
+
+// Each of the six pairs of four series may be matched at a tick, and the steps carry the others.
+type Level = Int where -2 <= it <= 2
+data Tick { shrinks: [Level; 4], matched: [Level?; 6], parts: Int where 1 <= it <= 8 }
+
+test "bonds are carried alike in any number of parts" (ticks: List<Tick>) {
+  all_pairs = [(0, 1), (0, 2), (0, 3), (1, 2), (1, 3), (2, 3)]
+  var ledger = Ledger.new(), held = List.filled<Bond?>(6, none)
+  for tick in ticks {
+    steps =
+      tick.shrinks.map(level => Step { shrink: 0.6 * F64(level), entering: 0.0, leaving: 0.0 })
+    var matches = List<Match>(), expected = List<Event>()
+    for i, (first, second) in all_pairs {
+      pair = Pair { first, second }
+      var correlation =
+        (held[i]?.correlation else 0.0) * (steps[first].shrink * steps[second].shrink)
+      if tick.matched[i] is some(level) and level != 0 {
+        correlation = F64(level) / 2.0
+        matches.push(Match { pair, correlation })
+      }
+
+      direction: Direction = if correlation > 0.0 { :together } else { :opposed }
+      if held[i] is some(bond) and (correlation.abs() < 0.5 or bond.direction != direction) {
+        expected.push(:stopped(bond))
+        held[i] = none
+      }
+
+      if correlation.abs() < 0.5 { continue }
+      ticks_now = (held[i]?.ticks else 0) + 1
+      bond = Bond { pair, direction, correlation: correlation.clamp(-1.0, 1.0), ticks: ticks_now }
+      if held[i] is none { expected.push(:started(bond)) }
+      held[i] = bond
+    }
+
+    count = tick.parts.clamp(1, max(ledger.bonds.size, 1))
+    expect ledger.update_in_parts(count, steps, matches, cutoff: 0.5) == expected
     expect ledger.bonds == held.filter_map(bond => bond)
   }
 }

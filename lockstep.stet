@@ -6,8 +6,10 @@ pub module
 import ./ledger { Ledger }
 import ./search
 import ./series { Series }
+import ./step { Step }
 import ./streak { Window }
 import ./summary { Waves }
+import ./sums { Weights }
 
 pub type Pair = ledger.Pair
 pub type Direction = ledger.Direction
@@ -16,6 +18,10 @@ pub type Event = ledger.Event
 
 // Stands in for a reading that didn't arrive. Any NaN or infinity means the same.
 pub const missing: F64 = F64.nan()
+
+// A correlation that falls short of the threshold by this share of it still counts. Otherwise
+// rounding would start and stop a pair that sits just on it, such as two copies of one series.
+const allowance = 1e-10
 
 pub type BadSetting = negative_series_count | window_too_short | threshold_out_of_range
 
@@ -42,9 +48,10 @@ pub data Report { events: List<Event>, constant: List<Size>, incomplete: List<Si
 
 pub type Watcher {
   window: Window,
-  threshold: F64,
+  cutoff: F64,
   waves: Waves,
   series: List<Series>,
+  steps: List<Step>,
   ledger: Ledger,
 }
   claim every one in @series { one.streak.window == @window }
@@ -65,9 +72,10 @@ pub fn Watcher.new(series_count: Int, window: Int, threshold: F64) -> Watcher fa
   if not (0.0 < threshold <= 1.0) { fail :threshold_out_of_range }
   Watcher {
     window,
-    threshold,
+    cutoff: threshold * (1.0 - allowance),
     waves: Waves.new(window),
     series: List.filled(series_count, Series.new(window)),
+    steps: List.filled(series_count, step.broken),
     ledger: Ledger.new(),
   }
 }
@@ -117,10 +125,11 @@ pub fn Watcher.tick(edit self, readings: [F64]) -> Report fails WrongReadingCoun
     fail WrongReadingCount { expected: @series.size, given: readings.size }
   }
 
-  for id, reading in readings { @series[id].add(reading) }
+  weights = Weights.of(@window)
+  for id, reading in readings { @steps[id] = @series[id].add(reading, weights) }
 
   // allow(slow-guard): checking that the matches are in order costs far less than finding them.
-  events = @ledger.update(search.find_matches(@series, @waves, @threshold))
+  events = @ledger.update(@steps, search.find_matches(@series, @waves, @cutoff), @cutoff)
   Report {
     events,
     constant: with_status(@series, :constant),

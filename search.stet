@@ -7,20 +7,15 @@ import ./samples { lanes }
 import ./series { Series }
 import ./summary { Summary, Waves }
 
-// A correlation that falls short of the threshold by this share of it still counts. Otherwise
-// rounding would start and stop a pair that sits just on it, such as two copies of one series.
-const allowance = 1e-10
-
 data Entry { id: Size, summary: Summary }
 
 // The series of some neighboring cells.
 type Patch { region: Region, block: Block }
 
 // Returns the matches in order of pair.
-pub fn find_matches(all: [Series], waves: Waves, threshold: F64) -> List<Match> {
+pub fn find_matches(all: [Series], waves: Waves, cutoff: F64) -> List<Match> {
   tested claim every found in result { joins_varying(all, found.pair) }
 
-  cutoff = threshold * (1.0 - allowance)
   patches = lay_out(all, waves, Rows.new(waves.size, cutoff))
   var matches =
     parallel.filled_by(patches.size, at => match_patch(all, patches, at, cutoff)).flatten()
@@ -76,7 +71,7 @@ simd fn match_patch(all: [Series], patches: [Patch], at: Size, cutoff: F64) -> L
 fn check_in_full(all: [Series], pair: Pair, cutoff: F64) -> Match? {
   correlation = try all[pair.first].correlation(all[pair.second])
   if correlation.abs() < cutoff { return none }
-  Match { pair, direction: if correlation > 0.0 { :together } else { :opposed }, correlation }
+  Match { pair, correlation }
 }
 
 pub spec fn joins_varying(all: [Series], pair: Pair) -> Bool {

@@ -1,7 +1,8 @@
 // One series' window of readings, with its status and its sliding sums.
+import ./step { Step }
 import ./streak { Status, Streak, Window }
 import ./summary { Summary, Waves }
-import ./sums { Sums }
+import ./sums { Sums, Weights }
 
 // Each reading overwrites the oldest one in `ring`. Series that get their readings together have
 // their rings in the same order, which is all that a correlation needs.
@@ -15,7 +16,8 @@ pub fn Series.new(window: Window) -> Series {
   Series { streak: Streak.new(window), ring: List.filled(window, 0.0), next_slot: 0, sums: none }
 }
 
-pub fn Series.add(edit self, reading: F64) {
+// The step is broken unless the series was varying and still is, with sums that haven't worn out.
+pub inline fn Series.add(edit self, reading: F64, weights: Weights) -> Step {
   claim @streak.window == old @streak.window
   claim identical(@streak.readings, old @streak.readings + [reading])
 
@@ -25,15 +27,16 @@ pub fn Series.add(edit self, reading: F64) {
   @streak.add(reading)
   if @streak.status() != :varying {
     @sums = none
-    return
+    return step.broken
   }
 
   if edit @sums is some(kept) {
-    kept.slide(leaving, reading)
-    if not kept.is_worn() { return }
+    taken = kept.slide(leaving, reading, weights)
+    if not kept.is_worn() { return taken }
   }
 
   @sums = Sums.of(@ring)
+  step.broken
 }
 
 pub fn Series.status(self) -> Status { @streak.status() }

@@ -4,7 +4,7 @@ import ./tests/plain { Distortion, distort, normalized, pearson }
 
 fn series_of(window: Window, readings: [F64]) -> Series {
   var series = Series.new(window)
-  for reading in readings { series.add(reading) }
+  for reading in readings { _ = series.add(reading, Weights.of(window)) }
   series
 }
 
@@ -26,20 +26,21 @@ test "a spike leaves no trace once it's out of the window" {
   expect a.correlation(b) is some(r) and r.is_near(0.5, 1e-14)
 }
 
-// Feeds a distorted walk and a noisy copy of it, and checks the correlation and summary at every
-// tick.
+// Feeds a distorted walk and a noisy copy of it, and checks the summary and the correlation at
+// every tick, both in full and as the steps carry it.
 fn expect_accuracy(window: Window, distortion: Distortion, ticks: Int) {
-  waves = Waves.new(window)
-  var rng = random.new(window), level = 0.0, compared = 0
+  (waves, weights) = (Waves.new(window), Weights.of(window))
+  var rng = random.new(window), level = 0.0, compared = 0, carried = F64.nan()
   var a = Series.new(window), b = Series.new(window), xs = List<F64>(), ys = List<F64>()
   for tick in 0..ticks {
     level += rng.normal()
     xs.push(distort(distortion, level, tick, edit rng))
     ys.push(level + rng.normal())
-    a.add(xs[tick])
-    b.add(ys[tick])
+    carried = step.carry(carried, a.add(xs[tick], weights), b.add(ys[tick], weights))
     found = a.correlation(b) else continue
-    expect (found - pearson(xs.last_items(window), ys.last_items(window))).abs() < 1e-11
+    if carried.is_nan() { carried = found }
+    expected = pearson(xs.last_items(window), ys.last_items(window))
+    expect (found - expected).abs() < 1e-11 and (carried - expected).abs() < 1e-11
     expect_summary(a, xs.last_items(window), waves)
     compared += 1
   }
@@ -67,7 +68,7 @@ test "a steady series is seldom added up afresh" {
   var rng = random.new(1), series = Series.new(100), refits = 0
   for _ in 0..50_000 {
     origin = series.sums?.frame.origin
-    series.add(1e6 + rng.normal())
+    _ = series.add(1e6 + rng.normal(), Weights.of(100))
     if series.sums?.frame.origin != origin { refits += 1 }
   }
 

@@ -1,9 +1,11 @@
 // Sliding sums over a varying series' window, which know when rounding has worn them out.
 import math
+import ./step { Step }
 
 // Each update can be off by a rounding error of the sum of squares at that time, so a spike leaves
 // its errors behind when it goes. Once those sums add up to this many times the window's present
-// spread, the sums are worn. That keeps their relative error near 1e-12.
+// squared length, the sums are worn. That keeps their relative error near 1e-12. It does the same
+// for a correlation that's carried by their steps, whose errors are those of its two series' sums.
 const wear_limit = 16_384.0
 
 // Adding up a whole window has errors too, so fresh sums count as this many updates.
@@ -32,8 +34,16 @@ fn Frame.fit(readings: [F64]) -> Frame {
 
 pub fn Frame.place(self, reading: F64) -> F64 { reading * @scale - @origin }
 
-// The sums are of the window's readings, as `frame` places them.
-pub type Sums { pub readonly frame: Frame, count: F64, total: F64, squares: F64, wear: F64 }
+// The sums are of the window's readings, as `frame` places them. `length` is that of the window
+// with its mean taken off.
+pub type Sums {
+  pub readonly frame: Frame,
+  pub readonly mean: F64,
+  pub readonly length: F64,
+  total: F64,
+  squares: F64,
+  wear: F64,
+}
 
 // The readings have to be finite, and not all equal.
 pub fn Sums.of(readings: [F64]) -> Sums {
@@ -42,33 +52,45 @@ pub fn Sums.of(readings: [F64]) -> Sums {
   frame = Frame.fit(readings)
   total = math.sum_of(readings, reading => frame.place(reading))
   squares = math.sum_of(readings, reading => frame.place(reading) * frame.place(reading))
-  Sums { frame, count: F64(readings.size), total, squares, wear: fresh_wear * squares }
+  mean = total / F64(readings.size)
+  length = (squares - total * mean).sqrt()
+  Sums { frame, mean, length, total, squares, wear: fresh_wear * squares }
 }
 
-// Replaces one slot's reading.
-pub fn Sums.slide(edit self, leaving: F64, entering: F64) {
+// What a slide needs to know of the window's size, which is worked out once for all series.
+pub type Weights { mean: F64, step: F64 }
+
+pub fn Weights.of(window: Size) -> Weights {
+  Weights { mean: 1.0 / F64(window), step: (F64(window) / F64(window - 1)).sqrt() }
+}
+
+// Replaces one reading. The step means nothing if that leaves the sums worn.
+pub inline fn Sums.slide(edit self, leaving: F64, entering: F64, weights: Weights) -> Step {
   before = @frame.place(leaving)
   after = @frame.place(entering)
+  (mean_before, length_before) = (@mean, @length)
   @total += after - before
   @squares += after * after - before * before
   @wear += @squares.abs()
+  @mean = @total * weights.mean
+  @length = (@squares - @total * @mean).sqrt()
+  per_length = 1.0 / @length
+  Step {
+    shrink: length_before * per_length,
+    entering: (after - @mean) * (weights.step * per_length),
+    leaving: (before - mean_before) * (weights.step * per_length),
+  }
 }
 
 // Worn sums have to be made again from the readings. Ones that have become NaN are worn too.
 pub fn Sums.is_worn(self) -> Bool {
-  not (@wear < largest_wear and @wear <= wear_limit * @spread())
+  not (@wear < largest_wear and @wear <= wear_limit * @length * @length)
 }
-
-pub fn Sums.mean(self) -> F64 { @total / @count }
-
-// The sum of the squared distances from the mean.
-pub fn Sums.spread(self) -> F64 { @squares - @total * @mean() }
 
 // Some of the window's readings, as components of its unit vector.
 pub fn Sums.normalize(self, readings: [F64]) -> List<F64> {
-  mean = @mean()
-  shrink = 1.0 / @spread().sqrt()
-  readings.map(reading => (@frame.place(reading) - mean) * shrink)
+  shrink = 1.0 / @length
+  readings.map(reading => (@frame.place(reading) - @mean) * shrink)
 }
 
 // Pearson's correlation of two windows, whose readings are in the same order.
@@ -79,5 +101,5 @@ pub simd fn correlation(a: Sums, a_readings: [F64], b: Sums, b_readings: [F64]) 
     math.sum_of_pairs(a_readings, b_readings, (x, y) => a.frame.place(x) * b.frame.place(y))
 
   // Rounding can take a perfect correlation just past 1.
-  ((products - a.total * b.mean()) / (a.spread() * b.spread()).sqrt()).clamp(-1.0, 1.0)
+  ((products - a.total * b.mean) / (a.length * b.length)).clamp(-1.0, 1.0)
 }
