@@ -5,6 +5,7 @@
 // the first few samples, and the length of the rest. The third is from all of the samples.
 import masks { Lane16 }
 import math
+import ./leeway { Limits }
 import ./samples { Floats, Samples, Table, lanes }
 import ./summary { Summary, slack, wave_count }
 
@@ -18,67 +19,92 @@ pub fn Rows.new(readings: Size, cutoff: F64) -> Rows {
   Rows { glimpse: (1.5 * (1.0 - cutoff) * F64(all) + 8.0).to_int_clamped(0, all), all }
 }
 
-// `unseen` is the length of what the glimpse leaves out, and `errors` is how far off the samples
-// may be.
+// The lanes describe cores (leeway.stet), and are all zeros for a constant one. `unseen` is the
+// length of what the glimpse leaves out, and `errors` is how far off the samples may be. `widest`
+// covers the limits that any lane has had.
 pub type Block {
-  pub readonly ids: List<Size> = [],
   components: [Floats; wave_count] = [[0.0; lanes]; wave_count],
   rests: Floats = [0.0; lanes],
   unseen: Floats = [0.0; lanes],
   errors: Floats = [0.0; lanes],
+  growths: Floats = [1.0; lanes],
+  outsides: Floats = [0.0; lanes],
+  least_growths: Floats = [1.0; lanes],
+  pub readonly widest: Limits = Limits { growth: 1.0, outside: 0.0, least_growth: 1.0 },
   rows: Rows,
-  samples: Samples,
+  samples: Samples? = none,
 }
 
-pub fn Block.new(rows: Rows) -> Block { Block { rows, samples: Samples.new(rows.all) } }
+pub fn Block.new(rows: Rows) -> Block { Block { rows } }
 
-// Gives a series the next lane. `unit` is its unit vector, with a 0 to fill any half row.
-pub simd fn Block.add(edit self, id: Size, summary: Summary, unit: [F32]) {
-  require @ids.size < lanes
-
-  lane = @ids.size
-  @ids.push(id)
+// Fills a lane from a core's summary and unit vector.
+pub simd fn Block.put(edit self, lane: Lane16, summary: Summary, unit: [F64]) {
   for k, component in summary.components { @components[k][lane] = component }
   @rests[lane] = summary.rest
-  @errors[lane] = @samples.put(lane, unit)
-  seen = math.sum_of(unit[..2 * @rows.glimpse], x => F64(x) * F64(x))
+  seen = math.sum_of(unit.first_items(2 * @rows.glimpse), x => x * x)
   @unseen[lane] = F32((1.0 + slack - seen).sqrt())
+
+  var values = List.filled(2 * @rows.all, F32(0))
+  for at, component in unit { values[at] = F32(component) }
+  if @samples is none { @samples = Samples.new(@rows.all) }
+  if edit @samples is some(kept) { @errors[lane] = kept.put(lane, values) }
+}
+
+pub fn Block.set_limits(edit self, lane: Lane16, limits: Limits) {
+  @growths[lane] = limits.growth
+  @outsides[lane] = limits.outside
+  @least_growths[lane] = limits.least_growth
+  @widest.growth = max(@widest.growth, limits.growth)
+  @widest.outside = max(@widest.outside, limits.outside)
+}
+
+inline fn Block.limits(self, lane: Lane16) -> Limits {
+  Limits { growth: @growths[lane], outside: @outsides[lane], least_growth: @least_growths[lane] }
 }
 
 // Pairs of one block's lanes with another's. `open[own]` has a bit for each lane that `own` hasn't
-// been ruled out with, and `products` has their estimated correlations so far.
-pub data Tile { open: [u16; lanes] = [0; lanes], products: Table = [[0.0; lanes]; lanes] }
+// been ruled out with. For those, `needs` has the correlation that their cores need, and `products`
+// has as much of it as has been added up.
+pub data Tile {
+  open: [u16; lanes] = [0; lanes],
+  needs: Table = [[0.0; lanes]; lanes],
+  products: Table = [[0.0; lanes]; lanes],
+}
 
-// Has a bit for each lane that's in use.
-pub fn Block.occupied(self) -> u16 { u16((1 << @ids.size) - 1) }
-
-// Closes the tile's pairs whose correlations can't reach the cutoff in either direction. Returns
-// the lanes of ours that are still in a pair.
+// Closes the tile's pairs that can't reach the cutoff while both keep within their limits. It looks
+// at our lanes in `owns`, and returns those that are still in a pair.
 pub simd fn Block.screen(self, other: Block, cutoff: F32, owns: u16, edit tile: Tile) -> u16 {
   theirs = other.components
   var left = narrow(edit tile.open, owns, own => {
-    var known = [F32(0); lanes]
+    var known = [F32(0); lanes], needs = [F32(0); lanes]
     for k in 0..wave_count {
       for lane in 0..lanes {
         known[lane] = theirs[k][lane].mul_add(@components[k][own], known[lane])
       }
     }
 
-    masks.bitmask_x16(lane => known[lane].abs() + @rests[own] * other.rests[lane] >= cutoff)
+    for lane in 0..lanes {
+      needs[lane] = leeway.needed(@limits(own), other.limits(lane), cutoff)
+    }
+
+    tile.needs[own] = needs
+    tile.products[own] = [0.0; lanes]
+    masks.bitmask_x16(lane => known[lane].abs() + @rests[own] * other.rests[lane] >= needs[lane])
   })
 
   if left == 0 { return 0 }
-  each_bit(left, own => { tile.products[own] = [0.0; lanes] })
-  @samples.add_products(other.samples, 0, @rows.glimpse, left, edit tile.products)
+  our_samples = @samples else return left
+  their_samples = other.samples else return left
+  our_samples.add_products(their_samples, 0, @rows.glimpse, left, edit tile.products)
   left = narrow(edit tile.open, left, own => masks.bitmask_x16(lane => {
     tile.products[own][lane].abs() + @unseen[own] * other.unseen[lane] + @error(own, other, lane)
-      >= cutoff
+      >= tile.needs[own][lane]
   }))
 
   if left == 0 { return 0 }
-  @samples.add_products(other.samples, @rows.glimpse, @rows.all, left, edit tile.products)
+  our_samples.add_products(their_samples, @rows.glimpse, @rows.all, left, edit tile.products)
   narrow(edit tile.open, left, own => masks.bitmask_x16(lane => {
-    tile.products[own][lane].abs() + @error(own, other, lane) >= cutoff
+    tile.products[own][lane].abs() + @error(own, other, lane) >= tile.needs[own][lane]
   }))
 }
 

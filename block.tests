@@ -3,13 +3,10 @@ import ./summary { Waves }
 import ./tests/plain { normalized, pearson }
 
 fn block_of(series: [List<F64>], cutoff: F64) -> Block {
-  rows = Rows.new(series[0].size, cutoff)
-  var block = Block.new(rows)
-  for id, readings in series {
+  var block = Block.new(Rows.new(series[0].size, cutoff))
+  for lane, readings in series {
     unit = normalized(readings)
-    var padded = unit.map(x => F32(x))
-    padded.grow_to(2 * rows.all, 0.0)
-    block.add(id, Summary.of(unit, Waves.new(unit.size)), padded)
+    block.put(lane, Summary.of(unit, Waves.new(unit.size)), unit)
   }
 
   block
@@ -26,8 +23,8 @@ test "a screen keeps the pairs that reach the cutoff, and few that don't" {
   })
 
   (ours, theirs) = (block_of(series[..16], cutoff), block_of(series[16..], cutoff))
-  var tile = Tile { open: [theirs.occupied(); lanes] }
-  left = ours.screen(theirs, F32(cutoff), ours.occupied(), edit tile)
+  var tile = Tile { open: [0x1fff; lanes] }
+  left = ours.screen(theirs, F32(cutoff), 0xffff, edit tile)
   for own, a in series[..16] {
     expect ((left >> own) & 1 == 1) == (tile.open[own] != 0)
     for lane, b in series[16..] {
@@ -43,7 +40,8 @@ test "a glimpse of a fifth of the window rules out nearly all unrelated noises" 
   noises = List.filled_by(32, _ => List.filled_by(256, _ => rng.normal()))
   (ours, theirs) = (block_of(noises[..16], 0.9), block_of(noises[16..], 0.9))
   expect ours.rows == Rows { glimpse: 27, all: 128 }
-  ours.samples.add_products(theirs.samples, 0, ours.rows.glimpse, 0xffff, edit products)
+  (some(our_samples), some(their_samples)) = (ours.samples, theirs.samples) else panic("both vary")
+  our_samples.add_products(their_samples, 0, ours.rows.glimpse, 0xffff, edit products)
   for own, row in products {
     for lane, seen in row {
       passed += Int(seen.abs() + ours.unseen[own] * theirs.unseen[lane] >= 0.9)

@@ -33,6 +33,8 @@ fn Grid.point_of(self, summary: Summary) -> [F32; wave_count] {
   arrays.map(summary.components, component => sign * component)
 }
 
+pub fn Grid.cell_count(self) -> Int { 1 << (@axes.size * halvings) }
+
 // Cells are numbered in Z-order, so that a run of them stays close together.
 pub fn Grid.cell_of(self, summary: Summary) -> Int {
   point = @point_of(summary)

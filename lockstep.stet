@@ -4,11 +4,10 @@
 pub module
 
 import ./ledger { Ledger }
-import ./search
+import ./search { Search }
 import ./series { Series }
 import ./step { Step }
 import ./streak { Window }
-import ./summary { Waves }
 import ./sums { Weights }
 
 pub type Pair = ledger.Pair
@@ -49,9 +48,9 @@ pub data Report { events: List<Event>, constant: List<Size>, incomplete: List<Si
 pub type Watcher {
   window: Window,
   cutoff: F64,
-  waves: Waves,
   series: List<Series>,
   steps: List<Step>,
+  search: Search,
   ledger: Ledger,
 }
   claim every one in @series { one.streak.window == @window }
@@ -70,12 +69,13 @@ pub fn Watcher.new(series_count: Int, window: Int, threshold: F64) -> Watcher fa
   if series_count < 0 { fail :negative_series_count }
   if window < 2 { fail :window_too_short }
   if not (0.0 < threshold <= 1.0) { fail :threshold_out_of_range }
+  cutoff = threshold * (1.0 - allowance)
   Watcher {
     window,
-    cutoff: threshold * (1.0 - allowance),
-    waves: Waves.new(window),
+    cutoff,
     series: List.filled(series_count, Series.new(window)),
-    steps: List.filled(series_count, step.broken),
+    steps: List.filled(series_count, step.idle),
+    search: Search.new(window, cutoff),
     ledger: Ledger.new(),
   }
 }
@@ -129,7 +129,8 @@ pub fn Watcher.tick(edit self, readings: [F64]) -> Report fails WrongReadingCoun
   for id, reading in readings { @steps[id] = @series[id].add(reading, weights) }
 
   // allow(slow-guard): checking that the matches are in order costs far less than finding them.
-  events = @ledger.update(@steps, search.find_matches(@series, @waves, @cutoff), @cutoff)
+  events = @ledger.update(@steps, @search.advance(@series, @steps), @cutoff)
+  @search.follow_stops(events, @steps)
   Report {
     events,
     constant: with_status(@series, :constant),

@@ -1,7 +1,6 @@
 // One series' window of readings, with its status and its sliding sums.
 import ./step { Step }
 import ./streak { Status, Streak, Window }
-import ./summary { Summary, Waves }
 import ./sums { Sums, Weights }
 
 // Each reading overwrites the oldest one in `ring`. Series that get their readings together have
@@ -16,7 +15,7 @@ pub fn Series.new(window: Window) -> Series {
   Series { streak: Streak.new(window), ring: List.filled(window, 0.0), next_slot: 0, sums: none }
 }
 
-// The step is broken unless the series was varying and still is, with sums that haven't worn out.
+// The step is broken if the series has just begun to vary, or its sums have worn out.
 pub inline fn Series.add(edit self, reading: F64, weights: Weights) -> Step {
   claim @streak.window == old @streak.window
   claim identical(@streak.readings, old @streak.readings + [reading])
@@ -27,7 +26,7 @@ pub inline fn Series.add(edit self, reading: F64, weights: Weights) -> Step {
   @streak.add(reading)
   if @streak.status() != :varying {
     @sums = none
-    return step.broken
+    return step.idle
   }
 
   if edit @sums is some(kept) {
@@ -41,14 +40,17 @@ pub inline fn Series.add(edit self, reading: F64, weights: Weights) -> Step {
 
 pub fn Series.status(self) -> Status { @streak.status() }
 
-// The window from its oldest reading on, with its mean taken off and its length made 1. It's none
-// unless the series is varying.
-pub fn Series.unit_vector(self) -> List<F64>? {
-  (try @sums).normalize(@ring[@next_slot..] + @ring[..@next_slot])
+// The latest readings, from the oldest of them on.
+pub fn Series.latest(self, count: Size) -> List<F64> {
+  @ring.last_items(max(count - @next_slot, 0)) + @ring[..@next_slot].last_items(count)
 }
 
-// It's none unless the series is varying.
-pub fn Series.summary(self, waves: Waves) -> Summary? { Summary.of(try @unit_vector(), waves) }
+// The length of a part of the window, over that of the whole, each with its own mean taken off.
+// `part` is none if it's constant. The result is none unless the series is varying.
+pub fn Series.share_of(self, part: Sums?) -> F64? {
+  whole = try @sums
+  (part else return 0.0).length_over(whole)
+}
 
 // Compares the two windows in full. It's none unless both series are varying.
 pub fn Series.correlation(self, other: Series) -> F64? {

@@ -1,5 +1,4 @@
 import random
-import ./summary { Waves }
 import ./tests/plain { Distortion, distort, normalized, pearson }
 
 fn series_of(window: Window, readings: [F64]) -> Series {
@@ -26,10 +25,10 @@ test "a spike leaves no trace once it's out of the window" {
   expect a.correlation(b) is some(r) and r.is_near(0.5, 1e-14)
 }
 
-// Feeds a distorted walk and a noisy copy of it, and checks the summary and the correlation at
+// Feeds a distorted walk and a noisy copy of it, and checks the unit vector and the correlation at
 // every tick, both in full and as the steps carry it.
 fn expect_accuracy(window: Window, distortion: Distortion, ticks: Int) {
-  (waves, weights) = (Waves.new(window), Weights.of(window))
+  weights = Weights.of(window)
   var rng = random.new(window), level = 0.0, compared = 0, carried = F64.nan()
   var a = Series.new(window), b = Series.new(window), xs = List<F64>(), ys = List<F64>()
   for tick in 0..ticks {
@@ -41,24 +40,21 @@ fn expect_accuracy(window: Window, distortion: Distortion, ticks: Int) {
     if carried.is_nan() { carried = found }
     expected = pearson(xs.last_items(window), ys.last_items(window))
     expect (found - expected).abs() < 1e-11 and (carried - expected).abs() < 1e-11
-    expect_summary(a, xs.last_items(window), waves)
+    expect_unit_vector(a, xs.last_items(window))
     compared += 1
   }
 
   expect compared > ticks / 10
 }
 
-fn expect_summary(series: Series, readings: [F64], waves: Waves) {
-  kept = series.summary(waves) else panic("the series is varying")
-  for k, component in Summary.of(normalized(readings), waves).components {
-    expect (kept.components[k] - component).abs() < 1e-7
-  }
-
-  unit = series.unit_vector() else panic("the series is varying")
+fn expect_unit_vector(series: Series, readings: [F64]) {
+  var unit = series.latest(readings.size)
+  expect unit == readings
+  (series.sums else panic("the series is varying")).normalize(edit unit)
   for at, component in normalized(readings) { expect (unit[at] - component).abs() < 1e-9 }
 }
 
-test "awkward readings don't spoil a correlation or a summary" {
+test "awkward readings don't spoil a correlation or a unit vector" {
   expect_accuracy(each(2, 3, 10, 50), each(Distortion.all), 600)
 }
 

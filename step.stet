@@ -7,10 +7,14 @@
 // over its length now. The readings that enter and leave are centered, and in units of that length.
 pub data Step { shrink: F64, entering: F64, leaving: F64 }
 
-// The step of a series whose correlations can't be carried over this tick. It turns them to NaN.
+// The step of a varying series whose correlations can't be carried over this tick. It turns them to
+// NaN.
 pub const broken = Step { shrink: F64.nan(), entering: F64.nan(), leaving: F64.nan() }
 
-pub fn Step.is_broken(self) -> Bool { @shrink.is_nan() }
+// The step of a series that isn't varying. It turns correlations to 0.
+pub const idle = Step { shrink: 0.0, entering: 0.0, leaving: 0.0 }
+
+pub fn Step.is_idle(self) -> Bool { @shrink == 0.0 }
 
 pub inline fn carry(correlation: F64, a: Step, b: Step) -> F64 {
   correlation * (a.shrink * b.shrink) + (a.entering * b.entering - a.leaving * b.leaving)

@@ -50,7 +50,16 @@ pub fn Streak.add(edit self, reading: F64) {
 pub fn Streak.status(self) -> Status {
   claim result == status_of(@readings, @window)
 
-  if @present < @window { :incomplete } else if @equal == @window { :constant } else { :varying }
+  @status_over(@window)
+}
+
+// The status that the series would have with a shorter window.
+pub fn Streak.status_over(self, count: Window) -> Status {
+  require count <= @window
+
+  claim result == status_of(@readings, count)
+
+  if @present < count { :incomplete } else if @equal >= count { :constant } else { :varying }
 }
 
 // The status that a series should have, given all of its readings so far.

@@ -87,10 +87,14 @@ pub fn Sums.is_worn(self) -> Bool {
   not (@wear < largest_wear and @wear <= wear_limit * @length * @length)
 }
 
-// Some of the window's readings, as components of its unit vector.
-pub fn Sums.normalize(self, readings: [F64]) -> List<F64> {
+pub fn Sums.length_over(self, whole: Sums) -> F64 {
+  @length / whole.length * (whole.frame.scale / @frame.scale)
+}
+
+// Turns readings into components of the unit vector.
+pub simd fn Sums.normalize(self, edit readings: [F64]) {
   shrink = 1.0 / @length
-  readings.map(reading => (@frame.place(reading) - @mean) * shrink)
+  for edit reading in readings { reading = (@frame.place(reading) - @mean) * shrink }
 }
 
 // Pearson's correlation of two windows, whose readings are in the same order.

@@ -1,0 +1,48 @@
+// Says which pairs can't bond for a while, so that one survey covers many ticks.
+//
+// A survey's core is the readings that will stay in the window until the next survey. At any tick,
+// a series' unit vector is its core's, times some share `c`, plus a perpendicular part of length
+// `s`. If two cores' correlation is R, that of the windows is at most
+//
+//     c c' |R| + s s', which is at most 1 - c c' (1 - |R|).
+//
+// So a pair whose cores are far enough apart stays unbonded, as long as both shares stay in range.
+
+// The range of a series' share.
+pub data Leeway { least: F64, most: F64 }
+
+// `expected` is the squared length that's expected outside the core, over the core's own, and
+// `usual` is what that would be for noise. Any range around the share is right. A wider one lets
+// more pairs through, and a narrower one is left more often.
+pub fn Leeway.around(share: F64, expected: F64, usual: F64) -> Leeway {
+  excess = 1.3 * max(1.0 / (share * share) - 1.0, expected) + 1.0 * usual
+  least = 1.0 / (1.0 + excess).sqrt()
+  Leeway { least: if least < 0.1 { 0.0 } else { least }, most: 0.25 + 2.0 * share }
+}
+
+pub fn Leeway.has(self, share: F64) -> Bool { @least <= share <= @most }
+
+// Whether so much of the window may be outside the core that the core rules few pairs out.
+pub fn Leeway.is_wide(self) -> Bool { @least < 0.5 }
+
+// A leeway, in the terms that `needed` uses: the most that 1 / c and s can be, and the least 1 / c.
+pub data Limits { growth: F32, outside: F32, least_growth: F32 }
+
+pub fn Leeway.limits(self) -> Limits {
+  Limits {
+    growth: F32(1.0 / @least),
+    outside: F32((1.0 - @least * @least).sqrt()),
+    least_growth: F32(1.0 / min(@most, 1.0)),
+  }
+}
+
+// The cutoff for `needed`, lowered by more than F32s can round by.
+pub fn rough(cutoff: F64) -> F32 { F32(cutoff - 1e-5) }
+
+// The least correlation that two cores need, in either direction, for their windows' to reach the
+// cutoff. The second bound is for a series with a spike, which the first would let pair with any.
+pub inline fn needed(a: Limits, b: Limits, cutoff: F32) -> F32 {
+  by_distance = 1.0 - (1.0 - cutoff) * a.growth * b.growth
+  by_shares = (cutoff - a.outside * b.outside) * a.least_growth * b.least_growth
+  if by_distance > by_shares { by_distance } else { by_shares }
+}

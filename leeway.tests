@@ -1,0 +1,33 @@
+import random
+import ./tests/plain { pearson }
+
+fn length(readings: [F64]) -> F64 {
+  mean = readings.sum() / F64(readings.size)
+  readings.sum(x => (x - mean) * (x - mean)).sqrt()
+}
+
+test "a share is in the leeway around it" {
+  share = each(0.0, 1e-200, 0.05, 0.1, 0.2, 0.5, 0.99, 1.0)
+  expect Leeway.around(share, each(0.0, 0.2, 4.0), each(0.0, 0.1)).has(share)
+}
+
+// The readings outside the cores are alike in both series, and of any size, as is worst.
+test "the cores of a pair that reaches the cutoff have what's needed" {
+  var rng = random.new(each(1..=4))
+  for _ in 0..500 {
+    (likeness, height) = (3.0 * rng.normal(), rng.normal().ldexp(rng.between(-3, 6)))
+    a = List.filled_by(12, at => if at < 10 { rng.normal() } else { height })
+    b = List.filled_by(12, at => likeness * a[at] + if at < 10 { rng.normal() } else { 0.0 })
+    limits = [a, b].map(x => Leeway.around(length(x[..10]) / length(x), 0.0, 0.0).limits())
+    need = needed(limits[0], limits[1], rough(pearson(a, b).abs()))
+    expect pearson(a[..10], b[..10]).abs() >= F64(need)
+  }
+}
+
+test "steady series need nearly the cutoff, and a lone spike can't pair with them" {
+  steady = Leeway.around(0.95, 0.1, 0.1).limits()
+  spike = Leeway.around(0.0, 0.0, 0.1).limits()
+  expect needed(steady, steady, 0.9) > 0.86
+  expect needed(steady, spike, 0.9) > 1.0
+  expect needed(spike, spike, 0.9) <= 0.0
+}

@@ -1,0 +1,54 @@
+// What a survey knows of one series, from the readings that stay in its window until the next.
+import math
+import ./leeway { Leeway }
+import ./series { Series }
+import ./summary { Summary, Waves, wave_count }
+import ./sums { Sums }
+
+// A window's oldest `stride` readings leave before the next survey, and the others are its core.
+pub data Plan { stride: Size, waves: Waves }
+
+pub fn Plan.new(window: Size, stride: Size) -> Plan {
+  Plan { stride, waves: Waves.new(window - stride) }
+}
+
+pub fn Plan.core_size(self) -> Size { @waves.size }
+
+pub fn Plan.leeway(self, share: F64, expected: F64) -> Leeway {
+  Leeway.around(share, expected, usual: F64(@stride) / F64(@core_size()))
+}
+
+// `core` is none if the core is constant. `share` is the core's share of the window's length, and
+// is none if the series isn't varying, though it may be before the next survey.
+pub data Portrait { id: Size, core: Sums?, summary: Summary, share: F64?, leeway: Leeway }
+
+// It's none if the core is incomplete, as the series then can't be paired before the next survey.
+pub fn Portrait.of(id: Size, series: Series, plan: Plan) -> Portrait? {
+  var core: Sums? = none, summary = Summary { components: [0.0; wave_count], rest: 0.0 }
+  var expected = 0.0
+  match series.streak.status_over(plan.core_size()) {
+    :incomplete => return none
+    :constant => {}
+    :varying => {
+      var readings = series.latest(plan.core_size())
+      sums = Sums.of(readings)
+      sums.normalize(edit readings)
+      (core, summary) = (sums, Summary.of(readings, plan.waves))
+
+      // The next readings are likely to be as far from the mean as the last ones.
+      expected = math.sum_of(readings.last_items(plan.stride), x => x * x)
+    }
+  }
+
+  share = series.share_of(core)
+  Portrait { id, core, summary, share, leeway: plan.leeway(share else 1.0, expected) }
+}
+
+// Series of a kind are kept together, so that the few that can be near anything, and those that
+// need nothing, don't spoil the others' blocks.
+pub type Kind = steady | unsteady | waiting | flat
+
+pub fn Portrait.kind(self) -> Kind {
+  if @core is none { return :flat }
+  if @share is none { :waiting } else if @leeway.is_wide() { :unsteady } else { :steady }
+}

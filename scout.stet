@@ -1,0 +1,96 @@
+// One core's part of the search: the pairs that it has found to be near the cutoff.
+import ./block { Tile, each_bit }
+import ./ledger { Match, Pair }
+import ./leeway
+import ./patch { Patch }
+import ./samples { lanes }
+import ./series { Series }
+import ./step { Step }
+
+// Some lanes of the patch at an index.
+pub data Group { at: Size, lanes: u16 }
+
+// `fringe` has pairs that are short of the cutoff, with their exact correlations. `matches` has
+// those that have reached it at this tick.
+pub type Scout { cutoff: F64, fringe: List<Match> = [], pub matches: List<Match> = [] }
+
+pub fn Scout.new(cutoff: F64) -> Scout { Scout { cutoff } }
+
+// Moves on by a tick. `lapsed` are more pairs to follow, as they were at the tick before.
+pub simd fn Scout.advance(edit self, steps: [Step], lapsed: [Match]) {
+  @fringe.extend(lapsed)
+  var at: Size = 0
+  while at < @fringe.size {
+    edit near = @fringe[at]
+    near.correlation = step.carry(near.correlation, steps[near.pair.first], steps[near.pair.second])
+    if near.correlation.abs() < @cutoff {
+      at += 1
+      continue
+    }
+
+    // The steps may also have made it NaN, and the pair is then screened again as a stray's.
+    Match { pair, correlation } = @fringe.swap_remove(at)
+    if not correlation.is_nan() {
+      @matches.push(Match { pair, correlation: correlation.clamp(-1.0, 1.0) })
+    }
+  }
+}
+
+// Screens the pairs within a patch, and those between it and the patches after it.
+pub simd fn Scout.survey(edit self, all: [Series], patches: [Patch], at: Size) {
+  ours = patches[at]
+  if ours.varying == 0 { return }
+  cutoff = leeway.rough(@cutoff)
+  var tile = Tile {}
+  for later, other in patches[at..] {
+    if not ours.is_near(other, cutoff) { continue }
+    tile.open = [other.varying; lanes]
+    if later == 0 {
+      for own in 0..lanes { tile.open[own] &= u16(0xfffe) <<% own }
+    }
+
+    each_bit(ours.block.screen(other.block, cutoff, ours.varying, edit tile), own => {
+      each_bit(tile.open[own], lane => @compare_in_full(all, ours.id(own), other.id(lane)))
+    })
+  }
+}
+
+// Screens the pairs between the strays and the patch at an index. `its_strays` are that one's own.
+pub simd fn Scout.chase(
+  edit self,
+  all: [Series],
+  patches: [Patch],
+  strays: [Group],
+  at: Size,
+  its_strays: u16,
+  edit tile: Tile,
+) {
+  (other, cutoff) = (patches[at], leeway.rough(@cutoff))
+  for group in strays {
+    ours = patches[group.at]
+    if not ours.is_near(other, cutoff) { continue }
+
+    // A pair of two strays is left to the earlier one.
+    each_bit(group.lanes, own => {
+      earlier: u16 = if at == group.at {
+        ~(u16(0xfffe) <<% own)
+      } else if at < group.at {
+        0xffff
+      } else {
+        0
+      }
+
+      tile.open[own] = other.varying & ~(its_strays & earlier)
+    })
+
+    each_bit(ours.block.screen(other.block, cutoff, group.lanes, edit tile), own => {
+      each_bit(tile.open[own], lane => @compare_in_full(all, ours.id(own), other.id(lane)))
+    })
+  }
+}
+
+fn Scout.compare_in_full(edit self, all: [Series], a: Size, b: Size) {
+  correlation = all[a].correlation(all[b]) else return
+  found = Match { pair: Pair { first: min(a, b), second: max(a, b) }, correlation }
+  if correlation.abs() < @cutoff { @fringe.push(found) } else { @matches.push(found) }
+}
