@@ -9,14 +9,16 @@ import ./leeway { Limits }
 import ./samples { Floats, Samples, Table, lanes }
 import ./summary { Summary, slack, wave_count }
 
-// How a block's rows of samples are divided. The first `glimpse` of them are the glimpse.
-pub data Rows { glimpse: Size, all: Size }
+// How a block's rows of samples are divided. The first `core` of them are the core's, and begin
+// with the glimpse. The others are for the edge, which is the rest of the window at the survey.
+pub data Rows { glimpse: Size, core: Size, all: Size }
 
 // Unrelated noises use up the distance that the cutoff allows in a share of their readings of
 // 1 - cutoff, on average. The glimpse adds a margin to that.
-pub fn Rows.new(readings: Size, cutoff: F64) -> Rows {
-  all = samples.rows_for(readings)
-  Rows { glimpse: (1.5 * (1.0 - cutoff) * F64(all) + 8.0).to_int_clamped(0, all), all }
+pub fn Rows.new(core_size: Size, edge_size: Size, cutoff: F64) -> Rows {
+  core = samples.rows_for(core_size)
+  glimpse = (1.8 * (1.0 - cutoff) * F64(core) + 8.0).to_int_clamped(0, core)
+  Rows { glimpse, core, all: core + samples.rows_for(edge_size) }
 }
 
 // The lanes describe cores (leeway.stet), and are all zeros for a constant one. `unseen` is the
@@ -26,7 +28,7 @@ pub type Block {
   components: [Floats; wave_count] = [[0.0; lanes]; wave_count],
   rests: Floats = [0.0; lanes],
   unseen: Floats = [0.0; lanes],
-  errors: Floats = [0.0; lanes],
+  pub readonly errors: Floats = [0.0; lanes],
   growths: Floats = [1.0; lanes],
   outsides: Floats = [0.0; lanes],
   least_growths: Floats = [1.0; lanes],
@@ -37,8 +39,8 @@ pub type Block {
 
 pub fn Block.new(rows: Rows) -> Block { Block { rows } }
 
-// Fills a lane from a core's summary and unit vector.
-pub simd fn Block.put(edit self, lane: Lane16, summary: Summary, unit: [F64]) {
+// Fills a lane from a core's summary and unit vector. `edge` is in the same units, or is empty.
+pub simd fn Block.put(edit self, lane: Lane16, summary: Summary, unit: [F64], edge: [F64]) {
   for k, component in summary.components { @components[k][lane] = component }
   @rests[lane] = summary.rest
   seen = math.sum_of(unit.first_items(2 * @rows.glimpse), x => x * x)
@@ -46,6 +48,7 @@ pub simd fn Block.put(edit self, lane: Lane16, summary: Summary, unit: [F64]) {
 
   var values = List.filled(2 * @rows.all, F32(0))
   for at, component in unit { values[at] = F32(component) }
+  for at, component in edge { values[2 * @rows.core + at] = F32(component) }
   if @samples is none { @samples = Samples.new(@rows.all) }
   if edit @samples is some(kept) { @errors[lane] = kept.put(lane, values) }
 }
@@ -102,10 +105,17 @@ pub simd fn Block.screen(self, other: Block, cutoff: F32, owns: u16, edit tile: 
   }))
 
   if left == 0 { return 0 }
-  our_samples.add_products(their_samples, @rows.glimpse, @rows.all, left, edit tile.products)
+  our_samples.add_products(their_samples, @rows.glimpse, @rows.core, left, edit tile.products)
   narrow(edit tile.open, left, own => masks.bitmask_x16(lane => {
     tile.products[own][lane].abs() + @error(own, other, lane) >= tile.needs[own][lane]
   }))
+}
+
+// Adds the edges' products to a screened tile's, for our lanes in `owns`.
+pub fn Block.add_edges(self, other: Block, owns: u16, edit tile: Tile) {
+  our_samples = @samples else return
+  their_samples = other.samples else return
+  our_samples.add_products(their_samples, @rows.core, @rows.all, owns, edit tile.products)
 }
 
 // The most that the samples' product of two unit vectors can be off by.

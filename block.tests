@@ -3,10 +3,10 @@ import ./summary { Waves }
 import ./tests/plain { normalized, pearson }
 
 fn block_of(series: [List<F64>], cutoff: F64) -> Block {
-  var block = Block.new(Rows.new(series[0].size, cutoff))
+  var block = Block.new(Rows.new(series[0].size, 0, cutoff))
   for lane, readings in series {
     unit = normalized(readings)
-    block.put(lane, Summary.of(unit, Waves.new(unit.size)), unit)
+    block.put(lane, Summary.of(unit, Waves.new(unit.size)), unit, edge: [])
   }
 
   block
@@ -35,11 +35,11 @@ test "a screen keeps the pairs that reach the cutoff, and few that don't" {
   }
 }
 
-test "a glimpse of a fifth of the window rules out nearly all unrelated noises" {
+test "a glimpse of a quarter of the window rules out nearly all unrelated noises" {
   var rng = random.new(1), products = [[F32(0); lanes]; lanes], passed = 0
   noises = List.filled_by(32, _ => List.filled_by(256, _ => rng.normal()))
   (ours, theirs) = (block_of(noises[..16], 0.9), block_of(noises[16..], 0.9))
-  expect ours.rows == Rows { glimpse: 27, all: 128 }
+  expect ours.rows == Rows { glimpse: 31, core: 128, all: 128 }
   (some(our_samples), some(their_samples)) = (ours.samples, theirs.samples) else panic("both vary")
   our_samples.add_products(their_samples, 0, ours.rows.glimpse, 0xffff, edit products)
   for own, row in products {

@@ -1,59 +1,116 @@
 // Up to sixteen series from neighboring cells of the grid, as they go from one survey to the next.
 import masks { Lane16 }
+import math
 import ./block { Block, Rows, Tile, each_bit }
 import ./grid { Grid, Region }
 import ./leeway { Leeway }
 import ./portrait { Plan, Portrait }
+import ./samples { Floats, lanes }
 import ./series { Series }
 import ./step { Step }
+import ./strips { Steps }
 import ./sums { Sums }
 
 // A series' core's share of its window, with the range that it has been screened for.
 type Member { id: Size, share: F64, leeway: Leeway }
 
-// `varying` has a bit for each lane whose series can be paired at this tick.
+// Each mask has a bit for some lanes. The `varying` series can be paired at this tick. The others
+// are as of the survey: the `steady` series have samples of their whole windows, so strips can
+// follow them, and the `settled` ones had their bonds carried. `error` and `growth` are the most
+// that any steady lane has.
 pub type Patch {
   region: Region,
   pub readonly block: Block,
-  members: List<Member>,
-  cores: List<Sums?>,
-  pub readonly varying: u16,
+  members: List<Member> = [],
+  cores: List<Sums?> = [],
+  shares: Floats = [0.0; lanes],
+  pub readonly varying: u16 = 0,
+  pub readonly steady: u16 = 0,
+  pub readonly settled: u16 = 0,
+  error: F32 = 0.0,
+  growth: F32 = 1.0,
 }
 
-pub fn Patch.of(portraits: [Portrait], all: [Series], grid: Grid, plan: Plan, rows: Rows) -> Patch {
-  var patch = Patch {
-    region: Region.empty(),
-    block: Block.new(rows),
-    members: portraits.map(one => Member {
-      id: one.id,
-      share: one.share else 0.0,
-      leeway: one.leeway,
-    }),
-    cores: portraits.map(one => one.core),
-    varying: 0,
-  }
-
-  for lane, one in portraits {
-    grid.widen(edit patch.region, one.summary)
-    patch.block.set_limits(lane, one.leeway.limits())
-    patch.varying |= u16(one.share is not none) << lane
-    core = one.core else continue
-    var readings = all[one.id].latest(plan.core_size())
-    core.normalize(edit readings)
-    patch.block.put(lane, one.summary, readings)
-  }
-
+pub fn Patch.new(rows: Rows) -> Patch {
+  var patch = Patch { region: Region.empty(), block: Block.new(rows) }
+  patch.members.reserve_exact(lanes)
+  patch.cores.reserve_exact(lanes)
   patch
+}
+
+// Gives a series the next lane.
+pub fn Patch.add(
+  edit self,
+  one: Portrait,
+  series: Series,
+  is_settled: Bool,
+  grid: Grid,
+  plan: Plan,
+) {
+  require @members.size < lanes
+
+  lane = @members.size
+  @members.push(Member { id: one.id, share: one.share else 0.0, leeway: one.leeway })
+  @cores.push(one.core)
+  @shares[lane] = F32(one.share else 0.0)
+  @varying |= u16(one.share is not none) << lane
+  @settled |= u16(is_settled) << lane
+  grid.widen(edit @region, one.summary)
+  limits = one.leeway.limits()
+  @block.set_limits(lane, limits)
+
+  core = one.core else return
+  edge_size = if one.kind() == :steady { plan.stride } else { 0 }
+  var readings = series.latest(edge_size + plan.core_size())
+  core.normalize(edit readings)
+  center_edge(edit readings[..edge_size], readings.size)
+  @block.put(lane, one.summary, readings[edge_size..], edge: readings[..edge_size])
+  if one.kind() == :steady {
+    @steady |= u16(1) << lane
+    (@error, @growth) = (max(@error, @block.errors[lane]), max(@growth, limits.growth))
+  }
+}
+
+// An edge comes centered on its core's mean, and not on the window's. Taking off this much of its
+// own mean makes up for that, so that the products of cores and edges add up to those of the
+// windows.
+fn center_edge(edit edge: [F64], window: Size) {
+  if edge.is_empty() { return }
+  size = F64(edge.size)
+  shift = (1.0 - (1.0 - size / F64(window)).sqrt()) * math.sum(edge) / size
+  for edit component in edge { component -= shift }
+}
+
+// The correlations of one of our steady lanes with the other's steady lanes, from a tile's products
+// of their whole windows.
+pub inline fn Patch.estimates(self, own: Lane16, other: Patch, tile: Tile) -> Floats {
+  var row = tile.products[own]
+  for lane in 0..lanes { row[lane] *= @shares[own] * other.shares[lane] }
+  row
+}
+
+// The most that such an estimate can be off by, while a strip carries it to the next survey. Errors
+// count for more when a window shrinks, which its leeway limits.
+pub fn Patch.margin(self, other: Patch, plan: Plan) -> F32 {
+  (@error + other.error * (1.0 + @error) + strips.drift(plan.stride)) * @growth * other.growth
 }
 
 pub fn Patch.id(self, lane: Lane16) -> Size { @members[lane].id }
 
 // Moves on by a tick. Returns the lanes of the strays, whose pairs have to be screened again: the
-// series whose steps are broken, and those that have left their leeway. Each gets a new one.
-pub fn Patch.advance(edit self, all: [Series], steps: [Step], plan: Plan) -> u16 {
+// series whose steps are broken, and those that have left their leeway. Each gets a new one, and
+// a broken step in `rough`, which takes it out of the strips.
+pub fn Patch.advance(
+  edit self,
+  all: [Series],
+  steps: [Step],
+  plan: Plan,
+  edit rough: Steps,
+) -> u16 {
   var varying: u16 = 0, strays: u16 = 0
   for lane, edit member in @members {
     taken = steps[member.id]
+    rough.set(lane, taken)
     member.share *= taken.shrink
     varying |= u16(not taken.is_idle()) << lane
     strays |= u16(not member.leeway.has(member.share)) << lane
@@ -65,6 +122,7 @@ pub fn Patch.advance(edit self, all: [Series], steps: [Step], plan: Plan) -> u16
     member.share = all[member.id].share_of(@cores[lane]) else panic("the series is varying")
     member.leeway = plan.leeway(member.share, expected: 0.0)
     @block.set_limits(lane, member.leeway.limits())
+    rough.set(lane, step.broken)
   })
 
   strays & varying

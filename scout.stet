@@ -1,23 +1,38 @@
 // One core's part of the search: the pairs that it has found to be near the cutoff.
+import masks
 import ./block { Tile, each_bit }
 import ./ledger { Match, Pair }
 import ./leeway
 import ./patch { Patch }
+import ./portrait { Plan }
 import ./samples { lanes }
 import ./series { Series }
 import ./step { Step }
+import ./strips { Head, Steps, Strips }
 
 // Some lanes of the patch at an index.
 pub data Group { at: Size, lanes: u16 }
 
-// `fringe` has pairs that are short of the cutoff, with their exact correlations. `matches` has
-// those that have reached it at this tick.
-pub type Scout { cutoff: F64, fringe: List<Match> = [], pub matches: List<Match> = [] }
+// The strips have pairs that are well short of the cutoff. `fringe` has those that have come close,
+// with their exact correlations. `matches` has those that have reached it at this tick.
+pub type Scout {
+  cutoff: F64,
+  strips: Strips = Strips.new(),
+  fringe: List<Match> = [],
+  pub matches: List<Match> = [],
+}
 
 pub fn Scout.new(cutoff: F64) -> Scout { Scout { cutoff } }
 
-// Moves on by a tick. `lapsed` are more pairs to follow, as they were at the tick before.
-pub simd fn Scout.advance(edit self, steps: [Step], lapsed: [Match]) {
+// Moves the strips on by a tick. That has to come after the fringe, which it adds to.
+pub fn Scout.carry_strips(edit self, all: [Series], patches: [Patch], steps: [Steps]) {
+  for (head, lane) in @strips.advance(steps) {
+    @compare_in_full(all, patches[head.ours].id(head.own), patches[head.theirs].id(lane))
+  }
+}
+
+// Moves the fringe on by a tick. `lapsed` are more pairs for it, as they were at the tick before.
+pub simd fn Scout.carry_fringe(edit self, steps: [Step], lapsed: [Match]) {
   @fringe.extend(lapsed)
   var at: Size = 0
   while at < @fringe.size {
@@ -37,7 +52,7 @@ pub simd fn Scout.advance(edit self, steps: [Step], lapsed: [Match]) {
 }
 
 // Screens the pairs within a patch, and those between it and the patches after it.
-pub simd fn Scout.survey(edit self, all: [Series], patches: [Patch], at: Size) {
+pub simd fn Scout.survey(edit self, all: [Series], patches: [Patch], at: Size, plan: Plan) {
   ours = patches[at]
   if ours.varying == 0 { return }
   cutoff = leeway.rough(@cutoff)
@@ -49,7 +64,25 @@ pub simd fn Scout.survey(edit self, all: [Series], patches: [Patch], at: Size) {
       for own in 0..lanes { tile.open[own] &= u16(0xfffe) <<% own }
     }
 
-    each_bit(ours.block.screen(other.block, cutoff, ours.varying, edit tile), own => {
+    left = ours.block.screen(other.block, cutoff, ours.varying, edit tile)
+    if left == 0 { continue }
+    ours.block.add_edges(other.block, left & ours.steady, edit tile)
+    margin = ours.margin(other, plan)
+    (low, high) = (F32(@cutoff) - margin, F32(@cutoff) + margin)
+    each_bit(left & ours.steady, own => {
+      estimates = ours.estimates(own, other, tile)
+      open = tile.open[own] & other.steady
+      short = open & masks.bitmask_x16(lane => estimates[lane].abs() < low)
+      head = Head { ours: u32(at), theirs: u32(at + later), own: u8(own), limit: low }
+      if short != 0 { @strips.add(head, short, estimates) }
+
+      // A settled pair that's well past the cutoff is a bond already.
+      settled = if (ours.settled >> own) & 1 == 1 { other.settled } else { 0 }
+      bonded = open & settled & masks.bitmask_x16(lane => estimates[lane].abs() > high)
+      tile.open[own] &= ~(short | bonded)
+    })
+
+    each_bit(left, own => {
       each_bit(tile.open[own], lane => @compare_in_full(all, ours.id(own), other.id(lane)))
     })
   }

@@ -3,7 +3,7 @@
 // Every so often, a survey finds the pairs that could bond before the next one. In between, only
 // those are followed, and a series that does what the survey didn't allow for is screened again.
 import parallel
-import ./block { Rows, Tile }
+import ./block { Rows, Tile, each_bit }
 import ./grid { Grid }
 import ./ledger { Event, Match, Pair }
 import ./patch { Patch }
@@ -12,6 +12,7 @@ import ./samples { lanes }
 import ./scout { Group, Scout }
 import ./series { Series }
 import ./step { Step }
+import ./strips { Steps }
 
 // A longer stride means fewer surveys, but more pairs to follow. At a cutoff of 1, it's this share
 // of the window.
@@ -28,6 +29,7 @@ pub type Search {
   longest_stride: Size,
   plan: Plan,
   patches: List<Patch> = [],
+  rough_steps: List<Steps> = [],
   scouts: List<Scout> = [],
   ticks_left: Size = 0,
   strays_left: Int = 0,
@@ -45,8 +47,11 @@ pub fn Search.advance(edit self, all: [Series], steps: [Step]) -> List<Match> {
   tested claim every found in result { joins_varying(all, found.pair) }
 
   var matches = List<Match>()
-  if @ticks_left > 0 { @follow(all, steps, edit matches) }
-  if @ticks_left == 0 and steps.any(taken => not taken.is_idle()) { @survey(all, edit matches) }
+  strays: List<Group>? = if @ticks_left > 0 { @follow(all, steps, edit matches) } else { none }
+  if @ticks_left == 0 and steps.any(taken => not taken.is_idle()) {
+    @survey(all, @settled(all.size, strays), edit matches)
+  }
+
   @lapsed.clear()
   matches.sort_by_int(found => found.pair.first * all.size + found.pair.second)
   matches.dedup_by(found => found.pair)
@@ -62,12 +67,19 @@ pub fn Search.follow_stops(edit self, events: [Event], steps: [Step]) {
   }
 }
 
-fn Search.follow(edit self, all: [Series], steps: [Step], edit matches: List<Match>) {
+// Moves the last survey's pairs on by a tick, and returns the strays.
+fn Search.follow(
+  edit self,
+  all: [Series],
+  steps: [Step],
+  edit matches: List<Match>,
+) -> List<Group> {
   var stray_lanes = List.filled(@patches.size, u16(0))
   edit patches = @patches[..]
+  edit rough_steps = @rough_steps[..]
   plan = @plan
   parallel.each_index(patches.size, at => {
-    stray_lanes[at] = patches[at].advance(all, steps, plan)
+    stray_lanes[at] = patches[at].advance(all, steps, plan, edit rough_steps[at])
   })
 
   var strays = List<Group>()
@@ -77,14 +89,17 @@ fn Search.follow(edit self, all: [Series], steps: [Step], edit matches: List<Mat
     @strays_left -= lanes_set.count_ones()
   }
 
-  // If there's to be a survey, that finds the strays' pairs.
   @ticks_left = if @strays_left < 0 { 0 } else { @ticks_left - 1 }
-  if @ticks_left == 0 { strays.clear() }
-
   count = @scouts.size
   @scouts.parallel_each((turn, edit scout) => {
-    scout.advance(steps, @lapsed[turn * @lapsed.size / count..(turn + 1) * @lapsed.size / count])
-    if strays.is_empty() { return }
+    scout.carry_fringe(
+      steps,
+      @lapsed[turn * @lapsed.size / count..(turn + 1) * @lapsed.size / count],
+    )
+    scout.carry_strips(all, @patches, @rough_steps)
+
+    // If there's to be a survey, that finds the strays' pairs.
+    if strays.is_empty() or @ticks_left == 0 { return }
     var tile = Tile {}
     for at in turn..@patches.size by count {
       scout.chase(all, @patches, strays, at, stray_lanes[at], edit tile)
@@ -92,16 +107,30 @@ fn Search.follow(edit self, all: [Series], steps: [Step], edit matches: List<Mat
   })
 
   @collect(edit matches)
+  strays
 }
 
-fn Search.survey(edit self, all: [Series], edit matches: List<Match>) {
+// Says for each series whether its pairs with the other settled ones have been followed up to this
+// tick. `strays` is none if no survey covered the tick.
+fn Search.settled(self, count: Size, strays: List<Group>?) -> List<Bool> {
+  groups = strays else return List.filled(count, false)
+  var settled = List.filled(count, true)
+  for group in groups {
+    each_bit(group.lanes, lane => { settled[@patches[group.at].id(lane)] = false })
+  }
+
+  settled
+}
+
+fn Search.survey(edit self, all: [Series], settled: [Bool], edit matches: List<Match>) {
   @patches.clear()
   @scouts.clear()
-  @patches = lay_out(@plan_survey(all), all, @plan, Rows.new(@plan.core_size(), @cutoff))
+  @patches = @lay_out(@plan_survey(all), all, settled)
+  @rough_steps = List.filled(@patches.size, Steps.idle())
   count = (@patches.size / least_patches).clamp(1, most_scouts)
   @scouts = parallel.filled_by(count, turn => {
     var scout = Scout.new(@cutoff)
-    for at in turn..@patches.size by count { scout.survey(all, @patches, at) }
+    for at in turn..@patches.size by count { scout.survey(all, @patches, at, @plan) }
     scout
   })
 
@@ -128,15 +157,22 @@ fn Search.plan_survey(edit self, all: [Series]) -> List<Portrait> {
 }
 
 // Puts the series in order of cell, and cuts that order into patches.
-fn lay_out(portraits: [Portrait], all: [Series], plan: Plan, rows: Rows) -> List<Patch> {
+fn Search.lay_out(self, portraits: [Portrait], all: [Series], settled: [Bool]) -> List<Patch> {
   grid = Grid.fit(portraits.map(one => one.summary))
   var order = List.filled_by(portraits.size, at => {
     (Int(portraits[at].kind()) * grid.cell_count() + grid.cell_of(portraits[at].summary), at)
   })
 
   order.sort_by_int(entry => entry.0)
+  rows = Rows.new(@plan.core_size(), @plan.stride, @cutoff)
   parallel.map(order.chunks(lanes).list(), neighbors => {
-    Patch.of(neighbors.map(entry => portraits[entry.1]), all, grid, plan, rows)
+    var patch = Patch.new(rows)
+    for (_, at) in neighbors {
+      id = portraits[at].id
+      patch.add(portraits[at], all[id], settled[id], grid, @plan)
+    }
+
+    patch
   })
 }
 
