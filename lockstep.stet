@@ -5,10 +5,8 @@ pub module
 
 import ./ledger { Ledger }
 import ./search { Search }
-import ./series { Series }
-import ./step { Step }
-import ./streak { Window }
-import ./sums { Weights }
+import ./series { Windows }
+import ./streak
 
 pub type Pair = ledger.Pair
 pub type Direction = ledger.Direction
@@ -45,25 +43,17 @@ WrongReadingCount is Shown {
 // What one tick found. The events are in order of pair, and the series in ascending order.
 pub data Report { events: List<Event>, constant: List<Size>, incomplete: List<Size> }
 
-pub type Watcher {
-  window: Window,
-  cutoff: F64,
-  series: List<Series>,
-  steps: List<Step>,
-  search: Search,
-  ledger: Ledger,
-}
-  claim every one in @series { one.streak.window == @window }
+pub type Watcher { cutoff: F64, windows: Windows, search: Search, ledger: Ledger }
 
 // Two series are bonded while their correlation over the last `window` ticks is at least
 // `threshold` (together), or at most its negative (opposed).
 pub fn Watcher.new(series_count: Int, window: Int, threshold: F64) -> Watcher fails BadSetting {
   claim succeeds == (series_count >= 0 and window >= 2 and 0.0 < threshold <= 1.0)
   claim if succeeds {
-    result.window == window
-      and result.series.size == series_count
+    result.windows.size == window
+      and result.windows.series.size == series_count
       and result.ledger.reported.is_empty()
-      and every one in result.series { one.streak.readings.is_empty() }
+      and every one in result.windows.series { one.streak.readings.is_empty() }
   }
 
   if series_count < 0 { fail :negative_series_count }
@@ -71,10 +61,8 @@ pub fn Watcher.new(series_count: Int, window: Int, threshold: F64) -> Watcher fa
   if not (0.0 < threshold <= 1.0) { fail :threshold_out_of_range }
   cutoff = threshold * (1.0 - allowance)
   Watcher {
-    window,
     cutoff,
-    series: List.filled(series_count, Series.new(window)),
-    steps: List.filled(series_count, step.idle),
+    windows: Windows.new(series_count, window),
     search: Search.new(window, cutoff),
     ledger: Ledger.new(),
   }
@@ -82,20 +70,20 @@ pub fn Watcher.new(series_count: Int, window: Int, threshold: F64) -> Watcher fa
 
 // Takes the next reading of every series, and reports what changed.
 pub fn Watcher.tick(edit self, readings: [F64]) -> Report fails WrongReadingCount {
-  claim fails == (readings.size != old @series.size)
+  claim fails == (readings.size != old @windows.series.size)
   claim if fails { identical(self, old self) }
 
   // Each series gets its own reading.
-  claim @window == old @window and @series.size == old @series.size
+  claim @windows.size == old @windows.size and @windows.series.size == old @windows.series.size
   claim if succeeds {
-    every id, one in @series {
-      identical(one.streak.readings, (old @series)[id].streak.readings + [readings[id]])
+    every id, one in @windows.series {
+      identical(one.streak.readings, (old @windows.series)[id].streak.readings + [readings[id]])
     }
   }
 
   // Just the constant and the incomplete series are listed, and none of them is paired.
   claim if succeeds {
-    every id in 0..@series.size {
+    every id in 0..@windows.series.size {
       result.constant.has(id) == (@status(id) == :constant)
         and result.incomplete.has(id) == (@status(id) == :incomplete)
     }
@@ -121,34 +109,31 @@ pub fn Watcher.tick(edit self, readings: [F64]) -> Report fails WrongReadingCoun
     every bond in @bonds() { ledger.follows(bond, (old self).bonds()) }
   }
 
-  if readings.size != @series.size {
-    fail WrongReadingCount { expected: @series.size, given: readings.size }
+  if readings.size != @windows.series.size {
+    fail WrongReadingCount { expected: @windows.series.size, given: readings.size }
   }
 
-  weights = Weights.of(@window)
-  for id, reading in readings { @steps[id] = @series[id].add(reading, weights) }
+  @windows.add(readings)
 
   // allow(slow-guard): checking that the matches are in order costs far less than finding them.
-  events = @ledger.update(@steps, @search.advance(@series, @steps), @cutoff)
-  @search.follow_stops(events, @steps)
+  events = @ledger.update(@windows.steps, @search.advance(@windows), @cutoff)
+  @search.follow_stops(events, @windows.steps)
   Report {
     events,
-    constant: with_status(@series, :constant),
-    incomplete: with_status(@series, :incomplete),
+    constant: with_status(@windows.statuses, :constant),
+    incomplete: with_status(@windows.statuses, :incomplete),
   }
 }
 
 // The bonds that held at the latest tick, in order of pair.
 pub fn Watcher.bonds(self) -> [Bond] { @ledger.bonds }
 
-fn with_status(all: [Series], status: streak.Status) -> List<Size> {
-  claim every id: Size {
-    result.has(id) == (id < all.size and all[id].status() == status)
-  }
+fn with_status(all: [streak.Status], status: streak.Status) -> List<Size> {
+  claim every id: Size { result.has(id) == (id < all.size and all[id] == status) }
 
   var ids = List<Size>()
   for id, one in all {
-    if one.status() == status { ids.push(id) }
+    if one == status { ids.push(id) }
   }
 
   ids
@@ -156,5 +141,5 @@ fn with_status(all: [Series], status: streak.Status) -> List<Size> {
 
 // The status that a series should have, going by all the readings that it has been given.
 spec fn Watcher.status(self, id: Int) -> streak.Status {
-  streak.status_of(@series[id].streak.readings, @window)
+  streak.status_of(@windows.series[id].streak.readings, @windows.size)
 }

@@ -6,8 +6,8 @@ import ./grid { Grid, Region }
 import ./leeway { Leeway }
 import ./portrait { Plan, Portrait }
 import ./samples { Floats, lanes }
-import ./series { Series }
-import ./step { Step }
+import ./series { Windows }
+import ./step
 import ./strips { Steps }
 import ./sums { Sums }
 
@@ -39,14 +39,7 @@ pub fn Patch.new(rows: Rows) -> Patch {
 }
 
 // Gives a series the next lane.
-pub fn Patch.add(
-  edit self,
-  one: Portrait,
-  series: Series,
-  is_settled: Bool,
-  grid: Grid,
-  plan: Plan,
-) {
+pub fn Patch.add(edit self, one: Portrait, all: Windows, is_settled: Bool, grid: Grid, plan: Plan) {
   require @members.size < lanes
 
   lane = @members.size
@@ -61,7 +54,7 @@ pub fn Patch.add(
 
   core = one.core else return
   edge_size = if one.kind() == :steady { plan.stride } else { 0 }
-  var readings = series.latest(edge_size + plan.core_size())
+  var readings = all.latest(one.id, edge_size + plan.core_size())
   core.normalize(edit readings)
   center_edge(edit readings[..edge_size], readings.size)
   @block.put(lane, one.summary, readings[edge_size..], edge: readings[..edge_size])
@@ -100,16 +93,10 @@ pub fn Patch.id(self, lane: Lane16) -> Size { @members[lane].id }
 // Moves on by a tick. Returns the lanes of the strays, whose pairs have to be screened again: the
 // series whose steps are broken, and those that have left their leeway. Each gets a new one, and
 // a broken step in `rough`, which takes it out of the strips.
-pub fn Patch.advance(
-  edit self,
-  all: [Series],
-  steps: [Step],
-  plan: Plan,
-  edit rough: Steps,
-) -> u16 {
+pub fn Patch.advance(edit self, all: Windows, plan: Plan, edit rough: Steps) -> u16 {
   var varying: u16 = 0, strays: u16 = 0
   for lane, edit member in @members {
-    taken = steps[member.id]
+    taken = all.steps[member.id]
     rough.set(lane, taken)
     member.share *= taken.shrink
     varying |= u16(not taken.is_idle()) << lane
@@ -119,7 +106,7 @@ pub fn Patch.advance(
   @varying = varying
   each_bit(strays & varying, lane => {
     edit member = @members[lane]
-    member.share = all[member.id].share_of(@cores[lane]) else panic("the series is varying")
+    member.share = all.share_of(member.id, @cores[lane]) else panic("the series is varying")
     member.leeway = plan.leeway(member.share, expected: 0.0)
     @block.set_limits(lane, member.leeway.limits())
     rough.set(lane, step.broken)

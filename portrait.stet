@@ -1,7 +1,7 @@
 // What a survey knows of one series, from the readings that stay in its window until the next.
 import math
 import ./leeway { Leeway }
-import ./series { Series }
+import ./series { Windows }
 import ./summary { Summary, Waves, wave_count }
 import ./sums { Sums }
 
@@ -23,14 +23,14 @@ pub fn Plan.leeway(self, share: F64, expected: F64) -> Leeway {
 pub data Portrait { id: Size, core: Sums?, summary: Summary, share: F64?, leeway: Leeway }
 
 // It's none if the core is incomplete, as the series then can't be paired before the next survey.
-pub fn Portrait.of(id: Size, series: Series, plan: Plan) -> Portrait? {
+pub fn Portrait.of(id: Size, all: Windows, plan: Plan) -> Portrait? {
   var core: Sums? = none, summary = Summary { components: [0.0; wave_count], rest: 0.0 }
   var expected = 0.0
-  match series.streak.status_over(plan.core_size()) {
+  match all.series[id].streak.status_over(plan.core_size()) {
     :incomplete => return none
     :constant => {}
     :varying => {
-      var readings = series.latest(plan.core_size())
+      var readings = all.latest(id, plan.core_size())
       sums = Sums.of(readings)
       sums.normalize(edit readings)
       (core, summary) = (sums, Summary.of(readings, plan.waves))
@@ -40,7 +40,7 @@ pub fn Portrait.of(id: Size, series: Series, plan: Plan) -> Portrait? {
     }
   }
 
-  share = series.share_of(core)
+  share = all.share_of(id, core)
   Portrait { id, core, summary, share, leeway: plan.leeway(share else 1.0, expected) }
 }
 

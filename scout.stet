@@ -6,7 +6,7 @@ import ./leeway
 import ./patch { Patch }
 import ./portrait { Plan }
 import ./samples { lanes }
-import ./series { Series }
+import ./series { Windows }
 import ./step { Step }
 import ./strips { Head, Steps, Strips }
 
@@ -25,7 +25,7 @@ pub type Scout {
 pub fn Scout.new(cutoff: F64) -> Scout { Scout { cutoff } }
 
 // Moves the strips on by a tick. That has to come after the fringe, which it adds to.
-pub fn Scout.carry_strips(edit self, all: [Series], patches: [Patch], steps: [Steps]) {
+pub fn Scout.carry_strips(edit self, all: Windows, patches: [Patch], steps: [Steps]) {
   for (head, lane) in @strips.advance(steps) {
     @compare_in_full(all, patches[head.ours].id(head.own), patches[head.theirs].id(lane))
   }
@@ -52,7 +52,7 @@ pub simd fn Scout.carry_fringe(edit self, steps: [Step], lapsed: [Match]) {
 }
 
 // Screens the pairs within a patch, and those between it and the patches after it.
-pub simd fn Scout.survey(edit self, all: [Series], patches: [Patch], at: Size, plan: Plan) {
+pub simd fn Scout.survey(edit self, all: Windows, patches: [Patch], at: Size, plan: Plan) {
   ours = patches[at]
   if ours.varying == 0 { return }
   cutoff = leeway.rough(@cutoff)
@@ -91,7 +91,7 @@ pub simd fn Scout.survey(edit self, all: [Series], patches: [Patch], at: Size, p
 // Screens the pairs between the strays and the patch at an index. `its_strays` are that one's own.
 pub simd fn Scout.chase(
   edit self,
-  all: [Series],
+  all: Windows,
   patches: [Patch],
   strays: [Group],
   at: Size,
@@ -122,8 +122,8 @@ pub simd fn Scout.chase(
   }
 }
 
-fn Scout.compare_in_full(edit self, all: [Series], a: Size, b: Size) {
-  correlation = all[a].correlation(all[b]) else return
+fn Scout.compare_in_full(edit self, all: Windows, a: Size, b: Size) {
+  correlation = all.correlation(a, b) else return
   found = Match { pair: Pair { first: min(a, b), second: max(a, b) }, correlation }
   if correlation.abs() < @cutoff { @fringe.push(found) } else { @matches.push(found) }
 }

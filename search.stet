@@ -10,7 +10,7 @@ import ./patch { Patch }
 import ./portrait { Plan, Portrait }
 import ./samples { lanes }
 import ./scout { Group, Scout }
-import ./series { Series }
+import ./series { Windows }
 import ./step { Step }
 import ./strips { Steps }
 
@@ -43,17 +43,17 @@ pub fn Search.new(window: Size, cutoff: F64) -> Search {
 
 // Moves on by a tick, and returns matches in order of pair. They include each pair that reaches the
 // cutoff and either isn't a bond yet, or has a broken step.
-pub fn Search.advance(edit self, all: [Series], steps: [Step]) -> List<Match> {
+pub fn Search.advance(edit self, all: Windows) -> List<Match> {
   tested claim every found in result { joins_varying(all, found.pair) }
 
   var matches = List<Match>()
-  strays: List<Group>? = if @ticks_left > 0 { @follow(all, steps, edit matches) } else { none }
-  if @ticks_left == 0 and steps.any(taken => not taken.is_idle()) {
-    @survey(all, @settled(all.size, strays), edit matches)
+  strays: List<Group>? = if @ticks_left > 0 { @follow(all, edit matches) } else { none }
+  if @ticks_left == 0 and all.steps.any(taken => not taken.is_idle()) {
+    @survey(all, @settled(all.series.size, strays), edit matches)
   }
 
   @lapsed.clear()
-  matches.sort_by_int(found => found.pair.first * all.size + found.pair.second)
+  matches.sort_by_int(found => found.pair.first * all.series.size + found.pair.second)
   matches.dedup_by(found => found.pair)
   matches
 }
@@ -68,18 +68,13 @@ pub fn Search.follow_stops(edit self, events: [Event], steps: [Step]) {
 }
 
 // Moves the last survey's pairs on by a tick, and returns the strays.
-fn Search.follow(
-  edit self,
-  all: [Series],
-  steps: [Step],
-  edit matches: List<Match>,
-) -> List<Group> {
+fn Search.follow(edit self, all: Windows, edit matches: List<Match>) -> List<Group> {
   var stray_lanes = List.filled(@patches.size, u16(0))
   edit patches = @patches[..]
   edit rough_steps = @rough_steps[..]
   plan = @plan
   parallel.each_index(patches.size, at => {
-    stray_lanes[at] = patches[at].advance(all, steps, plan, edit rough_steps[at])
+    stray_lanes[at] = patches[at].advance(all, plan, edit rough_steps[at])
   })
 
   var strays = List<Group>()
@@ -93,7 +88,7 @@ fn Search.follow(
   count = @scouts.size
   @scouts.parallel_each((turn, edit scout) => {
     scout.carry_fringe(
-      steps,
+      all.steps,
       @lapsed[turn * @lapsed.size / count..(turn + 1) * @lapsed.size / count],
     )
     scout.carry_strips(all, @patches, @rough_steps)
@@ -122,7 +117,7 @@ fn Search.settled(self, count: Size, strays: List<Group>?) -> List<Bool> {
   settled
 }
 
-fn Search.survey(edit self, all: [Series], settled: [Bool], edit matches: List<Match>) {
+fn Search.survey(edit self, all: Windows, settled: [Bool], edit matches: List<Match>) {
   @patches.clear()
   @scouts.clear()
   @patches = @lay_out(@plan_survey(all), all, settled)
@@ -139,12 +134,12 @@ fn Search.survey(edit self, all: [Series], settled: [Bool], edit matches: List<M
 
 // Chooses the stride, and returns the portraits for it. It's cut short if many series would have
 // much of their length outside the core, as when a spike that they share is about to leave.
-fn Search.plan_survey(edit self, all: [Series]) -> List<Portrait> {
+fn Search.plan_survey(edit self, all: Windows) -> List<Portrait> {
   var stride = @longest_stride
   loop {
     if stride != @plan.stride { @plan = Plan.new(@plan.stride + @plan.core_size(), stride) }
     portraits =
-      parallel.filled_by(all.size, id => Portrait.of(id, all[id], @plan)).filter_map(one => one)
+      parallel.filled_by(all.series.size, id => Portrait.of(id, all, @plan)).filter_map(one => one)
     few = portraits.count(one => one.share is not none) / 8 + 4
     if stride == 0
         or portraits.count(one => one.share is not none and one.leeway.is_wide()) <= few {
@@ -157,7 +152,7 @@ fn Search.plan_survey(edit self, all: [Series]) -> List<Portrait> {
 }
 
 // Puts the series in order of cell, and cuts that order into patches.
-fn Search.lay_out(self, portraits: [Portrait], all: [Series], settled: [Bool]) -> List<Patch> {
+fn Search.lay_out(self, portraits: [Portrait], all: Windows, settled: [Bool]) -> List<Patch> {
   grid = Grid.fit(portraits.map(one => one.summary))
   var order = List.filled_by(portraits.size, at => {
     (Int(portraits[at].kind()) * grid.cell_count() + grid.cell_of(portraits[at].summary), at)
@@ -169,7 +164,7 @@ fn Search.lay_out(self, portraits: [Portrait], all: [Series], settled: [Bool]) -
     var patch = Patch.new(rows)
     for (_, at) in neighbors {
       id = portraits[at].id
-      patch.add(portraits[at], all[id], settled[id], grid, @plan)
+      patch.add(portraits[at], all, settled[id], grid, @plan)
     }
 
     patch
@@ -181,8 +176,8 @@ fn Search.collect(edit self, edit matches: List<Match>) {
   for edit scout in @scouts { matches.append(scout.matches.take()) }
 }
 
-pub spec fn joins_varying(all: [Series], pair: Pair) -> Bool {
-  pair.second < all.size
-    and all[pair.first].status() == :varying
-    and all[pair.second].status() == :varying
+pub spec fn joins_varying(all: Windows, pair: Pair) -> Bool {
+  pair.second < all.series.size
+    and all.series[pair.first].streak.status() == :varying
+    and all.series[pair.second].streak.status() == :varying
 }

@@ -1,62 +1,115 @@
-// One series' window of readings, with its status and its sliding sums.
+// The series' windows of readings, with their statuses and their sliding sums.
+import parallel
+import ./history { History, Placed }
 import ./step { Step }
 import ./streak { Status, Streak, Window }
 import ./sums { Sums, Weights }
 
-// Each reading overwrites the oldest one in `ring`. Series that get their readings together have
-// their rings in the same order, which is all that a correlation needs.
-pub type Series { pub readonly streak: Streak, ring: List<F64>, next_slot: Size, sums: Sums? }
-  claim @ring.size == @streak.window and @next_slot < @ring.size
-  claim (@sums is not none) == (@streak.status() == :varying)
+// This many series share a history, and get their readings on one core.
+const shard_size = 256
 
-pub fn Series.new(window: Window) -> Series {
-  claim result.streak.window == window and result.streak.readings.is_empty()
+// A series has sums just while it's varying.
+pub type Series { pub readonly streak: Streak, sums: Sums? }
 
-  Series { streak: Streak.new(window), ring: List.filled(window, 0.0), next_slot: 0, sums: none }
+// `steps` has each series' step at the last tick. It's broken if the series has just begun to vary,
+// or its sums have worn out. `statuses` repeats what the streaks say, in far less room.
+pub type Windows {
+  pub readonly size: Window,
+  pub readonly series: List<Series>,
+  pub readonly steps: List<Step>,
+  pub readonly statuses: List<Status>,
+  histories: List<History>,
 }
 
-// The step is broken if the series has just begun to vary, or its sums have worn out.
-pub inline fn Series.add(edit self, reading: F64, weights: Weights) -> Step {
-  claim @streak.window == old @streak.window
-  claim identical(@streak.readings, old @streak.readings + [reading])
+pub fn Windows.new(count: Size, size: Window) -> Windows {
+  Windows {
+    size,
+    series: List.filled(count, Series { streak: Streak.new(size), sums: none }),
+    steps: List.filled(count, step.idle),
+    statuses: List.filled<Status>(count, :incomplete),
+    histories: List.filled_by(count.ceil_div(shard_size), shard => {
+      History.new(min(shard_size, count - shard * shard_size), size)
+    }),
+  }
+}
 
-  slot = @next_slot
-  @next_slot = if slot + 1 == @ring.size { 0 } else { slot + 1 }
-  leaving = replace(edit @ring[slot], reading)
-  @streak.add(reading)
-  if @streak.status() != :varying {
-    @sums = none
-    return step.idle
+pub fn Windows.add(edit self, readings: [F64]) {
+  require readings.size == @series.size
+
+  weights = Weights.of(@size)
+  edit histories = @histories[..]
+  edit series = @series[..]
+  edit steps = @steps[..]
+  edit statuses = @statuses[..]
+  parallel.each_index(histories.size, shard => {
+    add_to_shard(
+      edit histories[shard],
+      edit series.chunk_up_to(shard, shard_size),
+      edit steps.chunk_up_to(shard, shard_size),
+      edit statuses.chunk_up_to(shard, shard_size),
+      readings.chunk_up_to(shard, shard_size),
+      weights,
+    )
+  })
+}
+
+simd fn add_to_shard(
+  edit history: History,
+  edit series: [Series],
+  edit steps: [Step],
+  edit statuses: [Status],
+  readings: [F64],
+  weights: Weights,
+) {
+  require series.size == readings.size, steps.size == readings.size, statuses.size == readings.size
+
+  var leaving = copy readings
+  history.exchange(edit leaving)
+  var is_any_broken = false
+  for id, edit one in series {
+    one.streak.add(readings[id])
+    status = one.streak.status()
+    if status != statuses[id] {
+      (statuses[id], one.sums, steps[id]) = (status, none, step.idle)
+    }
+
+    if status != :varying { continue }
+    if edit one.sums is some(kept) {
+      steps[id] = kept.slide(leaving[id], readings[id], weights)
+      if not kept.is_worn() { continue }
+    }
+
+    (steps[id], is_any_broken) = (step.broken, true)
   }
 
-  if edit @sums is some(kept) {
-    taken = kept.slide(leaving, reading, weights)
-    if not kept.is_worn() { return taken }
+  // This is apart from that loop, so that the loop has no calls.
+  for id in 0..if is_any_broken { series.size } else { 0 } {
+    if steps[id].shrink.is_nan() {
+      series[id].sums = Sums.of(history.latest(id, series[id].streak.window))
+    }
   }
 
-  @sums = Sums.of(@ring)
-  step.broken
+  history.tidy(id => (series[id].streak.present, series[id].streak.equal))
 }
 
-pub fn Series.status(self) -> Status { @streak.status() }
-
-// The latest readings, from the oldest of them on.
-pub fn Series.latest(self, count: Size) -> List<F64> {
-  @ring.last_items(max(count - @next_slot, 0)) + @ring[..@next_slot].last_items(count)
+// A series' latest readings, from the oldest of them on. None of them may be missing.
+pub fn Windows.latest(self, id: Size, count: Size) -> List<F64> {
+  @histories[id / shard_size].latest(id % shard_size, count)
 }
 
-// The length of a part of the window, over that of the whole, each with its own mean taken off.
+// The length of a part of a window, over that of the whole, each with its own mean taken off.
 // `part` is none if it's constant. The result is none unless the series is varying.
-pub fn Series.share_of(self, part: Sums?) -> F64? {
-  whole = try @sums
+pub fn Windows.share_of(self, id: Size, part: Sums?) -> F64? {
+  whole = try @series[id].sums
   (part else return 0.0).length_over(whole)
 }
 
-// Compares the two windows in full. It's none unless both series are varying.
-pub fn Series.correlation(self, other: Series) -> F64? {
-  require @streak.window == other.streak.window
+// Compares two windows in full. It's none unless both series are varying.
+pub fn Windows.correlation(self, a: Size, b: Size) -> F64? {
+  (ours, theirs) = (try @series[a].sums, try @series[b].sums)
+  sums.correlation(ours, theirs, history.products(@placed(a, ours), @placed(b, theirs)))
+}
 
-  claim (result is not none) == (@status() == :varying and other.status() == :varying)
-
-  sums.correlation(try @sums, @ring, try other.sums, other.ring)
+fn Windows.placed(self, id: Size, kept: Sums) -> Placed {
+  Placed { history: @histories[id / shard_size], id: id % shard_size, frame: kept.frame }
 }

@@ -1,56 +1,65 @@
 import random
 import ./tests/plain { Distortion, distort, normalized, pearson }
 
-fn series_of(window: Window, readings: [F64]) -> Series {
-  var series = Series.new(window)
-  for reading in readings { _ = series.add(reading, Weights.of(window)) }
-  series
+fn correlation_of(window: Window, xs: [F64], ys: [F64]) -> F64? {
+  var windows = Windows.new(2, window)
+  for tick, x in xs { windows.add([x, ys[tick]]) }
+  windows.correlation(0, 1)
 }
 
 test "a correlation is of the latest window" {
-  a = series_of(4, [9.0, 1.0, 2.0, 3.0, 4.0])
-  b = series_of(4, [-9.0, 1.0, 3.0, 2.0, 4.0])
-  expect a.correlation(b) is some(r) and r.is_near(0.8, 1e-14)
+  found = correlation_of(4, [9.0, 1.0, 2.0, 3.0, 4.0], [-9.0, 1.0, 3.0, 2.0, 4.0])
+  expect found is some(r) and r.is_near(0.8, 1e-14)
 }
 
 test "a constant or incomplete series has no correlation" {
-  moving = series_of(3, [1.0, 2.0, 3.0])
-  other = series_of(3, [7.0, each(7.0, F64.nan()), 7.0])
-  expect moving.correlation(other) is none and other.correlation(moving) is none
+  (moving, other) = ([1.0, 2.0, 3.0], [7.0, each(7.0, F64.nan()), 7.0])
+  expect correlation_of(3, moving, other) is none and correlation_of(3, other, moving) is none
 }
 
 test "a spike leaves no trace once it's out of the window" {
-  a = series_of(3, [1.0, 2.0, 4.0, each(1e6, 1e30, F64.max_value()), 1.0, 2.0, 3.0])
-  b = series_of(3, [1.0, 2.0, 4.0, 8.0, 1.0, 3.0, 2.0])
-  expect a.correlation(b) is some(r) and r.is_near(0.5, 1e-14)
+  spiky = [1.0, 2.0, 4.0, each(1e6, 1e30, F64.max_value()), 1.0, 2.0, 3.0]
+  found = correlation_of(3, spiky, [1.0, 2.0, 4.0, 8.0, 1.0, 3.0, 2.0])
+  expect found is some(r) and r.is_near(0.5, 1e-14)
+}
+
+test "series in different shards keep their own readings" {
+  count = 2 * shard_size + 3
+  var windows = Windows.new(count, 3)
+  for tick in 0..5 {
+    windows.add(List.filled_by(count, id => F64(id * tick * tick)))
+  }
+
+  for id in 0..count { expect windows.latest(id, 2) == [F64(9 * id), F64(16 * id)] }
+  expect windows.correlation(1, count - 1) is some(r) and r.is_near(1.0, 1e-14)
 }
 
 // Feeds a distorted walk and a noisy copy of it, and checks the unit vector and the correlation at
 // every tick, both in full and as the steps carry it.
 fn expect_accuracy(window: Window, distortion: Distortion, ticks: Int) {
-  weights = Weights.of(window)
   var rng = random.new(window), level = 0.0, compared = 0, carried = F64.nan()
-  var a = Series.new(window), b = Series.new(window), xs = List<F64>(), ys = List<F64>()
+  var windows = Windows.new(2, window), xs = List<F64>(), ys = List<F64>()
   for tick in 0..ticks {
     level += rng.normal()
     xs.push(distort(distortion, level, tick, edit rng))
     ys.push(level + rng.normal())
-    carried = step.carry(carried, a.add(xs[tick], weights), b.add(ys[tick], weights))
-    found = a.correlation(b) else continue
+    windows.add([xs[tick], ys[tick]])
+    carried = step.carry(carried, windows.steps[0], windows.steps[1])
+    found = windows.correlation(0, 1) else continue
     if carried.is_nan() { carried = found }
     expected = pearson(xs.last_items(window), ys.last_items(window))
     expect (found - expected).abs() < 1e-11 and (carried - expected).abs() < 1e-11
-    expect_unit_vector(a, xs.last_items(window))
+    expect_unit_vector(windows, xs.last_items(window))
     compared += 1
   }
 
   expect compared > ticks / 10
 }
 
-fn expect_unit_vector(series: Series, readings: [F64]) {
-  var unit = series.latest(readings.size)
+fn expect_unit_vector(windows: Windows, readings: [F64]) {
+  var unit = windows.latest(0, readings.size)
   expect unit == readings
-  (series.sums else panic("the series is varying")).normalize(edit unit)
+  (windows.series[0].sums else panic("the series is varying")).normalize(edit unit)
   for at, component in normalized(readings) { expect (unit[at] - component).abs() < 1e-9 }
 }
 
@@ -61,11 +70,11 @@ test "awkward readings don't spoil a correlation or a unit vector" {
 test "errors don't build up over a long run" { expect_accuracy(8, :plain, 50_000) }
 
 test "a steady series is seldom added up afresh" {
-  var rng = random.new(1), series = Series.new(100), refits = 0
+  var rng = random.new(1), windows = Windows.new(1, 100), refits = 0
   for _ in 0..50_000 {
-    origin = series.sums?.frame.origin
-    _ = series.add(1e6 + rng.normal(), Weights.of(100))
-    if series.sums?.frame.origin != origin { refits += 1 }
+    origin = windows.series[0].sums?.frame.origin
+    windows.add([1e6 + rng.normal()])
+    if windows.series[0].sums?.frame.origin != origin { refits += 1 }
   }
 
   expect 2 <= refits <= 10

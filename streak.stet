@@ -16,8 +16,8 @@ pub type Streak {
   pub readonly window: Window,
   pub readonly readings: ProofOnly<List<F64>> = proof_only([]),
   latest: F64 = 0.0,
-  present: Size = 0,
-  equal: Size = 0,
+  pub readonly present: Size = 0,
+  pub readonly equal: Size = 0,
 }
   claim @equal <= @present <= @window and @present <= @readings.size
   claim every i in @readings.size - @present..@readings.size { @readings[i].is_finite() }

@@ -97,13 +97,8 @@ pub simd fn Sums.normalize(self, edit readings: [F64]) {
   for edit reading in readings { reading = (@frame.place(reading) - @mean) * shrink }
 }
 
-// Pearson's correlation of two windows, whose readings are in the same order.
-pub simd fn correlation(a: Sums, a_readings: [F64], b: Sums, b_readings: [F64]) -> F64 {
-  require a_readings.size == b_readings.size
-
-  products =
-    math.sum_of_pairs(a_readings, b_readings, (x, y) => a.frame.place(x) * b.frame.place(y))
-
+// Pearson's correlation of two windows, given the sum of the products of their placed readings.
+pub fn correlation(a: Sums, b: Sums, products: F64) -> F64 {
   // Rounding can take a perfect correlation just past 1.
   ((products - a.total * b.mean) / (a.length * b.length)).clamp(-1.0, 1.0)
 }
