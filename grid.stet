@@ -5,7 +5,6 @@
 // and around the opposite point if they're opposed. Either of those points can stand for the
 // series.
 import arrays
-import math
 import ./summary { Summary, slack, wave_count }
 
 // The grid has this many dimensions, and 2 to the power of `halvings` cells along each.
@@ -85,11 +84,19 @@ pub inline fn Region.ceiling(self, other: Region) -> F32 {
   }
 
   rests = squared_gap(@least_rest - other.most_rest, other.least_rest - @most_rest)
-  1.0 + F32(slack) - (min(math.sum(together), math.sum(opposed)) + rests) / 2.0
+  1.0 + F32(slack) - (min(total(together), total(opposed)) + rests) / 2.0
 }
 
 // The square of the distance between two ranges, given how far each lies above the other.
 inline fn squared_gap(above: F32, below: F32) -> F32 {
   larger = if above > below { above } else { below }
   if larger > 0.0 { larger * larger } else { 0.0 }
+}
+
+// Adds by halves, which vector code can do.
+inline fn total(parts: [F32; 16]) -> F32 {
+  var eight = [F32(0); 8], four = [F32(0); 4]
+  for k in 0..8 { eight[k] = parts[k] + parts[k + 8] }
+  for k in 0..4 { four[k] = eight[k] + eight[k + 4] }
+  (four[0] + four[2]) + (four[1] + four[3])
 }

@@ -1,4 +1,5 @@
 import arrays
+import math
 import random
 
 // Summaries that lie wholly in the given components, so that a dot product is the correlation.

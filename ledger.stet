@@ -133,21 +133,32 @@ inline fn carry_on(
   steps: [Step],
   cutoff: F64,
 ) -> Size {
-  for at in from..bonds.size {
-    edit bond = bonds[at]
-    if not bond.pair.precedes(limit) { return at }
-    carried = step.carry(bond.correlation, steps[bond.pair.first], steps[bond.pair.second])
-    sign = F64(1).copysign(bond.correlation)
-    strength = carried * sign
-    if not (strength >= cutoff) { return at }
+  var at = from
+  while at < bonds.size and bonds[at].pair.first <= limit.first {
+    // The bonds of one first series are taken together, so that its step is looked up once.
+    first = bonds[at].pair.first
+    ours = steps[first]
+    theirs = steps[..if first == limit.first { min(limit.second, steps.size) } else { steps.size }]
+    while at < bonds.size {
+      edit bond = bonds[at]
+      if bond.pair.first != first { break }
+      sign = signs[Int(bond.direction)]
+      strength =
+        sign * step.carry(bond.correlation, ours, theirs.get(bond.pair.second) else return at)
+      if not (strength >= cutoff) { return at }
 
-    // Rounding can take a perfect correlation just past 1.
-    bond.correlation = sign * if strength < 1.0 { strength } else { 1.0 }
-    bond.ticks += 1
+      // Rounding can take a perfect correlation just past 1.
+      bond.correlation = sign * if strength < 1.0 { strength } else { 1.0 }
+      bond.ticks += 1
+      at += 1
+    }
   }
 
-  bonds.size
+  at
 }
+
+// By direction. Looking one up takes no branch.
+const signs = [1.0, -1.0]
 
 fn stop(edit part: Part, at: Size, bond: Bond) {
   part.places.push(part.from + at)
@@ -161,9 +172,8 @@ fn start(edit part: Part, before: Size, found: Match) {
   part.growth += 1
 }
 
-// This is written to take one branch, as it's asked of every bond at every tick.
 pub fn Pair.precedes(self, other: Pair) -> Bool {
-  @first < other.first + Int(@second < other.second)
+  @first < other.first or (@first == other.first and @second < other.second)
 }
 
 fn Match.direction(self) -> Direction {

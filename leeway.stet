@@ -11,11 +11,11 @@
 // The range of a series' share.
 pub data Leeway { least: F64, most: F64 }
 
-// `expected` is the squared length that's expected outside the core, over the core's own, and
-// `usual` is what that would be for noise. Any range around the share is right. A wider one lets
-// more pairs through, and a narrower one is left more often.
-pub fn Leeway.around(share: F64, expected: F64, usual: F64) -> Leeway {
-  excess = 1.3 * max(1.0 / (share * share) - 1.0, expected) + 1.0 * usual
+// An excess is the squared length outside the core, over the core's own. `expected` is what that's
+// expected to reach, and `spare` is added to be safe. Any range around the share is right. A wider
+// one lets more pairs through, and a narrower one is left more often.
+pub fn Leeway.around(share: F64, expected: F64, spare: F64) -> Leeway {
+  excess = 1.3 * max(1.0 / (share * share) - 1.0, expected) + spare
   least = 1.0 / (1.0 + excess).sqrt()
   Leeway { least: if least < 0.1 { 0.0 } else { least }, most: 0.25 + 2.0 * share }
 }

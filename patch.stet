@@ -107,7 +107,7 @@ pub fn Patch.advance(edit self, all: Windows, plan: Plan, edit rough: Steps) -> 
   each_bit(strays & varying, lane => {
     edit member = @members[lane]
     member.share = all.share_of(member.id, @cores[lane]) else panic("the series is varying")
-    member.leeway = plan.leeway(member.share, expected: 0.0)
+    member.leeway = plan.leeway(member.share, expected: 0.0, smoothness: 1.0)
     @block.set_limits(lane, member.leeway.limits())
     rough.set(lane, step.broken)
   })

@@ -14,8 +14,11 @@ pub fn Plan.new(window: Size, stride: Size) -> Plan {
 
 pub fn Plan.core_size(self) -> Size { @waves.size }
 
-pub fn Plan.leeway(self, share: F64, expected: F64) -> Leeway {
-  Leeway.around(share, expected, usual: F64(@stride) / F64(@core_size()))
+// `smoothness` is the share of a series' variance that's in its summary. Noise has a steady excess,
+// but a smooth series may set off in a new direction.
+pub fn Plan.leeway(self, share: F64, expected: F64, smoothness: F64) -> Leeway {
+  excess_of_noise = F64(@stride) / F64(@core_size())
+  Leeway.around(share, expected, spare: (0.5 + 3.0 * smoothness) * excess_of_noise)
 }
 
 // `core` is none if the core is constant. `share` is the core's share of the window's length, and
@@ -41,7 +44,8 @@ pub fn Portrait.of(id: Size, all: Windows, plan: Plan) -> Portrait? {
   }
 
   share = all.share_of(id, core)
-  Portrait { id, core, summary, share, leeway: plan.leeway(share else 1.0, expected) }
+  smoothness = max(1.0 - F64(summary.rest * summary.rest), 0.0)
+  Portrait { id, core, summary, share, leeway: plan.leeway(share else 1.0, expected, smoothness) }
 }
 
 // Series of a kind are kept together, so that the few that can be near anything, and those that

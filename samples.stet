@@ -11,8 +11,8 @@ pub type Floats = [F32; lanes]
 pub type Table = [Floats; lanes]
 
 // This many rows of products of the largest samples still fit an i32.
-const largest_sample = 4095
-const rows_per_sum = 64
+const largest_sample = 4000
+const rows_per_sum = 67
 
 // Two readings of the first lane, then two of the second, and so on, as one instruction multiplies
 // and adds such twos.
@@ -59,6 +59,7 @@ pub simd fn Samples.add_products(
   owns: u16,
   edit products: Table,
 ) {
+  their_units = other.units
   for start in from..to by rows_per_sum {
     end = min(start + rows_per_sum, to)
     var left = u64(owns)
@@ -77,11 +78,10 @@ pub simd fn Samples.add_products(
 
       sums = sum_products(@rows[start..end], picks, other.rows[start..end])
       for k in 0..4 {
-        if k >= count { continue }
-        unit = @units[picks[k]]
-        for lane in 0..lanes {
-          products[picks[k]][lane] += F32(sums[k][lane]) * unit * other.units[lane]
-        }
+        unit = if k < count { @units[picks[k]] } else { 0.0 }
+        var row = products[picks[k]]
+        for lane in 0..lanes { row[lane] += F32(sums[k][lane]) * unit * their_units[lane] }
+        products[picks[k]] = row
       }
     }
   }

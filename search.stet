@@ -16,7 +16,7 @@ import ./strips { Steps }
 
 // A longer stride means fewer surveys, but more pairs to follow. At a cutoff of 1, it's this share
 // of the window.
-const stride_share = 0.12
+const stride_share = 0.15
 
 // The work is shared among scouts, who get at least this many patches each.
 const least_patches = 4
