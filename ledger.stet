@@ -30,67 +30,87 @@ pub fn Ledger.new() -> Ledger {
   Ledger { bonds: [], reported: proof_only([]) }
 }
 
-// The bonds are shared among cores in parts of at least this many, and in no more parts than this.
-const least_part = 1024
-const most_parts = 16
+// The bonds are shared among cores in about this many parts. Their size is a multiple of the second
+// number, so that it seldom changes.
+const part_count = 16
+const part_grain = 256
 
 // The events of some neighboring bonds, with the places in the list that they change.
 type Part = splice.Part<Event>
 
 // Moves on by a tick, and returns what changed, in order of pair. Each bond's correlation is
 // carried by its series' steps, and it goes on if that still reaches the cutoff. The matches start
-// bonds, or stand in for what's carried. A pair that changes direction stops and then starts.
-pub fn Ledger.update(edit self, steps: [Step], matches: [Match], cutoff: F64) -> List<Event> {
-  require every i in 1..matches.size { matches[i - 1].pair.precedes(matches[i].pair) }
-
+// bonds, or stand in for what's carried. They can be in any order, and only a pair's first counts.
+// A pair that changes direction stops and then starts.
+pub fn Ledger.update(
+  edit self,
+  steps: [Step],
+  take matches: List<Match>,
+  cutoff: F64,
+) -> List<Event> {
   claim identical(@reported, old @reported + result)
   tested claim every bond in @bonds { follows(bond, old @bonds) }
 
-  @update_in_parts((@bonds.size / least_part).clamp(1, most_parts), steps, matches, cutoff)
+  events = if @bonds.is_empty() {
+    @start_all(matches, steps.size)
+  } else {
+    @update_in_parts(@bonds.size.ceil_div(part_count).round_up(part_grain), steps, matches, cutoff)
+  }
+
+  @reported = proof_only(@reported + events)
+  events
+}
+
+// When the windows first fill, every bond starts at once. This keeps fewer copies of them alive.
+fn Ledger.start_all(edit self, take matches: List<Match>, series_count: Size) -> List<Event> {
+  @bonds = in_order(matches, series_count).map(found => found.first_bond())
+  @bonds.map(bond => :started(bond))
+}
+
+fn in_order(take matches: List<Match>, series_count: Size) -> List<Match> {
+  matches.sort_by_int(found => found.pair.first * series_count + found.pair.second)
+  matches.dedup_by(found => found.pair)
+  matches
 }
 
 fn Ledger.update_in_parts(
   edit self,
-  count: Size,
+  part_size: Size,
   steps: [Step],
   matches: [Match],
   cutoff: F64,
 ) -> List<Event> {
-  bounds = List.filled_by(count + 1, at => at * @bonds.size / count)
-  match_bounds = List.filled_by(count + 1, at => {
-    if at == 0 { return 0 }
-    first = @bonds.get(bounds[at]) else return matches.size
-    matches.partition_point(found => found.pair.precedes(first.pair))
+  // A part has the pairs from its own fence up to the next.
+  count = @bonds.size.ceil_div(part_size)
+  fences = List.filled_by(count + 1, at => {
+    if at == 0 { return Pair { first: 0, second: 1 } }
+    @bonds.get(at * part_size)?.pair else Pair { first: steps.size, second: steps.size + 1 }
   })
 
-  var parts = parallel.map_parts(edit @bonds, bounds, (at, edit bonds) => {
-    advance(edit bonds, bounds[at], steps, matches[match_bounds[at]..match_bounds[at + 1]], cutoff)
+  var parts = List.filled(count, Part { size: 0 })
+  edit bonds = @bonds[..]
+  parallel.each_index(count, at => {
+    (low, high) = (fences[at], fences[at + 1])
+    ours = in_order(matches.filter(found => found.pair.is_between(low, high)), steps.size)
+    parts[at] = advance(edit bonds.chunk_up_to(at, part_size), steps, ours, cutoff)
   })
 
-  filler = Match { pair: Pair { first: 0, second: 1 }, correlation: 1.0 }.first_bond()
-  splice.apply(edit @bonds, parts, filler, event => if event is :started(bond) {
+  filler = Match { pair: fences[0], correlation: 1.0 }.first_bond()
+  splice.apply(edit @bonds, part_size, parts, filler, event => if event is :started(bond) {
     bond
   } else {
     none
   })
 
-  var events = parts[0].changes.take()
+  var events = List<Event>()
   events.reserve_exact(parts.sum(part => part.changes.size))
   for part in parts { events.extend(part.changes) }
-  @reported = proof_only(@reported + events)
   events
 }
 
-// Updates the bonds that go on, and notes those that stop or start. `from` is the first one's
-// index.
-simd fn advance(
-  edit bonds: [Bond],
-  from: Size,
-  steps: [Step],
-  matches: [Match],
-  cutoff: F64,
-) -> Part {
-  var part = Part { from, to: from + bonds.size }, at: Size = 0
+// Updates the bonds that go on, and notes those that stop or start. The matches are in order.
+simd fn advance(edit bonds: [Bond], steps: [Step], matches: [Match], cutoff: F64) -> Part {
+  var part = Part { size: bonds.size }, at: Size = 0
   part.places.reserve(2 * matches.size)
   part.changes.reserve(2 * matches.size)
   for next in 0..=matches.size {
@@ -161,19 +181,25 @@ inline fn carry_on(
 const signs = [1.0, -1.0]
 
 fn stop(edit part: Part, at: Size, bond: Bond) {
-  part.places.push(part.from + at)
+  part.places.push(at)
   part.changes.push(:stopped(bond))
   part.growth -= 1
 }
 
 fn start(edit part: Part, before: Size, found: Match) {
-  part.places.push(part.from + before)
+  part.places.push(before)
   part.changes.push(:started(found.first_bond()))
   part.growth += 1
 }
 
 pub fn Pair.precedes(self, other: Pair) -> Bool {
   @first < other.first or (@first == other.first and @second < other.second)
+}
+
+// This takes no branches, as it's asked of many pairs in no order.
+fn Pair.is_between(self, low: Pair, high: Pair) -> Bool {
+  (low.first < @first + Int(low.second <= @second))
+    & (@first < high.first + Int(@second < high.second))
 }
 
 fn Match.direction(self) -> Direction {

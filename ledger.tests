@@ -56,9 +56,11 @@ test "each pair's reports are those it would get alone" (ticks: List<[Direction?
 
 // Each of the six pairs of four series may be matched at a tick, and the steps carry the others.
 type Level = Int where -2 <= it <= 2
-data Tick { shrinks: [Level; 4], matched: [Level?; 6], parts: Int where 1 <= it <= 8 }
+data Tick { shrinks: [Level; 4], matched: [Level?; 6], part_size: Int where 1 <= it <= 6 }
 
-test "bonds are carried alike in any number of parts" (ticks: List<Tick>) {
+test "bonds are carried alike in parts of any size, whatever the order of the matches" (
+  ticks: List<Tick>,
+) {
   all_pairs = [(0, 1), (0, 2), (0, 3), (1, 2), (1, 3), (2, 3)]
   var ledger = Ledger.new(), held = List.filled<Bond?>(6, none)
   for tick in ticks {
@@ -87,8 +89,14 @@ test "bonds are carried alike in any number of parts" (ticks: List<Tick>) {
       held[i] = bond
     }
 
-    count = tick.parts.clamp(1, max(ledger.bonds.size, 1))
-    expect ledger.update_in_parts(count, steps, matches, cutoff: 0.5) == expected
+    jumbled = matches.reversed() + matches
+    events = if ledger.bonds.is_empty() {
+      ledger.update(steps, jumbled, cutoff: 0.5)
+    } else {
+      ledger.update_in_parts(tick.part_size, steps, jumbled, cutoff: 0.5)
+    }
+
+    expect events == expected
     expect ledger.bonds == held.filter_map(bond => bond)
   }
 }

@@ -41,8 +41,8 @@ pub fn Search.new(window: Size, cutoff: F64) -> Search {
   Search { cutoff, longest_stride: stride, plan: Plan.new(window, stride) }
 }
 
-// Moves on by a tick, and returns matches in order of pair. They include each pair that reaches the
-// cutoff and either isn't a bond yet, or has a broken step.
+// Moves on by a tick, and returns matches, in no order and perhaps repeated. They include each pair
+// that reaches the cutoff and either isn't a bond yet, or has a broken step.
 pub fn Search.advance(edit self, all: Windows) -> List<Match> {
   tested claim every found in result { joins_varying(all, found.pair) }
 
@@ -53,8 +53,6 @@ pub fn Search.advance(edit self, all: Windows) -> List<Match> {
   }
 
   @lapsed.clear()
-  matches.sort_by_int(found => found.pair.first * all.series.size + found.pair.second)
-  matches.dedup_by(found => found.pair)
   matches
 }
 

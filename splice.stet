@@ -1,114 +1,143 @@
 // Inserts and removes many items of a long list at once, in place and on all cores.
+//
+// The list is cut into parts of one size. A loop over such parts tends to give each to the core
+// that had it last, whose cache still holds it, which `parallel.parts` doesn't.
 import parallel
 
-// Changes to the items `from..to`, in order. Each of `changes` either inserts an item before the
-// one at its index in `places`, or removes that one. Together they add `growth` items.
+// Changes to one part's items, in order. Each of `changes` either inserts an item before the one at
+// its index in `places`, or removes that one. Indexes are from the start of the part. Together the
+// changes add `growth` items.
 pub data Part<Change: Plain> {
-  from: Size,
-  to: Size,
+  size: Size,
   places: List<Size> = [],
   changes: List<Change> = [],
   growth: Int = 0,
 }
 
-// Copies of the items at a part's two ends that lie where other parts will write.
-data Overhang<T: Plain> { front: List<T>, back: List<T> }
+// Items that a part's changes have pushed out of its room, with the index where they now belong.
+data Spill<T: Plain> { start: Int = 0, items: List<T> = [] }
 
 // Items that stay together, and move from one index to another.
 data Run { from: Int, to: Int, count: Size }
 
-// The parts have to cover the list, in order. `inserted` is none for a change that removes an item.
-// `filler` is any item, and only stands in the list's new room until that's written.
+// The parts have to cover the list, and each but the last has to have `part_size` items. `inserted`
+// is none for a change that removes an item. `filler` is any item, and only stands in new room
+// until that's written.
 pub fn apply<T: Plain, Change: Plain>(
   edit items: List<T>,
+  part_size: Size,
   parts: [Part<Change>],
   filler: T,
   inserted: pure fn(Change) -> T?,
 ) {
-  var bounds: List<Int> = [0]
-  for at, part in parts { bounds.push(bounds[at] + part.to - part.from + part.growth) }
-  overhangs = parallel.filled_by(parts.size, at => {
-    (from, to) = (parts[at].from, parts[at].to)
-    Overhang {
-      front: copy items[from..bounds[at].clamp(from, to)],
-      back: copy items[bounds[at + 1].clamp(from, to)..to],
-    }
-  })
-
-  size = bounds[parts.size]
+  var shifts: List<Int> = [0]
+  for at, part in parts { shifts.push(shifts[at] + part.growth) }
+  size = items.size + shifts[parts.size]
   items.grow_to(size, filler)
-  parallel.parts(edit items, bounds, (at, edit region) => {
-    rewrite(edit region, bounds[at], parts[at], overhangs[at], inserted)
+
+  var spills = List.filled(2 * parts.size, Spill<T> {})
+  parallel.each_index(parts.size, at => {
+    edit ends = spills.chunk(at, 2)
+    rewrite(
+      edit items.chunk_up_to(at, part_size),
+      parts[at],
+      shifts[at],
+      edit ends,
+      filler,
+      inserted,
+    )
+    for edit spill in ends { spill.start += at * part_size }
   })
 
   items.truncate(size)
+  items.parallel_chunks(part_size, (start, edit room) => {
+    for spill in spills {
+      whole = Run { from: 0, to: spill.start - start, count: spill.items.size }
+      whole.copy_into(edit room, 0, spill.items)
+    }
+  })
 }
 
-// Writes a part's items as they should now be. `region` is their place, which begins at the list's
-// index `start`.
+// Makes a part's changes, and moves its items along by `shift`. Those that then fall before or
+// after its room go in the two spills.
 fn rewrite<T: Plain, Change: Plain>(
-  edit region: [T],
-  start: Int,
+  edit room: [T],
   part: Part<Change>,
-  overhang: Overhang<T>,
+  shift: Int,
+  edit spills: [Spill<T>],
+  filler: T,
   inserted: pure fn(Change) -> T?,
 ) {
-  runs = runs_between_changes(part, start, inserted)
-  (front, back) = (part.from - start, part.to - start - overhang.back.size)
-  middle = front + overhang.front.size
+  runs = runs_between_changes(part, shift, inserted)
+  end = shift + part.size + part.growth
+  for side, (low, high) in [(shift, min(end, 0)), (max(shift, room.size), end)] {
+    if low >= high { continue }
+    var spilled = List.filled(high - low, filler)
+    for run in runs { run.copy_into(edit spilled, low, room) }
+    insert_into(edit spilled, low, runs, part.changes, inserted)
+    spills[side] = Spill { start: low, items: spilled }
+  }
 
   // In this order, no run lands on one that has yet to move.
   for run in runs {
-    if run.to < run.from { run.within(middle, back).move(edit region) }
+    if run.to < run.from { run.move_within(edit room) }
   }
 
   for run in reverse runs {
-    if run.to > run.from { run.within(middle, back).move(edit region) }
+    if run.to > run.from { run.move_within(edit room) }
   }
 
-  for run in runs {
-    if run.from < middle { run.restore(edit region, front, overhang.front) }
-    if run.from + run.count > back { run.restore(edit region, back, overhang.back) }
-  }
-
-  for at, change in part.changes {
-    if inserted(change) is some(item) { region[runs[at].to + runs[at].count] = item }
-  }
+  insert_into(edit room, 0, runs, part.changes, inserted)
 }
 
-// Returns the run before each change, and the one after the last, with indexes from `start`.
+// Returns the run before each change, and the one after the last.
 fn runs_between_changes<T: Plain, Change: Plain>(
   part: Part<Change>,
-  start: Int,
+  shift: Int,
   inserted: pure fn(Change) -> T?,
 ) -> List<Run> {
-  var runs = List<Run>(), from = part.from, to = 0
+  var runs = List<Run>(), from = 0, to = shift
   runs.reserve(part.changes.size + 1)
   for at, change in part.changes {
     place = part.places[at]
-    runs.push(Run { from: from - start, to, count: place - from })
+    runs.push(Run { from, to, count: place - from })
     added = Int(inserted(change) is not none)
     (from, to) = (place + 1 - added, to + place - from + added)
   }
 
-  runs.push(Run { from: from - start, to, count: part.to - from })
+  runs.push(Run { from, to, count: part.size - from })
   runs
 }
 
-// The piece of a run that comes from `low..high`.
-fn Run.within(self, low: Int, high: Int) -> Run {
-  from = max(@from, low)
-  Run { from, to: @to + from - @from, count: max(min(@from + @count, high) - from, 0) }
+// Writes the inserted items that belong in `target`, whose first index is `start`.
+fn insert_into<T: Plain, Change: Plain>(
+  edit target: [T],
+  start: Int,
+  runs: [Run],
+  changes: [Change],
+  inserted: pure fn(Change) -> T?,
+) {
+  for at, change in changes {
+    edit slot = target.get(runs[at].to + runs[at].count - start) else continue
+    if inserted(change) is some(item) { slot = item }
+  }
 }
 
-fn Run.move<T: Plain>(self, edit region: [T]) {
-  if @count > 0 { region.copy_items(@from, @to, @count) }
+// The piece of a run that goes to `low..high`.
+fn Run.piece(self, low: Int, high: Int) -> Run {
+  to = max(@to, low)
+  Run { from: @from + to - @to, to, count: max(min(@to + @count, high) - to, 0) }
 }
 
-// Writes the piece of a run that's in `saved`, which is a copy of the items from index `low` on.
-fn Run.restore<T: Plain>(self, edit region: [T], low: Int, saved: [T]) {
-  Run { from, to, count } = @within(low, low + saved.size)
+fn Run.move_within<T: Plain>(self, edit room: [T]) {
+  Run { from, to, count } = @piece(0, room.size)
+  if count > 0 { room.copy_items(from, to, count) }
+}
+
+// Copies the piece of a run that belongs in `target`, whose first index is `start`.
+fn Run.copy_into<T: Plain>(self, edit target: [T], start: Int, source: [T]) {
+  Run { from, to, count } = @piece(start, start + target.size)
   if count > 0 {
-    region[to..to + count].copy_from(saved[from - low..from - low + count])
+    target[to - start..to - start + count].copy_from(source[from..from + count])
   }
 }

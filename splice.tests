@@ -1,47 +1,47 @@
-type Action = keep | remove | insert | end_part
+type Action = keep | remove | insert
+type PartSize = Int where 1 <= it <= 20
 
-// Acts on the list 0, 1, 2 and so on, and inserts negative numbers.
-fn expect_splice(actions: [Action]) {
-  var items = List<Int>()
-  var expected = List<Int>()
-  var parts: List<Part<Int?>> = [Part { from: 0, to: 0 }]
+// Acts on the list 0, 1, 2 and so on, and inserts negative numbers. One that falls between two
+// parts goes to the earlier or the later, by turns.
+fn expect_splice(actions: [Action], part_size: PartSize) {
+  count = actions.count(action => action != :insert)
+  var items = List.filled_by(count, at => at), expected = List<Int>(), next = 0
+  var parts = List.filled_by(max(count.ceil_div(part_size), 1), at => {
+    Part<Int?> { size: min(part_size, count - at * part_size) }
+  })
+
   for at, action in actions {
-    edit part = parts[parts.size - 1]
-    match action {
-      :keep => expected.push(items.size)
-      :remove => note(edit part, none)
-      :insert => {
-        note(edit part, -1 - at)
-        expected.push(-1 - at)
-      }
-      :end_part => {}
+    leans_back = action == :insert and next > 0 and (next == count or next / part_size % 2 == 0)
+    index = (next - Int(leans_back)) / part_size
+    edit part = parts[index]
+    if action != :keep {
+      part.places.push(next - index * part_size)
+      part.changes.push(if action == :insert { -1 - at } else { none })
+      part.growth += if action == :insert { 1 } else { -1 }
     }
 
-    if action is :keep | :remove { items.push(items.size) }
-    part.to = items.size
-    if action is :end_part { parts.push(Part { from: items.size, to: items.size }) }
+    if action != :remove {
+      expected.push(if action == :insert { -1 - at } else { next })
+    }
+
+    next += Int(action != :insert)
   }
 
-  apply(edit items, parts, filler: 999, change => change)
+  apply(edit items, part_size, parts, filler: 999, change => change)
   expect items == expected
 }
 
-fn note(edit part: Part<Int?>, change: Int?) {
-  part.places.push(part.to)
-  part.changes.push(change)
-  part.growth += if change is none { -1 } else { 1 }
+test "a splice gives the list that's built from scratch" (actions: List<Action>, size: PartSize) {
+  expect_splice(actions, size)
 }
 
-test "a splice gives the list that's built from scratch" (actions: List<Action>) {
-  expect_splice(actions)
-}
-
-test "runs of any length can move past whole parts" (repeats: List<(Action, u8)>) {
-  expect_splice(repeats.flat_map(((action, count)) => List.filled(count % 16, action)))
+test "runs of any length can move past whole parts" (repeats: List<(Action, u8)>, size: PartSize) {
+  expect_splice(repeats.flat_map(((action, count)) => List.filled(count % 16, action)), size)
 }
 
 test "every short splice is right" {
-  for code in 0..4096 {
-    expect_splice(List.filled_by(6, at => Action.all[(code >> (2 * at)) & 3]))
+  size = each(1, 2, 3, 7)
+  for code in 0..729 {
+    expect_splice(List.filled_by(6, at => Action.all[code / 3.pow(at) % 3]), size)
   }
 }
