@@ -111,6 +111,22 @@ pub simd fn Block.screen(self, other: Block, cutoff: F32, owns: u16, edit tile: 
   }))
 }
 
+// Has a bit for each of the other's lanes whose core is sure to have what's needed with ours, if
+// ours has the given limits. The pairs have to be open in a tile that has been screened.
+pub inline fn Block.passing(
+  self,
+  own: Lane16,
+  limits: Limits,
+  other: Block,
+  cutoff: F32,
+  tile: Tile,
+) -> u16 {
+  masks.bitmask_x16(lane => {
+    tile.products[own][lane].abs() - @error(own, other, lane)
+      > leeway.needed(limits, other.limits(lane), cutoff)
+  })
+}
+
 // Adds the edges' products to a screened tile's, for our lanes in `owns`.
 pub fn Block.add_edges(self, other: Block, owns: u16, edit tile: Tile) {
   our_samples = @samples else return

@@ -3,11 +3,10 @@ import masks { Lane16 }
 import math
 import ./block { Block, Rows, Tile, each_bit }
 import ./grid { Grid, Region }
-import ./leeway { Leeway }
+import ./leeway { Leeway, Limits }
 import ./portrait { Plan, Portrait }
 import ./samples { Floats, lanes }
 import ./series { Windows }
-import ./step
 import ./strips { Steps }
 import ./sums { Sums }
 
@@ -16,13 +15,14 @@ type Member { id: Size, share: F64, leeway: Leeway }
 
 // Each mask has a bit for some lanes. The `varying` series can be paired at this tick. The others
 // are as of the survey: the `steady` series have samples of their whole windows, so strips can
-// follow them, and the `settled` ones had their bonds carried. `error` and `growth` are the most
-// that any steady lane has.
+// follow them, and the `settled` ones had their bonds carried. `error` and `growth`, which is 1 /
+// share, are the most that any steady lane has.
 pub type Patch {
   region: Region,
   pub readonly block: Block,
   members: List<Member> = [],
   cores: List<Sums?> = [],
+  pub readonly former_limits: [Limits?; lanes] = [none; lanes],
   shares: Floats = [0.0; lanes],
   pub readonly varying: u16 = 0,
   pub readonly steady: u16 = 0,
@@ -49,8 +49,7 @@ pub fn Patch.add(edit self, one: Portrait, all: Windows, is_settled: Bool, grid:
   @varying |= u16(one.share is not none) << lane
   @settled |= u16(is_settled) << lane
   grid.widen(edit @region, one.summary)
-  limits = one.leeway.limits()
-  @block.set_limits(lane, limits)
+  @block.set_limits(lane, one.leeway.limits())
 
   core = one.core else return
   edge_size = if one.kind() == :steady { plan.stride } else { 0 }
@@ -60,7 +59,7 @@ pub fn Patch.add(edit self, one: Portrait, all: Windows, is_settled: Bool, grid:
   @block.put(lane, one.summary, readings[edge_size..], edge: readings[..edge_size])
   if one.kind() == :steady {
     @steady |= u16(1) << lane
-    (@error, @growth) = (max(@error, @block.errors[lane]), max(@growth, limits.growth))
+    (@error, @growth) = (max(@error, @block.errors[lane]), max(@growth, 1.0 / @shares[lane]))
   }
 }
 
@@ -83,7 +82,7 @@ pub inline fn Patch.estimates(self, own: Lane16, other: Patch, tile: Tile) -> Fl
 }
 
 // The most that such an estimate can be off by, while a strip carries it to the next survey. Errors
-// count for more when a window shrinks, which its leeway limits.
+// count for more when a window shrinks, but it can lose no more than its edge.
 pub fn Patch.margin(self, other: Patch, plan: Plan) -> F32 {
   (@error + other.error * (1.0 + @error) + strips.drift(plan.stride)) * @growth * other.growth
 }
@@ -91,8 +90,9 @@ pub fn Patch.margin(self, other: Patch, plan: Plan) -> F32 {
 pub fn Patch.id(self, lane: Lane16) -> Size { @members[lane].id }
 
 // Moves on by a tick. Returns the lanes of the strays, whose pairs have to be screened again: the
-// series whose steps are broken, and those that have left their leeway. Each gets a new one, and
-// a broken step in `rough`, which takes it out of the strips.
+// series whose steps are broken, and those that have left their leeway. Each gets a new one. Those
+// that weren't broken have their old one in `former_limits`, as what it let through is still
+// followed.
 pub fn Patch.advance(edit self, all: Windows, plan: Plan, edit rough: Steps) -> u16 {
   var varying: u16 = 0, strays: u16 = 0
   for lane, edit member in @members {
@@ -106,10 +106,10 @@ pub fn Patch.advance(edit self, all: Windows, plan: Plan, edit rough: Steps) -> 
   @varying = varying
   each_bit(strays & varying, lane => {
     edit member = @members[lane]
+    @former_limits[lane] = if member.share.is_nan() { none } else { member.leeway.limits() }
     member.share = all.share_of(member.id, @cores[lane]) else panic("the series is varying")
     member.leeway = plan.leeway(member.share, expected: 0.0, smoothness: 1.0)
     @block.set_limits(lane, member.leeway.limits())
-    rough.set(lane, step.broken)
   })
 
   strays & varying

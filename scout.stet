@@ -117,6 +117,10 @@ pub simd fn Scout.chase(
     })
 
     each_bit(ours.block.screen(other.block, cutoff, group.lanes, edit tile), own => {
+      if ours.former_limits[own] is some(limits) {
+        tile.open[own] &= its_strays | ~ours.block.passing(own, limits, other.block, cutoff, tile)
+      }
+
       each_bit(tile.open[own], lane => @compare_in_full(all, ours.id(own), other.id(lane)))
     })
   }

@@ -19,9 +19,9 @@ pub fn Steps.set(edit self, lane: Lane16, taken: Step) {
   @leavings[lane] = F32(taken.leaving)
 }
 
-// The most that carrying a correlation for some ticks can round it by, if neither window's length
-// changes. A tick rounds a dozen times, and each is off by half an epsilon.
-pub fn drift(ticks: Size) -> F32 { 6.0 * F32(ticks + 1) * F32.epsilon() }
+// The most that carrying a correlation for some ticks can round it by, if neither window shrinks
+// much. A tick rounds a dozen times, and each is off by half an epsilon.
+pub fn drift(ticks: Size) -> F32 { 8.0 * F32(ticks + 1) * F32.epsilon() }
 
 // A strip pairs lane `own` of the patch `ours` with the patch `theirs`. A pair has to be looked at
 // more closely once its rough correlation reaches `limit`.
