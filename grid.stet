@@ -53,12 +53,15 @@ const spaced_bits: List<Int> = List.filled_by(1 << halvings, position => {
   spaced
 })
 
-// The box around the points of some summaries, with the range of their rests.
+// The box around the points of some summaries, with the range of their rests, and their largest
+// peak and bulk.
 pub type Region {
   low: [F32; wave_count] = [2.0; wave_count],
   high: [F32; wave_count] = [-2.0; wave_count],
   least_rest: F32 = 2.0,
   most_rest: F32 = -2.0,
+  peak: F32 = 0.0,
+  bulk: F32 = 0.0,
 }
 
 pub fn Region.empty() -> Region { Region {} }
@@ -72,6 +75,8 @@ pub fn Grid.widen(self, edit region: Region, summary: Summary) {
 
   region.least_rest = min(region.least_rest, summary.rest)
   region.most_rest = max(region.most_rest, summary.rest)
+  region.peak = max(region.peak, summary.peak)
+  region.bulk = max(region.bulk, summary.bulk)
 }
 
 // The most that a series in one region can be correlated with one in the other, in either
@@ -84,7 +89,8 @@ pub inline fn Region.ceiling(self, other: Region) -> F32 {
   }
 
   rests = squared_gap(@least_rest - other.most_rest, other.least_rest - @most_rest)
-  1.0 + F32(slack) - (min(total(together), total(opposed)) + rests) / 2.0
+  by_distance = 1.0 - (min(total(together), total(opposed)) + rests) / 2.0
+  min(by_distance, min(@peak * other.bulk, @bulk * other.peak)) + F32(slack)
 }
 
 // The square of the distance between two ranges, given how far each lies above the other.

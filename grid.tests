@@ -1,6 +1,8 @@
 import arrays
 import math
 import random
+import ./summary { Waves }
+import ./tests/plain { normalized, pearson }
 
 // Summaries that lie wholly in the given components, so that a dot product is the correlation.
 fn scattered(count: Size, components: [Int], seed: Int) -> List<Summary> {
@@ -9,7 +11,8 @@ fn scattered(count: Size, components: [Int], seed: Int) -> List<Summary> {
     var point = [F32(0); wave_count]
     for k in components { point[k] = F32(rng.normal()) }
     length = math.dot(point, point).sqrt()
-    Summary { components: arrays.map(point, x => x / length), rest: F32(slack.sqrt()) }
+    components_of_unit = arrays.map(point, x => x / length)
+    Summary { components: components_of_unit, rest: F32(slack.sqrt()), peak: 1.0, bulk: 4.0 }
   })
 }
 
@@ -53,4 +56,16 @@ test "only a small part of the grid is near a region, whichever frequency is in 
   regions = runs_of(scattered(1000, [k, k + 1], 1), 16).map(run => run.0)
   near = regions.sum(a => regions.count(b => a.ceiling(b) >= 0.99))
   expect near < regions.size * regions.size / 6
+}
+
+test "a series of spikes is ruled out with noise, but not with another" {
+  var rng = random.new(1)
+  spikes = List.filled_by(300, at => if at % 140 == 50 { 1.0 } else { 0.0 })
+  (noise, echo) = (spikes.map(_ => rng.normal()), spikes.map(x => x + 0.01 * rng.normal()))
+  regions = [spikes, noise, echo].map(readings => {
+    runs_of([Summary.of(normalized(readings), Waves.new(300))], 1)[0].0
+  })
+
+  expect pearson(spikes, noise).abs() < F64(regions[0].ceiling(regions[1])) < 0.6
+  expect pearson(spikes, echo) < F64(regions[0].ceiling(regions[2]))
 }

@@ -52,12 +52,12 @@ pub fn Patch.add(edit self, one: Portrait, all: Windows, is_settled: Bool, grid:
   @block.set_limits(lane, one.leeway.limits())
 
   core = one.core else return
-  edge_size = if one.kind() == :steady { plan.stride } else { 0 }
+  edge_size = if one.is_steady() { plan.stride } else { 0 }
   var readings = all.latest(one.id, edge_size + plan.core_size())
   core.normalize(edit readings)
   center_edge(edit readings[..edge_size], readings.size)
   @block.put(lane, one.summary, readings[edge_size..], edge: readings[..edge_size])
-  if one.kind() == :steady {
+  if one.is_steady() {
     @steady |= u16(1) << lane
     (@error, @growth) = (max(@error, @block.errors[lane]), max(@growth, 1.0 / @shares[lane]))
   }

@@ -2,7 +2,7 @@
 import math
 import ./leeway { Leeway }
 import ./series { Windows }
-import ./summary { Summary, Waves, wave_count }
+import ./summary { Summary, Waves }
 import ./sums { Sums }
 
 // A window's oldest `stride` readings leave before the next survey, and the others are its core.
@@ -27,7 +27,7 @@ pub data Portrait { id: Size, core: Sums?, summary: Summary, share: F64?, leeway
 
 // It's none if the core is incomplete, as the series then can't be paired before the next survey.
 pub fn Portrait.of(id: Size, all: Windows, plan: Plan) -> Portrait? {
-  var core: Sums? = none, summary = Summary { components: [0.0; wave_count], rest: 0.0 }
+  var core: Sums? = none, outline = summary.blank
   var expected = 0.0
   match all.series[id].streak.status_over(plan.core_size()) {
     :incomplete => return none
@@ -36,7 +36,7 @@ pub fn Portrait.of(id: Size, all: Windows, plan: Plan) -> Portrait? {
       var readings = all.latest(id, plan.core_size())
       sums = Sums.of(readings)
       sums.normalize(edit readings)
-      (core, summary) = (sums, Summary.of(readings, plan.waves))
+      (core, outline) = (sums, Summary.of(readings, plan.waves))
 
       // The next readings are likely to be as far from the mean as the last ones.
       expected = math.sum_of(readings.last_items(plan.stride), x => x * x)
@@ -44,15 +44,25 @@ pub fn Portrait.of(id: Size, all: Windows, plan: Plan) -> Portrait? {
   }
 
   share = all.share_of(id, core)
-  smoothness = max(1.0 - F64(summary.rest * summary.rest), 0.0)
-  Portrait { id, core, summary, share, leeway: plan.leeway(share else 1.0, expected, smoothness) }
+  smoothness = max(1.0 - F64(outline.rest * outline.rest), 0.0)
+  Portrait {
+    id,
+    core,
+    summary: outline,
+    share,
+    leeway: plan.leeway(share else 1.0, expected, smoothness),
+  }
 }
 
 // Series of a kind are kept together, so that the few that can be near anything, and those that
 // need nothing, don't spoil the others' blocks.
-pub type Kind = steady | unsteady | waiting | flat
+pub type Kind = steady | spiky | unsteady | waiting | flat
 
-pub fn Portrait.kind(self) -> Kind {
+pub fn Portrait.kind(self, plan: Plan) -> Kind {
   if @core is none { return :flat }
-  if @share is none { :waiting } else if @leeway.is_wide() { :unsteady } else { :steady }
+  if @summary.is_spiky(plan.core_size()) { return :spiky }
+  if @share is none { :waiting } else if @is_steady() { :steady } else { :unsteady }
 }
+
+// Whether the series is varying, with most of its window's length in the core.
+pub fn Portrait.is_steady(self) -> Bool { @share is not none and not @leeway.is_wide() }

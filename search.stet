@@ -153,7 +153,7 @@ fn Search.plan_survey(edit self, all: Windows) -> List<Portrait> {
 fn Search.lay_out(self, portraits: [Portrait], all: Windows, settled: [Bool]) -> List<Patch> {
   grid = Grid.fit(portraits.map(one => one.summary))
   var order = List.filled_by(portraits.size, at => {
-    (Int(portraits[at].kind()) * grid.cell_count() + grid.cell_of(portraits[at].summary), at)
+    (Int(portraits[at].kind(@plan)) * grid.cell_count() + grid.cell_of(portraits[at].summary), at)
   })
 
   order.sort_by_int(entry => entry.0)

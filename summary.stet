@@ -5,6 +5,7 @@
 // the length of the rest. The components give their part of a dot product exactly, and the two
 // rests can add no more than the product of their lengths.
 import math { pi }
+import ./peak
 
 // The lowest frequencies, where most metrics do their moving.
 pub const wave_count = 16
@@ -40,7 +41,16 @@ pub fn Waves.new(size: Size) -> Waves {
   Waves { size, segments }
 }
 
-pub data Summary { components: [F32; wave_count], rest: F32 }
+// `peak` is the size of the unit vector's largest reading, and `bulk` is the sum of all their
+// sizes. One vector's peak times another's bulk is a ceiling too, and a low one if just one has
+// spikes.
+pub data Summary { components: [F32; wave_count], rest: F32, peak: F32, bulk: F32 }
+
+// The summary of a constant run, which is correlated with nothing.
+pub const blank = Summary { components: [0.0; wave_count], rest: 0.0, peak: 0.0, bulk: 0.0 }
+
+// The bulk of noise or a wave is over 0.8 times the root of its size, and that of one spike is 2.
+pub fn Summary.is_spiky(self, size: Size) -> Bool { @bulk < 0.35 * F32(size).sqrt() }
 
 pub simd fn Summary.of(unit: [F64], waves: Waves) -> Summary {
   require unit.size == waves.size
@@ -55,5 +65,10 @@ pub simd fn Summary.of(unit: [F64], waves: Waves) -> Summary {
   var components = [F32(0); wave_count], covered = 0.0
   for k in 0..wave_count { components[k] = F32(amounts[k]) }
   for amount in amounts { covered += amount * amount }
-  Summary { components, rest: F32((1.0 + slack - covered).sqrt()) }
+  Summary {
+    components,
+    rest: F32((1.0 + slack - covered).sqrt()),
+    peak: F32(peak.of(unit)),
+    bulk: F32(math.sum_of(unit, x => x.abs())),
+  }
 }

@@ -1,5 +1,6 @@
 // Sliding sums over a varying series' window, which know when rounding has worn them out.
 import math
+import ./peak
 import ./step { Step }
 
 // Each update can be off by a rounding error of the sum of squares at that time, so a spike leaves
@@ -19,11 +20,8 @@ const largest_wear = 1e100
 pub data Frame { scale: F64, origin: F64 }
 
 fn Frame.fit(readings: [F64]) -> Frame {
-  var largest = 0.0
-  for reading in readings { largest = max(largest, reading.abs()) }
-
   // Scaling by a power of two loses nothing. The limits keep the scale itself in range.
-  (_, exponent) = largest.frexp()
+  (_, exponent) = peak.of(readings).frexp()
   scale = F64(1.0).ldexp(-exponent.clamp(-1000, 1000))
 
   // The mean is found from a reading, so that it's accurate even if they differ only in a last bit.
