@@ -1,33 +1,44 @@
 // Sixteen series side by side, and ceilings for their correlations with another block's sixteen.
 //
-// There are three ceilings, each closer and more costly than the last. The first is from the
-// summaries. The second is for noisy series, whose summaries all look alike: it's from a glimpse of
-// the first few samples, and the length of the rest. The third is from all of the samples.
+// The first ceiling is from the summaries. Samples of what those leave out then add to the known
+// part of the correlation, a stage at a time, until the length of what's still unseen rules a pair
+// out.
 import masks { Lane16 }
 import math
 import ./leeway { Limits }
 import ./samples { Floats, Samples, Table, lanes }
 import ./summary { Summary, slack, wave_count }
 
-// How a block's rows of samples are divided. The first `core` of them are the core's, and begin
-// with the glimpse. The others are for the edge, which is the rest of the window at the survey.
-pub data Rows { glimpse: Size, core: Size, all: Size }
+const stage_count = 4
 
-// Unrelated noises use up the distance that the cutoff allows in a share of their readings of
-// 1 - cutoff, on average. The glimpse adds a margin to that.
+// How a block's rows of samples are divided. Stage `k` of the core is rows
+// `stages[k]..stages[k + 1]`. The rows after the last are for the edge, which is the rest of the
+// window at the survey.
+pub data Rows { stages: [Size; stage_count + 1], all: Size }
+
+// The first stage is a glimpse for noisy series, whose summaries all look alike. Unrelated noises
+// use up the distance that the cutoff allows in a share of their readings of 1 - cutoff, on
+// average, and the glimpse adds a margin to that. The other stages share the rest.
 pub fn Rows.new(core_size: Size, edge_size: Size, cutoff: F64) -> Rows {
   core = samples.rows_for(core_size)
-  glimpse = (1.8 * (1.0 - cutoff) * F64(core) + 8.0).to_int_clamped(0, core)
-  Rows { glimpse, core, all: core + samples.rows_for(edge_size) }
+  glimpse = (1.6 * (1.0 - cutoff) * F64(core) + 8.0).to_int_clamped(0, core)
+  var stages: [Size; stage_count + 1] = [0; stage_count + 1]
+  for k in 0..stage_count {
+    stages[k + 1] = glimpse + (core - glimpse) * k / (stage_count - 1)
+  }
+
+  Rows { stages, all: core + samples.rows_for(edge_size) }
 }
 
+fn Rows.core(self) -> Size { @stages[stage_count] }
+
 // The lanes describe cores (leeway.stet), and are all zeros for a constant one. `unseen` is the
-// length of what the glimpse leaves out, and `errors` is how far off the samples may be. `widest`
+// length of what is left after each stage, and `errors` is how far off the samples may be. `widest`
 // covers the limits that any lane has had.
 pub type Block {
   components: [Floats; wave_count] = [[0.0; lanes]; wave_count],
   rests: Floats = [0.0; lanes],
-  unseen: Floats = [0.0; lanes],
+  unseen: [Floats; stage_count] = [[0.0; lanes]; stage_count],
   pub readonly errors: Floats = [0.0; lanes],
   growths: Floats = [1.0; lanes],
   outsides: Floats = [0.0; lanes],
@@ -39,18 +50,24 @@ pub type Block {
 
 pub fn Block.new(rows: Rows) -> Block { Block { rows } }
 
-// Fills a lane from a core's summary and unit vector. `edge` is in the same units, or is empty.
-pub simd fn Block.put(edit self, lane: Lane16, summary: Summary, unit: [F64], edge: [F64]) {
+// Fills a lane from a core's summary, and the rest of its unit vector. `edge` is in the same units,
+// or is empty.
+pub simd fn Block.put(edit self, lane: Lane16, summary: Summary, rest: [F64], edge: [F64]) {
   for k, component in summary.components { @components[k][lane] = component }
   @rests[lane] = summary.rest
-  seen = math.sum_of(unit.first_items(2 * @rows.glimpse), x => x * x)
-  @unseen[lane] = F32((1.0 + slack - seen).sqrt())
+  var unseen = 0.0
+  for stage in reverse 1..stage_count {
+    part = rest.first_items(2 * @rows.stages[stage + 1])
+    unseen += math.sum_of(part[min(2 * @rows.stages[stage], part.size)..], x => x * x)
+    @unseen[stage - 1][lane] = F32(unseen.sqrt())
+  }
 
-  var values = List.filled(2 * @rows.all, F32(0))
-  for at, component in unit { values[at] = F32(component) }
-  for at, component in edge { values[2 * @rows.core + at] = F32(component) }
   if @samples is none { @samples = Samples.new(@rows.all) }
-  if edit @samples is some(kept) { @errors[lane] = kept.put(lane, values) }
+
+  // The products are added to the summaries', which may be far larger, and have their own rounding.
+  if edit @samples is some(kept) {
+    @errors[lane] = kept.put(lane, rest, edge) + kept.rounding() + 16.0 * F32.epsilon()
+  }
 }
 
 pub fn Block.set_limits(edit self, lane: Lane16, limits: Limits) {
@@ -91,24 +108,25 @@ pub simd fn Block.screen(self, other: Block, cutoff: F32, owns: u16, edit tile: 
     }
 
     tile.needs[own] = needs
-    tile.products[own] = [0.0; lanes]
+    tile.products[own] = known
     masks.bitmask_x16(lane => known[lane].abs() + @rests[own] * other.rests[lane] >= needs[lane])
   })
 
   if left == 0 { return 0 }
   our_samples = @samples else return left
   their_samples = other.samples else return left
-  our_samples.add_products(their_samples, 0, @rows.glimpse, left, edit tile.products)
-  left = narrow(edit tile.open, left, own => masks.bitmask_x16(lane => {
-    tile.products[own][lane].abs() + @unseen[own] * other.unseen[lane] + @error(own, other, lane)
-      >= tile.needs[own][lane]
-  }))
+  for stage in 0..stage_count {
+    (from, to) = (@rows.stages[stage], @rows.stages[stage + 1])
+    our_samples.add_products(their_samples, from, to, left, edit tile.products)
+    left = narrow(edit tile.open, left, own => masks.bitmask_x16(lane => {
+      unseen = @unseen[stage][own] * other.unseen[stage][lane]
+      tile.products[own][lane].abs() + unseen + @error(own, other, lane) >= tile.needs[own][lane]
+    }))
 
-  if left == 0 { return 0 }
-  our_samples.add_products(their_samples, @rows.glimpse, @rows.core, left, edit tile.products)
-  narrow(edit tile.open, left, own => masks.bitmask_x16(lane => {
-    tile.products[own][lane].abs() + @error(own, other, lane) >= tile.needs[own][lane]
-  }))
+    if left == 0 { break }
+  }
+
+  left
 }
 
 // Has a bit for each of the other's lanes whose core is sure to have what's needed with ours, if
@@ -131,7 +149,7 @@ pub inline fn Block.passing(
 pub fn Block.add_edges(self, other: Block, owns: u16, edit tile: Tile) {
   our_samples = @samples else return
   their_samples = other.samples else return
-  our_samples.add_products(their_samples, @rows.core, @rows.all, owns, edit tile.products)
+  our_samples.add_products(their_samples, @rows.core(), @rows.all, owns, edit tile.products)
 }
 
 // The most that the samples' product of two unit vectors can be off by.

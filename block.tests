@@ -5,8 +5,11 @@ import ./tests/plain { normalized, pearson }
 fn block_of(series: [List<F64>], cutoff: F64) -> Block {
   var block = Block.new(Rows.new(series[0].size, 0, cutoff))
   for lane, readings in series {
-    unit = normalized(readings)
-    block.put(lane, Summary.of(unit, Waves.new(unit.size)), unit, edge: [])
+    var unit = normalized(readings)
+    waves = Waves.new(unit.size)
+    outline = Summary.of(unit, waves)
+    outline.take_off(edit unit, waves)
+    block.put(lane, outline, unit, edge: [])
   }
 
   block
@@ -36,17 +39,26 @@ test "a screen keeps the pairs that reach the cutoff, and few that don't" {
 }
 
 test "a glimpse of a quarter of the window rules out nearly all unrelated noises" {
-  var rng = random.new(1), products = [[F32(0); lanes]; lanes], passed = 0
+  var rng = random.new(1), tile = Tile { open: [0xffff; lanes] }
   noises = List.filled_by(32, _ => List.filled_by(256, _ => rng.normal()))
   (ours, theirs) = (block_of(noises[..16], 0.9), block_of(noises[16..], 0.9))
-  expect ours.rows == Rows { glimpse: 31, core: 128, all: 128 }
-  (some(our_samples), some(their_samples)) = (ours.samples, theirs.samples) else panic("both vary")
-  our_samples.add_products(their_samples, 0, ours.rows.glimpse, 0xffff, edit products)
-  for own, row in products {
-    for lane, seen in row {
-      passed += Int(seen.abs() + ours.unseen[own] * theirs.unseen[lane] >= 0.9)
-    }
+  expect ours.rows.stages[1] <= ours.rows.all / 4
+
+  // With no rows in the later stages, only the glimpse can rule a pair out.
+  glimpse = ours.rows.stages[1]
+  unseen = ours.unseen[0]
+  cut_short = Block {
+    ..ours,
+    rows: Rows { ..ours.rows, stages: [0, glimpse, glimpse, glimpse, glimpse] },
+    unseen: [unseen; stage_count],
   }
 
-  expect passed <= 5
+  their_unseen = theirs.unseen[0]
+  _ = cut_short.screen(
+    Block { ..theirs, unseen: [their_unseen; stage_count] },
+    0.9,
+    0xffff,
+    edit tile,
+  )
+  expect tile.open.sum(open => open.count_ones()) <= 5
 }

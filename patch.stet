@@ -55,6 +55,7 @@ pub fn Patch.add(edit self, one: Portrait, all: Windows, is_settled: Bool, grid:
   edge_size = if one.is_steady() { plan.stride } else { 0 }
   var readings = all.latest(one.id, edge_size + plan.core_size())
   core.normalize(edit readings)
+  one.summary.take_off(edit readings[edge_size..], plan.waves)
   center_edge(edit readings[..edge_size], readings.size)
   @block.put(lane, one.summary, readings[edge_size..], edge: readings[..edge_size])
   if one.is_steady() {

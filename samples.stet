@@ -1,6 +1,7 @@
 // Rough copies of sixteen series' readings, side by side, from which vector code estimates many
 // dot products at once.
 import masks { Lane16 }
+import ./peak
 
 pub const lanes = 16
 
@@ -26,28 +27,46 @@ pub fn Samples.new(row_count: Size) -> Samples {
   Samples { rows: List.filled(row_count, [0; 2 * lanes]), units: [0.0; lanes] }
 }
 
-// Fills a lane with two values for each row. Returns the most that the vector of samples can be
-// from the vector of values.
-pub simd fn Samples.put(edit self, lane: Lane16, values: [F32]) -> F32 {
-  require values.size == 2 * @rows.size
-
-  var largest = F32.smallest_normal().sqrt()
-  for value in values { largest = max(largest, value.abs()) }
-  unit = largest / F32(largest_sample)
-  per_unit = 1.0 / unit
-  for at, edit row in @rows {
-    row[2 * lane] = nearest_sample(values[2 * at] * per_unit)
-    row[2 * lane + 1] = nearest_sample(values[2 * at + 1] * per_unit)
-  }
-
+// Fills a lane with two runs of values, each of which begins a row. Returns the most that the
+// vector of samples can be from the vector of values.
+pub simd fn Samples.put(edit self, lane: Lane16, first: [F64], second: [F64]) -> F32 {
+  largest = max(max(peak.of(first), peak.of(second)), 1e-9)
+  unit = F32(largest / F64(largest_sample))
   @units[lane] = unit
+  split = rows_for(first.size)
+  fill(edit @rows[..split], lane, first, 1.0 / F64(unit))
+  fill(edit @rows[split..split + rows_for(second.size)], lane, second, 1.0 / F64(unit))
 
-  // Each is off by half a unit. The rest stands for the floats' rounding, here and in the products.
-  roundings = F32(@rows.size / rows_per_sum + 8)
-  (0.5 * unit + 0.5 * roundings * F32.epsilon() * largest) * F32(values.size).sqrt()
+  // Each is off by half a unit, and a little more for the floats' rounding.
+  (0.5 * unit + @rounding() * F32(largest)) * F32(2 * @rows.size).sqrt()
 }
 
-inline fn nearest_sample(x: F32) -> i16 { i16(x.round_half_even().to_int() else panic("finite")) }
+// The most that adding up all the rows' products can round a total by, as a share of its size.
+pub fn Samples.rounding(self) -> F32 { 0.5 * F32(@rows.size / rows_per_sum + 16) * F32.epsilon() }
+
+inline fn fill(edit rows: [Row], lane: Lane16, values: [F64], per_unit: F64) {
+  require rows.size == rows_for(values.size)
+
+  // Vector code rounds eight rows' worth at a time.
+  whole = values.size / 16
+  for at in 0..whole {
+    var rounded = [i16(0); 16]
+    for k in 0..16 { rounded[k] = nearest_sample(values[16 * at + k] * per_unit) }
+    for k in 0..8 {
+      rows[8 * at + k][2 * lane] = rounded[2 * k]
+      rows[8 * at + k][2 * lane + 1] = rounded[2 * k + 1]
+    }
+  }
+
+  for at in 16 * whole..values.size {
+    rows[at / 2][2 * lane + at % 2] = nearest_sample(values[at] * per_unit)
+  }
+}
+
+// The number is in range already, and giving the range lets vector code convert it.
+inline fn nearest_sample(x: F64) -> i16 {
+  i16(F32(x).round_half_even().to_int_clamped(-largest_sample, largest_sample))
+}
 
 // Adds to `products[own][lane]` the dot product of our lane `own` and the other's `lane`, over rows
 // `from..to`. That's done for each `own` whose bit is set in `owns`.

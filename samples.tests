@@ -1,10 +1,10 @@
 import random
 
-fn length(values: [F32]) -> F64 { dot(values, values).sqrt() }
+fn length(values: [F64]) -> F64 { dot(values, values).sqrt() }
 
-fn dot(a: [F32], b: [F32]) -> F64 {
+fn dot(a: [F64], b: [F64]) -> F64 {
   var total = 0.0
-  for at, x in a { total += F64(x) * F64(b[at]) }
+  for at, x in a { total += x * b[at] }
   total
 }
 
@@ -13,13 +13,13 @@ test "the largest sum fits an i32" {
 }
 
 // The lanes are noises of many sizes, a spike, zeros, and the square waves whose sums are largest.
-fn lane_values(lane: Int, size: Size, edit rng: random.Rng) -> List<F32> {
+fn lane_values(lane: Int, size: Size, edit rng: random.Rng) -> List<F64> {
   List.filled_by(size, at => match lane {
-    0 => F32(0)
-    1 => F32(1)
-    2 => F32(-1)
-    3 => if at == 1 { F32(5) } else { F32(0.0001) }
-    else => F32(rng.normal().ldexp(lane - 10))
+    0 => 0.0
+    1 => 1.0
+    2 => -1.0
+    3 => if at == 1 { 5.0 } else { 0.0001 }
+    else => rng.normal().ldexp(lane - 10)
   })
 }
 
@@ -28,11 +28,12 @@ test "a product is as near as the errors say, for just the lanes that were asked
   owns = each(u16(0), 0b10, 0b1000_0000_0000_1100, 0b1_1111, 0xffff)
   var rng = random.new(rows), samples = Samples.new(rows), products = [[F32(0); lanes]; lanes]
   values = List.filled_by(lanes, lane => lane_values(lane, 2 * rows, edit rng))
-  errors = List.filled_by(lanes, lane => F64(samples.put(lane, values[lane])))
+  errors =
+    List.filled_by(lanes, lane => F64(samples.put(lane, values[lane][..2], values[lane][2..])))
   samples.add_products(samples, 0, rows / 2, owns, edit products)
   samples.add_products(samples, rows / 2, rows, owns, edit products)
   for a in 0..lanes {
-    expect errors[a] <= 0.003 * length(values[a]) + 1e-20
+    expect errors[a] <= 0.003 * length(values[a]) + 1e-11
     for b in 0..lanes {
       if (owns >> a) & 1 == 0 {
         expect products[a][b] == 0.0

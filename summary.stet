@@ -72,3 +72,16 @@ pub simd fn Summary.of(unit: [F64], waves: Waves) -> Summary {
     bulk: F32(math.sum_of(unit, x => x.abs())),
   }
 }
+
+// Takes the summarized waves off a unit vector, which leaves the rest.
+pub simd fn Summary.take_off(self, edit unit: [F64], waves: Waves) {
+  require unit.size == waves.size
+
+  var start: Size = 0
+  for segment in waves.segments {
+    var level = 0.0
+    for k in 0..wave_count { level += F64(@components[k]) * segment.heights[k] }
+    for edit component in unit[start..segment.end] { component -= level }
+    start = segment.end
+  }
+}
