@@ -133,6 +133,15 @@ pub fn History.latest(self, id: Size, count: Size) -> List<F64> {
   readings
 }
 
+// Starts to fetch a series' window. The processor can't guess where its chunks are.
+pub inline fn History.prefetch(self, id: Size) {
+  for place in @places.chunk(id, @chunk_count).first_items(16) {
+    for line in 0..min(@chunk_size, 40) by row_size {
+      @pool.prefetch(Int(place) * @chunk_size + line)
+    }
+  }
+}
+
 // One series of a history, with the frame that places its readings.
 pub data Placed { history: read History, id: Size, frame: Frame }
 

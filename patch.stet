@@ -11,7 +11,7 @@ import ./strips { Steps }
 import ./sums { Sums }
 
 // A series' core's share of its window, with the range that it has been screened for.
-type Member { id: Size, share: F64, leeway: Leeway }
+type Member { share: F64, leeway: Leeway }
 
 // Each mask has a bit for some lanes. The `varying` series can be paired at this tick. The others
 // are as of the survey: the `steady` series have samples of their whole windows, so strips can
@@ -20,6 +20,7 @@ type Member { id: Size, share: F64, leeway: Leeway }
 pub type Patch {
   region: Region,
   pub readonly block: Block,
+  ids: [Size; lanes] = [0; lanes],
   members: List<Member> = [],
   cores: List<Sums?> = [],
   pub readonly former_limits: [Limits?; lanes] = [none; lanes],
@@ -43,7 +44,8 @@ pub fn Patch.add(edit self, one: Portrait, all: Windows, is_settled: Bool, grid:
   require @members.size < lanes
 
   lane = @members.size
-  @members.push(Member { id: one.id, share: one.share else 0.0, leeway: one.leeway })
+  @ids[lane] = one.id
+  @members.push(Member { share: one.share else 0.0, leeway: one.leeway })
   @cores.push(one.core)
   @shares[lane] = F32(one.share else 0.0)
   @varying |= u16(one.share is not none) << lane
@@ -88,7 +90,7 @@ pub fn Patch.margin(self, other: Patch, plan: Plan) -> F32 {
   (@error + other.error * (1.0 + @error) + strips.drift(plan.stride)) * @growth * other.growth
 }
 
-pub fn Patch.id(self, lane: Lane16) -> Size { @members[lane].id }
+pub fn Patch.id(self, lane: Lane16) -> Size { @ids[lane] }
 
 // Moves on by a tick. Returns the lanes of the strays, whose pairs have to be screened again: the
 // series whose steps are broken, and those that have left their leeway. Each gets a new one. Those
@@ -97,18 +99,19 @@ pub fn Patch.id(self, lane: Lane16) -> Size { @members[lane].id }
 pub fn Patch.advance(edit self, all: Windows, plan: Plan, edit rough: Steps) -> u16 {
   var varying: u16 = 0, strays: u16 = 0
   for lane, edit member in @members {
-    taken = all.steps[member.id]
+    taken = all.steps[@ids[lane]]
     rough.set(lane, taken)
     member.share *= taken.shrink
     varying |= u16(not taken.is_idle()) << lane
     strays |= u16(not member.leeway.has(member.share)) << lane
   }
 
-  @varying = varying
+  // Other cores read this, and would have to fetch it again after any write.
+  if varying != @varying { @varying = varying }
   each_bit(strays & varying, lane => {
     edit member = @members[lane]
     @former_limits[lane] = if member.share.is_nan() { none } else { member.leeway.limits() }
-    member.share = all.share_of(member.id, @cores[lane]) else panic("the series is varying")
+    member.share = all.share_of(@ids[lane], @cores[lane]) else panic("the series is varying")
     member.leeway = plan.leeway(member.share, expected: 0.0, smoothness: 1.0)
     @block.set_limits(lane, member.leeway.limits())
   })

@@ -33,6 +33,7 @@ pub fn Portrait.of(id: Size, all: Windows, plan: Plan) -> Portrait? {
     :incomplete => return none
     :constant => {}
     :varying => {
+      if id + 1 < all.series.size { all.prefetch(id + 1) }
       var readings = all.latest(id, plan.core_size())
       sums = Sums.of(readings)
       sums.normalize(edit readings)

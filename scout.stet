@@ -19,21 +19,25 @@ pub type Scout {
   cutoff: F64,
   strips: Strips = Strips.new(),
   fringe: List<Match> = [],
+  pending: List<(Size, Size)> = [],
   pub matches: List<Match> = [],
 }
 
 pub fn Scout.new(cutoff: F64) -> Scout { Scout { cutoff } }
 
 // Moves the strips on by a tick. That has to come after the fringe, which it adds to.
-pub fn Scout.carry_strips(edit self, all: Windows, patches: [Patch], steps: [Steps]) {
+pub fn Scout.carry_strips(edit self, patches: [Patch], steps: [Steps]) {
   for (head, lane) in @strips.advance(steps) {
-    @compare_in_full(all, patches[head.ours].id(head.own), patches[head.theirs].id(lane))
+    @put_aside(patches[head.ours].id(head.own), patches[head.theirs].id(lane))
   }
 }
 
 // Moves the fringe on by a tick. `lapsed` are more pairs for it, as they were at the tick before.
 pub simd fn Scout.carry_fringe(edit self, steps: [Step], lapsed: [Match]) {
   @fringe.extend(lapsed)
+
+  // Other cores have just written the steps, and they come faster in order than as they're needed.
+  for id in 0..steps.size by 2 { steps.prefetch(id) }
   var at: Size = 0
   while at < @fringe.size {
     edit near = @fringe[at]
@@ -83,15 +87,16 @@ pub simd fn Scout.survey(edit self, all: Windows, patches: [Patch], at: Size, pl
     })
 
     each_bit(left, own => {
-      each_bit(tile.open[own], lane => @compare_in_full(all, ours.id(own), other.id(lane)))
+      each_bit(tile.open[own], lane => @put_aside(ours.id(own), other.id(lane)))
     })
   }
+
+  @compare_pending(all)
 }
 
 // Screens the pairs between the strays and the patch at an index. `its_strays` are that one's own.
 pub simd fn Scout.chase(
   edit self,
-  all: Windows,
   patches: [Patch],
   strays: [Group],
   at: Size,
@@ -121,13 +126,25 @@ pub simd fn Scout.chase(
         tile.open[own] &= its_strays | ~ours.block.passing(own, limits, other.block, cutoff, tile)
       }
 
-      each_bit(tile.open[own], lane => @compare_in_full(all, ours.id(own), other.id(lane)))
+      each_bit(tile.open[own], lane => @put_aside(ours.id(own), other.id(lane)))
     })
   }
 }
 
-fn Scout.compare_in_full(edit self, all: Windows, a: Size, b: Size) {
-  correlation = all.correlation(a, b) else return
-  found = Match { pair: Pair { first: min(a, b), second: max(a, b) }, correlation }
-  if correlation.abs() < @cutoff { @fringe.push(found) } else { @matches.push(found) }
+fn Scout.put_aside(edit self, a: Size, b: Size) { @pending.push((a, b)) }
+
+// Compares the pending pairs in full. Taking them together lets each be fetched ahead.
+pub fn Scout.compare_pending(edit self, all: Windows) {
+  for at, (a, b) in @pending {
+    if @pending.get(at + 1) is some((next_a, next_b)) {
+      if next_a != a { all.prefetch(next_a) }
+      all.prefetch(next_b)
+    }
+
+    correlation = all.correlation(a, b) else continue
+    found = Match { pair: Pair { first: min(a, b), second: max(a, b) }, correlation }
+    if correlation.abs() < @cutoff { @fringe.push(found) } else { @matches.push(found) }
+  }
+
+  @pending.clear()
 }

@@ -20,7 +20,7 @@ const stride_share = 0.15
 
 // The work is shared among scouts, who get at least this many patches each.
 const least_patches = 4
-const most_scouts = 16
+const most_scouts = 8
 
 // The last survey covers `ticks_left` more ticks, unless more than `strays_left` series stray.
 // `lapsed` has the bonds that stopped at the last tick, and are still to be given to the scouts.
@@ -89,14 +89,17 @@ fn Search.follow(edit self, all: Windows, edit matches: List<Match>) -> List<Gro
       all.steps,
       @lapsed[turn * @lapsed.size / count..(turn + 1) * @lapsed.size / count],
     )
-    scout.carry_strips(all, @patches, @rough_steps)
+    scout.carry_strips(@patches, @rough_steps)
 
     // If there's to be a survey, that finds the strays' pairs.
-    if strays.is_empty() or @ticks_left == 0 { return }
-    var tile = Tile {}
-    for at in turn..@patches.size by count {
-      scout.chase(all, @patches, strays, at, stray_lanes[at], edit tile)
+    if not strays.is_empty() and @ticks_left > 0 {
+      var tile = Tile {}
+      for at in turn..@patches.size by count {
+        scout.chase(@patches, strays, at, stray_lanes[at], edit tile)
+      }
     }
+
+    scout.compare_pending(all)
   })
 
   @collect(edit matches)
@@ -160,7 +163,8 @@ fn Search.lay_out(self, portraits: [Portrait], all: Windows, settled: [Bool]) ->
   rows = Rows.new(@plan.core_size(), @plan.stride, @cutoff)
   parallel.map(order.chunks(lanes).list(), neighbors => {
     var patch = Patch.new(rows)
-    for (_, at) in neighbors {
+    for lane, (_, at) in neighbors {
+      if neighbors.get(lane + 1) is some((_, next)) { all.prefetch(portraits[next].id) }
       id = portraits[at].id
       patch.add(portraits[at], all, settled[id], grid, @plan)
     }

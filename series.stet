@@ -97,6 +97,12 @@ pub fn Windows.latest(self, id: Size, count: Size) -> List<F64> {
   @histories[id / shard_size].latest(id % shard_size, count)
 }
 
+// Starts to fetch what's kept of a series, for a later call that reads its window.
+pub fn Windows.prefetch(self, id: Size) {
+  @series.prefetch(id)
+  @histories[id / shard_size].prefetch(id % shard_size)
+}
+
 // The length of a part of a window, over that of the whole, each with its own mean taken off.
 // `part` is none if it's constant. The result is none unless the series is varying.
 pub fn Windows.share_of(self, id: Size, part: Sums?) -> F64? {
