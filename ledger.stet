@@ -32,7 +32,7 @@ pub fn Ledger.new() -> Ledger {
 
 // The bonds are shared among cores in about this many parts. Their size is a multiple of the second
 // number, so that it seldom changes.
-const part_count = 16
+const part_count = 8
 const part_grain = 256
 
 // The events of some neighboring bonds, with the places in the list that they change.

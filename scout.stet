@@ -131,7 +131,7 @@ pub simd fn Scout.chase(
   }
 }
 
-fn Scout.put_aside(edit self, a: Size, b: Size) { @pending.push((a, b)) }
+pub fn Scout.put_aside(edit self, a: Size, b: Size) { @pending.push((a, b)) }
 
 // Compares the pending pairs in full. Taking them together lets each be fetched ahead.
 pub fn Scout.compare_pending(edit self, all: Windows) {

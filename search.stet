@@ -22,6 +22,9 @@ const stride_share = 0.15
 const least_patches = 4
 const most_scouts = 8
 
+// Among this few series, following every pair takes less time than any survey would.
+const few_series = 96
+
 // The last survey covers `ticks_left` more ticks, unless more than `strays_left` series stray.
 // `lapsed` has the bonds that stopped at the last tick, and are still to be given to the scouts.
 pub type Search {
@@ -47,9 +50,13 @@ pub fn Search.advance(edit self, all: Windows) -> List<Match> {
   tested claim every found in result { joins_varying(all, found.pair) }
 
   var matches = List<Match>()
-  strays: List<Group>? = if @ticks_left > 0 { @follow(all, edit matches) } else { none }
-  if @ticks_left == 0 and all.steps.any(taken => not taken.is_idle()) {
-    @survey(all, @settled(all.series.size, strays), edit matches)
+  if all.series.size <= few_series {
+    @follow_every_pair(all, edit matches)
+  } else {
+    strays: List<Group>? = if @ticks_left > 0 { @follow(all, edit matches) } else { none }
+    if @ticks_left == 0 and all.statuses.has(:varying) {
+      @survey(all, @settled(all.series.size, strays), edit matches)
+    }
   }
 
   @lapsed.clear()
@@ -63,6 +70,21 @@ pub fn Search.follow_stops(edit self, events: [Event], steps: [Step]) {
     correlation = step.carry(bond.correlation, steps[bond.pair.first], steps[bond.pair.second])
     @lapsed.push(Match { pair: bond.pair, correlation })
   }
+}
+
+fn Search.follow_every_pair(edit self, all: Windows, edit matches: List<Match>) {
+  if @scouts.is_empty() { @scouts.push(Scout.new(@cutoff)) }
+  edit only = @scouts[0]
+  only.carry_fringe(all.steps, @lapsed)
+  for a, ours in all.steps {
+    if not ours.is_broken() { continue }
+    for b, theirs in all.steps {
+      if b > a or not theirs.is_broken() { only.put_aside(a, b) }
+    }
+  }
+
+  only.compare_pending(all)
+  matches = only.matches.take()
 }
 
 // Moves the last survey's pairs on by a tick, and returns the strays.

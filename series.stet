@@ -84,7 +84,7 @@ simd fn add_to_shard(
 
   // This is apart from that loop, so that the loop has no calls.
   for id in 0..if is_any_broken { series.size } else { 0 } {
-    if steps[id].shrink.is_nan() {
+    if steps[id].is_broken() {
       series[id].sums = Sums.of(history.latest(id, series[id].streak.window))
     }
   }

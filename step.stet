@@ -14,6 +14,8 @@ pub const broken = Step { shrink: F64.nan(), entering: F64.nan(), leaving: F64.n
 // The step of a series that isn't varying. It turns correlations to 0.
 pub const idle = Step { shrink: 0.0, entering: 0.0, leaving: 0.0 }
 
+pub fn Step.is_broken(self) -> Bool { @shrink.is_nan() }
+
 pub fn Step.is_idle(self) -> Bool { @shrink == 0.0 }
 
 pub inline fn carry(correlation: F64, a: Step, b: Step) -> F64 {

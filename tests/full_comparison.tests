@@ -12,18 +12,22 @@ type Audit {
   watcher: Watcher,
   window: Int,
   threshold: F64,
+  unused: Size,
   history: List<List<F64>>,
   open: Map<Pair, Bond> = Map(),
   starts: Int = 0,
 }
 
+// The package searches a few series in a simpler way than many. So a few are tried both alone, and
+// with `unused` more that never get a reading.
 fn Audit.new(count: Size, window: Int, threshold: F64) -> Audit {
-  watcher = Watcher.new(count, window, threshold)
-  Audit { watcher, window, threshold, history: List.filled(count, List<F64>()) }
+  unused = if count < 100 { each(0, 100 - count) } else { 0 }
+  watcher = Watcher.new(count + unused, window, threshold)
+  Audit { watcher, window, threshold, unused, history: List.filled(count, List<F64>()) }
 }
 
 fn Audit.tick(edit self, readings: [F64]) {
-  report = @watcher.tick(readings)
+  report = @watcher.tick(readings + List.filled(@unused, lockstep.missing))
   var constant = List<Size>(), incomplete = List<Size>(), shapes = Map<Size, List<F64>>()
   for id, reading in readings {
     @history[id].push(reading)
@@ -37,6 +41,7 @@ fn Audit.tick(edit self, readings: [F64]) {
     }
   }
 
+  for id in 0..@unused { incomplete.push(readings.size + id) }
   expect report.constant == constant and report.incomplete == incomplete
   @follow_events(report.events)
   @expect_full_comparison(shapes)
