@@ -95,21 +95,32 @@ pub data Tile {
 // at our lanes in `owns`, and returns those that are still in a pair.
 pub simd fn Block.screen(self, other: Block, cutoff: F32, owns: u16, edit tile: Tile) -> u16 {
   theirs = other.components
+  least_needed = leeway.needed(@widest, other.widest, cutoff)
   var left = narrow(edit tile.open, owns, own => {
-    var known = [F32(0); lanes], needs = [F32(0); lanes]
-    for k in 0..wave_count {
+    // Two sums keep the processor busier than one.
+    var known = [F32(0); lanes], more = [F32(0); lanes]
+    for k in 0..wave_count / 2 {
       for lane in 0..lanes {
-        known[lane] = theirs[k][lane].mul_add(@components[k][own], known[lane])
+        known[lane] = theirs[2 * k][lane].mul_add(@components[2 * k][own], known[lane])
+        more[lane] = theirs[2 * k + 1][lane].mul_add(@components[2 * k + 1][own], more[lane])
       }
     }
 
+    for lane in 0..lanes { known[lane] += more[lane] }
+    tile.products[own] = known
+    masks.bitmask_x16(lane => known[lane].abs() + @rests[own] * other.rests[lane] >= least_needed)
+  })
+
+  left = narrow(edit tile.open, left, own => {
+    var needs = [F32(0); lanes]
     for lane in 0..lanes {
       needs[lane] = leeway.needed(@limits(own), other.limits(lane), cutoff)
     }
 
     tile.needs[own] = needs
-    tile.products[own] = known
-    masks.bitmask_x16(lane => known[lane].abs() + @rests[own] * other.rests[lane] >= needs[lane])
+    masks.bitmask_x16(
+      lane => tile.products[own][lane].abs() + @rests[own] * other.rests[lane] >= needs[lane]
+    )
   })
 
   if left == 0 { return 0 }

@@ -3,19 +3,18 @@
 // Every so often, a survey finds the pairs that could bond before the next one. In between, only
 // those are followed, and a series that does what the survey didn't allow for is screened again.
 import parallel
-import ./block { Rows, Tile, each_bit }
-import ./grid { Grid }
+import ./block { Tile, each_bit }
+import ./census { Census }
 import ./ledger { Event, Match, Pair }
 import ./patch { Patch }
-import ./portrait { Plan, Portrait }
-import ./samples { lanes }
+import ./portrait { Plan }
 import ./scout { Group, Scout }
 import ./series { Windows }
 import ./step { Step }
 import ./strips { Steps }
 
 // A longer stride means fewer surveys, but more pairs to follow. At a cutoff of 1, it's this share
-// of the window.
+// of the window, apart from a few readings: a very short core rules too little out.
 const stride_share = 0.15
 
 // The work is shared among scouts, who get at least this many patches each.
@@ -40,7 +39,7 @@ pub type Search {
 }
 
 pub fn Search.new(window: Size, cutoff: F64) -> Search {
-  stride = (stride_share * cutoff * cutoff * F64(window)).to_int_clamped(0, window)
+  stride = (stride_share * cutoff * cutoff * F64(window - 8)).to_int_clamped(0, window)
   Search { cutoff, longest_stride: stride, plan: Plan.new(window, stride) }
 }
 
@@ -143,7 +142,8 @@ fn Search.settled(self, count: Size, strays: List<Group>?) -> List<Bool> {
 fn Search.survey(edit self, all: Windows, settled: [Bool], edit matches: List<Match>) {
   @patches.clear()
   @scouts.clear()
-  @patches = @lay_out(@plan_survey(all), all, settled)
+  census = @plan_survey(all)
+  @patches = census.lay_out(all, @plan, @cutoff, settled)
   @rough_steps = List.filled(@patches.size, Steps.idle())
   count = (@patches.size / least_patches).clamp(1, most_scouts)
   @scouts = parallel.filled_by(count, turn => {
@@ -155,44 +155,23 @@ fn Search.survey(edit self, all: Windows, settled: [Bool], edit matches: List<Ma
   @collect(edit matches)
 }
 
-// Chooses the stride, and returns the portraits for it. It's cut short if many series would have
-// much of their length outside the core, as when a spike that they share is about to leave.
-fn Search.plan_survey(edit self, all: Windows) -> List<Portrait> {
+// Chooses the stride, and returns the census for it. It's cut short if many series would have much
+// of their length outside the core, as when a spike that they share is about to leave.
+fn Search.plan_survey(edit self, all: Windows) -> Census {
   var stride = @longest_stride
   loop {
-    if stride != @plan.stride { @plan = Plan.new(@plan.stride + @plan.core_size(), stride) }
-    portraits =
-      parallel.filled_by(all.series.size, id => Portrait.of(id, all, @plan)).filter_map(one => one)
-    few = portraits.count(one => one.share is not none) / 8 + 4
-    if stride == 0
-        or portraits.count(one => one.share is not none and one.leeway.is_wide()) <= few {
+    if stride != @plan.stride { @plan = Plan.new(all.size, stride) }
+    census = Census.of(all, @plan)
+
+    // Chasing more series than this would take longer than another survey.
+    few = census.varying_count() / 8 + 4
+    if stride == 0 or census.wide_count() <= few {
       (@ticks_left, @strays_left) = (stride, few)
-      return portraits
+      return census
     }
 
     stride /= 4
   }
-}
-
-// Puts the series in order of cell, and cuts that order into patches.
-fn Search.lay_out(self, portraits: [Portrait], all: Windows, settled: [Bool]) -> List<Patch> {
-  grid = Grid.fit(portraits.map(one => one.summary))
-  var order = List.filled_by(portraits.size, at => {
-    (Int(portraits[at].kind(@plan)) * grid.cell_count() + grid.cell_of(portraits[at].summary), at)
-  })
-
-  order.sort_by_int(entry => entry.0)
-  rows = Rows.new(@plan.core_size(), @plan.stride, @cutoff)
-  parallel.map(order.chunks(lanes).list(), neighbors => {
-    var patch = Patch.new(rows)
-    for lane, (_, at) in neighbors {
-      if neighbors.get(lane + 1) is some((_, next)) { all.prefetch(portraits[next].id) }
-      id = portraits[at].id
-      patch.add(portraits[at], all, settled[id], grid, @plan)
-    }
-
-    patch
-  })
 }
 
 fn Search.collect(edit self, edit matches: List<Match>) {
