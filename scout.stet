@@ -35,9 +35,6 @@ pub fn Scout.carry_strips(edit self, patches: [Patch], steps: [Steps]) {
 // Moves the fringe on by a tick. `lapsed` are more pairs for it, as they were at the tick before.
 pub simd fn Scout.carry_fringe(edit self, steps: [Step], lapsed: [Match]) {
   @fringe.extend(lapsed)
-
-  // Other cores have just written the steps, and they come faster in order than as they're needed.
-  for id in 0..steps.size by 2 { steps.prefetch(id) }
   var at: Size = 0
   while at < @fringe.size {
     edit near = @fringe[at]

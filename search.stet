@@ -92,8 +92,16 @@ fn Search.follow(edit self, all: Windows, edit matches: List<Match>) -> List<Gro
   edit patches = @patches[..]
   edit rough_steps = @rough_steps[..]
   plan = @plan
-  parallel.each_index(patches.size, at => {
-    stray_lanes[at] = patches[at].advance(all, plan, edit rough_steps[at])
+  size = patches.size.ceil_div(@scouts.size)
+  parallel.each_index(patches.size.ceil_div(size), turn => {
+    // Other cores have just written the steps, and they come faster in order than as they're
+    // needed.
+    for id in 0..all.steps.size by 2 { all.steps.prefetch(id) }
+    edit lanes_found = stray_lanes.chunk_up_to(turn, size)
+    edit rough = rough_steps.chunk_up_to(turn, size)
+    for at, edit one in patches.chunk_up_to(turn, size) {
+      lanes_found[at] = one.advance(all, plan, edit rough[at])
+    }
   })
 
   var strays = List<Group>()
