@@ -45,10 +45,16 @@ pub type Block {
   least_growths: Floats = [1.0; lanes],
   pub readonly widest: Limits = Limits { growth: 1.0, outside: 0.0, least_growth: 1.0 },
   rows: Rows,
-  samples: Samples? = none,
+  samples: Samples = Samples.new(),
 }
 
 pub fn Block.new(rows: Rows) -> Block { Block { rows } }
+
+// Empties the block, but keeps the room that its samples had.
+pub fn Block.clear(edit self, rows: Rows) {
+  @samples.reset(0)
+  self = Block { rows, samples: replace(edit @samples, Samples.new()) }
+}
 
 // Fills a lane from a core's summary, and the rest of its unit vector. `edge` is in the same units,
 // or is empty.
@@ -62,12 +68,10 @@ pub simd fn Block.put(edit self, lane: Lane16, summary: Summary, rest: [F64], ed
     @unseen[stage - 1][lane] = F32(unseen.sqrt())
   }
 
-  if @samples is none { @samples = Samples.new(@rows.all) }
+  if @samples.is_empty() { @samples.reset(@rows.all) }
 
   // The products are added to the summaries', which may be far larger, and have their own rounding.
-  if edit @samples is some(kept) {
-    @errors[lane] = kept.put(lane, rest, edge) + kept.rounding() + 16.0 * F32.epsilon()
-  }
+  @errors[lane] = @samples.put(lane, rest, edge) + @samples.rounding() + 16.0 * F32.epsilon()
 }
 
 pub fn Block.set_limits(edit self, lane: Lane16, limits: Limits) {
@@ -123,12 +127,10 @@ pub simd fn Block.screen(self, other: Block, cutoff: F32, owns: u16, edit tile: 
     )
   })
 
-  if left == 0 { return 0 }
-  our_samples = @samples else return left
-  their_samples = other.samples else return left
+  if left == 0 or @samples.is_empty() or other.samples.is_empty() { return left }
   for stage in 0..stage_count {
     (from, to) = (@rows.stages[stage], @rows.stages[stage + 1])
-    our_samples.add_products(their_samples, from, to, left, edit tile.products)
+    @samples.add_products(other.samples, from, to, left, edit tile.products)
     left = narrow(edit tile.open, left, own => masks.bitmask_x16(lane => {
       unseen = @unseen[stage][own] * other.unseen[stage][lane]
       tile.products[own][lane].abs() + unseen + @error(own, other, lane) >= tile.needs[own][lane]
@@ -158,9 +160,8 @@ pub inline fn Block.passing(
 
 // Adds the edges' products to a screened tile's, for our lanes in `owns`.
 pub fn Block.add_edges(self, other: Block, owns: u16, edit tile: Tile) {
-  our_samples = @samples else return
-  their_samples = other.samples else return
-  our_samples.add_products(their_samples, @rows.core(), @rows.all, owns, edit tile.products)
+  if @samples.is_empty() or other.samples.is_empty() { return }
+  @samples.add_products(other.samples, @rows.core(), @rows.all, owns, edit tile.products)
 }
 
 // The most that the samples' product of two unit vectors can be off by.

@@ -35,25 +35,29 @@ pub fn Census.varying_count(self) -> Int { @entries.count(entry => entry.is_vary
 // How many varying series may have much of their length outside the core.
 pub fn Census.wide_count(self) -> Int { @entries.count(entry => entry.is_varying & entry.is_wide) }
 
-// Puts the series in order of cell, and cuts that order into patches.
+// Puts the series in order of cell, and cuts that order into patches, which replace the last
+// survey's.
 pub fn Census.lay_out(
   take self,
+  edit patches: List<Patch>,
   all: Windows,
   plan: Plan,
   cutoff: F64,
   settled: [Bool],
-) -> List<Patch> {
+) {
   @entries.sort_by_int(entry => entry.rank)
   rows = Rows.new(plan.core_size(), plan.stride, cutoff)
-  parallel.map(@entries.chunks(lanes).list(), neighbors => {
+  count = @entries.size.ceil_div(lanes)
+  patches.truncate(count)
+  patches.grow_to(count, Patch.new(rows))
+  patches.parallel_each((at, edit patch) => {
+    neighbors = @entries.chunk_up_to(at, lanes)
     for entry in neighbors { @portraits.prefetch(entry.id) }
-    var patch = Patch.new(rows)
+    patch.clear(rows)
     for lane, entry in neighbors {
       if neighbors.get(lane + 1) is some(next) { all.prefetch(next.id) }
       one = @portraits[entry.id] else panic("each entry has a portrait")
       patch.add(one, all, settled[entry.id], @grid, plan)
     }
-
-    patch
   })
 }

@@ -32,11 +32,16 @@ pub type Patch {
   growth: F32 = 1.0,
 }
 
-pub fn Patch.new(rows: Rows) -> Patch {
-  var patch = Patch { region: Region.empty(), block: Block.new(rows) }
-  patch.members.reserve_exact(lanes)
-  patch.cores.reserve_exact(lanes)
-  patch
+pub fn Patch.new(rows: Rows) -> Patch { Patch { region: Region.empty(), block: Block.new(rows) } }
+
+// Empties the patch, but keeps the room that it has. Freeing that at each survey, on another core
+// than the one that took it, would leave many holes in the heap.
+pub fn Patch.clear(edit self, rows: Rows) {
+  @region = Region.empty()
+  @block.clear(rows)
+  @members.clear()
+  @cores.clear()
+  (@varying, @steady, @settled, @error, @growth) = (0, 0, 0, 0.0, 1.0)
 }
 
 // Gives a series the next lane.

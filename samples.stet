@@ -23,8 +23,17 @@ pub type Samples { rows: List<Row>, units: Floats }
 
 pub fn rows_for(readings: Size) -> Size { readings.ceil_div(2) }
 
-pub fn Samples.new(row_count: Size) -> Samples {
-  Samples { rows: List.filled(row_count, [0; 2 * lanes]), units: [0.0; lanes] }
+// Has no rows, until it's given some by `reset`.
+pub fn Samples.new() -> Samples { Samples { rows: [], units: [0.0; lanes] } }
+
+pub fn Samples.is_empty(self) -> Bool { @rows.is_empty() }
+
+// Makes it this many rows of zeros, in the room that it has if that's enough.
+pub fn Samples.reset(edit self, row_count: Size) {
+  @rows.clear()
+  @rows.reserve_exact(row_count)
+  @rows.grow_to(row_count, [0; 2 * lanes])
+  @units = [0.0; lanes]
 }
 
 // Fills a lane with two runs of values, each of which begins a row. Returns the most that the

@@ -26,7 +26,8 @@ fn lane_values(lane: Int, size: Size, edit rng: random.Rng) -> List<F64> {
 test "a product is as near as the errors say, for just the lanes that were asked for" {
   rows = each(1, 64, 65, 150)
   owns = each(u16(0), 0b10, 0b1000_0000_0000_1100, 0b1_1111, 0xffff)
-  var rng = random.new(rows), samples = Samples.new(rows), products = [[F32(0); lanes]; lanes]
+  var rng = random.new(rows), samples = Samples.new(), products = [[F32(0); lanes]; lanes]
+  samples.reset(rows)
   values = List.filled_by(lanes, lane => lane_values(lane, 2 * rows, edit rng))
   errors =
     List.filled_by(lanes, lane => F64(samples.put(lane, values[lane][..2], values[lane][2..])))

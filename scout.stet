@@ -25,6 +25,12 @@ pub type Scout {
 
 pub fn Scout.new(cutoff: F64) -> Scout { Scout { cutoff } }
 
+// Drops all pairs, but keeps their room for the next survey's.
+pub fn Scout.clear(edit self) {
+  @strips.clear()
+  @fringe.clear()
+}
+
 // Moves the strips on by a tick. That has to come after the fringe, which it adds to.
 pub fn Scout.carry_strips(edit self, patches: [Patch], steps: [Steps]) {
   for (head, lane) in @strips.advance(steps) {
@@ -86,6 +92,8 @@ pub simd fn Scout.survey(edit self, all: Windows, patches: [Patch], at: Size, pl
     each_bit(left, own => {
       each_bit(tile.open[own], lane => @put_aside(ours.id(own), other.id(lane)))
     })
+
+    if @pending.size >= lanes * lanes { @compare_pending(all) }
   }
 
   @compare_pending(all)

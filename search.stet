@@ -148,16 +148,15 @@ fn Search.settled(self, count: Size, strays: List<Group>?) -> List<Bool> {
 }
 
 fn Search.survey(edit self, all: Windows, settled: [Bool], edit matches: List<Match>) {
-  @patches.clear()
-  @scouts.clear()
   census = @plan_survey(all)
-  @patches = census.lay_out(all, @plan, @cutoff, settled)
+  census.lay_out(edit @patches, all, @plan, @cutoff, settled)
   @rough_steps = List.filled(@patches.size, Steps.idle())
   count = (@patches.size / least_patches).clamp(1, most_scouts)
-  @scouts = parallel.filled_by(count, turn => {
-    var scout = Scout.new(@cutoff)
+  @scouts.truncate(count)
+  @scouts.grow_to(count, Scout.new(@cutoff))
+  @scouts.parallel_each((turn, edit scout) => {
+    scout.clear()
     for at in turn..@patches.size by count { scout.survey(all, @patches, at, @plan) }
-    scout
   })
 
   @collect(edit matches)

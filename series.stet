@@ -5,8 +5,10 @@ import ./step { Step }
 import ./streak { Status, Streak, Window }
 import ./sums { Sums, Weights }
 
-// This many series share a history, and get their readings on one core.
-const shard_size = 256
+// The series of a shard share a history, and get their readings on one core. There are only a few
+// shards, since each history's pool can end in a large page that's mostly unused.
+const most_shards = 8
+const least_shard = 256
 
 // A series has sums just while it's varying.
 pub type Series { pub readonly streak: Streak, sums: Sums? }
@@ -18,15 +20,18 @@ pub type Windows {
   pub readonly series: List<Series>,
   pub readonly steps: List<Step>,
   pub readonly statuses: List<Status>,
+  shard_size: Size where it > 0,
   histories: List<History>,
 }
 
 pub fn Windows.new(count: Size, size: Window) -> Windows {
+  shard_size = max(count.ceil_div(most_shards), least_shard)
   Windows {
     size,
     series: List.filled(count, Series { streak: Streak.new(size), sums: none }),
     steps: List.filled(count, step.idle),
     statuses: List.filled<Status>(count, :incomplete),
+    shard_size,
     histories: List.filled_by(count.ceil_div(shard_size), shard => {
       History.new(min(shard_size, count - shard * shard_size), size)
     }),
@@ -36,7 +41,7 @@ pub fn Windows.new(count: Size, size: Window) -> Windows {
 pub fn Windows.add(edit self, readings: [F64]) {
   require readings.size == @series.size
 
-  weights = Weights.of(@size)
+  (weights, shard_size) = (Weights.of(@size), @shard_size)
   edit histories = @histories[..]
   edit series = @series[..]
   edit steps = @steps[..]
@@ -94,13 +99,13 @@ simd fn add_to_shard(
 
 // A series' latest readings, from the oldest of them on. None of them may be missing.
 pub fn Windows.latest(self, id: Size, count: Size) -> List<F64> {
-  @histories[id / shard_size].latest(id % shard_size, count)
+  @histories[id / @shard_size].latest(id % @shard_size, count)
 }
 
 // Starts to fetch what's kept of a series, for a later call that reads its window.
 pub fn Windows.prefetch(self, id: Size) {
   @series.prefetch(id)
-  @histories[id / shard_size].prefetch(id % shard_size)
+  @histories[id / @shard_size].prefetch(id % @shard_size)
 }
 
 // The length of a part of a window, over that of the whole, each with its own mean taken off.
@@ -117,5 +122,5 @@ pub fn Windows.correlation(self, a: Size, b: Size) -> F64? {
 }
 
 fn Windows.placed(self, id: Size, kept: Sums) -> Placed {
-  Placed { history: @histories[id / shard_size], id: id % shard_size, frame: kept.frame }
+  Placed { history: @histories[id / @shard_size], id: id % @shard_size, frame: kept.frame }
 }

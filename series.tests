@@ -24,7 +24,7 @@ test "a spike leaves no trace once it's out of the window" {
 }
 
 test "series in different shards keep their own readings" {
-  count = 2 * shard_size + 3
+  count = 2 * least_shard + 3
   var windows = Windows.new(count, 3)
   for tick in 0..5 {
     windows.add(List.filled_by(count, id => F64(id * tick * tick)))

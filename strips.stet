@@ -32,6 +32,11 @@ pub type Strips { heads: List<Head> = [], correlations: List<Floats> = [] }
 
 pub fn Strips.new() -> Strips { Strips {} }
 
+pub fn Strips.clear(edit self) {
+  @heads.clear()
+  @correlations.clear()
+}
+
 // Follows the lanes that have a bit in `followed`.
 pub inline fn Strips.add(edit self, head: Head, followed: u16, correlations: Floats) {
   var kept = correlations
