@@ -49,6 +49,7 @@ pub fn Census.lay_out(
   rows = Rows.new(plan.core_size(), plan.stride, cutoff)
   count = @entries.size.ceil_div(lanes)
   patches.truncate(count)
+  patches.reserve_exact(@portraits.size.ceil_div(lanes) - patches.size)
   patches.grow_to(count, Patch.new(rows))
   patches.parallel_each((at, edit patch) => {
     neighbors = @entries.chunk_up_to(at, lanes)

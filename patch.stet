@@ -41,6 +41,8 @@ pub fn Patch.clear(edit self, rows: Rows) {
   @block.clear(rows)
   @members.clear()
   @cores.clear()
+  @members.reserve_exact(lanes)
+  @cores.reserve_exact(lanes)
   (@varying, @steady, @settled, @error, @growth) = (0, 0, 0, 0.0, 1.0)
 }
 
