@@ -4,7 +4,6 @@
 // further apart than that. So a series' partners lie around its own point if they move together,
 // and around the opposite point if they're opposed. Either of those points can stand for the
 // series.
-import arrays
 import ./summary { Summary, slack, wave_count }
 
 // The grid has this many dimensions, and 2 to the power of `halvings` cells along each.
@@ -29,7 +28,9 @@ pub fn Grid.fit(summaries: [Summary]) -> Grid {
 // Of a summary's two points, this is the one on the upper side of the first axis.
 fn Grid.point_of(self, summary: Summary) -> [F32; wave_count] {
   sign = F32(1).copysign(summary.components[@axes[0]])
-  arrays.map(summary.components, component => sign * component)
+  var point = summary.components
+  for edit component in point { component *= sign }
+  point
 }
 
 pub fn Grid.cell_count(self) -> Int { 1 << (@axes.size * halvings) }

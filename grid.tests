@@ -1,4 +1,3 @@
-import arrays
 import math
 import random
 import ./summary { Waves }
@@ -11,8 +10,8 @@ fn scattered(count: Size, components: [Int], seed: Int) -> List<Summary> {
     var point = [F32(0); wave_count]
     for k in components { point[k] = F32(rng.normal()) }
     length = math.dot(point, point).sqrt()
-    components_of_unit = arrays.map(point, x => x / length)
-    Summary { components: components_of_unit, rest: F32(slack.sqrt()), peak: 1.0, bulk: 4.0 }
+    for edit component in point { component /= length }
+    Summary { components: point, rest: F32(slack.sqrt()), peak: 1.0, bulk: 4.0 }
   })
 }
 

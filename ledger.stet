@@ -18,16 +18,12 @@ pub data Bond { pair: Pair, direction: Direction, correlation: F64, ticks: Int }
 // A stop holds the bond as it was at the tick before, which was the last one at which it held.
 pub type Event = started(Bond) | stopped(Bond)
 
-// `reported` is every event that `update` has returned so far.
-pub type Ledger { pub readonly bonds: List<Bond>, pub readonly reported: ProofOnly<List<Event>> }
-  tested claim alternates(@reported)
-  tested claim every pair: Pair { is_open(@reported, pair) == has_pair(@bonds, pair) }
-  tested claim is_in_order(@bonds)
+pub type Ledger { pub readonly bonds: List<Bond> }
 
 pub fn Ledger.new() -> Ledger {
-  claim result.bonds.is_empty() and result.reported.is_empty()
+  claim result.bonds.is_empty()
 
-  Ledger { bonds: [], reported: proof_only([]) }
+  Ledger { bonds: [] }
 }
 
 // The bonds are shared among cores in about this many parts. Their size is a multiple of the second
@@ -48,17 +44,19 @@ pub fn Ledger.update(
   take matches: List<Match>,
   cutoff: F64,
 ) -> List<Event> {
-  claim identical(@reported, old @reported + result)
-  tested claim every bond in @bonds { follows(bond, old @bonds) }
+  // A watcher's calls are all like this.
+  spec is_proper = cutoff > 0.0
+    and is_in_order(old @bonds)
+    and (every bond in old @bonds { bond.pair.second < steps.size })
+    and every found in old matches { found.pair.second < steps.size }
 
-  events = if @bonds.is_empty() {
-    @start_all(matches, steps.size)
-  } else {
-    @update_in_parts(@bonds.size.ceil_div(part_count).round_up(part_grain), steps, matches, cutoff)
+  tested claim if is_proper { is_in_order(@bonds) and leads_to(old @bonds, result, @bonds) }
+  tested claim if is_proper {
+    every bond in @bonds { follows(bond, old @bonds) }
   }
 
-  @reported = proof_only(@reported + events)
-  events
+  if @bonds.is_empty() { return @start_all(matches, steps.size) }
+  @update_in_parts(@bonds.size.ceil_div(part_count).round_up(part_grain), steps, matches, cutoff)
 }
 
 // When the windows first fill, every bond starts at once. This keeps fewer copies of them alive.
@@ -218,20 +216,28 @@ pub fn Event.pair(self) -> Pair {
 
 // The claims above are written in these terms.
 
-// Whether each start is of a pair that isn't open, and each stop is of one that is.
-pub spec fn alternates(events: [Event]) -> Bool {
-  last = events.last() else return true
-  earlier = events[..events.size - 1]
-  alternates(earlier) and (last is :stopped(_)) == is_open(earlier, last.pair())
+// Whether each start is of a pair that isn't open, each stop is of one that is, and just the pairs
+// of `after` are open at the end. If that holds at every tick, a pair's events alternate for life.
+pub spec fn leads_to(before: [Bond], events: [Event], after: [Bond]) -> Bool {
+  (every at, event in events {
+    (event is :stopped(_)) == is_open(before, events[..at], event.pair())
+  })
+    and (every bond in after { is_open(before, events, bond.pair) })
+    and (every bond in before {
+      is_open(before, events, bond.pair) == has_pair(after, bond.pair)
+    })
+    and every event in events {
+      is_open(before, events, event.pair()) == has_pair(after, event.pair())
+    }
 }
 
-// Whether the pair has an event, and its latest is a start.
-pub spec fn is_open(events: [Event], pair: Pair) -> Bool {
-  last = events.last() else return false
-  if last.pair() == pair { last is :started(_) } else { is_open(events[..events.size - 1], pair) }
+// Whether the pair's latest event is a start, or it has none and was bonded before.
+spec fn is_open(before: [Bond], events: [Event], pair: Pair) -> Bool {
+  last = events.last_where(event => event.pair() == pair) else return has_pair(before, pair)
+  last is :started(_)
 }
 
-pub spec fn has_pair(bonds: [Bond], pair: Pair) -> Bool {
+spec fn has_pair(bonds: [Bond], pair: Pair) -> Bool {
   any bond in bonds { bond.pair == pair }
 }
 
@@ -245,7 +251,5 @@ pub spec fn follows(bond: Bond, before: [Bond]) -> Bool {
 spec fn is_same_bond(a: Bond, b: Bond) -> Bool { a.pair == b.pair and a.direction == b.direction }
 
 spec fn is_in_order(bonds: [Bond]) -> Bool {
-  every j in 0..bonds.size {
-    every i in 0..j { bonds[i].pair.precedes(bonds[j].pair) }
-  }
+  every at in 1..bonds.size { bonds[at - 1].pair.precedes(bonds[at].pair) }
 }

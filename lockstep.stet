@@ -52,7 +52,7 @@ pub fn Watcher.new(series_count: Int, window: Int, threshold: F64) -> Watcher fa
   claim if succeeds {
     result.windows.size == window
       and result.windows.series.size == series_count
-      and result.ledger.reported.is_empty()
+      and result.bonds().is_empty()
       and every one in result.windows.series { one.streak.readings.is_empty() }
   }
 
@@ -89,23 +89,16 @@ pub fn Watcher.tick(edit self, readings: [F64]) -> Report fails WrongReadingCoun
     }
   }
 
-  claim if succeeds {
+  tested claim if succeeds {
     every bond in @bonds() {
-      @status(bond.pair.first) == :varying and @status(bond.pair.second) == :varying
+      @windows.statuses[bond.pair.first] == :varying
+        and @windows.statuses[bond.pair.second] == :varying
     }
   }
 
-  // Over the watcher's whole life, each pair's events alternate, and they lead to its bonds.
-  claim if succeeds {
-    identical(@ledger.reported, old @ledger.reported + result.events)
-  }
-
-  claim ledger.alternates(@ledger.reported)
-  claim every pair: Pair {
-    ledger.is_open(@ledger.reported, pair) == ledger.has_pair(@bonds(), pair)
-  }
-
-  claim if succeeds {
+  // Each pair's events alternate, and they lead to the bonds.
+  tested claim if succeeds { ledger.leads_to((old self).bonds(), result.events, @bonds()) }
+  tested claim if succeeds {
     every bond in @bonds() { ledger.follows(bond, (old self).bonds()) }
   }
 
@@ -114,8 +107,6 @@ pub fn Watcher.tick(edit self, readings: [F64]) -> Report fails WrongReadingCoun
   }
 
   @windows.add(readings)
-
-  // allow(slow-guard): checking that the matches are in order costs far less than finding them.
   events = @ledger.update(@windows.steps, @search.advance(@windows), @cutoff)
   @search.follow_stops(events, @windows.steps)
   Report {

@@ -23,8 +23,16 @@ pub type Windows {
   shard_size: Size where it > 0,
   histories: List<History>,
 }
+  claim @statuses.size == @series.size and @steps.size == @series.size
+  claim @histories.size == @series.size.ceil_div(@shard_size)
+  claim every id, one in @series {
+    one.streak.window == @size and @statuses[id] == one.streak.status()
+  }
 
 pub fn Windows.new(count: Size, size: Window) -> Windows {
+  claim result.size == size and result.series.size == count
+  claim every one in result.series { one.streak.readings.is_empty() }
+
   shard_size = max(count.ceil_div(most_shards), least_shard)
   Windows {
     size,
@@ -40,6 +48,9 @@ pub fn Windows.new(count: Size, size: Window) -> Windows {
 
 pub fn Windows.add(edit self, readings: [F64]) {
   require readings.size == @series.size
+
+  claim @size == old @size and @series.size == old @series.size
+  claim every id, one in @series { is_fed(one, (old @series)[id], readings[id]) }
 
   (weights, shard_size) = (Weights.of(@size), @shard_size)
   edit histories = @histories[..]
@@ -67,6 +78,10 @@ simd fn add_to_shard(
   weights: Weights,
 ) {
   require series.size == readings.size, steps.size == readings.size, statuses.size == readings.size
+
+  claim every id, one in series {
+    is_fed(one, (old series)[id], readings[id]) and statuses[id] == one.streak.status()
+  }
 
   var leaving = copy readings
   history.exchange(edit leaving)
@@ -123,4 +138,10 @@ pub fn Windows.correlation(self, a: Size, b: Size) -> F64? {
 
 fn Windows.placed(self, id: Size, kept: Sums) -> Placed {
   Placed { history: @histories[id / @shard_size], id: id % @shard_size, frame: kept.frame }
+}
+
+// Whether a series is as it was, with one more reading.
+spec fn is_fed(now: Series, before: Series, reading: F64) -> Bool {
+  now.streak.window == before.streak.window
+    and identical(now.streak.readings, before.streak.readings + [reading])
 }
