@@ -1,5 +1,5 @@
 // Compares the built package with a full comparison at every tick, through many surveys, on series
-// that do what a survey can't foresee. Unlike the tests, this has vector code and several cores.
+// that do what a survey can't foresee. test/every_tick.sh runs it, with vector code and all cores.
 import lockstep { Bond, Pair, Watcher }
 import math
 import random
