@@ -3,8 +3,6 @@ import lockstep { Watcher }
 import math { tau }
 import random
 
-const timed_ticks = 20
-
 // Summaries work best on series that drift or cycle, and worst on noise.
 type Workload = walks | cycles | noise
 
@@ -23,6 +21,9 @@ fn advance(workload: Workload, edit readings: [F64], turns: F64, edit rng: rando
 fn time_ticks(workload: Workload, count: Size, window: Int, threshold: F64) {
   var watcher = Watcher.new(count, window, threshold)
   var rng = random.new(1), readings = List.filled(count, 0.0), spent = 0s
+
+  // A few ticks do most of the searching, so this has to span several of those.
+  timed_ticks = max(window / 2, 20)
   for tick in 0..window + timed_ticks {
     advance(workload, edit readings, F64(tick) / F64(window), edit rng)
     start = Clock.monotonic()
@@ -32,7 +33,7 @@ fn time_ticks(workload: Workload, count: Size, window: Int, threshold: F64) {
 
   milliseconds = spent.float_seconds() * 1000.0 / F64(timed_ticks)
   Console.print(
-    "{workload.name}: {milliseconds.to_fixed(1)} ms a tick, {watcher.bonds().size} bonds"
+    "{workload.name}: {milliseconds.to_fixed(2)} ms a tick, {watcher.bonds().size} bonds"
   )
 }
 
