@@ -21,9 +21,6 @@ const stride_share = 0.15
 const least_patches = 4
 const most_scouts = 8
 
-// Among this few series, following every pair takes less time than any survey would.
-const few_series = 96
-
 // The last survey covers `ticks_left` more ticks, unless more than `strays_left` series stray.
 // `lapsed` has the bonds that stopped at the last tick, and are still to be given to the scouts.
 pub type Search {
@@ -49,7 +46,7 @@ pub fn Search.advance(edit self, all: Windows) -> List<Match> {
   tested claim every found in result { joins_varying(all, found.pair) }
 
   var matches = List<Match>()
-  if all.series.size <= few_series {
+  if all.series.size <= @few_series() {
     @follow_every_pair(all, edit matches)
   } else {
     strays: List<Group>? = if @ticks_left > 0 { @follow(all, edit matches) } else { none }
@@ -70,6 +67,10 @@ pub fn Search.follow_stops(edit self, events: [Event], steps: [Step]) {
     @lapsed.push(Match { pair: bond.pair, correlation })
   }
 }
+
+// Among this few series, following every pair takes less time than the surveys would. It's never
+// more than 256.
+fn Search.few_series(self) -> Int { 96 + 160 / (@longest_stride + 1) }
 
 fn Search.follow_every_pair(edit self, all: Windows, edit matches: List<Match>) {
   if @scouts.is_empty() { @scouts.push(Scout.new(@cutoff)) }

@@ -115,7 +115,7 @@ fn main() {
   for upset in Upset.all {
     compare(upset, count: 360, window: 121, ticks: 700, threshold: 0.9)
     for threshold in [0.6, 0.99] {
-      compare(upset, count: 120, window: 70, ticks: 500, threshold)
+      compare(upset, count: 144, window: 70, ticks: 500, threshold)
     }
   }
 

@@ -21,7 +21,7 @@ type Audit {
 // The package searches a few series in a simpler way than many. So a few are tried both alone, and
 // with `unused` more that never get a reading.
 fn Audit.new(count: Size, window: Int, threshold: F64) -> Audit {
-  unused = if count < 100 { each(0, 100 - count) } else { 0 }
+  unused = if count <= 256 { each(0, 257 - count) } else { 0 }
   watcher = Watcher.new(count + unused, window, threshold)
   Audit { watcher, window, threshold, unused, history: List.filled(count, List<F64>()) }
 }
