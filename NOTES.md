@@ -4,6 +4,7 @@
 - **Is a bond that turns from together to opposed still one bond?** We say no. It stops, and a new one starts in the same tick.
 - **How does a reading go missing, when each tick has one for every series?** We take NaN and the infinities to mean "no reading".
 - **Can series come and go?** The spec doesn't say, so their number is fixed. One that hasn't begun, or has ended, is given missing readings.
+- **Do the summaries have to slide at every tick, with every bond checked in full each time?** We say no, as long as the pairs are the same. The summaries and the grid are renewed every so many ticks, and a near pair is checked in full once and then kept up by a sliding update. With only a hundred series or so, every pair is kept up that way, with no grid.
 
 ## Rules that must always hold
 1. I'm told of just the pairs that a full comparison would find, apart from rounding at the threshold. That holds however long the watcher has run, and however large, small or spiky my numbers are.

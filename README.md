@@ -41,33 +41,46 @@ demo/main.stet is a longer example. Build it with `stet build demo/main.stet -o 
 - A `Report` also lists the series that can't be paired at that tick. One is `incomplete` if its window hasn't filled or has a missing reading, and otherwise `constant` if its readings there are all equal.
 
 ## How it works
-1. Each series keeps sliding sums for its eight lowest frequencies, and adds them up afresh before rounding errors can matter, as after a spike (sums.stet).
-2. Normalized, those sums give a ceiling for any pair's correlation (summary.stet).
-3. The summaries go on a grid, by their two largest components, and only neighbors' ceilings are worked out (grid.stet). Noisy series, whose summaries look alike, get a second ceiling from a part of their window (glimpse.stet).
-4. The pairs that remain are compared in full (search.stet), and then with the last tick's bonds (ledger.stet).
+1. Each series keeps sliding sums, and adds them up afresh before rounding errors can matter, as after a spike (series.stet, sums.stet). They give three numbers a tick, which carry any known correlation to the next tick (step.stet). That's how the bonds are kept up (ledger.stet).
+2. New bonds come from a *survey*, made about eight times a window at a threshold of 0.9 (search.stet). It looks at the readings that will stay in the window until the next survey, which are enough to rule most pairs out until then (leeway.stet).
+3. The survey sums each series up by its sixteen lowest frequencies (summary.stet), and places it on a grid (grid.stet). Neighbors on the grid form a patch of sixteen. Patches that are near each other are screened by their summaries, and then by rough samples (block.stet).
+4. The pairs that remain are carried roughly (strips.stet), and are compared in full when they come close to the threshold (scout.stet).
+5. A series that does what the survey didn't allow for, such as spiking or coming back from a gap, is screened again at once.
+
+With up to about a hundred series, or 256 if the window is very short, it's quicker to carry every pair, and there are no surveys.
 
 ## Speed
-These are milliseconds a tick, on one core of an AMD EPYC with AVX-512. To measure your own, build with `stet build bench/main.stet -o tmp/bench`, and run `tmp/bench 5000 256 0.9`.
+A tick uses all of the cores that the program may, and its answers don't depend on how many there are. A tick that has a survey takes some ten times as long as the others. These times are from four cores of an AMD EPYC with AVX-512.
+
+bench/fleet runs a made-up fleet's metrics at a threshold of 0.9. Build it with `stet build bench/fleet/main.stet -o tmp/fleet`, and run `tmp/fleet 5000 360 0.9 2000`.
+
+| Series | Window | Ticks | Bonds at the end | Time | On one core | Peak memory |
+|-:|-:|-:|-:|-:|-:|-:|
+| 5,000 | 360 | 2,000 | 63,954 | 0.67 s | 1.5 s | 40 MB |
+| 20,000 | 360 | 460 | 954,725 | 0.61 s | 1.7 s | 196 MB |
+| 5,000 | 3,600 | 4,200 | 23,589 | 0.22 s | 0.38 s | 154 MB |
+
+bench/main.stet gives the mean milliseconds a tick on three other kinds of series, as in `tmp/bench 5000 256 0.9`.
 
 | Series | Window | Threshold | Random walks | Noisy cycles | Pure noise |
 |-:|-:|-:|-:|-:|-:|
-| 1,000 | 256 | 0.9 | 1.4 | 1.2 | 4 |
-| 5,000 | 256 | 0.9 | 31 | 30 | 117 |
-| 5,000 | 256 | 0.95 | 6 | 16 | 80 |
-| 5,000 | 3,600 | 0.95 | 34 | 181 | 451 |
-| 20,000 | 256 | 0.95 | 109 | 403 | 1,551 |
+| 1,000 | 256 | 0.9 | 0.15 | 0.10 | 0.04 |
+| 5,000 | 256 | 0.9 | 1.3 | 0.63 | 0.26 |
+| 5,000 | 256 | 0.95 | 0.49 | 0.33 | 0.22 |
+| 5,000 | 3,600 | 0.95 | 0.40 | 0.16 | 0.11 |
+| 20,000 | 256 | 0.95 | 4.0 | 1.3 | 1.8 |
 
-Comparing every pair with vector code took 360 ms for the second row. The time still grows with the square of the number of series, and each bond is compared in full at each tick, so a low threshold that bonds millions of pairs saves nothing. A watcher allocates `8 * window * (series_count + 16)` bytes at the start, and needs more for each bond.
+A survey's time grows with the square of the number of series, and every tick's with the number of bonds. A short window or a low threshold means more surveys, and below about 17 ticks there's one at every tick. A watcher takes up to 10 bytes for each reading in its windows, and less for series that are flat or have gaps. It also needs about 1 KB for each series, and about 100 bytes for each bond, counting the pairs that are nearly bonded.
 
 ## What's proved
 These hold for every call that returns.
-- Over a watcher's whole life, each pair's events go start, stop, start, stop. `bonds()` has just the pairs whose last event is a start.
-- In `bonds()`, a bond's `ticks` is one more than at the tick before, or 1 if it's new or has changed direction.
-- A series is listed as constant or incomplete exactly when its last `window` readings make it so, and is then in no bond.
+- A series is listed as constant or incomplete exactly when its last `window` readings make it so.
 - Just the settings and ticks described above are refused, and a refused tick changes nothing.
 
-That the search finds no pair twice is checked on every tick. Indexes and sums that aren't proved safe are checked at run time too.
+Indexes and sums that aren't proved safe are checked at run time.
 
 ## What's only tested
-- That the bonds are the pairs that a full comparison finds, with the right direction and correlation. The tests compare the two at every tick, on walks, cycles and noise, with spikes, gaps, large offsets, and the largest and smallest floats. test/at_scale.stet compares them at the end of runs with 5,000 series, a window of 86,400, and 100,000 ticks.
-- That an event holds the right direction, correlation and length.
+- That the bonds are the pairs that a full comparison finds, with the right direction and correlation, and never include a constant or incomplete series. The tests compare the two at every tick, on walks, cycles and noise, with spikes, gaps, large offsets, and the largest and smallest floats. test/every_tick.sh does so for an optimized build, through many surveys. test/at_scale.stet compares them at the end of runs with 5,000 series, a window of 86,400, and 100,000 ticks, and test/fleet.sh checks a tally of each fleet's reports.
+- That each pair's events go start, stop, start, stop, and that `bonds()` has just the pairs whose last event is a start.
+- That in `bonds()`, a bond's `ticks` is one more than at the tick before, or 1 if it's new or has changed direction.
+- That events and bonds are in order of pair, and that an event holds the right direction, correlation and length.
