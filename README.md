@@ -50,7 +50,7 @@ demo/main.stet is a longer example. Build it with `stet build demo/main.stet -o 
 With up to about a hundred series, or 256 if the window is very short, it's quicker to carry every pair, and there are no surveys.
 
 ## Speed
-A tick uses all of the cores that the program may, and its answers don't depend on how many there are. A tick that has a survey takes some ten times as long as the others. These times are from four cores of an AMD EPYC with AVX-512.
+A tick uses all of the cores that the program may, and its answers don't depend on how many there are. A tick that has a survey takes far longer than the others: about 5 ms for the first fleet below, and 15 ms for the third. These times are from four cores of an AMD EPYC with AVX-512.
 
 bench/fleet runs a made-up fleet's metrics at a threshold of 0.9. Build it with `stet build bench/fleet/main.stet -o tmp/fleet`, and run `tmp/fleet 5000 360 0.9 2000`.
 
@@ -70,7 +70,7 @@ bench/main.stet gives the mean milliseconds a tick on three other kinds of serie
 | 5,000 | 3,600 | 0.95 | 0.40 | 0.16 | 0.11 |
 | 20,000 | 256 | 0.95 | 4.0 | 1.3 | 1.8 |
 
-A survey's time grows with the square of the number of series, and every tick's with the number of bonds. A short window or a low threshold means more surveys, and below about 17 ticks there's one at every tick. A watcher takes up to 10 bytes for each reading in its windows, and less for series that are flat or have gaps. It also needs about 1 KB for each series, and about 100 bytes for each bond, counting the pairs that are nearly bonded.
+A survey's time grows with the square of the number of series, and every tick's with the number of bonds. A short window or a low threshold means more surveys, and at 0.9 a window under 17 ticks has one at every tick. A watcher takes up to 10 bytes for each reading in its windows, and less for series that are flat or have gaps. It also needs about 1 KB for each series, and about 100 bytes for each bond, counting the pairs that are nearly bonded.
 
 ## What's proved
 These hold for every call that returns.
