@@ -1,0 +1,53 @@
+// Prints a digest of all that a watcher says at every tick, down to the last bit of each
+// correlation. test/cores.sh expects the same on any number of cores.
+import lockstep { Bond, Watcher }
+import ./upsets { Feed, Upset }
+
+data TooFewBonds { upset: Upset, count: Size }
+
+type Digest { value: u64 = 0 }
+
+fn Digest.add(edit self, word: u64) {
+  mixed = (@value ^ word) *% 0x9e37_79b9_7f4a_7c15
+  @value = mixed ^ (mixed >> 32)
+}
+
+fn Digest.add_numbers(edit self, numbers: [Int]) {
+  @add(u64(numbers.size))
+  for number in numbers { @add(u64(number)) }
+}
+
+fn Digest.add_bond(edit self, bond: Bond) {
+  @add_numbers([bond.pair.first, bond.pair.second, Int(bond.direction), bond.ticks])
+  @add(bond.correlation.bits())
+}
+
+fn digest_of(upset: Upset, count: Size, window: Int, ticks: Int) -> u64 {
+  var watcher = Watcher.new(count, window, threshold: 0.9), digest = Digest {}, most_bonds = 0
+  var feed = Feed.new(upset, count, seed: window)
+  for tick in 0..ticks {
+    report = watcher.tick(feed.read(tick))
+    for event in report.events {
+      digest.add(u64(event is :started(_)))
+      match event {
+        :started(bond) | :stopped(bond) => digest.add_bond(bond)
+      }
+    }
+
+    digest.add_numbers(report.constant)
+    digest.add_numbers(report.incomplete)
+    for bond in watcher.bonds() { digest.add_bond(bond) }
+    most_bonds = max(most_bonds, watcher.bonds().size)
+  }
+
+  // With fewer, the ledger wouldn't have a part for each of eight cores.
+  if most_bonds < 2048 { fail TooFewBonds { upset, count: most_bonds } }
+  digest.value
+}
+
+// There are enough series for all of the shards and scouts.
+fn main() {
+  for upset in Upset.all {
+    Console.print("{upset}: {digest_of(upset, count: 2100, window: 60, ticks: 260)}")
+  }
+}
