@@ -89,6 +89,14 @@ pub fn Watcher.tick(edit self, readings: [F64]) -> Report fails WrongReadingCoun
     }
   }
 
+  claim if succeeds {
+    is_ascending(result.constant) and is_ascending(result.incomplete)
+  }
+
+  claim if succeeds {
+    every id in result.constant + result.incomplete { id < @windows.series.size }
+  }
+
   tested claim if succeeds {
     every bond in @bonds() {
       @windows.statuses[bond.pair.first] == :varying
@@ -121,6 +129,7 @@ pub fn Watcher.bonds(self) -> [Bond] { @ledger.bonds }
 
 fn with_status(all: [streak.Status], status: streak.Status) -> List<Size> {
   claim every id: Size { result.has(id) == (id < all.size and all[id] == status) }
+  claim is_ascending(result)
 
   var ids = List<Size>()
   for id, one in all {
@@ -133,4 +142,10 @@ fn with_status(all: [streak.Status], status: streak.Status) -> List<Size> {
 // The status that a series should have, going by all the readings that it has been given.
 spec fn Watcher.status(self, id: Int) -> streak.Status {
   streak.status_of(@windows.series[id].streak.readings, @windows.size)
+}
+
+spec fn is_ascending(ids: [Size]) -> Bool {
+  every j in 0..ids.size {
+    every i in 0..j { ids[i] < ids[j] }
+  }
 }

@@ -10,7 +10,6 @@ import ./sums { Sums, Weights }
 const most_shards = 8
 const least_shard = 256
 
-// A series has sums just while it's varying.
 pub type Series { pub readonly streak: Streak, sums: Sums? }
 
 // `steps` has each series' step at the last tick. It's broken if the series has just begun to vary,
@@ -26,7 +25,7 @@ pub type Windows {
   claim @statuses.size == @series.size and @steps.size == @series.size
   claim @histories.size == @series.size.ceil_div(@shard_size)
   claim every id, one in @series {
-    one.streak.window == @size and @statuses[id] == one.streak.status()
+    one.streak.window == @size and is_in_line(one, @statuses[id], @steps[id])
   }
 
 pub fn Windows.new(count: Size, size: Window) -> Windows {
@@ -78,15 +77,19 @@ simd fn add_to_shard(
   weights: Weights,
 ) {
   require series.size == readings.size, steps.size == readings.size, statuses.size == readings.size
+  proved require every id, one in series { is_in_line(one, statuses[id], steps[id]) }
 
   claim every id, one in series {
-    is_fed(one, (old series)[id], readings[id]) and statuses[id] == one.streak.status()
+    is_fed(one, (old series)[id], readings[id]) and is_in_line(one, statuses[id], steps[id])
   }
 
   var leaving = copy readings
   history.exchange(edit leaving)
   var is_any_broken = false
   for id, edit one in series {
+    invariant every k in 0..id { is_due(series[k], statuses[k], steps[k], is_any_broken) }
+    invariant every k in id..series.size { is_in_line(series[k], statuses[k], steps[k]) }
+
     one.streak.add(readings[id])
     status = one.streak.status()
     if status != statuses[id] {
@@ -104,6 +107,10 @@ simd fn add_to_shard(
 
   // This is apart from that loop, so that the loop has no calls.
   for id in 0..if is_any_broken { series.size } else { 0 } {
+    invariant every k, one in series {
+      is_due(one, statuses[k], steps[k], is_any_broken and k >= id)
+    }
+
     if steps[id].is_broken() {
       series[id].sums = Sums.of(history.latest(id, series[id].streak.window))
     }
@@ -126,12 +133,16 @@ pub fn Windows.prefetch(self, id: Size) {
 // The length of a part of a window, over that of the whole, each with its own mean taken off.
 // `part` is none if it's constant. The result is none unless the series is varying.
 pub fn Windows.share_of(self, id: Size, part: Sums?) -> F64? {
+  claim (result is not none) == @is_varying(id)
+
   whole = try @series[id].sums
   (part else return 0.0).length_over(whole)
 }
 
 // Compares two windows in full. It's none unless both series are varying.
 pub fn Windows.correlation(self, a: Size, b: Size) -> F64? {
+  claim (result is not none) == (@is_varying(a) and @is_varying(b))
+
   (ours, theirs) = (try @series[a].sums, try @series[b].sums)
   sums.correlation(ours, theirs, history.products(@placed(a, ours), @placed(b, theirs)))
 }
@@ -144,4 +155,21 @@ fn Windows.placed(self, id: Size, kept: Sums) -> Placed {
 spec fn is_fed(now: Series, before: Series, reading: F64) -> Bool {
   now.streak.window == before.streak.window
     and identical(now.streak.readings, before.streak.readings + [reading])
+}
+
+pub spec fn Windows.is_varying(self, id: Int) -> Bool {
+  0 <= id < @statuses.size and @statuses[id] == :varying
+}
+
+// A series has sums just while it's varying, and otherwise its step is idle.
+spec fn is_in_line(one: Series, status: Status, taken: Step) -> Bool {
+  status == one.streak.status()
+    and (one.sums is not none) == (status == :varying)
+    and (status == :varying or taken == step.idle)
+}
+
+// The same, except that a varying series whose step is broken may be waiting for its sums.
+spec fn is_due(one: Series, status: Status, taken: Step, may_wait: Bool) -> Bool {
+  is_in_line(one, status, taken)
+    or (may_wait and taken.is_broken() and status == :varying and one.streak.status() == :varying)
 }
