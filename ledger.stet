@@ -8,6 +8,9 @@ pub data Pair { first: Size, second: Size } where first < second
 
 pub type Direction = together | opposed
 
+// The least size that a bond's correlation can have.
+pub type Cutoff = F64 where 0.0 < it <= 1.0
+
 // A pair whose correlation reaches the cutoff at one tick, in either direction.
 pub data Match { pair: Pair, correlation: F64 }
 
@@ -215,6 +218,8 @@ pub fn Event.pair(self) -> Pair {
 }
 
 // The claims above are written in these terms.
+
+pub spec fn Match.reaches(self, cutoff: F64) -> Bool { cutoff <= @correlation.abs() <= 1.0 }
 
 // Whether each start is of a pair that isn't open, each stop is of one that is, and just the pairs
 // of `after` are open at the end. If that holds at every tick, a pair's events alternate for life.

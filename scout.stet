@@ -1,13 +1,13 @@
 // One core's part of the search: the pairs that it has found to be near the cutoff.
 import masks
 import ./block { Tile, each_bit }
-import ./ledger { Match, Pair }
+import ./ledger { Cutoff, Match, Pair }
 import ./leeway
 import ./patch { Patch }
 import ./portrait { Plan }
 import ./samples { lanes }
 import ./series { Windows }
-import ./step { Step }
+import ./step
 import ./strips { Head, Steps, Strips }
 
 // Some lanes of the patch at an index.
@@ -16,14 +16,14 @@ pub data Group { at: Size, lanes: u16 }
 // The strips have pairs that are well short of the cutoff. `fringe` has those that have come close,
 // with their exact correlations. `matches` has those that have reached it at this tick.
 pub type Scout {
-  cutoff: F64,
+  pub readonly cutoff: Cutoff,
   strips: Strips = Strips.new(),
   fringe: List<Match> = [],
   pending: List<(Size, Size)> = [],
   pub matches: List<Match> = [],
 }
 
-pub fn Scout.new(cutoff: F64) -> Scout { Scout { cutoff } }
+pub fn Scout.new(cutoff: Cutoff) -> Scout { Scout { cutoff } }
 
 // Drops all pairs, but keeps their room for the next survey's.
 pub fn Scout.clear(edit self) {
@@ -39,7 +39,10 @@ pub fn Scout.carry_strips(edit self, patches: [Patch], steps: [Steps]) {
 }
 
 // Moves the fringe on by a tick. `lapsed` are more pairs for it, as they were at the tick before.
-pub simd fn Scout.carry_fringe(edit self, steps: [Step], lapsed: [Match]) {
+pub simd fn Scout.carry_fringe(edit self, all: Windows, lapsed: [Match]) {
+  claim @keeps_sound(old self, all)
+
+  steps = all.steps[..]
   @fringe.extend(lapsed)
   var at: Size = 0
   while at < @fringe.size {
@@ -60,6 +63,8 @@ pub simd fn Scout.carry_fringe(edit self, steps: [Step], lapsed: [Match]) {
 
 // Screens the pairs within a patch, and those between it and the patches after it.
 pub simd fn Scout.survey(edit self, all: Windows, patches: [Patch], at: Size, plan: Plan) {
+  claim @keeps_sound(old self, all)
+
   ours = patches[at]
   if ours.varying == 0 { return }
   cutoff = leeway.rough(@cutoff)
@@ -140,6 +145,8 @@ pub fn Scout.put_aside(edit self, a: Size, b: Size) { @pending.push((a, b)) }
 
 // Compares the pending pairs in full. Taking them together lets each be fetched ahead.
 pub fn Scout.compare_pending(edit self, all: Windows) {
+  claim @keeps_sound(old self, all)
+
   for at, (a, b) in @pending {
     if @pending.get(at + 1) is some((next_a, next_b)) {
       if next_a != a { all.prefetch(next_a) }
@@ -148,8 +155,20 @@ pub fn Scout.compare_pending(edit self, all: Windows) {
 
     correlation = all.correlation(a, b) else continue
     found = Match { pair: Pair { first: min(a, b), second: max(a, b) }, correlation }
-    if correlation.abs() < @cutoff { @fringe.push(found) } else { @matches.push(found) }
+    if correlation.abs() >= @cutoff { @matches.push(found) } else { @fringe.push(found) }
   }
 
   @pending.clear()
+}
+
+// Whether each match is of two varying series, and reaches the cutoff.
+pub spec fn are_sound(matches: [Match], all: Windows, cutoff: F64) -> Bool {
+  every found in matches {
+    all.is_varying(found.pair.first) and all.is_varying(found.pair.second) and found.reaches(cutoff)
+  }
+}
+
+spec fn Scout.keeps_sound(self, before: Scout, all: Windows) -> Bool {
+  @cutoff == before.cutoff
+    and if are_sound(before.matches, all, @cutoff) { are_sound(@matches, all, @cutoff) }
 }

@@ -5,10 +5,10 @@
 import parallel
 import ./block { Tile, each_bit }
 import ./census { Census }
-import ./ledger { Event, Match, Pair }
+import ./ledger { Cutoff, Event, Match, Pair }
 import ./patch { Patch }
 import ./portrait { Plan }
-import ./scout { Group, Scout }
+import ./scout { Group, Scout, are_sound }
 import ./series { Windows }
 import ./step { Step }
 import ./strips { Steps }
@@ -24,7 +24,7 @@ const most_scouts = 8
 // The last survey covers `ticks_left` more ticks, unless more than `strays_left` series stray.
 // `lapsed` has the bonds that stopped at the last tick, and are still to be given to the scouts.
 pub type Search {
-  cutoff: F64,
+  pub readonly cutoff: Cutoff,
   longest_stride: Size,
   plan: Plan,
   patches: List<Patch> = [],
@@ -34,8 +34,11 @@ pub type Search {
   strays_left: Int = 0,
   lapsed: List<Match> = [],
 }
+  claim every scout in @scouts { scout.cutoff == @cutoff and scout.matches.is_empty() }
 
-pub fn Search.new(window: Size, cutoff: F64) -> Search {
+pub fn Search.new(window: Size, cutoff: Cutoff) -> Search {
+  claim result.cutoff == cutoff
+
   stride = (stride_share * cutoff * cutoff * F64(window - 8)).to_int_clamped(0, window)
   Search { cutoff, longest_stride: stride, plan: Plan.new(window, stride) }
 }
@@ -43,7 +46,7 @@ pub fn Search.new(window: Size, cutoff: F64) -> Search {
 // Moves on by a tick, and returns matches, in no order and perhaps repeated. They include each pair
 // that reaches the cutoff and either isn't a bond yet, or has a broken step.
 pub fn Search.advance(edit self, all: Windows) -> List<Match> {
-  tested claim every found in result { joins_varying(all, found.pair) }
+  claim are_sound(result, all, @cutoff)
 
   var matches = List<Match>()
   if all.series.size <= @few_series() {
@@ -73,9 +76,11 @@ pub fn Search.follow_stops(edit self, events: [Event], steps: [Step]) {
 fn Search.few_series(self) -> Int { 96 + 160 / (@longest_stride + 1) }
 
 fn Search.follow_every_pair(edit self, all: Windows, edit matches: List<Match>) {
+  claim if are_sound(old matches, all, @cutoff) { are_sound(matches, all, @cutoff) }
+
   if @scouts.is_empty() { @scouts.push(Scout.new(@cutoff)) }
   edit only = @scouts[0]
-  only.carry_fringe(all.steps, @lapsed)
+  only.carry_fringe(all, @lapsed)
   for a, ours in all.steps {
     if not ours.is_broken() { continue }
     for b, theirs in all.steps {
@@ -89,6 +94,8 @@ fn Search.follow_every_pair(edit self, all: Windows, edit matches: List<Match>) 
 
 // Moves the last survey's pairs on by a tick, and returns the strays.
 fn Search.follow(edit self, all: Windows, edit matches: List<Match>) -> List<Group> {
+  claim if are_sound(old matches, all, @cutoff) { are_sound(matches, all, @cutoff) }
+
   var stray_lanes = List.filled(@patches.size, u16(0))
   edit patches = @patches[..]
   edit rough_steps = @rough_steps[..]
@@ -115,10 +122,11 @@ fn Search.follow(edit self, all: Windows, edit matches: List<Match>) -> List<Gro
   @ticks_left = if @strays_left < 0 { 0 } else { @ticks_left - 1 }
   count = @scouts.size
   @scouts.parallel_each((turn, edit scout) => {
-    scout.carry_fringe(
-      all.steps,
-      @lapsed[turn * @lapsed.size / count..(turn + 1) * @lapsed.size / count],
-    )
+    invariant every one in @scouts {
+      one.cutoff == @cutoff and are_sound(one.matches, all, @cutoff)
+    }
+
+    scout.carry_fringe(all, @lapsed[turn * @lapsed.size / count..(turn + 1) * @lapsed.size / count])
     scout.carry_strips(@patches, @rough_steps)
 
     // If there's to be a survey, that finds the strays' pairs.
@@ -132,7 +140,7 @@ fn Search.follow(edit self, all: Windows, edit matches: List<Match>) -> List<Gro
     scout.compare_pending(all)
   })
 
-  @collect(edit matches)
+  collect(edit @scouts, edit matches)
   strays
 }
 
@@ -149,6 +157,8 @@ fn Search.settled(self, count: Size, strays: List<Group>?) -> List<Bool> {
 }
 
 fn Search.survey(edit self, all: Windows, settled: [Bool], edit matches: List<Match>) {
+  claim if are_sound(old matches, all, @cutoff) { are_sound(matches, all, @cutoff) }
+
   census = @plan_survey(all)
   census.lay_out(edit @patches, all, @plan, @cutoff, settled)
   @rough_steps = List.filled(@patches.size, Steps.idle())
@@ -156,16 +166,22 @@ fn Search.survey(edit self, all: Windows, settled: [Bool], edit matches: List<Ma
   @scouts.truncate(count)
   @scouts.grow_to(count, Scout.new(@cutoff))
   @scouts.parallel_each((turn, edit scout) => {
+    invariant every one in @scouts {
+      one.cutoff == @cutoff and are_sound(one.matches, all, @cutoff)
+    }
+
     scout.clear()
     for at in turn..@patches.size by count { scout.survey(all, @patches, at, @plan) }
   })
 
-  @collect(edit matches)
+  collect(edit @scouts, edit matches)
 }
 
 // Chooses the stride, and returns the census for it. It's cut short if many series would have much
 // of their length outside the core, as when a spike that they share is about to leave.
 fn Search.plan_survey(edit self, all: Windows) -> Census {
+  claim @cutoff == old @cutoff
+
   var stride = @longest_stride
   loop {
     if stride != @plan.stride { @plan = Plan.new(all.size, stride) }
@@ -182,13 +198,12 @@ fn Search.plan_survey(edit self, all: Windows) -> Census {
   }
 }
 
-fn Search.collect(edit self, edit matches: List<Match>) {
-  matches.reserve_exact(@scouts.sum(scout => scout.matches.size))
-  for edit scout in @scouts { matches.append(scout.matches.take()) }
-}
+fn collect(edit scouts: [Scout], edit matches: List<Match>) {
+  claim identical(matches, old matches + (old scouts).flat_map(scout => scout.matches))
+  claim every at, scout in scouts {
+    scout.cutoff == (old scouts)[at].cutoff and scout.matches.is_empty()
+  }
 
-pub spec fn joins_varying(all: Windows, pair: Pair) -> Bool {
-  pair.second < all.series.size
-    and all.series[pair.first].streak.status() == :varying
-    and all.series[pair.second].streak.status() == :varying
+  matches.reserve_exact(scouts.sum(scout => scout.matches.size))
+  for edit scout in scouts { matches.append(scout.matches.take()) }
 }

@@ -142,6 +142,7 @@ pub fn Windows.share_of(self, id: Size, part: Sums?) -> F64? {
 // Compares two windows in full. It's none unless both series are varying.
 pub fn Windows.correlation(self, a: Size, b: Size) -> F64? {
   claim (result is not none) == (@is_varying(a) and @is_varying(b))
+  claim if result is some(found) { found.is_nan() or found.abs() <= 1.0 }
 
   (ours, theirs) = (try @series[a].sums, try @series[b].sums)
   sums.correlation(ours, theirs, history.products(@placed(a, ours), @placed(b, theirs)))

@@ -19,5 +19,7 @@ pub fn Step.is_broken(self) -> Bool { @shrink.is_nan() }
 pub fn Step.is_idle(self) -> Bool { @shrink == 0.0 }
 
 pub inline fn carry(correlation: F64, a: Step, b: Step) -> F64 {
+  claim if a == idle or b == idle { result == 0.0 or result.is_nan() }
+
   correlation * (a.shrink * b.shrink) + (a.entering * b.entering - a.leaving * b.leaving)
 }

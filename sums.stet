@@ -97,6 +97,8 @@ pub simd fn Sums.normalize(self, edit readings: [F64]) {
 
 // Pearson's correlation of two windows, given the sum of the products of their placed readings.
 pub fn correlation(a: Sums, b: Sums, products: F64) -> F64 {
+  claim result.is_nan() or result.abs() <= 1.0
+
   // Rounding can take a perfect correlation just past 1.
   ((products - a.total * b.mean) / (a.length * b.length)).clamp(-1.0, 1.0)
 }
