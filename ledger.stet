@@ -21,6 +21,14 @@ pub data Bond { pair: Pair, direction: Direction, correlation: F64, ticks: Int }
 // A stop holds the bond as it was at the tick before, which was the last one at which it held.
 pub type Event = started(Bond) | stopped(Bond)
 
+Event is splice.Change {
+  Item = Bond
+
+  fn inserted(self) -> Bond? {
+    if self is :started(bond) { bond } else { none }
+  }
+}
+
 pub type Ledger { pub readonly bonds: List<Bond> }
 
 pub fn Ledger.new() -> Ledger {
@@ -97,11 +105,7 @@ fn Ledger.update_in_parts(
   })
 
   filler = Match { pair: fences[0], correlation: 1.0 }.first_bond()
-  splice.apply(edit @bonds, part_size, parts, filler, event => if event is :started(bond) {
-    bond
-  } else {
-    none
-  })
+  splice.apply(edit @bonds, part_size, parts, filler)
 
   var events = List<Event>()
   events.reserve_exact(parts.sum(part => part.changes.size))

@@ -1,13 +1,21 @@
 type Action = keep | remove | insert
 type PartSize = Int where 1 <= it <= 20
 
+data Edit { item: Int? }
+
+Edit is Change {
+  Item = Int
+
+  fn inserted(self) -> Int? { @item }
+}
+
 // Acts on the list 0, 1, 2 and so on, and inserts negative numbers. One that falls between two
 // parts goes to the earlier or the later, by turns.
 fn expect_splice(actions: [Action], part_size: PartSize) {
   count = actions.count(action => action != :insert)
   var items = List.filled_by(count, at => at), expected = List<Int>(), next = 0
   var parts = List.filled_by(max(count.ceil_div(part_size), 1), at => {
-    Part<Int?> { size: min(part_size, count - at * part_size) }
+    Part<Edit> { size: min(part_size, count - at * part_size) }
   })
 
   for at, action in actions {
@@ -16,7 +24,7 @@ fn expect_splice(actions: [Action], part_size: PartSize) {
     edit part = parts[index]
     if action != :keep {
       part.places.push(next - index * part_size)
-      part.changes.push(if action == :insert { -1 - at } else { none })
+      part.changes.push(Edit { item: if action == :insert { -1 - at } else { none } })
       part.growth += if action == :insert { 1 } else { -1 }
     }
 
@@ -27,7 +35,7 @@ fn expect_splice(actions: [Action], part_size: PartSize) {
     next += Int(action != :insert)
   }
 
-  apply(edit items, part_size, parts, filler: 999, change => change)
+  apply(edit items, part_size, parts, filler: 999)
   expect items == expected
 }
 
