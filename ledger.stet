@@ -1,7 +1,13 @@
 // Remembers which pairs are bonded, and turns each tick's matches into start and stop reports.
+part proofs/ledger
+
 import parallel
 import ./splice
 import ./step { Step }
+
+// With no more series than this, a pair's two positions fit in one Int.
+pub const most_series = 1 << 31
+pub type SeriesCount = Size where it <= most_series
 
 // Two series, by their positions in a tick's readings.
 pub data Pair { first: Size, second: Size } where first < second
@@ -29,12 +35,16 @@ Event is splice.Change {
   }
 }
 
-pub type Ledger { pub readonly bonds: List<Bond> }
+// `reported` is every event that `update` has returned so far.
+pub type Ledger { pub readonly bonds: List<Bond>, pub readonly reported: ProofOnly<List<Event>> }
+  claim is_in_order(@bonds)
+  claim alternates(@reported)
+  claim every pair: Pair { is_open(@reported, pair) == has_pair(@bonds, pair) }
 
 pub fn Ledger.new() -> Ledger {
-  claim result.bonds.is_empty()
+  claim result.bonds.is_empty() and result.reported.is_empty()
 
-  Ledger { bonds: [] }
+  Ledger { bonds: [], reported: proof_only([]) }
 }
 
 // The bonds are shared among cores in about this many parts. Their size is a multiple of the second
@@ -53,99 +63,219 @@ pub fn Ledger.update(
   edit self,
   steps: [Step],
   take matches: List<Match>,
-  cutoff: F64,
+  cutoff: Cutoff,
 ) -> List<Event> {
-  // A watcher's calls are all like this.
-  spec is_proper = cutoff > 0.0
-    and is_in_order(old @bonds)
-    and (every bond in old @bonds { bond.pair.second < steps.size })
-    and every found in old matches { found.pair.second < steps.size }
+  proved require can_update(@bonds, steps, matches, cutoff)
 
-  tested claim if is_proper { is_in_order(@bonds) and leads_to(old @bonds, result, @bonds) }
-  tested claim if is_proper {
-    every bond in @bonds { follows(bond, old @bonds) }
+  claim identical(@reported, old @reported + result)
+  claim leads_to(old @bonds, result, @bonds)
+  claim are_backed(@bonds, old @bonds, steps, old matches, cutoff)
+
+  spec before = @bonds
+  events = if @bonds.is_empty() {
+    start_all(edit @bonds, matches, steps.size)
+  } else {
+    part_size = @bonds.size.ceil_div(part_count).round_up(part_grain)
+    update_in_parts(edit @bonds, part_size, steps, matches, cutoff)
   }
 
-  if @bonds.is_empty() { return @start_all(matches, steps.size) }
-  @update_in_parts(@bonds.size.ceil_div(part_count).round_up(part_grain), steps, matches, cutoff)
+  proof keeps_alternating(@reported, before, events, @bonds, events.size)
+  @reported = proof_only(@reported + events)
+  events
 }
 
 // When the windows first fill, every bond starts at once. This keeps fewer copies of them alive.
-fn Ledger.start_all(edit self, take matches: List<Match>, series_count: Size) -> List<Event> {
-  @bonds = in_order(matches, series_count).map(found => found.first_bond())
-  @bonds.map(bond => :started(bond))
+fn start_all(
+  edit bonds: List<Bond>,
+  take matches: List<Match>,
+  series_count: SeriesCount,
+) -> List<Event> {
+  proved require every found in matches { found.pair.second < series_count }
+
+  claim leads_to([], result, bonds)
+  claim every bond in bonds {
+    any found in old matches { identical(bond, found.first_bond()) }
+  }
+
+  bonds = in_order(matches, series_count).map(found => found.first_bond())
+  bonds.map(bond => :started(bond))
 }
 
-fn in_order(take matches: List<Match>, series_count: Size) -> List<Match> {
+fn in_order(take matches: List<Match>, series_count: SeriesCount) -> List<Match> {
+  proved require every found in matches { found.pair.second < series_count }
+
+  claim are_in_order(result) and every found in result { is_among(found, old matches) }
+
   matches.sort_by_int(found => found.pair.first * series_count + found.pair.second)
+  prove every found in matches { is_among(found, old matches) }
+  proof sorted_by_key(matches, series_count)
+  proof dedup_gives_order(matches)
   matches.dedup_by(found => found.pair)
   matches
 }
 
-fn Ledger.update_in_parts(
-  edit self,
+fn update_in_parts(
+  edit bonds: List<Bond>,
   part_size: Size,
   steps: [Step],
   matches: [Match],
-  cutoff: F64,
+  cutoff: Cutoff,
 ) -> List<Event> {
+  proved require can_update(bonds, steps, matches, cutoff)
+  proved require 0 < bonds.size <= part_count * part_size
+
+  spec before = old bonds
+
+  claim leads_to(before, result, bonds) and are_backed(bonds, before, steps, matches, cutoff)
+
   // A part has the pairs from its own fence up to the next.
-  count = @bonds.size.ceil_div(part_size)
+  count = bonds.size.ceil_div(part_size)
   fences = List.filled_by(count + 1, at => {
     if at == 0 { return Pair { first: 0, second: 1 } }
-    @bonds.get(at * part_size)?.pair else Pair { first: steps.size, second: steps.size + 1 }
+    bonds.get(at * part_size)?.pair else Pair { first: steps.size, second: steps.size + 1 }
   })
+
+  prove every k in 0..count {
+    lie_between(splice.items_of(before, part_size, k), fences[k], fences[k + 1])
+      and not fences[k + 1].precedes(fences[k])
+  }
 
   var parts = List.filled(count, Part { size: 0 })
-  edit bonds = @bonds[..]
   parallel.each_index(count, at => {
-    (low, high) = (fences[at], fences[at + 1])
-    ours = in_order(matches.filter(found => found.pair.is_between(low, high)), steps.size)
-    parts[at] = advance(edit bonds.chunk_up_to(at, part_size), steps, ours, cutoff)
+    invariant every i in min(at * part_size, bonds.size)..bonds.size {
+      identical(bonds[i], before[i])
+    }
+
+    invariant every k in 0..at {
+      is_part(
+        splice.items_of(before, part_size, k),
+        splice.items_of(bonds, part_size, k),
+        parts[k],
+        fences[k],
+        fences[k + 1],
+        steps,
+        matches,
+        cutoff,
+      )
+    }
+
+    parts[at] = advance_between(
+      edit bonds.chunk_up_to(at, part_size),
+      fences[at],
+      fences[at + 1],
+      steps,
+      matches,
+      cutoff,
+    )
   })
 
+  proof join_parts(before, bonds, part_size, parts, fences, steps, matches, cutoff, count)
   filler = Match { pair: fences[0], correlation: 1.0 }.first_bond()
-  splice.apply(edit @bonds, part_size, parts, filler)
+  splice.apply(edit bonds, part_size, parts, filler)
 
   var events = List<Event>()
   events.reserve_exact(parts.sum(part => part.changes.size))
-  for part in parts { events.extend(part.changes) }
+  for at, part in parts {
+    invariant identical(events, events_of(parts, at))
+
+    events.extend(part.changes)
+  }
+
   events
 }
 
-// Updates the bonds that go on, and notes those that stop or start. The matches are in order.
-simd fn advance(edit bonds: [Bond], steps: [Step], matches: [Match], cutoff: F64) -> Part {
+// Moves one part's bonds on, with the matches whose pairs are from `low` up to `high`.
+fn advance_between(
+  edit bonds: [Bond],
+  low: Pair,
+  high: Pair,
+  steps: [Step],
+  matches: [Match],
+  cutoff: Cutoff,
+) -> Part {
+  proved require can_update(bonds, steps, matches, cutoff)
+  proved require lie_between(bonds, low, high) and not high.precedes(low)
+
+  claim is_part(old bonds, bonds, result, low, high, steps, matches, cutoff)
+
+  ours = in_order(matches.filter(found => found.pair.is_between(low, high)), steps.size)
+  advance(edit bonds, steps, ours, cutoff)
+}
+
+// Updates the bonds that go on, and notes those that stop or start.
+simd fn advance(edit bonds: [Bond], steps: [Step], matches: [Match], cutoff: Cutoff) -> Part {
+  proved require can_update(bonds, steps, matches, cutoff) and are_in_order(matches)
+
+  spec before = old bonds
+
+  claim splice.is_proper(result) and result.size == bonds.size
+  claim leads_to(before, result.changes, outcome(bonds, result))
+  claim are_backed(outcome(bonds, result), before, steps, matches, cutoff)
+
   var part = Part { size: bonds.size }, at: Size = 0
   part.places.reserve(2 * matches.size)
   part.changes.reserve(2 * matches.size)
-  for next in 0..=matches.size {
+
+  // The bonds that the first `at` have become.
+  spec var done: [Bond] = []
+  for next in 0..matches.size + 1 {
+    invariant is_merging(before, bonds, at, part, done)
+    invariant are_backed(done, before, steps, matches, cutoff)
+    invariant if next < matches.size { all_precede(before[..at], done, matches[next].pair) }
+    invariant next <= matches.size or at == bonds.size
+
     limit = matches.get(next)?.pair else Pair { first: steps.size, second: steps.size + 1 }
     loop {
+      invariant is_merging(before, bonds, at, part, done)
+      invariant are_backed(done, before, steps, matches, cutoff)
+      invariant all_precede(before[..at], done, limit)
+      decreases bonds.size - at
+
+      spec (from, earlier) = (at, bonds)
       at = carry_on(edit bonds, at, limit, steps, cutoff)
+      proof merge_carried(before, earlier, bonds, from, at, part, done)
+      spec done = done + bonds[from..at]
       if at == bonds.size or not bonds[at].pair.precedes(limit) { break }
+
       Bond { pair, correlation, .. } = bonds[at]
       carried = step.carry(correlation, steps[pair.first], steps[pair.second])
+      spec noted = part
       stop(edit part, at, bonds[at])
       at += 1
       if carried.abs() >= cutoff {
-        start(edit part, at, Match { pair, correlation: carried.clamp(-1.0, 1.0) })
+        turned = Match { pair, correlation: carried.clamp(-1.0, 1.0) }
+        start(edit part, at, turned)
+        proof merge_turned(before, bonds, at - 1, noted, part, done, turned.first_bond())
+        spec done = done + [turned.first_bond()]
+      } else {
+        proof merge_stopped(before, bonds, at - 1, noted, part, done)
       }
     }
 
     found = matches.get(next) else break
-    if edit bonds.get(at) is some(bond) and bond.pair == found.pair {
+    spec (noted, earlier) = (part, bonds)
+    if at < bonds.size and bonds[at].pair == found.pair {
+      edit bond = bonds[at]
       at += 1
       if bond.direction == found.direction() {
         (bond.correlation, bond.ticks) = (found.correlation, bond.ticks + 1)
+        proof merge_carried(before, earlier, bonds, at - 1, at, part, done)
+        spec done = done + [bonds[at - 1]]
         continue
       }
 
       stop(edit part, at - 1, bond)
+      start(edit part, at, found)
+      proof merge_turned(before, bonds, at - 1, noted, part, done, found.first_bond())
+    } else {
+      start(edit part, at, found)
+      proof merge_started(before, bonds, at, noted, part, done, found.first_bond())
     }
 
-    start(edit part, at, found)
+    spec done = done + [found.first_bond()]
   }
 
+  proof merge_ends(before, bonds, part, done)
   part
 }
 
@@ -156,15 +286,29 @@ inline fn carry_on(
   from: Size,
   limit: Pair,
   steps: [Step],
-  cutoff: F64,
+  cutoff: Cutoff,
 ) -> Size {
+  proved require from <= bonds.size and every bond in bonds { bond.pair.second < steps.size }
+
+  claim is_carried(old bonds, bonds, from, result, limit, steps, cutoff)
+  claim if bonds.get(result) is some(bond) and bond.pair.precedes(limit) {
+    not bond.direction.has(
+      step.carry(bond.correlation, steps[bond.pair.first], steps[bond.pair.second]),
+      cutoff,
+    )
+  }
+
   var at = from
   while at < bonds.size and bonds[at].pair.first <= limit.first {
+    invariant is_carried(old bonds, bonds, from, at, limit, steps, cutoff)
+
     // The bonds of one first series are taken together, so that its step is looked up once.
     first = bonds[at].pair.first
     ours = steps[first]
     theirs = steps[..if first == limit.first { min(limit.second, steps.size) } else { steps.size }]
     while at < bonds.size {
+      invariant is_carried(old bonds, bonds, from, at, limit, steps, cutoff)
+
       edit bond = bonds[at]
       if bond.pair.first != first { break }
       sign = signs[Int(bond.direction)]
@@ -203,6 +347,8 @@ pub fn Pair.precedes(self, other: Pair) -> Bool {
 
 // This takes no branches, as it's asked of many pairs in no order.
 fn Pair.is_between(self, low: Pair, high: Pair) -> Bool {
+  claim result == (not @precedes(low) and @precedes(high))
+
   (low.first < @first + Int(low.second <= @second))
     & (@first < high.first + Int(@second < high.second))
 }
@@ -223,42 +369,129 @@ pub fn Event.pair(self) -> Pair {
 
 // The claims above are written in these terms.
 
+pub spec fn Pair.is_before(self, other: Pair) -> Bool {
+  if @first == other.first { @second < other.second } else { @first < other.first }
+}
+
 pub spec fn Match.reaches(self, cutoff: F64) -> Bool { cutoff <= @correlation.abs() <= 1.0 }
 
-// Whether each start is of a pair that isn't open, each stop is of one that is, and just the pairs
-// of `after` are open at the end. If that holds at every tick, a pair's events alternate for life.
+// Whether a correlation reaches the cutoff in this direction.
+pub spec fn Direction.has(self, correlation: F64, cutoff: F64) -> Bool {
+  if self == :together { correlation >= cutoff } else { correlation <= -cutoff }
+}
+
+pub spec fn Bond.reaches(self, cutoff: F64) -> Bool {
+  @direction.has(@correlation, cutoff) and @correlation.abs() <= 1.0
+}
+
+// Whether each start is of a pair that isn't open, and each stop is of one that is.
+pub spec fn alternates(events: [Event]) -> Bool {
+  last = events.last() else return true
+  earlier = events[..events.size - 1]
+  alternates(earlier) and (last is :stopped(_)) == is_open(earlier, last.pair())
+}
+
+// Whether the pair has an event, and its latest is a start.
+pub spec fn is_open(events: [Event], pair: Pair) -> Bool {
+  last = events.last() else return false
+  if last.pair() == pair { last is :started(_) } else { is_open(events[..events.size - 1], pair) }
+}
+
+pub spec fn has_pair(bonds: [Bond], pair: Pair) -> Bool {
+  any bond in bonds { bond.pair == pair }
+}
+
+// Whether the bonds are in order of pair, with no pair twice.
+pub spec fn is_in_order(bonds: [Bond]) -> Bool {
+  every j in 0..bonds.size {
+    every i in 0..j { bonds[i].pair.is_before(bonds[j].pair) }
+  }
+}
+
+// Whether one tick's events and lengths are right for the bonds before and after it.
 pub spec fn leads_to(before: [Bond], events: [Event], after: [Bond]) -> Bool {
-  (every at, event in events {
-    (event is :stopped(_)) == is_open(before, events[..at], event.pair())
+  opaque
+
+  is_in_order(before)
+    and is_in_order(after)
+    and are_sorted(events)
+    and are_stops(events, before, after)
+    and are_starts(events, before, after)
+    and every bond in after { follows(bond, before) }
+}
+
+// Whether the events are in order of pair. A pair that has two stops and then starts.
+pub spec fn are_sorted(events: [Event]) -> Bool {
+  every j in 0..events.size {
+    every i in 0..j {
+      events[i].pair().is_before(events[j].pair())
+        or (events[i] is :stopped(a) and events[j] is :started(b) and a.pair == b.pair)
+    }
+  }
+}
+
+// Whether the stops hold just the bonds of `before` that haven't gone on, exactly as they were.
+pub spec fn are_stops(events: [Event], before: [Bond], after: [Bond]) -> Bool {
+  (every event in events {
+    if event is :stopped(was) { is_among(was, before) and not has_same(after, was) }
   })
-    and (every bond in after { is_open(before, events, bond.pair) })
-    and (every bond in before {
-      is_open(before, events, bond.pair) == has_pair(after, bond.pair)
-    })
-    and every event in events {
-      is_open(before, events, event.pair()) == has_pair(after, event.pair())
+    and every was in before {
+      has_same(after, was)
+        or any event in events { event is :stopped(held) and identical(held, was) }
     }
 }
 
-// Whether the pair's latest event is a start, or it has none and was bonded before.
-spec fn is_open(before: [Bond], events: [Event], pair: Pair) -> Bool {
-  last = events.last_where(event => event.pair() == pair) else return has_pair(before, pair)
-  last is :started(_)
-}
-
-spec fn has_pair(bonds: [Bond], pair: Pair) -> Bool {
-  any bond in bonds { bond.pair == pair }
+// Whether the starts hold just the bonds of `after` that are new, exactly as they are.
+pub spec fn are_starts(events: [Event], before: [Bond], after: [Bond]) -> Bool {
+  (every event in events {
+    if event is :started(bond) { is_among(bond, after) and not has_same(before, bond) }
+  })
+    and every bond in after {
+      has_same(before, bond)
+        or any event in events { event is :started(held) and identical(held, bond) }
+    }
 }
 
 // Whether a bond is one tick longer than it was at the tick before, or has one tick if it's new.
 pub spec fn follows(bond: Bond, before: [Bond]) -> Bool {
   (every was in before {
     if is_same_bond(was, bond) { bond.ticks == was.ticks + 1 }
-  }) and (bond.ticks == 1 or any was in before { is_same_bond(was, bond) })
+  }) and (bond.ticks == 1 or has_same(before, bond))
+}
+
+spec fn has_same(bonds: [Bond], bond: Bond) -> Bool {
+  any other in bonds { is_same_bond(other, bond) }
 }
 
 spec fn is_same_bond(a: Bond, b: Bond) -> Bool { a.pair == b.pair and a.direction == b.direction }
 
-spec fn is_in_order(bonds: [Bond]) -> Bool {
-  every at in 1..bonds.size { bonds[at - 1].pair.precedes(bonds[at].pair) }
+spec fn is_among<T: Exact>(item: T, items: [T]) -> Bool {
+  any other in items { identical(other, item) }
+}
+
+// Whether all the pairs are of series that have steps, and the matches reach the cutoff.
+pub spec fn can_update(bonds: [Bond], steps: [Step], matches: [Match], cutoff: F64) -> Bool {
+  is_in_order(bonds)
+    and (every bond in bonds { bond.pair.second < steps.size })
+    and every found in matches { found.pair.second < steps.size and found.reaches(cutoff) }
+}
+
+// Whether each bond reaches the cutoff, and has been either matched, or carried by steps that
+// aren't idle.
+pub spec fn are_backed(
+  bonds: [Bond],
+  before: [Bond],
+  steps: [Step],
+  matches: [Match],
+  cutoff: F64,
+) -> Bool {
+  every bond in bonds {
+    bond.reaches(cutoff)
+      and ((any found in matches { found.pair == bond.pair })
+        or (has_pair(before, bond.pair) and is_moving(bond.pair, steps)))
+  }
+}
+
+spec fn is_moving(pair: Pair, steps: [Step]) -> Bool {
+  pair.second < steps.size and steps[pair.first] != step.idle and steps[pair.second] != step.idle
 }

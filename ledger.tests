@@ -62,7 +62,7 @@ test "bonds are carried alike in parts of any size, whatever the order of the ma
   ticks: List<Tick>,
 ) {
   all_pairs = [(0, 1), (0, 2), (0, 3), (1, 2), (1, 3), (2, 3)]
-  var ledger = Ledger.new(), held = List.filled<Bond?>(6, none)
+  var bonds = List<Bond>(), held = List.filled<Bond?>(6, none)
   for tick in ticks {
     steps =
       tick.shrinks.map(level => Step { shrink: 0.6 * F64(level), entering: 0.0, leaving: 0.0 })
@@ -90,13 +90,13 @@ test "bonds are carried alike in parts of any size, whatever the order of the ma
     }
 
     jumbled = matches.reversed() + matches
-    events = if ledger.bonds.is_empty() {
-      ledger.update(steps, jumbled, cutoff: 0.5)
+    events = if bonds.is_empty() {
+      start_all(edit bonds, jumbled, steps.size)
     } else {
-      ledger.update_in_parts(tick.part_size, steps, jumbled, cutoff: 0.5)
+      update_in_parts(edit bonds, tick.part_size, steps, jumbled, cutoff: 0.5)
     }
 
     expect events == expected
-    expect ledger.bonds == held.filter_map(bond => bond)
+    expect bonds == held.filter_map(bond => bond)
   }
 }

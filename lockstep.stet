@@ -3,7 +3,7 @@
 
 pub module
 
-import ./ledger { Ledger }
+import ./ledger { Cutoff, Ledger }
 import ./search { Search }
 import ./series { Windows }
 import ./streak
@@ -43,7 +43,29 @@ WrongReadingCount is Shown {
 // What one tick found. The events are in order of pair, and the series in ascending order.
 pub data Report { events: List<Event>, constant: List<Size>, incomplete: List<Size> }
 
-pub type Watcher { cutoff: F64, windows: Windows, search: Search, ledger: Ledger }
+pub type Watcher {
+  threshold: ProofOnly<Cutoff>,
+  cutoff: Cutoff,
+  windows: Windows,
+  search: Search,
+  ledger: Ledger,
+}
+  // The threshold stays as it was set, and both the search and the ledger go by it.
+  claim every method { identical(@threshold, old @threshold) }
+  claim @cutoff == cutoff_for(@threshold) and @search.cutoff == @cutoff
+
+  // No constant or incomplete series is paired.
+  claim every bond in @bonds() {
+    bond.pair.second < @windows.series.size
+      and @status(bond.pair.first) == :varying
+      and @status(bond.pair.second) == :varying
+  }
+
+  // A bond's correlation reaches the threshold, apart from rounding, with its direction's sign.
+  claim every bond in @bonds() {
+    strength = if bond.direction == :together { bond.correlation } else { -bond.correlation }
+    0.0 < strength <= 1.0 and strength >= @threshold - 2e-10
+  }
 
 // Two series are bonded while their correlation over the last `window` ticks is at least
 // `threshold` (together), or at most its negative (opposed).
@@ -52,20 +74,30 @@ pub fn Watcher.new(series_count: Int, window: Int, threshold: F64) -> Watcher fa
   claim if succeeds {
     result.windows.size == window
       and result.windows.series.size == series_count
+      and result.threshold == threshold
       and result.bonds().is_empty()
+      and result.ledger.reported.is_empty()
       and every one in result.windows.series { one.streak.readings.is_empty() }
   }
 
   if series_count < 0 { fail :negative_series_count }
   if window < 2 { fail :window_too_short }
   if not (0.0 < threshold <= 1.0) { fail :threshold_out_of_range }
-  cutoff = threshold * (1.0 - allowance)
+  cutoff = cutoff_for(threshold)
   Watcher {
+    threshold: proof_only(threshold),
     cutoff,
     windows: Windows.new(series_count, window),
     search: Search.new(window, cutoff),
     ledger: Ledger.new(),
   }
+}
+
+fn cutoff_for(threshold: Cutoff) -> Cutoff {
+  claim result >= threshold - 2e-10
+
+  // The least float above 0 is the least that this could round to anyway.
+  max(threshold * (1.0 - allowance), 5e-324)
 }
 
 // Takes the next reading of every series, and reports what changed.
@@ -97,18 +129,22 @@ pub fn Watcher.tick(edit self, readings: [F64]) -> Report fails WrongReadingCoun
     every id in result.constant + result.incomplete { id < @windows.series.size }
   }
 
-  tested claim if succeeds {
-    every bond in @bonds() {
-      @windows.statuses[bond.pair.first] == :varying
-        and @windows.statuses[bond.pair.second] == :varying
-    }
+  // The events are all that's added to the watcher's record. They're in order of pair, and hold
+  // just the bonds that stopped and started. A bond that goes on is one tick longer.
+  claim if succeeds {
+    identical(@ledger.reported, old @ledger.reported + result.events)
   }
 
-  // Each pair's events alternate, and they lead to the bonds.
-  tested claim if succeeds { ledger.leads_to((old self).bonds(), result.events, @bonds()) }
-  tested claim if succeeds {
-    every bond in @bonds() { ledger.follows(bond, (old self).bonds()) }
+  claim if succeeds { ledger.leads_to((old self).bonds(), result.events, @bonds()) }
+
+  // Over the watcher's whole life, each pair's events go start, stop, start, stop. The bonds are
+  // just the pairs whose last event is a start, in order and with none twice.
+  claim ledger.alternates(@ledger.reported)
+  claim every pair: Pair {
+    ledger.is_open(@ledger.reported, pair) == ledger.has_pair(@bonds(), pair)
   }
+
+  claim ledger.is_in_order(@bonds())
 
   if readings.size != @windows.series.size {
     fail WrongReadingCount { expected: @windows.series.size, given: readings.size }

@@ -25,6 +25,28 @@ pub proof fn spliced_size<T: Plain, C: Change of T>(items: [T], places: [Size], 
   }
 }
 
+// One more change, which either inserts an item at the end, or removes the one in `removed`.
+pub proof fn spliced_push<T: Plain, C: Change of T>(
+  items: [T],
+  removed: [T],
+  places: [Size],
+  changes: [C],
+  change: C,
+) {
+  require items.size <= 1 << 48 and fits(items.size, places, changes)
+  require removed.size == Int(change.inserted() is none)
+
+  spec more_places = places + [Size(items.size)]
+  spec more_changes = changes + [change]
+
+  claim fits(items.size + removed.size, more_places, more_changes)
+  claim growth_of(more_changes) == growth_of(changes) + 1 - 2 * removed.size
+  claim identical(
+    spliced(items + removed, more_places, more_changes),
+    spliced(items, places, changes) + added_by(change),
+  )
+}
+
 proof fn has_piece<T: Plain, C: Change of T>(
   items: [T],
   part_size: Size,
@@ -45,7 +67,7 @@ proof fn has_piece<T: Plain, C: Change of T>(
   if at + 1 < count { has_piece(items, part_size, parts, at, count - 1) }
 }
 
-spec fn added_by<T: Plain, C: Change of T>(change: C) -> [T] {
+pub spec fn added_by<T: Plain, C: Change of T>(change: C) -> [T] {
   if change.inserted() is some(item) { [item] } else { [] }
 }
 
