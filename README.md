@@ -30,7 +30,7 @@ demo/main.stet is a longer example. Build it with `stet build demo/main.stet -o 
 ## The calls
 | Call | What it does |
 |-|-|
-| `Watcher.new(series_count, window, threshold)` | Fails with `BadSetting` if the count is negative, the window is under 2 ticks, or the threshold isn't above 0 and at most 1. |
+| `Watcher.new(series_count, window, threshold)` | Fails with `BadSetting` if the count is negative, the window is under 2 ticks, either is over 2³¹, or the threshold isn't above 0 and at most 1. |
 | `watcher.tick(readings)` | Takes an `F64` for each series, and returns a `Report`. It fails with `WrongReadingCount` if there are too many or too few. |
 | `watcher.bonds()` | Returns the bonds that held at the latest tick, in order of pair. |
 

@@ -20,7 +20,12 @@ pub const missing: F64 = F64.nan()
 // rounding would start and stop a pair that sits just on it, such as two copies of one series.
 const allowance = 1e-10
 
-pub type BadSetting = negative_series_count | window_too_short | threshold_out_of_range
+pub type BadSetting =
+  | negative_series_count
+  | window_too_short
+  | threshold_out_of_range
+  | too_many_series
+  | window_too_long
 
 BadSetting is Shown {
   fn text(self) -> Text {
@@ -28,6 +33,8 @@ BadSetting is Shown {
       :negative_series_count => "the number of series can't be negative"
       :window_too_short => "the window has to be at least 2 ticks"
       :threshold_out_of_range => "the threshold has to be above 0, and at most 1"
+      :too_many_series => "there can be at most {ledger.most_series} series"
+      :window_too_long => "the window can be at most {streak.longest_window} ticks"
     }
   }
 }
@@ -70,7 +77,8 @@ pub type Watcher {
 // Two series are bonded while their correlation over the last `window` ticks is at least
 // `threshold` (together), or at most its negative (opposed).
 pub fn Watcher.new(series_count: Int, window: Int, threshold: F64) -> Watcher fails BadSetting {
-  claim succeeds == (series_count >= 0 and window >= 2 and 0.0 < threshold <= 1.0)
+  claim succeeds
+    == (0 <= series_count <= 1 << 31 and 2 <= window <= 1 << 31 and 0.0 < threshold <= 1.0)
   claim if succeeds {
     result.windows.size == window
       and result.windows.series.size == series_count
@@ -83,6 +91,8 @@ pub fn Watcher.new(series_count: Int, window: Int, threshold: F64) -> Watcher fa
   if series_count < 0 { fail :negative_series_count }
   if window < 2 { fail :window_too_short }
   if not (0.0 < threshold <= 1.0) { fail :threshold_out_of_range }
+  if series_count > ledger.most_series { fail :too_many_series }
+  if window > streak.longest_window { fail :window_too_long }
   cutoff = cutoff_for(threshold)
   Watcher {
     threshold: proof_only(threshold),

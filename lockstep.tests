@@ -48,6 +48,13 @@ test "settings that make no sense are refused" {
   expect Watcher.new(5, 10, each(0.0, -0.9, 1.01, F64.nan())) fails :threshold_out_of_range
 }
 
+test "a size that's too large to count with is refused, and doesn't panic" {
+  size = each((1 << 31) + 1, 1 << 60, Int.max_value())
+  expect Watcher.new(size, 10, 0.9) fails :too_many_series
+  expect Watcher.new(2, size, 0.9) fails :window_too_long
+  expect Watcher.new(0, 1 << 31, 0.9).bonds().is_empty()
+}
+
 test "a tick with the wrong number of readings is refused, and doesn't count" {
   var watcher = Watcher.new(2, window: 2, threshold: 0.9)
   expect watcher.tick([1.0]) fails WrongReadingCount { expected: 2, given: 1 }

@@ -3,8 +3,11 @@
 // Readings are compared exactly, and no variance is worked out, so rounding can't make a flat
 // series seem to move, or a series that barely moves seem flat.
 
+// Products of a window's size and a number of series have to fit an Int.
+pub const longest_window = 1 << 31
+
 // It takes two readings to move at all.
-pub type Window = Size where it >= 2
+pub type Window = Size where 2 <= it <= longest_window
 
 // A series is incomplete until it has a window of readings with none missing. Then it's constant
 // if they're all equal.
