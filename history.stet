@@ -4,128 +4,245 @@
 // which come from a pool. Where a series is flat its chunks share one place, and from before a
 // missing reading it keeps none.
 import math
+import ./chunks { ChunkSize, Chunks, most_chunks }
+import ./streak { Window }
 import ./sums { Frame }
-
-// All chunks whose readings don't matter have this place. It's never written.
-const nowhere: u32 = 0
 
 // A vector's worth of readings.
 const row_size = 8
 
-// `places` has each series' chunks' places in `pool`, counted in chunks. Only neighbors in a ring
-// share one. The chunk that holds `next_slot` is open: it shares with none, and its place is in
-// `open` too.
-pub type History {
-  window: Size,
-  chunk_size: Size,
-  chunk_count: Size,
-  next_slot: Size = 0,
-  places: List<u32>,
-  open: List<u32>,
-  pool: List<F64>,
-  unused: List<u32> = [],
-}
+// `present` counts a series' latest readings that aren't missing, and `equal` those that are equal.
+pub data Runs { present: Size, equal: Size }
 
-pub fn History.new(series_count: Size, window: Size) -> History {
-  // Small chunks save more, and large ones are quicker to read. An odd number of cache lines
-  // spreads the slots that a tick writes over the whole cache.
-  chunk_size = min(((window.isqrt() / 4) | 1) * row_size, window)
+// Each series has `chunk_count` of the chunks, one after another. Readings go to its `open_chunk`,
+// which has had `filled` of them so far, and whose place is in `open` too.
+pub type History {
+  pub readonly window: Window,
+  chunk_count: Size,
+  open_chunk: Size = 0,
+  filled: Size = 0,
+  open: List<u32>,
+  chunks: Chunks,
+}
+  claim @chunks.size == chunk_size_for(@window)
+  claim (@chunk_count - 1) * @chunks.size < @window <= @chunk_count * @chunks.size
+  claim @chunks.places.size == @open.size * @chunk_count
+  claim @open_chunk < @chunk_count and @filled <= @chunks.size and @next_slot() <= @window
+  claim every id, place in @open { is_open(@chunks, id * @chunk_count, @open_chunk, place) }
+
+pub fn History.new(series_count: Size, window: Window) -> History {
+  proved require series_count * window <= most_chunks
+
+  claim result.series_count() == series_count and result.window == window
+
+  chunk_size = chunk_size_for(window)
   chunk_count = window.ceil_div(chunk_size)
-  var history = History {
-    window,
-    chunk_size,
-    chunk_count,
-    places: List.filled(series_count * chunk_count, nowhere),
-    open: List.filled(series_count, nowhere),
-    pool: List.filled(chunk_size, 0.0),
+  var all = Chunks.new(series_count * chunk_count, chunk_size), open = List<u32>()
+  for id in 0..series_count {
+    invariant open.size == id and all.size == chunk_size
+    invariant all.places.size == series_count * chunk_count
+    invariant every at in 0..all.places.size { not all.is_joined(at) }
+    invariant every k, place in open { is_open(all, k * chunk_count, 0, place) }
+
+    open.push(all.open(id * chunk_count))
   }
 
-  // This takes only addresses until it's used, and saves moving the pool as it grows.
-  history.pool.reserve_exact(series_count * chunk_count * chunk_size)
-  for id in 0..series_count { history.open_chunk(id, 0) }
-  history
+  History { window, chunk_count, open, chunks: all }
 }
+
+// Small chunks save more, and large ones are quicker to read. An odd number of cache lines spreads
+// the slots that a tick writes over the whole cache.
+fn chunk_size_for(window: Window) -> ChunkSize {
+  min(((window.isqrt() / 4) | 1) * row_size, window)
+}
+
+pub fn History.series_count(self) -> Size { @open.size }
 
 // Puts each reading in its series' ring, and what that replaces in its own place.
 pub fn History.exchange(edit self, edit readings: [F64]) {
-  require readings.size == @open.size
+  proved require readings.size == @series_count() and not @needs_tidying()
 
-  (size, offset) = (@chunk_size, @next_slot % @chunk_size)
-  edit pool = @pool[..]
+  claim @series_count() == (old self).series_count() and @window == old @window
+  claim every id in 0..readings.size {
+    identical(@recent(id, 0), (old readings)[id])
+      and identical(readings[id], (old self).recent(id, @window - 1))
+      and every age in 1..@window { identical(@recent(id, age), (old self).recent(id, age - 1)) }
+  }
+
+  spec before = self
   for id, place in @open {
-    swap(edit readings[id], edit pool[Int(place) * size + offset])
-  }
-
-  @next_slot = if @next_slot + 1 == @window { 0 } else { @next_slot + 1 }
-}
-
-// Has to follow each exchange. `runs` gives the number of a series' latest readings that are
-// present, and the number that are equal.
-pub fn History.tidy(edit self, runs: fn(Size) -> (Size, Size)) {
-  if @next_slot % @chunk_size != 0 { return }
-  next = @next_slot / @chunk_size
-  last = (next + @chunk_count - 1) % @chunk_count
-  size = @size_of(last)
-  for id in 0..@open.size {
-    (present, equal) = runs(id)
-    first = id * @chunk_count
-    if present < size {
-      @forget_all_but(first, last)
-    } else if last > 0 and equal >= @chunk_size + size {
-      @unused.push(@places[first + last])
-      @places[first + last] = @places[first + last - 1]
+    invariant identical(@chunks.places, before.chunks.places) and @chunks.size == before.chunks.size
+    invariant every k in 0..@open.size {
+      identical(
+        readings[k],
+        if k < id { before.slot(k, before.next_slot()) } else { (old readings)[k] },
+      )
+        and every at in 0..@window {
+          identical(
+            @slot(k, at),
+            if k < id and at == before.next_slot() {
+              (old readings)[k]
+            } else {
+              before.slot(k, at)
+            },
+          )
+        }
     }
 
-    @open_chunk(id, next)
+    @chunks.swap(proof_only(id * @chunk_count + @open_chunk), place, @filled, edit readings[id])
   }
+
+  @filled += 1
 }
 
-// Gives up a series' chunks, apart from one that shares with none. `first` is its index in
-// `places`.
-fn History.forget_all_but(edit self, first: Size, kept: Size) {
-  var before = nowhere
-  for chunk in 0..@chunk_count {
-    if chunk == kept { continue }
-    place = replace(edit @places[first + chunk], nowhere)
-    if place != nowhere and place != before { @unused.push(place) }
-    before = place
-  }
-}
+// Whether the open chunks are full.
+pub fn History.needs_tidying(self) -> Bool { @filled == @size_of(@open_chunk) }
 
-fn History.open_chunk(edit self, id: Size, chunk: Size) {
-  at = id * @chunk_count + chunk
-  place = @places[at]
-  if place == nowhere or (chunk + 1 < @chunk_count and @places[at + 1] == place) {
-    @places[at] = @unused.pop() else @grow_pool()
-    if place != nowhere {
-      @pool.copy_items(Int(place) * @chunk_size, Int(@places[at]) * @chunk_size, @chunk_size)
+// Saves what room the series' runs allow, and opens the next chunks. Only the readings that are
+// present are kept.
+pub fn History.tidy(edit self, runs: [Runs]) {
+  proved require runs.size == @series_count() and @needs_tidying()
+
+  claim @series_count() == (old self).series_count() and @window == old @window
+  claim not @needs_tidying()
+  claim every id, one in runs {
+    if (old self).has_runs(id, one) {
+      every age in 0..one.present { @recent(id, age) == (old self).recent(id, age) }
     }
   }
 
-  @open[id] = @places[at]
+  spec before = self
+  (count, last) = (@chunk_count, @open_chunk)
+  next = if last + 1 == count { 0 } else { last + 1 }
+  for id, one in runs {
+    invariant @chunks.size == before.chunks.size
+      and @chunks.places.size == before.chunks.places.size
+    invariant @open.size == runs.size
+    invariant every k, place in @open {
+      is_open(@chunks, k * count, if k < id { next } else { last }, place)
+    }
+
+    invariant every at in id * count..@chunks.places.size {
+      @chunks.has_same_readings(before.chunks, at)
+    }
+
+    invariant every k in 0..id {
+      is_tidied(
+        @chunks,
+        before.chunks,
+        k * count,
+        count,
+        last,
+        saving_for(runs[k], last, @filled, @chunks.size),
+      )
+    }
+
+    @open[id] = tidy_ring(
+      edit @chunks,
+      id * count,
+      count,
+      last,
+      next,
+      saving_for(one, last, @filled, @chunks.size),
+    )
+  }
+
+  prove every id, one in runs {
+    every age in 0..one.present {
+      if before.has_runs(id, one) { @recent(id, age) == before.recent(id, age) }
+    }
+  } by {
+    keeps_recent(before, @chunks, id, one, age)
+  }
+
+  (@open_chunk, @filled) = (next, 0)
 }
 
-fn History.grow_pool(edit self) -> u32 {
-  @pool.grow_by(@chunk_size, 0.0)
-  u32(@pool.size / @chunk_size - 1)
+// The room that a ring can save when its open chunk is full.
+type Saving = no_saving | share_last | keep_just_last
+
+// Chunk number `last` has just been filled, with `filled` readings.
+fn saving_for(runs: Runs, last: Size, filled: Size, chunk_size: Size) -> Saving {
+  if runs.present < filled { return :keep_just_last }
+  if last > 0 and runs.equal >= chunk_size + filled { :share_last } else { :no_saving }
+}
+
+// Saves room in a ring of `count` chunks from `first` on, and opens its `next` after its `last`.
+fn tidy_ring(
+  edit all: Chunks,
+  first: Size,
+  count: Size,
+  last: Size,
+  next: Size,
+  saving: Saving,
+) -> u32 {
+  proved require first + count <= all.places.size
+    and last < count
+    and (last > 0 or saving != :share_last)
+  proved require next == if last + 1 == count { 0 } else { last + 1 }
+  proved require not all.is_joined(first) and all.is_own(first + last)
+
+  spec before = old all
+
+  claim all.size == before.size and all.places.size == before.places.size
+  claim is_open(all, first, next, result) and is_tidied(all, before, first, count, last, saving)
+  claim every at in 0..all.places.size {
+    first <= at < first + count
+      or (all.is_unchanged(before, at) and if all.is_joined(at) { before.is_joined(at) })
+  }
+
+  match saving {
+    :no_saving => {}
+    :share_last => all.share(first + last)
+    :keep_just_last => for at in first..first + count {
+      invariant all.size == before.size and all.places.size == before.places.size
+      invariant not all.is_joined(at) or at == first + count
+      invariant every k in 0..all.places.size {
+        ((first <= k < at and k != first + last) or all.is_unchanged(before, k))
+          and if all.is_joined(k) { before.is_joined(k) }
+      }
+
+      if at != first + last { all.forget(at) }
+    }
+  }
+
+  all.open(first + next)
 }
 
 // The last chunk may be short.
-fn History.size_of(self, chunk: Size) -> Size { min(@chunk_size, @window - chunk * @chunk_size) }
+fn History.size_of(self, chunk: Size) -> Size {
+  proved require chunk < @chunk_count
 
-inline fn History.chunk(self, id: Size, chunk: Size) -> [F64] {
-  start = Int(@places[id * @chunk_count + chunk]) * @chunk_size
-  @pool[start..start + @size_of(chunk)]
+  min(@chunks.size, @window - chunk * @chunks.size)
 }
 
-// A series' latest readings, from the oldest of them on. None of them may be missing.
-pub fn History.latest(self, id: Size, count: Size) -> List<F64> {
-  require count <= @window
+inline fn History.chunk(self, id: Size, chunk: Size) -> [F64] {
+  proved require id < @open.size and chunk < @chunk_count
 
-  slot = (@next_slot + @window - count) % @window
-  var readings = List<F64>(), chunk = slot / @chunk_size, skipped = slot % @chunk_size
+  claim result.size == @size_of(chunk)
+  claim every offset, x in result { identical(x, @slot(id, chunk * @chunks.size + offset)) }
+
+  @chunks.get(id * @chunk_count + chunk)[..@size_of(chunk)]
+}
+
+// A series' latest readings, from the oldest of them on.
+pub fn History.latest(self, id: Size, count: Size) -> List<F64> {
+  require id < @series_count() and count <= @window
+
+  claim result.size == count and every at, x in result { identical(x, @recent(id, count - 1 - at)) }
+
+  slot = (@next_slot() + @window - count) % @window
+  var readings = List<F64>(), chunk = slot / @chunks.size, skipped = slot % @chunks.size
   readings.reserve_exact(count)
   while readings.size < count {
+    invariant readings.size <= count
+      and 0 <= chunk < @chunk_count
+      and 0 <= skipped < @size_of(chunk)
+    invariant readings.size == count
+      or chunk * @chunks.size + skipped == @slot_of(count - 1 - readings.size)
+    invariant every at, x in readings { identical(x, @recent(id, count - 1 - at)) }
+    decreases count - readings.size
+
     readings.extend(@chunk(id, chunk)[skipped..].first_items(count - readings.size))
     (chunk, skipped) = (if chunk + 1 == @chunk_count { 0 } else { chunk + 1 }, 0)
   }
@@ -133,12 +250,14 @@ pub fn History.latest(self, id: Size, count: Size) -> List<F64> {
   readings
 }
 
+fn History.next_slot(self) -> Int { @open_chunk * @chunks.size + @filled }
+
 // Starts to fetch a series' window. The processor can't guess where its chunks are.
 pub inline fn History.prefetch(self, id: Size) {
-  for place in @places.chunk(id, @chunk_count).first_items(16) {
-    for line in 0..min(@chunk_size, 40) by row_size {
-      @pool.prefetch(Int(place) * @chunk_size + line)
-    }
+  proved require id < @series_count()
+
+  for place in @chunks.places.chunk(id, @chunk_count).first_items(16) {
+    for line in 0..min(@chunks.size, 40) by row_size { @chunks.prefetch(place, line) }
   }
 }
 
@@ -147,6 +266,9 @@ pub data Placed { history: read History, id: Size, frame: Frame }
 
 // The sum of the products of two whole windows, whose histories have had the same ticks.
 pub simd fn products(a: Placed, b: Placed) -> F64 {
+  proved require a.id < a.history.series_count() and b.id < b.history.series_count()
+  proved require a.history.window == b.history.window
+
   var sums = [0.0; row_size], tail = 0.0
   for chunk in 0..a.history.chunk_count {
     xs = a.history.chunk(a.id, chunk)
@@ -162,4 +284,76 @@ pub simd fn products(a: Placed, b: Placed) -> F64 {
   }
 
   math.sum(sums) + tail
+}
+
+// The claims above are written in these terms.
+
+// What's kept of a series' reading from `age` ticks before its latest.
+pub spec fn History.recent(self, id: Int, age: Int) -> F64 { @slot(id, @slot_of(age)) }
+
+pub spec fn History.has_runs(self, id: Int, runs: Runs) -> Bool {
+  runs.equal <= runs.present <= @window
+    and (every age in 0..runs.present { @recent(id, age).is_finite() })
+    and every age in 0..runs.equal { @recent(id, age) == @recent(id, 0) }
+}
+
+spec fn History.slot_of(self, age: Int) -> Int {
+  slot = @open_chunk * @chunks.size + @filled - 1 - age
+  if slot < 0 { slot + @window } else { slot }
+}
+
+spec fn History.slot(self, id: Int, slot: Int) -> F64 {
+  @chunks.value(id * @chunk_count + slot / @chunks.size, slot % @chunks.size)
+}
+
+// Whether the ring that begins at `first` shares nothing with the ring before, and has a chunk that
+// can be written at a place.
+spec fn is_open(all: Chunks, first: Int, chunk: Int, place: u32) -> Bool {
+  not all.is_joined(first) and all.is_own(first + chunk) and all.places[first + chunk] == place
+}
+
+// Whether a ring has the readings that a saving leaves it.
+spec fn is_tidied(
+  all: Chunks,
+  before: Chunks,
+  first: Int,
+  count: Int,
+  last: Int,
+  saving: Saving,
+) -> Bool {
+  every at in first..first + count {
+    if at != first + last {
+      saving == :keep_just_last or all.has_same_readings(before, at)
+    } else if saving == :share_last {
+      every k in 0..all.size { identical(all.value(at, k), before.value(at - 1, k)) }
+    } else {
+      all.has_same_readings(before, at)
+    }
+  }
+}
+
+// A saving loses none of the readings that are present.
+proof fn keeps_recent(before: History, all: Chunks, id: Int, runs: Runs, age: Int) {
+  spec (count, last, size) = (before.chunk_count, before.open_chunk, before.chunks.size)
+  spec slot = before.slot_of(age)
+
+  require 0 <= id < before.open.size and 0 <= age < runs.present and before.has_runs(id, runs)
+  require all.size == size and before.filled == before.size_of(last)
+  require is_tidied(
+    all,
+    before.chunks,
+    id * count,
+    count,
+    last,
+    saving_for(runs, last, before.filled, size),
+  )
+
+  claim all.value(id * count + slot / size, slot % size) == before.recent(id, age)
+
+  prove 0 <= slot / size < count and (slot / size == last) == (age < before.filled)
+  if saving_for(runs, last, before.filled, size) == :share_last and age < before.filled {
+    prove before.slot_of(age + size) == slot - size
+    prove (slot - size) / size == last - 1 and (slot - size) % size == slot % size
+    prove before.recent(id, age + size) == before.recent(id, age)
+  }
 }

@@ -2,6 +2,11 @@ import ./streak { Streak }
 
 type Stretch = flat | moving | gap
 
+fn History.take_tick(edit self, edit readings: [F64], runs: [Runs]) {
+  if @needs_tidying() { @tidy(runs) }
+  @exchange(edit readings)
+}
+
 // Feeds three series, and checks all that they have since their last gaps. Returns the most chunks
 // that the pool held.
 fn expect_readings(window: Size, ticks: Int, stretch_of: fn(Int, Int) -> Stretch) -> Int {
@@ -15,19 +20,22 @@ fn expect_readings(window: Size, ticks: Int, stretch_of: fn(Int, Int) -> Stretch
     })
 
     for id, reading in readings { all[id].push(reading) }
-    history.exchange(edit readings)
+    history.take_tick(edit readings, streaks.map(one => Runs {
+      present: one.present,
+      equal: one.equal,
+    }))
+
     for id, edit streak in streaks {
       if streak.present == window { expect readings[id] == all[id][tick + 1 - window] }
       streak.add(all[id][tick + 1])
     }
 
-    history.tidy(id => (streaks[id].present, streaks[id].equal))
     for id, streak in streaks {
       expect history.latest(id, streak.present) == all[id].last_items(streak.present)
     }
   }
 
-  history.pool.size / history.chunk_size
+  history.chunks.place_count
 }
 
 type SmallWindow = Int where 2 <= it <= 70
@@ -55,10 +63,10 @@ test "products are of whole windows, across two histories" {
   for tick in 0..window + 5 {
     var a: List<F64> = [1.0, F64(tick)], b: List<F64> = [F64(tick % 7)]
     if tick >= 5 { expected += (2.0 * a[1] - 1.0) * (b[0] - 3.0) }
-    ours.exchange(edit a)
-    theirs.exchange(edit b)
-    ours.tidy(id => (tick + 1, if id == 0 { tick + 1 } else { 1 }))
-    theirs.tidy(_ => (tick + 1, 1))
+    present = min(tick, window)
+    (flat, moving) = (Runs { present, equal: present }, Runs { present, equal: min(tick, 1) })
+    ours.take_tick(edit a, [flat, moving])
+    theirs.take_tick(edit b, [moving])
   }
 
   first = Placed { history: ours, id: 1, frame: Frame { scale: 2.0, origin: 1.0 } }

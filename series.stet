@@ -1,6 +1,8 @@
 // The series' windows of readings, with their statuses and their sliding sums.
 import parallel
-import ./history { History, Placed }
+import ./chunks { most_chunks }
+import ./ledger { SeriesCount, most_series }
+import ./history { History, Placed, Runs }
 import ./step { Step }
 import ./streak { Status, Streak, Window }
 import ./sums { Sums, Weights }
@@ -23,16 +25,23 @@ pub type Windows {
   histories: List<History>,
 }
   claim @statuses.size == @series.size and @steps.size == @series.size
+  claim @series.size <= most_series and @shard_size <= most_series
   claim @histories.size == @series.size.ceil_div(@shard_size)
   claim every id, one in @series {
     one.streak.window == @size and is_in_line(one, @statuses[id], @steps[id])
   }
 
-pub fn Windows.new(count: Size, size: Window) -> Windows {
+  // Each history has the readings that its own series were given, back to the last missing one.
+  claim every shard, history in @histories {
+    history.window == @size and remembers(history, shard_of(@series, shard, @shard_size))
+  }
+
+pub fn Windows.new(count: SeriesCount, size: Window) -> Windows {
   claim result.size == size and result.series.size == count
   claim every one in result.series { one.streak.readings.is_empty() }
 
-  shard_size = max(count.ceil_div(most_shards), least_shard)
+  // Only windows of tens of gigabytes need more shards, so that each can count its chunks.
+  shard_size = min(max(count.ceil_div(most_shards), least_shard), most_chunks / size)
   Windows {
     size,
     series: List.filled(count, Series { streak: Streak.new(size), sums: none }),
@@ -52,11 +61,29 @@ pub fn Windows.add(edit self, readings: [F64]) {
   claim every id, one in @series { is_fed(one, (old @series)[id], readings[id]) }
 
   (weights, shard_size) = (Weights.of(@size), @shard_size)
+  spec before = self
   edit histories = @histories[..]
   edit series = @series[..]
   edit steps = @steps[..]
   edit statuses = @statuses[..]
   parallel.each_index(histories.size, shard => {
+    invariant every k in shard..histories.size { identical(histories[k], before.histories[k]) }
+    invariant every id in min(shard * shard_size, series.size)..series.size {
+      identical(series[id], before.series[id])
+        and identical(steps[id], before.steps[id])
+        and statuses[id] == before.statuses[id]
+    }
+
+    invariant every k in 0..shard {
+      histories[k].window == before.size
+        and remembers(histories[k], shard_of(series, k, shard_size))
+    }
+
+    invariant every id in 0..min(shard * shard_size, series.size) {
+      is_fed(series[id], before.series[id], readings[id])
+        and is_in_line(series[id], statuses[id], steps[id])
+    }
+
     add_to_shard(
       edit histories[shard],
       edit series.chunk_up_to(shard, shard_size),
@@ -77,18 +104,54 @@ simd fn add_to_shard(
   weights: Weights,
 ) {
   require series.size == readings.size, steps.size == readings.size, statuses.size == readings.size
-  proved require every id, one in series { is_in_line(one, statuses[id], steps[id]) }
+  require history.series_count() == series.size
 
-  claim every id, one in series {
-    is_fed(one, (old series)[id], readings[id]) and is_in_line(one, statuses[id], steps[id])
+  spec is_sound = remembers(old history, old series)
+    and every id, one in old series { is_in_line(one, (old statuses)[id], (old steps)[id]) }
+
+  claim history.window == old history.window and history.series_count() == series.size
+  claim every id, one in series { is_fed(one, (old series)[id], readings[id]) }
+  claim if is_sound {
+    remembers(history, series)
+      and every id, one in series { is_in_line(one, statuses[id], steps[id]) }
   }
 
+  proof unfold remembers(history, series)
+  if history.needs_tidying() {
+    prove every id, one in series {
+      if is_sound { history.has_runs(id, runs_of(one.streak)) }
+    }
+
+    history.tidy(series.map(one => runs_of(one.streak)))
+  }
+
+  prove if is_sound {
+    every id, one in series { has_readings(history, id, one.streak) }
+  }
+
+  spec tidied = history
   var leaving = copy readings
   history.exchange(edit leaving)
+
+  // The sums lose just the reading that has left the window.
+  prove every id, one in series {
+    given = one.streak.readings
+    if is_sound and one.streak.present == history.window {
+      leaving[id] == given[given.size - history.window]
+    }
+  }
+
   var is_any_broken = false
   for id, edit one in series {
-    invariant every k in 0..id { is_due(series[k], statuses[k], steps[k], is_any_broken) }
-    invariant every k in id..series.size { is_in_line(series[k], statuses[k], steps[k]) }
+    invariant every k in 0..id { is_fed(series[k], (old series)[k], readings[k]) }
+    invariant every k in id..series.size { identical(series[k], (old series)[k]) }
+    invariant if is_sound {
+      every k in 0..id { is_due(series[k], statuses[k], steps[k], is_any_broken) }
+    }
+
+    invariant if is_sound {
+      every k in id..series.size { is_in_line(series[k], statuses[k], steps[k]) }
+    }
 
     one.streak.add(readings[id])
     status = one.streak.status()
@@ -107,8 +170,11 @@ simd fn add_to_shard(
 
   // This is apart from that loop, so that the loop has no calls.
   for id in 0..if is_any_broken { series.size } else { 0 } {
-    invariant every k, one in series {
-      is_due(one, statuses[k], steps[k], is_any_broken and k >= id)
+    invariant every k, one in series { is_fed(one, (old series)[k], readings[k]) }
+    invariant if is_sound {
+      every k, one in series {
+        is_due(one, statuses[k], steps[k], is_any_broken and k >= id)
+      }
     }
 
     if steps[id].is_broken() {
@@ -116,16 +182,34 @@ simd fn add_to_shard(
     }
   }
 
-  history.tidy(id => (series[id].streak.present, series[id].streak.equal))
+  prove every id, one in series {
+    if is_sound { has_readings(history, id, one.streak) }
+  } by {
+    has_one_more(tidied, history, id, (old series)[id].streak, one.streak, readings[id])
+  }
+
+  proof unfold remembers(history, series)
 }
+
+fn runs_of(streak: Streak) -> Runs { Runs { present: streak.present, equal: streak.equal } }
 
 // A series' latest readings, from the oldest of them on. None of them may be missing.
 pub fn Windows.latest(self, id: Size, count: Size) -> List<F64> {
+  require id < @series.size and count <= @series[id].streak.present
+
+  spec given = @series[id].streak.readings
+
+  claim result.size == count and every at, x in result { x == given[given.size - count + at] }
+
+  proof has_history(self, id)
   @histories[id / @shard_size].latest(id % @shard_size, count)
 }
 
 // Starts to fetch what's kept of a series, for a later call that reads its window.
 pub fn Windows.prefetch(self, id: Size) {
+  require id < @series.size
+
+  proof has_history(self, id)
   @series.prefetch(id)
   @histories[id / @shard_size].prefetch(id % @shard_size)
 }
@@ -149,6 +233,11 @@ pub fn Windows.correlation(self, a: Size, b: Size) -> F64? {
 }
 
 fn Windows.placed(self, id: Size, kept: Sums) -> Placed {
+  require id < @series.size
+
+  claim result.history.window == @size and result.id < result.history.series_count()
+
+  proof has_history(self, id)
   Placed { history: @histories[id / @shard_size], id: id % @shard_size, frame: kept.frame }
 }
 
@@ -173,4 +262,54 @@ spec fn is_in_line(one: Series, status: Status, taken: Step) -> Bool {
 spec fn is_due(one: Series, status: Status, taken: Step, may_wait: Bool) -> Bool {
   is_in_line(one, status, taken)
     or (may_wait and taken.is_broken() and status == :varying and one.streak.status() == :varying)
+}
+
+spec fn shard_of<T: Exact>(series: [T], shard: Int, size: Size) -> [T] {
+  start = min(max(shard, 0) * size, series.size)
+  series[start..min(start + size, series.size)]
+}
+
+spec fn remembers(history: History, series: [Series]) -> Bool {
+  opaque
+
+  history.series_count() == series.size
+    and every id, one in series { has_readings(history, id, one.streak) }
+}
+
+spec fn has_readings(history: History, id: Int, streak: Streak) -> Bool {
+  history.window == streak.window and every age in 0..streak.present {
+    history.recent(id, age) == streak.readings[streak.readings.size - 1 - age]
+  }
+}
+
+proof fn has_history(all: Windows, id: Size) {
+  require id < all.series.size
+
+  spec (shard, within) = (id / all.shard_size, id % all.shard_size)
+
+  claim shard < all.histories.size and within < all.histories[shard].series_count()
+  claim has_readings(all.histories[shard], within, all.series[id].streak)
+
+  unfold remembers(all.histories[shard], shard_of(all.series, shard, all.shard_size))
+  prove identical(shard_of(all.series, shard, all.shard_size)[within], all.series[id])
+}
+
+proof fn has_one_more(
+  earlier: History,
+  history: History,
+  id: Int,
+  was: Streak,
+  now: Streak,
+  reading: F64,
+) {
+  require has_readings(earlier, id, was) and history.window == earlier.window
+  require now.window == was.window and identical(now.readings, was.readings + [reading])
+  require identical(history.recent(id, 0), reading)
+  require every age in 1..history.window {
+    identical(history.recent(id, age), earlier.recent(id, age - 1))
+  }
+
+  claim has_readings(history, id, now)
+
+  prove now.present <= was.present + 1
 }
