@@ -4,15 +4,20 @@
 // further apart than that. So a series' partners lie around its own point if they move together,
 // and around the opposite point if they're opposed. Either of those points can stand for the
 // series.
+
+must only panic explicitly
+
 import ./summary { Summary, slack, wave_count }
 
 // The grid has this many dimensions, and 2 to the power of `halvings` cells along each.
 const axis_count = 4
 const halvings = 7
 
+type Wave = Size where it < wave_count
+
 // The axes are the components that are largest overall, as those spread the summaries furthest.
 // For series that drift they're the lowest frequencies, but cycles may have nothing there.
-pub type Grid { axes: [Size; axis_count] }
+pub type Grid { axes: [Wave; axis_count] }
 
 pub fn Grid.fit(summaries: [Summary]) -> Grid {
   var energy = [F32(0); wave_count]
@@ -20,7 +25,7 @@ pub fn Grid.fit(summaries: [Summary]) -> Grid {
     for k in 0..wave_count { energy[k] += one.components[k] * one.components[k] }
   }
 
-  var order = List.filled_by(wave_count, k => Size(k))
+  var order = List.filled_by(wave_count, k => Wave(k))
   order.sort_by(k => -energy[k])
   Grid { axes: [order[0], order[1], order[2], order[3]] }
 }

@@ -1,4 +1,7 @@
 // Remembers which pairs are bonded, and turns each tick's matches into start and stop reports.
+
+must only panic explicitly
+
 part proofs/ledger
 
 import parallel
@@ -258,7 +261,8 @@ simd fn advance(edit bonds: [Bond], steps: [Step], matches: [Match], cutoff: Cut
       edit bond = bonds[at]
       at += 1
       if bond.direction == found.direction() {
-        (bond.correlation, bond.ticks) = (found.correlation, bond.ticks + 1)
+        bond.correlation = found.correlation
+        bond.ticks += 1
         proof merge_carried(before, earlier, bonds, at - 1, at, part, done)
         spec done = done + [bonds[at - 1]]
         continue
@@ -472,6 +476,7 @@ spec fn is_among<T: Exact>(item: T, items: [T]) -> Bool {
 // Whether all the pairs are of series that have steps, and the matches reach the cutoff.
 pub spec fn can_update(bonds: [Bond], steps: [Step], matches: [Match], cutoff: F64) -> Bool {
   is_in_order(bonds)
+    and steps.size <= most_series
     and (every bond in bonds { bond.pair.second < steps.size })
     and every found in matches { found.pair.second < steps.size and found.reaches(cutoff) }
 }

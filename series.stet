@@ -1,4 +1,7 @@
 // The series' windows of readings, with their statuses and their sliding sums.
+
+must only panic explicitly
+
 import parallel
 import ./chunks { most_chunks }
 import ./ledger { SeriesCount, most_series }
@@ -178,7 +181,7 @@ simd fn add_to_shard(
     }
 
     if steps[id].is_broken() {
-      series[id].sums = Sums.of(history.latest(id, series[id].streak.window))
+      series[id].sums = Sums.of(history.latest(id, history.window))
     }
   }
 
@@ -217,6 +220,8 @@ pub fn Windows.prefetch(self, id: Size) {
 // The length of a part of a window, over that of the whole, each with its own mean taken off.
 // `part` is none if it's constant. The result is none unless the series is varying.
 pub fn Windows.share_of(self, id: Size, part: Sums?) -> F64? {
+  require id < @series.size
+
   claim (result is not none) == @is_varying(id)
 
   whole = try @series[id].sums
@@ -225,6 +230,8 @@ pub fn Windows.share_of(self, id: Size, part: Sums?) -> F64? {
 
 // Compares two windows in full. It's none unless both series are varying.
 pub fn Windows.correlation(self, a: Size, b: Size) -> F64? {
+  require a < @series.size and b < @series.size
+
   claim (result is not none) == (@is_varying(a) and @is_varying(b))
   claim if result is some(found) { found.is_nan() or found.abs() <= 1.0 }
 

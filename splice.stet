@@ -2,6 +2,9 @@
 //
 // The list is cut into parts of one size. A loop over such parts tends to give each to the core
 // that had it last, whose cache still holds it, which `parallel.parts` doesn't.
+
+must only panic explicitly
+
 part proofs/splice
 
 import parallel
@@ -48,6 +51,7 @@ pub fn apply<T: Plain, C: Change of T>(
     invariant starts.size == at + 1
     invariant every k in 0..at + 1 { starts[k] == joined(before, part_size, parts, k).size }
 
+    proof has_piece(before, part_size, parts, at, parts.size)
     proof spliced_size(items_of(before, part_size, at), part.places, part.changes)
     starts.push(starts[at] + part.size + part.growth)
   }
@@ -131,7 +135,7 @@ fn runs_between_changes<T: Plain, C: Change of T>(
   part: Part<C>,
   items: ProofOnly<List<T>>,
 ) -> List<Run> {
-  proved require is_proper(part) and part.size == items.size
+  proved require is_proper(part) and part.size == items.size <= 1 << 48
 
   spec new = spliced(items, part.places, part.changes)
 

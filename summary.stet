@@ -4,6 +4,9 @@
 // dot product of two. A summary holds the vector's components along a few perpendicular waves, and
 // the length of the rest. The components give their part of a dot product exactly, and the two
 // rests can add no more than the product of their lengths.
+
+must only panic explicitly
+
 import math { pi }
 import ./peak
 
@@ -22,8 +25,13 @@ type Segment { end: Size, heights: [F64; wave_count] }
 // Cosines that make half a turn, a whole turn and so on, in `size` readings. The half turns follow
 // a trend, which whole turns alone would see as a sawtooth.
 pub type Waves { pub readonly size: Size, segments: List<Segment> }
+  claim every at, segment in @segments {
+    segment.end <= @size and (at == 0 or @segments[at - 1].end <= segment.end)
+  }
 
 pub fn Waves.new(size: Size) -> Waves {
+  claim result.size == size
+
   count = min(size, segment_count)
   segments = List.filled_by(count, at => {
     end = (at + 1) * size / count

@@ -1,4 +1,7 @@
 // Sliding sums over a varying series' window, which know when rounding has worn them out.
+
+must only panic explicitly
+
 import math
 import ./peak
 import ./step { Step }
@@ -20,6 +23,8 @@ const largest_wear = 1e100
 pub data Frame { scale: F64, origin: F64 }
 
 fn Frame.fit(readings: [F64]) -> Frame {
+  require readings.size > 0
+
   // Scaling by a power of two loses nothing. The limits keep the scale itself in range.
   (_, exponent) = peak.of(readings).frexp()
   scale = F64(1.0).ldexp(-exponent.clamp(-1000, 1000))
