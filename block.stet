@@ -3,10 +3,14 @@
 // The first ceiling is from the summaries. Samples of what those leave out then add to the known
 // part of the correlation, a stage at a time, until the length of what's still unseen rules a pair
 // out.
+
+must only panic explicitly
+
 import masks { Lane16 }
 import math
 import ./leeway { Limits }
 import ./samples { Floats, Samples, Table, lanes }
+import ./streak { longest_window }
 import ./summary { Summary, slack, wave_count }
 
 const stage_count = 4
@@ -14,12 +18,16 @@ const stage_count = 4
 // How a block's rows of samples are divided. Stage `k` of the core is rows
 // `stages[k]..stages[k + 1]`. The rows after the last are for the edge, which is the rest of the
 // window at the survey.
-pub data Rows { stages: [Size; stage_count + 1], all: Size }
+pub data Rows { stages: [Size; stage_count + 1], all: Size } where stages.all(row => row <= all)
 
 // The first stage is a glimpse for noisy series, whose summaries all look alike. Unrelated noises
 // use up the distance that the cutoff allows in a share of their readings of 1 - cutoff, on
 // average, and the glimpse adds a margin to that. The other stages share the rest.
 pub fn Rows.new(core_size: Size, edge_size: Size, cutoff: F64) -> Rows {
+  require core_size + edge_size <= longest_window
+
+  claim result.all == samples.rows_for(core_size) + samples.rows_for(edge_size)
+
   core = samples.rows_for(core_size)
   glimpse = (1.6 * (1.0 - cutoff) * F64(core) + 8.0).to_int_clamped(0, core)
   var stages: [Size; stage_count + 1] = [0; stage_count + 1]
@@ -44,14 +52,17 @@ pub type Block {
   outsides: Floats = [0.0; lanes],
   least_growths: Floats = [1.0; lanes],
   pub readonly widest: Limits = Limits { growth: 1.0, outside: 0.0, least_growth: 1.0 },
-  rows: Rows,
+  pub readonly rows: Rows,
   samples: Samples = Samples.new(),
 }
+  claim @samples.is_empty() or @samples.row_count() == @rows.all
 
 pub fn Block.new(rows: Rows) -> Block { Block { rows } }
 
 // Empties the block, but keeps the room that its samples had.
 pub fn Block.clear(edit self, rows: Rows) {
+  claim @rows == rows
+
   @samples.reset(0)
   self = Block { rows, samples: replace(edit @samples, Samples.new()) }
 }
@@ -59,6 +70,8 @@ pub fn Block.clear(edit self, rows: Rows) {
 // Fills a lane from a core's summary, and the rest of its unit vector. `edge` is in the same units,
 // or is empty.
 pub simd fn Block.put(edit self, lane: Lane16, summary: Summary, rest: [F64], edge: [F64]) {
+  require samples.rows_for(rest.size) + samples.rows_for(edge.size) <= @rows.all
+
   for k, component in summary.components { @components[k][lane] = component }
   @rests[lane] = summary.rest
   var unseen = 0.0
@@ -98,6 +111,10 @@ pub data Tile {
 // Closes the tile's pairs that can't reach the cutoff while both keep within their limits. It looks
 // at our lanes in `owns`, and returns those that are still in a pair.
 pub simd fn Block.screen(self, other: Block, cutoff: F32, owns: u16, edit tile: Tile) -> u16 {
+  require @rows.all == other.rows.all
+
+  claim is_part_of(result, owns) and tile.is_part_of(old tile)
+
   theirs = other.components
   least_needed = leeway.needed(@widest, other.widest, cutoff)
   var left = narrow(edit tile.open, owns, own => {
@@ -129,6 +146,8 @@ pub simd fn Block.screen(self, other: Block, cutoff: F32, owns: u16, edit tile: 
 
   if left == 0 or @samples.is_empty() or other.samples.is_empty() { return left }
   for stage in 0..stage_count {
+    invariant is_part_of(left, owns) and tile.is_part_of(old tile)
+
     (from, to) = (@rows.stages[stage], @rows.stages[stage + 1])
     @samples.add_products(other.samples, from, to, left, edit tile.products)
     left = narrow(edit tile.open, left, own => masks.bitmask_x16(lane => {
@@ -160,6 +179,8 @@ pub inline fn Block.passing(
 
 // Adds the edges' products to a screened tile's, for our lanes in `owns`.
 pub fn Block.add_edges(self, other: Block, owns: u16, edit tile: Tile) {
+  require @rows.all == other.rows.all
+
   if @samples.is_empty() or other.samples.is_empty() { return }
   @samples.add_products(other.samples, @rows.core(), @rows.all, owns, edit tile.products)
 }
@@ -170,8 +191,13 @@ inline fn Block.error(self, own: Lane16, other: Block, lane: Lane16) -> F32 {
 }
 
 inline fn narrow(edit open: [u16; lanes], owns: u16, passing: fn(Lane16) -> u16) -> u16 {
+  claim is_part_of(result, owns) and every k in 0..lanes { is_part_of(open[k], (old open)[k]) }
+
+  spec before = open
   var left: u16 = 0
   each_bit(owns, own => {
+    invariant is_part_of(left, owns) and every k in 0..lanes { is_part_of(open[k], before[k]) }
+
     open[own] &= passing(own)
     left |= u16(open[own] != 0) << own
   })
@@ -182,7 +208,21 @@ inline fn narrow(edit open: [u16; lanes], owns: u16, passing: fn(Lane16) -> u16)
 pub inline fn each_bit(mask: u16, visit: fn(Lane16)) {
   var left = u64(mask)
   while left != 0 {
+    invariant left <= mask and every k in 0..lanes {
+      if has_bit(left, k) { has_bit(mask, k) }
+    }
+
     visit(masks.first_set_bit(left))
     left = masks.clear_first_set_bit(left)
   }
+}
+
+pub spec fn is_part_of(part: u16, whole: u16) -> Bool {
+  every k in 0..lanes {
+    if has_bit(part, k) { has_bit(whole, k) }
+  }
+}
+
+pub spec fn Tile.is_part_of(self, whole: Tile) -> Bool {
+  every own in 0..lanes { is_part_of(@open[own], whole.open[own]) }
 }

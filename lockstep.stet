@@ -60,6 +60,7 @@ pub type Watcher {
   // The threshold stays as it was set, and both the search and the ledger go by it.
   claim every method { identical(@threshold, old @threshold) }
   claim @cutoff == cutoff_for(@threshold) and @search.cutoff == @cutoff
+  claim @search.is_for(@windows.size)
 
   // No constant or incomplete series is paired.
   claim every bond in @bonds() {

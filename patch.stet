@@ -1,4 +1,7 @@
 // Up to sixteen series from neighboring cells of the grid, as they go from one survey to the next.
+
+must only panic explicitly
+
 import masks { Lane16 }
 import math
 import ./block { Block, Rows, Tile, each_bit }
@@ -31,12 +34,15 @@ pub type Patch {
   error: F32 = 0.0,
   growth: F32 = 1.0,
 }
+  claim @members.size <= lanes and @cores.size == @members.size and @has_lanes(@varying)
 
 pub fn Patch.new(rows: Rows) -> Patch { Patch { region: Region.empty(), block: Block.new(rows) } }
 
 // Empties the patch, but keeps the room that it has. Freeing that at each survey, on another core
 // than the one that took it, would leave many holes in the heap.
 pub fn Patch.clear(edit self, rows: Rows) {
+  claim @size() == 0 and @block.rows == rows
+
   @region = Region.empty()
   @block.clear(rows)
   @members.clear()
@@ -48,7 +54,14 @@ pub fn Patch.clear(edit self, rows: Rows) {
 
 // Gives a series the next lane.
 pub fn Patch.add(edit self, one: Portrait, all: Windows, is_settled: Bool, grid: Grid, plan: Plan) {
-  require @members.size < lanes
+  proved require @size() < lanes and plan.fits(all.size) and one.is_of(all, plan)
+  proved require @block.rows.all
+    == samples.rows_for(plan.core_size()) + samples.rows_for(plan.stride)
+
+  claim @size() == (old self).size() + 1 and @block.rows == old @block.rows
+  claim every k in 0..lanes {
+    @id(k) == if k + 1 == @size() { one.id } else { (old self).id(k) }
+  }
 
   lane = @members.size
   @ids[lane] = one.id
@@ -104,8 +117,16 @@ pub fn Patch.id(self, lane: Lane16) -> Size { @ids[lane] }
 // that weren't broken have their old one in `former_limits`, as what it let through is still
 // followed.
 pub fn Patch.advance(edit self, all: Windows, plan: Plan, edit rough: Steps) -> u16 {
+  proved require @is_within(all.series.size)
+
+  claim @has_same_series(old self) and @has_lanes(result)
+
   var varying: u16 = 0, strays: u16 = 0
   for lane, edit member in @members {
+    invariant every k in 0..lanes {
+      if has_bit(varying, k) { k < lane and all.is_varying(@ids[k]) }
+    }
+
     taken = all.steps[@ids[lane]]
     rough.set(lane, taken)
     member.share *= taken.shrink
@@ -118,7 +139,7 @@ pub fn Patch.advance(edit self, all: Windows, plan: Plan, edit rough: Steps) -> 
   each_bit(strays & varying, lane => {
     edit member = @members[lane]
     @former_limits[lane] = if member.share.is_nan() { none } else { member.leeway.limits() }
-    member.share = all.share_of(@ids[lane], @cores[lane]) else panic("the series is varying")
+    member.share = all.share_of(@ids[lane], @cores[lane]) else never
     member.leeway = plan.leeway(member.share, expected: 0.0, smoothness: 1.0)
     @block.set_limits(lane, member.leeway.limits())
   })
@@ -130,4 +151,34 @@ pub fn Patch.advance(edit self, all: Windows, plan: Plan, edit rough: Steps) -> 
 pub inline fn Patch.is_near(self, other: Patch, cutoff: F32) -> Bool {
   other.varying != 0
     and @region.ceiling(other.region) >= leeway.needed(@block.widest, other.block.widest, cutoff)
+}
+
+pub spec fn Patch.size(self) -> Int { @members.size }
+
+// Whether each lane that has a bit in the mask has a series.
+pub spec fn Patch.has_lanes(self, mask: u16) -> Bool {
+  every k in 0..lanes {
+    if has_bit(mask, k) { k < @members.size }
+  }
+}
+
+pub spec fn Patch.is_within(self, series_count: Int) -> Bool {
+  every k in 0..min(@size(), lanes) { @ids[k] < series_count }
+}
+
+pub spec fn Patch.has_same_series(self, other: Patch) -> Bool {
+  @ids == other.ids and @size() == other.size() and @block.rows.all == other.block.rows.all
+}
+
+// Whether the patches are of one survey, and no series is in two lanes.
+pub spec fn are_laid_out(patches: [Patch], series_count: Int) -> Bool {
+  patches.size <= series_count and every p, ours in patches {
+    ours.is_within(series_count) and every q, theirs in patches {
+      ours.block.rows.all == theirs.block.rows.all and every own in 0..min(ours.size(), lanes) {
+        every lane in 0..min(theirs.size(), lanes) {
+          (p == q and own == lane) or ours.ids[own] != theirs.ids[lane]
+        }
+      }
+    }
+  }
 }

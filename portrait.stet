@@ -1,4 +1,7 @@
 // What a survey knows of one series, from the readings that stay in its window until the next.
+
+must only panic explicitly
+
 import math
 import ./leeway { Leeway }
 import ./series { Windows }
@@ -9,6 +12,10 @@ import ./sums { Sums }
 pub data Plan { stride: Size, waves: Waves }
 
 pub fn Plan.new(window: Size, stride: Size) -> Plan {
+  require stride + 2 <= window
+
+  claim result.stride == stride and result.fits(window)
+
   Plan { stride, waves: Waves.new(window - stride) }
 }
 
@@ -27,6 +34,12 @@ pub data Portrait { id: Size, core: Sums?, summary: Summary, share: F64?, leeway
 
 // It's none if the core is incomplete, as the series then can't be paired before the next survey.
 pub fn Portrait.of(id: Size, all: Windows, plan: Plan) -> Portrait? {
+  require id < all.series.size
+  proved require plan.fits(all.size)
+
+  claim if result is some(one) { one.id == id and one.is_of(all, plan) }
+  claim if all.is_varying(id) { result is not none }
+
   var core: Sums? = none, outline = summary.blank
   var expected = 0.0
   match all.series[id].streak.status_over(plan.core_size()) {
@@ -67,3 +80,13 @@ pub fn Portrait.kind(self, plan: Plan) -> Kind {
 
 // Whether the series is varying, with most of its window's length in the core.
 pub fn Portrait.is_steady(self) -> Bool { @share is not none and not @leeway.is_wide() }
+
+pub spec fn Plan.fits(self, window: Size) -> Bool {
+  @stride + @waves.size == window and @waves.size >= 2
+}
+
+// Whether the series has the readings that a patch will ask for.
+pub spec fn Portrait.is_of(self, all: Windows, plan: Plan) -> Bool {
+  all.series.get(@id) is some(one)
+    and one.streak.present >= if @share is none { plan.waves.size } else { all.size }
+}

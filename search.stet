@@ -11,6 +11,7 @@ import ./portrait { Plan }
 import ./scout { Group, Scout, are_sound }
 import ./series { Windows }
 import ./step { Step }
+import ./streak { Window }
 import ./strips { Steps }
 
 // A longer stride means fewer surveys, but more pairs to follow. At a cutoff of 1, it's this share
@@ -36,16 +37,19 @@ pub type Search {
 }
   claim every scout in @scouts { scout.cutoff == @cutoff and scout.matches.is_empty() }
 
-pub fn Search.new(window: Size, cutoff: Cutoff) -> Search {
-  claim result.cutoff == cutoff
+pub fn Search.new(window: Window, cutoff: Cutoff) -> Search {
+  claim result.cutoff == cutoff and result.is_for(window)
 
-  stride = (stride_share * cutoff * cutoff * F64(window - 8)).to_int_clamped(0, window)
+  stride = (stride_share * cutoff * cutoff * F64(window - 8)).to_int_clamped(0, window - 2)
   Search { cutoff, longest_stride: stride, plan: Plan.new(window, stride) }
 }
 
 // Moves on by a tick, and returns matches, in no order and perhaps repeated. They include each pair
 // that reaches the cutoff and either isn't a bond yet, or has a broken step.
 pub fn Search.advance(edit self, all: Windows) -> List<Match> {
+  proved require @is_for(all.size)
+
+  claim @is_for(all.size)
   claim are_sound(result, all, @cutoff)
 
   var matches = List<Match>()
@@ -157,6 +161,9 @@ fn Search.settled(self, count: Size, strays: List<Group>?) -> List<Bool> {
 }
 
 fn Search.survey(edit self, all: Windows, settled: [Bool], edit matches: List<Match>) {
+  proved require @is_for(all.size)
+
+  claim @is_for(all.size)
   claim if are_sound(old matches, all, @cutoff) { are_sound(matches, all, @cutoff) }
 
   census = @plan_survey(all)
@@ -180,10 +187,15 @@ fn Search.survey(edit self, all: Windows, settled: [Bool], edit matches: List<Ma
 // Chooses the stride, and returns the census for it. It's cut short if many series would have much
 // of their length outside the core, as when a spike that they share is about to leave.
 fn Search.plan_survey(edit self, all: Windows) -> Census {
-  claim @cutoff == old @cutoff
+  proved require @is_for(all.size)
+
+  claim @is_for(all.size)
+  claim @cutoff == old @cutoff and result.is_of(all, @plan)
 
   var stride = @longest_stride
   loop {
+    invariant @plan.fits(all.size) and 0 <= stride <= @longest_stride
+
     if stride != @plan.stride { @plan = Plan.new(all.size, stride) }
     census = Census.of(all, @plan)
 
@@ -206,4 +218,8 @@ fn collect(edit scouts: [Scout], edit matches: List<Match>) {
 
   matches.reserve_exact(scouts.sum(scout => scout.matches.size))
   for edit scout in scouts { matches.append(scout.matches.take()) }
+}
+
+pub spec fn Search.is_for(self, window: Size) -> Bool {
+  @plan.fits(window) and @longest_stride + 2 <= window
 }
