@@ -3,9 +3,6 @@
 // The first ceiling is from the summaries. Samples of what those leave out then add to the known
 // part of the correlation, a stage at a time, until the length of what's still unseen rules a pair
 // out.
-
-must only panic explicitly
-
 import masks { Lane16 }
 import math
 import ./leeway { Limits }

@@ -1,7 +1,4 @@
 // The first half of a survey, which sums each series up and puts neighbors on the grid in patches.
-
-must only panic explicitly
-
 import parallel
 import ./block { Rows }
 import ./grid { Grid }

@@ -1,8 +1,6 @@
 // A list of chunks of readings, whose room comes from a pool. A chunk can give its room up, or
 // share that of the chunk before it.
 
-must only panic explicitly
-
 // All chunks whose readings don't matter have this place. It's never written.
 const nowhere: u32 = 0
 

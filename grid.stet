@@ -4,9 +4,6 @@
 // further apart than that. So a series' partners lie around its own point if they move together,
 // and around the opposite point if they're opposed. Either of those points can stand for the
 // series.
-
-must only panic explicitly
-
 import ./summary { Summary, slack, wave_count }
 
 // The grid has this many dimensions, and 2 to the power of `halvings` cells along each.

@@ -3,9 +3,6 @@
 // Each window is a ring, in which a reading overwrites the oldest. The rings are cut into chunks,
 // which come from a pool. Where a series is flat its chunks share one place, and from before a
 // missing reading it keeps none.
-
-must only panic explicitly
-
 import math
 import ./chunks { ChunkSize, Chunks, most_chunks }
 import ./streak { Window }

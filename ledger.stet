@@ -1,7 +1,4 @@
 // Remembers which pairs are bonded, and turns each tick's matches into start and stop reports.
-
-must only panic explicitly
-
 part proofs/ledger
 
 import parallel

@@ -8,8 +8,6 @@
 //
 // So a pair whose cores are far enough apart stays unbonded, as long as both shares stay in range.
 
-must only panic explicitly
-
 // The range of a series' share.
 pub data Leeway { least: F64, most: F64 }
 

@@ -3,6 +3,10 @@
 
 pub module
 
+// A panic would stop the caller's program, so every guard in the package has to be proved.
+must only panic explicitly
+must terminate
+
 import ./ledger { Cutoff, Ledger }
 import ./search { Search }
 import ./series { Windows }
@@ -60,7 +64,7 @@ pub type Watcher {
   // The threshold stays as it was set, and both the search and the ledger go by it.
   claim every method { identical(@threshold, old @threshold) }
   claim @cutoff == cutoff_for(@threshold) and @search.cutoff == @cutoff
-  claim @search.is_for(@windows.size)
+  claim @search.is_for(@windows.series.size, @windows.size)
 
   // No constant or incomplete series is paired.
   claim every bond in @bonds() {
@@ -163,7 +167,7 @@ pub fn Watcher.tick(edit self, readings: [F64]) -> Report fails WrongReadingCoun
 
   @windows.add(readings)
   events = @ledger.update(@windows.steps, @search.advance(@windows), @cutoff)
-  @search.follow_stops(events, @windows.steps)
+  @search.follow_stops(events, @windows)
   Report {
     events,
     constant: with_status(@windows.statuses, :constant),

@@ -1,7 +1,4 @@
 // Up to sixteen series from neighboring cells of the grid, as they go from one survey to the next.
-
-must only panic explicitly
-
 import masks { Lane16 }
 import math
 import ./block { Block, Rows, Tile, each_bit }
@@ -137,14 +134,24 @@ pub fn Patch.advance(edit self, all: Windows, plan: Plan, edit rough: Steps) -> 
   // Other cores read this, and would have to fetch it again after any write.
   if varying != @varying { @varying = varying }
   each_bit(strays & varying, lane => {
-    edit member = @members[lane]
-    @former_limits[lane] = if member.share.is_nan() { none } else { member.leeway.limits() }
-    member.share = all.share_of(@ids[lane], @cores[lane]) else never
-    member.leeway = plan.leeway(member.share, expected: 0.0, smoothness: 1.0)
-    @block.set_limits(lane, member.leeway.limits())
+    invariant @has_same_series(old self)
+
+    @renew_leeway(lane, all, plan)
   })
 
   strays & varying
+}
+
+fn Patch.renew_leeway(edit self, lane: Lane16, all: Windows, plan: Plan) {
+  proved require lane < @size() and all.is_varying(@ids[lane])
+
+  claim @has_same_series(old self)
+
+  edit member = @members[lane]
+  @former_limits[lane] = if member.share.is_nan() { none } else { member.leeway.limits() }
+  member.share = all.share_of(@ids[lane], @cores[lane]) else never
+  member.leeway = plan.leeway(member.share, expected: 0.0, smoothness: 1.0)
+  @block.set_limits(lane, member.leeway.limits())
 }
 
 // Whether any pair of the two patches' series might bond before the next survey.
@@ -172,7 +179,7 @@ pub spec fn Patch.has_same_series(self, other: Patch) -> Bool {
 
 // Whether the patches are of one survey, and no series is in two lanes.
 pub spec fn are_laid_out(patches: [Patch], series_count: Int) -> Bool {
-  patches.size <= series_count and every p, ours in patches {
+  patches.size <= 1 << 32 and every p, ours in patches {
     ours.is_within(series_count) and every q, theirs in patches {
       ours.block.rows.all == theirs.block.rows.all and every own in 0..min(ours.size(), lanes) {
         every lane in 0..min(theirs.size(), lanes) {

@@ -1,7 +1,5 @@
 // Finds the largest of many floats with vector code.
 
-must only panic explicitly
-
 const lanes = 8
 
 // The largest size of any of the values, or 0 if there are none. None may be NaN.

@@ -1,7 +1,4 @@
 // What a survey knows of one series, from the readings that stay in its window until the next.
-
-must only panic explicitly
-
 import math
 import ./leeway { Leeway }
 import ./series { Windows }

@@ -1,8 +1,5 @@
 // Rough copies of sixteen series' readings, side by side, from which vector code estimates many
 // dot products at once.
-
-must only panic explicitly
-
 import masks { Lane16 }
 import ./peak
 

@@ -3,7 +3,7 @@ import masks
 import ./block { Tile, each_bit }
 import ./ledger { Cutoff, Match, Pair }
 import ./leeway
-import ./patch { Patch }
+import ./patch { Patch, are_laid_out }
 import ./portrait { Plan }
 import ./samples { lanes }
 import ./series { Windows }
@@ -32,20 +32,34 @@ pub fn Scout.clear(edit self) {
 }
 
 // Moves the strips on by a tick. That has to come after the fringe, which it adds to.
-pub fn Scout.carry_strips(edit self, patches: [Patch], steps: [Steps]) {
+pub fn Scout.carry_strips(edit self, patches: [Patch], steps: [Steps], count: ProofOnly<Size>) {
+  proved require steps.size == patches.size and are_laid_out(patches, count)
+  proved require @has_strips_of(patches) and @is_within(count)
+
+  claim @has_strips_of(patches) and @is_within(count)
+
   for (head, lane) in @strips.advance(steps) {
+    invariant @is_within(count)
+
     @put_aside(patches[head.ours].id(head.own), patches[head.theirs].id(lane))
   }
 }
 
 // Moves the fringe on by a tick. `lapsed` are more pairs for it, as they were at the tick before.
 pub simd fn Scout.carry_fringe(edit self, all: Windows, lapsed: [Match]) {
+  proved require @is_within(all.series.size)
+  proved require are_within(lapsed, all.series.size)
+
+  claim @is_within(all.series.size)
   claim @keeps_sound(old self, all)
 
   steps = all.steps[..]
   @fringe.extend(lapsed)
   var at: Size = 0
   while at < @fringe.size {
+    invariant are_within(@fringe, all.series.size)
+    decreases @fringe.size - at
+
     edit near = @fringe[at]
     near.correlation = step.carry(near.correlation, steps[near.pair.first], steps[near.pair.second])
     if near.correlation.abs() < @cutoff {
@@ -63,29 +77,42 @@ pub simd fn Scout.carry_fringe(edit self, all: Windows, lapsed: [Match]) {
 
 // Screens the pairs within a patch, and those between it and the patches after it.
 pub simd fn Scout.survey(edit self, all: Windows, patches: [Patch], at: Size, plan: Plan) {
+  proved require at < patches.size and are_laid_out(patches, all.series.size)
+  proved require @has_strips_of(patches) and @is_within(all.series.size)
+
+  claim @has_strips_of(patches) and @is_within(all.series.size)
   claim @keeps_sound(old self, all)
 
   ours = patches[at]
   if ours.varying == 0 { return }
   cutoff = leeway.rough(@cutoff)
+  count: ProofOnly<Size> = proof_only(all.series.size)
   var tile = Tile {}
   for later, other in patches[at..] {
+    invariant @has_strips_of(patches) and @is_within(all.series.size)
+    invariant @keeps_sound(old self, all)
+
     if not ours.is_near(other, cutoff) { continue }
     tile.open = [other.varying; lanes]
     if later == 0 {
       for own in 0..lanes { tile.open[own] &= u16(0xfffe) <<% own }
     }
 
+    prove every own in 0..lanes { are_partners(tile.open[own], patches, at, own, at + later) }
     left = ours.block.screen(other.block, cutoff, ours.varying, edit tile)
     if left == 0 { continue }
     ours.block.add_edges(other.block, left & ours.steady, edit tile)
     margin = ours.margin(other, plan)
     (low, high) = (F32(@cutoff) - margin, F32(@cutoff) + margin)
+    (our_index, their_index) = (u32(at), u32(at + later))
     each_bit(left & ours.steady, own => {
+      invariant @has_strips_of(patches)
+      invariant every k in 0..lanes { are_partners(tile.open[k], patches, at, k, at + later) }
+
       estimates = ours.estimates(own, other, tile)
       open = tile.open[own] & other.steady
       short = open & masks.bitmask_x16(lane => estimates[lane].abs() < low)
-      head = Head { ours: u32(at), theirs: u32(at + later), own: u8(own), limit: low }
+      head = Head { ours: our_index, theirs: their_index, own: u8(own), limit: low }
       if short != 0 { @strips.add(head, short, estimates) }
 
       // A settled pair that's well past the cutoff is a bond already.
@@ -95,7 +122,9 @@ pub simd fn Scout.survey(edit self, all: Windows, patches: [Patch], at: Size, pl
     })
 
     each_bit(left, own => {
-      each_bit(tile.open[own], lane => @put_aside(ours.id(own), other.id(lane)))
+      invariant @is_within(all.series.size)
+
+      @put_lanes_aside(ours.id(own), other, tile.open[own], count)
     })
 
     if @pending.size >= lanes * lanes { @compare_pending(all) }
@@ -112,14 +141,28 @@ pub simd fn Scout.chase(
   at: Size,
   its_strays: u16,
   edit tile: Tile,
+  count: ProofOnly<Size>,
 ) {
+  proved require at < patches.size and are_laid_out(patches, count) and @is_within(count)
+  proved require every group in strays {
+    group.is_of(patches) and (group.at != at or group.lanes == its_strays)
+  }
+
+  claim @is_within(count)
+
   (other, cutoff) = (patches[at], leeway.rough(@cutoff))
   for group in strays {
+    invariant @is_within(count)
+
     ours = patches[group.at]
     if not ours.is_near(other, cutoff) { continue }
 
     // A pair of two strays is left to the earlier one.
-    each_bit(group.lanes, own => {
+    for own in 0..lanes {
+      invariant every k in 0..own {
+        if has_bit(group.lanes, k) { are_partners(tile.open[k], patches, group.at, k, at) }
+      }
+
       earlier: u16 = if at == group.at {
         ~(u16(0xfffe) <<% own)
       } else if at < group.at {
@@ -129,22 +172,51 @@ pub simd fn Scout.chase(
       }
 
       tile.open[own] = other.varying & ~(its_strays & earlier)
-    })
+    }
 
     each_bit(ours.block.screen(other.block, cutoff, group.lanes, edit tile), own => {
+      invariant @is_within(count)
+      invariant every k in 0..lanes {
+        if has_bit(group.lanes, k) { are_partners(tile.open[k], patches, group.at, k, at) }
+      }
+
       if ours.former_limits[own] is some(limits) {
         tile.open[own] &= its_strays | ~ours.block.passing(own, limits, other.block, cutoff, tile)
       }
 
-      each_bit(tile.open[own], lane => @put_aside(ours.id(own), other.id(lane)))
+      @put_lanes_aside(ours.id(own), other, tile.open[own], count)
     })
   }
 }
 
 pub fn Scout.put_aside(edit self, a: Size, b: Size) { @pending.push((a, b)) }
 
+inline fn Scout.put_lanes_aside(
+  edit self,
+  id: Size,
+  other: Patch,
+  open: u16,
+  count: ProofOnly<Size>,
+) {
+  proved require @is_within(count)
+  proved require every lane in 0..lanes {
+    if has_bit(open, lane) { is_pair(id, other.id(lane), count) }
+  }
+
+  claim @is_within(count)
+
+  each_bit(open, lane => {
+    invariant @is_within(count)
+
+    @put_aside(id, other.id(lane))
+  })
+}
+
 // Compares the pending pairs in full. Taking them together lets each be fetched ahead.
 pub fn Scout.compare_pending(edit self, all: Windows) {
+  proved require @is_within(all.series.size)
+
+  claim @is_within(all.series.size)
   claim @keeps_sound(old self, all)
 
   for at, (a, b) in @pending {
@@ -171,4 +243,49 @@ pub spec fn are_sound(matches: [Match], all: Windows, cutoff: F64) -> Bool {
 spec fn Scout.keeps_sound(self, before: Scout, all: Windows) -> Bool {
   @cutoff == before.cutoff
     and if are_sound(before.matches, all, @cutoff) { are_sound(@matches, all, @cutoff) }
+}
+
+pub spec fn are_within(matches: [Match], count: Int) -> Bool {
+  every found in matches { found.pair.second < count }
+}
+
+// Whether the fringe and the pending pairs are of two different series, of the first `count`.
+pub spec fn Scout.is_within(self, count: Int) -> Bool {
+  are_within(@fringe, count) and every pair in @pending { is_pair(pair.0, pair.1, count) }
+}
+
+spec fn is_pair(a: Int, b: Int, count: Int) -> Bool { a != b and a < count and b < count }
+
+// Whether the strips follow only pairs of two different lanes that have series.
+pub spec fn Scout.has_strips_of(self, patches: [Patch]) -> Bool {
+  every at, head in @strips.heads {
+    head.ours < patches.size
+      and head.theirs < patches.size
+      and head.own < patches[head.ours].size()
+      and every lane in 0..lanes {
+        if @strips.follows(at, lane) { is_partner(patches, head.ours, head.own, head.theirs, lane) }
+      }
+  }
+}
+
+// Whether a lane of the patch `theirs` has a series, and isn't lane `own` of the patch `ours`.
+spec fn is_partner(patches: [Patch], ours: Int, own: Int, theirs: Int, lane: Int) -> Bool {
+  0 <= theirs < patches.size and lane < patches[theirs].size() and (ours != theirs or own != lane)
+}
+
+spec fn are_partners(open: u16, patches: [Patch], ours: Int, own: Int, theirs: Int) -> Bool {
+  every lane in 0..lanes {
+    if has_bit(open, lane) { is_partner(patches, ours, own, theirs, lane) }
+  }
+}
+
+pub spec fn Group.is_of(self, patches: [Patch]) -> Bool {
+  @at < patches.size and patches[@at].has_lanes(@lanes)
+}
+
+pub spec fn Scout.has_same_pairs(self, other: Scout) -> Bool {
+  @cutoff == other.cutoff
+    and identical(@strips, other.strips)
+    and identical(@fringe, other.fringe)
+    and identical(@pending, other.pending)
 }

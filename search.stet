@@ -3,14 +3,15 @@
 // Every so often, a survey finds the pairs that could bond before the next one. In between, only
 // those are followed, and a series that does what the survey didn't allow for is screened again.
 import parallel
-import ./block { Tile, each_bit }
+import ./block { Tile }
 import ./census { Census }
 import ./ledger { Cutoff, Event, Match, Pair }
-import ./patch { Patch }
+import ./patch { Patch, are_laid_out }
 import ./portrait { Plan }
-import ./scout { Group, Scout, are_sound }
+import ./samples { lanes }
+import ./scout { Group, Scout, are_sound, are_within }
 import ./series { Windows }
-import ./step { Step }
+import ./step
 import ./streak { Window }
 import ./strips { Steps }
 
@@ -38,7 +39,7 @@ pub type Search {
   claim every scout in @scouts { scout.cutoff == @cutoff and scout.matches.is_empty() }
 
 pub fn Search.new(window: Window, cutoff: Cutoff) -> Search {
-  claim result.cutoff == cutoff and result.is_for(window)
+  claim result.cutoff == cutoff and every count: Size { result.is_for(count, window) }
 
   stride = (stride_share * cutoff * cutoff * F64(window - 8)).to_int_clamped(0, window - 2)
   Search { cutoff, longest_stride: stride, plan: Plan.new(window, stride) }
@@ -47,9 +48,9 @@ pub fn Search.new(window: Window, cutoff: Cutoff) -> Search {
 // Moves on by a tick, and returns matches, in no order and perhaps repeated. They include each pair
 // that reaches the cutoff and either isn't a bond yet, or has a broken step.
 pub fn Search.advance(edit self, all: Windows) -> List<Match> {
-  proved require @is_for(all.size)
+  proved require @is_for(all.series.size, all.size)
 
-  claim @is_for(all.size)
+  claim @is_for(all.series.size, all.size)
   claim are_sound(result, all, @cutoff)
 
   var matches = List<Match>()
@@ -67,7 +68,13 @@ pub fn Search.advance(edit self, all: Windows) -> List<Match> {
 }
 
 // Goes on following the bonds that have stopped at this tick, since they may start again.
-pub fn Search.follow_stops(edit self, events: [Event], steps: [Step]) {
+pub fn Search.follow_stops(edit self, events: [Event], all: Windows) {
+  proved require @is_for(all.series.size, all.size)
+  proved require every event in events { event.pair().second < all.series.size }
+
+  claim @is_for(all.series.size, all.size)
+
+  steps = all.steps[..]
   for event in events {
     :stopped(bond) = event else continue
     correlation = step.carry(bond.correlation, steps[bond.pair.first], steps[bond.pair.second])
@@ -80,14 +87,21 @@ pub fn Search.follow_stops(edit self, events: [Event], steps: [Step]) {
 fn Search.few_series(self) -> Int { 96 + 160 / (@longest_stride + 1) }
 
 fn Search.follow_every_pair(edit self, all: Windows, edit matches: List<Match>) {
+  proved require @is_for(all.series.size, all.size)
+
+  claim @is_for(all.series.size, all.size)
   claim if are_sound(old matches, all, @cutoff) { are_sound(matches, all, @cutoff) }
 
   if @scouts.is_empty() { @scouts.push(Scout.new(@cutoff)) }
   edit only = @scouts[0]
   only.carry_fringe(all, @lapsed)
   for a, ours in all.steps {
+    invariant only.is_within(all.series.size)
+
     if not ours.is_broken() { continue }
     for b, theirs in all.steps {
+      invariant only.is_within(all.series.size)
+
       if b > a or not theirs.is_broken() { only.put_aside(a, b) }
     }
   }
@@ -98,14 +112,23 @@ fn Search.follow_every_pair(edit self, all: Windows, edit matches: List<Match>) 
 
 // Moves the last survey's pairs on by a tick, and returns the strays.
 fn Search.follow(edit self, all: Windows, edit matches: List<Match>) -> List<Group> {
+  proved require @is_for(all.series.size, all.size) and @ticks_left > 0
+
+  claim @is_for(all.series.size, all.size)
+  claim every group in result { group.is_of(@patches) }
   claim if are_sound(old matches, all, @cutoff) { are_sound(matches, all, @cutoff) }
 
   var stray_lanes = List.filled(@patches.size, u16(0))
+  spec before = @patches
   edit patches = @patches[..]
   edit rough_steps = @rough_steps[..]
   plan = @plan
   size = patches.size.ceil_div(@scouts.size)
   parallel.each_index(patches.size.ceil_div(size), turn => {
+    invariant every k, one in patches {
+      one.has_same_series(before[k]) and one.has_lanes(stray_lanes[k])
+    }
+
     // Other cores have just written the steps, and they come faster in order than as they're
     // needed.
     for id in 0..all.steps.size by 2 { all.steps.prefetch(id) }
@@ -118,26 +141,37 @@ fn Search.follow(edit self, all: Windows, edit matches: List<Match>) -> List<Gro
 
   var strays = List<Group>()
   for at, lanes_set in stray_lanes {
+    invariant every group in strays {
+      group.is_of(@patches) and group.lanes == stray_lanes[group.at]
+    }
+
+    invariant @strays_left >= -16 * at
+
     if lanes_set == 0 { continue }
     strays.push(Group { at, lanes: lanes_set })
     @strays_left -= lanes_set.count_ones()
   }
 
   @ticks_left = if @strays_left < 0 { 0 } else { @ticks_left - 1 }
+  prove are_laid_out(@patches, all.series.size)
   count = @scouts.size
+  series_count: ProofOnly<Size> = proof_only(all.series.size)
   @scouts.parallel_each((turn, edit scout) => {
     invariant every one in @scouts {
-      one.cutoff == @cutoff and are_sound(one.matches, all, @cutoff)
+      one.cutoff == @cutoff
+        and are_sound(one.matches, all, @cutoff)
+        and one.is_within(all.series.size)
+        and one.has_strips_of(@patches)
     }
 
     scout.carry_fringe(all, @lapsed[turn * @lapsed.size / count..(turn + 1) * @lapsed.size / count])
-    scout.carry_strips(@patches, @rough_steps)
+    scout.carry_strips(@patches, @rough_steps, series_count)
 
     // If there's to be a survey, that finds the strays' pairs.
     if not strays.is_empty() and @ticks_left > 0 {
       var tile = Tile {}
       for at in turn..@patches.size by count {
-        scout.chase(@patches, strays, at, stray_lanes[at], edit tile)
+        scout.chase(@patches, strays, at, stray_lanes[at], edit tile, series_count)
       }
     }
 
@@ -151,22 +185,36 @@ fn Search.follow(edit self, all: Windows, edit matches: List<Match>) -> List<Gro
 // Says for each series whether its pairs with the other settled ones have been followed up to this
 // tick. `strays` is none if no survey covered the tick.
 fn Search.settled(self, count: Size, strays: List<Group>?) -> List<Bool> {
+  proved require are_laid_out(@patches, count)
+  proved require if strays is some(groups) {
+    every group in groups { group.is_of(@patches) }
+  }
+
+  claim result.size == count
+
   groups = strays else return List.filled(count, false)
   var settled = List.filled(count, true)
   for group in groups {
-    each_bit(group.lanes, lane => { settled[@patches[group.at].id(lane)] = false })
+    invariant settled.size == count
+
+    patch = @patches[group.at]
+    for lane in 0..lanes {
+      if (group.lanes >> lane) & 1 == 1 { settled[patch.id(lane)] = false }
+    }
   }
 
   settled
 }
 
 fn Search.survey(edit self, all: Windows, settled: [Bool], edit matches: List<Match>) {
-  proved require @is_for(all.size)
+  proved require settled.size == all.series.size and all.statuses.has(:varying)
+  proved require @is_for(all.series.size, all.size)
 
-  claim @is_for(all.size)
+  claim @is_for(all.series.size, all.size)
   claim if are_sound(old matches, all, @cutoff) { are_sound(matches, all, @cutoff) }
 
   census = @plan_survey(all)
+  (@ticks_left, @strays_left) = (@plan.stride, few_strays(census))
   census.lay_out(edit @patches, all, @plan, @cutoff, settled)
   @rough_steps = List.filled(@patches.size, Steps.idle())
   count = (@patches.size / least_patches).clamp(1, most_scouts)
@@ -174,8 +222,12 @@ fn Search.survey(edit self, all: Windows, settled: [Bool], edit matches: List<Ma
   @scouts.grow_to(count, Scout.new(@cutoff))
   @scouts.parallel_each((turn, edit scout) => {
     invariant every one in @scouts {
-      one.cutoff == @cutoff and are_sound(one.matches, all, @cutoff)
+      one.cutoff == @cutoff
+        and are_sound(one.matches, all, @cutoff)
+        and one.is_within(all.series.size)
     }
+
+    invariant every k in 0..turn { @scouts[k].has_strips_of(@patches) }
 
     scout.clear()
     for at in turn..@patches.size by count { scout.survey(all, @patches, at, @plan) }
@@ -187,9 +239,9 @@ fn Search.survey(edit self, all: Windows, settled: [Bool], edit matches: List<Ma
 // Chooses the stride, and returns the census for it. It's cut short if many series would have much
 // of their length outside the core, as when a spike that they share is about to leave.
 fn Search.plan_survey(edit self, all: Windows) -> Census {
-  proved require @is_for(all.size)
+  proved require @is_for(all.series.size, all.size)
 
-  claim @is_for(all.size)
+  claim @is_for(all.series.size, all.size)
   claim @cutoff == old @cutoff and result.is_of(all, @plan)
 
   var stride = @longest_stride
@@ -198,28 +250,35 @@ fn Search.plan_survey(edit self, all: Windows) -> Census {
 
     if stride != @plan.stride { @plan = Plan.new(all.size, stride) }
     census = Census.of(all, @plan)
-
-    // Chasing more series than this would take longer than another survey.
-    few = census.varying_count() / 8 + 4
-    if stride == 0 or census.wide_count() <= few {
-      (@ticks_left, @strays_left) = (stride, few)
-      return census
-    }
-
+    if stride == 0 or census.wide_count() <= few_strays(census) { return census }
     stride /= 4
   }
 }
 
+// Chasing more series than this would take longer than another survey.
+fn few_strays(census: Census) -> Int { census.varying_count() / 8 + 4 }
+
 fn collect(edit scouts: [Scout], edit matches: List<Match>) {
+  require scouts.size <= most_scouts
+
   claim identical(matches, old matches + (old scouts).flat_map(scout => scout.matches))
   claim every at, scout in scouts {
-    scout.cutoff == (old scouts)[at].cutoff and scout.matches.is_empty()
+    scout.matches.is_empty() and scout.has_same_pairs((old scouts)[at])
   }
 
   matches.reserve_exact(scouts.sum(scout => scout.matches.size))
   for edit scout in scouts { matches.append(scout.matches.take()) }
 }
 
-pub spec fn Search.is_for(self, window: Size) -> Bool {
-  @plan.fits(window) and @longest_stride + 2 <= window
+// Whether all that the search holds is about `count` series with this window, so that its indexes
+// are in range.
+pub spec fn Search.is_for(self, count: Size, window: Size) -> Bool {
+  @plan.fits(window)
+    and @longest_stride + 2 <= window
+    and are_laid_out(@patches, count)
+    and @rough_steps.size == @patches.size
+    and @scouts.size <= most_scouts
+    and (every scout in @scouts { scout.is_within(count) and scout.has_strips_of(@patches) })
+    and are_within(@lapsed, count)
+    and if @ticks_left > 0 { @patches.size > 0 and @scouts.size > 0 and @strays_left >= 0 }
 }

@@ -1,7 +1,4 @@
 // The series' windows of readings, with their statuses and their sliding sums.
-
-must only panic explicitly
-
 import parallel
 import ./chunks { most_chunks }
 import ./ledger { SeriesCount, most_series }

@@ -2,9 +2,6 @@
 //
 // The list is cut into parts of one size. A loop over such parts tends to give each to the core
 // that had it last, whose cache still holds it, which `parallel.parts` doesn't.
-
-must only panic explicitly
-
 part proofs/splice
 
 import parallel

@@ -3,8 +3,6 @@
 // When a window slides, the sum of a pair's centered products gains one term and loses one, and
 // each term is a number from one series times a number from the other.
 
-must only panic explicitly
-
 // One series' numbers for one tick. `shrink` is the length of its centered window before the tick,
 // over its length now. The readings that enter and leave are centered, and in units of that length.
 pub data Step { shrink: F64, entering: F64, leaving: F64 }

@@ -3,8 +3,6 @@
 // Readings are compared exactly, and no variance is worked out, so rounding can't make a flat
 // series seem to move, or a series that barely moves seem flat.
 
-must only panic explicitly
-
 // Products of a window's size and a number of series have to fit an Int.
 pub const longest_window = 1 << 31
 

@@ -4,9 +4,6 @@
 // dot product of two. A summary holds the vector's components along a few perpendicular waves, and
 // the length of the rest. The components give their part of a dot product exactly, and the two
 // rests can add no more than the product of their lengths.
-
-must only panic explicitly
-
 import math { pi }
 import ./peak
 

@@ -1,7 +1,4 @@
 // Sliding sums over a varying series' window, which know when rounding has worn them out.
-
-must only panic explicitly
-
 import math
 import ./peak
 import ./step { Step }
