@@ -184,11 +184,6 @@ proof fn has_room(places: [u32], count: Int, at: Int) {
   claim count <= places.size
 
   others = places.without(at).map(place => Int(place))
-  prove every k in 0..places.size {
-    if k != at {
-      others[if k < at { k } else { k - 1 }] == places[k]
-    }
-  }
 
   prove every place in 1..count { others.has(place) }
   pigeonhole(range_list(1, count), place => place, others)

@@ -40,9 +40,7 @@ pub fn History.new(series_count: Size, window: Window) -> History {
   var all = Chunks.new(series_count * chunk_count, chunk_size), open = List<u32>()
   for id in 0..series_count {
     invariant open.size == id and all.size == chunk_size
-    invariant all.places.size == series_count * chunk_count
     invariant every at in 0..all.places.size { not all.is_joined(at) }
-    invariant every k, place in open { is_open(all, k * chunk_count, 0, place) }
 
     open.push(all.open(id * chunk_count))
   }
@@ -115,9 +113,6 @@ pub fn History.tidy(edit self, runs: [Runs]) {
   (count, last) = (@chunk_count, @open_chunk)
   next = if last + 1 == count { 0 } else { last + 1 }
   for id, one in runs {
-    invariant @chunks.size == before.chunks.size
-      and @chunks.places.size == before.chunks.places.size
-    invariant @open.size == runs.size
     invariant every k, place in @open {
       is_open(@chunks, k * count, if k < id { next } else { last }, place)
     }
@@ -195,8 +190,6 @@ fn tidy_ring(
     :no_saving => {}
     :share_last => all.share(first + last)
     :keep_just_last => for at in first..first + count {
-      invariant all.size == before.size and all.places.size == before.places.size
-      invariant not all.is_joined(at) or at == first + count
       invariant every k in 0..all.places.size {
         ((first <= k < at and k != first + last) or all.is_unchanged(before, k))
           and if all.is_joined(k) { before.is_joined(k) }
@@ -235,11 +228,10 @@ pub fn History.latest(self, id: Size, count: Size) -> List<F64> {
   var readings = List<F64>(), chunk = slot / @chunks.size, skipped = slot % @chunks.size
   readings.reserve_exact(count)
   while readings.size < count {
-    invariant readings.size <= count
-      and 0 <= chunk < @chunk_count
-      and 0 <= skipped < @size_of(chunk)
     invariant readings.size == count
       or chunk * @chunks.size + skipped == @slot_of(count - 1 - readings.size)
+
+    // What's been copied so far is the oldest of the readings that were asked for.
     invariant every at, x in readings { identical(x, @recent(id, count - 1 - at)) }
     decreases count - readings.size
 
@@ -350,10 +342,7 @@ proof fn keeps_recent(before: History, all: Chunks, id: Int, runs: Runs, age: In
 
   claim all.value(id * count + slot / size, slot % size) == before.recent(id, age)
 
-  prove 0 <= slot / size < count and (slot / size == last) == (age < before.filled)
   if saving_for(runs, last, before.filled, size) == :share_last and age < before.filled {
     prove before.slot_of(age + size) == slot - size
-    prove (slot - size) / size == last - 1 and (slot - size) % size == slot % size
-    prove before.recent(id, age + size) == before.recent(id, age)
   }
 }

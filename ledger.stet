@@ -107,7 +107,6 @@ fn in_order(take matches: List<Match>, series_count: SeriesCount) -> List<Match>
   claim are_in_order(result) and every found in result { is_among(found, old matches) }
 
   matches.sort_by_int(found => found.pair.first * series_count + found.pair.second)
-  prove every found in matches { is_among(found, old matches) }
   proof sorted_by_key(matches, series_count)
   proof dedup_gives_order(matches)
   matches.dedup_by(found => found.pair)
@@ -219,6 +218,8 @@ simd fn advance(edit bonds: [Bond], steps: [Step], matches: [Match], cutoff: Cut
   // The bonds that the first `at` have become.
   spec var done: [Bond] = []
   for next in 0..matches.size + 1 {
+    // The first `at` bonds and the first `next` matches have been merged, and the rest are
+    // untouched.
     invariant is_merging(before, bonds, at, part, done)
     invariant are_backed(done, before, steps, matches, cutoff)
     invariant if next < matches.size { all_precede(before[..at], done, matches[next].pair) }
@@ -226,7 +227,6 @@ simd fn advance(edit bonds: [Bond], steps: [Step], matches: [Match], cutoff: Cut
 
     limit = matches.get(next)?.pair else Pair { first: steps.size, second: steps.size + 1 }
     loop {
-      invariant is_merging(before, bonds, at, part, done)
       invariant are_backed(done, before, steps, matches, cutoff)
       invariant all_precede(before[..at], done, limit)
       decreases bonds.size - at

@@ -133,11 +133,7 @@ pub fn Patch.advance(edit self, all: Windows, plan: Plan, edit rough: Steps) -> 
 
   // Other cores read this, and would have to fetch it again after any write.
   if varying != @varying { @varying = varying }
-  each_bit(strays & varying, lane => {
-    invariant @has_same_series(old self)
-
-    @renew_leeway(lane, all, plan)
-  })
+  each_bit(strays & varying, lane => @renew_leeway(lane, all, plan))
 
   strays & varying
 }

@@ -39,8 +39,6 @@ pub fn Scout.carry_strips(edit self, patches: [Patch], steps: [Steps], count: Pr
   claim @has_strips_of(patches) and @is_within(count)
 
   for (head, lane) in @strips.advance(steps) {
-    invariant @is_within(count)
-
     @put_aside(patches[head.ours].id(head.own), patches[head.theirs].id(lane))
   }
 }
@@ -57,7 +55,6 @@ pub simd fn Scout.carry_fringe(edit self, all: Windows, lapsed: [Match]) {
   @fringe.extend(lapsed)
   var at: Size = 0
   while at < @fringe.size {
-    invariant are_within(@fringe, all.series.size)
     decreases @fringe.size - at
 
     edit near = @fringe[at]
@@ -89,9 +86,6 @@ pub simd fn Scout.survey(edit self, all: Windows, patches: [Patch], at: Size, pl
   count: ProofOnly<Size> = proof_only(all.series.size)
   var tile = Tile {}
   for later, other in patches[at..] {
-    invariant @has_strips_of(patches) and @is_within(all.series.size)
-    invariant @keeps_sound(old self, all)
-
     if not ours.is_near(other, cutoff) { continue }
     tile.open = [other.varying; lanes]
     if later == 0 {
@@ -121,11 +115,7 @@ pub simd fn Scout.survey(edit self, all: Windows, patches: [Patch], at: Size, pl
       tile.open[own] &= ~(short | bonded)
     })
 
-    each_bit(left, own => {
-      invariant @is_within(all.series.size)
-
-      @put_lanes_aside(ours.id(own), other, tile.open[own], count)
-    })
+    each_bit(left, own => @put_lanes_aside(ours.id(own), other, tile.open[own], count))
 
     if @pending.size >= lanes * lanes { @compare_pending(all) }
   }
@@ -205,11 +195,7 @@ inline fn Scout.put_lanes_aside(
 
   claim @is_within(count)
 
-  each_bit(open, lane => {
-    invariant @is_within(count)
-
-    @put_aside(id, other.id(lane))
-  })
+  each_bit(open, lane => @put_aside(id, other.id(lane)))
 }
 
 // Compares the pending pairs in full. Taking them together lets each be fetched ahead.

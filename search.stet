@@ -96,12 +96,8 @@ fn Search.follow_every_pair(edit self, all: Windows, edit matches: List<Match>) 
   edit only = @scouts[0]
   only.carry_fringe(all, @lapsed)
   for a, ours in all.steps {
-    invariant only.is_within(all.series.size)
-
     if not ours.is_broken() { continue }
     for b, theirs in all.steps {
-      invariant only.is_within(all.series.size)
-
       if b > a or not theirs.is_broken() { only.put_aside(a, b) }
     }
   }
@@ -144,8 +140,6 @@ fn Search.follow(edit self, all: Windows, edit matches: List<Match>) -> List<Gro
     invariant every group in strays {
       group.is_of(@patches) and group.lanes == stray_lanes[group.at]
     }
-
-    invariant @strays_left >= -16 * at
 
     if lanes_set == 0 { continue }
     strays.push(Group { at, lanes: lanes_set })
@@ -195,8 +189,6 @@ fn Search.settled(self, count: Size, strays: List<Group>?) -> List<Bool> {
   groups = strays else return List.filled(count, false)
   var settled = List.filled(count, true)
   for group in groups {
-    invariant settled.size == count
-
     patch = @patches[group.at]
     for lane in 0..lanes {
       if (group.lanes >> lane) & 1 == 1 { settled[patch.id(lane)] = false }
@@ -246,8 +238,6 @@ fn Search.plan_survey(edit self, all: Windows) -> Census {
 
   var stride = @longest_stride
   loop {
-    invariant @plan.fits(all.size) and 0 <= stride <= @longest_stride
-
     if stride != @plan.stride { @plan = Plan.new(all.size, stride) }
     census = Census.of(all, @plan)
     if stride == 0 or census.wide_count() <= few_strays(census) { return census }

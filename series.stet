@@ -79,11 +79,6 @@ pub fn Windows.add(edit self, readings: [F64]) {
         and remembers(histories[k], shard_of(series, k, shard_size))
     }
 
-    invariant every id in 0..min(shard * shard_size, series.size) {
-      is_fed(series[id], before.series[id], readings[id])
-        and is_in_line(series[id], statuses[id], steps[id])
-    }
-
     add_to_shard(
       edit histories[shard],
       edit series.chunk_up_to(shard, shard_size),
@@ -116,7 +111,6 @@ simd fn add_to_shard(
       and every id, one in series { is_in_line(one, statuses[id], steps[id]) }
   }
 
-  proof unfold remembers(history, series)
   if history.needs_tidying() {
     prove every id, one in series {
       if is_sound { history.has_runs(id, runs_of(one.streak)) }
@@ -144,7 +138,6 @@ simd fn add_to_shard(
   var is_any_broken = false
   for id, edit one in series {
     invariant every k in 0..id { is_fed(series[k], (old series)[k], readings[k]) }
-    invariant every k in id..series.size { identical(series[k], (old series)[k]) }
     invariant if is_sound {
       every k in 0..id { is_due(series[k], statuses[k], steps[k], is_any_broken) }
     }
@@ -171,11 +164,6 @@ simd fn add_to_shard(
   // This is apart from that loop, so that the loop has no calls.
   for id in 0..if is_any_broken { series.size } else { 0 } {
     invariant every k, one in series { is_fed(one, (old series)[k], readings[k]) }
-    invariant if is_sound {
-      every k, one in series {
-        is_due(one, statuses[k], steps[k], is_any_broken and k >= id)
-      }
-    }
 
     if steps[id].is_broken() {
       series[id].sums = Sums.of(history.latest(id, history.window))
@@ -187,8 +175,6 @@ simd fn add_to_shard(
   } by {
     has_one_more(tidied, history, id, (old series)[id].streak, one.streak, readings[id])
   }
-
-  proof unfold remembers(history, series)
 }
 
 fn runs_of(streak: Streak) -> Runs { Runs { present: streak.present, equal: streak.equal } }
@@ -201,7 +187,6 @@ pub fn Windows.latest(self, id: Size, count: Size) -> List<F64> {
 
   claim result.size == count and every at, x in result { x == given[given.size - count + at] }
 
-  proof has_history(self, id)
   @histories[id / @shard_size].latest(id % @shard_size, count)
 }
 
@@ -241,7 +226,6 @@ fn Windows.placed(self, id: Size, kept: Sums) -> Placed {
 
   claim result.history.window == @size and result.id < result.history.series_count()
 
-  proof has_history(self, id)
   Placed { history: @histories[id / @shard_size], id: id % @shard_size, frame: kept.frame }
 }
 
@@ -293,9 +277,6 @@ proof fn has_history(all: Windows, id: Size) {
 
   claim shard < all.histories.size and within < all.histories[shard].series_count()
   claim has_readings(all.histories[shard], within, all.series[id].streak)
-
-  unfold remembers(all.histories[shard], shard_of(all.series, shard, all.shard_size))
-  prove identical(shard_of(all.series, shard, all.shard_size)[within], all.series[id])
 }
 
 proof fn has_one_more(
@@ -314,6 +295,4 @@ proof fn has_one_more(
   }
 
   claim has_readings(history, id, now)
-
-  prove now.present <= was.present + 1
 }

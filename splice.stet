@@ -143,7 +143,6 @@ fn runs_between_changes<T: Plain, C: Change of T>(
   spec var done: [T] = []
   for at, change in part.changes {
     invariant runs.size == at and to == done.size and from <= part.size
-    invariant from <= (part.places.get(at) else part.size) and to <= from + at
     invariant fits(from, part.places[..at], part.changes[..at])
     invariant identical(done, spliced(items[..from], part.places[..at], part.changes[..at]))
     invariant are_runs(runs, items[..from], done)
@@ -153,7 +152,6 @@ fn runs_between_changes<T: Plain, C: Change of T>(
     }
 
     place = part.places[at]
-    proof spliced_join(items[..from], items[from..place], part.places[..at], part.changes[..at])
     spec done = done + items[from..place] + added_by(change)
     runs.push(Run { from, to, count: place - from })
     added = Int(change.inserted() is not none)
@@ -182,12 +180,7 @@ fn gather<T: Plain, C: Change of T>(
 
   if low == high { return [] }
   var items = List.filled(high - low, filler)
-  for at, run in runs {
-    invariant items.size == high - low
-    invariant every k in 0..at { shows_run(items, low, new, runs[k]) }
-
-    run.copy_into(edit items, low, source)
-  }
+  for run in runs { run.copy_into(edit items, low, source) }
 
   insert_into(edit items, low, runs, changes, new)
   items

@@ -79,7 +79,6 @@ pub simd fn Strips.advance(edit self, steps: [Steps]) -> List<(Head, Lane16)> {
     edit row = @correlations[at]
     var left = u64(masks.bitmask_x16(lane => row[lane].abs() >= head.limit))
     while left != 0 {
-      invariant has_no_more(@correlations, before.correlations)
       invariant every found in reached { before.has_pair(found.0, found.1) }
       invariant every k in 0..64 {
         if has_bit(left, k) { before.follows(at, k) }
@@ -105,17 +104,11 @@ inline fn carry_on(heads: [Head], edit correlations: [Floats], from: Size, steps
     and has_no_more(correlations, old correlations)
 
   for at in from..heads.size {
-    invariant has_no_more(correlations, old correlations)
-
     head = heads[at]
     ours = steps[head.ours]
     theirs = steps[head.theirs]
     var row = correlations[at]
     for lane in 0..lanes {
-      invariant every k in 0..lanes {
-        if correlations[at][k].is_nan() { row[k].is_nan() }
-      }
-
       row[lane] = row[lane] * (ours.shrinks[head.own] * theirs.shrinks[lane]) + (
         ours.enterings[head.own] * theirs.enterings[lane]
           - ours.leavings[head.own] * theirs.leavings[lane]

@@ -62,7 +62,6 @@ proof fn keeps_alternating(
     every pair: Pair { is_open(all, pair) == has_pair(after, pair) }
   }
 
-  unfold leads_to(before, events, after)
   if count > 0 {
     keeps_alternating(reported, before, events, after, count - 1)
     prove identical(all[..all.size - 1], reported + events[..count - 1])
@@ -99,17 +98,6 @@ proof fn leads_on(
   require none_precede(more_before, more_after, fence)
 
   claim leads_to(before + more_before, events + more_events, after + more_after)
-
-  unfold leads_to(before, events, after)
-  unfold leads_to(more_before, more_events, more_after)
-  prove every event in events { event.pair().is_before(fence) }
-  prove every event in more_events { not event.pair().is_before(fence) }
-  prove is_in_order(before + more_before) and is_in_order(after + more_after)
-  prove are_sorted(events + more_events)
-  prove are_stops(events + more_events, before + more_before, after + more_after)
-  prove are_starts(events + more_events, before + more_before, after + more_after)
-  prove every bond in after + more_after { follows(bond, before + more_before) }
-  unfold leads_to(before + more_before, events + more_events, after + more_after)
 }
 
 // Merging one part's bonds with its matches.
@@ -190,12 +178,7 @@ proof fn merge_carried(
 
   claim is_merging(before, bonds, to, part, done + bonds[from..to])
 
-  prove identical(bonds[..from], earlier[..from])
-
   if from < to {
-    unfold is_noted(before[..from], earlier[..from], part, done)
-    splice.spliced_join(bonds[..from], bonds[from..to], part.places, part.changes)
-    all_go_on(before[from..to], bonds[from..to])
     leads_on(
       before[..from],
       part.changes,
@@ -205,21 +188,7 @@ proof fn merge_carried(
       [],
       bonds[from..to],
     )
-    prove identical(before[..to], before[..from] + before[from..to])
-    prove identical(bonds[..to], bonds[..from] + bonds[from..to])
-    unfold is_noted(before[..to], bonds[..to], part, done + bonds[from..to])
   }
-}
-
-proof fn all_go_on(before: [Bond], after: [Bond]) {
-  require is_in_order(before) and before.size == after.size
-  require every i, bond in after { goes_on(before[i], bond) }
-
-  claim leads_to(before, [], after)
-
-  prove every i, was in before { is_same_bond(after[i], was) }
-
-  unfold leads_to(before, [], after)
 }
 
 proof fn merge_stopped(
@@ -236,16 +205,8 @@ proof fn merge_stopped(
   claim is_merging(before, bonds, at + 1, part, done)
 
   was = before[at]
-  unfold is_noted(before[..at], bonds[..at], earlier, done)
-  splice.spliced_push(bonds[..at], [was], earlier.places, earlier.changes, Event.stopped(was))
-  prove leads_to([was], [Event.stopped(was)], []) by {
-    unfold leads_to([was], [Event.stopped(was)], [])
-  }
 
   leads_on(before[..at], earlier.changes, done, was.pair, [was], [Event.stopped(was)], [])
-  prove identical(before[..at + 1], before[..at] + [was])
-  prove identical(bonds[..at + 1], bonds[..at] + [was])
-  unfold is_noted(before[..at + 1], bonds[..at + 1], part, done)
 }
 
 proof fn merge_started(
@@ -264,14 +225,7 @@ proof fn merge_started(
 
   claim is_merging(before, bonds, at, part, done + [bond])
 
-  unfold is_noted(before[..at], bonds[..at], earlier, done)
-  splice.spliced_push(bonds[..at], [], earlier.places, earlier.changes, Event.started(bond))
-  prove leads_to([], [Event.started(bond)], [bond]) by {
-    unfold leads_to([], [Event.started(bond)], [bond])
-  }
-
   leads_on(before[..at], earlier.changes, done, bond.pair, [], [Event.started(bond)], [bond])
-  unfold is_noted(before[..at], bonds[..at], part, done + [bond])
 }
 
 proof fn merge_turned(
@@ -291,8 +245,6 @@ proof fn merge_turned(
 
   was = before[at]
   events = [Event.stopped(was), Event.started(bond)]
-  unfold is_noted(before[..at], bonds[..at], earlier, done)
-  splice.spliced_push(bonds[..at], [was], earlier.places, earlier.changes, events[0])
   splice.spliced_push(
     bonds[..at] + [was],
     [],
@@ -300,13 +252,7 @@ proof fn merge_turned(
     earlier.changes + [events[0]],
     events[1],
   )
-  prove leads_to([was], events, [bond]) by { unfold leads_to([was], events, [bond]) }
   leads_on(before[..at], earlier.changes, done, was.pair, [was], events, [bond])
-  prove identical(before[..at + 1], before[..at] + [was])
-  prove identical(bonds[..at + 1], bonds[..at] + [was])
-  prove identical(part.places, earlier.places + [at] + [at + 1])
-  prove identical(part.changes, earlier.changes + [events[0]] + [events[1]])
-  unfold is_noted(before[..at + 1], bonds[..at + 1], part, done + [bond])
 }
 
 proof fn merge_ends(before: [Bond], bonds: [Bond], part: Part, done: [Bond]) {
@@ -314,8 +260,6 @@ proof fn merge_ends(before: [Bond], bonds: [Bond], part: Part, done: [Bond]) {
 
   claim splice.is_proper(part) and leads_to(before, part.changes, done)
   claim identical(done, splice.spliced(bonds, part.places, part.changes))
-
-  unfold is_noted(before[..bonds.size], bonds[..bonds.size], part, done)
 }
 
 // Joining the parts.
@@ -389,10 +333,7 @@ proof fn join_parts(
 
   claim after.size <= was.size + count * (1 << 48)
 
-  if count == 0 {
-    unfold leads_to(was, events_of(parts, count), after)
-    return
-  }
+  if count == 0 { return }
 
   last = count - 1
   part = parts[last]
@@ -400,9 +341,7 @@ proof fn join_parts(
     (splice.items_of(before, part_size, last), splice.items_of(bonds, part_size, last))
   earlier = before[..min(last * part_size, before.size)]
   join_parts(before, bonds, part_size, parts, fences, steps, matches, cutoff, last)
-  unfold is_part(ours, carried, part, fences[last], fences[count], steps, matches, cutoff)
   splice.spliced_size(carried, part.places, part.changes)
-  prove identical(was, earlier + ours)
   leads_on(
     earlier,
     events_of(parts, last),
