@@ -70,6 +70,7 @@ pub fn Ledger.update(
   claim identical(@reported, old @reported + result)
   claim leads_to(old @bonds, result, @bonds)
   claim are_backed(@bonds, old @bonds, steps, old matches, cutoff)
+  claim has_matches(@bonds, old matches) and has_carried(@bonds, old @bonds, steps, cutoff)
 
   spec before = @bonds
   events = if @bonds.is_empty() {
@@ -92,7 +93,7 @@ fn start_all(
 ) -> List<Event> {
   proved require every found in matches { found.pair.second < series_count }
 
-  claim leads_to([], result, bonds)
+  claim leads_to([], result, bonds) and has_matches(bonds, old matches)
   claim every bond in bonds {
     any found in old matches { identical(bond, found.first_bond()) }
   }
@@ -105,6 +106,9 @@ fn in_order(take matches: List<Match>, series_count: SeriesCount) -> List<Match>
   proved require every found in matches { found.pair.second < series_count }
 
   claim are_in_order(result) and every found in result { is_among(found, old matches) }
+  claim every found in old matches {
+    any kept in result { kept.pair == found.pair }
+  }
 
   matches.sort_by_int(found => found.pair.first * series_count + found.pair.second)
   proof sorted_by_key(matches, series_count)
@@ -126,6 +130,7 @@ fn update_in_parts(
   spec before = old bonds
 
   claim leads_to(before, result, bonds) and are_backed(bonds, before, steps, matches, cutoff)
+  claim has_matches(bonds, matches) and has_carried(bonds, before, steps, cutoff)
 
   // A part has the pairs from its own fence up to the next.
   count = bonds.size.ceil_div(part_size)
@@ -210,6 +215,8 @@ simd fn advance(edit bonds: [Bond], steps: [Step], matches: [Match], cutoff: Cut
   claim splice.is_proper(result) and result.size == bonds.size
   claim leads_to(before, result.changes, outcome(bonds, result))
   claim are_backed(outcome(bonds, result), before, steps, matches, cutoff)
+  claim has_matches(outcome(bonds, result), matches)
+  claim has_carried(outcome(bonds, result), before, steps, cutoff)
 
   var part = Part { size: bonds.size }, at: Size = 0
   part.places.reserve(2 * matches.size)
@@ -223,12 +230,16 @@ simd fn advance(edit bonds: [Bond], steps: [Step], matches: [Match], cutoff: Cut
     invariant is_merging(before, bonds, at, part, done)
     invariant are_backed(done, before, steps, matches, cutoff)
     invariant if next < matches.size { all_precede(before[..at], done, matches[next].pair) }
+    invariant has_matches(done, matches[..min(next, matches.size)])
+    invariant has_carried(done, before[..at], steps, cutoff)
     invariant next <= matches.size or at == bonds.size
 
     limit = matches.get(next)?.pair else Pair { first: steps.size, second: steps.size + 1 }
     loop {
       invariant are_backed(done, before, steps, matches, cutoff)
       invariant all_precede(before[..at], done, limit)
+      invariant has_matches(done, matches[..next])
+        and has_carried(done, before[..at], steps, cutoff)
       decreases bonds.size - at
 
       spec (from, earlier) = (at, bonds)
@@ -492,6 +503,23 @@ pub spec fn are_backed(
       and ((any found in matches { found.pair == bond.pair })
         or (has_pair(before, bond.pair) and is_moving(bond.pair, steps)))
   }
+}
+
+// Whether every matched pair is bonded.
+pub spec fn has_matches(bonds: [Bond], matches: [Match]) -> Bool {
+  every found in matches { has_pair(bonds, found.pair) }
+}
+
+// Whether every pair of `before` is still bonded if its carried correlation reaches the cutoff.
+pub spec fn has_carried(bonds: [Bond], before: [Bond], steps: [Step], cutoff: F64) -> Bool {
+  every was in before {
+    if is_still_strong(was, steps, cutoff) { has_pair(bonds, was.pair) }
+  }
+}
+
+spec fn is_still_strong(was: Bond, steps: [Step], cutoff: F64) -> Bool {
+  was.pair.second < steps.size
+    and step.carry(was.correlation, steps[was.pair.first], steps[was.pair.second]).abs() >= cutoff
 }
 
 spec fn is_moving(pair: Pair, steps: [Step]) -> Bool {

@@ -30,6 +30,9 @@ proof fn dedup_gives_order(matches: [Match]) {
   spec kept = matches.deduped_by(found => found.pair)
 
   claim are_in_order(kept) and every found in kept { is_among(found, matches) }
+  claim every found in matches {
+    any one in kept { one.pair == found.pair }
+  }
 
   if matches.size > 0 { dedup_gives_order(matches[..matches.size - 1]) }
 }
@@ -282,6 +285,10 @@ spec fn is_part(
     and part.size == bonds.size
     and leads_to(before, part.changes, after)
     and are_backed(after, before, steps, matches, cutoff)
+    and has_carried(after, before, steps, cutoff)
+    and (every found in matches {
+      found.pair.is_before(low) or not found.pair.is_before(high) or has_pair(after, found.pair)
+    })
     and lie_between(before, low, high)
     and lie_between(after, low, high)
     and not high.is_before(low)
@@ -326,7 +333,13 @@ proof fn join_parts(
   spec after = splice.joined(bonds, part_size, parts, count)
 
   claim leads_to(was, events_of(parts, count), after) and all_precede(was, after, fences[count])
-  claim are_backed(after, before, steps, matches, cutoff)
+  claim are_backed(after, before, steps, matches, cutoff) and has_carried(after, was, steps, cutoff)
+  claim every found in matches {
+    found.pair.is_before(fences[0])
+      or not found.pair.is_before(fences[count])
+      or has_pair(after, found.pair)
+  }
+
   claim every k in 0..count {
     splice.is_proper(parts[k]) and parts[k].size == splice.items_of(bonds, part_size, k).size
   }
