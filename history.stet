@@ -34,6 +34,7 @@ pub fn History.new(series_count: Size, window: Window) -> History {
   proved require series_count * window <= most_chunks
 
   claim result.series_count() == series_count and result.window == window
+  claim result.position() == 0
 
   chunk_size = chunk_size_for(window)
   chunk_count = window.ceil_div(chunk_size)
@@ -61,6 +62,7 @@ pub fn History.exchange(edit self, edit readings: [F64]) {
   proved require readings.size == @series_count() and not @needs_tidying()
 
   claim @series_count() == (old self).series_count() and @window == old @window
+  claim @position() == ((old self).position() + 1) % @window
   claim every id in 0..readings.size {
     identical(@recent(id, 0), (old readings)[id])
       and identical(readings[id], (old self).recent(id, @window - 1))
@@ -102,6 +104,7 @@ pub fn History.tidy(edit self, runs: [Runs]) {
   proved require runs.size == @series_count() and @needs_tidying()
 
   claim @series_count() == (old self).series_count() and @window == old @window
+  claim @position() == (old self).position()
   claim not @needs_tidying()
   claim every id, one in runs {
     if (old self).has_runs(id, one) {
@@ -260,6 +263,7 @@ pub data Placed { history: read History, id: Size, frame: Frame }
 pub simd fn products(a: Placed, b: Placed) -> F64 {
   proved require a.id < a.history.series_count() and b.id < b.history.series_count()
   proved require a.history.window == b.history.window
+    and a.history.position() == b.history.position()
 
   var sums = [0.0; row_size], tail = 0.0
   for chunk in 0..a.history.chunk_count {
@@ -282,6 +286,12 @@ pub simd fn products(a: Placed, b: Placed) -> F64 {
 
 // What's kept of a series' reading from `age` ticks before its latest.
 pub spec fn History.recent(self, id: Int, age: Int) -> F64 { @slot(id, @slot_of(age)) }
+
+// The slot that the next readings will go to. Two histories with the same window and position keep
+// the readings of each tick in the same slot.
+pub spec fn History.position(self) -> Int {
+  if @next_slot() == @window { 0 } else { @next_slot() }
+}
 
 pub spec fn History.has_runs(self, id: Int, runs: Runs) -> Bool {
   runs.equal <= runs.present <= @window

@@ -109,7 +109,7 @@ pub fn Watcher.new(series_count: Int, window: Int, threshold: F64) -> Watcher fa
 }
 
 fn cutoff_for(threshold: Cutoff) -> Cutoff {
-  claim result >= threshold - 2e-10
+  claim threshold - 2e-10 <= result <= threshold
 
   // The least float above 0 is the least that this could round to anyway.
   max(threshold * (1.0 - allowance), 5e-324)

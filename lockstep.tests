@@ -42,6 +42,15 @@ test "a scaled copy stays bonded at a threshold of 1" {
     == [bond(0, 1, :together, 481), bond(0, 2, :opposed, 481), bond(1, 2, :opposed, 481)]
 }
 
+test "the least threshold bonds any varying pair that's correlated at all, and no other" {
+  var watcher = Watcher.new(4, window: 3, threshold: 5e-324)
+  for readings in [[1.0, 1.0, 5.0, 1.0], [2.0, 9.0, 5.0, missing], [3.0, 0.0, 5.0, 3.0]] {
+    _ = watcher.tick(readings)
+  }
+
+  expect outline(watcher.bonds()) == [bond(0, 1, :opposed, 1)]
+}
+
 test "settings that make no sense are refused" {
   expect Watcher.new(-1, 10, 0.9) fails :negative_series_count
   expect Watcher.new(5, each(-1, 0, 1), 0.9) fails :window_too_short

@@ -36,6 +36,9 @@ pub type Windows {
     history.window == @size and remembers(history, shard_of(@series, shard, @shard_size))
   }
 
+  // They keep in step, so a full comparison of two series multiplies readings of the same tick.
+  claim every history in @histories { history.position() == @histories[0].position() }
+
 pub fn Windows.new(count: SeriesCount, size: Window) -> Windows {
   claim result.size == size and result.series.size == count
   claim every one in result.series { one.streak.readings.is_empty() }
@@ -76,6 +79,7 @@ pub fn Windows.add(edit self, readings: [F64]) {
 
     invariant every k in 0..shard {
       histories[k].window == before.size
+        and histories[k].position() == (before.histories[k].position() + 1) % before.size
         and remembers(histories[k], shard_of(series, k, shard_size))
     }
 
@@ -105,6 +109,7 @@ simd fn add_to_shard(
     and every id, one in old series { is_in_line(one, (old statuses)[id], (old steps)[id]) }
 
   claim history.window == old history.window and history.series_count() == series.size
+  claim history.position() == ((old history).position() + 1) % history.window
   claim every id, one in series { is_fed(one, (old series)[id], readings[id]) }
   claim if is_sound {
     remembers(history, series)
@@ -225,6 +230,7 @@ fn Windows.placed(self, id: Size, kept: Sums) -> Placed {
   require id < @series.size
 
   claim result.history.window == @size and result.id < result.history.series_count()
+  claim @histories.first() is some(first) and result.history.position() == first.position()
 
   Placed { history: @histories[id / @shard_size], id: id % @shard_size, frame: kept.frame }
 }
