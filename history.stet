@@ -3,6 +3,8 @@
 // Each window is a ring, in which a reading overwrites the oldest. The rings are cut into chunks,
 // which come from a pool. Where a series is flat its chunks share one place, and from before a
 // missing reading it keeps none.
+part proofs/history
+
 import math
 import ./chunks { ChunkSize, Chunks, most_chunks }
 import ./streak { Window }
@@ -312,47 +314,4 @@ spec fn History.slot(self, id: Int, slot: Int) -> F64 {
 // can be written at a place.
 spec fn is_open(all: Chunks, first: Int, chunk: Int, place: u32) -> Bool {
   not all.is_joined(first) and all.is_own(first + chunk) and all.places[first + chunk] == place
-}
-
-// Whether a ring has the readings that a saving leaves it.
-spec fn is_tidied(
-  all: Chunks,
-  before: Chunks,
-  first: Int,
-  count: Int,
-  last: Int,
-  saving: Saving,
-) -> Bool {
-  every at in first..first + count {
-    if at != first + last {
-      saving == :keep_just_last or all.has_same_readings(before, at)
-    } else if saving == :share_last {
-      every k in 0..all.size { identical(all.value(at, k), before.value(at - 1, k)) }
-    } else {
-      all.has_same_readings(before, at)
-    }
-  }
-}
-
-// A saving loses none of the readings that are present.
-proof fn keeps_recent(before: History, all: Chunks, id: Int, runs: Runs, age: Int) {
-  spec (count, last, size) = (before.chunk_count, before.open_chunk, before.chunks.size)
-  spec slot = before.slot_of(age)
-
-  require 0 <= id < before.open.size and 0 <= age < runs.present and before.has_runs(id, runs)
-  require all.size == size and before.filled == before.size_of(last)
-  require is_tidied(
-    all,
-    before.chunks,
-    id * count,
-    count,
-    last,
-    saving_for(runs, last, before.filled, size),
-  )
-
-  claim all.value(id * count + slot / size, slot % size) == before.recent(id, age)
-
-  if saving_for(runs, last, before.filled, size) == :share_last and age < before.filled {
-    prove before.slot_of(age + size) == slot - size
-  }
 }

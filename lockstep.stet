@@ -54,6 +54,7 @@ WrongReadingCount is Shown {
 // What one tick found. The events are in order of pair, and the series in ascending order.
 pub data Report { events: List<Event>, constant: List<Size>, incomplete: List<Size> }
 
+// `threshold` is as it was given to `new`.
 pub type Watcher {
   threshold: ProofOnly<Cutoff>,
   cutoff: Cutoff,
@@ -64,6 +65,8 @@ pub type Watcher {
   // The threshold stays as it was set, and both the search and the ledger go by it.
   claim every method { identical(@threshold, old @threshold) }
   claim @cutoff == cutoff_for(@threshold) and @search.cutoff == @cutoff
+
+  // The search's indexes are all in range.
   claim @search.is_for(@windows.series.size, @windows.size)
 
   // No constant or incomplete series is paired.
@@ -128,7 +131,7 @@ pub fn Watcher.tick(edit self, readings: [F64]) -> Report fails WrongReadingCoun
     }
   }
 
-  // Just the constant and the incomplete series are listed, and none of them is paired.
+  // Just the constant and the incomplete series are listed, in ascending order.
   claim if succeeds {
     every id in 0..@windows.series.size {
       result.constant.has(id) == (@status(id) == :constant)

@@ -31,7 +31,8 @@ pub fn Scout.clear(edit self) {
   @fringe.clear()
 }
 
-// Moves the strips on by a tick. That has to come after the fringe, which it adds to.
+// Moves the strips on by a tick. That has to come after the fringe, which it adds to. Here and
+// below, `count` is the number of series, and is only for proofs.
 pub fn Scout.carry_strips(edit self, patches: [Patch], steps: [Steps], count: ProofOnly<Size>) {
   proved require steps.size == patches.size and are_laid_out(patches, count)
   proved require @has_strips_of(patches) and @is_within(count)
@@ -218,6 +219,8 @@ pub fn Scout.compare_pending(edit self, all: Windows) {
 
   @pending.clear()
 }
+
+// The claims above are written in these terms.
 
 // Whether each match is of two varying series, and reaches the cutoff.
 pub spec fn are_sound(matches: [Match], all: Windows, cutoff: F64) -> Bool {

@@ -1,4 +1,6 @@
 // The series' windows of readings, with their statuses and their sliding sums.
+part proofs/series
+
 import parallel
 import ./chunks { most_chunks }
 import ./ledger { SeriesCount, most_series }
@@ -105,6 +107,7 @@ simd fn add_to_shard(
   require series.size == readings.size, steps.size == readings.size, statuses.size == readings.size
   require history.series_count() == series.size
 
+  // This holds at every call. A parallel loop's pass can't be proved to meet it as a precondition.
   spec is_sound = remembers(old history, old series)
     and every id, one in old series { is_in_line(one, (old statuses)[id], (old steps)[id]) }
 
@@ -235,6 +238,8 @@ fn Windows.placed(self, id: Size, kept: Sums) -> Placed {
   Placed { history: @histories[id / @shard_size], id: id % @shard_size, frame: kept.frame }
 }
 
+// The claims above are written in these terms.
+
 // Whether a series is as it was, with one more reading.
 spec fn is_fed(now: Series, before: Series, reading: F64) -> Bool {
   now.streak.window == before.streak.window
@@ -270,35 +275,9 @@ spec fn remembers(history: History, series: [Series]) -> Bool {
     and every id, one in series { has_readings(history, id, one.streak) }
 }
 
+// Whether a history has a series' readings that are present. It may not keep the sign of a zero.
 spec fn has_readings(history: History, id: Int, streak: Streak) -> Bool {
   history.window == streak.window and every age in 0..streak.present {
     history.recent(id, age) == streak.readings[streak.readings.size - 1 - age]
   }
-}
-
-proof fn has_history(all: Windows, id: Size) {
-  require id < all.series.size
-
-  spec (shard, within) = (id / all.shard_size, id % all.shard_size)
-
-  claim shard < all.histories.size and within < all.histories[shard].series_count()
-  claim has_readings(all.histories[shard], within, all.series[id].streak)
-}
-
-proof fn has_one_more(
-  earlier: History,
-  history: History,
-  id: Int,
-  was: Streak,
-  now: Streak,
-  reading: F64,
-) {
-  require has_readings(earlier, id, was) and history.window == earlier.window
-  require now.window == was.window and identical(now.readings, was.readings + [reading])
-  require identical(history.recent(id, 0), reading)
-  require every age in 1..history.window {
-    identical(history.recent(id, age), earlier.recent(id, age - 1))
-  }
-
-  claim has_readings(history, id, now)
 }

@@ -6,6 +6,7 @@ part proofs/splice
 
 import parallel
 
+// An insertion or a removal.
 pub trait Change: Plain {
   type Item: Plain
 
@@ -126,6 +127,8 @@ fn rewrite<T: Plain, C: Change of T>(
   insert_into(edit room, first, runs, part.changes, proof_only(new))
   (Spill { start: to, items: early }, Spill { start: to + high, items: late })
 }
+
+// From here on, `items` and `new` are only for proofs. They're the part before and after.
 
 // Returns the run before each change, and the one after the last.
 fn runs_between_changes<T: Plain, C: Change of T>(
