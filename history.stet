@@ -232,14 +232,25 @@ pub fn History.latest(self, id: Size, count: Size) -> List<F64> {
   slot = (@next_slot() + @window - count) % @window
   var readings = List<F64>(), chunk = slot / @chunks.size, skipped = slot % @chunks.size
   readings.reserve_exact(count)
-  while readings.size < count {
+  spec first = chunk
+
+  // The first chunk may come round again, for the readings that were skipped in it.
+  for pass in 0..@chunk_count + 1 {
+    invariant readings.size <= count
+      and 0 <= chunk < @chunk_count
+      and 0 <= skipped < @size_of(chunk)
     invariant readings.size == count
-      or chunk * @chunks.size + skipped == @slot_of(count - 1 - readings.size)
+      or (if first + pass < @chunk_count {
+        chunk == first + pass and slot + readings.size == chunk * @chunks.size + skipped
+      } else {
+        chunk == first + pass - @chunk_count
+          and slot + readings.size == @window + chunk * @chunks.size + skipped
+      })
 
     // What's been copied so far is the oldest of the readings that were asked for.
     invariant every at, x in readings { identical(x, @recent(id, count - 1 - at)) }
-    decreases count - readings.size
 
+    if readings.size == count { break }
     readings.extend(@chunk(id, chunk)[skipped..].first_items(count - readings.size))
     (chunk, skipped) = (if chunk + 1 == @chunk_count { 0 } else { chunk + 1 }, 0)
   }
