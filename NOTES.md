@@ -12,9 +12,13 @@
 3. A series that's constant or incomplete over the window is listed as such, and is never paired.
 4. A bond's length is the number of ticks in a row at which it has held.
 5. A tick that's refused changes nothing.
+6. An event holds its bond as `bonds()` has it, or last had it. Events and bonds are in order of pair.
+7. The threshold stays as I set it, and a bond's correlation reaches it with the sign of its direction.
+8. No setting or reading makes the package panic or hang, as long as the watcher fits in memory.
+9. The answers are the same on any number of cores.
 
 ## Other rules
 - A correlation that's exactly on the threshold counts, so that scaled copies of a series stay bonded at a threshold of 1. To that end, one that falls short by a ten-billionth of the threshold counts too.
 - There's no tolerance for "constant": a series that changes in its last bit is varying. 0 and -0 are equal.
 - A bond's length doesn't include the window that led up to it, so it's 1 at the tick when it starts.
-- The lists of constant and incomplete series are whole at each tick, and in ascending order.
+- The lists of constant and incomplete series are whole at each tick, and not just what has changed.

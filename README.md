@@ -1,7 +1,7 @@
 # lockstep
 A Stet package that finds strongly correlated pairs among thousands of live series, without comparing every pair. You give it one reading of each series at each tick. It reports the pairs that start or stop moving together or in opposition, and how long each bond has lasted.
 
-Add it to your program with `stet add DIR local/lockstep`, where DIR is this folder.
+Add it to your program with `stet add DIR local/lockstep`, where DIR is this folder. Your first `stet release` after that takes about two minutes longer, as it proves again that the package's indexes and sums are safe.
 
 ```stet
 import local/lockstep { Watcher }
@@ -41,7 +41,7 @@ demo/main.stet is a longer example. Build it with `stet build demo/main.stet -o 
 - A `Report` also lists the series that can't be paired at that tick. One is `incomplete` if its window hasn't filled or has a missing reading, and otherwise `constant` if its readings there are all equal.
 
 ## How it works
-1. Each series keeps sliding sums, and adds them up afresh before rounding errors can matter, as after a spike (series.stet, sums.stet). They give three numbers a tick, which carry any known correlation to the next tick (step.stet). That's how the bonds are kept up (ledger.stet).
+1. Each series keeps sliding sums, and adds them up afresh before rounding errors can matter, as after a spike (series.stet, sums.stet). Its readings are kept in chunks from a pool (history.stet, chunks.stet). They give three numbers a tick, which carry any known correlation to the next tick (step.stet). That's how the bonds are kept up (ledger.stet).
 2. New bonds come from a *survey*, made about eight times a window at a threshold of 0.9 (search.stet). It looks at the readings that will stay in the window until the next survey, which are enough to rule most pairs out until then (leeway.stet).
 3. The survey sums each series up by its sixteen lowest frequencies (summary.stet), and places it on a grid (grid.stet). Neighbors on the grid form a patch of sixteen. Patches that are near each other are screened by their summaries, and then by rough samples (block.stet).
 4. The pairs that remain are carried roughly (strips.stet), and are compared in full when they come close to the threshold (scout.stet).
@@ -73,14 +73,21 @@ bench/main.stet gives the mean milliseconds a tick on three other kinds of serie
 A survey's time grows with the square of the number of series, and every tick's with the number of bonds. A short window or a low threshold means more surveys, and at 0.9 a window under 17 ticks has one at every tick. A watcher takes up to 10 bytes for each reading in its windows, and less for series that are flat or have gaps. It also needs about 1 KB for each series, and about 100 bytes for each bond, counting the pairs that are nearly bonded.
 
 ## What's proved
-These hold for every call that returns.
-- A series is listed as constant or incomplete exactly when its last `window` readings make it so.
+These hold for any settings and readings, however long a watcher runs. The claims are on `Watcher` and its methods in lockstep.stet, unless another file is named.
+- Each pair's events go start, stop, start, stop, over the watcher's whole life. `bonds()` has just the pairs whose last event is a start, in order of pair, and none twice.
+- A tick's events are in order of pair. Its stops hold just the bonds that didn't go on, exactly as `bonds()` had them at the tick before. Its starts hold just the new ones, exactly as `bonds()` has them now.
+- A bond's `ticks` is one more than at the tick before, or 1 if it's new or has changed direction.
+- A series is listed as constant or incomplete exactly when its last `window` readings make it so, and is then in no bond. Both lists are in ascending order.
+- The threshold stays as it was set. A bond's `correlation` has the sign of its direction, and its size is at most 1, and at least the threshold less 2e-10.
 - Just the settings and ticks described above are refused, and a refused tick changes nothing.
+- The ledger bonds every pair that it's handed, and leaves no bonded pair unbonded while the correlation that it carries for it reaches the threshold (ledger.stet).
+- The readings that are kept of a series, and read back, equal those that it was given, as far back as the window's start or its last missing one (series.stet). A zero may lose its sign.
+- No index is out of range, no integer overflows apart from the counters below, and every loop ends. The package has no call of `panic`. The sums of rough samples, which have no check, never wrap (samples.stet).
 
-Indexes and sums that aren't proved safe are checked at run time.
+**Where the proofs stop.** None says that a `correlation` is the true one, or that the search finds any pair. Both rest on floating-point error bounds, and are only tested. The proofs take Stet's own libraries as right, and take a parallel loop to give the results of a plain one.
+
+**Checked at run time.** Five counters, such as a bond's `ticks`, keep an overflow check, which would take 2⁶³ steps to fail. A watcher that doesn't fit in memory still stops the program.
 
 ## What's only tested
-- That the bonds are the pairs that a full comparison finds, with the right direction and correlation, and never include a constant or incomplete series. The tests compare the two at every tick, on walks, cycles and noise, with spikes, gaps, large offsets, and the largest and smallest floats. test/every_tick.sh does so for an optimized build, through many surveys. test/at_scale.stet compares them at the end of runs with 5,000 series, a window of 86,400, and 100,000 ticks, and test/fleet.sh checks a tally of each fleet's reports.
-- That each pair's events go start, stop, start, stop, and that `bonds()` has just the pairs whose last event is a start.
-- That in `bonds()`, a bond's `ticks` is one more than at the tick before, or 1 if it's new or has changed direction.
-- That events and bonds are in order of pair, and that an event holds the right direction, correlation and length.
+- That the bonds are the pairs that a full comparison finds, with the right direction and correlation. The tests compare the two at every tick, on walks, cycles and noise, with spikes, gaps, large offsets, and the largest and smallest floats. test/every_tick.sh does so for an optimized build, through many surveys. test/at_scale.stet compares them at the end of runs with 5,000 series, a window of 86,400, and 100,000 ticks, and test/fleet.sh checks a tally of each fleet's reports.
+- That the answers don't depend on the number of cores. test/cores.sh compares a digest of every report and bond, to the last bit, on 1, 2, 3, 4 and 8 cores, as far as the machine has them.
