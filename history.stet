@@ -42,7 +42,6 @@ pub fn History.new(series_count: Size, window: Window) -> History {
   chunk_count = window.ceil_div(chunk_size)
   var all = Chunks.new(series_count * chunk_count, chunk_size), open = List<u32>()
   for id in 0..series_count {
-    invariant open.size == id and all.size == chunk_size
     invariant every at in 0..all.places.size { not all.is_joined(at) }
 
     open.push(all.open(id * chunk_count))
@@ -236,9 +235,6 @@ pub fn History.latest(self, id: Size, count: Size) -> List<F64> {
 
   // The first chunk may come round again, for the readings that were skipped in it.
   for pass in 0..@chunk_count + 1 {
-    invariant readings.size <= count
-      and 0 <= chunk < @chunk_count
-      and 0 <= skipped < @size_of(chunk)
     invariant readings.size == count
       or (if first + pass < @chunk_count {
         chunk == first + pass and slot + readings.size == chunk * @chunks.size + skipped

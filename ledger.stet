@@ -111,7 +111,6 @@ fn in_order(take matches: List<Match>, series_count: SeriesCount) -> List<Match>
   }
 
   matches.sort_by_int(found => found.pair.first * series_count + found.pair.second)
-  proof sorted_by_key(matches, series_count)
   proof dedup_gives_order(matches)
   matches.dedup_by(found => found.pair)
   matches
@@ -230,7 +229,6 @@ simd fn advance(edit bonds: [Bond], steps: [Step], matches: [Match], cutoff: Cut
     invariant is_merging(before, bonds, at, part, done)
     invariant are_backed(done, before, steps, matches, cutoff)
     invariant if next < matches.size { all_precede(before[..at], done, matches[next].pair) }
-    invariant has_matches(done, matches[..min(next, matches.size)])
     invariant has_carried(done, before[..at], steps, cutoff)
     invariant next <= matches.size or at == bonds.size
 

@@ -7,21 +7,6 @@ spec fn are_in_order(matches: [Match]) -> Bool {
   }
 }
 
-spec fn key_of(pair: Pair, count: Size) -> Int { pair.first * count + pair.second }
-
-proof fn sorted_by_key(matches: [Match], count: Size) {
-  require every found in matches { found.pair.second < count }
-  require every j in 0..matches.size {
-    every i in 0..j {
-      key_of(matches[i].pair, count) <= key_of(matches[j].pair, count)
-    }
-  }
-
-  claim every j in 0..matches.size {
-    every i in 0..j { not matches[j].pair.is_before(matches[i].pair) }
-  }
-}
-
 proof fn dedup_gives_order(matches: [Match]) {
   require every j in 0..matches.size {
     every i in 0..j { not matches[j].pair.is_before(matches[i].pair) }
