@@ -1,8 +1,14 @@
 // Checks the built package on windows of up to millions of ticks, where rounding has the most room
 // to add up.
-import lockstep { Watcher }
+import lockstep { Pair, Watcher }
+import math
+import random
+
+// The same for every window. It's a tenth of what a correlation may fall short of the threshold by.
+const tolerance = 1e-11
 
 data CopiesParted { tick: Int, bonds: Size }
+data Inaccurate { window: Int, tick: Int, pair: Pair, exact: F64, found: F64? }
 
 // Thirty days of a counter that's read each second, and is nearly always 0.
 fn expect_copies_bonded() {
@@ -16,7 +22,62 @@ fn expect_copies_bonded() {
   }
 }
 
+// Apart from noise, these repeat a few values, so their rounding errors all lean the same way.
+type Shape = rare_spikes | on_and_off | zigzag | few_levels | noise
+
+// The first reading holds most of the window's length. When it leaves, the errors that it has left
+// behind count for several times more.
+fn draw(shape: Shape, window: Int, ticks: Int, edit rng: random.Rng) -> List<F64> {
+  period = rng.between(window / 8, window / 2)
+  var readings = List.filled_by(ticks, tick => match shape {
+    :rare_spikes => F64(Int(tick % period == 20))
+    :on_and_off => F64(tick / period % 2)
+    :zigzag => F64(tick % 2)
+    :few_levels => F64(rng.below(3))
+    :noise => rng.normal()
+  })
+
+  readings[0] += (2.5 + rng.float()) * length(centered(readings))
+  readings
+}
+
+fn centered(readings: [F64]) -> List<F64> {
+  mean = math.exact_sum(readings) / F64(readings.size)
+  readings.map(x => x - mean)
+}
+
+fn length(vector: [F64]) -> F64 { math.exact_dot(vector, vector).sqrt() }
+
+// Each series mixes two drawn ones in its own way, so that the pairs have many correlations.
+fn expect_accuracy(shape: Shape, window: Int) {
+  (ticks, threshold) = (window + 3000, 1e-6)
+  var rng = random.new(window), watcher = Watcher.new(3, window, threshold)
+  (xs, ys) = (draw(shape, window, ticks, edit rng), draw(shape, window, ticks, edit rng))
+  series = List.filled_by(3, _ => {
+    (x_scale, y_scale, offset) = (rng.normal(), 0.3 * rng.normal(), rng.normal())
+    List.filled_by(ticks, tick => x_scale * xs[tick] + y_scale * ys[tick] + offset)
+  })
+
+  for tick in 0..ticks {
+    _ = watcher.tick(series.map(one => one[tick]))
+    if not [window - 1, window, ticks - 1].has(tick) { continue }
+    vectors = series.map(one => centered(one[tick + 1 - window..tick + 1]))
+    for (first, second) in [(0, 1), (0, 2), (1, 2)] {
+      (pair, a, b) = (Pair { first, second }, vectors[first], vectors[second])
+      exact = math.exact_dot(a, b) / (length(a) * length(b))
+      found = watcher.bonds().first_where(bond => bond.pair == pair)?.correlation
+      if not (found is some(r) and (r - exact).abs() < tolerance) {
+        fail Inaccurate { window, tick, pair, exact, found }
+      }
+    }
+  }
+}
+
 fn main() {
+  for window in [1000, 4097, 86_400, 604_801, 3_000_000] {
+    for shape in Shape.all { expect_accuracy(shape, window) }
+  }
+
   expect_copies_bonded()
-  Console.print("copies stay bonded over a long window")
+  Console.print("correlations are as accurate over long windows as over short ones")
 }
