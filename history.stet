@@ -7,6 +7,7 @@ part proofs/history
 
 import math
 import ./chunks { ChunkSize, Chunks, most_chunks }
+import ./long_sum { LongSum }
 import ./streak { Window }
 import ./sums { Frame }
 
@@ -51,9 +52,12 @@ pub fn History.new(series_count: Size, window: Window) -> History {
 }
 
 // Small chunks save more, and large ones are quicker to read. An odd number of cache lines spreads
-// the slots that a tick writes over the whole cache.
+// the slots that a tick writes over the whole cache. `products` adds each chunk's rows plainly, so
+// they can't be more than a long sum's run.
 fn chunk_size_for(window: Window) -> ChunkSize {
-  min(((window.isqrt() / 4) | 1) * row_size, window)
+  claim result < long_sum.run_size * row_size
+
+  min((min(window.isqrt() / 4, long_sum.run_size - 1) | 1) * row_size, window)
 }
 
 pub fn History.series_count(self) -> Size { @open.size }
@@ -274,8 +278,9 @@ pub simd fn products(a: Placed, b: Placed) -> F64 {
   proved require a.history.window == b.history.window
     and a.history.position() == b.history.position()
 
-  var sums = [0.0; row_size], tail = 0.0
+  var total = LongSum.new()
   for chunk in 0..a.history.chunk_count {
+    var sums = [0.0; row_size], tail = 0.0
     xs = a.history.chunk(a.id, chunk)
     ys = b.history.chunk(b.id, chunk)[..xs.size]
     rows = xs.size / row_size
@@ -286,9 +291,10 @@ pub simd fn products(a: Placed, b: Placed) -> F64 {
     }
 
     for at in rows * row_size..xs.size { tail += a.frame.place(xs[at]) * b.frame.place(ys[at]) }
+    total.add(math.sum(sums) + tail)
   }
 
-  math.sum(sums) + tail
+  total.value()
 }
 
 // The claims above are written in these terms.

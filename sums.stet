@@ -1,5 +1,6 @@
 // Sliding sums over a varying series' window, which know when rounding has worn them out.
 import math
+import ./long_sum
 import ./peak
 import ./step { Step }
 
@@ -10,7 +11,7 @@ import ./step { Step }
 const wear_limit = 16_384.0
 
 // Adding up a whole window has errors too, so fresh sums count as this many updates.
-const fresh_wear = 1_024.0
+const fresh_wear = F64(long_sum.run_size)
 
 // Sums also count as worn long before a product of two could overflow.
 const largest_wear = 1e100
@@ -50,8 +51,8 @@ pub fn Sums.of(readings: [F64]) -> Sums {
   require readings.size >= 2
 
   frame = Frame.fit(readings)
-  total = math.sum_of(readings, reading => frame.place(reading))
-  squares = math.sum_of(readings, reading => frame.place(reading) * frame.place(reading))
+  total = long_sum.of(readings, reading => frame.place(reading))
+  squares = long_sum.of(readings, reading => frame.place(reading) * frame.place(reading))
   mean = total / F64(readings.size)
   length = (squares - total * mean).sqrt()
   Sums { frame, mean, length, total, squares, wear: fresh_wear * squares }
