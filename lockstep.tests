@@ -32,10 +32,12 @@ test "a series that goes flat or misses a reading is listed, and loses its bonds
 }
 
 test "a scaled copy stays bonded at a threshold of 1" {
-  var watcher = Watcher.new(3, window: 20, threshold: 1.0)
+  // With this many more series there are surveys, even though those never get a reading.
+  unused = List.filled(each(0, 300), missing)
+  var watcher = Watcher.new(3 + unused.size, window: 20, threshold: 1.0)
   for tick in 0..500 {
     x = F64(tick * tick % 37) / 7.0
-    _ = watcher.tick([x, 1.8 * x + 32.0, -x])
+    _ = watcher.tick([x, 1.8 * x + 32.0, -x] + unused)
   }
 
   expect outline(watcher.bonds())

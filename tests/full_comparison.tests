@@ -136,6 +136,21 @@ test "a large crowd gets the full comparison's pairs" {
   expect audit.starts > 1000
 }
 
+// A summary says little of noise, so the screens go by rough samples. Near a threshold of 1, the
+// leeway is too small to hide those samples' errors.
+test "near copies of a noise get the full comparison's pairs, at a threshold close to 1" {
+  shortfall = each(1e-3, 1e-4, 1e-6, 1e-8)
+  var audit = Audit.new(24, window: 64, threshold: 1.0 - shortfall), rng = random.new(1)
+  for _ in 0..120 {
+    noise = rng.normal()
+    audit.tick(List.filled_by(24, id => {
+      (F64(id) - 11.5) * (noise + shortfall.sqrt() * rng.normal())
+    }))
+  }
+
+  expect audit.starts > 100
+}
+
 type ShortWindow = Int where 2 <= it <= 6
 
 test "any floats at all get the full comparison's pairs" (
