@@ -41,7 +41,7 @@ demo/main.stet is a longer example. Build it with `stet build demo/main.stet -o 
 - A `Report` also lists the series that can't be paired at that tick. One is `incomplete` if its window hasn't filled or has a missing reading, and otherwise `constant` if its readings there are all equal.
 
 ## How it works
-1. Each series keeps sliding sums, and adds them up afresh before rounding errors can matter, as after a spike (series.stet, sums.stet). Its readings are kept in chunks from a pool (history.stet, chunks.stet). They give three numbers a tick, which carry any known correlation to the next tick (step.stet). That's how the bonds are kept up (ledger.stet).
+1. Each series keeps sliding sums, and adds them up afresh before rounding errors can matter, as after a spike (series.stet, sums.stet). Those errors don't grow with the window (long_sum.stet). Its readings are kept in chunks from a pool (history.stet, chunks.stet). They give three numbers a tick, which carry any known correlation to the next tick (step.stet). That's how the bonds are kept up (ledger.stet).
 2. New bonds come from a *survey*, made about eight times a window at a threshold of 0.9 (search.stet). It looks at the readings that will stay in the window until the next survey, which are enough to rule most pairs out until then (leeway.stet).
 3. The survey sums each series up by its sixteen lowest frequencies (summary.stet), and places it on a grid (grid.stet). Neighbors on the grid form a patch of sixteen. Patches that are near each other are screened by their summaries, and then by rough samples (block.stet).
 4. The pairs that remain are carried roughly (strips.stet), and are compared in full when they come close to the threshold (scout.stet).
@@ -50,7 +50,7 @@ demo/main.stet is a longer example. Build it with `stet build demo/main.stet -o 
 With up to about a hundred series, or 256 if the window is very short, it's quicker to carry every pair, and there are no surveys.
 
 ## Speed
-A tick uses all of the cores that the program may, and its answers don't depend on how many there are. A tick that has a survey takes far longer than the others: about 5 ms for the first fleet below, and 15 ms for the third. These times are from four cores of an AMD EPYC with AVX-512.
+Most of a tick's work is shared among up to eight cores, and its answers don't depend on how many there are. A tick that has a survey takes far longer than the others: about 5 ms for the first fleet below, and 15 ms for the third. These times are from four cores of an AMD EPYC with AVX-512.
 
 bench/fleet runs a made-up fleet's metrics at a threshold of 0.9. Build it with `stet build bench/fleet/main.stet -o tmp/fleet`, and run `tmp/fleet 5000 360 0.9 2000`.
 
@@ -70,7 +70,7 @@ bench/main.stet gives the mean milliseconds a tick on three other kinds of serie
 | 5,000 | 3,600 | 0.95 | 0.40 | 0.16 | 0.11 |
 | 20,000 | 256 | 0.95 | 4.0 | 1.3 | 1.8 |
 
-A survey's time grows with the square of the number of series, and every tick's with the number of bonds. A short window or a low threshold means more surveys, and at 0.9 a window under 17 ticks has one at every tick. A watcher takes up to 10 bytes for each reading in its windows, and less for series that are flat or have gaps. It also needs about 1 KB for each series, and about 100 bytes for each bond, counting the pairs that are nearly bonded.
+A survey's time grows with the square of the number of series, and every tick's with the number of bonds. A short window or a low threshold means more surveys, and at 0.9 a window under 17 ticks has one at every tick. A watcher takes up to 10 bytes for each reading in its windows, and less for series that are flat or have gaps. It also needs about 1 KB for each series, and about 100 bytes for each bond, counting the pairs that are nearly bonded. Series that are dying away cost more, as their pairs with each other are followed even if they're unrelated: 3,000 of them among 30,000 took another 135 MB.
 
 ## What's proved
 These hold for any settings and readings, however long a watcher runs. The claims are on `Watcher` and its methods in lockstep.stet, unless another file is named.
@@ -82,12 +82,13 @@ These hold for any settings and readings, however long a watcher runs. The claim
 - Just the settings and ticks described above are refused, and a refused tick changes nothing.
 - The ledger bonds every pair that it's handed, and leaves no bonded pair unbonded while the correlation that it carries for it reaches the threshold (ledger.stet).
 - The readings that are kept of a series, and read back, equal those that it was given, as far back as the window's start or its last missing one (series.stet). A zero may lose its sign.
-- No index is out of range, no integer overflows apart from the counters below, and every loop ends. The package has no call of `panic`. The sums of rough samples, which have no check, never wrap (samples.stet).
+- No index is out of range, no integer overflows apart from the counters below, and every loop ends. The sums of rough samples, which have no check, never wrap (samples.stet).
 
-**Where the proofs stop.** None says that a `correlation` is the true one, or that the search finds any pair. Both rest on floating-point error bounds, and are only tested. The proofs take Stet's own libraries as right, and take a parallel loop to give the results of a plain one.
+**Where the proofs stop.** None says that a `correlation` is the true one, or that the search finds any pair. Both rest on floating-point error bounds, and are only tested. The package has no call of `panic`, but no proof would refuse a new one. The proofs take Stet's own libraries as right, and take a parallel loop to give the results of a plain one.
 
 **Checked at run time.** Five counters, such as a bond's `ticks`, keep an overflow check, which would take 2⁶³ steps to fail. A watcher that doesn't fit in memory still stops the program.
 
 ## What's only tested
-- That the bonds are the pairs that a full comparison finds, with the right direction and correlation. The tests compare the two at every tick, on walks, cycles and noise, with spikes, gaps, large offsets, and the largest and smallest floats. test/every_tick.sh does so for an optimized build, through many surveys. test/at_scale.stet compares them at the end of runs with 5,000 series, a window of 86,400, and 100,000 ticks, and test/fleet.sh checks a tally of each fleet's reports.
+- That the bonds are the pairs that a full comparison finds, with the right direction and correlation. The tests compare the two at every tick, on walks, cycles and noise, with spikes, gaps, large offsets, and the largest and smallest floats, at thresholds from 0.05 to nearly 1. test/every_tick.sh does so for an optimized build, through many surveys. test/at_scale.stet compares them at the end of runs with 5,000 series, a window of 86,400, and 100,000 ticks, and test/fleet.sh checks a tally of each fleet's reports.
+- That a correlation is as accurate over a long window as over a short one. test/long_windows.stet expects it within 1e-11 of the exact one, at windows of up to three million ticks.
 - That the answers don't depend on the number of cores. test/cores.sh compares a digest of every report and bond, to the last bit, on 1, 2, 3, 4 and 8 cores, as far as the machine has them.
