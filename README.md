@@ -1,7 +1,7 @@
 # lockstep
 A Stet package that finds strongly correlated pairs among thousands of live series, without comparing every pair. You give it one reading of each series at each tick. It reports the pairs that start or stop moving together or in opposition, and how long each bond has lasted.
 
-Add it to your program with `stet add DIR local/lockstep`, where DIR is this folder. Your first `stet release` after that takes about two minutes longer, as it proves again that the package's indexes and sums are safe.
+Add it to your program with `stet add DIR local/lockstep`, where DIR is this folder. That takes a few seconds. Your first `stet release` after that takes about two minutes longer, as it proves again that the package's indexes and sums are safe.
 
 ```stet
 import local/lockstep { Watcher }

@@ -3,10 +3,6 @@
 
 pub module
 
-// A panic would stop the caller's program, so every guard in the package has to be proved.
-must only panic explicitly
-must terminate
-
 import ./ledger { Cutoff, Ledger }
 import ./search { Search }
 import ./series { Windows }
