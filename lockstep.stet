@@ -3,6 +3,7 @@
 
 pub module
 
+import ./intake { Intake, Limits }
 import ./ledger { Cutoff, Ledger }
 import ./search { Search }
 import ./series { Windows }
@@ -12,6 +13,7 @@ pub type Pair = ledger.Pair
 pub type Direction = ledger.Direction
 pub type Bond = ledger.Bond
 pub type Event = ledger.Event
+pub type Filled = intake.Filled
 
 // Stands in for a reading that didn't arrive. Any NaN or infinity means the same.
 pub const missing: F64 = F64.nan()
@@ -26,6 +28,8 @@ pub type BadSetting =
   | threshold_out_of_range
   | too_many_series
   | window_too_long
+  | longest_gap_out_of_range
+  | most_filled_out_of_range
 
 BadSetting is Shown {
   fn text(self) -> Text {
@@ -35,6 +39,8 @@ BadSetting is Shown {
       :threshold_out_of_range => "the threshold has to be above 0, and at most 1"
       :too_many_series => "there can be at most {ledger.most_series} series"
       :window_too_long => "the window can be at most {streak.longest_window} ticks"
+      :longest_gap_out_of_range => "the longest gap has to be from 0 to the window less 2"
+      :most_filled_out_of_range => "the most filled has to be from 0 to the window less 2"
     }
   }
 }
@@ -48,12 +54,19 @@ WrongReadingCount is Shown {
 }
 
 // What one tick found. The events are in order of pair, and the series in ascending order.
-pub data Report { events: List<Event>, constant: List<Size>, incomplete: List<Size> }
+// `filled` has those that aren't incomplete and have filled readings in their windows.
+pub data Report {
+  events: List<Event>,
+  constant: List<Size>,
+  incomplete: List<Size>,
+  filled: List<Filled> = [],
+}
 
 // `threshold` is as it was given to `new`.
 pub type Watcher {
   threshold: ProofOnly<Cutoff>,
   cutoff: Cutoff,
+  intake: Intake,
   windows: Windows,
   search: Search,
   ledger: Ledger,
@@ -80,9 +93,22 @@ pub type Watcher {
 
 // Two series are bonded while their correlation over the last `window` ticks is at least
 // `threshold` (together), or at most its negative (opposed).
-pub fn Watcher.new(series_count: Int, window: Int, threshold: F64) -> Watcher fails BadSetting {
+//
+// A missing reading is filled with its series' last real one, if that came at most `longest_gap`
+// ticks earlier. A series is incomplete while over `most_filled` readings in its window are filled.
+pub fn Watcher.new(
+  series_count: Int,
+  window: Int,
+  threshold: F64,
+  longest_gap: Int = 0,
+  most_filled: Int = 0,
+) -> Watcher fails BadSetting {
   claim succeeds
-    == (0 <= series_count <= 1 << 31 and 2 <= window <= 1 << 31 and 0.0 < threshold <= 1.0)
+    == (0 <= series_count <= 1 << 31
+      and 2 <= window <= 1 << 31
+      and 0.0 < threshold <= 1.0
+      and 0 <= longest_gap <= window - 2
+      and 0 <= most_filled <= window - 2)
   claim if succeeds {
     result.windows.size == window
       and result.windows.series.size == series_count
@@ -97,10 +123,13 @@ pub fn Watcher.new(series_count: Int, window: Int, threshold: F64) -> Watcher fa
   if not (0.0 < threshold <= 1.0) { fail :threshold_out_of_range }
   if series_count > ledger.most_series { fail :too_many_series }
   if window > streak.longest_window { fail :window_too_long }
+  if not (0 <= longest_gap <= window - 2) { fail :longest_gap_out_of_range }
+  if not (0 <= most_filled <= window - 2) { fail :most_filled_out_of_range }
   cutoff = cutoff_for(threshold)
   Watcher {
     threshold: proof_only(threshold),
     cutoff,
+    intake: Intake.new(series_count, window, Limits { longest_gap, most_filled }),
     windows: Windows.new(series_count, window),
     search: Search.new(window, cutoff),
     ledger: Ledger.new(),
@@ -164,13 +193,14 @@ pub fn Watcher.tick(edit self, readings: [F64]) -> Report fails WrongReadingCoun
     fail WrongReadingCount { expected: @windows.series.size, given: readings.size }
   }
 
-  @windows.add(readings)
+  filled = @intake.feed(edit @windows, readings)
   events = @ledger.update(@windows.steps, @search.advance(@windows), @cutoff)
   @search.follow_stops(events, @windows)
   Report {
     events,
     constant: with_status(@windows.statuses, :constant),
     incomplete: with_status(@windows.statuses, :incomplete),
+    filled,
   }
 }
 

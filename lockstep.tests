@@ -59,6 +59,13 @@ test "settings that make no sense are refused" {
   expect Watcher.new(5, 10, each(0.0, -0.9, 1.01, F64.nan())) fails :threshold_out_of_range
 }
 
+test "a limit has to be from 0 to the window less 2" {
+  bad = each(-1, 4, Int.min_value(), Int.max_value())
+  expect Watcher.new(2, 5, 0.9, longest_gap: bad) fails :longest_gap_out_of_range
+  expect Watcher.new(2, 5, 0.9, most_filled: bad) fails :most_filled_out_of_range
+  expect Watcher.new(2, 5, 0.9, longest_gap: 3, most_filled: 3).bonds().is_empty()
+}
+
 test "a size that's too large to count with is refused, and doesn't panic" {
   size = each((1 << 31) + 1, 1 << 60, Int.max_value())
   expect Watcher.new(size, 10, 0.9) fails :too_many_series

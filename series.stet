@@ -17,7 +17,7 @@ const least_shard = 256
 pub type Series { pub readonly streak: Streak, sums: Sums? }
 
 // `steps` has each series' step at the last tick. It's broken if the series has just begun to vary,
-// or its sums have worn out. `statuses` repeats what the streaks say, in far less room.
+// or its sums have worn out. A series is varying in `statuses` only if its streak says so too.
 pub type Windows {
   pub readonly size: Window,
   pub readonly series: List<Series>,
@@ -64,6 +64,19 @@ pub fn Windows.add(edit self, readings: [F64]) {
 
   claim @size == old @size and @series.size == old @series.size
   claim every id, one in @series { is_fed(one, (old @series)[id], readings[id]) }
+  claim every id, one in @series { @statuses[id] == one.streak.status() }
+
+  @add_judged(readings, List.filled<Status>(readings.size, :varying))
+}
+
+// Filled readings can make a series look better than it is, so a verdict of constant or incomplete
+// overrules its streak.
+pub fn Windows.add_judged(edit self, readings: [F64], verdicts: [Status]) {
+  require readings.size == @series.size and verdicts.size == @series.size
+
+  claim @size == old @size and @series.size == old @series.size
+  claim every id, one in @series { is_fed(one, (old @series)[id], readings[id]) }
+  claim every id, one in @series { @statuses[id] == one.status(verdicts[id]) }
 
   (weights, shard_size) = (Weights.of(@size), @shard_size)
   spec before = self
@@ -91,6 +104,7 @@ pub fn Windows.add(edit self, readings: [F64]) {
       edit steps.chunk_up_to(shard, shard_size),
       edit statuses.chunk_up_to(shard, shard_size),
       readings.chunk_up_to(shard, shard_size),
+      verdicts.chunk_up_to(shard, shard_size),
       weights,
     )
   })
@@ -102,10 +116,11 @@ simd fn add_to_shard(
   edit steps: [Step],
   edit statuses: [Status],
   readings: [F64],
+  verdicts: [Status],
   weights: Weights,
 ) {
   require series.size == readings.size, steps.size == readings.size, statuses.size == readings.size
-  require history.series_count() == series.size
+  require verdicts.size == readings.size, history.series_count() == series.size
 
   // This holds at every call. A parallel loop's pass can't be proved to meet it as a precondition.
   spec is_sound = remembers(old history, old series)
@@ -114,6 +129,7 @@ simd fn add_to_shard(
   claim history.window == old history.window and history.series_count() == series.size
   claim history.position() == ((old history).position() + 1) % history.window
   claim every id, one in series { is_fed(one, (old series)[id], readings[id]) }
+  claim every id, one in series { statuses[id] == one.status(verdicts[id]) }
   claim if is_sound {
     remembers(history, series)
       and every id, one in series { is_in_line(one, statuses[id], steps[id]) }
@@ -155,7 +171,7 @@ simd fn add_to_shard(
     }
 
     one.streak.add(readings[id])
-    status = one.streak.status()
+    status = one.status(verdicts[id])
     if status != statuses[id] {
       (statuses[id], one.sums, steps[id]) = (status, none, step.idle)
     }
@@ -183,6 +199,10 @@ simd fn add_to_shard(
   } by {
     has_one_more(tidied, history, id, (old series)[id].streak, one.streak, readings[id])
   }
+}
+
+pub inline fn Series.status(self, verdict: Status) -> Status {
+  if verdict == :varying { @streak.status() } else { verdict }
 }
 
 fn runs_of(streak: Streak) -> Runs { Runs { present: streak.present, equal: streak.equal } }
@@ -252,9 +272,8 @@ pub spec fn Windows.is_varying(self, id: Int) -> Bool {
 
 // A series has sums just while it's varying, and otherwise its step is idle.
 spec fn is_in_line(one: Series, status: Status, taken: Step) -> Bool {
-  status == one.streak.status()
-    and (one.sums is not none) == (status == :varying)
-    and (status == :varying or taken == step.idle)
+  (one.sums is not none) == (status == :varying)
+    and if status == :varying { one.streak.status() == :varying } else { taken == step.idle }
 }
 
 // The same, except that a varying series whose step is broken may be waiting for its sums.
