@@ -1,17 +1,20 @@
 // Runs the package beside a full comparison that's written from the spec alone.
-import lockstep { Bond, Pair, Watcher }
+import lockstep { Bond, Filled, Pair, Watcher }
 import math { tau }
 import random
-import ./plain { Distortion, distort, dot, normalized }
+import ./plain { Distortion, distort, dot, filled_window, normalized }
 
 // How near the threshold a correlation has to be for either answer to do.
 const rounding = 1e-9
+
+data Limits { longest_gap: Int = 0, most_filled: Int = 0 }
 
 // `open` has the bonds that a user would believe in from the events alone.
 type Audit {
   watcher: Watcher,
   window: Int,
   threshold: F64,
+  limits: Limits,
   unused: Size,
   history: List<List<F64>>,
   open: Map<Pair, Bond> = Map(),
@@ -20,29 +23,32 @@ type Audit {
 
 // The package searches a few series in a simpler way than many. So a few are tried both alone, and
 // with `unused` more that never get a reading.
-fn Audit.new(count: Size, window: Int, threshold: F64) -> Audit {
+fn Audit.new(count: Size, window: Int, threshold: F64, limits: Limits = Limits {}) -> Audit {
   unused = if count <= 256 { each(0, 257 - count) } else { 0 }
-  watcher = Watcher.new(count + unused, window, threshold)
-  Audit { watcher, window, threshold, unused, history: List.filled(count, List<F64>()) }
+  watcher = Watcher.new(count + unused, window, threshold, limits.longest_gap, limits.most_filled)
+  Audit { watcher, window, threshold, limits, unused, history: List.filled(count, List<F64>()) }
 }
 
 fn Audit.tick(edit self, readings: [F64]) {
   report = @watcher.tick(readings + List.filled(@unused, lockstep.missing))
   var constant = List<Size>(), incomplete = List<Size>(), shapes = Map<Size, List<F64>>()
+  var filled = List<Filled>()
   for id, reading in readings {
     @history[id].push(reading)
-    recent = @history[id].last_items(@window)
-    if recent.size < @window or recent.any(x => not x.is_finite()) {
+    recent = filled_window(@history[id], @window, @limits.longest_gap)
+    real = @history[id].last_items(@window).filter(x => x.is_finite())
+    count = recent.size - real.size
+    if recent.size < @window or recent.any(x => not x.is_finite()) or count > @limits.most_filled {
       incomplete.push(id)
-    } else if recent.all(x => x == recent[0]) {
-      constant.push(id)
-    } else {
-      shapes[id] = normalized(recent)
+      continue
     }
+
+    if count > 0 { filled.push(Filled { series: id, count }) }
+    if real.all(x => x == real[0]) { constant.push(id) } else { shapes[id] = normalized(recent) }
   }
 
   for id in 0..@unused { incomplete.push(readings.size + id) }
-  expect report.constant == constant and report.incomplete == incomplete
+  expect report.constant == constant and report.incomplete == incomplete and report.filled == filled
   @follow_events(report.events)
   @expect_full_comparison(shapes)
 }
@@ -151,6 +157,13 @@ test "near copies of a noise get the full comparison's pairs, at a threshold clo
   expect audit.starts > 100
 }
 
+test "a crowd with gaps gets the full comparison's pairs, of its filled windows" {
+  limits = Limits { longest_gap: each(1, 10), most_filled: each(1, 22) }
+  var audit = Audit.new(24, window: 24, threshold: 0.8, limits)
+  audit_crowd(edit audit, 150, seed: 3, _ => :gaps)
+  expect audit.starts > 0
+}
+
 type ShortWindow = Int where 2 <= it <= 6
 
 test "any floats at all get the full comparison's pairs" (
@@ -166,7 +179,23 @@ type Level = low | middle | high | gap
 
 test "a few levels get the full comparison's pairs" (window: ShortWindow, ticks: List<[Level; 4]>) {
   var audit = Audit.new(4, window, threshold: 0.5)
-  for levels in ticks {
-    audit.tick(levels.map(level => if level == :gap { lockstep.missing } else { F64(Int(level)) }))
-  }
+  for levels in ticks { audit.tick(levels.map(level => level.reading())) }
+}
+
+fn Level.reading(self) -> F64 {
+  if self == :gap { lockstep.missing } else { F64(Int(self)) }
+}
+
+// Any limits that a window allows.
+fn limits_for(window: Int, draws: [u8; 2]) -> Limits {
+  Limits { longest_gap: draws[0] % (window - 1), most_filled: draws[1] % (window - 1) }
+}
+
+test "a few levels get the full comparison's pairs, with any limits" (
+  window: ShortWindow,
+  draws: [u8; 2],
+  ticks: List<[Level; 4]>,
+) {
+  var audit = Audit.new(4, window, threshold: 0.5, limits_for(window, draws))
+  for levels in ticks { audit.tick(levels.map(level => level.reading())) }
 }
