@@ -88,6 +88,7 @@ pub fn Chunks.open(edit self, at: Size) -> u32 {
   proved require at < @places.size and not @is_joined(at)
 
   claim @is_own(at) and result == @places[at]
+  claim if (old self).is_own(at) { result == (old @places)[at] }
   claim every other in 0..@places.size { @has_same_readings(old self, other) }
   claim every other in 0..@places.size { other == at or @places[other] == (old @places)[other] }
   claim every other in 0..@places.size {
@@ -107,6 +108,29 @@ pub fn Chunks.open(edit self, at: Size) -> u32 {
 
   @pool.copy_items(Int(place) * @size, Int(@places[at]) * @size, @size)
   @places[at]
+}
+
+// Changes one reading of any chunk. The chunks from `first` up to it may get places of their own.
+pub fn Chunks.set(edit self, first: Size, at: Size, offset: Size, reading: F64) {
+  proved require first <= at < @places.size and offset < @size and not @is_joined(first)
+
+  claim identical(@value(at, offset), reading)
+  claim every other in 0..@places.size {
+    every k in 0..@size {
+      (other == at and k == offset) or identical(@value(other, k), (old self).value(other, k))
+    }
+  }
+
+  claim @keeps_own(old self)
+
+  // Only neighbors may share a place, so a shared one is left from the first of its chunks on.
+  if at > first and @places[at] == @places[at - 1] {
+    for earlier in first..at { _ = @open(earlier) }
+  }
+
+  var held = reading
+  place = @open(at)
+  @swap(proof_only(at), place, offset, edit held)
 }
 
 // Has a chunk give up its place, and take the readings of the one before it.
@@ -168,6 +192,14 @@ pub spec fn Chunks.has_same_readings(self, before: Chunks, at: Int) -> Bool {
 
 pub spec fn Chunks.is_unchanged(self, before: Chunks, at: Int) -> Bool {
   @places.get(at) == before.places.get(at) and @has_same_readings(before, at)
+}
+
+// Whether no more chunks share a place than before, and those that had their own still have it.
+pub spec fn Chunks.keeps_own(self, before: Chunks) -> Bool {
+  every at in 0..@places.size {
+    (if @is_joined(at) { before.is_joined(at) })
+      and if before.is_own(at) { @places[at] == before.places[at] }
+  }
 }
 
 spec fn has_place(places: [u32], place: Int) -> Bool {

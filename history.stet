@@ -2,7 +2,7 @@
 //
 // Each window is a ring, in which a reading overwrites the oldest. The rings are cut into chunks,
 // which come from a pool. Where a series is flat its chunks share one place, and from before a
-// missing reading it keeps none.
+// missing reading it keeps none, unless that reading may still come.
 part proofs/history
 
 import math
@@ -21,6 +21,7 @@ pub data Runs { present: Size, equal: Size }
 // which has had `filled` of them so far, and whose place is in `open` too.
 pub type History {
   pub readonly window: Window,
+  pub readonly is_revisable: Bool,
   chunk_count: Size,
   open_chunk: Size = 0,
   filled: Size = 0,
@@ -32,12 +33,13 @@ pub type History {
   claim @chunks.places.size == @open.size * @chunk_count
   claim @open_chunk < @chunk_count and @filled <= @chunks.size and @next_slot() <= @window
   claim every id, place in @open { is_open(@chunks, id * @chunk_count, @open_chunk, place) }
+  claim every method { @is_revisable == old @is_revisable }
 
-pub fn History.new(series_count: Size, window: Window) -> History {
+pub fn History.new(series_count: Size, window: Window, is_revisable: Bool = false) -> History {
   proved require series_count * window <= most_chunks
 
   claim result.series_count() == series_count and result.window == window
-  claim result.position() == 0
+  claim result.position() == 0 and result.is_revisable == is_revisable
 
   chunk_size = chunk_size_for(window)
   chunk_count = window.ceil_div(chunk_size)
@@ -48,7 +50,7 @@ pub fn History.new(series_count: Size, window: Window) -> History {
     open.push(all.open(id * chunk_count))
   }
 
-  History { window, chunk_count, open, chunks: all }
+  History { window, is_revisable, chunk_count, open, chunks: all }
 }
 
 // Small chunks save more, and large ones are quicker to read. An odd number of cache lines spreads
@@ -100,11 +102,32 @@ pub fn History.exchange(edit self, edit readings: [F64]) {
   @filled += 1
 }
 
+// Replaces a series' reading from `age` ticks before its latest.
+pub fn History.revise(edit self, id: Size, age: Size, reading: F64) {
+  proved require id < @series_count() and age < @window
+
+  claim @series_count() == (old self).series_count() and @window == old @window
+  claim @position() == (old self).position()
+  claim if reading.is_finite() { @recent(id, age) == reading }
+  claim every other in 0..@series_count() {
+    every k in 0..@window {
+      (other == id and k == age) or identical(@recent(other, k), (old self).recent(other, k))
+    }
+  }
+
+  slot = (@next_slot() + @window - 1 - age) % @window
+  (chunk, offset) = (slot / @chunks.size, slot % @chunks.size)
+
+  // This lets a flat series go on sharing its room.
+  if @chunk(id, chunk)[offset] == reading { return }
+  @chunks.set(id * @chunk_count, id * @chunk_count + chunk, offset, reading)
+}
+
 // Whether the open chunks are full.
 pub fn History.needs_tidying(self) -> Bool { @filled == @size_of(@open_chunk) }
 
 // Saves what room the series' runs allow, and opens the next chunks. Only the readings that are
-// present are kept.
+// present are kept, unless the history is revisable.
 pub fn History.tidy(edit self, runs: [Runs]) {
   proved require runs.size == @series_count() and @needs_tidying()
 
@@ -113,7 +136,9 @@ pub fn History.tidy(edit self, runs: [Runs]) {
   claim not @needs_tidying()
   claim every id, one in runs {
     if (old self).has_runs(id, one) {
-      every age in 0..one.present { @recent(id, age) == (old self).recent(id, age) }
+      every age in 0..@kept(one.present) {
+        if (old self).recent(id, age).is_finite() { @recent(id, age) == (old self).recent(id, age) }
+      }
     }
   }
 
@@ -136,7 +161,7 @@ pub fn History.tidy(edit self, runs: [Runs]) {
         k * count,
         count,
         last,
-        saving_for(runs[k], last, @filled, @chunks.size),
+        saving_for(runs[k], @is_revisable, last, @filled, @chunks.size),
       )
     }
 
@@ -146,13 +171,15 @@ pub fn History.tidy(edit self, runs: [Runs]) {
       count,
       last,
       next,
-      saving_for(one, last, @filled, @chunks.size),
+      saving_for(one, @is_revisable, last, @filled, @chunks.size),
     )
   }
 
   prove every id, one in runs {
-    every age in 0..one.present {
-      if before.has_runs(id, one) { @recent(id, age) == before.recent(id, age) }
+    every age in 0..before.kept(one.present) {
+      if before.has_runs(id, one) and before.recent(id, age).is_finite() {
+        @recent(id, age) == before.recent(id, age)
+      }
     }
   } by {
     keeps_recent(before, @chunks, id, one, age)
@@ -165,8 +192,14 @@ pub fn History.tidy(edit self, runs: [Runs]) {
 type Saving = no_saving | share_last | keep_just_last
 
 // Chunk number `last` has just been filled, with `filled` readings.
-fn saving_for(runs: Runs, last: Size, filled: Size, chunk_size: Size) -> Saving {
-  if runs.present < filled { return :keep_just_last }
+fn saving_for(
+  runs: Runs,
+  is_revisable: Bool,
+  last: Size,
+  filled: Size,
+  chunk_size: Size,
+) -> Saving {
+  if runs.present < filled and not is_revisable { return :keep_just_last }
   if last > 0 and runs.equal >= chunk_size + filled { :share_last } else { :no_saving }
 }
 
@@ -306,6 +339,11 @@ pub spec fn History.recent(self, id: Int, age: Int) -> F64 { @slot(id, @slot_of(
 // the readings of each tick in the same slot.
 pub spec fn History.position(self) -> Int {
   if @next_slot() == @window { 0 } else { @next_slot() }
+}
+
+// How many of a series' latest readings are kept, if this many of them are present.
+pub spec fn History.kept(self, present: Int) -> Int {
+  if @is_revisable { @window } else { present }
 }
 
 pub spec fn History.has_runs(self, id: Int, runs: Runs) -> Bool {

@@ -73,3 +73,17 @@ test "products are of whole windows, across two histories" {
   second = Placed { history: theirs, id: 0, frame: Frame { scale: 1.0, origin: 3.0 } }
   expect products(first, second) == expected
 }
+
+test "a flat series shares its room until a revision changes a reading" {
+  var history = History.new(1, 200, is_revisable: true), streak = Streak.new(200)
+  for tick in 0..900 {
+    var readings: List<F64> = [7.0]
+    history.take_tick(edit readings, [Runs { present: streak.present, equal: streak.equal }])
+    streak.add(7.0)
+    history.revise(0, min(tick, 100), 7.0)
+  }
+
+  expect history.chunks.place_count <= 3 + 1
+  history.revise(0, 100, 8.0)
+  expect history.latest(0, 200) == List.filled_by(200, at => if at == 99 { 8.0 } else { 7.0 })
+}

@@ -20,6 +20,7 @@ pub type Series { pub readonly streak: Streak, sums: Sums? }
 // or its sums have worn out. A series is varying in `statuses` only if its streak says so too.
 pub type Windows {
   pub readonly size: Window,
+  pub readonly is_revisable: Bool,
   pub readonly series: List<Series>,
   pub readonly steps: List<Step>,
   pub readonly statuses: List<Status>,
@@ -34,27 +35,32 @@ pub type Windows {
   }
 
   // Each history has the readings that its own series were given, back to the last missing one.
+  // If they're revisable, it has those before that too.
   claim every shard, history in @histories {
-    history.window == @size and remembers(history, shard_of(@series, shard, @shard_size))
+    history.window == @size
+      and history.is_revisable == @is_revisable
+      and remembers(history, shard_of(@series, shard, @shard_size))
   }
 
   // They keep in step, so a full comparison of two series multiplies readings of the same tick.
   claim every history in @histories { history.position() == @histories[0].position() }
+  claim every method { @is_revisable == old @is_revisable }
 
-pub fn Windows.new(count: SeriesCount, size: Window) -> Windows {
-  claim result.size == size and result.series.size == count
+pub fn Windows.new(count: SeriesCount, size: Window, is_revisable: Bool = false) -> Windows {
+  claim result.size == size and result.series.size == count and result.is_revisable == is_revisable
   claim every one in result.series { one.streak.readings.is_empty() }
 
   // Only windows of tens of gigabytes need more shards, so that each can count its chunks.
   shard_size = min(max(count.ceil_div(most_shards), least_shard), most_chunks / size)
   Windows {
     size,
+    is_revisable,
     series: List.filled(count, Series { streak: Streak.new(size), sums: none }),
     steps: List.filled(count, step.idle),
     statuses: List.filled<Status>(count, :incomplete),
     shard_size,
     histories: List.filled_by(count.ceil_div(shard_size), shard => {
-      History.new(min(shard_size, count - shard * shard_size), size)
+      History.new(min(shard_size, count - shard * shard_size), size, is_revisable)
     }),
   }
 }
@@ -94,6 +100,7 @@ pub fn Windows.add_judged(edit self, readings: [F64], verdicts: [Status]) {
 
     invariant every k in 0..shard {
       histories[k].window == before.size
+        and histories[k].is_revisable == before.is_revisable
         and histories[k].position() == (before.histories[k].position() + 1) % before.size
         and remembers(histories[k], shard_of(series, k, shard_size))
     }
@@ -127,6 +134,7 @@ simd fn add_to_shard(
     and every id, one in old series { is_in_line(one, (old statuses)[id], (old steps)[id]) }
 
   claim history.window == old history.window and history.series_count() == series.size
+  claim history.is_revisable == old history.is_revisable
   claim history.position() == ((old history).position() + 1) % history.window
   claim every id, one in series { is_fed(one, (old series)[id], readings[id]) }
   claim every id, one in series { statuses[id] == one.status(verdicts[id]) }
@@ -207,6 +215,27 @@ pub inline fn Series.status(self, verdict: Status) -> Status {
 
 fn runs_of(streak: Streak) -> Runs { Runs { present: streak.present, equal: streak.equal } }
 
+// Takes a series back to an earlier streak, and gives it other readings for the ticks since then.
+// It counts as incomplete until the next tick, so that it then gets fresh sums and a broken step.
+pub fn Windows.revise(edit self, id: Size, earlier: Streak, readings: [F64]) {
+  proved require @is_revisable and id < @series.size and readings.size <= @size
+  proved require earlier.window == @size
+    and is_earlier(earlier.readings, @series[id].streak.readings, readings.size)
+
+  claim @size == old @size and @series.size == old @series.size
+  claim identical(@series[id].streak.readings, earlier.readings + readings)
+  claim every other, one in @series { other == id or identical(one, (old @series)[other]) }
+
+  var streak = earlier
+  edit history = @histories[id / @shard_size]
+  for at, reading in readings {
+    streak.add(reading)
+    history.revise(id % @shard_size, readings.size - 1 - at, reading)
+  }
+
+  (@series[id], @statuses[id], @steps[id]) = (Series { streak, sums: none }, :incomplete, step.idle)
+}
+
 // A series' latest readings, from the oldest of them on. None of them may be missing.
 pub fn Windows.latest(self, id: Size, count: Size) -> List<F64> {
   require id < @series.size and count <= @series[id].streak.present
@@ -266,6 +295,13 @@ spec fn is_fed(now: Series, before: Series, reading: F64) -> Bool {
     and identical(now.streak.readings, before.streak.readings + [reading])
 }
 
+// Whether some readings are all but the last `ticks` of the others.
+pub spec fn is_earlier(earlier: [F64], readings: [F64], ticks: Int) -> Bool {
+  ticks >= 0
+    and earlier.size + ticks == readings.size
+    and identical(earlier, readings[..earlier.size])
+}
+
 pub spec fn Windows.is_varying(self, id: Int) -> Bool {
   0 <= id < @statuses.size and @statuses[id] == :varying
 }
@@ -294,9 +330,11 @@ spec fn remembers(history: History, series: [Series]) -> Bool {
     and every id, one in series { has_readings(history, id, one.streak) }
 }
 
-// Whether a history has a series' readings that are present. It may not keep the sign of a zero.
+// Whether a history has the series' readings that it should keep. A zero may lose its sign.
 spec fn has_readings(history: History, id: Int, streak: Streak) -> Bool {
-  history.window == streak.window and every age in 0..streak.present {
-    history.recent(id, age) == streak.readings[streak.readings.size - 1 - age]
-  }
+  history.window == streak.window
+    and every age in 0..min(history.kept(streak.present), streak.readings.size) {
+      reading = streak.readings[streak.readings.size - 1 - age]
+      if reading.is_finite() { history.recent(id, age) == reading }
+    }
 }

@@ -34,6 +34,44 @@ test "series in different shards keep their own readings" {
   expect windows.correlation(1, count - 1) is some(r) and r.is_near(1.0, 1e-14)
 }
 
+// Series 0 is flat, so its chunks share their room. Series 1 misses a reading at each tenth tick.
+test "revised windows are as if they had been given those readings" {
+  (window, back) = (each(3, 8, 60, 77), each(1, 2, 30, 58))
+  if back >= window { return }
+  var windows = Windows.new(3, window, is_revisable: true), given = List.filled(3, List<F64>())
+  for tick in 0..4 * window {
+    readings = [5.0, if tick % 10 == 3 { F64.nan() } else { F64(tick) }, F64(tick * tick % 7)]
+    for id, reading in readings { given[id].push(reading) }
+    windows.add(readings)
+    for id in 0..2 {
+      if given[id].size < back { continue }
+      at = given[id].size - back
+      if given[id][at].is_nan() or tick == 3 * window { given[id][at] = -1.0 }
+      var earlier = Streak.new(window)
+      for reading in given[id][..at] { earlier.add(reading) }
+      windows.revise(id, earlier, given[id][at..])
+    }
+
+    for id, one in windows.series {
+      recent = given[id].last_items(window)
+      present = recent.size - 1 - (recent.find_last_where(x => x.is_nan()) else -1)
+      expect one.streak.present == present
+        and windows.latest(id, present) == recent.last_items(present)
+    }
+  }
+}
+
+test "a revised series' correlations can't be carried, and are found afresh" {
+  var windows = Windows.new(2, 3, is_revisable: true)
+  for x in [1.0, 2.0] { windows.add([x, x]) }
+  earlier = windows.series[1].streak
+  windows.add([3.0, 2.0])
+  windows.revise(1, earlier, [3.0])
+  windows.add([4.0, 4.0])
+  expect windows.steps.map(taken => taken.is_broken()) == [false, true]
+  expect windows.correlation(0, 1) is some(r) and r.is_near(1.0, 1e-14)
+}
+
 // Feeds a distorted walk and a noisy copy of it, and checks the unit vector and the correlation at
 // every tick, both in full and as the steps carry it.
 fn expect_accuracy(window: Window, distortion: Distortion, ticks: Int) {

@@ -19,6 +19,7 @@ proof fn has_one_more(
   reading: F64,
 ) {
   require has_readings(earlier, id, was) and history.window == earlier.window
+  require history.is_revisable == earlier.is_revisable
   require now.window == was.window and identical(now.readings, was.readings + [reading])
   require identical(history.recent(id, 0), reading)
   require every age in 1..history.window {
