@@ -3,6 +3,7 @@
 
 pub module
 
+import ./backlog
 import ./intake { Intake, Limits }
 import ./ledger { Cutoff, Ledger }
 import ./search { Search }
@@ -14,6 +15,7 @@ pub type Direction = ledger.Direction
 pub type Bond = ledger.Bond
 pub type Event = ledger.Event
 pub type Filled = intake.Filled
+pub type BadLateReading = backlog.BadLateReading
 
 // Stands in for a reading that didn't arrive. Any NaN or infinity means the same.
 pub const missing: F64 = F64.nan()
@@ -30,6 +32,7 @@ pub type BadSetting =
   | window_too_long
   | longest_gap_out_of_range
   | most_filled_out_of_range
+  | lateness_out_of_range
 
 BadSetting is Shown {
   fn text(self) -> Text {
@@ -41,6 +44,7 @@ BadSetting is Shown {
       :window_too_long => "the window can be at most {streak.longest_window} ticks"
       :longest_gap_out_of_range => "the longest gap has to be from 0 to the window less 2"
       :most_filled_out_of_range => "the most filled has to be from 0 to the window less 2"
+      :lateness_out_of_range => "the lateness has to be from 0 to the window less 2"
     }
   }
 }
@@ -96,19 +100,22 @@ pub type Watcher {
 //
 // A missing reading is filled with its series' last real one, if that came at most `longest_gap`
 // ticks earlier. A series is incomplete while over `most_filled` readings in its window are filled.
+// A reading can be given up to `lateness` ticks late.
 pub fn Watcher.new(
   series_count: Int,
   window: Int,
   threshold: F64,
   longest_gap: Int = 0,
   most_filled: Int = 0,
+  lateness: Int = 0,
 ) -> Watcher fails BadSetting {
   claim succeeds
     == (0 <= series_count <= 1 << 31
       and 2 <= window <= 1 << 31
       and 0.0 < threshold <= 1.0
       and 0 <= longest_gap <= window - 2
-      and 0 <= most_filled <= window - 2)
+      and 0 <= most_filled <= window - 2
+      and 0 <= lateness <= window - 2)
   claim if succeeds {
     result.windows.size == window
       and result.windows.series.size == series_count
@@ -125,12 +132,13 @@ pub fn Watcher.new(
   if window > streak.longest_window { fail :window_too_long }
   if not (0 <= longest_gap <= window - 2) { fail :longest_gap_out_of_range }
   if not (0 <= most_filled <= window - 2) { fail :most_filled_out_of_range }
+  if not (0 <= lateness <= window - 2) { fail :lateness_out_of_range }
   cutoff = cutoff_for(threshold)
   Watcher {
     threshold: proof_only(threshold),
     cutoff,
-    intake: Intake.new(series_count, window, Limits { longest_gap, most_filled }),
-    windows: Windows.new(series_count, window),
+    intake: Intake.new(series_count, window, Limits { longest_gap, most_filled, lateness }),
+    windows: Windows.new(series_count, window, is_revisable: lateness > 0),
     search: Search.new(window, cutoff),
     ledger: Ledger.new(),
   }
@@ -202,6 +210,15 @@ pub fn Watcher.tick(edit self, readings: [F64]) -> Report fails WrongReadingCoun
     incomplete: with_status(@windows.statuses, :incomplete),
     filled,
   }
+}
+
+// Takes a series' reading for an earlier tick, where 1 tick back is the latest. From the next tick
+// on, it's as if the reading had come on time.
+pub fn Watcher.give_late(edit self, series: Int, ticks_back: Int, reading: F64)
+    fails BadLateReading {
+  if not (0 <= series < @windows.series.size) { fail :no_such_series }
+  @intake.add_late(series, ticks_back, reading)
+  @search.drop_survey()
 }
 
 // The bonds that held at the latest tick, in order of pair.

@@ -63,7 +63,29 @@ test "a limit has to be from 0 to the window less 2" {
   bad = each(-1, 4, Int.min_value(), Int.max_value())
   expect Watcher.new(2, 5, 0.9, longest_gap: bad) fails :longest_gap_out_of_range
   expect Watcher.new(2, 5, 0.9, most_filled: bad) fails :most_filled_out_of_range
-  expect Watcher.new(2, 5, 0.9, longest_gap: 3, most_filled: 3).bonds().is_empty()
+  expect Watcher.new(2, 5, 0.9, lateness: bad) fails :lateness_out_of_range
+  expect Watcher.new(2, 5, 0.9, longest_gap: 3, most_filled: 3, lateness: 3).bonds().is_empty()
+}
+
+test "a late reading is refused for the first reason that applies" {
+  var watcher = Watcher.new(1, 5, 0.9, lateness: 3)
+  expect watcher.give_late(0, 1, 1.0) fails :out_of_reach
+  _ = watcher.tick([1.0])
+  expect watcher.give_late(each(-1, 1, Int.min_value()), 0, missing) fails :no_such_series
+  expect watcher.give_late(
+    0,
+    each(0, 2, Int.min_value(), Int.max_value()),
+    missing,
+  ) fails :out_of_reach
+  expect watcher.give_late(0, 1, each(missing, F64.infinity())) fails :missing
+  expect watcher.give_late(0, 1, 1.0) fails :already_given
+}
+
+test "with no lateness, every late reading is refused" {
+  var watcher = Watcher.new(1, 5, 0.9, longest_gap: each(0, 1))
+  _ = watcher.tick([missing])
+  expect watcher.give_late(1, 1, 1.0) fails :no_such_series
+  expect watcher.give_late(0, 1, 1.0) fails :out_of_reach
 }
 
 test "a size that's too large to count with is refused, and doesn't panic" {

@@ -82,6 +82,9 @@ pub fn Search.follow_stops(edit self, events: [Event], all: Windows) {
   }
 }
 
+// A late reading can change what the last survey saw, so the next tick makes another.
+pub fn Search.drop_survey(edit self) { @ticks_left = 0 }
+
 // Among this few series, following every pair takes less time than the surveys would. It's never
 // more than 256.
 fn Search.few_series(self) -> Int { 96 + 160 / (@longest_stride + 1) }

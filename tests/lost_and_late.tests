@@ -1,14 +1,14 @@
 // Worked cases of lost and late readings. Each has two series, a window of 5 and a threshold of
 // 0.9. Ticks count from 1.
-import lockstep { Bond, Filled, Report, Watcher }
+import lockstep { Bond, Filled, Report, Watcher, WrongReadingCount }
 
 const lost = lockstep.missing
 
 // A watcher, with what it said at each tick.
 type Run { watcher: Watcher, reports: List<Report> = [], bonds: List<Bond?> = [] }
 
-fn Run.new(longest_gap: Int, most_filled: Int) -> Run {
-  Run { watcher: Watcher.new(2, 5, 0.9, longest_gap, most_filled) }
+fn Run.new(longest_gap: Int, most_filled: Int, lateness: Int = 0) -> Run {
+  Run { watcher: Watcher.new(2, 5, 0.9, longest_gap, most_filled, lateness) }
 }
 
 fn Run.tick(edit self, first: F64, second: F64) {
@@ -101,4 +101,52 @@ test "nothing to fill with" {
   var run = Run.new(1, 1)
   run.read([lost, 2.0, 3.0, 4.0, 5.0, 6.0])
   expect run.incomplete_ticks() == [5] and run.events() == ["start at 6, length 1"]
+}
+
+test "a spike comes late" {
+  var run = Run.new(1, 1, 2)
+  run.read([1.0, 2.0, 3.0, 4.0, 5.0])
+  run.tick(20.0, lost)
+  var without = copy run
+  run.watcher.give_late(series: 1, ticks_back: 1, reading: 20.0)
+  expect run.watcher.bonds().is_empty()
+  run.read([7.0])
+  expect run.events() == ["start at 5, length 1", "stop at 6, length 1", "start at 7, length 1"]
+  expect run.correlation(7) == "1.000000" and run.filled_ticks() == [6]
+
+  without.read([7.0])
+  expect without.correlation(7) is none
+}
+
+test "a late reading shortens a gap" {
+  var run = Run.new(1, 1, 2)
+  run.read([1.0, 2.0, 3.0, 4.0, 5.0, lost, lost])
+  run.watcher.give_late(1, 2, 6.0)
+  run.read([8.0])
+  expect run.events() == ["start at 5, length 1", "stop at 7, length 2", "start at 8, length 1"]
+  expect run.correlation(8) == "0.959403" and run.filled_ticks() == [6, 8]
+}
+
+test "a bond that holds before and after a late reading goes on" {
+  var run = Run.new(1, 1, 2)
+  run.read(one_loss[..6])
+  run.watcher.give_late(1, 1, 6.0)
+  expect run.watcher.bonds().first() == run.bonds[5]
+  run.read([7.0])
+  expect run.events() == ["start at 5, length 1"] and run.bonds[6]?.ticks == 3
+  expect run.correlation(7) == "1.000000"
+}
+
+test "refusals, and lateness alone" {
+  var run = Run.new(0, 0, 2)
+  run.read([1.0, 2.0, 3.0, 4.0, lost])
+  expect run.watcher.give_late(2, 1, 5.0) fails :no_such_series
+  expect run.watcher.give_late(1, each(0, 3), 5.0) fails :out_of_reach
+  expect run.watcher.give_late(1, 1, F64.nan()) fails :missing
+  expect run.watcher.give_late(1, 2, 5.0) fails :already_given
+  run.watcher.give_late(1, 1, 5.0)
+  expect run.watcher.give_late(1, 1, 9.0) fails :already_given
+  expect run.watcher.tick([6.0, 6.0, 6.0]) fails WrongReadingCount { expected: 2, given: 3 }
+  run.read([6.0])
+  expect run.events() == ["start at 6, length 1"] and run.correlation(6) == "1.000000"
 }
