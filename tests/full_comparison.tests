@@ -1,5 +1,5 @@
 // Runs the package beside a full comparison that's written from the spec alone.
-import lockstep { Bond, Filled, Pair, Watcher }
+import lockstep { BadLateReading, Bond, Filled, Pair, Watcher }
 import math { tau }
 import random
 import ./plain { Distortion, distort, dot, filled_window, normalized }
@@ -7,7 +7,7 @@ import ./plain { Distortion, distort, dot, filled_window, normalized }
 // How near the threshold a correlation has to be for either answer to do.
 const rounding = 1e-9
 
-data Limits { longest_gap: Int = 0, most_filled: Int = 0 }
+data Limits { longest_gap: Int = 0, most_filled: Int = 0, lateness: Int = 0 }
 
 // `open` has the bonds that a user would believe in from the events alone.
 type Audit {
@@ -19,13 +19,15 @@ type Audit {
   history: List<List<F64>>,
   open: Map<Pair, Bond> = Map(),
   starts: Int = 0,
+  late_count: Int = 0,
 }
 
 // The package searches a few series in a simpler way than many. So a few are tried both alone, and
 // with `unused` more that never get a reading.
 fn Audit.new(count: Size, window: Int, threshold: F64, limits: Limits = Limits {}) -> Audit {
   unused = if count <= 256 { each(0, 257 - count) } else { 0 }
-  watcher = Watcher.new(count + unused, window, threshold, limits.longest_gap, limits.most_filled)
+  Limits { longest_gap, most_filled, lateness } = limits
+  watcher = Watcher.new(count + unused, window, threshold, longest_gap, most_filled, lateness)
   Audit { watcher, window, threshold, limits, unused, history: List.filled(count, List<F64>()) }
 }
 
@@ -51,6 +53,47 @@ fn Audit.tick(edit self, readings: [F64]) {
   expect report.constant == constant and report.incomplete == incomplete and report.filled == filled
   @follow_events(report.events)
   @expect_full_comparison(shapes)
+}
+
+// A late reading that's accepted goes in the history, as if it had come on time.
+fn Audit.give_late(edit self, id: Size, ticks_back: Int, reading: F64) {
+  tick = @history[id].size - ticks_back
+  refusal: BadLateReading? = if ticks_back < 1 or ticks_back > @limits.lateness or tick < 0 {
+    :out_of_reach
+  } else if not reading.is_finite() {
+    :missing
+  } else if @history[id][tick].is_finite() {
+    :already_given
+  } else {
+    none
+  }
+
+  before = copy @watcher.bonds()
+  var answer: BadLateReading? = none
+  @watcher.give_late(id, ticks_back, reading) catch reason { answer = reason }
+  expect answer == refusal and @watcher.bonds() == before
+  if refusal is none {
+    @history[id][tick] = reading
+    @late_count += 1
+  }
+}
+
+// Holds some readings back. Each is given after a random delay, which may be a tick too long.
+type Link { loss: F64, rng: random.Rng = random.new(7), held: List<Held> = [] }
+data Held { id: Size, tick: Int, due: Int, reading: F64 }
+
+fn Link.pass(edit self, edit audit: Audit, tick: Int, edit readings: [F64]) {
+  @rng.shuffle(edit @held)
+  for one in @held {
+    if one.due == tick { audit.give_late(one.id, tick - one.tick, one.reading) }
+  }
+
+  @held.retain(one => one.due > tick)
+  for id, edit reading in readings {
+    if not @rng.chance(@loss) { continue }
+    @held.push(Held { id, tick, due: tick + 1 + @rng.below(audit.limits.lateness + 1), reading })
+    reading = lockstep.missing
+  }
 }
 
 fn Audit.follow_events(edit self, events: [lockstep.Event]) {
@@ -95,8 +138,14 @@ fn Audit.expect_full_comparison(self, shapes: Map<Size, List<F64>>) {
 
 // Each series follows one of six drivers, with its own sign, phase and amount of noise, so that
 // many pairs cross any threshold. The drivers are two walks, two waves, noise and a zigzag.
-fn audit_crowd(edit audit: Audit, ticks: Int, seed: Int, distortion_of: fn(Int) -> Distortion) {
-  var rng = random.new(seed), walks = [0.0, 0.0]
+fn audit_crowd(
+  edit audit: Audit,
+  ticks: Int,
+  seed: Int,
+  distortion_of: fn(Int) -> Distortion,
+  loss: F64 = 0.0,
+) {
+  var rng = random.new(seed), walks = [0.0, 0.0], link = Link { loss }
   for tick in 0..ticks {
     for edit walk in walks { walk += rng.normal() }
     turn = tau * F64(tick) / F64(audit.window)
@@ -118,6 +167,7 @@ fn audit_crowd(edit audit: Audit, ticks: Int, seed: Int, distortion_of: fn(Int) 
       readings.push(distort(distortion_of(id), signal, tick, edit rng))
     }
 
+    link.pass(edit audit, tick, edit readings)
     audit.tick(readings)
   }
 }
@@ -164,6 +214,27 @@ test "a crowd with gaps gets the full comparison's pairs, of its filled windows"
   expect audit.starts > 0
 }
 
+test "a crowd with late readings gets the full comparison's pairs" {
+  limits = Limits { longest_gap: each(0, 2), most_filled: each(3, 38), lateness: each(1, 6, 38) }
+  var audit = Audit.new(24, window: 40, threshold: 0.9, limits)
+  audit_crowd(edit audit, 130, seed: 4, _ => :plain, loss: 0.02)
+  expect audit.starts > 0 and audit.late_count > 20
+}
+
+test "awkward readings that come late get the full comparison's pairs" {
+  distortion = each(Distortion.all)
+  limits = Limits { longest_gap: 3, most_filled: 6, lateness: 4 }
+  var audit = Audit.new(24, window: 30, threshold: 0.9, limits)
+  audit_crowd(
+    edit audit,
+    100,
+    seed: 5,
+    id => if id % 7 == 0 { :plain } else { distortion },
+    loss: 0.03,
+  )
+  expect audit.starts > 0 and audit.late_count > 20
+}
+
 type ShortWindow = Int where 2 <= it <= 6
 
 test "any floats at all get the full comparison's pairs" (
@@ -187,15 +258,25 @@ fn Level.reading(self) -> F64 {
 }
 
 // Any limits that a window allows.
-fn limits_for(window: Int, draws: [u8; 2]) -> Limits {
-  Limits { longest_gap: draws[0] % (window - 1), most_filled: draws[1] % (window - 1) }
+fn limits_for(window: Int, draws: [u8; 3]) -> Limits {
+  sizes = draws.map(draw => Int(draw) % (window - 1))
+  Limits { longest_gap: sizes[0], most_filled: sizes[1], lateness: sizes[2] }
 }
 
-test "a few levels get the full comparison's pairs, with any limits" (
+// Late readings are tried at every distance, up to one that's too far for any window.
+data Late { id: Size where it < 4, ticks_back: Size where it <= 5, level: Level }
+
+test "a few levels get the full comparison's pairs, with any limits and late readings" (
   window: ShortWindow,
-  draws: [u8; 2],
-  ticks: List<[Level; 4]>,
+  draws: [u8; 3],
+  ticks: List<(List<Late>, [Level; 4])>,
 ) {
   var audit = Audit.new(4, window, threshold: 0.5, limits_for(window, draws))
-  for levels in ticks { audit.tick(levels.map(level => level.reading())) }
+  for (lates, levels) in ticks {
+    for late in lates {
+      audit.give_late(late.id, late.ticks_back, late.level.reading())
+    }
+
+    audit.tick(levels.map(level => level.reading()))
+  }
 }
