@@ -14,7 +14,7 @@ const sample_size = 200
 data Entry { id: Size, rank: Int, is_varying: Bool, is_wide: Bool }
 
 // `portraits` is by id, and `entries` has just the series that have one.
-pub type Census { grid: Grid, portraits: List<Portrait?>, entries: List<Entry> }
+pub type Census { pub readonly grid: Grid, portraits: List<Portrait?>, entries: List<Entry> }
 
 pub fn Census.of(all: Windows, plan: Plan) -> Census {
   proved require plan.fits(all.size)
@@ -53,7 +53,7 @@ pub fn Census.lay_out(
   require settled.size == all.series.size
   proved require @is_of(all, plan)
 
-  claim are_laid_out(patches, all.series.size)
+  claim are_laid_out(patches, all.series.size) and every patch in patches { patch.is_for(plan) }
   claim if all.statuses.has(:varying) { not patches.is_empty() }
 
   proof pigeonhole_in_range(@entries, entry => entry.id, 0, @portraits.size)

@@ -218,7 +218,6 @@ pub fn Watcher.give_late(edit self, series: Int, ticks_back: Int, reading: F64)
     fails BadLateReading {
   if not (0 <= series < @windows.series.size) { fail :no_such_series }
   @intake.add_late(series, ticks_back, reading)
-  @search.drop_survey()
 }
 
 // The bonds that held at the latest tick, in order of pair.

@@ -8,6 +8,7 @@ import ./portrait { Plan, Portrait }
 import ./samples { Floats, lanes }
 import ./series { Windows }
 import ./strips { Steps }
+import ./summary { Summary }
 import ./sums { Sums }
 
 // A series' core's share of its window, with the range that it has been screened for.
@@ -52,8 +53,7 @@ pub fn Patch.clear(edit self, rows: Rows) {
 // Gives a series the next lane.
 pub fn Patch.add(edit self, one: Portrait, all: Windows, is_settled: Bool, grid: Grid, plan: Plan) {
   proved require @size() < lanes and plan.fits(all.size) and one.is_of(all, plan)
-  proved require @block.rows.all
-    == samples.rows_for(plan.core_size()) + samples.rows_for(plan.stride)
+  proved require @is_for(plan)
 
   claim @size() == (old self).size() + 1 and @block.rows == old @block.rows
   claim every k in 0..lanes {
@@ -109,12 +109,20 @@ pub fn Patch.margin(self, other: Patch, plan: Plan) -> F32 {
 
 pub fn Patch.id(self, lane: Lane16) -> Size { @ids[lane] }
 
-// Moves on by a tick. Returns the lanes of the strays, whose pairs have to be screened again: the
-// series whose steps are broken, and those that have left their leeway. Each gets a new one. Those
-// that weren't broken have their old one in `former_limits`, as what it let through is still
-// followed.
-pub fn Patch.advance(edit self, all: Windows, plan: Plan, edit rough: Steps) -> u16 {
+// Moves on to `age` ticks after the survey. Returns the lanes of the strays, whose pairs have to be
+// screened again: the series whose steps are broken, and those that have left their leeway. Each
+// gets a new one. Those that weren't broken have their old one in `former_limits`, as what it let
+// through is still followed.
+pub fn Patch.advance(
+  edit self,
+  all: Windows,
+  plan: Plan,
+  grid: Grid,
+  age: Size,
+  edit rough: Steps,
+) -> u16 {
   proved require @is_within(all.series.size)
+  proved require @is_for(plan) and plan.fits(all.size) and age <= plan.stride
 
   claim @has_same_series(old self) and @has_lanes(result)
 
@@ -133,9 +141,38 @@ pub fn Patch.advance(edit self, all: Windows, plan: Plan, edit rough: Steps) -> 
 
   // Other cores read this, and would have to fetch it again after any write.
   if varying != @varying { @varying = varying }
-  each_bit(strays & varying, lane => @renew_leeway(lane, all, plan))
+  each_bit(strays & varying, lane => {
+    if all.is_revisable and all.steps[@ids[lane]].is_broken() {
+      @redraw(lane, all, plan, grid, age)
+    }
+
+    @renew_leeway(lane, all, plan)
+  })
 
   strays & varying
+}
+
+// Describes a lane's core afresh, since late readings may have changed it. A series that has had
+// any gets a broken step before it's paired again, so no screen goes by what the survey saw of it.
+fn Patch.redraw(edit self, lane: Lane16, all: Windows, plan: Plan, grid: Grid, age: Size) {
+  proved require lane < @size() and all.is_varying(@ids[lane])
+  proved require @is_for(plan) and plan.fits(all.size) and age <= plan.stride
+
+  claim @has_same_series(old self)
+
+  var readings = all.latest(@ids[lane], plan.core_size() + age), outline = summary.blank
+  readings.truncate(plan.core_size())
+  @cores[lane] = if readings.all(x => x == readings[0]) { none } else { Sums.of(readings) }
+  if @cores[lane] is some(core) {
+    core.normalize(edit readings)
+    outline = Summary.of(readings, plan.waves)
+    outline.take_off(edit readings, plan.waves)
+  } else {
+    readings.fill(0.0)
+  }
+
+  grid.widen(edit @region, outline)
+  @block.put(lane, outline, readings, edge: [])
 }
 
 fn Patch.renew_leeway(edit self, lane: Lane16, all: Windows, plan: Plan) {
@@ -163,6 +200,11 @@ pub spec fn Patch.has_lanes(self, mask: u16) -> Bool {
   every k in 0..lanes {
     if has_bit(mask, k) { k < @members.size }
   }
+}
+
+// Whether the block has room for samples of a core and an edge.
+pub spec fn Patch.is_for(self, plan: Plan) -> Bool {
+  @block.rows.all == samples.rows_for(plan.core_size()) + samples.rows_for(plan.stride)
 }
 
 pub spec fn Patch.is_within(self, series_count: Int) -> Bool {

@@ -25,11 +25,12 @@ pub fn Plan.leeway(self, share: F64, expected: F64, smoothness: F64) -> Leeway {
   Leeway.around(share, expected, spare: (0.5 + 3.0 * smoothness) * excess_of_noise)
 }
 
-// `core` is none if the core is constant. `share` is the core's share of the window's length, and
-// is none if the series isn't varying, though it may be before the next survey.
+// `core` is none unless the core is varying. `share` is the core's share of the window's length,
+// and is none if the series isn't varying, though it may be before the next survey.
 pub data Portrait { id: Size, core: Sums?, summary: Summary, share: F64?, leeway: Leeway }
 
 // It's none if the core is incomplete, as the series then can't be paired before the next survey.
+// But where a late reading could make that core whole, the series gets a blank to hold its place.
 pub fn Portrait.of(id: Size, all: Windows, plan: Plan) -> Portrait? {
   require id < all.series.size
   proved require plan.fits(all.size)
@@ -40,7 +41,7 @@ pub fn Portrait.of(id: Size, all: Windows, plan: Plan) -> Portrait? {
   var core: Sums? = none, outline = summary.blank
   var expected = 0.0
   match all.series[id].streak.status_over(plan.core_size()) {
-    :incomplete => return none
+    :incomplete => if not all.is_revisable { return none }
     :constant => {}
     :varying => {
       if id + 1 < all.series.size { all.prefetch(id + 1) }
@@ -85,5 +86,6 @@ pub spec fn Plan.fits(self, window: Size) -> Bool {
 // Whether the series has the readings that a patch will ask for.
 pub spec fn Portrait.is_of(self, all: Windows, plan: Plan) -> Bool {
   all.series.get(@id) is some(one)
-    and one.streak.present >= if @share is none { plan.waves.size } else { all.size }
+    and (@core is none
+      or one.streak.present >= if @share is none { plan.waves.size } else { all.size })
 }

@@ -5,6 +5,7 @@
 import parallel
 import ./block { Tile }
 import ./census { Census }
+import ./grid { Grid }
 import ./ledger { Cutoff, Event, Match, Pair }
 import ./patch { Patch, are_laid_out }
 import ./portrait { Plan }
@@ -29,6 +30,7 @@ pub type Search {
   pub readonly cutoff: Cutoff,
   longest_stride: Size,
   plan: Plan,
+  grid: Grid = Grid.fit([]),
   patches: List<Patch> = [],
   rough_steps: List<Steps> = [],
   scouts: List<Scout> = [],
@@ -82,9 +84,6 @@ pub fn Search.follow_stops(edit self, events: [Event], all: Windows) {
   }
 }
 
-// A late reading can change what the last survey saw, so the next tick makes another.
-pub fn Search.drop_survey(edit self) { @ticks_left = 0 }
-
 // Among this few series, following every pair takes less time than the surveys would. It's never
 // more than 256.
 fn Search.few_series(self) -> Int { 96 + 160 / (@longest_stride + 1) }
@@ -121,7 +120,8 @@ fn Search.follow(edit self, all: Windows, edit matches: List<Match>) -> List<Gro
   spec before = @patches
   edit patches = @patches[..]
   edit rough_steps = @rough_steps[..]
-  plan = @plan
+  (plan, grid) = (@plan, @grid)
+  age = plan.stride + 1 - @ticks_left
   size = patches.size.ceil_div(@scouts.size)
   parallel.each_index(patches.size.ceil_div(size), turn => {
     invariant every k, one in patches {
@@ -134,7 +134,7 @@ fn Search.follow(edit self, all: Windows, edit matches: List<Match>) -> List<Gro
     edit lanes_found = stray_lanes.chunk_up_to(turn, size)
     edit rough = rough_steps.chunk_up_to(turn, size)
     for at, edit one in patches.chunk_up_to(turn, size) {
-      lanes_found[at] = one.advance(all, plan, edit rough[at])
+      lanes_found[at] = one.advance(all, plan, grid, age, edit rough[at])
     }
   })
 
@@ -203,13 +203,14 @@ fn Search.settled(self, count: Size, strays: List<Group>?) -> List<Bool> {
 
 fn Search.survey(edit self, all: Windows, settled: [Bool], edit matches: List<Match>) {
   proved require settled.size == all.series.size and all.statuses.has(:varying)
-  proved require @is_for(all.series.size, all.size)
+  proved require @is_for(all.series.size, all.size) and @ticks_left == 0
 
   claim @is_for(all.series.size, all.size)
   claim if are_sound(old matches, all, @cutoff) { are_sound(matches, all, @cutoff) }
 
   census = @plan_survey(all)
   (@ticks_left, @strays_left) = (@plan.stride, few_strays(census))
+  @grid = census.grid
   census.lay_out(edit @patches, all, @plan, @cutoff, settled)
   @rough_steps = List.filled(@patches.size, Steps.idle())
   count = (@patches.size / least_patches).clamp(1, most_scouts)
@@ -234,7 +235,7 @@ fn Search.survey(edit self, all: Windows, settled: [Bool], edit matches: List<Ma
 // Chooses the stride, and returns the census for it. It's cut short if many series would have much
 // of their length outside the core, as when a spike that they share is about to leave.
 fn Search.plan_survey(edit self, all: Windows) -> Census {
-  proved require @is_for(all.series.size, all.size)
+  proved require @is_for(all.series.size, all.size) and @ticks_left == 0
 
   claim @is_for(all.series.size, all.size)
   claim @cutoff == old @cutoff and result.is_of(all, @plan)
@@ -273,5 +274,8 @@ pub spec fn Search.is_for(self, count: Size, window: Size) -> Bool {
     and @scouts.size <= most_scouts
     and (every scout in @scouts { scout.is_within(count) and scout.has_strips_of(@patches) })
     and are_within(@lapsed, count)
-    and if @ticks_left > 0 { @patches.size > 0 and @scouts.size > 0 and @strays_left >= 0 }
+    and @ticks_left <= @plan.stride
+    and if @ticks_left > 0 {
+      @patches.size > 0 and @scouts.size > 0 and @strays_left >= 0 and @patches[0].is_for(@plan)
+    }
 }
