@@ -1,6 +1,7 @@
 // Prints a digest of all that a watcher says at every tick, down to the last bit of each
 // correlation. test/cores.sh expects the same on any number of cores.
-import lockstep { Bond, Watcher }
+import lockstep { Bond }
+import ./link { Link, Terms }
 import ./upsets { Feed, Upset }
 
 data TooFewBonds { upset: Upset, count: Size }
@@ -22,11 +23,14 @@ fn Digest.add_bond(edit self, bond: Bond) {
   @add(bond.correlation.bits())
 }
 
-fn digest_of(upset: Upset, count: Size, window: Int, ticks: Int) -> u64 {
-  var watcher = Watcher.new(count, window, threshold: 0.9), digest = Digest {}, most_bonds = 0
-  var feed = Feed.new(upset, count, seed: window)
+fn digest_of(upset: Upset, count: Size, window: Int, ticks: Int, terms: Terms = Terms {}) -> u64 {
+  var watcher = terms.watcher(count, window, threshold: 0.9), digest = Digest {}, most_bonds = 0
+  var feed = Feed.new(upset, count, seed: window), link = Link.new(terms, count)
   for tick in 0..ticks {
-    report = watcher.tick(feed.read(tick))
+    var readings = feed.read(tick)
+    link.withhold(tick, edit readings)
+    _ = link.deliver(tick, edit watcher)
+    report = watcher.tick(readings)
     for event in report.events {
       digest.add(u64(event is :started(_)))
       match event {
@@ -36,6 +40,7 @@ fn digest_of(upset: Upset, count: Size, window: Int, ticks: Int) -> u64 {
 
     digest.add_numbers(report.constant)
     digest.add_numbers(report.incomplete)
+    for one in report.filled { digest.add_numbers([one.series, one.count]) }
     for bond in watcher.bonds() { digest.add_bond(bond) }
     most_bonds = max(most_bonds, watcher.bonds().size)
   }
@@ -50,4 +55,7 @@ fn main() {
   for upset in Upset.all {
     Console.print("{upset}: {digest_of(upset, count: 2100, window: 60, ticks: 260)}")
   }
+
+  terms = Terms { loss: 0.005, longest_outage: 4, longest_gap: 2, most_filled: 5, lateness: 8 }
+  Console.print("lost and late: {digest_of(:calm, count: 2100, window: 60, ticks: 260, terms)}")
 }

@@ -1,7 +1,8 @@
 // Compares the built package with a full comparison at every tick, through many surveys, on series
 // that do what a survey can't foresee. test/every_tick.sh runs it, with vector code and all cores.
-import lockstep { Bond, Pair, Watcher }
+import lockstep { Bond, Pair }
 import math
+import ./link { Link, Terms }
 import ./upsets { Feed, Upset }
 
 const rounding = 1e-9
@@ -11,10 +12,16 @@ data WrongEvents { upset: Upset, tick: Int }
 data TooFewStops { upset: Upset, count: Int }
 
 // It's none if the series is incomplete or constant.
-fn normalized(readings: [F64], window: Int) -> List<F64>? {
+fn normalized(readings: [F64], window: Int, terms: Terms) -> List<F64>? {
   if readings.size < window { return none }
-  recent = readings.last_items(window)
-  if recent.any(x => x.is_nan()) or recent.all(x => x == recent[0]) { return none }
+  real = readings.last_items(window).filter(x => not x.is_nan())
+  if window - real.size > terms.most_filled or real.all(x => x == real[0]) { return none }
+  var recent = List<F64>()
+  for tick in readings.size - window..readings.size {
+    reach = readings[..tick + 1].last_items(terms.longest_gap + 1)
+    recent.push(try reach.last_where(x => not x.is_nan()))
+  }
+
   shifted = recent.map(x => x - recent[0])
   mean = math.sum(shifted) / F64(window)
   length = math.sum_of(shifted, x => (x - mean) * (x - mean)).sqrt()
@@ -60,18 +67,28 @@ fn is_explained(before: [Bond], events: [lockstep.Event], now: [Bond]) -> Bool {
     and now.all(bond => bond.ticks == (open.get(bond.pair)?.ticks else 0) + 1)
 }
 
-fn compare(upset: Upset, count: Size, window: Int, ticks: Int, threshold: F64) {
-  var watcher = Watcher.new(count, window, threshold), feed = Feed.new(upset, count, seed: window)
+fn compare(
+  upset: Upset,
+  count: Size,
+  window: Int,
+  ticks: Int,
+  threshold: F64,
+  terms: Terms = Terms {},
+) {
+  var watcher = terms.watcher(count, window, threshold), link = Link.new(terms, count)
+  var feed = Feed.new(upset, count, seed: window)
   var history = List.filled(count, List<F64>()), stops = 0
   for tick in 0..ticks {
-    readings = feed.read(tick)
+    var readings = feed.read(tick)
+    link.withhold(tick, edit readings)
     for id, reading in readings { history[id].push(reading) }
 
     before = copy watcher.bonds()
+    for late in link.deliver(tick, edit watcher) { history[late.id][late.tick] = late.reading }
     events = watcher.tick(readings).events
     stops += events.count(event => event is :stopped(_))
     if not is_explained(before, events, watcher.bonds()) { fail WrongEvents { upset, tick } }
-    shapes = history.map(one => normalized(one, window))
+    shapes = history.map(one => normalized(one, window, terms))
     if find_mismatch(watcher.bonds(), shapes, threshold) is some((pair, correlation)) {
       fail Mismatch { upset, tick, pair, correlation }
     }
@@ -80,11 +97,23 @@ fn compare(upset: Upset, count: Size, window: Int, ticks: Int, threshold: F64) {
   if stops < 100 { fail TooFewStops { upset, count: stops } }
 }
 
+// Filling alone, lateness alone, both, and long outages whose readings change much of a window.
+const lossy: List<Terms> = [
+  Terms { loss: 0.02, longest_outage: 3, longest_gap: 3, most_filled: 7 },
+  Terms { loss: 0.002, lateness: 3 },
+  Terms { loss: 0.005, longest_outage: 4, longest_gap: 2, most_filled: 5, lateness: 8 },
+  Terms { loss: 0.0003, longest_outage: 110, longest_gap: 119, most_filled: 119, lateness: 40 },
+]
+
 fn main() {
   for upset in Upset.all {
     compare(upset, count: 360, window: 121, ticks: 700, threshold: 0.9)
     for threshold in [0.6, 0.99] {
       compare(upset, count: 144, window: 70, ticks: 500, threshold)
+    }
+
+    for terms in lossy {
+      compare(upset, count: 240, window: 121, ticks: 500, threshold: 0.9, terms)
     }
   }
 
