@@ -30,11 +30,7 @@ pub type Backlog {
   claim @streak.window == @filler.window
   claim identical(@streak.readings, filler.filled(@filler.readings, @filler.longest_gap))
 
-  claim every method {
-    @lateness == old @lateness
-      and @filler.window == old @filler.window
-      and @filler.longest_gap == old @filler.longest_gap
-  }
+  claim every method { @lateness == old @lateness and @filler.is_like(old @filler) }
 
 pub fn Backlog.new(window: Window, longest_gap: Size, lateness: Size) -> Backlog {
   claim result.lateness == lateness and result.readings().is_empty() and not result.has_late
@@ -52,6 +48,24 @@ pub fn Backlog.add(edit self, reading: F64) {
 }
 
 pub fn Backlog.add_late(edit self, ticks_back: Int, reading: F64) fails BadLateReading {
+  spec before = (old self).readings()
+
+  claim if not (1 <= ticks_back <= min(@lateness, before.size)) {
+    fails :out_of_reach
+  } else if not reading.is_finite() {
+    fails :missing
+  } else if before[before.size - ticks_back].is_finite() {
+    fails :already_given
+  } else {
+    succeeds and identical(@readings(), before.with_item_at(before.size - ticks_back, reading))
+  }
+
+  claim if fails {
+    identical(self, old self)
+  } else {
+    @has_late and identical(@filler, old @filler)
+  }
+
   if not (1 <= ticks_back <= @recent.size) { fail :out_of_reach }
   if not reading.is_finite() { fail :missing }
   at = @recent.size - ticks_back
@@ -62,10 +76,32 @@ pub fn Backlog.add_late(edit self, ticks_back: Int, reading: F64) fails BadLateR
 
 // Returns a filler that has had all the readings, and what it made of the recent ones.
 pub fn Backlog.replay(self) -> (Filler, List<F64>) {
+  claim result.0.is_like(@filler) and identical(result.0.readings, @readings())
+  claim result.1.size == min(@lateness, @readings().size)
+  claim identical(@streak.readings + result.1, filler.filled(@readings(), @filler.longest_gap))
+
   var again = @filler, values = List<F64>()
-  for reading in @recent { values.push(again.add(reading)) }
+  for at, reading in @recent {
+    invariant again.is_like(@filler) and values.size == at
+    invariant identical(again.readings, @filler.readings + @recent.items()[..at])
+    invariant identical(
+      @streak.readings + values,
+      filler.filled(again.readings, @filler.longest_gap),
+    )
+
+    values.push(again.add(reading))
+  }
+
   (again, values)
 }
 
 // All of the series' readings, with the late ones in their places.
 pub spec fn Backlog.readings(self) -> [F64] { @filler.readings + @recent.items() }
+
+// Whether another filler has had the same readings, apart from late ones since the last tick.
+pub spec fn Backlog.trails(self, ahead: Filler) -> Bool {
+  ahead.is_like(@filler)
+    and ahead.readings.size == @readings().size
+    and identical(@filler.readings, ahead.readings[..@filler.readings.size])
+    and (@has_late or identical(@readings(), ahead.readings))
+}

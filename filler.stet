@@ -29,7 +29,7 @@ pub type Filler {
   claim every tick in @last_lost + 1..@ticks { not stays_missing(@readings, tick, @longest_gap) }
   claim @fills.items() == fills_between(@readings, @ticks - @window, @ticks, @longest_gap)
 
-  claim every method { @window == old @window and @longest_gap == old @longest_gap }
+  claim every method { @is_like(old self) }
 
 pub fn Filler.new(window: Window, longest_gap: Size) -> Filler {
   claim result.window == window and result.longest_gap == longest_gap
@@ -79,6 +79,10 @@ pub fn Filler.status(self, most_filled: Size) -> Status {
 
 // The claims above are written in these terms.
 
+pub spec fn Filler.is_like(self, other: Filler) -> Bool {
+  @window == other.window and @longest_gap == other.longest_gap
+}
+
 // The status that a series should have, given all of its readings so far.
 pub spec fn status_of(readings: [F64], window: Int, longest_gap: Int, most_filled: Int) -> Status {
   start = readings.size - window
@@ -89,6 +93,27 @@ pub spec fn status_of(readings: [F64], window: Int, longest_gap: Int, most_fille
   }
 
   if are_real_ones_equal(readings, start) { :constant } else { :varying }
+}
+
+// What it takes for a series to be paired, said without the terms above. Few enough readings in its
+// window are missing, none of them is too long after a real one, and two real ones differ.
+pub spec fn is_fit_to_pair(
+  readings: [F64],
+  window: Int,
+  longest_gap: Int,
+  most_filled: Int,
+) -> Bool {
+  (start, end) = (readings.size - window, readings.size)
+  0 <= start <= end
+    and range_list(start, end).count(tick => not readings[tick].is_finite()) <= most_filled
+    and (every tick in start..end {
+      any real in max(tick - longest_gap, 0)..tick + 1 { readings[real].is_finite() }
+    })
+    and any a in start..end {
+      any b in start..end {
+        readings[a].is_finite() and readings[b].is_finite() and readings[a] != readings[b]
+      }
+    }
 }
 
 pub spec fn are_real_ones_equal(readings: [F64], start: Int) -> Bool {

@@ -102,8 +102,20 @@ pub fn History.exchange(edit self, edit readings: [F64]) {
   @filled += 1
 }
 
-// Replaces a series' reading from `age` ticks before its latest.
-pub fn History.revise(edit self, id: Size, age: Size, reading: F64) {
+// Replaces a series' latest readings, from the oldest of them on.
+pub fn History.revise(edit self, id: Size, readings: [F64]) {
+  proved require id < @series_count() and readings.size <= @window
+
+  claim @is_revised(old self, id, readings, readings.size)
+
+  for at, reading in readings {
+    invariant @is_revised(old self, id, readings, at)
+
+    @set(id, readings.size - 1 - at, reading)
+  }
+}
+
+fn History.set(edit self, id: Size, age: Size, reading: F64) {
   proved require id < @series_count() and age < @window
 
   claim @series_count() == (old self).series_count() and @window == old @window
@@ -350,6 +362,23 @@ pub spec fn History.has_runs(self, id: Int, runs: Runs) -> Bool {
   runs.equal <= runs.present <= @window
     and (every age in 0..runs.present { @recent(id, age).is_finite() })
     and every age in 0..runs.equal { @recent(id, age) == @recent(id, 0) }
+}
+
+// Whether this is as it was, but for the first `done` of a series' new latest readings.
+pub spec fn History.is_revised(self, before: History, id: Int, readings: [F64], done: Int) -> Bool {
+  @series_count() == before.series_count()
+    and @window == before.window
+    and @position() == before.position()
+    and every other in 0..@series_count() {
+      every age in 0..@window {
+        at = readings.size - 1 - age
+        if other == id and 0 <= at < min(done, readings.size) {
+          if readings[at].is_finite() { @recent(id, age) == readings[at] }
+        } else {
+          identical(@recent(other, age), before.recent(other, age))
+        }
+      }
+    }
 }
 
 spec fn History.slot_of(self, age: Int) -> Int {

@@ -80,10 +80,10 @@ test "a flat series shares its room until a revision changes a reading" {
     var readings: List<F64> = [7.0]
     history.take_tick(edit readings, [Runs { present: streak.present, equal: streak.equal }])
     streak.add(7.0)
-    history.revise(0, min(tick, 100), 7.0)
+    history.revise(0, List.filled(min(tick, 100), 7.0))
   }
 
   expect history.chunks.place_count <= 3 + 1
-  history.revise(0, 100, 8.0)
+  history.revise(0, [8.0] + List.filled(100, 7.0))
   expect history.latest(0, 200) == List.filled_by(200, at => if at == 99 { 8.0 } else { 7.0 })
 }

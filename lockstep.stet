@@ -4,6 +4,7 @@
 pub module
 
 import ./backlog
+import ./filler
 import ./intake { Intake, Limits }
 import ./ledger { Cutoff, Ledger }
 import ./search { Search }
@@ -79,6 +80,10 @@ pub type Watcher {
   claim every method { identical(@threshold, old @threshold) }
   claim @cutoff == cutoff_for(@threshold) and @search.cutoff == @cutoff
 
+  // So do the limits. The windows have the series' readings, filled as those allow.
+  claim every method { @intake.limits == old @intake.limits }
+  claim @intake.feeds(@windows)
+
   // The search's indexes are all in range.
   claim @search.is_for(@windows.series.size, @windows.size)
 
@@ -87,6 +92,11 @@ pub type Watcher {
     bond.pair.second < @windows.series.size
       and @status(bond.pair.first) == :varying
       and @status(bond.pair.second) == :varying
+  }
+
+  // Nor is one with more or longer filling than was allowed, or whose real readings are all equal.
+  claim every bond in @bonds() {
+    @is_fit_to_pair(bond.pair.first) and @is_fit_to_pair(bond.pair.second)
   }
 
   // A bond's correlation reaches the threshold, apart from rounding, with its direction's sign.
@@ -122,7 +132,10 @@ pub fn Watcher.new(
       and result.threshold == threshold
       and result.bonds().is_empty()
       and result.ledger.reported.is_empty()
-      and every one in result.windows.series { one.streak.readings.is_empty() }
+      and result.intake.limits.longest_gap == longest_gap
+      and result.intake.limits.most_filled == most_filled
+      and result.intake.limits.lateness == lateness
+      and every id in 0..series_count { result.given(id).is_empty() }
   }
 
   if series_count < 0 { fail :negative_series_count }
@@ -134,11 +147,12 @@ pub fn Watcher.new(
   if not (0 <= most_filled <= window - 2) { fail :most_filled_out_of_range }
   if not (0 <= lateness <= window - 2) { fail :lateness_out_of_range }
   cutoff = cutoff_for(threshold)
+  windows = Windows.new(series_count, window, is_revisable: lateness > 0)
   Watcher {
     threshold: proof_only(threshold),
     cutoff,
-    intake: Intake.new(series_count, window, Limits { longest_gap, most_filled, lateness }),
-    windows: Windows.new(series_count, window, is_revisable: lateness > 0),
+    intake: Intake.new(windows, Limits { longest_gap, most_filled, lateness }),
+    windows,
     search: Search.new(window, cutoff),
     ledger: Ledger.new(),
   }
@@ -156,11 +170,12 @@ pub fn Watcher.tick(edit self, readings: [F64]) -> Report fails WrongReadingCoun
   claim fails == (readings.size != old @windows.series.size)
   claim if fails { identical(self, old self) }
 
-  // Each series gets its own reading.
+  // Each series gets its own reading, and the late ones now count.
   claim @windows.size == old @windows.size and @windows.series.size == old @windows.series.size
   claim if succeeds {
-    every id, one in @windows.series {
-      identical(one.streak.readings, (old @windows.series)[id].streak.readings + [readings[id]])
+    every id, reading in readings {
+      identical(@given(id), (old self).given(id) + [reading])
+        and identical(@counted(id), @given(id))
     }
   }
 
@@ -178,6 +193,19 @@ pub fn Watcher.tick(edit self, readings: [F64]) -> Report fails WrongReadingCoun
 
   claim if succeeds {
     every id in result.constant + result.incomplete { id < @windows.series.size }
+  }
+
+  // So are just the series that aren't incomplete and have filled readings, each with how many.
+  claim if succeeds {
+    intake.is_in_order(result.filled) and every one in result.filled {
+      one.series < readings.size and one.count == @intake.listed_count(@windows, one.series) > 0
+    }
+  }
+
+  claim if succeeds {
+    every id in 0..readings.size {
+      if @intake.listed_count(@windows, id) > 0 { intake.has_series(result.filled, id) }
+    }
   }
 
   // The events are all that's added to the watcher's record. They're in order of pair, and hold
@@ -202,6 +230,17 @@ pub fn Watcher.tick(edit self, readings: [F64]) -> Report fails WrongReadingCoun
   }
 
   filled = @intake.feed(edit @windows, readings)
+  prove every id in 0..readings.size {
+    if @status(id) == :varying { @is_fit_to_pair(id) }
+  } by {
+    filler.varies_only_if_fit(
+      @counted(id),
+      @windows.size,
+      @intake.limits.longest_gap,
+      @intake.limits.most_filled,
+    )
+  }
+
   events = @ledger.update(@windows.steps, @search.advance(@windows), @cutoff)
   @search.follow_stops(events, @windows)
   Report {
@@ -216,8 +255,31 @@ pub fn Watcher.tick(edit self, readings: [F64]) -> Report fails WrongReadingCoun
 // on, it's as if the reading had come on time.
 pub fn Watcher.give_late(edit self, series: Int, ticks_back: Int, reading: F64)
     fails BadLateReading {
+  spec before = (old self).given(series)
+
+  claim if not (0 <= series < @windows.series.size) {
+    fails :no_such_series
+  } else if not (1 <= ticks_back <= min(@intake.limits.lateness, before.size)) {
+    fails :out_of_reach
+  } else if not reading.is_finite() {
+    fails :missing
+  } else if before[before.size - ticks_back].is_finite() {
+    fails :already_given
+  } else {
+    succeeds and identical(@given(series), before.with_item_at(before.size - ticks_back, reading))
+  }
+
+  claim if fails { identical(self, old self) }
+
+  // No other series gets it, and the bonds and the record of events stay as they are.
+  claim every id in 0..@windows.series.size {
+    id == series or identical(@given(id), (old self).given(id))
+  }
+
+  claim identical(@windows, old @windows) and identical(@ledger, old @ledger)
+
   if not (0 <= series < @windows.series.size) { fail :no_such_series }
-  @intake.add_late(series, ticks_back, reading)
+  @intake.add_late(@windows, series, ticks_back, reading)
 }
 
 // The bonds that held at the latest tick, in order of pair.
@@ -235,9 +297,18 @@ fn with_status(all: [streak.Status], status: streak.Status) -> List<Size> {
   ids
 }
 
-// The status that a series should have, going by all the readings that it has been given.
-spec fn Watcher.status(self, id: Int) -> streak.Status {
-  streak.status_of(@windows.series[id].streak.readings, @windows.size)
+// All the readings that a series has been given, with the late ones in their places.
+spec fn Watcher.given(self, id: Int) -> [F64] { @intake.given(@windows, id) }
+
+// The same, as they stood at the latest tick.
+spec fn Watcher.counted(self, id: Int) -> [F64] { @intake.counted(@windows, id) }
+
+// The status that a series should have, going by those.
+spec fn Watcher.status(self, id: Int) -> streak.Status { @intake.status(@windows, id) }
+
+spec fn Watcher.is_fit_to_pair(self, id: Int) -> Bool {
+  limits = @intake.limits
+  filler.is_fit_to_pair(@counted(id), @windows.size, limits.longest_gap, limits.most_filled)
 }
 
 spec fn is_ascending(ids: [Size]) -> Bool {

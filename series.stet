@@ -48,7 +48,9 @@ pub type Windows {
 
 pub fn Windows.new(count: SeriesCount, size: Window, is_revisable: Bool = false) -> Windows {
   claim result.size == size and result.series.size == count and result.is_revisable == is_revisable
-  claim every one in result.series { one.streak.readings.is_empty() }
+  claim every id, one in result.series {
+    one.streak.readings.is_empty() and result.statuses[id] == :incomplete
+  }
 
   // Only windows of tens of gigabytes need more shards, so that each can count its chunks.
   shard_size = min(max(count.ceil_div(most_shards), least_shard), most_chunks / size)
@@ -227,13 +229,18 @@ pub fn Windows.revise(edit self, id: Size, earlier: Streak, readings: [F64]) {
   claim every other, one in @series { other == id or identical(one, (old @series)[other]) }
 
   var streak = earlier
-  edit history = @histories[id / @shard_size]
   for at, reading in readings {
+    invariant streak.window == @size
+      and identical(streak.readings, earlier.readings + readings[..at])
+
     streak.add(reading)
-    history.revise(id % @shard_size, readings.size - 1 - at, reading)
   }
 
+  spec before = self
+  proof has_history(self, id)
+  @histories[id / @shard_size].revise(id % @shard_size, readings)
   (@series[id], @statuses[id], @steps[id]) = (Series { streak, sums: none }, :incomplete, step.idle)
+  proof remembers_revised(before, @histories[id / @shard_size], @series, id, readings)
 }
 
 // A series' latest readings, from the oldest of them on. None of them may be missing.

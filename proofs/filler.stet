@@ -46,3 +46,56 @@ proof fn slides_fills(earlier: [F64], reading: F64, window: Int, longest_gap: In
 
   prove every one in staying { one > tick - window }
 }
+
+pub proof fn keeps_filled(earlier: [F64], readings: [F64], longest_gap: Int) {
+  require earlier.size <= readings.size and identical(earlier, readings[..earlier.size])
+
+  claim identical(filled(earlier, longest_gap), filled(readings, longest_gap)[..earlier.size])
+
+  keeps_sources(earlier, readings)
+}
+
+// Whether a longest gap of 0 leaves the readings and their status as they are.
+pub spec fn is_as_unfilled(readings: [F64], window: Window, most_filled: Int) -> Bool {
+  identical(filled(readings, 0), readings)
+    and fill_count(readings, window, 0) == 0
+    and status_of(readings, window, 0, most_filled) == streak.status_of(readings, window)
+}
+
+pub proof fn fills_nothing(readings: [F64], window: Window, most_filled: Size) {
+  claim is_as_unfilled(readings, window, most_filled)
+
+  prove every tick in 0..readings.size {
+    stays_missing(readings, tick, 0) == not readings[tick].is_finite()
+  }
+}
+
+// The filled window of a varying series is whole, and isn't constant.
+pub proof fn varies_when_filled(
+  readings: [F64],
+  window: Window,
+  longest_gap: Size,
+  most_filled: Size,
+) {
+  spec values = filled(readings, longest_gap)
+
+  claim if status_of(readings, window, longest_gap, most_filled) == :varying {
+    streak.status_of(values, window) == :varying
+  }
+
+  prove every tick in 0..readings.size {
+    (stays_missing(readings, tick, longest_gap) or values[tick].is_finite())
+      and if readings[tick].is_finite() { values[tick] == readings[tick] }
+  }
+}
+
+pub proof fn varies_only_if_fit(
+  readings: [F64],
+  window: Window,
+  longest_gap: Size,
+  most_filled: Size,
+) {
+  claim if status_of(readings, window, longest_gap, most_filled) == :varying {
+    is_fit_to_pair(readings, window, longest_gap, most_filled)
+  }
+}

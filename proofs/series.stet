@@ -28,3 +28,39 @@ proof fn has_one_more(
 
   claim has_readings(history, id, now)
 }
+
+// A revision of one series leaves each history with its own series' readings.
+proof fn remembers_revised(
+  before: Windows,
+  history: History,
+  series: [Series],
+  id: Size,
+  readings: [F64],
+) {
+  spec (size, shard, within) = (before.shard_size, id / before.shard_size, id % before.shard_size)
+
+  require id < series.size and series.size == before.series.size and shard < before.histories.size
+  require history.is_revisable and before.is_revisable
+  require history.is_revised(before.histories[shard], within, readings, readings.size)
+  require every other, one in series { other == id or identical(one, before.series[other]) }
+  require series[id].streak.window == before.size
+  require is_revision(series[id].streak.readings, before.series[id].streak.readings, readings)
+
+  claim remembers(history, shard_of(series, shard, size))
+  claim every k, one in before.histories { k == shard or remembers(one, shard_of(series, k, size)) }
+
+  has_history(before, id)
+  prove has_readings(history, within, series[id].streak)
+  prove every k, one in shard_of(series, shard, size) {
+    k == within or has_readings(before.histories[shard], k, one.streak)
+  }
+
+  prove every k in 0..before.histories.size {
+    k == shard or identical(shard_of(series, k, size), shard_of(before.series, k, size))
+  }
+}
+
+// Whether some readings are as they were, but for the latest.
+spec fn is_revision(now: [F64], was: [F64], latest: [F64]) -> Bool {
+  latest.size <= was.size and identical(now, was[..was.size - latest.size] + latest)
+}
