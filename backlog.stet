@@ -82,7 +82,6 @@ pub fn Backlog.replay(self) -> (Filler, List<F64>) {
 
   var again = @filler, values = List<F64>()
   for at, reading in @recent {
-    invariant again.is_like(@filler) and values.size == at
     invariant identical(again.readings, @filler.readings + @recent.items()[..at])
     invariant identical(
       @streak.readings + values,

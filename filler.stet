@@ -44,7 +44,6 @@ pub fn Filler.add(edit self, reading: F64) -> F64 {
   claim identical(filled(@readings, @longest_gap), filled(old @readings, @longest_gap) + [result])
 
   proof slides_fills(@readings, reading, @window, @longest_gap)
-  proof fills_one_more(@readings, reading, @longest_gap)
   tick = @ticks
   @ticks += 1
   @readings = proof_only(@readings + [reading])

@@ -139,9 +139,9 @@ fn catch_up(
   claim every id in backlogs.size..fillers.size { identical(fillers[id], (old fillers)[id]) }
 
   for id, edit one in backlogs {
-    invariant windows.size == old windows.size and windows.series.size == readings.size
-    invariant windows.is_revisable == old windows.is_revisable
     invariant every k in 0..fillers.size { has_filled(windows.series[k].streak, fillers[k]) }
+
+    // The series that are done have had their late readings, and the others are untouched.
     invariant every k in 0..id {
       is_caught_up(backlogs[k], (old backlogs)[k], fillers[k], readings[k])
     }

@@ -197,8 +197,6 @@ simd fn add_to_shard(
 
   // This is apart from that loop, so that the loop has no calls.
   for id in 0..if is_any_broken { series.size } else { 0 } {
-    invariant every k, one in series { is_fed(one, (old series)[k], readings[k]) }
-
     if steps[id].is_broken() {
       series[id].sums = Sums.of(history.latest(id, history.window))
     }

@@ -10,17 +10,6 @@ proof fn keeps_sources(earlier: [F64], readings: [F64]) {
   }
 }
 
-proof fn fills_one_more(earlier: [F64], reading: F64, longest_gap: Int) {
-  spec readings = earlier + [reading]
-
-  claim identical(
-    filled(readings, longest_gap),
-    filled(earlier, longest_gap) + [filled(readings, longest_gap)[earlier.size]],
-  )
-
-  keeps_sources(earlier, readings)
-}
-
 // A window's fills lose the tick that leaves it, and gain the one that enters.
 proof fn slides_fills(earlier: [F64], reading: F64, window: Int, longest_gap: Int) {
   spec (readings, tick) = (earlier + [reading], earlier.size)
@@ -51,8 +40,6 @@ pub proof fn keeps_filled(earlier: [F64], readings: [F64], longest_gap: Int) {
   require earlier.size <= readings.size and identical(earlier, readings[..earlier.size])
 
   claim identical(filled(earlier, longest_gap), filled(readings, longest_gap)[..earlier.size])
-
-  keeps_sources(earlier, readings)
 }
 
 // Whether a longest gap of 0 leaves the readings and their status as they are.
@@ -64,10 +51,6 @@ pub spec fn is_as_unfilled(readings: [F64], window: Window, most_filled: Int) ->
 
 pub proof fn fills_nothing(readings: [F64], window: Window, most_filled: Size) {
   claim is_as_unfilled(readings, window, most_filled)
-
-  prove every tick in 0..readings.size {
-    stays_missing(readings, tick, 0) == not readings[tick].is_finite()
-  }
 }
 
 // The filled window of a varying series is whole, and isn't constant.
@@ -77,15 +60,8 @@ pub proof fn varies_when_filled(
   longest_gap: Size,
   most_filled: Size,
 ) {
-  spec values = filled(readings, longest_gap)
-
   claim if status_of(readings, window, longest_gap, most_filled) == :varying {
-    streak.status_of(values, window) == :varying
-  }
-
-  prove every tick in 0..readings.size {
-    (stays_missing(readings, tick, longest_gap) or values[tick].is_finite())
-      and if readings[tick].is_finite() { values[tick] == readings[tick] }
+    streak.status_of(filled(readings, longest_gap), window) == :varying
   }
 }
 

@@ -50,7 +50,6 @@ proof fn remembers_revised(
   claim every k, one in before.histories { k == shard or remembers(one, shard_of(series, k, size)) }
 
   has_history(before, id)
-  prove has_readings(history, within, series[id].streak)
   prove every k, one in shard_of(series, shard, size) {
     k == within or has_readings(before.histories[shard], k, one.streak)
   }
