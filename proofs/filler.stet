@@ -2,11 +2,26 @@
 part of filler
 
 // What comes later doesn't change how a reading is filled.
-proof fn keeps_sources(earlier: [F64], readings: [F64]) {
-  require earlier.size <= readings.size and identical(earlier, readings[..earlier.size])
+proof fn keeps_source(earlier: [F64], readings: [F64], tick: Int) {
+  require tick < earlier.size <= readings.size and identical(earlier, readings[..earlier.size])
 
-  claim every tick: Int {
-    if tick < earlier.size { source_of(readings, tick) == source_of(earlier, tick) }
+  claim source_of(readings, tick) == source_of(earlier, tick)
+
+  if tick >= 0 { keeps_source(earlier, readings, tick - 1) }
+}
+
+proof fn keeps_fills(earlier: [F64], readings: [F64], start: Int, end: Int, longest_gap: Int) {
+  require end <= earlier.size <= readings.size and identical(earlier, readings[..earlier.size])
+  decreases end - start
+
+  claim fills_between(readings, start, end, longest_gap)
+    == fills_between(earlier, start, end, longest_gap)
+
+  // An importer's release doesn't get proofs/found, so this induction is spelled out.
+  if start < end {
+    keeps_source(earlier, readings, end - 1)
+    keeps_fills(earlier, readings, start, end - 1, longest_gap)
+    prove range_list(start, end) == range_list(start, end - 1) + [end - 1]
   }
 }
 
@@ -22,8 +37,7 @@ proof fn slides_fills(earlier: [F64], reading: F64, window: Int, longest_gap: In
       + (if is_filled(readings, tick, longest_gap) { [tick] } else { [] })
 
   spec staying = fills_between(earlier, tick + 1 - window, tick, longest_gap)
-  keeps_sources(earlier, readings)
-  prove fills_between(readings, tick + 1 - window, tick, longest_gap) == staying
+  keeps_fills(earlier, readings, tick + 1 - window, tick, longest_gap)
   prove range_list(tick - window, tick) == [tick - window] + range_list(tick + 1 - window, tick)
   prove range_list(tick + 1 - window, tick + 1) == range_list(tick + 1 - window, tick) + [tick]
   prove before
