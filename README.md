@@ -1,7 +1,7 @@
 # lockstep
 A Stet package that finds strongly correlated pairs among thousands of live series, without comparing every pair. You give it one reading of each series at each tick. It reports the pairs that start or stop moving together or in opposition, and how long each bond has lasted.
 
-Add it to your program with `stet add DIR local/lockstep`, where DIR is this folder. That takes a few seconds. Your first `stet release` after that takes about two minutes longer, as it proves again that the package's indexes and sums are safe.
+Add it to your program with `stet add DIR local/lockstep`, where DIR is this folder. That takes a few seconds. Your first `stet release` after that takes about two minutes longer, as it proves again what the package's functions require of each other. `stet add` counts some guards as unproved, since it skips the proofs that rule them out.
 
 ```stet
 import local/lockstep { Watcher }
@@ -30,15 +30,65 @@ demo/main.stet is a longer example. Build it with `stet build demo/main.stet -o 
 ## The calls
 | Call | What it does |
 |-|-|
-| `Watcher.new(series_count, window, threshold)` | Fails with `BadSetting` if the count is negative, the window is under 2 ticks, either is over 2³¹, or the threshold isn't above 0 and at most 1. |
+| `Watcher.new(series_count, window, threshold)` | Fails with `BadSetting` if the count is negative, the window is under 2 ticks, either is over 2³¹, or the threshold isn't above 0 and at most 1. It also takes the limits `longest_gap`, `most_filled` and `lateness`, which are 0 unless you set them. It fails too if one isn't from 0 to the window less 2. |
 | `watcher.tick(readings)` | Takes an `F64` for each series, and returns a `Report`. It fails with `WrongReadingCount` if there are too many or too few. |
+| `watcher.give_late(series, ticks_back, reading)` | Takes a reading for an earlier tick, where 1 is the latest. It fails with `BadLateReading`, as below. |
 | `watcher.bonds()` | Returns the bonds that held at the latest tick, in order of pair. |
 
 - A series is known by its position in `readings`. Pass `lockstep.missing` for a reading that didn't arrive. Any NaN or infinity counts as missing.
-- A pair is bonded while Pearson's correlation of its last `window` readings is at least `threshold` (`:together`), or at most `-threshold` (`:opposed`). Within 1e-9 of the threshold, rounding may decide.
+- A pair is bonded while Pearson's correlation of its last `window` readings, as they're filled, is at least `threshold` (`:together`), or at most `-threshold` (`:opposed`). Within 1e-9 of the threshold, rounding may decide.
 - A `Bond` has a `pair`, a `direction`, its latest `correlation`, and the number of `ticks` in a row at which it has held.
 - A `Report` has `events`, each `:started(bond)` or `:stopped(bond)`, in order of pair. A stop has the bond as it last held. A pair that changes direction stops and then starts in one tick.
-- A `Report` also lists the series that can't be paired at that tick. One is `incomplete` if its window hasn't filled or has a missing reading, and otherwise `constant` if its readings there are all equal.
+- A `Report` also lists the series that can't be paired at that tick. One is `incomplete` if it has had fewer ticks than the window, if a reading there stays missing, or if more than `most_filled` there are filled. Otherwise it's `constant` if its real readings there are all equal.
+- A `Report`'s `filled` has each `series` that isn't incomplete and has filled readings in its window, with their `count`. All three lists are in ascending order.
+
+## Lost and late readings
+With no limits set, one lost reading keeps a series out for a whole window. The limits let it stay in.
+
+```stet
+import local/lockstep { Watcher }
+
+fn main() {
+  var watcher =
+    Watcher.new(2, window: 5, threshold: 0.9, longest_gap: 1, most_filled: 1, lateness: 2)
+  for x in [1.0, 2.0, 3.0, 4.0, 5.0] { _ = watcher.tick([x, x]) }
+
+  // Series 1's reading is lost, so it's filled with 5, which misses the spike.
+  report = watcher.tick([20.0, lockstep.missing])
+  for one in report.filled { Console.print("series {one.series} has {one.count} filled") }
+  Console.print("bonds: {watcher.bonds().size}")
+
+  watcher.give_late(series: 1, ticks_back: 1, reading: 20.0) catch reason {
+    Log.line("a late reading was refused: {reason}")
+  }
+
+  _ = watcher.tick([7.0, 7.0])
+  Console.print("bonds: {watcher.bonds().size}")
+}
+```
+```text
+series 1 has 1 filled
+bonds: 0
+bonds: 1
+```
+
+**Filling.** A reading is *real* if it isn't missing. A missing one is *filled* with its series' last real reading before it, if that came at most `longest_gap` ticks earlier, even from outside the window. Otherwise it stays missing. Set `most_filled` too, since at 0 any fill makes a series incomplete.
+
+**Filling can mislead,** as a fill is a guess that the series stood still.
+- It can hide a bond. A spike or a turn in the gap is missed, as above, and fills weaken the correlations of a noisy or fast series.
+- It can make one up. Series that lose the same ticks, as when they share a host, stand still and then jump together. If each had an outlier just before the gap, that's repeated through it.
+- A series that has ended can keep its bonds for up to `longest_gap` more ticks.
+
+So keep both limits small beside the window, and look in `filled` before you trust a bond.
+
+**Late readings.** Between ticks you can give many, in any order. From the next tick on, all is as if they had come on time, including the fills after them. The past isn't rewritten: nothing is reported, and the bonds stay as they are until that tick. A bond that had stopped then starts anew, and one that still holds goes on. A refusal changes nothing, and is for the first of these reasons that applies.
+
+| `BadLateReading` | When |
+|-|-|
+| `:no_such_series` | There's no such series. |
+| `:out_of_reach` | It's under 1 tick back, more than `lateness` back, or before the first tick. |
+| `:missing` | The reading is itself missing. |
+| `:already_given` | The series has a real reading for that tick, whether on time or late. |
 
 ## How it works
 1. Each series keeps sliding sums, and adds them up afresh before rounding errors can matter, as after a spike (series.stet, sums.stet). Those errors don't grow with the window (long_sum.stet). Its readings are kept in chunks from a pool (history.stet, chunks.stet). They give three numbers a tick, which carry any known correlation to the next tick (step.stet). That's how the bonds are kept up (ledger.stet).
@@ -46,6 +96,7 @@ demo/main.stet is a longer example. Build it with `stet build demo/main.stet -o 
 3. The survey sums each series up by its sixteen lowest frequencies (summary.stet), and places it on a grid (grid.stet). Neighbors on the grid form a patch of sixteen. Patches that are near each other are screened by their summaries, and then by rough samples (block.stet).
 4. The pairs that remain are carried roughly (strips.stet), and are compared in full when they come close to the threshold (scout.stet).
 5. A series that does what the survey didn't allow for, such as spiking or coming back from a gap, is screened again at once.
+6. Readings are filled on their way to the windows (intake.stet, filler.stet). Those that a late one could still change are kept as they were given, and are run through again if it does (backlog.stet). That series is then summed up afresh, and screened again (patch.stet).
 
 With up to about a hundred series, or 256 if the window is very short, it's quicker to carry every pair, and there are no surveys.
 
@@ -60,6 +111,16 @@ bench/fleet runs a made-up fleet's metrics at a threshold of 0.9. Build it with 
 | 20,000 | 360 | 460 | 954,725 | 0.61 s | 1.7 s | 196 MB |
 | 5,000 | 3,600 | 4,200 | 23,589 | 0.22 s | 0.38 s | 154 MB |
 
+The first fleet can also lose readings, as in `tmp/fleet 5000 360 0.9 2000 0.01 5 36 1`. Those last numbers are the share that's lost and the three limits, and with a lateness each lost reading comes that late. These are the mean milliseconds a tick once the windows are full, with a longest gap of 5 and 36 most filled.
+
+| Readings | Bonds at the end | A tick | On one core |
+|-|-:|-:|-:|
+| None are lost | 68,724 | 0.42 | 1.0 |
+| 1% are lost | 68,714 | 0.49 | 1.0 |
+| 1% come a tick late | 68,725 | 1.1 | 3.3 |
+
+A fill costs little more than a real reading. But at the tick after a late reading, its series' whole window is read again, for itself and for each pair that's nearly bonded. So that cost grows with the window: at 3,600, with 360 most filled, a tick takes 0.4 ms at 1% loss, and 4 ms if those readings come late.
+
 bench/main.stet gives the mean milliseconds a tick on three other kinds of series, as in `tmp/bench 5000 256 0.9`.
 
 | Series | Window | Threshold | Random walks | Noisy cycles | Pure noise |
@@ -70,25 +131,28 @@ bench/main.stet gives the mean milliseconds a tick on three other kinds of serie
 | 5,000 | 3,600 | 0.95 | 0.40 | 0.16 | 0.11 |
 | 20,000 | 256 | 0.95 | 4.0 | 1.3 | 1.8 |
 
-A survey's time grows with the square of the number of series, and every tick's with the number of bonds. A short window or a low threshold means more surveys, and at 0.9 a window under 17 ticks has one at every tick. A watcher takes up to 10 bytes for each reading in its windows, and less for series that are flat or have gaps. It also needs about 1 KB for each series, and about 100 bytes for each bond, counting the pairs that are nearly bonded. Series that are dying away cost more, as their pairs with each other are followed even if they're unrelated: 3,000 of them among 30,000 took another 135 MB.
+A survey's time grows with the square of the number of series, and every tick's with the number of bonds. A short window or a low threshold means more surveys, and at 0.9 a window under 17 ticks has one at every tick. A watcher takes up to 10 bytes for each reading in its windows, and less for series that are flat or have gaps. It also needs about 1 KB for each series, and about 100 bytes for each bond, counting the pairs that are nearly bonded. Series that are dying away cost more, as their pairs with each other are followed even if they're unrelated: 3,000 of them among 30,000 took another 135 MB. Each filled reading in a window takes up to 16 bytes more, or twice that with a lateness. A lateness also takes up to 16 bytes a series for each of its ticks, and series with gaps then save no room.
 
 ## What's proved
 These hold for any settings and readings, however long a watcher runs. The claims are on `Watcher` and its methods in lockstep.stet, unless another file is named.
-- Each pair's events go start, stop, start, stop, over the watcher's whole life. `bonds()` has just the pairs whose last event is a start, in order of pair, and none twice.
+- Each pair's events go start, stop, start, stop, over the watcher's whole life, whatever late readings it's given. `bonds()` has just the pairs whose last event is a start, in order of pair, and none twice.
 - A tick's events are in order of pair. Its stops hold just the bonds that didn't go on, exactly as `bonds()` had them at the tick before. Its starts hold just the new ones, exactly as `bonds()` has them now.
 - A bond's `ticks` is one more than at the tick before, or 1 if it's new or has changed direction.
-- A series is listed as constant or incomplete exactly when its last `window` readings make it so, and is then in no bond. Both lists are in ascending order.
-- The threshold stays as it was set. A bond's `correlation` has the sign of its direction, and its size is at most 1, and at least the threshold less 2e-10.
-- Just the settings and ticks described above are refused, and a refused tick changes nothing.
+- A series is listed as constant or incomplete exactly when its readings and the limits make it so, and is then in no bond. Just the right series are listed as filled, with the right counts. The three lists are in ascending order.
+- No bonded series has more than `most_filled` missing readings in its window, or one that's more than `longest_gap` ticks after a real one. Two of its real readings there differ.
+- A late reading that's accepted takes the place of just that missing one, and leaves the bonds as they are. From the next tick on, the windows, fills and statuses are those of the readings with it in its place.
+- The threshold and the limits stay as they were set. A bond's `correlation` has the sign of its direction, and its size is at most 1, and at least the threshold less 2e-10.
+- Just the settings, ticks and late readings described above are refused, and a late reading is refused for the first reason that applies. A refused tick or late reading changes nothing.
 - The ledger bonds every pair that it's handed, and leaves no bonded pair unbonded while the correlation that it carries for it reaches the threshold (ledger.stet).
-- The readings that are kept of a series, and read back, equal those that it was given, as far back as the window's start or its last missing one (series.stet). A zero may lose its sign.
-- No index is out of range, no integer overflows apart from the counters below, and every loop ends. The sums of rough samples, which have no check, never wrap (samples.stet).
+- The readings that are kept of a series, and read back, equal its filled readings, as far back as the window's start or the last that stays missing (intake.stet, series.stet). A zero may lose its sign.
+- No index is out of range, no integer overflows apart from the counters below, and every loop ends (proved.stet). The sums of rough samples, which have no check, never wrap (samples.stet).
 
 **Where the proofs stop.** None says that a `correlation` is the true one, or that the search finds any pair. Both rest on floating-point error bounds, and are only tested. The package has no call of `panic`, but no proof would refuse a new one. The proofs take Stet's own libraries as right, and take a parallel loop to give the results of a plain one.
 
-**Checked at run time.** Five counters, such as a bond's `ticks`, keep an overflow check, which would take 2⁶³ steps to fail. A watcher that doesn't fit in memory still stops the program.
+**Checked at run time.** Six counters, such as a bond's `ticks`, keep an overflow check, which would take 2⁶³ steps to fail. A watcher that doesn't fit in memory still stops the program.
 
 ## What's only tested
 - That the bonds are the pairs that a full comparison finds, with the right direction and correlation. The tests compare the two at every tick, on walks, cycles and noise, with spikes, gaps, large offsets, and the largest and smallest floats, at thresholds from 0.05 to nearly 1. test/every_tick.sh does so for an optimized build, through many surveys. test/at_scale.stet compares them at the end of runs with 5,000 series, a window of 86,400, and 100,000 ticks, and test/fleet.sh checks a tally of each fleet's reports.
+- That this is so with lost and late readings too, where the search has to notice what a late one changed. The tests and test/every_tick.sh compare the two on filled windows, with single losses and long outages, and readings that come in any order, up to the window less 2 ticks late.
 - That a correlation is as accurate over a long window as over a short one. test/long_windows.stet expects it within 1e-11 of the exact one, at windows of up to three million ticks.
 - That the answers don't depend on the number of cores. test/cores.sh compares a digest of every report and bond, to the last bit, on 1, 2, 3, 4 and 8 cores, as far as the machine has them.
