@@ -35,7 +35,7 @@ Event is splice.Change {
   }
 }
 
-// `reported` is every event that `update` has returned so far.
+// `reported` is every event that has been returned so far.
 pub type Ledger { pub readonly bonds: List<Bond>, pub readonly reported: ProofOnly<List<Event>> }
   claim is_in_order(@bonds)
   claim alternates(@reported)
@@ -45,6 +45,14 @@ pub fn Ledger.new() -> Ledger {
   claim result.bonds.is_empty() and result.reported.is_empty()
 
   Ledger { bonds: [], reported: proof_only([]) }
+}
+
+// Stops a series' bonds between ticks, and returns those stops, in order of pair.
+pub fn Ledger.stop_series(edit self, id: Size) -> List<Event> {
+  stops = @bonds.filter(bond => bond.pair.has(id)).map(bond => Event.stopped(bond))
+  @bonds.retain(bond => not bond.pair.has(id))
+  @reported = proof_only(@reported + stops)
+  stops
 }
 
 // The bonds are shared among cores in about this many parts. Their size is a multiple of the second
@@ -354,6 +362,8 @@ fn start(edit part: Part, before: Size, found: Match) {
 pub fn Pair.precedes(self, other: Pair) -> Bool {
   @first < other.first or (@first == other.first and @second < other.second)
 }
+
+fn Pair.has(self, id: Size) -> Bool { @first == id or @second == id }
 
 // This takes no branches, as it's asked of many pairs in no order.
 fn Pair.is_between(self, low: Pair, high: Pair) -> Bool {

@@ -31,6 +31,18 @@ test "a bond that changes direction stops, and then starts afresh" {
   ]
 }
 
+test "a series' bonds can be stopped between ticks, and the others go on" {
+  var ledger = Ledger.new()
+  matches = pairs.map(pair => together(pair, 0.9))
+  _ = ledger.rematch(matches)
+  before = copy ledger.bonds
+  expect ledger.stop_series(1) == [:stopped(before[0]), :stopped(before[2])]
+  expect ledger.bonds == [before[1]]
+  expect ledger.stop_series(1) == []
+  expect ledger.rematch(matches) == [:started(before[0]), :started(before[2])]
+  expect ledger.bonds.map(bond => bond.ticks) == [1, 2, 1]
+}
+
 test "each pair's reports are those it would get alone" (ticks: List<[Direction?; 3]>) {
   var ledger = Ledger.new(), held: List<Bond?> = [none, none, none]
   for directions in ticks {
