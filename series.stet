@@ -241,6 +241,15 @@ pub fn Windows.revise(edit self, id: Size, earlier: Streak, readings: [F64]) {
   proof remembers_revised(before, @histories[id / @shard_size], @series, id, readings)
 }
 
+// Puts a series that has had no readings in another's place. The other's stay in the history, where
+// they're overwritten or dropped before the new one has a whole window.
+pub fn Windows.restart(edit self, id: Size) {
+  proved require id < @series.size
+
+  @series[id] = Series { streak: Streak.new(@size), sums: none }
+  (@statuses[id], @steps[id]) = (:incomplete, step.idle)
+}
+
 // A series' latest readings, from the oldest of them on. None of them may be missing.
 pub fn Windows.latest(self, id: Size, count: Size) -> List<F64> {
   require id < @series.size and count <= @series[id].streak.present

@@ -72,6 +72,32 @@ test "a revised series' correlations can't be carried, and are found afresh" {
   expect windows.correlation(0, 1) is some(r) and r.is_near(1.0, 1e-14)
 }
 
+// The old series is flat at the new one's first level, so their chunks could be taken for the same.
+test "a restarted series has just its own readings, wherever in a chunk it begins" {
+  (window, first_tick) = (each(2, 8, 40), each(0..90))
+  var windows = Windows.new(2, window, is_revisable: each(false, true))
+  for tick in 0..first_tick {
+    windows.add([F64(tick), if tick % 45 < 3 { 1e30 } else { 5.0 }])
+  }
+
+  windows.restart(1)
+
+  var given = List<F64>()
+  for tick in 0..window + 2 {
+    given.push(if tick + 1 < window { 5.0 } else { F64(tick + 6) })
+    windows.add([F64(first_tick + tick), given[tick]])
+    recent = given.last_items(window)
+    expect windows.series[1].streak.present == recent.size
+    expect windows.latest(1, recent.size) == recent
+    if recent.size < window {
+      expect windows.statuses[1] == :incomplete and windows.steps[1].is_idle()
+    } else {
+      expected = pearson(List.filled_by(window, at => F64(at)), recent)
+      expect windows.correlation(0, 1) is some(r) and r.is_near(expected, 1e-13)
+    }
+  }
+}
+
 // Feeds a distorted walk and a noisy copy of it, and checks the unit vector and the correlation at
 // every tick, both in full and as the steps carry it.
 fn expect_accuracy(window: Window, distortion: Distortion, ticks: Int) {
