@@ -73,6 +73,19 @@ pub fn Intake.add_late(edit self, windows: Windows, id: Size, ticks_back: Int, r
   @backlogs[id].add_late(ticks_back, reading)
 }
 
+// Forgets a series, with its fills and late readings, and puts a new one in its place.
+pub fn Intake.restart(edit self, edit windows: Windows, id: Size) {
+  proved require @feeds(windows) and id < windows.series.size
+
+  Limits { longest_gap, lateness, .. } = @limits
+  if not @limits.are_idle() { @fillers[id] = Filler.new(windows.size, longest_gap) }
+  if lateness > 0 {
+    @backlogs[id] = Backlog.new(windows.size, longest_gap, lateness)
+  }
+
+  windows.restart(id)
+}
+
 // Gives the windows the late readings, and then a tick's. Returns the series that aren't incomplete
 // and have filled readings, in ascending order.
 pub fn Intake.feed(edit self, edit windows: Windows, readings: [F64]) -> List<Filled> {

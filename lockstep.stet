@@ -58,6 +58,12 @@ WrongReadingCount is Shown {
   }
 }
 
+pub data NoSuchSeries { series: Int }
+
+NoSuchSeries is Shown {
+  fn text(self) -> Text { "there's no series {@series}" }
+}
+
 // What one tick found. The events are in order of pair, and the series in ascending order.
 // `filled` has those that aren't incomplete and have filled readings in their windows.
 pub data Report {
@@ -282,7 +288,19 @@ pub fn Watcher.give_late(edit self, series: Int, ticks_back: Int, reading: F64)
   @intake.add_late(@windows, series, ticks_back, reading)
 }
 
-// The bonds that held at the latest tick, in order of pair.
+// Gives a position to a new series, whose first tick is the next. The old series is forgotten, and
+// its bonds stop at once. Returns those stops in order of pair, and no tick reports them again.
+pub fn Watcher.hand_over(edit self, series: Int) -> List<Event> fails NoSuchSeries {
+  if not (0 <= series < @windows.series.size) { fail NoSuchSeries { series } }
+
+  // The search needn't be told. To it this is like a gap of a whole window, which outlasts a
+  // survey.
+  @intake.restart(edit @windows, series)
+  @ledger.stop_series(series)
+}
+
+// The bonds that held at the latest tick, in order of pair, but for those that a handover has
+// stopped since.
 pub fn Watcher.bonds(self) -> [Bond] { @ledger.bonds }
 
 fn with_status(all: [streak.Status], status: streak.Status) -> List<Size> {
