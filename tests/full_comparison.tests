@@ -9,7 +9,8 @@ const rounding = 1e-9
 
 data Limits { longest_gap: Int = 0, most_filled: Int = 0, lateness: Int = 0 }
 
-// `open` has the bonds that a user would believe in from the events alone.
+// `open` has the bonds that a user would believe in from the events alone. `cut_short` counts the
+// bonds that handovers have stopped.
 type Audit {
   watcher: Watcher,
   window: Int,
@@ -20,6 +21,7 @@ type Audit {
   open: Map<Pair, Bond> = Map(),
   starts: Int = 0,
   late_count: Int = 0,
+  cut_short: Int = 0,
 }
 
 // The package searches a few series in a simpler way than many. So a few are tried both alone, and
@@ -76,6 +78,17 @@ fn Audit.give_late(edit self, id: Size, ticks_back: Int, reading: F64) {
     @history[id][tick] = reading
     @late_count += 1
   }
+}
+
+// The new series has no history. The old one's bonds stop at once, and the others stay as they are.
+fn Audit.hand_over(edit self, id: Size) {
+  before = copy @watcher.bonds()
+  ours = before.filter(bond => bond.pair.first == id or bond.pair.second == id)
+  expect @watcher.hand_over(id) == ours.map(bond => lockstep.Event.stopped(bond))
+  expect @watcher.bonds() == before.filter(bond => not ours.has(bond))
+  for bond in ours { expect @open.swap_remove(bond.pair) == bond }
+  @history[id].clear()
+  @cut_short += ours.size
 }
 
 // Holds some readings back. Each is given after a random delay, which may be a tick too long.
@@ -138,20 +151,29 @@ fn Audit.expect_full_comparison(self, shapes: Map<Size, List<F64>>) {
 
 // Each series follows one of six drivers, with its own sign, phase and amount of noise, so that
 // many pairs cross any threshold. The drivers are two walks, two waves, noise and a zigzag.
+// `turnover` is the chance that a position is handed over before a tick, to a series at a new
+// level.
 fn audit_crowd(
   edit audit: Audit,
   ticks: Int,
   seed: Int,
   distortion_of: fn(Int) -> Distortion,
   loss: F64 = 0.0,
+  turnover: F64 = 0.0,
 ) {
   var rng = random.new(seed), walks = [0.0, 0.0], link = Link { loss }
+  var changes = random.new(seed + 1), levels = List.filled(audit.history.size, 0.0)
   for tick in 0..ticks {
     for edit walk in walks { walk += rng.normal() }
     turn = tau * F64(tick) / F64(audit.window)
     noise = rng.normal()
     var readings = List<F64>()
     for id in 0..audit.history.size {
+      if changes.chance(turnover) {
+        audit.hand_over(id)
+        levels[id] = 50.0 * changes.normal()
+      }
+
       phase = F64(id) * 0.37
       zigzag = F64(tick % 2)
       drivers = [
@@ -164,7 +186,7 @@ fn audit_crowd(
       ]
       sign = if id % 5 < 2 { -1.0 } else { 1.0 }
       signal = sign * drivers[id % 6] + [0.0, 0.05, 0.2, 0.6][id / 6 % 4] * rng.normal()
-      readings.push(distort(distortion_of(id), signal, tick, edit rng))
+      readings.push(distort(distortion_of(id), levels[id] + signal, tick, edit rng))
     }
 
     link.pass(edit audit, tick, edit readings)
@@ -235,6 +257,21 @@ test "awkward readings that come late get the full comparison's pairs" {
   expect audit.starts > 0 and audit.late_count > 20
 }
 
+test "a crowd whose positions are handed over gets the full comparison's pairs" {
+  window = each(2, 3, 17, 40)
+  var audit = Audit.new(24, window, threshold: each(0.5, 0.95))
+  audit_crowd(edit audit, 250, seed: 6, _ => :plain, turnover: 0.4 / F64(window))
+  expect audit.cut_short > 10
+}
+
+// Some of the readings that are held back turn up after their series has gone.
+test "handovers among lost and late readings get the full comparison's pairs" {
+  limits = Limits { longest_gap: each(0, 3), most_filled: 6, lateness: each(0, 4, 28) }
+  var audit = Audit.new(24, window: 30, threshold: 0.9, limits)
+  audit_crowd(edit audit, 130, seed: 7, _ => :plain, loss: 0.02, turnover: 0.02)
+  expect audit.cut_short > 0
+}
+
 type ShortWindow = Int where 2 <= it <= 6
 
 test "any floats at all get the full comparison's pairs" (
@@ -278,5 +315,26 @@ test "a few levels get the full comparison's pairs, with any limits and late rea
     }
 
     audit.tick(levels.map(level => level.reading()))
+  }
+}
+
+type Position = Size where it < 4
+
+// Half of the calls are ticks, so that windows often fill between the handovers.
+type Call = tick([Level; 4]) | ticks([[Level; 4]; 3]) | late(Late) | hand_over(Position)
+
+test "a few levels get the full comparison's pairs, with handovers in any order with the rest" (
+  window: ShortWindow,
+  draws: [u8; 3],
+  calls: List<Call>,
+) {
+  var audit = Audit.new(4, window, threshold: 0.5, limits_for(window, draws))
+  for call in calls {
+    match call {
+      :tick(levels) => audit.tick(levels.map(level => level.reading()))
+      :ticks(all) => for levels in all { audit.tick(levels.map(level => level.reading())) }
+      :late(late) => audit.give_late(late.id, late.ticks_back, late.level.reading())
+      :hand_over(id) => audit.hand_over(id)
+    }
   }
 }

@@ -1,5 +1,6 @@
 // Worked cases of handovers. Each has a window of 4 and a threshold of 0.9. Ticks count from 1.
-import lockstep { Event, NoSuchSeries, Pair, Report, Watcher, WrongReadingCount }
+import lockstep { Bond, Event, NoSuchSeries, Pair, Report, Watcher, WrongReadingCount }
+import random
 
 const lost = lockstep.missing
 
@@ -159,4 +160,45 @@ test "a bond stops at the handover, just once, and the new series' bond starts a
   run.hand_over(each(0, 1))
   run.read([6.0, 7.0, 8.0, 9.0])
   expect run.events == ["start at 4, length 1", "stop after 5, length 2", "start at 9, length 1"]
+}
+
+test "unrelated series that are replaced together get no bonds from their jump in level" {
+  var watcher = Watcher.new(20, window: 360, threshold: 0.9), rng = random.new(1)
+  var without = copy watcher, false_starts = 0
+  for tick in 0..800 {
+    if tick == 400 {
+      for id in 0..20 { expect watcher.hand_over(id) == [] }
+    }
+
+    readings = List.filled_by(20, _ => rng.normal() + if tick < 400 { 0.0 } else { 100.0 })
+    expect watcher.tick(readings).events == []
+    false_starts += without.tick(readings).events.count(event => event is :started(_))
+  }
+
+  expect false_starts >= 190
+}
+
+// With 300 series there are surveys, whose timing a handover can change. A correlation may then be
+// worked out afresh at another tick, and so differ in its last bits.
+test "pairs without a handed-over position are as in a watcher that never hands over" {
+  (count, tolerance) = each((30, 0.0), (300, 1e-12))
+  var watcher = Watcher.new(count, window: 40, threshold: 0.9), rng = random.new(2)
+  var without = copy watcher, loads = [0.0; 15]
+  for tick in 0..200 {
+    if tick % 3 == 0 { _ = watcher.hand_over(4 * rng.below(count / 4)) }
+    for edit load in loads { load += rng.normal() }
+    readings = List.filled_by(count, id => loads[id * 7 % 15] + 0.6 * rng.normal())
+    _ = watcher.tick(readings)
+    _ = without.tick(readings)
+    (ours, theirs) = (untouched_bonds(watcher), untouched_bonds(without))
+    expect ours.size == theirs.size and (tick < 40 or ours.size > 0)
+    for at, bond in ours {
+      expect Bond { ..bond, correlation: theirs[at].correlation } == theirs[at]
+      expect (bond.correlation - theirs[at].correlation).abs() <= tolerance
+    }
+  }
+}
+
+fn untouched_bonds(watcher: Watcher) -> List<Bond> {
+  watcher.bonds().filter(bond => bond.pair.first % 4 != 0 and bond.pair.second % 4 != 0)
 }
