@@ -23,21 +23,25 @@ fn Digest.add_bond(edit self, bond: Bond) {
   @add(bond.correlation.bits())
 }
 
+fn Digest.add_events(edit self, events: [lockstep.Event]) {
+  for event in events {
+    @add(u64(event is :started(_)))
+    match event {
+      :started(bond) | :stopped(bond) => @add_bond(bond)
+    }
+  }
+}
+
 fn digest_of(upset: Upset, count: Size, window: Int, ticks: Int, terms: Terms = Terms {}) -> u64 {
   var watcher = terms.watcher(count, window, threshold: 0.9), digest = Digest {}, most_bonds = 0
   var feed = Feed.new(upset, count, seed: window), link = Link.new(terms, count)
   for tick in 0..ticks {
+    for id in link.retire() { digest.add_events(watcher.hand_over(id)) }
     var readings = feed.read(tick)
     link.withhold(tick, edit readings)
     _ = link.deliver(tick, edit watcher)
     report = watcher.tick(readings)
-    for event in report.events {
-      digest.add(u64(event is :started(_)))
-      match event {
-        :started(bond) | :stopped(bond) => digest.add_bond(bond)
-      }
-    }
-
+    digest.add_events(report.events)
     digest.add_numbers(report.constant)
     digest.add_numbers(report.incomplete)
     for one in report.filled { digest.add_numbers([one.series, one.count]) }
@@ -58,4 +62,7 @@ fn main() {
 
   terms = Terms { loss: 0.005, longest_outage: 4, longest_gap: 2, most_filled: 5, lateness: 8 }
   Console.print("lost and late: {digest_of(:calm, count: 2100, window: 60, ticks: 260, terms)}")
+
+  changing = Terms { ..terms, turnover: 0.002 }
+  Console.print("handed over: {digest_of(:calm, count: 2100, window: 60, ticks: 260, changing)}")
 }

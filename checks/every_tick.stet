@@ -67,6 +67,13 @@ fn is_explained(before: [Bond], events: [lockstep.Event], now: [Bond]) -> Bool {
     and now.all(bond => bond.ticks == (open.get(bond.pair)?.ticks else 0) + 1)
 }
 
+// Whether a handover has stopped just the series' bonds, and left the others as they were.
+fn is_cut(before: [Bond], id: Size, events: [lockstep.Event], now: [Bond]) -> Bool {
+  gone = before.filter(bond => bond.pair.first == id or bond.pair.second == id)
+  events == gone.map(bond => lockstep.Event.stopped(bond))
+    and now == before.filter(bond => bond.pair.first != id and bond.pair.second != id)
+}
+
 fn compare(
   upset: Upset,
   count: Size,
@@ -79,12 +86,25 @@ fn compare(
   var feed = Feed.new(upset, count, seed: window)
   var history = List.filled(count, List<F64>()), stops = 0
   for tick in 0..ticks {
+    for id in link.retire() {
+      held = copy watcher.bonds()
+      if not is_cut(held, id, watcher.hand_over(id), watcher.bonds()) {
+        fail WrongEvents { upset, tick }
+      }
+
+      history[id].clear()
+    }
+
     var readings = feed.read(tick)
     link.withhold(tick, edit readings)
     for id, reading in readings { history[id].push(reading) }
 
     before = copy watcher.bonds()
-    for late in link.deliver(tick, edit watcher) { history[late.id][late.tick] = late.reading }
+    for late in link.deliver(tick, edit watcher) {
+      edit own = history[late.id]
+      own[own.size - 1 - (tick - late.tick)] = late.reading
+    }
+
     events = watcher.tick(readings).events
     stops += events.count(event => event is :stopped(_))
     if not is_explained(before, events, watcher.bonds()) { fail WrongEvents { upset, tick } }
@@ -98,11 +118,21 @@ fn compare(
 }
 
 // Filling alone, lateness alone, both, and long outages whose readings change much of a window.
+// Then handovers, alone and among lost and late readings.
 const lossy: List<Terms> = [
   Terms { loss: 0.02, longest_outage: 3, longest_gap: 3, most_filled: 7 },
   Terms { loss: 0.002, lateness: 3 },
   Terms { loss: 0.005, longest_outage: 4, longest_gap: 2, most_filled: 5, lateness: 8 },
   Terms { loss: 0.0003, longest_outage: 110, longest_gap: 119, most_filled: 119, lateness: 40 },
+  Terms { turnover: 0.003 },
+  Terms {
+    loss: 0.005,
+    longest_outage: 4,
+    turnover: 0.003,
+    longest_gap: 2,
+    most_filled: 5,
+    lateness: 8,
+  },
 ]
 
 fn main() {

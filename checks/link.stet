@@ -1,12 +1,13 @@
-// A made-up network that loses readings, and delivers most of them late.
+// A made-up network that loses readings, and delivers most of them late. Its hosts may be replaced.
 import lockstep { Watcher }
 import random
 
-// At each tick, a series goes down with the chance `loss`, for up to `longest_outage` ticks. The
-// other fields are the watcher's limits.
+// At each tick, a series goes down with the chance `loss`, for up to `longest_outage` ticks. With
+// the chance `turnover` it's replaced. The other fields are the watcher's limits.
 pub data Terms {
   loss: F64 = 0.0,
   longest_outage: Int = 1,
+  turnover: F64 = 0.0,
   longest_gap: Int = 0,
   most_filled: Int = 0,
   lateness: Int = 0,
@@ -22,6 +23,18 @@ pub type Link { terms: Terms, up_at: List<Int>, held: List<Late>, rng: random.Rn
 
 pub fn Link.new(terms: Terms, count: Size) -> Link {
   Link { terms, up_at: List.filled(count, 0), held: [], rng: random.new(count) }
+}
+
+// Chooses the series that are replaced before a tick. What's held back of those never turns up.
+pub fn Link.retire(edit self) -> List<Size> {
+  var retired = List<Size>()
+  if @terms.turnover == 0.0 { return retired }
+  for id in 0..@up_at.size {
+    if @rng.chance(@terms.turnover) { retired.push(id) }
+  }
+
+  @held.retain(late => not retired.has(late.id))
+  retired
 }
 
 // Holds some of a tick's readings back.
