@@ -77,6 +77,15 @@ pub fn Intake.add_late(edit self, windows: Windows, id: Size, ticks_back: Int, r
 pub fn Intake.restart(edit self, edit windows: Windows, id: Size) {
   proved require @feeds(windows) and id < windows.series.size
 
+  claim windows.size == old windows.size and windows.series.size == old windows.series.size
+  claim @feeds(windows)
+  claim @given(windows, id).is_empty() and @counted(windows, id).is_empty()
+  claim every other in 0..windows.series.size {
+    other == id
+      or (identical(@given(windows, other), (old self).given(old windows, other))
+        and identical(@counted(windows, other), (old self).counted(old windows, other)))
+  }
+
   Limits { longest_gap, lateness, .. } = @limits
   if not @limits.are_idle() { @fillers[id] = Filler.new(windows.size, longest_gap) }
   if lateness > 0 {

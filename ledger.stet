@@ -49,8 +49,14 @@ pub fn Ledger.new() -> Ledger {
 
 // Stops a series' bonds between ticks, and returns those stops, in order of pair.
 pub fn Ledger.stop_series(edit self, id: Size) -> List<Event> {
+  claim identical(@reported, old @reported + result)
+  claim is_cut(old @bonds, id, result, @bonds)
+
+  spec before = @bonds
   stops = @bonds.filter(bond => bond.pair.has(id)).map(bond => Event.stopped(bond))
   @bonds.retain(bond => not bond.pair.has(id))
+  proof cuts(before, id)
+  proof keeps_alternating(@reported, before, stops, @bonds, stops.size)
   @reported = proof_only(@reported + stops)
   stops
 }
@@ -432,13 +438,28 @@ pub spec fn is_in_order(bonds: [Bond]) -> Bool {
 pub spec fn leads_to(before: [Bond], events: [Event], after: [Bond]) -> Bool {
   opaque
 
+  explains(before, events, after) and every bond in after { follows(bond, before) }
+}
+
+// Whether the events are just what changed between two lists of bonds.
+spec fn explains(before: [Bond], events: [Event], after: [Bond]) -> Bool {
   is_in_order(before)
     and is_in_order(after)
     and are_sorted(events)
     and are_stops(events, before, after)
     and are_starts(events, before, after)
-    and every bond in after { follows(bond, before) }
 }
+
+// Whether the events stop just one series' bonds, as they were, and the others are untouched.
+pub spec fn is_cut(before: [Bond], id: Int, events: [Event], after: [Bond]) -> Bool {
+  identical(after, before.filter(bond => not includes(bond.pair, id)))
+    and identical(
+      events,
+      before.filter(bond => includes(bond.pair, id)).map(bond => Event.stopped(bond)),
+    )
+}
+
+pub spec fn includes(pair: Pair, id: Int) -> Bool { id == pair.first or id == pair.second }
 
 // Whether the events are in order of pair. A pair that has two stops and then starts.
 pub spec fn are_sorted(events: [Event]) -> Bool {

@@ -291,6 +291,31 @@ pub fn Watcher.give_late(edit self, series: Int, ticks_back: Int, reading: F64)
 // Gives a position to a new series, whose first tick is the next. The old series is forgotten, and
 // its bonds stop at once. Returns those stops in order of pair, and no tick reports them again.
 pub fn Watcher.hand_over(edit self, series: Int) -> List<Event> fails NoSuchSeries {
+  claim succeeds == (0 <= series < old @windows.series.size)
+  claim if fails { identical(self, old self) }
+
+  // The new series has had no readings, like one in a new watcher. The others keep theirs.
+  claim @windows.size == old @windows.size and @windows.series.size == old @windows.series.size
+  claim if succeeds { @given(series).is_empty() and @counted(series).is_empty() }
+  claim every id in 0..@windows.series.size {
+    id == series
+      or (identical(@given(id), (old self).given(id))
+        and identical(@counted(id), (old self).counted(id)))
+  }
+
+  // Just its bonds go, and their stops are all that's added to the watcher's record.
+  claim if succeeds {
+    ledger.is_cut((old self).bonds(), series, result, @bonds())
+      and identical(@ledger.reported, old @ledger.reported + result)
+  }
+
+  // No bond is left under the new name, and no pair is left open without its bond.
+  claim every bond in @bonds() { bond.pair.first != series and bond.pair.second != series }
+  claim ledger.alternates(@ledger.reported)
+  claim every pair: Pair {
+    ledger.is_open(@ledger.reported, pair) == ledger.has_pair(@bonds(), pair)
+  }
+
   if not (0 <= series < @windows.series.size) { fail NoSuchSeries { series } }
 
   // The search needn't be told. To it this is like a gap of a whole window, which outlasts a
@@ -315,7 +340,8 @@ fn with_status(all: [streak.Status], status: streak.Status) -> List<Size> {
   ids
 }
 
-// All the readings that a series has been given, with the late ones in their places.
+// All the readings that a series has been given, with the late ones in their places. They begin at
+// its position's last handover.
 spec fn Watcher.given(self, id: Int) -> [F64] { @intake.given(@windows, id) }
 
 // The same, as they stood at the latest tick.

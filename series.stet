@@ -246,6 +246,15 @@ pub fn Windows.revise(edit self, id: Size, earlier: Streak, readings: [F64]) {
 pub fn Windows.restart(edit self, id: Size) {
   proved require id < @series.size
 
+  claim @size == old @size and @series.size == old @series.size
+  claim @series[id].streak.readings.is_empty() and @statuses[id] == :incomplete
+  claim every other, one in @series {
+    other == id
+      or (identical(one, (old @series)[other])
+        and identical(@steps[other], (old @steps)[other])
+        and @statuses[other] == (old @statuses)[other])
+  }
+
   @series[id] = Series { streak: Streak.new(@size), sums: none }
   (@statuses[id], @steps[id]) = (:incomplete, step.idle)
 }

@@ -32,7 +32,7 @@ proof fn keeps_alternating(
   after: [Bond],
   count: Int,
 ) {
-  require leads_to(before, events, after) and 0 <= count <= events.size
+  require explains(before, events, after) and 0 <= count <= events.size
   require alternates(reported),
     every pair: Pair { is_open(reported, pair) == has_pair(before, pair) }
   decreases count
@@ -54,6 +54,16 @@ proof fn keeps_alternating(
     keeps_alternating(reported, before, events, after, count - 1)
     prove identical(all[..all.size - 1], reported + events[..count - 1])
   }
+}
+
+// Stopping a series' bonds is a change like a tick's, apart from the lengths.
+proof fn cuts(before: [Bond], id: Int) {
+  require is_in_order(before)
+
+  spec gone = before.filter(bond => includes(bond.pair, id))
+  spec after = before.filter(bond => not includes(bond.pair, id))
+
+  claim explains(before, gone.map(bond => Event.stopped(bond)), after)
 }
 
 // Joining the changes of neighboring pairs.
