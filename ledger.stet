@@ -55,7 +55,6 @@ pub fn Ledger.stop_series(edit self, id: Size) -> List<Event> {
   spec before = @bonds
   stops = @bonds.filter(bond => bond.pair.has(id)).map(bond => Event.stopped(bond))
   @bonds.retain(bond => not bond.pair.has(id))
-  proof cuts(before, id)
   proof keeps_alternating(@reported, before, stops, @bonds, stops.size)
   @reported = proof_only(@reported + stops)
   stops

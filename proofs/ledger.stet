@@ -56,16 +56,6 @@ proof fn keeps_alternating(
   }
 }
 
-// Stopping a series' bonds is a change like a tick's, apart from the lengths.
-proof fn cuts(before: [Bond], id: Int) {
-  require is_in_order(before)
-
-  spec gone = before.filter(bond => includes(bond.pair, id))
-  spec after = before.filter(bond => not includes(bond.pair, id))
-
-  claim explains(before, gone.map(bond => Event.stopped(bond)), after)
-}
-
 // Joining the changes of neighboring pairs.
 
 spec fn all_precede(before: [Bond], after: [Bond], pair: Pair) -> Bool {
