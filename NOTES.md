@@ -2,6 +2,7 @@
 
 ## Open questions about the spec
 - Where should the stops of a handed-over position's bonds be reported? The ticket takes those bonds off the list at once, and names no event for them, but rule 2 needs a stop for each. For now the handover itself returns them, so they can be filed under the old name, and the next tick doesn't repeat them.
+- Does "changes nothing for pairs that don't include it" mean to the last bit? I took it as rule 1 does. Among more than about a hundred series, a handover can change the tick at which another pair's correlation is worked out afresh, and so its last bits. Ruling that out would change today's answers.
 
 ## Rules that must always hold
 1. I'm told of just the pairs that a full comparison of the filled windows would find, apart from rounding at the threshold. That holds however long the window is or the watcher has run, and however large, small or spiky my numbers are.

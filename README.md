@@ -33,7 +33,8 @@ demo/main.stet is a longer example. Build it with `stet build demo/main.stet -o 
 | `Watcher.new(series_count, window, threshold)` | Fails with `BadSetting` if the count is negative, the window is under 2 ticks, either is over 2³¹, or the threshold isn't above 0 and at most 1. It also takes the limits `longest_gap`, `most_filled` and `lateness`, which are 0 unless you set them. It fails too if one isn't from 0 to the window less 2. |
 | `watcher.tick(readings)` | Takes an `F64` for each series, and returns a `Report`. It fails with `WrongReadingCount` if there are too many or too few. |
 | `watcher.give_late(series, ticks_back, reading)` | Takes a reading for an earlier tick, where 1 is the latest. It fails with `BadLateReading`, as below. |
-| `watcher.bonds()` | Returns the bonds that held at the latest tick, in order of pair. |
+| `watcher.hand_over(series)` | Gives a position to a new series from the next tick on, and returns a `:stopped` event for each of the old one's bonds. It fails with `NoSuchSeries` if there's no such series. |
+| `watcher.bonds()` | Returns the bonds that held at the latest tick, in order of pair, but for those that a handover has stopped since. |
 
 - A series is known by its position in `readings`. Pass `lockstep.missing` for a reading that didn't arrive. Any NaN or infinity counts as missing.
 - A pair is bonded while Pearson's correlation of its last `window` readings, as they're filled, is at least `threshold` (`:together`), or at most `-threshold` (`:opposed`). Within 1e-9 of the threshold, rounding may decide.
@@ -86,9 +87,43 @@ So keep both limits small beside the window, and look in `filled` before you tru
 | `BadLateReading` | When |
 |-|-|
 | `:no_such_series` | There's no such series. |
-| `:out_of_reach` | It's under 1 tick back, more than `lateness` back, or before the first tick. |
+| `:out_of_reach` | It's under 1 tick back, more than `lateness` back, or before the series' first tick. |
 | `:missing` | The reading is itself missing. |
 | `:already_given` | The series has a real reading for that tick, whether on time or late. |
+
+## Handing a position over
+When a host is replaced, hand its positions over before the first tick that has the new host's readings. Otherwise the old and the new are taken for one series, and the jump in level looks like shared movement.
+
+```stet
+import local/lockstep { Watcher }
+
+fn main() {
+  var watcher = Watcher.new(2, window: 3, threshold: 0.9)
+  for x in [1.0, 2.0, 3.0, 4.0] { _ = watcher.tick([x, x]) }
+
+  // These stops are the old series', and no tick reports them again.
+  for event in watcher.hand_over(series: 1) {
+    if event is :stopped(bond) { Console.print("a bond stopped after {bond.ticks} ticks") }
+  }
+
+  for x in [5.0, 6.0, 7.0] {
+    report = watcher.tick([x, 100.0 + x])
+    Console.print("incomplete: {report.incomplete}, bonds: {watcher.bonds().size}")
+  }
+}
+```
+```text
+a bond stopped after 2 ticks
+incomplete: [1], bonds: 0
+incomplete: [1], bonds: 0
+incomplete: [], bonds: 1
+```
+
+- The old series is forgotten, with its fills and late readings, and its bonds are gone from `bonds()` at once.
+- **If you follow events, follow the ones that `hand_over` returns too,** or you'll miss those stops. They're in order of pair, and each has its bond as `bonds()` last had it.
+- The new series begins like one in a new watcher. It's incomplete until it has had a window of ticks, nothing is filled from the old one, and a late reading can't reach back before its first tick.
+- Other pairs' bonds go on, with their lengths. Among many series, their later correlations may round differently in the last bits, as they may when any other series' readings change.
+- You can hand over any positions between two ticks, or before the first. Twice with no tick between is the same as once, so the second call returns no stops. A refused tick doesn't undo a handover, and a refused handover changes nothing.
 
 ## How it works
 1. Each series keeps sliding sums, and adds them up afresh before rounding errors can matter, as after a spike (series.stet, sums.stet). Those errors don't grow with the window (long_sum.stet). Its readings are kept in chunks from a pool (history.stet, chunks.stet). They give three numbers a tick, which carry any known correlation to the next tick (step.stet). That's how the bonds are kept up (ledger.stet).
@@ -97,6 +132,7 @@ So keep both limits small beside the window, and look in `filled` before you tru
 4. The pairs that remain are carried roughly (strips.stet), and are compared in full when they come close to the threshold (scout.stet).
 5. A series that does what the survey didn't allow for, such as spiking or coming back from a gap, is screened again at once.
 6. Readings are filled on their way to the windows (intake.stet, filler.stet). Those that a late one could still change are kept as they were given, and are run through again if it does (backlog.stet). That series is then summed up afresh, and screened again (patch.stet).
+7. A handover starts a series' counts again, and takes its bonds out of the ledger. To the search, it's like a gap.
 
 With up to about a hundred series, or 256 if the window is very short, it's quicker to carry every pair, and there are no surveys.
 
@@ -121,6 +157,8 @@ The first fleet can also lose readings, as in `tmp/fleet 5000 360 0.9 2000 0.01 
 
 A fill costs little more than a real reading. But at the tick after a late reading, its series' whole window is read again, for itself and for each pair that's nearly bonded. So that cost grows with the window: at 3,600, with 360 most filled, a tick takes 0.4 ms at 1% loss, and 4 ms if those readings come late.
 
+A handover goes through the whole list of bonds, on one core. On a machine about half as fast as the one above, that takes up to 0.3 ms in the first fleet, and 4 ms in the second. Handing over every position at once takes 0.25 s and 25 s.
+
 bench/main.stet gives the mean milliseconds a tick on three other kinds of series, as in `tmp/bench 5000 256 0.9`.
 
 | Series | Window | Threshold | Random walks | Noisy cycles | Pure noise |
@@ -135,14 +173,15 @@ A survey's time grows with the square of the number of series, and every tick's 
 
 ## What's proved
 These hold for any settings and readings, however long a watcher runs. The claims are on `Watcher` and its methods in lockstep.stet, unless another file is named.
-- Each pair's events go start, stop, start, stop, over the watcher's whole life, whatever late readings it's given. `bonds()` has just the pairs whose last event is a start, in order of pair, and none twice.
-- A tick's events are in order of pair. Its stops hold just the bonds that didn't go on, exactly as `bonds()` had them at the tick before. Its starts hold just the new ones, exactly as `bonds()` has them now.
+- Each pair's events go start, stop, start, stop, over the watcher's whole life, whatever late readings and handovers it's given. That counts the stops that handovers return. `bonds()` has just the pairs whose last event is a start, in order of pair, and none twice.
+- A tick's events are in order of pair. Its stops hold just the bonds that didn't go on, exactly as `bonds()` had them just before the tick. Its starts hold just the new ones, exactly as `bonds()` has them now.
 - A bond's `ticks` is one more than at the tick before, or 1 if it's new or has changed direction.
 - A series is listed as constant or incomplete exactly when its readings and the limits make it so, and is then in no bond. Just the right series are listed as filled, with the right counts. The three lists are in ascending order.
 - No bonded series has more than `most_filled` missing readings in its window, or one that's more than `longest_gap` ticks after a real one. Two of its real readings there differ.
 - A late reading that's accepted takes the place of just that missing one, and leaves the bonds as they are. From the next tick on, the windows, fills and statuses are those of the readings with it in its place.
+- A handover takes just that position's bonds out of `bonds()`, and returns their stops, with the bonds as they were. The other bonds, and the other series' readings, stay as they are. The new series has no readings, so its statuses, fills and windows, and how far back a late reading can reach, go by its own alone.
 - The threshold and the limits stay as they were set. A bond's `correlation` has the sign of its direction, and its size is at most 1, and at least the threshold less 2e-10.
-- Just the settings, ticks and late readings described above are refused, and a late reading is refused for the first reason that applies. A refused tick or late reading changes nothing.
+- Just the settings, ticks, late readings and handovers described above are refused, and a late reading is refused for the first reason that applies. A refused tick, late reading or handover changes nothing.
 - The ledger bonds every pair that it's handed, and leaves no bonded pair unbonded while the correlation that it carries for it reaches the threshold (ledger.stet).
 - The readings that are kept of a series, and read back, equal its filled readings, as far back as the window's start or the last that stays missing (intake.stet, series.stet). A zero may lose its sign.
 - No index is out of range, no integer overflows apart from the counters below, and every loop ends (proved.stet). The sums of rough samples, which have no check, never wrap (samples.stet).
@@ -154,5 +193,6 @@ These hold for any settings and readings, however long a watcher runs. The claim
 ## What's only tested
 - That the bonds are the pairs that a full comparison finds, with the right direction and correlation. The tests compare the two at every tick, on walks, cycles and noise, with spikes, gaps, large offsets, and the largest and smallest floats, at thresholds from 0.05 to nearly 1. test/every_tick.sh does so for an optimized build, through many surveys. test/at_scale.stet compares them at the end of runs with 5,000 series, a window of 86,400, and 100,000 ticks, and test/fleet.sh checks a tally of each fleet's reports.
 - That this is so with lost and late readings too, where the search has to notice what a late one changed. The tests and test/every_tick.sh compare the two on filled windows, with single losses and long outages, and readings that come in any order, up to the window less 2 ticks late.
+- That this is so after a handover, so that no old reading counts toward the new series' correlations, and other pairs go on as they would have. The tests and test/every_tick.sh compare the two with handovers among lost and late readings. tests/handover.tests also compares the other pairs with those of a watcher that never hands over, and expects their correlations within 1e-12.
 - That a correlation is as accurate over a long window as over a short one. test/long_windows.stet expects it within 1e-11 of the exact one, at windows of up to three million ticks.
 - That the answers don't depend on the number of cores. test/cores.sh compares a digest of every report and bond, to the last bit, on 1, 2, 3, 4 and 8 cores, as far as the machine has them.
