@@ -172,21 +172,24 @@ bench/main.stet gives the mean milliseconds a tick on three other kinds of serie
 A survey's time grows with the square of the number of series, and every tick's with the number of bonds. A short window or a low threshold means more surveys, and at 0.9 a window under 17 ticks has one at every tick. A watcher takes up to 10 bytes for each reading in its windows, and less for series that are flat or have gaps. It also needs about 1 KB for each series, and about 100 bytes for each bond, counting the pairs that are nearly bonded. Series that are dying away cost more, as their pairs with each other are followed even if they're unrelated: 3,000 of them among 30,000 took another 135 MB. Each filled reading in a window takes up to 16 bytes more, or twice that with a lateness. A lateness also takes up to 16 bytes a series for each of its ticks, and series with gaps then save no room.
 
 ## What's proved
+The proofs cover how bonds are reported, which series may be paired, and which readings are kept. **That the right pairs are bonded, with their true correlations, is only tested.** A watcher that missed a bond, made one up or stopped one early could still meet every rule below.
+
 These hold for any settings and readings, however long a watcher runs. The claims are on `Watcher` and its methods in lockstep.stet, unless another file is named.
-- Each pair's events go start, stop, start, stop, over the watcher's whole life, whatever late readings and handovers it's given. That counts the stops that handovers return. `bonds()` has just the pairs whose last event is a start, in order of pair, and none twice.
-- A tick's events are in order of pair. Its stops hold just the bonds that didn't go on, exactly as `bonds()` had them just before the tick. Its starts hold just the new ones, exactly as `bonds()` has them now.
+- Each pair's events go start, stop, start, stop, counting the stops that handovers return. `bonds()` has just the pairs whose last event is a start, in order of pair, and none twice.
+- A tick's events are in order of pair. It reports a stop for just the bonds that ended, each as `bonds()` had it before the tick. It reports a start for just the new ones, each as `bonds()` has it now.
 - A bond's `ticks` is one more than at the tick before, or 1 if it's new or has changed direction.
+- A bond's reported `correlation` has the sign of its direction. Its size is at most 1, and at least the threshold less 2e-10.
 - A series is listed as constant or incomplete exactly when its readings and the limits make it so, and is then in no bond. Just the right series are listed as filled, with the right counts. The three lists are in ascending order.
 - No bonded series has more than `most_filled` missing readings in its window, or one that's more than `longest_gap` ticks after a real one. Two of its real readings there differ.
-- A late reading that's accepted takes the place of just that missing one, and leaves the bonds as they are. From the next tick on, the windows, fills and statuses are those of the readings with it in its place.
-- A handover takes just that position's bonds out of `bonds()`, and returns their stops, with the bonds as they were. The other bonds, and the other series' readings, stay as they are. The new series has no readings, so its statuses, fills and windows, and how far back a late reading can reach, go by its own alone.
-- The threshold and the limits stay as they were set. A bond's `correlation` has the sign of its direction, and its size is at most 1, and at least the threshold less 2e-10.
+- The readings that are kept for a series' window are the ones that you gave, with their fills, back to the last that stays missing (intake.stet, series.stet). A zero may lose its sign.
+- A late reading that's accepted takes the place of just that missing one, and leaves the bonds as they are. From the next tick on, the kept readings, the fills and the three lists are as if it had come on time.
+- A handover takes just that position's bonds out of `bonds()`, and returns their stops, with the bonds as they were. It leaves the other bonds, and the other series' readings, as they are.
+- After a handover, just the new series' own readings decide how it's filled and listed, and how far back a late reading can reach.
+- The threshold and the limits stay as they were set.
 - Just the settings, ticks, late readings and handovers described above are refused, and a late reading is refused for the first reason that applies. A refused tick, late reading or handover changes nothing.
-- The ledger bonds every pair that it's handed, and leaves no bonded pair unbonded while the correlation that it carries for it reaches the threshold (ledger.stet).
-- The readings that are kept of a series, and read back, equal its filled readings, as far back as the window's start or the last that stays missing (intake.stet, series.stet). A zero may lose its sign.
-- No index is out of range, no integer overflows apart from the counters below, and every loop ends (proved.stet). The sums of rough samples, which have no check, never wrap (samples.stet).
+- No index is out of range, no integer overflows apart from the counters below, and every loop ends (proved.stet, samples.stet).
 
-**Where the proofs stop.** None says that a `correlation` is the true one, or that the search finds any pair. Both rest on floating-point error bounds, and are only tested. The package has no call of `panic`, but no proof would refuse a new one. The proofs take Stet's own libraries as right, and take a parallel loop to give the results of a plain one.
+**Where the proofs stop.** Correlations, and the search for pairs, rest on floating-point error bounds that aren't proved. The list of bonds is proved to take in every pair that it's handed, and to keep one while its running correlation reaches the threshold (ledger.stet). That it's handed the right pairs and numbers is only tested. Nothing is proved about time or memory. The package has no call of `panic`, but no proof would refuse a new one. The proofs take Stet's own libraries as right, and take a parallel loop to give the results of a plain one.
 
 **Checked at run time.** Six counters, such as a bond's `ticks`, keep an overflow check, which would take 2⁶³ steps to fail. A watcher that doesn't fit in memory still stops the program.
 
