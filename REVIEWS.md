@@ -39,3 +39,70 @@ README.md or NOTES.md names each of these.
 - The times of 16 kinds of series, most at 5,000 series and a window of 3,600.
 - No series at all, and a window of 2³¹ with the largest limits.
 - Adding the package to a new program, README.md's three examples, and that program's release, which took two minutes.
+
+## 2027-01-09, at ce0e206
+This second review looked at longer windows and larger fleets than the first, and followed up its near miss at a window of 2. I found two cases that are too slow, and one small wrong answer. The code hasn't changed, so the bug and the questions above still stand.
+
+Times are from an optimized build on four cores. They count just the calls of `tick`, once the windows are full. The long ones varied by up to half from run to run.
+
+### Bug 1: a long window turns seconds into minutes, even on plain noise
+**Input.** Make `Watcher.new(count, window, threshold: 0.9)`, where a week of one reading a second is a window of 604,800. Fill the window, and then time the ticks below. `rng` is `random.new(1)`, and the readings begin at 0. Nothing is lost, late or spiky.
+
+```stet
+for edit x in readings { x = rng.float() }   // Noise.
+for edit x in readings { x += rng.float() }  // Counters.
+```
+
+**What's right.** A tick should cost about the same on average at any window. README.md says that there are about eight surveys a window, and that between them a bond is carried by three numbers a tick. So a week's ticks should have about eight slow ones. Even at the longest tick that I saw on noise, 1.3 s, those would add only 11 s.
+
+**What it did.** The same ticks took 30 times as long as at a window of an hour, with the same bonds and no events. The week of noise had 315 ticks that took over 0.1 s.
+
+| Series | Ticks | Bonds | Window | Time | Longest tick |
+|-|-:|-:|-:|-:|-:|
+| 400 of noise | 604,800 | 0 | 3,600 | 7.7 s | 0.003 s |
+| | | | 86,400 | 31 s | 0.07 s |
+| | | | **604,800** | **229 s** | 1.3 s |
+| 200 counters | 100,000 | 19,900 | 3,600 | 6.0 s | 0.02 s |
+| | | | **604,800** | **197 s** | 6.0 s |
+
+A live feed at a tick a second would keep up on average, but the counters would hold it up for seconds at a time.
+
+### Bug 2: 96 series take five times as long as 97
+**Input.** The noise of bug 1, for 604,800 ticks, with a `count` of 96 and then of 97.
+
+**What's right.** One series fewer shouldn't take longer. README.md says that "with up to about a hundred series … it's quicker to carry every pair".
+
+**What it did.**
+
+| Window | 96 series | 97 series |
+|-:|-:|-:|
+| 3,600 | 10 s | 1.8 s |
+| 604,800 | **256 s** | 54 s |
+
+It's the same with late readings. At a window of 86,400, with limits (1, 8,640, 1) and 1% of the readings a tick late, a tick took 6.7 ms with 96 series, and 1.4 ms with 97.
+
+### Bug 3: a perfect bond stops and starts again, at a threshold of 1
+This one is small. I saw it only at a window of 2, and had to search for the input.
+
+**Input.**
+
+```stet
+var watcher = Watcher.new(2, window: 2, threshold: 1.0)
+for t in 0..1107 {
+  a = [0.8, 0.2, 0.5][t % 3] + if t >= 1100 { 6.0 } else { 0.0 }
+  b = if t == 1102 { 60.0 } else { F64(t % 2) }
+  report = watcher.tick([a, b])
+}
+```
+
+**What's right.** At `t` = 1104 the windows are 6.5, 6.8 and 1, 0, whose correlation is exactly -1. It's -1 at 1102, 1103 and 1105 too. NOTES.md says that a correlation that's exactly on the threshold counts. So there should be no event at 1104 or 1105, and the bond should be 4 ticks long at 1105.
+
+**What it did.** It reported a stop at 1104, when `bonds()` was empty, and a start at 1105, with a length of 1. The error is 1.5e-10. That's within README.md's 1e-9, so it's only NOTES.md's promise that's broken.
+
+### What I tried
+- 629 random runs against exact integer arithmetic, checking every pair's bond, correlation and length, and the incomplete series, at every tick. They had up to 180 series at windows of 1,000 to 40,000, or 1,000 to 1,600 series at windows of 100 to 600, and thresholds from 0.3 to 0.999. Their groups were built to sit near the threshold, with spikes, steps, stalls, fills, handovers, a lateness of up to nearly the window, an offset of 1e15, and huge and subnormal scales. All matched, and the largest error was 7e-13.
+- A window of 2 at a threshold of 1. Sixteen kinds of ordinary series, for 300,000 ticks each, had no false stop. Of about 100,000 inputs shaped like bug 3's, 13 had one, and the largest error was 1.8e-10.
+- The times of 16 kinds of series, such as rare events, heavy tails, counters that reset and busy spells, at 2,000 series and a window of 21,600. I ran six again at 30,000 series and a window of 360. Some took ten or more times as long as noise. The slowest was a burst that all series share, as it leaves the window, when many pairs really do start and stop.
+- Raising the lateness from 1 to the window less 2, or the threshold from 0.9 to 1. Each about doubled the time at most.
+- Twelve watchers in concurrent tasks, and a `--dev` build. Their bonds were the same to the last bit as those of an optimized build with one watcher at a time.
+- The memory of 400 series at a window of 604,800, which was within README.md's 10 bytes a reading.
