@@ -131,6 +131,20 @@ test "awkward readings don't spoil a correlation or a unit vector" {
   expect_accuracy(each(2, 3, 10, 50), each(Distortion.all), 600)
 }
 
+// A correlation can take on an error at any tick, as from the other series' sums. Each step then
+// multiplies that error by its `shrink`.
+test "no run of unbroken steps magnifies an error more than eight times" {
+  (window, distortion) = (each(2, 3, 10, 50, 300), each(Distortion.all))
+  var rng = random.new(window), windows = Windows.new(1, window), magnified = 1.0
+  for tick in 0..3000 {
+    spike = if rng.chance(0.3 / F64(window)) { F64(2.0).pow(9.0 * rng.float()) } else { 0.0 }
+    windows.add([distort(distortion, spike + rng.normal(), tick, edit rng)])
+    taken = windows.steps[0]
+    magnified = if taken.is_broken() { 1.0 } else { max(magnified * taken.shrink, 1.0) }
+    expect magnified <= 8.0
+  }
+}
+
 test "errors don't build up over a long run" { expect_accuracy(8, :plain, 50_000) }
 
 test "a steady series is seldom added up afresh" {
