@@ -19,7 +19,7 @@ pub simd fn of(values: [F64]) -> F64 {
 }
 
 // Unlike `max`, this needn't look for NaN, and so is one instruction.
-inline fn larger(a: F64, b: F64) -> F64 {
+pub inline fn larger(a: F64, b: F64) -> F64 {
   if a > b { a } else { b }
 }
 

@@ -13,6 +13,12 @@ const wear_limit = 16_384.0
 // Adding up a whole window has errors too, so fresh sums count as this many updates.
 const fresh_wear = F64(long_sum.run_size)
 
+// A correlation can also take on one series' errors at a tick when the other's window is at its
+// longest, as when it's cut back to 1, and they grow as that window shrinks. So the greatest
+// squared length counts as this many updates, however short the window is, and they grow 8 times at
+// most.
+const peak_wear = 256.0
+
 // Sums also count as worn long before a product of two could overflow.
 const largest_wear = 1e100
 
@@ -72,9 +78,10 @@ pub inline fn Sums.slide(edit self, leaving: F64, entering: F64, weights: Weight
   (mean_before, length_before) = (@mean, @length)
   @total += after - before
   @squares += after * after - before * before
-  @wear += @squares.abs()
   @mean = @total * weights.mean
-  @length = (@squares - @total * @mean).sqrt()
+  squared_length = @squares - @total * @mean
+  @wear = peak.larger(peak_wear * squared_length, @wear + @squares.abs())
+  @length = squared_length.sqrt()
   per_length = 1.0 / @length
   Step {
     shrink: length_before * per_length,
