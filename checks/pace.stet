@@ -1,0 +1,94 @@
+// Times loads that should keep pace with each other, and checks what they report.
+//
+// test/pace.sh runs this on one core. Two loads take turns, so a busy machine slows both alike, and
+// the limits are several times what's usual.
+import lockstep { Watcher }
+import random
+
+const hour = 3600
+const week = 604_800
+const turns = 100
+
+data TooSlow { load: Text, time: Duration, rival_time: Duration }
+data WrongReports { load: Text, events: Int, bonds: Size }
+
+type Shape = noise | counters
+
+// `time` and `events` are of the ticks since the windows filled.
+type Load {
+  name: Text,
+  shape: Shape,
+  watcher: Watcher,
+  readings: List<F64>,
+  rng: random.Rng = random.new(1),
+  time: Duration = 0s,
+  events: Int = 0,
+}
+
+// Its windows are full.
+fn Load.new(shape: Shape, count: Size, window: Int) -> Load {
+  var load = Load {
+    name: "{count} series of {shape} at a window of {window}",
+    shape,
+    watcher: Watcher.new(count, window, threshold: 0.9),
+    readings: List.filled(count, 0.0),
+  }
+
+  load.run(window)
+  (load.time, load.events) = (0s, 0)
+  load
+}
+
+fn Load.run(edit self, ticks: Int) {
+  for _ in 0..ticks {
+    for edit x in @readings {
+      x = match @shape {
+        :noise => @rng.float()
+        :counters => x + @rng.float()
+      }
+    }
+
+    start = Clock.monotonic()
+    @events += @watcher.tick(@readings).events.size
+    @time += Clock.monotonic() - start
+  }
+}
+
+fn Load.check(self, is_right: Bool) {
+  if not is_right {
+    fail WrongReports { load: @name, events: @events, bonds: @watcher.bonds().size }
+  }
+}
+
+fn expect_within(times: Int, name: Str, time: Duration, rival_time: Duration) {
+  Console.print("{name}: {time.ms()} ms, against {rival_time.ms()} ms")
+  if time > rival_time * times { fail TooSlow { load: name, time, rival_time } }
+}
+
+// Expects a load to take no more than so many times as long as its rival.
+fn race(edit load: Load, edit rival: Load, ticks: Int, times: Int) {
+  for _ in 0..turns {
+    load.run(ticks / turns)
+    rival.run(ticks / turns)
+  }
+
+  expect_within(times, load.name, load.time, rival.time)
+}
+
+fn a_week_of_noise() {
+  var long = Load.new(:noise, 400, week), short = Load.new(:noise, 400, hour)
+  race(edit long, edit short, ticks: 100_000, times: 5)
+  long.check(long.events == 0 and long.watcher.bonds().is_empty())
+}
+
+fn a_week_of_counters() {
+  var long = Load.new(:counters, 200, week), short = Load.new(:counters, 200, hour)
+  race(edit long, edit short, ticks: 100_000, times: 3)
+  bonds = long.watcher.bonds()
+  long.check(long.events == 0 and bonds.size == 19_900 and bonds.all(bond => bond.ticks == 100_001))
+}
+
+fn main() {
+  a_week_of_noise()
+  a_week_of_counters()
+}
