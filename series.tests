@@ -158,6 +158,29 @@ test "a steady series is seldom added up afresh" {
   expect 2 <= refits <= 10
 }
 
+// A broken step costs a whole window's work, for the series and for each of its bonds. The series
+// are noise, a walk, a counter, a cycle and rare events.
+test "a plain series' step is broken at most once a window on average, however long that is" {
+  window = each(100, 3600, 40_000, 150_000)
+  var rng = random.new(window), windows = Windows.new(5, window), readings = [0.0; 5]
+  var breaks = [0; 5]
+  for tick in 0..4 * window {
+    readings = [
+      rng.float(),
+      readings[1] + rng.float() - 0.5,
+      readings[2] + rng.float(),
+      (20.0 * F64(tick) / F64(window)).sin(),
+      F64(Int(tick % (window / 5) == 0)),
+    ]
+
+    windows.add(readings)
+    if tick < window { continue }
+    for id, taken in windows.steps { breaks[id] += Int(taken.is_broken()) }
+  }
+
+  expect breaks.max() is some(most) and most <= 3
+}
+
 test "fresh sums aren't worn, wherever an outlier is" {
   var readings = List.filled(2000, 1.0)
   readings[each(0, 1999)] = each(1e9, F64(1.0).nextafter(2.0))

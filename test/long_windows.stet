@@ -60,10 +60,34 @@ fn expect_accuracy(shape: Shape, window: Int) {
 
   for tick in 0..ticks {
     _ = watcher.tick(series.map(one => one[tick]))
-    if not [window - 1, window, ticks - 1].has(tick) { continue }
-    vectors = series.map(one => centered(one[tick + 1 - window..tick + 1]))
-    for (first, second) in [(0, 1), (0, 2), (1, 2)] {
-      (pair, a, b) = (Pair { first, second }, vectors[first], vectors[second])
+    if [window - 1, window, ticks - 1].has(tick) { expect_exact(watcher, series, window, tick) }
+  }
+}
+
+// A correlation is carried for many windows at a stretch. Here nearly every tick is like the last,
+// so it would round them all the same way. The first two series are perfectly correlated.
+fn expect_no_drift(shape: Shape, window: Int) {
+  ticks = 6 * window
+  var rng = random.new(window), watcher = Watcher.new(4, window, threshold: 1e-6)
+  xs = draw(shape, window, ticks, edit rng)
+  series = [
+    xs,
+    xs.map(x => 0.1 - 0.7 * x),
+    List.filled_by(ticks, tick => xs[tick] + 0.4 * F64(tick) / F64(window)),
+    List.filled_by(ticks, tick => xs[tick] + 0.3 * F64(tick % 3)),
+  ]
+
+  for tick in 0..ticks {
+    _ = watcher.tick(series.map(one => one[tick]))
+    if (tick + 1) % window == 0 { expect_exact(watcher, series, window, tick) }
+  }
+}
+
+fn expect_exact(watcher: Watcher, series: [List<F64>], window: Int, tick: Int) {
+  vectors = series.map(one => centered(one[tick + 1 - window..tick + 1]))
+  for first, a in vectors {
+    for second in first + 1..vectors.size {
+      (pair, b) = (Pair { first, second }, vectors[second])
       exact = math.exact_dot(a, b) / (length(a) * length(b))
       found = watcher.bonds().first_where(bond => bond.pair == pair)?.correlation
       if not (found is some(r) and (r - exact).abs() < tolerance) {
@@ -78,6 +102,7 @@ fn main() {
     for shape in Shape.all { expect_accuracy(shape, window) }
   }
 
+  for shape in Shape.all { expect_no_drift(shape, window: 604_801) }
   expect_copies_bonded()
   Console.print("correlations are as accurate over long windows as over short ones")
 }
