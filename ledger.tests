@@ -76,13 +76,12 @@ test "bonds are carried alike in parts of any size, whatever the order of the ma
   all_pairs = [(0, 1), (0, 2), (0, 3), (1, 2), (1, 3), (2, 3)]
   var bonds = List<Bond>(), held = List.filled<Bond?>(6, none)
   for tick in ticks {
-    steps =
-      tick.shrinks.map(level => Step { shrink: 0.6 * F64(level), entering: 0.0, leaving: 0.0 })
+    shrinks = tick.shrinks.map(level => 0.625 * F64(level))
+    steps = shrinks.map(shrink => Step { loss: shrink - 1.0, entering: 0.0, leaving: 0.0 })
     var matches = List<Match>(), expected = List<Event>()
     for i, (first, second) in all_pairs {
       pair = Pair { first, second }
-      var correlation =
-        (held[i]?.correlation else 0.0) * (steps[first].shrink * steps[second].shrink)
+      var correlation = (held[i]?.correlation else 0.0) * (shrinks[first] * shrinks[second])
       if tick.matched[i] is some(level) and level != 0 {
         correlation = F64(level) / 2.0
         matches.push(Match { pair, correlation })

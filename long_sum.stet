@@ -8,9 +8,9 @@ import math
 // A long sum is off by about this many roundings at most.
 pub const run_size = 1024
 
-pub type LongSum { rounded: F64 = 0.0, lost: F64 = 0.0 }
+pub type LongSum { rounded: F64, lost: F64 = 0.0 }
 
-pub fn LongSum.new() -> LongSum { LongSum {} }
+pub fn LongSum.new(start: F64 = 0.0) -> LongSum { LongSum { rounded: start } }
 
 // Adds a sum that has been rounded no more than `run_size` times.
 pub inline fn LongSum.add(edit self, run: F64) {

@@ -134,7 +134,7 @@ pub fn Patch.advance(
 
     taken = all.steps[@ids[lane]]
     rough.set(lane, taken)
-    member.share *= taken.shrink
+    member.share *= taken.shrink()
     varying |= u16(not taken.is_idle()) << lane
     strays |= u16(not member.leeway.has(member.share)) << lane
   }

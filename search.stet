@@ -70,7 +70,7 @@ pub fn Search.advance(edit self, all: Windows) -> List<Match> {
 }
 
 // Goes on following the bonds that have stopped at this tick, since they may start again.
-pub fn Search.follow_stops(edit self, events: [Event], all: Windows) {
+pub simd fn Search.follow_stops(edit self, events: [Event], all: Windows) {
   proved require @is_for(all.series.size, all.size)
   proved require every event in events { event.pair().second < all.series.size }
 

@@ -3,6 +3,7 @@ part proofs/series
 
 import parallel
 import ./chunks { most_chunks }
+import ./dither { Dither }
 import ./ledger { SeriesCount, most_series }
 import ./history { History, Placed, Runs }
 import ./step { Step }
@@ -26,6 +27,7 @@ pub type Windows {
   pub readonly statuses: List<Status>,
   shard_size: Size where it > 0,
   histories: List<History>,
+  dither: Dither = Dither.new(),
 }
   claim @statuses.size == @series.size and @steps.size == @series.size
   claim @series.size <= most_series and @shard_size <= most_series
@@ -86,7 +88,7 @@ pub fn Windows.add_judged(edit self, readings: [F64], verdicts: [Status]) {
   claim every id, one in @series { is_fed(one, (old @series)[id], readings[id]) }
   claim every id, one in @series { @statuses[id] == one.status(verdicts[id]) }
 
-  (weights, shard_size) = (Weights.of(@size), @shard_size)
+  (weights, shard_size) = (Weights.of(@size, @dither.next()), @shard_size)
   spec before = self
   edit histories = @histories[..]
   edit series = @series[..]

@@ -140,7 +140,7 @@ test "no run of unbroken steps magnifies an error more than eight times" {
     spike = if rng.chance(0.3 / F64(window)) { F64(2.0).pow(9.0 * rng.float()) } else { 0.0 }
     windows.add([distort(distortion, spike + rng.normal(), tick, edit rng)])
     taken = windows.steps[0]
-    magnified = if taken.is_broken() { 1.0 } else { max(magnified * taken.shrink, 1.0) }
+    magnified = if taken.is_broken() { 1.0 } else { max(magnified * taken.shrink(), 1.0) }
     expect magnified <= 8.0
   }
 }

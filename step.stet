@@ -3,23 +3,31 @@
 // When a window slides, the sum of a pair's centered products gains one term and loses one, and
 // each term is a number from one series times a number from the other.
 
-// One series' numbers for one tick. `shrink` is the length of its centered window before the tick,
-// over its length now. The readings that enter and leave are centered, and in units of that length.
-pub data Step { shrink: F64, entering: F64, leaving: F64 }
+// One series' numbers for one tick. `loss` is the length that its centered window has lost at the
+// tick, over its length now. The readings that enter and leave are centered, and in units of that
+// length.
+pub data Step { loss: F64, entering: F64, leaving: F64 }
 
 // The step of a varying series whose correlations can't be carried over this tick. It turns them to
 // NaN.
-pub const broken = Step { shrink: F64.nan(), entering: F64.nan(), leaving: F64.nan() }
+pub const broken = Step { loss: F64.nan(), entering: F64.nan(), leaving: F64.nan() }
 
 // The step of a series that isn't varying. It turns correlations to 0.
-pub const idle = Step { shrink: 0.0, entering: 0.0, leaving: 0.0 }
+pub const idle = Step { loss: -1.0, entering: 0.0, leaving: 0.0 }
 
-pub fn Step.is_broken(self) -> Bool { @shrink.is_nan() }
+pub fn Step.is_broken(self) -> Bool { @loss.is_nan() }
 
-pub fn Step.is_idle(self) -> Bool { @shrink == 0.0 }
+pub fn Step.is_idle(self) -> Bool { self == idle }
 
+// The length of the window before the tick, over its length now.
+pub fn Step.shrink(self) -> F64 { 1.0 + @loss }
+
+// This goes by losses, as a float near 1 has too few bits for what a long window loses in a tick.
+// Only the last sum is as large as the correlation, and the losses bring their dither to it.
 pub inline fn carry(correlation: F64, a: Step, b: Step) -> F64 {
-  claim if a == idle or b == idle { result == 0.0 or result.is_nan() }
+  claim if a == idle or b == idle { result == 0.0 }
 
-  correlation * (a.shrink * b.shrink) + (a.entering * b.entering - a.leaving * b.leaving)
+  if a.is_idle() or b.is_idle() { return 0.0 }
+  loss = b.loss.mul_add(a.shrink(), a.loss)
+  correlation + correlation.mul_add(loss, a.entering.mul_add(b.entering, -a.leaving * b.leaving))
 }

@@ -14,7 +14,7 @@ pub fn Steps.idle() -> Steps {
 }
 
 pub fn Steps.set(edit self, lane: Lane16, taken: Step) {
-  @shrinks[lane] = F32(taken.shrink)
+  @shrinks[lane] = F32(taken.shrink())
   @enterings[lane] = F32(taken.entering)
   @leavings[lane] = F32(taken.leaving)
 }

@@ -18,11 +18,7 @@ test "a pair is handed over once, at the tick when its exact correlation reaches
   for _ in 0..40 {
     taken = List.filled_by(2 * lanes, _ => {
       if rng.chance(0.005) { return step.broken }
-      Step {
-        shrink: 1.0 + 0.01 * rng.normal(),
-        entering: rng.normal() / 6.0,
-        leaving: rng.normal() / 6.0,
-      }
+      Step { loss: 0.01 * rng.normal(), entering: rng.normal() / 6.0, leaving: rng.normal() / 6.0 }
     })
 
     var steps = [Steps.idle(); 2], expected = List<(Int, Int)>()

@@ -1,13 +1,13 @@
 // Sliding sums over a varying series' window, which know when rounding has worn them out.
 import math
-import ./long_sum
+import ./long_sum { LongSum }
 import ./peak
 import ./step { Step }
 
-// Each update can be off by a rounding error of the sum of squares at that time, so a spike leaves
-// its errors behind when it goes. Once those sums add up to this many times the window's present
-// squared length, the sums are worn. That keeps their relative error near 1e-12. It does the same
-// for a correlation that's carried by their steps, whose errors are those of its two series' sums.
+// Each update can put a correlation off by a rounding error of the sum of squares at that time, so
+// a spike leaves its errors behind when it goes. Once those sums add up to this many times the
+// window's present squared length, the sums are worn. That keeps the error near 1e-12, both in the
+// sums and in a correlation that's carried by their steps.
 const wear_limit = 16_384.0
 
 // Adding up a whole window has errors too, so fresh sums count as this many updates.
@@ -47,8 +47,8 @@ pub type Sums {
   pub readonly frame: Frame,
   pub readonly mean: F64,
   pub readonly length: F64,
-  total: F64,
-  squares: F64,
+  total: LongSum,
+  squares: LongSum,
   wear: F64,
 }
 
@@ -61,14 +61,32 @@ pub fn Sums.of(readings: [F64]) -> Sums {
   squares = long_sum.of(readings, reading => frame.place(reading) * frame.place(reading))
   mean = total / F64(readings.size)
   length = (squares - total * mean).sqrt()
-  Sums { frame, mean, length, total, squares, wear: fresh_wear * squares }
+  Sums {
+    frame,
+    mean,
+    length,
+    total: LongSum.new(total),
+    squares: LongSum.new(squares),
+    wear: fresh_wear * squares,
+  }
 }
 
-// What a slide needs to know of the window's size, which is worked out once for all series.
-pub type Weights { mean: F64, step: F64 }
+// What a slide needs to know of the window's size and the tick, which is worked out once for all
+// series. `wear` is how many updates the slide counts as.
+pub type Weights { mean: F64, step: F64, wear: F64, dither: F64 }
 
-pub fn Weights.of(window: Size) -> Weights {
-  Weights { mean: 1.0 / F64(window), step: (F64(window) / F64(window - 1)).sqrt() }
+// Over a long window, a slide counts as less than an update, or else the sums would be made again
+// many times a window. They keep what rounding takes from them. A correlation has no room for that,
+// so it's dithered, and a window's slides then round it by about the root of their number.
+pub fn Weights.of(window: Size, dither: F64) -> Weights {
+  size = F64(window)
+  wear = min(max(fresh_wear, size.sqrt()) / size, 1.0)
+  Weights {
+    mean: 1.0 / size,
+    step: (size / F64(window - 1)).sqrt(),
+    wear,
+    dither: if wear < 1.0 { dither } else { 0.0 },
+  }
 }
 
 // Replaces one reading. The step means nothing if that leaves the sums worn.
@@ -76,15 +94,16 @@ pub inline fn Sums.slide(edit self, leaving: F64, entering: F64, weights: Weight
   before = @frame.place(leaving)
   after = @frame.place(entering)
   (mean_before, length_before) = (@mean, @length)
-  @total += after - before
-  @squares += after * after - before * before
-  @mean = @total * weights.mean
-  squared_length = @squares - @total * @mean
-  @wear = peak.larger(peak_wear * squared_length, @wear + @squares.abs())
+  @total.add(after - before)
+  @squares.add(after * after - before * before)
+  (total, squares) = (@total.value(), @squares.value())
+  @mean = total * weights.mean
+  squared_length = squares - total * @mean
+  @wear = peak.larger(peak_wear * squared_length, @wear + weights.wear * squares.abs())
   @length = squared_length.sqrt()
   per_length = 1.0 / @length
   Step {
-    shrink: length_before * per_length,
+    loss: (length_before - @length) * per_length + weights.dither,
     entering: (after - @mean) * (weights.step * per_length),
     leaving: (before - mean_before) * (weights.step * per_length),
   }
@@ -110,5 +129,5 @@ pub fn correlation(a: Sums, b: Sums, products: F64) -> F64 {
   claim result.is_nan() or result.abs() <= 1.0
 
   // Rounding can take a perfect correlation just past 1.
-  ((products - a.total * b.mean) / (a.length * b.length)).clamp(-1.0, 1.0)
+  ((products - a.total.value() * b.mean) / (a.length * b.length)).clamp(-1.0, 1.0)
 }

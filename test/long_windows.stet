@@ -83,6 +83,18 @@ fn expect_no_drift(shape: Shape, window: Int) {
   }
 }
 
+// Beside the spike that these share, each later reading changes their correlation by less than the
+// gap between two floats.
+fn expect_tiny_changes_counted(window: Int) {
+  var watcher = Watcher.new(2, window, threshold: 0.9)
+  series = List.filled_by(2, id => List.filled_by(2 * window - 1, tick => {
+    if tick < window { F64(Int(tick + 1 == window)) } else { 1e-8 * F64((tick + id) % 2) }
+  }))
+
+  for tick in 0..2 * window - 1 { _ = watcher.tick(series.map(one => one[tick])) }
+  expect_exact(watcher, series, window, 2 * window - 2)
+}
+
 fn expect_exact(watcher: Watcher, series: [List<F64>], window: Int, tick: Int) {
   vectors = series.map(one => centered(one[tick + 1 - window..tick + 1]))
   for first, a in vectors {
@@ -103,6 +115,7 @@ fn main() {
   }
 
   for shape in Shape.all { expect_no_drift(shape, window: 604_801) }
+  expect_tiny_changes_counted(window: 3_000_000)
   expect_copies_bonded()
   Console.print("correlations are as accurate over long windows as over short ones")
 }
