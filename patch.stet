@@ -101,10 +101,10 @@ pub inline fn Patch.estimates(self, own: Lane16, other: Patch, tile: Tile) -> Fl
   row
 }
 
-// The most that such an estimate can be off by, while a strip carries it to the next survey. Errors
-// count for more when a window shrinks, but it can lose no more than its edge.
-pub fn Patch.margin(self, other: Patch, plan: Plan) -> F32 {
-  (@error + other.error * (1.0 + @error) + strips.drift(plan.stride)) * @growth * other.growth
+// The most that such an estimate can be off by, while a strip carries it for some ticks of the
+// stride. Errors count for more when a window shrinks, but it can lose no more than its edge.
+pub fn Patch.margin(self, other: Patch, ticks: Size) -> F32 {
+  (@error + other.error * (1.0 + @error) + strips.drift(ticks)) * @growth * other.growth
 }
 
 pub fn Patch.id(self, lane: Lane16) -> Size { @ids[lane] }

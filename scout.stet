@@ -97,8 +97,10 @@ pub simd fn Scout.survey(edit self, all: Windows, patches: [Patch], at: Size, pl
     left = ours.block.screen(other.block, cutoff, ours.varying, edit tile)
     if left == 0 { continue }
     ours.block.add_edges(other.block, left & ours.steady, edit tile)
-    margin = ours.margin(other, plan)
-    (low, high) = (F32(@cutoff) - margin, F32(@cutoff) + margin)
+
+    // Only the pairs that are short of the cutoff are carried by strips, and drift.
+    low = F32(@cutoff) - ours.margin(other, ticks: plan.stride)
+    high = F32(@cutoff) + ours.margin(other, ticks: 0)
     (our_index, their_index) = (u32(at), u32(at + later))
     each_bit(left & ours.steady, own => {
       invariant @has_strips_of(patches)
