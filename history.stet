@@ -317,14 +317,27 @@ pub inline fn History.prefetch(self, id: Size) {
 // One series of a history, with the frame that places its readings.
 pub data Placed { history: read History, id: Size, frame: Frame }
 
-// The sum of the products of two whole windows, whose histories have had the same ticks.
-pub simd fn products(a: Placed, b: Placed) -> F64 {
+// A window is read in legs of whole chunks, of which a few dozen fit in a core's cache.
+const leg_size = 4096
+
+fn History.chunks_per_leg(self) -> Size {
+  claim result > 0
+
+  leg_size.ceil_div(@chunks.size)
+}
+
+pub fn History.leg_count(self) -> Size { @chunk_count.ceil_div(@chunks_per_leg()) }
+
+// The sum of the products of one leg of two windows, whose histories have had the same ticks.
+pub simd fn products(a: Placed, b: Placed, leg: Size) -> F64 {
+  proved require leg < a.history.leg_count()
   proved require a.id < a.history.series_count() and b.id < b.history.series_count()
   proved require a.history.window == b.history.window
     and a.history.position() == b.history.position()
 
   var total = LongSum.new()
-  for chunk in 0..a.history.chunk_count {
+  first = leg * a.history.chunks_per_leg()
+  for chunk in first..min(first + a.history.chunks_per_leg(), a.history.chunk_count) {
     var sums = [0.0; row_size], tail = 0.0
     xs = a.history.chunk(a.id, chunk)
     ys = b.history.chunk(b.id, chunk)[..xs.size]

@@ -10,6 +10,9 @@ import ./series { Windows }
 import ./step
 import ./strips { Head, Steps, Strips }
 
+// A batch of full comparisons takes room for each pair and each leg of the window.
+const largest_batch = 2 * lanes * lanes
+
 // Some lanes of the patch at an index.
 pub data Group { at: Size, lanes: u16 }
 
@@ -201,22 +204,21 @@ inline fn Scout.put_lanes_aside(
   each_bit(open, lane => @put_aside(id, other.id(lane)))
 }
 
-// Compares the pending pairs in full. Taking them together lets each be fetched ahead.
+// Compares the pending pairs in full.
 pub fn Scout.compare_pending(edit self, all: Windows) {
   proved require @is_within(all.series.size)
 
   claim @is_within(all.series.size)
   claim @keeps_sound(old self, all)
 
-  for at, (a, b) in @pending {
-    if @pending.get(at + 1) is some((next_a, next_b)) {
-      if next_a != a { all.prefetch(next_a) }
-      all.prefetch(next_b)
+  for turn in 0..@pending.size.ceil_div(largest_batch) {
+    pairs = @pending.chunk_up_to(turn, largest_batch)
+    for at, compared in all.correlations(pairs) {
+      correlation = compared else continue
+      (a, b) = pairs[at]
+      found = Match { pair: Pair { first: min(a, b), second: max(a, b) }, correlation }
+      if correlation.abs() >= @cutoff { @matches.push(found) } else { @fringe.push(found) }
     }
-
-    correlation = all.correlation(a, b) else continue
-    found = Match { pair: Pair { first: min(a, b), second: max(a, b) }, correlation }
-    if correlation.abs() >= @cutoff { @matches.push(found) } else { @fringe.push(found) }
   }
 
   @pending.clear()

@@ -6,6 +6,7 @@ import ./chunks { most_chunks }
 import ./dither { Dither }
 import ./ledger { SeriesCount, most_series }
 import ./history { History, Placed, Runs }
+import ./long_sum { LongSum }
 import ./step { Step }
 import ./streak { Status, Streak, Window }
 import ./sums { Sums, Weights }
@@ -292,15 +293,45 @@ pub fn Windows.share_of(self, id: Size, part: Sums?) -> F64? {
   (part else return 0.0).length_over(whole)
 }
 
-// Compares two windows in full. It's none unless both series are varying.
-pub fn Windows.correlation(self, a: Size, b: Size) -> F64? {
-  require a < @series.size and b < @series.size
+// Compares pairs of windows in full. A result is none unless both series are varying.
+//
+// Pairs tend to share series, so all of them are taken through one leg before the next. Otherwise
+// a long window would have to be fetched from memory again for each pair.
+pub fn Windows.correlations(self, pairs: [(Size, Size)]) -> List<F64?> {
+  proved require every pair in pairs { pair.0 < @series.size and pair.1 < @series.size }
 
-  claim (result is not none) == (@is_varying(a) and @is_varying(b))
-  claim if result is some(found) { found.is_nan() or found.abs() <= 1.0 }
+  claim result.size == pairs.size
+  claim every at, pair in pairs {
+    (result[at] is not none) == (@is_varying(pair.0) and @is_varying(pair.1))
+      and if result[at] is some(found) { found.is_nan() or found.abs() <= 1.0 }
+  }
 
-  (ours, theirs) = (try @series[a].sums, try @series[b].sums)
-  sums.correlation(ours, theirs, history.products(@placed(a, ours), @placed(b, theirs)))
+  first = @histories.first() else return []
+  legs = parallel.filled_by(first.leg_count(), leg => @products(pairs, leg))
+  List.filled_by(pairs.size, at => {
+    (ours, theirs) = (try @series[pairs[at].0].sums, try @series[pairs[at].1].sums)
+    var products = LongSum.new()
+    for leg in legs { products.add(leg[at]) }
+    sums.correlation(ours, theirs, products.value())
+  })
+}
+
+// Each pair's products over one leg. They're 0 unless both series are varying.
+fn Windows.products(self, pairs: [(Size, Size)], leg: Size) -> List<F64> {
+  proved require every pair in pairs { pair.0 < @series.size and pair.1 < @series.size }
+
+  claim result.size == pairs.size
+
+  List.filled_by(pairs.size, at => {
+    (a, b) = pairs[at]
+    if leg == 0 and pairs.get(at + 1) is some((next_a, next_b)) {
+      if next_a != a { @prefetch(next_a) }
+      @prefetch(next_b)
+    }
+
+    (ours, theirs) = (@series[a].sums else return 0.0, @series[b].sums else return 0.0)
+    history.products(@placed(a, ours), @placed(b, theirs), leg)
+  })
 }
 
 fn Windows.placed(self, id: Size, kept: Sums) -> Placed {

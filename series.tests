@@ -1,6 +1,8 @@
 import random
 import ./tests/plain { Distortion, distort, normalized, pearson }
 
+fn Windows.correlation(self, a: Size, b: Size) -> F64? { @correlations([(a, b)])[0] }
+
 fn correlation_of(window: Window, xs: [F64], ys: [F64]) -> F64? {
   var windows = Windows.new(2, window)
   for tick, x in xs { windows.add([x, ys[tick]]) }
@@ -15,6 +17,27 @@ test "a correlation is of the latest window" {
 test "a constant or incomplete series has no correlation" {
   (moving, other) = ([1.0, 2.0, 3.0], [7.0, each(7.0, F64.nan()), 7.0])
   expect correlation_of(3, moving, other) is none and correlation_of(3, other, moving) is none
+}
+
+// Series 2 is constant. The longer windows have several legs, of which the last is short.
+test "pairs that are compared together each get their own correlation" {
+  window = each(5, 4097, 13_000)
+  var rng = random.new(window), windows = Windows.new(4, window)
+  for tick in 0..window + window / 3 {
+    noise = rng.normal()
+    windows.add([noise, noise + rng.normal(), 1.0, F64(tick) / F64(window) - noise])
+  }
+
+  pairs: List<(Size, Size)> = [(0, 1), (3, 0), (1, 2), (1, 3), (0, 1)]
+  for at, found in windows.correlations(pairs) {
+    (a, b) = pairs[at]
+    if b == 2 {
+      expect found is none
+    } else {
+      expected = pearson(windows.latest(a, window), windows.latest(b, window))
+      expect found is some(r) and r.is_near(expected, 1e-13)
+    }
+  }
 }
 
 test "a spike leaves no trace once it's out of the window" {
