@@ -2,17 +2,19 @@
 //
 // test/pace.sh runs this on one core. Two loads take turns, so a busy machine slows both alike, and
 // the limits are several times what's usual.
-import lockstep { Watcher }
+import lockstep { Bond, Watcher }
 import random
 
 const hour = 3600
+const day = 86_400
 const week = 604_800
 const turns = 100
 
 data TooSlow { load: Text, time: Duration, rival_time: Duration }
 data WrongReports { load: Text, events: Int, bonds: Size }
 
-type Shape = noise | counters
+// Of the load averages, the first `idle` die away, one every ten ticks.
+type Shape = noise | counters | load_averages(idle: Int)
 
 // `time` and `events` are of the ticks since the windows filled.
 type Load {
@@ -21,6 +23,7 @@ type Load {
   watcher: Watcher,
   readings: List<F64>,
   rng: random.Rng = random.new(1),
+  tick: Int = 0,
   time: Duration = 0s,
   events: Int = 0,
 }
@@ -31,7 +34,7 @@ fn Load.new(shape: Shape, count: Size, window: Int) -> Load {
     name: "{count} series of {shape} at a window of {window}",
     shape,
     watcher: Watcher.new(count, window, threshold: 0.9),
-    readings: List.filled(count, 0.0),
+    readings: List.filled(count, if shape is :load_averages(_) { 0.5 } else { 0.0 }),
   }
 
   load.run(window)
@@ -41,13 +44,16 @@ fn Load.new(shape: Shape, count: Size, window: Int) -> Load {
 
 fn Load.run(edit self, ticks: Int) {
   for _ in 0..ticks {
-    for edit x in @readings {
+    for id, edit x in @readings {
       x = match @shape {
         :noise => @rng.float()
         :counters => x + @rng.float()
+        :load_averages(idle) if id < idle and @tick >= 10 * id => 0.983 * x
+        :load_averages(_) => 0.983 * x + 0.017 * @rng.float()
       }
     }
 
+    @tick += 1
     start = Clock.monotonic()
     @events += @watcher.tick(@readings).events.size
     @time += Clock.monotonic() - start
@@ -75,6 +81,25 @@ fn race(edit load: Load, edit rival: Load, ticks: Int, times: Int) {
   expect_within(times, load.name, load.time, rival.time)
 }
 
+fn idle_hosts() {
+  var idle = Load.new(:load_averages(135), 1000, day), busy = Load.new(:load_averages(0), 1000, day)
+  var more = Load.new(:load_averages(135), 2000, day)
+  for _ in 0..turns {
+    idle.run(120)
+    busy.run(120)
+    more.run(120)
+  }
+
+  expect_within(25, idle.name, idle.time, busy.time)
+  expect_within(2, idle.name, idle.time, more.time)
+  idle.check(are_the_idle_pairs(idle.watcher.bonds()))
+  more.check(are_the_idle_pairs(more.watcher.bonds()))
+}
+
+fn are_the_idle_pairs(bonds: [Bond]) -> Bool {
+  bonds.size == 9045 and bonds.all(bond => bond.pair.second < 135 and bond.direction == :together)
+}
+
 fn a_week_of_noise() {
   var long = Load.new(:noise, 400, week), short = Load.new(:noise, 400, hour)
   race(edit long, edit short, ticks: 100_000, times: 5)
@@ -89,6 +114,7 @@ fn a_week_of_counters() {
 }
 
 fn main() {
+  idle_hosts()
   a_week_of_noise()
   a_week_of_counters()
 }
