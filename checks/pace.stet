@@ -13,8 +13,10 @@ const turns = 100
 data TooSlow { load: Text, time: Duration, rival_time: Duration }
 data WrongReports { load: Text, events: Int, bonds: Size }
 
-// Of the load averages, the first `idle` die away, one every ten ticks.
-type Shape = noise | counters | load_averages(idle: Int)
+// Of some load averages, the first `count` die away toward `floor`, one every ten ticks.
+data Idle { count: Int, rate: F64 = 0.983, floor: F64 = 0.0 }
+
+type Shape = noise | counters | load_averages(Idle)
 
 // `time` and `events` are of the ticks since the windows filled.
 type Load {
@@ -29,11 +31,11 @@ type Load {
 }
 
 // Its windows are full.
-fn Load.new(shape: Shape, count: Size, window: Int) -> Load {
+fn Load.new(shape: Shape, count: Size, window: Int, lateness: Int = 0) -> Load {
   var load = Load {
     name: "{count} series of {shape} at a window of {window}",
     shape,
-    watcher: Watcher.new(count, window, threshold: 0.9),
+    watcher: Watcher.new(count, window, threshold: 0.9, lateness: lateness),
     readings: List.filled(count, if shape is :load_averages(_) { 0.5 } else { 0.0 }),
   }
 
@@ -48,8 +50,10 @@ fn Load.run(edit self, ticks: Int) {
       x = match @shape {
         :noise => @rng.float()
         :counters => x + @rng.float()
-        :load_averages(idle) if id < idle and @tick >= 10 * id => 0.983 * x
-        :load_averages(_) => 0.983 * x + 0.017 * @rng.float()
+        :load_averages(idle) => {
+          load = if id < idle.count and @tick >= 10 * id { idle.floor } else { @rng.float() }
+          idle.rate * x + (1.0 - idle.rate) * load
+        }
       }
     }
 
@@ -82,8 +86,9 @@ fn race(edit load: Load, edit rival: Load, ticks: Int, times: Int) {
 }
 
 fn idle_hosts() {
-  var idle = Load.new(:load_averages(135), 1000, day), busy = Load.new(:load_averages(0), 1000, day)
-  var more = Load.new(:load_averages(135), 2000, day)
+  var idle = Load.new(:load_averages(Idle { count: 135 }), 1000, day)
+  var busy = Load.new(:load_averages(Idle { count: 0 }), 1000, day)
+  var more = Load.new(:load_averages(Idle { count: 135 }), 2000, day)
   for _ in 0..turns {
     idle.run(120)
     busy.run(120)
@@ -98,6 +103,17 @@ fn idle_hosts() {
 
 fn are_the_idle_pairs(bonds: [Bond]) -> Bool {
   bonds.size == 9045 and bonds.all(bond => bond.pair.second < 135 and bond.direction == :together)
+}
+
+// A series that dies away has its sums made again each time that it has fallen to a quarter. That
+// shouldn't take longer for a longer window, whatever its rate or floor, or if readings may be
+// late.
+fn idle_hosts_at_any_window() {
+  for (rate, floor, lateness) in [(0.8, 0.0, 0), (0.9, 0.25, 0), (0.9, 0.0, 1)] {
+    shape = Shape.load_averages(Idle { count: 60, rate, floor })
+    var long = Load.new(shape, 120, day, lateness), short = Load.new(shape, 120, 3 * hour, lateness)
+    race(edit long, edit short, ticks: 10_000, times: 5)
+  }
 }
 
 fn a_week_of_noise() {
@@ -115,6 +131,7 @@ fn a_week_of_counters() {
 
 fn main() {
   idle_hosts()
+  idle_hosts_at_any_window()
   a_week_of_noise()
   a_week_of_counters()
 }

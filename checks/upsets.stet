@@ -11,6 +11,7 @@ pub type Upset =
   | stalls
   | swelling
   | fading
+  | dying
   | outages
 
 pub type Feed { upset: Upset, count: Size, loads: List<F64>, rng: random.Rng }
@@ -46,6 +47,14 @@ fn disturb(upset: Upset, x: F64, id: Int, tick: Int, edit rng: random.Rng) -> F6
     :stalls => if (tick + id * 13) / 150 % 3 == 0 { 1.0 } else { x }
     :swelling => x.ldexp(if id % 10 == 0 { tick / (2 + id % 7) } else { 0 })
     :fading => x.ldexp(-tick / (3 + id % 40))
+    :dying => if id % 3 == 0 { x } else { F64(id % 2) + die_away(x, id, tick) }
     :outages => if (tick + id / 12 * 37) % 400 == 0 or tick == 411 { lockstep.missing } else { x }
   }
+}
+
+// Every 250 ticks, a series falls by up to 2.5 bits a tick, and stays down for longer than a
+// window.
+fn die_away(x: F64, id: Int, tick: Int) -> F64 {
+  idle_for = max((tick + id / 6 * 5) % 250 - 60, 0)
+  (x + 30.0) * F64(2.0).pow(-0.5 * F64(1 + id % 5) * F64(idle_for))
 }

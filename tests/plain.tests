@@ -39,6 +39,7 @@ pub type Distortion =
   | level_shifts
   | growing
   | fading
+  | dying
   | any_size
   | steps
   | gaps
@@ -54,6 +55,7 @@ pub fn distort(distortion: Distortion, signal: F64, tick: Int, edit rng: random.
     :level_shifts => signal + 1e9 * F64(tick / 40 % 2)
     :growing => signal.ldexp(7 * tick % 1900 - 950)
     :fading => signal.ldexp(950 - tick % 1900)
+    :dying => signal.ldexp(950 - 20 * max(tick % 120 - 10, 0))
     :any_size => signal.ldexp(rng.below(2000) - 1000)
     :steps => (signal / 3.0).round()
     :gaps => if rng.chance(0.02) { F64.nan() } else { signal }
