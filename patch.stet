@@ -142,7 +142,8 @@ pub fn Patch.advance(
   // Other cores read this, and would have to fetch it again after any write.
   if varying != @varying { @varying = varying }
   each_bit(strays & varying, lane => {
-    if all.is_revisable and all.steps[@ids[lane]].is_broken() {
+    taken = all.steps[@ids[lane]]
+    if all.is_revisable and taken.is_broken() and not taken.is_worn() {
       @redraw(lane, all, plan, grid, age)
     }
 
@@ -153,7 +154,8 @@ pub fn Patch.advance(
 }
 
 // Describes a lane's core afresh, since late readings may have changed it. A series that has had
-// any gets a broken step before it's paired again, so no screen goes by what the survey saw of it.
+// any gets a broken step, and not just a worn one, before it's paired again. So no screen goes by
+// what the survey saw of it.
 fn Patch.redraw(edit self, lane: Lane16, all: Windows, plan: Plan, grid: Grid, age: Size) {
   proved require lane < @size() and all.is_varying(@ids[lane])
   proved require @is_for(plan) and plan.fits(all.size) and age <= plan.stride
@@ -185,6 +187,20 @@ fn Patch.renew_leeway(edit self, lane: Lane16, all: Windows, plan: Plan) {
   member.share = all.share_of(@ids[lane], @cores[lane]) else never
   member.leeway = plan.leeway(member.share, expected: 0.0, smoothness: 1.0)
   @block.set_limits(lane, member.leeway.limits())
+}
+
+// Has a bit for each series that's dying away. Most of its length has been in readings that are
+// leaving ever since the survey, and now its sums have worn out. Another survey would find it much
+// the same.
+pub fn Patch.dying(self, all: Windows) -> u16 {
+  proved require @is_within(all.series.size)
+
+  var mask: u16 = 0
+  for lane, member in @members {
+    mask |= u16(member.leeway.is_wide() and all.steps[@ids[lane]].is_worn()) << lane
+  }
+
+  mask & ~@steady
 }
 
 // Whether any pair of the two patches' series might bond before the next survey.

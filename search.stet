@@ -24,8 +24,9 @@ const stride_share = 0.15
 const least_patches = 4
 const most_scouts = 8
 
-// The last survey covers `ticks_left` more ticks, unless more than `strays_left` series stray.
-// `lapsed` has the bonds that stopped at the last tick, and are still to be given to the scouts.
+// The last survey covers `ticks_left` more ticks, unless more than `strays_left` series stray,
+// apart from those that are dying away. `lapsed` has the bonds that stopped at the last tick, and
+// are still to be given to the scouts.
 pub type Search {
   pub readonly cutoff: Cutoff,
   longest_stride: Size,
@@ -146,7 +147,7 @@ fn Search.follow(edit self, all: Windows, edit matches: List<Match>) -> List<Gro
 
     if lanes_set == 0 { continue }
     strays.push(Group { at, lanes: lanes_set })
-    @strays_left -= lanes_set.count_ones()
+    @strays_left -= (lanes_set & ~@patches[at].dying(all)).count_ones()
   }
 
   @ticks_left = if @strays_left < 0 { 0 } else { @ticks_left - 1 }
@@ -233,20 +234,47 @@ fn Search.survey(edit self, all: Windows, settled: [Bool], edit matches: List<Ma
 }
 
 // Chooses the stride, and returns the census for it. It's cut short if many series would have much
-// of their length outside the core, as when a spike that they share is about to leave.
+// of their length outside the core, as when a spike that they share is about to leave. But for
+// series that are dying away, only a very short stride would help, and following their pairs is
+// quicker.
 fn Search.plan_survey(edit self, all: Windows) -> Census {
   proved require @is_for(all.series.size, all.size) and @ticks_left == 0
 
   claim @is_for(all.series.size, all.size)
   claim @cutoff == old @cutoff and result.is_of(all, @plan)
 
+  if @plan.stride != @longest_stride { @plan = Plan.new(all.size, @longest_stride) }
+  longest = Census.of(all, @plan)
+  if longest.wide_count() <= few_strays(longest) { return longest }
+  uncut_cost = following_cost(longest.wide_count(), all.size, @longest_stride)
   var stride = @longest_stride
-  loop {
-    if stride != @plan.stride { @plan = Plan.new(all.size, stride) }
-    census = Census.of(all, @plan)
-    if stride == 0 or census.wide_count() <= few_strays(census) { return census }
+  while stride > 0 {
     stride /= 4
+    if surveying_cost(longest.varying_count(), all.size, stride) > uncut_cost { break }
+    plan = Plan.new(all.size, stride)
+    census = Census.of(all, plan)
+    if stride == 0 or census.wide_count() <= few_strays(census) {
+      @plan = plan
+      return census
+    }
   }
+
+  longest
+}
+
+// These are rough nanoseconds a tick, on one core. They only choose between ways that are both
+// right.
+
+// Each survey reads every window, and screens every pair.
+fn surveying_cost(count: Int, window: Size, stride: Size) -> F64 {
+  (series, size) = (F64(count), F64(window))
+  (series * (300.0 + 8.0 * size) + series * series / 2.0 * (1.0 + size / 200.0))
+    / (F64(stride) + 1.0)
+}
+
+// Each pair of wide series is compared in full at a survey, and then carried.
+fn following_cost(count: Int, window: Size, stride: Size) -> F64 {
+  F64(count) * F64(count) / 2.0 * (3.0 + (50.0 + F64(window) / 4.0) / (F64(stride) + 1.0))
 }
 
 // Chasing more series than this would take longer than another survey.

@@ -195,7 +195,7 @@ simd fn add_to_shard(
       if not kept.is_worn() { continue }
     }
 
-    (steps[id], is_any_broken) = (step.broken, true)
+    (steps[id], is_any_broken) = (if one.sums is none { step.broken } else { step.worn }, true)
   }
 
   // This is apart from that loop, so that the loop has no calls.

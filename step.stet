@@ -12,10 +12,15 @@ pub data Step { loss: F64, entering: F64, leaving: F64 }
 // NaN.
 pub const broken = Step { loss: F64.nan(), entering: F64.nan(), leaving: F64.nan() }
 
+// The broken step of a series that was varying already, and has just had its sums made again.
+pub const worn = Step { loss: F64.nan(), entering: 0.0, leaving: 0.0 }
+
 // The step of a series that isn't varying. It turns correlations to 0.
 pub const idle = Step { loss: -1.0, entering: 0.0, leaving: 0.0 }
 
 pub fn Step.is_broken(self) -> Bool { @loss.is_nan() }
+
+pub fn Step.is_worn(self) -> Bool { @is_broken() and @entering == 0.0 }
 
 pub fn Step.is_idle(self) -> Bool { self == idle }
 
