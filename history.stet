@@ -277,7 +277,16 @@ pub fn History.latest(self, id: Size, count: Size) -> List<F64> {
 
   claim result.size == count and every at, x in result { identical(x, @recent(id, count - 1 - at)) }
 
-  slot = (@next_slot() + @window - count) % @window
+  @since(id, count, count)
+}
+
+// The oldest `count` of a series' latest `ticks` readings.
+pub fn History.since(self, id: Size, ticks: Size, count: Size) -> List<F64> {
+  require id < @series_count() and count <= ticks <= @window
+
+  claim result.size == count and every at, x in result { identical(x, @recent(id, ticks - 1 - at)) }
+
+  slot = (@next_slot() + @window - ticks) % @window
   var readings = List<F64>(), chunk = slot / @chunks.size, skipped = slot % @chunks.size
   readings.reserve_exact(count)
   spec first = chunk
@@ -293,7 +302,7 @@ pub fn History.latest(self, id: Size, count: Size) -> List<F64> {
       })
 
     // What's been copied so far is the oldest of the readings that were asked for.
-    invariant every at, x in readings { identical(x, @recent(id, count - 1 - at)) }
+    invariant every at, x in readings { identical(x, @recent(id, ticks - 1 - at)) }
 
     if readings.size == count { break }
     readings.extend(@chunk(id, chunk)[skipped..].first_items(count - readings.size))
@@ -317,30 +326,29 @@ pub inline fn History.prefetch(self, id: Size) {
 // One series of a history, with the frame that places its readings.
 pub data Placed { history: read History, id: Size, frame: Frame }
 
-// A window is read in legs of whole chunks, of which a few dozen fit in a core's cache.
-const leg_size = 4096
+// A window is read in legs, of which a few dozen fit in a core's cache.
+pub const leg_size = 4096
 
-fn History.chunks_per_leg(self) -> Size {
-  claim result > 0
-
-  leg_size.ceil_div(@chunks.size)
-}
-
-pub fn History.leg_count(self) -> Size { @chunk_count.ceil_div(@chunks_per_leg()) }
-
-// The sum of the products of one leg of two windows, whose histories have had the same ticks.
-pub simd fn products(a: Placed, b: Placed, leg: Size) -> F64 {
-  proved require leg < a.history.leg_count()
+// Of two windows' oldest `count` readings, this is the sum of the products over one leg. The two
+// histories have to have had the same ticks.
+pub simd fn products(a: Placed, b: Placed, count: Size, leg: Size) -> F64 {
   proved require a.id < a.history.series_count() and b.id < b.history.series_count()
   proved require a.history.window == b.history.window
     and a.history.position() == b.history.position()
+  proved require leg * leg_size < count <= a.history.window
 
-  var total = LongSum.new()
-  first = leg * a.history.chunks_per_leg()
-  for chunk in first..min(first + a.history.chunks_per_leg(), a.history.chunk_count) {
+  // A whole window can be read in any order, and from the first slot it takes fewer pieces.
+  History { window, chunk_count, .. } = a.history
+  slot = ((if count == window { 0 } else { a.history.next_slot() }) + leg * leg_size) % window
+  var chunk = slot / a.history.chunks.size, skipped = slot % a.history.chunks.size
+  var total = LongSum.new(), left = min(count - leg * leg_size, leg_size)
+  while left > 0 {
+    invariant chunk < chunk_count and skipped < a.history.size_of(chunk)
+    decreases left
+
     var sums = [0.0; row_size], tail = 0.0
-    xs = a.history.chunk(a.id, chunk)
-    ys = b.history.chunk(b.id, chunk)[..xs.size]
+    xs = a.history.chunk(a.id, chunk)[skipped..].first_items(left)
+    ys = b.history.chunk(b.id, chunk)[skipped..][..xs.size]
     rows = xs.size / row_size
     for row in 0..rows {
       for k in 0..row_size {
@@ -350,6 +358,8 @@ pub simd fn products(a: Placed, b: Placed, leg: Size) -> F64 {
 
     for at in rows * row_size..xs.size { tail += a.frame.place(xs[at]) * b.frame.place(ys[at]) }
     total.add(math.sum(sums) + tail)
+    left -= xs.size
+    (chunk, skipped) = (if chunk + 1 == chunk_count { 0 } else { chunk + 1 }, 0)
   }
 
   total.value()

@@ -71,7 +71,7 @@ test "products are of whole windows, across two histories" {
 
   first = Placed { history: ours, id: 1, frame: Frame { scale: 2.0, origin: 1.0 } }
   second = Placed { history: theirs, id: 0, frame: Frame { scale: 1.0, origin: 3.0 } }
-  expect ours.leg_count() == 1 and products(first, second, leg: 0) == expected
+  expect products(first, second, count: window, leg: 0) == expected
 }
 
 test "a flat series shares its room until a revision changes a reading" {

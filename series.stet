@@ -201,7 +201,7 @@ simd fn add_to_shard(
   // This is apart from that loop, so that the loop has no calls.
   for id in 0..if is_any_broken { series.size } else { 0 } {
     if steps[id].is_broken() {
-      series[id].sums = Sums.of(history.latest(id, history.window))
+      series[id].sums = fresh_sums(history, id, series[id].streak.equal)
     }
   }
 
@@ -210,6 +210,15 @@ simd fn add_to_shard(
   } by {
     has_one_more(tidied, history, id, (old series)[id].streak, one.streak, readings[id])
   }
+}
+
+// The series' latest `equal` readings are equal. If that's most of them, just one is fetched.
+fn fresh_sums(history: History, id: Size, equal: Size) -> Sums {
+  require id < history.series_count()
+
+  window = history.window
+  repeats = if window / 2 + 1 < equal < window { equal - 1 } else { 0 }
+  Sums.of(history.since(id, window, window - repeats), repeats)
 }
 
 pub inline fn Series.status(self, verdict: Status) -> Status {
@@ -306,8 +315,9 @@ pub fn Windows.correlations(self, pairs: [(Size, Size)]) -> List<F64?> {
       and if result[at] is some(found) { found.is_nan() or found.abs() <= 1.0 }
   }
 
-  first = @histories.first() else return []
-  legs = parallel.filled_by(first.leg_count(), leg => @products(pairs, leg))
+  var longest: Size = 0
+  for (a, b) in pairs { longest = max(longest, @active_count(a, b)) }
+  legs = parallel.filled_by(longest.ceil_div(history.leg_size), leg => @products(pairs, leg))
   List.filled_by(pairs.size, at => {
     (ours, theirs) = (try @series[pairs[at].0].sums, try @series[pairs[at].1].sums)
     var products = LongSum.new()
@@ -330,8 +340,17 @@ fn Windows.products(self, pairs: [(Size, Size)], leg: Size) -> List<F64> {
     }
 
     (ours, theirs) = (@series[a].sums else return 0.0, @series[b].sums else return 0.0)
-    history.products(@placed(a, ours), @placed(b, theirs), leg)
+    count = @active_count(a, b)
+    if leg * history.leg_size >= count { return 0.0 }
+    history.products(@placed(a, ours), @placed(b, theirs), count, leg)
   })
+}
+
+// How many of a pair's oldest readings have products that count.
+fn Windows.active_count(self, a: Size, b: Size) -> Size {
+  require a < @series.size and b < @series.size
+
+  min(@series[a].sums?.active else 0, @series[b].sums?.active else 0)
 }
 
 fn Windows.placed(self, id: Size, kept: Sums) -> Placed {

@@ -204,6 +204,32 @@ test "a plain series' step is broken at most once a window on average, however l
   expect breaks.max() is some(most) and most <= 3
 }
 
+// Series 0 and 1 die away from the start, and series 0 wakes up for a while. Their lulls begin in
+// every part of a chunk, and a slow one's is after the first leg.
+test "a series that dies away is compared as accurately, from just its oldest readings" {
+  (window, rate) = each((50, 0.01), (300, 0.6), (10_000, 0.989))
+  (floor, ticks) = (each(0.0, 7.0), min(window, 300))
+  var rng = random.new(window), windows = Windows.new(3, window), heights = [1.0, -3.0]
+  var given = List.filled(3, List<F64>()), shortest = window, carried = [F64.nan(); 2]
+  for tick in 0..window + ticks {
+    heights = [heights[0] * rate, heights[1] * rate * rate]
+    if tick == window + ticks / 2 { heights[0] = 1e-3 * (given[0][tick - window] - floor) }
+    readings = [floor + heights[0] * (1.0 + rng.float()), heights[1], rng.float()]
+    for id, reading in readings { given[id].push(reading) }
+    windows.add(readings)
+    for at, edit correlation in carried {
+      correlation = step.carry(correlation, windows.steps[0], windows.steps[at + 1])
+      found = windows.correlation(0, at + 1) else continue
+      if correlation.is_nan() { correlation = found }
+      expected = pearson(given[0].last_items(window), given[at + 1].last_items(window))
+      expect found.is_near(expected, 1e-12) and correlation.is_near(expected, 1e-12)
+      shortest = min(shortest, windows.active_count(0, 2))
+    }
+  }
+
+  expect shortest < window / 2
+}
+
 test "fresh sums aren't worn, wherever an outlier is" {
   var readings = List.filled(2000, 1.0)
   readings[each(0, 1999)] = each(1e9, F64(1.0).nextafter(2.0))

@@ -1,8 +1,10 @@
 // Sliding sums over a varying series' window, which know when rounding has worn them out.
 import math
 import ./long_sum { LongSum }
+import ./lull
 import ./peak
 import ./step { Step }
+import ./streak { longest_window }
 
 // Each update can put a correlation off by a rounding error of the sum of squares at that time, so
 // a spike leaves its errors behind when it goes. Once those sums add up to this many times the
@@ -26,12 +28,17 @@ const largest_wear = 1e100
 // and the origin keeps a large offset from drowning small movements. Neither changes a correlation.
 pub data Frame { scale: F64, origin: F64 }
 
+// Scaling by a power of two loses nothing. The limits keep the scale itself in range.
+fn scale_for(largest: F64) -> F64 {
+  (_, exponent) = largest.frexp()
+  F64(1.0).ldexp(-exponent.clamp(-1000, 1000))
+}
+
+// Puts the origin at the mean.
 fn Frame.fit(readings: [F64]) -> Frame {
   require readings.size > 0
 
-  // Scaling by a power of two loses nothing. The limits keep the scale itself in range.
-  (_, exponent) = peak.of(readings).frexp()
-  scale = F64(1.0).ldexp(-exponent.clamp(-1000, 1000))
+  scale = scale_for(peak.of(readings))
 
   // The mean is found from a reading, so that it's accurate even if they differ only in a last bit.
   rough = Frame { scale, origin: readings[0] * scale }
@@ -39,32 +46,51 @@ fn Frame.fit(readings: [F64]) -> Frame {
   Frame { scale, origin: rough.origin + offset }
 }
 
+// Puts the origin at a level that most of the window is at. The readings are the others.
+fn Frame.at(level: F64, readings: [F64]) -> Frame {
+  scale = scale_for(max(peak.of(readings), level.abs()))
+  Frame { scale, origin: level * scale }
+}
+
 pub fn Frame.place(self, reading: F64) -> F64 { reading * @scale - @origin }
 
 // The sums are of the window's readings, as `frame` places them. `length` is that of the window
-// with its mean taken off.
+// with its mean taken off. Only its oldest `active` readings need be read, as the others are at the
+// origin, or negligibly near it.
 pub type Sums {
   pub readonly frame: Frame,
   pub readonly mean: F64,
   pub readonly length: F64,
+  pub readonly active: Size,
   total: LongSum,
   squares: LongSum,
   wear: F64,
 }
 
-// The readings have to be finite, and not all equal.
-pub fn Sums.of(readings: [F64]) -> Sums {
-  require readings.size >= 2
+// The readings have to be finite, and not all equal. The last of them comes `repeats` more times.
+//
+// A series that's dying away wears its sums out every few ticks. But it's in a lull for most of
+// the window, and that's left unread.
+pub fn Sums.of(readings: [F64], repeats: Size = 0) -> Sums {
+  require readings.size >= 2 and readings.size + repeats <= longest_window
+  require repeats == 0 or repeats > readings.size
 
-  frame = Frame.fit(readings)
-  total = long_sum.of(readings, reading => frame.place(reading))
-  squares = long_sum.of(readings, reading => frame.place(reading) * frame.place(reading))
-  mean = total / F64(readings.size)
-  length = (squares - total * mean).sqrt()
+  size = readings.size + repeats
+  start = lull.start_of(readings)
+  (frame, active) = if 2 * start < size {
+    (Frame.at(readings[readings.size - 1], readings[..start]), readings[..start])
+  } else {
+    (Frame.fit(readings), readings)
+  }
+
+  total = long_sum.of(active, reading => frame.place(reading))
+  squares = long_sum.of(active, reading => frame.place(reading) * frame.place(reading))
+  mean = total / F64(size)
   Sums {
     frame,
     mean,
-    length,
+    length: (squares - total * mean).sqrt(),
+    active: active.size,
     total: LongSum.new(total),
     squares: LongSum.new(squares),
     wear: fresh_wear * squares,
@@ -73,7 +99,7 @@ pub fn Sums.of(readings: [F64]) -> Sums {
 
 // What a slide needs to know of the window's size and the tick, which is worked out once for all
 // series. `wear` is how many updates the slide counts as.
-pub type Weights { mean: F64, step: F64, wear: F64, dither: F64 }
+pub type Weights { window: Size, mean: F64, step: F64, wear: F64, dither: F64 }
 
 // Over a long window, a slide counts as less than an update, or else the sums would be made again
 // many times a window. They keep what rounding takes from them. A correlation has no room for that,
@@ -82,6 +108,7 @@ pub fn Weights.of(window: Size, dither: F64) -> Weights {
   size = F64(window)
   wear = min(max(fresh_wear, size.sqrt()) / size, 1.0)
   Weights {
+    window,
     mean: 1.0 / size,
     step: (size / F64(window - 1)).sqrt(),
     wear,
@@ -101,6 +128,12 @@ pub inline fn Sums.slide(edit self, leaving: F64, entering: F64, weights: Weight
   squared_length = squares - total * @mean
   @wear = peak.larger(peak_wear * squared_length, @wear + weights.wear * squares.abs())
   @length = squared_length.sqrt()
+  @active = if after.abs() <= lull.negligible * length_before {
+    max(@active - 1, 0)
+  } else {
+    weights.window
+  }
+
   per_length = 1.0 / @length
   Step {
     loss: (length_before - @length) * per_length + weights.dither,
