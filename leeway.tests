@@ -14,8 +14,9 @@ test "a share is in the leeway around it" {
 // The readings outside the cores are alike in both series, and of any size, as is worst.
 test "the cores of a pair that reaches the cutoff have what's needed" {
   var rng = random.new(each(1..=4))
+  most_bits = each(6, 16)
   for _ in 0..500 {
-    (likeness, height) = (3.0 * rng.normal(), rng.normal().ldexp(rng.between(-3, 6)))
+    (likeness, height) = (3.0 * rng.normal(), rng.normal().ldexp(rng.between(-3, most_bits)))
     a = List.filled_by(12, at => if at < 10 { rng.normal() } else { height })
     b = List.filled_by(12, at => likeness * a[at] + if at < 10 { rng.normal() } else { 0.0 })
     limits = [a, b].map(x => Leeway.around(length(x[..10]) / length(x), 0.0, 0.0).limits())
@@ -28,6 +29,6 @@ test "steady series need nearly the cutoff, and a lone spike can't pair with the
   steady = Leeway.around(0.95, 0.1, 0.1).limits()
   spike = Leeway.around(0.0, 0.0, 0.1).limits()
   expect needed(steady, steady, 0.9) > 0.86
-  expect needed(steady, spike, 0.9) > 1.0
+  expect needed(steady, spike, each(0.5, 0.9)) > 1.0
   expect needed(spike, spike, 0.9) <= 0.0
 }

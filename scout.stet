@@ -170,6 +170,21 @@ pub simd fn Scout.chase(
       tile.open[own] = other.varying & ~(its_strays & earlier)
     }
 
+    // Screening these would read whole windows of samples for nothing. A stray that has former
+    // limits needs its products anyway.
+    each_bit(group.lanes, own => {
+      invariant @is_within(count)
+      invariant every k in 0..lanes {
+        if has_bit(group.lanes, k) { are_partners(tile.open[k], patches, group.at, k, at) }
+      }
+
+      if ours.former_limits[own] is none {
+        sure = tile.open[own] & ours.block.needing_nothing(own, other.block, cutoff)
+        @put_lanes_aside(ours.id(own), other, sure, count)
+        tile.open[own] &= ~sure
+      }
+    })
+
     each_bit(ours.block.screen(other.block, cutoff, group.lanes, edit tile), own => {
       invariant @is_within(count)
       invariant every k in 0..lanes {

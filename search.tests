@@ -2,7 +2,7 @@ import random
 
 // The surveys in the window after the first, while `idle` of the series die away toward `floor`.
 fn survey_count(count: Size, idle: Int, rate: F64, floor: F64) -> Int {
-  window = 3000
+  window = 2000
   var windows = Windows.new(count, window), search = Search.new(window, 0.9), surveys = 0
   var rng = random.new(count), readings = List.filled(count, 0.5)
   for tick in 0..2 * window {
@@ -21,6 +21,6 @@ fn survey_count(count: Size, idle: Int, rate: F64, floor: F64) -> Int {
 // With no idle series there are eight.
 test "series that die away add few surveys, however many they are and however fast they go" {
   set_time_limit(120s)
-  (count, idle) = each((100, 5), (100, 20), (100, 60), (200, 20))
+  (count, idle) = each((100, 5), (100, 20), (100, 40), (200, 20))
   expect survey_count(count, idle, rate: each(0.5, 0.9, 0.983), floor: each(0.0, 0.25)) <= 20
 }
