@@ -20,13 +20,17 @@ import ./strips { Steps }
 // of the window, apart from a few readings: a very short core rules too little out.
 const stride_share = 0.15
 
+// It takes about this many short strides to get past a spike.
+const cuts_for_a_spike = 16.0
+
 // The work is shared among scouts, who get at least this many patches each.
 const least_patches = 4
 const most_scouts = 8
 
 // The last survey covers `ticks_left` more ticks, unless more than `strays_left` series stray,
 // apart from those that are dying away. `lapsed` has the bonds that stopped at the last tick, and
-// are still to be given to the scouts.
+// are still to be given to the scouts. `cuts` counts the latest surveys in a row whose strides were
+// cut short.
 pub type Search {
   pub readonly cutoff: Cutoff,
   longest_stride: Size,
@@ -38,6 +42,7 @@ pub type Search {
   ticks_left: Size = 0,
   strays_left: Int = 0,
   lapsed: List<Match> = [],
+  cuts: F64 = 0.0,
 }
   claim every scout in @scouts { scout.cutoff == @cutoff and scout.matches.is_empty() }
 
@@ -234,47 +239,41 @@ fn Search.survey(edit self, all: Windows, settled: [Bool], edit matches: List<Ma
 }
 
 // Chooses the stride, and returns the census for it. It's cut short if many series would have much
-// of their length outside the core, as when a spike that they share is about to leave. But for
-// series that are dying away, only a very short stride would help, and following their pairs is
-// quicker.
+// of their length outside the core, as when a spike that they share is about to leave.
 fn Search.plan_survey(edit self, all: Windows) -> Census {
   proved require @is_for(all.series.size, all.size) and @ticks_left == 0
 
   claim @is_for(all.series.size, all.size)
   claim @cutoff == old @cutoff and result.is_of(all, @plan)
 
-  if @plan.stride != @longest_stride { @plan = Plan.new(all.size, @longest_stride) }
-  longest = Census.of(all, @plan)
-  if longest.wide_count() <= few_strays(longest) { return longest }
-  uncut_cost = following_cost(longest.wide_count(), all.size, @longest_stride)
   var stride = @longest_stride
-  while stride > 0 {
+  if stride != @plan.stride { @plan = Plan.new(all.size, stride) }
+  uncut = Census.of(all, @plan)
+  while stride > 0 and uncut.wide_count() > few_strays(uncut) {
     stride /= 4
-    if surveying_cost(longest.varying_count(), all.size, stride) > uncut_cost { break }
+    if not @is_worth_cutting(uncut, all.size, stride) { break }
     plan = Plan.new(all.size, stride)
     census = Census.of(all, plan)
     if stride == 0 or census.wide_count() <= few_strays(census) {
-      @plan = plan
+      (@plan, @cuts) = (plan, @cuts + 1.0)
       return census
     }
   }
 
-  longest
+  @cuts = 0.0
+  uncut
 }
 
-// These are rough nanoseconds a tick, on one core. They only choose between ways that are both
-// right.
-
-// Each survey reads every window, and screens every pair.
-fn surveying_cost(count: Int, window: Size, stride: Size) -> F64 {
-  (series, size) = (F64(count), F64(window))
-  (series * (300.0 + 8.0 * size) + series * series / 2.0 * (1.0 + size / 200.0))
-    / (F64(stride) + 1.0)
-}
-
-// Each pair of wide series is compared in full at a survey, and then carried.
-fn following_cost(count: Int, window: Size, stride: Size) -> F64 {
-  F64(count) * F64(count) / 2.0 * (3.0 + (50.0 + F64(window) / 4.0) / (F64(stride) + 1.0))
+// Whether more surveys would take less time than following all the pairs of the wide series. A
+// spike has left after a few, but series that are dying away would need them for good. The times
+// are rough nanoseconds, and only choose between two ways that are both right.
+fn Search.is_worth_cutting(self, uncut: Census, window: Size, stride: Size) -> Bool {
+  (count, wide) = (F64(uncut.varying_count()), F64(uncut.wide_count()))
+  (size, ticks) = (F64(window), F64(@longest_stride) + 1.0)
+  surveying = count * (300.0 + 8.0 * size) + count * count / 2.0 * (1.0 + size / 200.0)
+  following = wide * wide / 2.0 * (50.0 + size / 4.0 + 3.0 * ticks)
+  surveys = min(max(@cuts, cuts_for_a_spike), ticks / (F64(stride) + 1.0))
+  surveys * surveying <= following
 }
 
 // Chasing more series than this would take longer than another survey.

@@ -24,3 +24,18 @@ test "series that die away add few surveys, however many they are and however fa
   (count, idle) = each((100, 5), (100, 20), (100, 40), (200, 20))
   expect survey_count(count, idle, rate: each(0.5, 0.9, 0.983), floor: each(0.0, 0.25)) <= 20
 }
+
+// The spikes come at four different ticks, so most pairs aren't bonded.
+test "strides are cut short until spikes that all the series have are gone" {
+  (count, window) = (1200, 120)
+  var windows = Windows.new(count, window), search = Search.new(window, 0.9), rng = random.new(1)
+  for tick in 0..window + 40 {
+    windows.add(
+      List.filled_by(count, id => rng.float() + if tick == 20 + id % 4 { 1e3 } else { 0.0 })
+    )
+    _ = search.advance(windows)
+    if tick == window + 19 { expect search.plan.stride == 0 }
+  }
+
+  expect search.plan.stride == search.longest_stride
+}
