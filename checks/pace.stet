@@ -129,7 +129,17 @@ fn a_week_of_counters() {
   long.check(long.events == 0 and bonds.size == 19_900 and bonds.all(bond => bond.ticks == 100_001))
 }
 
+fn one_series_fewer() {
+  for (window, ticks) in [(hour, week), (week, 100_000)] {
+    var fewer = Load.new(:noise, 96, window), more = Load.new(:noise, 97, window)
+    race(edit fewer, edit more, ticks, times: 2)
+    fewer.check(fewer.events == 0)
+    more.check(more.events == 0)
+  }
+}
+
 fn main() {
+  one_series_fewer()
   idle_hosts()
   idle_hosts_at_any_window()
   a_week_of_noise()
