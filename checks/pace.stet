@@ -64,6 +64,12 @@ fn Load.run(edit self, ticks: Int) {
   }
 }
 
+fn Load.take_turn(edit self, ticks: Int) -> Duration {
+  before = @time
+  @run(ticks)
+  @time - before
+}
+
 fn Load.check(self, is_right: Bool) {
   if not is_right {
     fail WrongReports { load: @name, events: @events, bonds: @watcher.bonds().size }
@@ -71,7 +77,7 @@ fn Load.check(self, is_right: Bool) {
 }
 
 fn expect_within(times: Int, name: Str, time: Duration, rival_time: Duration) {
-  Console.print("{name}: {time.ms()} ms, against {rival_time.ms()} ms")
+  Console.print("{name}: {time}, against {rival_time}")
   if time > rival_time * times { fail TooSlow { load: name, time, rival_time } }
 }
 
@@ -138,7 +144,24 @@ fn one_series_fewer() {
   }
 }
 
+// Noise gains the most from surveys, so it shows best where they begin too late. These times are
+// short, so each is the best of several turns.
+fn fewer_series_at_any_count() {
+  for window in [10, 30, 80, 360, hour] {
+    var count = 8
+    while count < 300 {
+      next = count + count / 8
+      var fewer = Load.new(:noise, count, window), more = Load.new(:noise, next, window)
+      times = List.filled_by(15, _ => [fewer.take_turn(window), more.take_turn(window)])
+      best = [0, 1].map(at => times.map(turn => turn[at]).min() else panic("there are turns"))
+      expect_within(2, fewer.name, best[0], best[1])
+      count = next
+    }
+  }
+}
+
 fn main() {
+  fewer_series_at_any_count()
   one_series_fewer()
   idle_hosts()
   idle_hosts_at_any_window()
