@@ -23,8 +23,9 @@ const stride_share = 0.15
 // It takes about this many short strides to get past a spike.
 const cuts_for_a_spike = 16.0
 
-// The work is shared among scouts, who get at least this many patches each.
-const least_patches = 4
+// The work is shared among scouts, who get at least this many patches each. With more, the series
+// that brings in a second scout could halve the time.
+const least_patches = 2
 const most_scouts = 8
 
 // The last survey covers `ticks_left` more ticks, unless more than `strays_left` series stray,
@@ -90,9 +91,9 @@ pub simd fn Search.follow_stops(edit self, events: [Event], all: Windows) {
   }
 }
 
-// Among this few series, following every pair takes less time than the surveys would. It's never
-// more than 256.
-fn Search.few_series(self) -> Int { 96 + 160 / (@longest_stride + 1) }
+// Among this few series, following every pair takes less time than the surveys would, even for
+// noise. checks/pace.stet times both sides of it.
+fn Search.few_series(self) -> Int { min(24 + 380 / (@longest_stride + 1), 256) }
 
 fn Search.follow_every_pair(edit self, all: Windows, edit matches: List<Match>) {
   proved require @is_for(all.series.size, all.size)

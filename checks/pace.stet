@@ -152,7 +152,8 @@ fn fewer_series_at_any_count() {
     while count < 300 {
       next = count + count / 8
       var fewer = Load.new(:noise, count, window), more = Load.new(:noise, next, window)
-      times = List.filled_by(15, _ => [fewer.take_turn(window), more.take_turn(window)])
+      ticks = max(window, 30_000 / count)
+      times = List.filled_by(15, _ => [fewer.take_turn(ticks), more.take_turn(ticks)])
       best = [0, 1].map(at => times.map(turn => turn[at]).min() else panic("there are turns"))
       expect_within(2, fewer.name, best[0], best[1])
       count = next
