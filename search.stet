@@ -92,7 +92,7 @@ pub simd fn Search.follow_stops(edit self, events: [Event], all: Windows) {
 }
 
 // Among this few series, following every pair takes less time than the surveys would, even for
-// noise. checks/pace.stet times both sides of it.
+// noise. test/pace_few.sh times both sides of it.
 fn Search.few_series(self) -> Int { min(24 + 380 / (@longest_stride + 1), 256) }
 
 fn Search.follow_every_pair(edit self, all: Windows, edit matches: List<Match>) {

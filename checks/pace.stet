@@ -1,7 +1,7 @@
 // Times loads that should keep pace with each other, and checks what they report.
 //
-// test/pace.sh runs this on one core. Two loads take turns, so a busy machine slows both alike, and
-// the limits are several times what's usual.
+// The scripts test/pace_*.sh run this on one core, since they run side by side. Two loads take
+// turns, so a busy machine slows both alike, and the limits are several times what's usual.
 import lockstep { Bond, Watcher }
 import random
 
@@ -161,11 +161,25 @@ fn fewer_series_at_any_count() {
   }
 }
 
-fn main() {
-  fewer_series_at_any_count()
-  one_series_fewer()
-  idle_hosts()
-  idle_hosts_at_any_window()
-  a_week_of_noise()
-  a_week_of_counters()
+fn main() -> u8 {
+  match Env.args().map(arg => "{arg}").join(" ") {
+    "idle" => {
+      idle_hosts()
+      idle_hosts_at_any_window()
+    }
+    "long" => {
+      a_week_of_noise()
+      a_week_of_counters()
+    }
+    "few" => {
+      one_series_fewer()
+      fewer_series_at_any_count()
+    }
+    else => {
+      Log.line("usage: pace idle|long|few")
+      return 2
+    }
+  }
+
+  0
 }
