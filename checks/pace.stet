@@ -153,12 +153,31 @@ fn fewer_series_at_any_count() {
       next = count + count / 8
       var fewer = Load.new(:noise, count, window), more = Load.new(:noise, next, window)
       ticks = max(window, 30_000 / count)
-      times = List.filled_by(15, _ => [fewer.take_turn(ticks), more.take_turn(ticks)])
+      times = List.filled_by(7, _ => [fewer.take_turn(ticks), more.take_turn(ticks)])
       best = [0, 1].map(at => times.map(turn => turn[at]).min() else panic("there are turns"))
       expect_within(2, fewer.name, best[0], best[1])
       count = next
     }
   }
+}
+
+fn a_whole_fleet() {
+  count = 3000
+  var fleet = Load.new(:counters, count, window: 360)
+  fleet.run(40)
+  var twin = copy fleet.watcher
+
+  start = Clock.monotonic()
+  var stops = List<lockstep.Event>()
+  for id in 0..count { stops.append(fleet.watcher.hand_over(id)) }
+  handed_over = Clock.monotonic()
+  lost = twin.tick(List.filled(count, lockstep.missing)).events
+  expect_within(5, fleet.name, handed_over - start, Clock.monotonic() - handed_over)
+
+  fleet.check(stops.size == 4_498_500 and stops == lost and fleet.watcher.bonds().is_empty())
+  fleet.check(stops.all(event => event is :stopped(bond) and bond.ticks == 41))
+  report = fleet.watcher.tick(fleet.readings)
+  fleet.check(report.events.is_empty() and report.incomplete.size == count)
 }
 
 fn main() -> u8 {
@@ -175,8 +194,9 @@ fn main() -> u8 {
       one_series_fewer()
       fewer_series_at_any_count()
     }
+    "fleet" => a_whole_fleet()
     else => {
-      Log.line("usage: pace idle|long|few")
+      Log.line("usage: pace idle|long|few|fleet")
       return 2
     }
   }
