@@ -73,8 +73,39 @@ pub fn Intake.add_late(edit self, windows: Windows, id: Size, ticks_back: Int, r
   @backlogs[id].add_late(ticks_back, reading)
 }
 
-// Forgets a series, with its fills and late readings, and puts a new one in its place.
-pub fn Intake.restart(edit self, edit windows: Windows, id: Size) {
+// Forgets some series, with their fills and late readings, and puts new ones in their places.
+pub fn Intake.restart_all(edit self, edit windows: Windows, ids: [Int]) {
+  proved require @feeds(windows) and every id in ids { 0 <= id < windows.series.size }
+
+  claim windows.size == old windows.size and windows.series.size == old windows.series.size
+  claim @feeds(windows)
+  claim every id in ids {
+    @given(windows, id).is_empty() and @counted(windows, id).is_empty()
+  }
+
+  claim every other in 0..windows.series.size {
+    ids.has(other)
+      or (identical(@given(windows, other), (old self).given(old windows, other))
+        and identical(@counted(windows, other), (old self).counted(old windows, other)))
+  }
+
+  for at, id in ids {
+    invariant windows.size == old windows.size and windows.series.size == old windows.series.size
+    invariant @feeds(windows) and @limits == old @limits
+    invariant every k in 0..windows.series.size {
+      if ids[..at].has(k) {
+        @given(windows, k).is_empty() and @counted(windows, k).is_empty()
+      } else {
+        identical(@given(windows, k), (old self).given(old windows, k))
+          and identical(@counted(windows, k), (old self).counted(old windows, k))
+      }
+    }
+
+    @restart(edit windows, id)
+  }
+}
+
+fn Intake.restart(edit self, edit windows: Windows, id: Size) {
   proved require @feeds(windows) and id < windows.series.size
 
   claim windows.size == old windows.size and windows.series.size == old windows.series.size

@@ -47,14 +47,25 @@ pub fn Ledger.new() -> Ledger {
   Ledger { bonds: [], reported: proof_only([]) }
 }
 
-// Stops a series' bonds between ticks, and returns those stops, in order of pair.
-pub fn Ledger.stop_series(edit self, id: Size) -> List<Event> {
+// Stops the bonds of some of the `count` series between ticks, and returns those stops, in order of
+// pair.
+pub fn Ledger.stop_series(edit self, ids: [Int], count: Size) -> List<Event> {
+  proved require every id in ids { 0 <= id < count }
+  proved require every bond in @bonds { bond.pair.second < count }
+
   claim identical(@reported, old @reported + result)
-  claim is_cut(old @bonds, id, result, @bonds)
+  claim is_cut(old @bonds, ids, result, @bonds)
+
+  var is_gone = List.filled(count, false)
+  for at, id in ids {
+    invariant is_gone.size == count and every k in 0..count { is_gone[k] == ids[..at].has(k) }
+
+    is_gone[id] = true
+  }
 
   spec before = @bonds
-  stops = @bonds.filter(bond => bond.pair.has(id)).map(bond => Event.stopped(bond))
-  @bonds.retain(bond => not bond.pair.has(id))
+  stops = @bonds.filter(bond => bond.pair.has_any(is_gone)).map(bond => Event.stopped(bond))
+  @bonds.retain(bond => not bond.pair.has_any(is_gone))
   proof keeps_alternating(@reported, before, stops, @bonds, stops.size)
   @reported = proof_only(@reported + stops)
   stops
@@ -368,7 +379,11 @@ pub fn Pair.precedes(self, other: Pair) -> Bool {
   @first < other.first or (@first == other.first and @second < other.second)
 }
 
-fn Pair.has(self, id: Size) -> Bool { @first == id or @second == id }
+fn Pair.has_any(self, is_marked: [Bool]) -> Bool {
+  require @second < is_marked.size
+
+  is_marked[@first] or is_marked[@second]
+}
 
 // This takes no branches, as it's asked of many pairs in no order.
 fn Pair.is_between(self, low: Pair, high: Pair) -> Bool {
@@ -449,16 +464,16 @@ spec fn explains(before: [Bond], events: [Event], after: [Bond]) -> Bool {
     and are_starts(events, before, after)
 }
 
-// Whether the events stop just one series' bonds, as they were, and the others are untouched.
-pub spec fn is_cut(before: [Bond], id: Int, events: [Event], after: [Bond]) -> Bool {
-  identical(after, before.filter(bond => not includes(bond.pair, id)))
+// Whether the events stop just some series' bonds, as they were, and the others are untouched.
+pub spec fn is_cut(before: [Bond], ids: [Int], events: [Event], after: [Bond]) -> Bool {
+  identical(after, before.filter(bond => not includes(bond.pair, ids)))
     and identical(
       events,
-      before.filter(bond => includes(bond.pair, id)).map(bond => Event.stopped(bond)),
+      before.filter(bond => includes(bond.pair, ids)).map(bond => Event.stopped(bond)),
     )
 }
 
-pub spec fn includes(pair: Pair, id: Int) -> Bool { id == pair.first or id == pair.second }
+pub spec fn includes(pair: Pair, ids: [Int]) -> Bool { ids.has(pair.first) or ids.has(pair.second) }
 
 // Whether the events are in order of pair. A pair that has two stops and then starts.
 pub spec fn are_sorted(events: [Event]) -> Bool {

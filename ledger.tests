@@ -36,9 +36,9 @@ test "a series' bonds can be stopped between ticks, and the others go on" {
   matches = pairs.map(pair => together(pair, 0.9))
   _ = ledger.rematch(matches)
   before = copy ledger.bonds
-  expect ledger.stop_series(1) == [:stopped(before[0]), :stopped(before[2])]
+  expect ledger.stop_series([1], count: 3) == [:stopped(before[0]), :stopped(before[2])]
   expect ledger.bonds == [before[1]]
-  expect ledger.stop_series(1) == []
+  expect ledger.stop_series([1], count: 3) == []
   expect ledger.rematch(matches) == [:started(before[0]), :started(before[2])]
   expect ledger.bonds.map(bond => bond.ticks) == [1, 2, 1]
 }

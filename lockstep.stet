@@ -305,7 +305,7 @@ pub fn Watcher.hand_over(edit self, series: Int) -> List<Event> fails NoSuchSeri
 
   // Just its bonds go, and their stops are all that's added to the watcher's record.
   claim if succeeds {
-    ledger.is_cut((old self).bonds(), series, result, @bonds())
+    ledger.is_cut((old self).bonds(), [series], result, @bonds())
       and identical(@ledger.reported, old @ledger.reported + result)
   }
 
@@ -316,12 +316,54 @@ pub fn Watcher.hand_over(edit self, series: Int) -> List<Event> fails NoSuchSeri
     ledger.is_open(@ledger.reported, pair) == ledger.has_pair(@bonds(), pair)
   }
 
-  if not (0 <= series < @windows.series.size) { fail NoSuchSeries { series } }
+  @hand_over_many([series])
+}
+
+// Hands over each of some positions, in about the time that one takes. Returns all the stops, once
+// each and in order of pair. If any position doesn't exist, it fails with the first such.
+pub fn Watcher.hand_over_many(edit self, series: [Int]) -> List<Event> fails NoSuchSeries {
+  claim succeeds == every id in series { 0 <= id < old @windows.series.size }
+  claim if fails { identical(self, old self) }
+
+  // The new series have had no readings, like those in a new watcher. The others keep theirs.
+  claim @windows.size == old @windows.size and @windows.series.size == old @windows.series.size
+  claim if succeeds {
+    every id in series { @given(id).is_empty() and @counted(id).is_empty() }
+  }
+
+  claim every id in 0..@windows.series.size {
+    series.has(id)
+      or (identical(@given(id), (old self).given(id))
+        and identical(@counted(id), (old self).counted(id)))
+  }
+
+  // Just their bonds go, and those stops are all that's added to the watcher's record.
+  claim if succeeds {
+    ledger.is_cut((old self).bonds(), series, result, @bonds())
+      and identical(@ledger.reported, old @ledger.reported + result)
+  }
+
+  // No bond is left under a new name, and no pair is left open without its bond.
+  claim if succeeds {
+    every bond in @bonds() {
+      not series.has(bond.pair.first) and not series.has(bond.pair.second)
+    }
+  }
+
+  claim ledger.alternates(@ledger.reported)
+  claim every pair: Pair {
+    ledger.is_open(@ledger.reported, pair) == ledger.has_pair(@bonds(), pair)
+  }
+
+  count = @windows.series.size
+  if series.first_where(id => not (0 <= id < count)) is some(id) {
+    fail NoSuchSeries { series: id }
+  }
 
   // The search needn't be told. To it this is like a gap of a whole window, which outlasts a
   // survey.
-  @intake.restart(edit @windows, series)
-  @ledger.stop_series(series)
+  @intake.restart_all(edit @windows, series)
+  @ledger.stop_series(series, count)
 }
 
 // The bonds that held at the latest tick, in order of pair, but for those that a handover has

@@ -168,8 +168,7 @@ fn a_whole_fleet() {
   var twin = copy fleet.watcher
 
   start = Clock.monotonic()
-  var stops = List<lockstep.Event>()
-  for id in 0..count { stops.append(fleet.watcher.hand_over(id)) }
+  stops = fleet.watcher.hand_over_many(List.filled_by(count, id => Int(id)))
   handed_over = Clock.monotonic()
   lost = twin.tick(List.filled(count, lockstep.missing)).events
   expect_within(5, fleet.name, handed_over - start, Clock.monotonic() - handed_over)

@@ -91,6 +91,17 @@ fn Audit.hand_over(edit self, id: Size) {
   @cut_short += ours.size
 }
 
+// That's as if each were handed over in turn, but with the stops put in order.
+fn Audit.hand_over_many(edit self, ids: [Position]) {
+  var together = copy @watcher
+  before = copy @watcher.bonds()
+  for id in ids { @hand_over(id) }
+  gone = before.filter(bond => not @watcher.bonds().has(bond))
+  expect together.hand_over_many(ids) == gone.map(bond => lockstep.Event.stopped(bond))
+  expect together.bonds() == @watcher.bonds()
+  @watcher = together
+}
+
 // Holds some readings back. Each is given after a random delay, which may be a tick too long.
 type Link { loss: F64, rng: random.Rng = random.new(7), held: List<Held> = [] }
 data Held { id: Size, tick: Int, due: Int, reading: F64 }
@@ -320,8 +331,13 @@ test "a few levels get the full comparison's pairs, with any limits and late rea
 
 type Position = Size where it < 4
 
-// Half of the calls are ticks, so that windows often fill between the handovers.
-type Call = tick([Level; 4]) | ticks([[Level; 4]; 3]) | late(Late) | hand_over(Position)
+// Many of the calls are ticks, so that windows often fill between the handovers.
+type Call =
+  | tick([Level; 4])
+  | ticks([[Level; 4]; 3])
+  | late(Late)
+  | hand_over(Position)
+  | hand_over_many(List<Position>)
 
 test "a few levels get the full comparison's pairs, with handovers in any order with the rest" (
   window: ShortWindow,
@@ -335,6 +351,7 @@ test "a few levels get the full comparison's pairs, with handovers in any order 
       :ticks(all) => for levels in all { audit.tick(levels.map(level => level.reading())) }
       :late(late) => audit.give_late(late.id, late.ticks_back, late.level.reading())
       :hand_over(id) => audit.hand_over(id)
+      :hand_over_many(ids) => audit.hand_over_many(ids)
     }
   }
 }

@@ -162,6 +162,48 @@ test "a bond stops at the handover, just once, and the new series' bond starts a
   expect run.events == ["start at 4, length 1", "stop after 5, length 2", "start at 9, length 1"]
 }
 
+fn bonded_fleet() -> Watcher {
+  var watcher = Watcher.new(4, window: 4, threshold: 0.9)
+  for tick in 1..=5 { _ = watcher.tick([F64(tick); 4]) }
+  expect watcher.bonds().map(bond => bond.ticks) == [2; 6]
+  watcher
+}
+
+fn stopped_pairs(events: [Event]) -> List<(Int, Int)> {
+  events.map(event => {
+    expect event is :stopped(bond) and bond.ticks == 2
+    (Int(event.pair().first), Int(event.pair().second))
+  })
+}
+
+test "part of a fleet, one position at a time or all at once" {
+  var watcher = bonded_fleet()
+  if each(false, true) {
+    expect stopped_pairs(watcher.hand_over(2)) == [(0, 2), (1, 2), (2, 3)]
+    expect stopped_pairs(watcher.hand_over(0)) == [(0, 1), (0, 3)]
+  } else {
+    expect stopped_pairs(watcher.hand_over_many([2, 0, 2]))
+      == [(0, 1), (0, 2), (0, 3), (1, 2), (2, 3)]
+  }
+
+  left = Pair { first: 1, second: 3 }
+  expect watcher.bonds().map(bond => bond.pair) == [left]
+  expect watcher.tick([6.0; 4]) == Report { events: [], constant: [], incomplete: [0, 2] }
+  expect watcher.bonds().map(bond => (bond.pair, bond.ticks)) == [(left, 3)]
+}
+
+test "an empty list hands nothing over, and nor does one with a position that doesn't exist" {
+  var watcher = bonded_fleet()
+  before = copy watcher.bonds()
+  expect watcher.hand_over_many([]) == []
+  for bad in [4, -1, Int.min_value(), Int.max_value()] {
+    expect watcher.hand_over_many([2, bad, 5]) fails NoSuchSeries(refusal) and refusal.series == bad
+  }
+
+  expect watcher.bonds() == before
+  expect watcher.tick([6.0; 4]) == Report { events: [], constant: [], incomplete: [] }
+}
+
 test "unrelated series that are replaced together get no bonds from their jump in level" {
   var watcher = Watcher.new(20, window: 360, threshold: 0.9), rng = random.new(1)
   var without = copy watcher, false_starts = 0
