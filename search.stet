@@ -151,6 +151,8 @@ fn Search.follow(edit self, all: Windows, edit matches: List<Match>) -> List<Gro
       group.is_of(@patches) and group.lanes == stray_lanes[group.at]
     }
 
+    invariant @strays_left >= -lanes * at
+
     if lanes_set == 0 { continue }
     strays.push(Group { at, lanes: lanes_set })
     @strays_left -= (lanes_set & ~@patches[at].dying(all)).count_ones()

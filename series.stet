@@ -332,25 +332,30 @@ fn Windows.products(self, pairs: [(Size, Size)], leg: Size) -> List<F64> {
 
   claim result.size == pairs.size
 
-  List.filled_by(pairs.size, at => {
-    (a, b) = pairs[at]
+  var products = List.filled(pairs.size, 0.0)
+  for at, (a, b) in pairs {
     if leg == 0 and pairs.get(at + 1) is some((next_a, next_b)) {
       if next_a != a { @prefetch(next_a) }
       @prefetch(next_b)
     }
 
-    (ours, theirs) = (@series[a].sums else return 0.0, @series[b].sums else return 0.0)
+    (ours, theirs) = (@series[a].sums else continue, @series[b].sums else continue)
     count = @active_count(a, b)
-    if leg * history.leg_size >= count { return 0.0 }
-    history.products(@placed(a, ours), @placed(b, theirs), count, leg)
-  })
+    if leg < count.ceil_div(history.leg_size) {
+      products[at] = history.products(@placed(a, ours), @placed(b, theirs), count, leg)
+    }
+  }
+
+  products
 }
 
 // How many of a pair's oldest readings have products that count.
-fn Windows.active_count(self, a: Size, b: Size) -> Size {
+fn Windows.active_count(self, a: Size, b: Size) -> Int {
   require a < @series.size and b < @series.size
 
-  min(@series[a].sums?.active else 0, @series[b].sums?.active else 0)
+  claim result <= @size
+
+  @size - max(@series[a].sums?.resting else @size, @series[b].sums?.resting else @size)
 }
 
 fn Windows.placed(self, id: Size, kept: Sums) -> Placed {

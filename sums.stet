@@ -55,13 +55,13 @@ fn Frame.at(level: F64, readings: [F64]) -> Frame {
 pub fn Frame.place(self, reading: F64) -> F64 { reading * @scale - @origin }
 
 // The sums are of the window's readings, as `frame` places them. `length` is that of the window
-// with its mean taken off. Only its oldest `active` readings need be read, as the others are at the
-// origin, or negligibly near it.
+// with its mean taken off. Its latest `resting` readings are at the origin, or negligibly near it,
+// and needn't be read.
 pub type Sums {
   pub readonly frame: Frame,
   pub readonly mean: F64,
   pub readonly length: F64,
-  pub readonly active: Size,
+  pub readonly resting: Size,
   total: LongSum,
   squares: LongSum,
   wear: F64,
@@ -90,7 +90,7 @@ pub fn Sums.of(readings: [F64], repeats: Size = 0) -> Sums {
     frame,
     mean,
     length: (squares - total * mean).sqrt(),
-    active: active.size,
+    resting: size - active.size,
     total: LongSum.new(total),
     squares: LongSum.new(squares),
     wear: fresh_wear * squares,
@@ -99,7 +99,7 @@ pub fn Sums.of(readings: [F64], repeats: Size = 0) -> Sums {
 
 // What a slide needs to know of the window's size and the tick, which is worked out once for all
 // series. `wear` is how many updates the slide counts as.
-pub type Weights { window: Size, mean: F64, step: F64, wear: F64, dither: F64 }
+pub type Weights { mean: F64, step: F64, wear: F64, dither: F64 }
 
 // Over a long window, a slide counts as less than an update, or else the sums would be made again
 // many times a window. They keep what rounding takes from them. A correlation has no room for that,
@@ -108,7 +108,6 @@ pub fn Weights.of(window: Size, dither: F64) -> Weights {
   size = F64(window)
   wear = min(max(fresh_wear, size.sqrt()) / size, 1.0)
   Weights {
-    window,
     mean: 1.0 / size,
     step: (size / F64(window - 1)).sqrt(),
     wear,
@@ -128,12 +127,8 @@ pub inline fn Sums.slide(edit self, leaving: F64, entering: F64, weights: Weight
   squared_length = squares - total * @mean
   @wear = peak.larger(peak_wear * squared_length, @wear + weights.wear * squares.abs())
   @length = squared_length.sqrt()
-  @active = if after.abs() <= lull.negligible * length_before {
-    max(@active - 1, 0)
-  } else {
-    weights.window
-  }
-
+  is_at_rest = after.abs() <= lull.negligible * length_before
+  @resting = if is_at_rest { min(@resting + 1, longest_window) } else { 0 }
   per_length = 1.0 / @length
   Step {
     loss: (length_before - @length) * per_length + weights.dither,
