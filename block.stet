@@ -177,7 +177,6 @@ pub inline fn Block.passing(
 // Has a bit for each of the other's lanes whose core needs no correlation at all with ours, so that
 // no screen could rule the pair out.
 pub inline fn Block.needing_nothing(self, own: Lane16, other: Block, cutoff: F32) -> u16 {
-  if leeway.needed(@limits(own), other.widest, cutoff) > 0.0 { return 0 }
   masks.bitmask_x16(lane => leeway.needed(@limits(own), other.limits(lane), cutoff) <= 0.0)
 }
 

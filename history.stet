@@ -7,7 +7,7 @@ part proofs/history
 
 import math
 import ./chunks { ChunkSize, Chunks, most_chunks }
-import ./long_sum { LongSum }
+import ./long_sum
 import ./streak { Window }
 import ./sums { Frame }
 
@@ -54,12 +54,9 @@ pub fn History.new(series_count: Size, window: Window, is_revisable: Bool = fals
 }
 
 // Small chunks save more, and large ones are quicker to read. An odd number of cache lines spreads
-// the slots that a tick writes over the whole cache. `products` adds each chunk's rows plainly, so
-// they can't be more than a long sum's run.
+// the slots that a tick writes over the whole cache.
 fn chunk_size_for(window: Window) -> ChunkSize {
-  claim result < long_sum.run_size * row_size
-
-  min((min(window.isqrt() / 4, long_sum.run_size - 1) | 1) * row_size, window)
+  min(((window.isqrt() / 4) | 1) * row_size, window)
 }
 
 pub fn History.series_count(self) -> Size { @open.size }
@@ -326,8 +323,11 @@ pub inline fn History.prefetch(self, id: Size) {
 // One series of a history, with the frame that places its readings.
 pub data Placed { history: read History, id: Size, frame: Frame }
 
-// A window is read in legs, of which a few dozen fit in a core's cache.
+// A window is read in legs, of which a few dozen fit in a core's cache. A leg's rows are added
+// plainly, so they can't be more than a long sum's run.
 pub const leg_size = 4096
+
+claim leg_size <= long_sum.run_size * row_size
 
 // Of two windows' oldest `count` readings, this is the sum of the products over one leg. The two
 // histories have to have had the same ticks.
@@ -341,12 +341,12 @@ pub simd fn products(a: Placed, b: Placed, count: Size, leg: Size) -> F64 {
   History { window, chunk_count, .. } = a.history
   slot = ((if count == window { 0 } else { a.history.next_slot() }) + leg * leg_size) % window
   var chunk = slot / a.history.chunks.size, skipped = slot % a.history.chunks.size
-  var total = LongSum.new(), left = min(count - leg * leg_size, leg_size)
+  var totals = [0.0; row_size], tail = 0.0, left = min(count - leg * leg_size, leg_size)
   while left > 0 {
     invariant chunk < chunk_count and skipped < a.history.size_of(chunk)
     decreases left
 
-    var sums = [0.0; row_size], tail = 0.0
+    var sums = [0.0; row_size]
     xs = a.history.chunk(a.id, chunk)[skipped..].first_items(left)
     ys = b.history.chunk(b.id, chunk)[skipped..][..xs.size]
     rows = xs.size / row_size
@@ -357,12 +357,12 @@ pub simd fn products(a: Placed, b: Placed, count: Size, leg: Size) -> F64 {
     }
 
     for at in rows * row_size..xs.size { tail += a.frame.place(xs[at]) * b.frame.place(ys[at]) }
-    total.add(math.sum(sums) + tail)
+    for k in 0..row_size { totals[k] += sums[k] }
     left -= xs.size
     (chunk, skipped) = (if chunk + 1 == chunk_count { 0 } else { chunk + 1 }, 0)
   }
 
-  total.value()
+  math.sum(totals) + tail
 }
 
 // The claims above are written in these terms.

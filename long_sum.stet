@@ -2,7 +2,7 @@
 //
 // A plain sum rounds once for each term. Where terms repeat, those errors all lean the same way,
 // and over a long window they'd outgrow the allowance at the threshold. So only short runs are
-// added plainly, and what rounding takes from the sum of the runs is kept.
+// added plainly, and what rounding takes from the sum of the runs goes in with the next one.
 import math
 
 // A long sum is off by about this many roundings at most.
@@ -14,13 +14,13 @@ pub fn LongSum.new(start: F64 = 0.0) -> LongSum { LongSum { rounded: start } }
 
 // Adds a sum that has been rounded no more than `run_size` times.
 pub inline fn LongSum.add(edit self, run: F64) {
-  sum = @rounded + run
-  taken = sum - @rounded
-  @lost += (@rounded - (sum - taken)) + (run - taken)
+  term = run + @lost
+  sum = @rounded + term
+  @lost = term - (sum - @rounded)
   @rounded = sum
 }
 
-pub fn LongSum.value(self) -> F64 { @rounded + @lost }
+pub fn LongSum.value(self) -> F64 { @rounded }
 
 // The sum of a term for each of the values.
 pub inline fn of(values: [F64], term: fn(F64) -> F64) -> F64 {

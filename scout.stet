@@ -172,7 +172,8 @@ pub simd fn Scout.chase(
 
     // Screening these would read whole windows of samples for nothing. A stray that has former
     // limits needs its products anyway.
-    each_bit(group.lanes, own => {
+    is_any_sure = leeway.needed(ours.block.widest, other.block.widest, cutoff) <= 0.0
+    each_bit(if is_any_sure { group.lanes } else { 0 }, own => {
       invariant @is_within(count)
       invariant every k in 0..lanes {
         if has_bit(group.lanes, k) { are_partners(tile.open[k], patches, group.at, k, at) }

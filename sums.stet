@@ -35,7 +35,7 @@ fn scale_for(largest: F64) -> F64 {
 }
 
 // Puts the origin at the mean.
-fn Frame.fit(readings: [F64]) -> Frame {
+simd fn Frame.fit(readings: [F64]) -> Frame {
   require readings.size > 0
 
   scale = scale_for(peak.of(readings))
@@ -52,7 +52,7 @@ fn Frame.at(level: F64, readings: [F64]) -> Frame {
   Frame { scale, origin: level * scale }
 }
 
-pub fn Frame.place(self, reading: F64) -> F64 { reading * @scale - @origin }
+pub inline fn Frame.place(self, reading: F64) -> F64 { reading.mul_add(@scale, -@origin) }
 
 // The sums are of the window's readings, as `frame` places them. `length` is that of the window
 // with its mean taken off. Its latest `resting` readings are at the origin, or negligibly near it,
@@ -71,7 +71,7 @@ pub type Sums {
 //
 // A series that's dying away wears its sums out every few ticks. But it's in a lull for most of
 // the window, and that's left unread.
-pub fn Sums.of(readings: [F64], repeats: Size = 0) -> Sums {
+pub simd fn Sums.of(readings: [F64], repeats: Size = 0) -> Sums {
   require readings.size >= 2 and readings.size + repeats <= longest_window
   require repeats == 0 or repeats > readings.size
 
