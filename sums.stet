@@ -49,7 +49,10 @@ simd fn Frame.fit(readings: [F64]) -> Frame {
 // Puts the origin at a level that most of the window is at. The readings are the others.
 fn Frame.at(level: F64, readings: [F64]) -> Frame {
   scale = scale_for(max(peak.of(readings), level.abs()))
-  Frame { scale, origin: level * scale }
+
+  // A series that has died away tends to stick at a subnormal, which would make `place` very slow.
+  origin = level * scale
+  Frame { scale, origin: if origin.abs() < 1e-100 { 0.0 } else { origin } }
 }
 
 pub inline fn Frame.place(self, reading: F64) -> F64 { reading.mul_add(@scale, -@origin) }

@@ -101,7 +101,7 @@ fn idle_hosts() {
     more.run(120)
   }
 
-  expect_within(25, idle.name, idle.time, busy.time)
+  expect_within(18, idle.name, idle.time, busy.time)
   expect_within(2, idle.name, idle.time, more.time)
   idle.check(are_the_idle_pairs(idle.watcher.bonds()))
   more.check(are_the_idle_pairs(more.watcher.bonds()))
