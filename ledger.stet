@@ -64,8 +64,21 @@ pub fn Ledger.stop_series(edit self, ids: [Int], count: Size) -> List<Event> {
   }
 
   spec before = @bonds
-  stops = @bonds.filter(bond => bond.pair.has_any(is_gone)).map(bond => Event.stopped(bond))
-  @bonds.retain(bond => not bond.pair.has_any(is_gone))
+  var stops = List<Event>(), kept: Size = 0
+  for at in 0..@bonds.size {
+    invariant kept <= at and @bonds.size == before.size and identical(@bonds[at..], before[at..])
+    invariant is_cut(before[..at], ids, stops, @bonds[..kept])
+
+    bond = @bonds[at]
+    if is_gone[bond.pair.second] or is_gone[bond.pair.first] {
+      stops.push(:stopped(bond))
+    } else {
+      @bonds[kept] = bond
+      kept += 1
+    }
+  }
+
+  @bonds.truncate(kept)
   proof keeps_alternating(@reported, before, stops, @bonds, stops.size)
   @reported = proof_only(@reported + stops)
   stops
@@ -377,12 +390,6 @@ fn start(edit part: Part, before: Size, found: Match) {
 
 pub fn Pair.precedes(self, other: Pair) -> Bool {
   @first < other.first or (@first == other.first and @second < other.second)
-}
-
-fn Pair.has_any(self, is_marked: [Bool]) -> Bool {
-  require @second < is_marked.size
-
-  is_marked[@first] or is_marked[@second]
 }
 
 // This takes no branches, as it's asked of many pairs in no order.
