@@ -34,6 +34,7 @@ demo/main.stet is a longer example. Build it with `stet build demo/main.stet -o 
 | `watcher.tick(readings)` | Takes an `F64` for each series, and returns a `Report`. It fails with `WrongReadingCount` if there are too many or too few. |
 | `watcher.give_late(series, ticks_back, reading)` | Takes a reading for an earlier tick, where 1 is the latest. It fails with `BadLateReading`, as below. |
 | `watcher.hand_over(series)` | Gives a position to a new series from the next tick on, and returns a `:stopped` event for each of the old one's bonds. It fails with `NoSuchSeries` if there's no such series. |
+| `watcher.hand_over_many(series)` | Hands over each position in a list, in about the time that one takes. It returns all the stops, once each and in order of pair. The list may be empty or have repeats. If any position doesn't exist, it fails with `NoSuchSeries`, and none is handed over. |
 | `watcher.bonds()` | Returns the bonds that held at the latest tick, in order of pair, but for those that a handover has stopped since. |
 
 - A series is known by its position in `readings`. Pass `lockstep.missing` for a reading that didn't arrive. Any NaN or infinity counts as missing.
@@ -120,13 +121,13 @@ incomplete: [], bonds: 1
 ```
 
 - The old series is forgotten, with its fills and late readings, and its bonds are gone from `bonds()` at once.
-- **If you follow events, follow the ones that `hand_over` returns too,** or you'll miss those stops. They're in order of pair, and each has its bond as `bonds()` last had it.
+- **If you follow events, follow the ones that a handover returns too,** or you'll miss those stops. They're in order of pair, and each has its bond as `bonds()` last had it.
 - The new series begins like one in a new watcher. It's incomplete until it has had a window of ticks, nothing is filled from the old one, and a late reading can't reach back before its first tick.
 - Other pairs' bonds go on, with their lengths. Among many series, their later correlations may round differently in the last bits, as they may when any other series' readings change.
-- You can hand over any positions between two ticks, or before the first. Twice with no tick between is the same as once, so the second call returns no stops. A refused tick doesn't undo a handover, and a refused handover changes nothing.
+- You can hand over any positions between two ticks, or before the first. For more than a few, use `hand_over_many`, since each call goes through all the bonds. Twice with no tick between is the same as once, so the second call returns no stops. A refused tick doesn't undo a handover, and a refused handover changes nothing.
 
 ## How it works
-1. Each series keeps sliding sums, and adds them up afresh before rounding errors can matter, as after a spike (series.stet, sums.stet). Those errors don't grow with the window (long_sum.stet). Its readings are kept in chunks from a pool (history.stet, chunks.stet). They give three numbers a tick, which carry any known correlation to the next tick (step.stet). That's how the bonds are kept up (ledger.stet).
+1. Each series keeps sliding sums, and adds them up afresh before rounding errors can matter, as after a spike (series.stet, sums.stet). A long window needs that no more than about once a window, as its errors are kept from adding up (long_sum.stet, dither.stet). For a series that has come to rest, only the readings before that are read (lull.stet). Its readings are kept in chunks from a pool (history.stet, chunks.stet). They give three numbers a tick, which carry any known correlation to the next tick (step.stet). That's how the bonds are kept up (ledger.stet).
 2. New bonds come from a *survey*, made about eight times a window at a threshold of 0.9 (search.stet). It looks at the readings that will stay in the window until the next survey, which are enough to rule most pairs out until then (leeway.stet).
 3. The survey sums each series up by its sixteen lowest frequencies (summary.stet), and places it on a grid (grid.stet). Neighbors on the grid form a patch of sixteen. Patches that are near each other are screened by their summaries, and then by rough samples (block.stet).
 4. The pairs that remain are carried roughly (strips.stet), and are compared in full when they come close to the threshold (scout.stet).
@@ -134,7 +135,7 @@ incomplete: [], bonds: 1
 6. Readings are filled on their way to the windows (intake.stet, filler.stet). Those that a late one could still change are kept as they were given, and are run through again if it does (backlog.stet). That series is then summed up afresh, and screened again (patch.stet).
 7. A handover starts a series' counts again, and takes its bonds out of the ledger. To the search, it's like a gap.
 
-With up to about a hundred series, or 256 if the window is very short, it's quicker to carry every pair, and there are no surveys.
+With up to about 25 series, or as many as 256 if the window is short, it's quicker to carry every pair, and there are no surveys.
 
 ## Speed
 Most of a tick's work is shared among up to eight cores, and its answers don't depend on how many there are. A tick that has a survey takes far longer than the others: about 5 ms for the first fleet below, and 15 ms for the third. These times are from four cores of an AMD EPYC with AVX-512.
@@ -157,8 +158,6 @@ The first fleet can also lose readings, as in `tmp/fleet 5000 360 0.9 2000 0.01 
 
 A fill costs little more than a real reading. But at the tick after a late reading, its series' whole window is read again, for itself and for each pair that's nearly bonded. So that cost grows with the window: at 3,600, with 360 most filled, a tick takes 0.4 ms at 1% loss, and 4 ms if those readings come late.
 
-A handover goes through the whole list of bonds, on one core. On a machine about half as fast as the one above, that takes up to 0.3 ms in the first fleet, and 4 ms in the second. Handing over every position at once takes 0.25 s and 25 s.
-
 bench/main.stet gives the mean milliseconds a tick on three other kinds of series, as in `tmp/bench 5000 256 0.9`.
 
 | Series | Window | Threshold | Random walks | Noisy cycles | Pure noise |
@@ -170,6 +169,40 @@ bench/main.stet gives the mean milliseconds a tick on three other kinds of serie
 | 20,000 | 256 | 0.95 | 4.0 | 1.3 | 1.8 |
 
 A survey's time grows with the square of the number of series, and every tick's with the number of bonds. A short window or a low threshold means more surveys, and at 0.9 a window under 17 ticks has one at every tick. A watcher takes up to 10 bytes for each reading in its windows, and less for series that are flat or have gaps. It also needs about 1 KB for each series, and about 100 bytes for each bond, counting the pairs that are nearly bonded. Series that are dying away cost more, as their pairs with each other are followed even if they're unrelated: 3,000 of them among 30,000 took another 135 MB. Each filled reading in a window takes up to 16 bytes more, or twice that with a lateness. A lateness also takes up to 16 bytes a series for each of its ticks, and series with gaps then save no room.
+
+### Long windows, idle series, late readings and handovers
+These times are from four cores of an Intel Xeon, about half as fast as the machine above. They're of ticks after the windows are full, at a threshold of 0.9. checks/pace.stet has most of the loads.
+
+**On average, a tick costs about the same at any window.** A longer one has fewer surveys, but each takes longer, and so does the tick at which the windows first fill: 1.3 s for these counters at a week's.
+
+| 100,000 ticks of | Window of 3,600 | Window of 604,800 | Longest tick at 604,800 |
+|-|-:|-:|-:|
+| 96 series of noise | 0.4 s | 0.4 s | 0.1 s |
+| 400 series of noise | 1.3 s | 1.4 s | 0.5 s |
+| 400 random walks | 3.7 s | 3.6 s | 0.9 s |
+| 200 counters, all bonded | 4.2 s | 3.5 s | 0.3 s |
+| 200 series whose pairs are all at 0.89 | 1.5 s | 3.0 s | 1.0 s |
+
+The last row is slower because a rough correlation can drift further between a long window's surveys, so more pairs that are short of the threshold have to be compared in full. Rare spikes can cost about three times as much there too, as each has its series screened against windows that no longer fit in the cache.
+
+**Series that are dying away cost more,** from when their last real movement starts to leave the window until it's constant or they wake up. Each time such a series falls to a quarter, its pairs with the others like it have to be compared afresh, or their errors would grow. So the cost goes with the square of their number, and hardly depends on the other series. This is 12,000 ticks of 1,000 load averages at a window of 86,400, of which the idle ones fall by 1.7% a tick.
+
+| Idle series | Time |
+|-|-:|
+| None | 0.3 s |
+| 135 | 2.1 s |
+| 135, among 2,000 | 2.4 s |
+| 135, at a window of 604,800 | 2.0 s |
+| 500 | 11 s |
+| 135 that sink into noise of 1e-9 | 3.2 s |
+| 135 that sink into noise of 1e-18 | 5.6 s |
+| 135, at a threshold of 0.5, where none idle takes 1.2 s | 7.2 s |
+
+Series that sink into faint noise never come to rest, so those comparisons read whole windows until they reach it. That part does grow with the window: at 604,800, noise of 1e-18 took about a minute. At a low threshold, fewer pairs of an idle series and a busy one can be ruled out at a glance. At 0.2, a tick took 5.3 ms with 135 idle, and 1.5 ms with none.
+
+**Series that are always late slow every tick.** With 5,000 series of noise at a window of 3,600, a tick takes 66 ms if 15% of them always come a tick late, against 0.2 ms with none late. Once over an eighth are late, every tick has a survey.
+
+**A handover** goes through the whole list of bonds once, on one core, which takes about 2.5 ms for each million that it leaves. Handing over 3,000 series with `hand_over_many` stops their 4.5 million bonds in about 0.2 s, which is no longer than a tick of missing readings takes.
 
 ## What's proved
 The proofs cover how bonds are reported, which series may be paired, and which readings are kept. **That the right pairs are bonded, with their true correlations, is only tested.** A watcher that missed a bond, made one up or stopped one early could still meet every rule below.
@@ -183,7 +216,7 @@ These hold for any settings and readings, however long a watcher runs. The claim
 - No bonded series has more than `most_filled` missing readings in its window, or one that's more than `longest_gap` ticks after a real one. Two of its real readings there differ.
 - The readings that are kept for a series' window are the ones that you gave, with their fills, back to the last that stays missing (intake.stet, series.stet). A zero may lose its sign.
 - A late reading that's accepted takes the place of just that missing one, and leaves the bonds as they are. From the next tick on, the kept readings, the fills and the three lists are as if it had come on time.
-- A handover takes just that position's bonds out of `bonds()`, and returns their stops, with the bonds as they were. It leaves the other bonds, and the other series' readings, as they are.
+- A handover, of one position or many, takes just their bonds out of `bonds()`. It returns those stops once each and in order of pair, with the bonds as they were. It leaves the other bonds, and the other series' readings, as they are.
 - After a handover, just the new series' own readings decide how it's filled and listed, and how far back a late reading can reach.
 - The threshold and the limits stay as they were set.
 - Just the settings, ticks, late readings and handovers described above are refused, and a late reading is refused for the first reason that applies. A refused tick, late reading or handover changes nothing.
@@ -194,8 +227,10 @@ These hold for any settings and readings, however long a watcher runs. The claim
 **Checked at run time.** Six counters, such as a bond's `ticks`, keep an overflow check, which would take 2⁶³ steps to fail. A watcher that doesn't fit in memory still stops the program.
 
 ## What's only tested
-- That the bonds are the pairs that a full comparison finds, with the right direction and correlation. The tests compare the two at every tick, on walks, cycles and noise, with spikes, gaps, large offsets, and the largest and smallest floats, at thresholds from 0.05 to nearly 1. test/every_tick.sh does so for an optimized build, through many surveys. test/at_scale.stet compares them at the end of runs with 5,000 series, a window of 86,400, and 100,000 ticks, and test/fleet.sh checks a tally of each fleet's reports.
+- That the bonds are the pairs that a full comparison finds, with the right direction and correlation. The tests compare the two at every tick, on walks, cycles and noise, with spikes, gaps, series that die away, large offsets, and the largest and smallest floats, at thresholds from 0.05 to nearly 1. test/every_tick.sh does so for an optimized build, through many surveys. test/at_scale.stet compares them at the end of runs with 5,000 series, a window of 86,400, and 100,000 ticks, and test/fleet.sh checks a tally of each fleet's reports.
 - That this is so with lost and late readings too, where the search has to notice what a late one changed. The tests and test/every_tick.sh compare the two on filled windows, with single losses and long outages, and readings that come in any order, up to the window less 2 ticks late.
 - That this is so after a handover, so that no old reading counts toward the new series' correlations, and other pairs go on as they would have. The tests and test/every_tick.sh compare the two with handovers among lost and late readings. tests/handover.tests also compares the other pairs with those of a watcher that never hands over, and expects their correlations within 1e-12.
-- That a correlation is as accurate over a long window as over a short one. test/long_windows.stet expects it within 1e-11 of the exact one, at windows of up to three million ticks.
+- That a correlation is as accurate over a long window as over a short one. test/long_windows.stet expects it within 1e-11 of the exact one, at windows of up to three million ticks, and after it has been carried for five weeks of ticks. Over a window of more than 1,024 ticks, that rests on rounding errors canceling by chance, which a little noise sees to (dither.stet).
+- That a perfect bond doesn't stop at a threshold of 1. tests/perfect_bonds.tests expects it within 2e-11 of 1, through jumps and spikes.
+- That idle series, long windows, small counts and a whole fleet's handover keep pace. The scripts test/pace_*.sh time each against a rival load, and allow several times the usual ratio.
 - That the answers don't depend on the number of cores. test/cores.sh compares a digest of every report and bond, to the last bit, on 1, 2, 3, 4 and 8 cores, as far as the machine has them.
