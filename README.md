@@ -127,7 +127,7 @@ incomplete: [], bonds: 1
 - You can hand over any positions between two ticks, or before the first. For more than a few, use `hand_over_many`, since each call goes through all the bonds. Twice with no tick between is the same as once, so the second call returns no stops. A refused tick doesn't undo a handover, and a refused handover changes nothing.
 
 ## How it works
-1. Each series keeps sliding sums, and adds them up afresh before rounding errors can matter, as after a spike (series.stet, sums.stet). A long window needs that no more than about once a window, as its errors are kept from adding up (long_sum.stet, dither.stet). For a series that has come to rest, only the readings before that are read (lull.stet). Its readings are kept in chunks from a pool (history.stet, chunks.stet). They give three numbers a tick, which carry any known correlation to the next tick (step.stet). That's how the bonds are kept up (ledger.stet).
+1. Each series keeps sliding sums, and adds them up afresh before rounding errors can matter, as after a spike (series.stet, sums.stet). On plain data that's at most about once a window, however long that is, as the errors are kept from adding up (long_sum.stet, dither.stet). For a series that has come to rest, only the readings before that are read (lull.stet). Its readings are kept in chunks from a pool (history.stet, chunks.stet). They give three numbers a tick, which carry any known correlation to the next tick (step.stet). That's how the bonds are kept up (ledger.stet).
 2. New bonds come from a *survey*, made about eight times a window at a threshold of 0.9 (search.stet). It looks at the readings that will stay in the window until the next survey, which are enough to rule most pairs out until then (leeway.stet).
 3. The survey sums each series up by its sixteen lowest frequencies (summary.stet), and places it on a grid (grid.stet). Neighbors on the grid form a patch of sixteen. Patches that are near each other are screened by their summaries, and then by rough samples (block.stet).
 4. The pairs that remain are carried roughly (strips.stet), and are compared in full when they come close to the threshold (scout.stet).
@@ -232,5 +232,5 @@ These hold for any settings and readings, however long a watcher runs. The claim
 - That this is so after a handover, so that no old reading counts toward the new series' correlations, and other pairs go on as they would have. The tests and test/every_tick.sh compare the two with handovers among lost and late readings. tests/handover.tests also compares the other pairs with those of a watcher that never hands over, and expects their correlations within 1e-12.
 - That a correlation is as accurate over a long window as over a short one. test/long_windows.stet expects it within 1e-11 of the exact one, at windows of up to three million ticks, and after it has been carried for five weeks of ticks. Over a window of more than 1,024 ticks, that rests on rounding errors canceling by chance, which a little noise sees to (dither.stet).
 - That a perfect bond doesn't stop at a threshold of 1. tests/perfect_bonds.tests expects it within 2e-11 of 1, through jumps and spikes.
-- That idle series, long windows, small counts and a whole fleet's handover keep pace. The scripts test/pace_*.sh time each against a rival load, and allow several times the usual ratio.
+- That idle series, long windows, small counts and a whole fleet's handover keep pace. The scripts test/pace_*.sh time each against a rival load, and allow at least twice the usual ratio.
 - That the answers don't depend on the number of cores. test/cores.sh compares a digest of every report and bond, to the last bit, on 1, 2, 3, 4 and 8 cores, as far as the machine has them.

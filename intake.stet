@@ -89,20 +89,7 @@ pub fn Intake.restart_all(edit self, edit windows: Windows, ids: [Int]) {
         and identical(@counted(windows, other), (old self).counted(old windows, other)))
   }
 
-  for at, id in ids {
-    invariant windows.size == old windows.size and windows.series.size == old windows.series.size
-    invariant @feeds(windows) and @limits == old @limits
-    invariant every k in 0..windows.series.size {
-      if ids[..at].has(k) {
-        @given(windows, k).is_empty() and @counted(windows, k).is_empty()
-      } else {
-        identical(@given(windows, k), (old self).given(old windows, k))
-          and identical(@counted(windows, k), (old self).counted(old windows, k))
-      }
-    }
-
-    @restart(edit windows, id)
-  }
+  for id in ids { @restart(edit windows, id) }
 }
 
 fn Intake.restart(edit self, edit windows: Windows, id: Size) {

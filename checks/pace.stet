@@ -1,7 +1,7 @@
 // Times loads that should keep pace with each other, and checks what they report.
 //
 // The scripts test/pace_*.sh run this on one core, since they run side by side. Two loads take
-// turns, so a busy machine slows both alike, and the limits are several times what's usual.
+// turns, so a busy machine slows both alike, and the limits are at least twice what's usual.
 import lockstep { Bond, Watcher }
 import random
 
