@@ -200,6 +200,13 @@ simd fn add_to_shard(
 
   // This is apart from that loop, so that the loop has no calls.
   for id in 0..if is_any_broken { series.size } else { 0 } {
+    // The series before this one have their sums. Saying so spares the proof a long search.
+    invariant if is_sound {
+      every k in 0..series.size {
+        is_due(series[k], statuses[k], steps[k], is_any_broken and k >= id)
+      }
+    }
+
     if steps[id].is_broken() {
       series[id].sums = fresh_sums(history, id, series[id].streak.equal)
     }
