@@ -1,7 +1,7 @@
 # lockstep
 A Stet package that finds strongly correlated pairs among thousands of live series, without comparing every pair. You give it one reading of each series at each tick. It reports the pairs that start or stop moving together or in opposition, and how long each bond has lasted.
 
-Add it to your program with `stet add DIR local/lockstep`, where DIR is this folder. That takes a few seconds. Your first `stet release` after that takes about two minutes longer, as it proves again what the package's functions require of each other. `stet add` counts some guards as unproved, since it skips the proofs that rule them out.
+Add it to your program with `stet add DIR local/lockstep`, where DIR is this folder. That takes a few seconds. Your first `stet release` after that takes two or three minutes longer, as it proves again what the package's functions require of each other. `stet add` counts some guards as unproved, since it skips the proofs that rule them out.
 
 ```stet
 import local/lockstep { Watcher }
