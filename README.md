@@ -37,12 +37,12 @@ demo/main.stet is a longer example. Build it with `stet build demo/main.stet -o 
 | `watcher.hand_over_many(series)` | Hands over each position in a list, in about the time that one takes. It returns all the stops, once each and in order of pair. The list may be empty or have repeats. If any position doesn't exist, it fails with `NoSuchSeries`, and none is handed over. |
 | `watcher.bonds()` | Returns the bonds that held at the latest tick, in order of pair, but for those that a handover has stopped since. |
 
-- A series is known by its position in `readings`. Pass `lockstep.missing` for a reading that didn't arrive. Any NaN or infinity counts as missing.
+- A series is known by its position in `readings`, and the number of series is fixed. Pass `lockstep.missing` for a reading that didn't arrive, or for a series that hasn't begun or has ended. Any NaN or infinity counts as missing.
 - A pair is bonded while Pearson's correlation of its last `window` readings, as they're filled, is at least `threshold` (`:together`), or at most `-threshold` (`:opposed`). Within 1e-9 of the threshold, rounding may decide.
 - A `Bond` has a `pair`, a `direction`, its latest `correlation`, and the number of `ticks` in a row at which it has held.
 - A `Report` has `events`, each `:started(bond)` or `:stopped(bond)`, in order of pair. A stop has the bond as it last held. A pair that changes direction stops and then starts in one tick.
 - A `Report` also lists the series that can't be paired at that tick. One is `incomplete` if it has had fewer ticks than the window, if a reading there stays missing, or if more than `most_filled` there are filled. Otherwise it's `constant` if its real readings there are all equal.
-- A `Report`'s `filled` has each `series` that isn't incomplete and has filled readings in its window, with their `count`. All three lists are in ascending order.
+- A `Report`'s `filled` has each `series` that isn't incomplete and has filled readings in its window, with their `count`. All three lists are whole at each tick, and in ascending order.
 
 ## Lost and late readings
 With no limits set, one lost reading keeps a series out for a whole window. The limits let it stay in.
