@@ -67,6 +67,29 @@ test "a limit has to be from 0 to the window less 2" {
   expect Watcher.new(2, 5, 0.9, longest_gap: 3, most_filled: 3, lateness: 3).bonds().is_empty()
 }
 
+test "of several bad settings, the first is refused" {
+  expect Watcher.new(-1, 1, 0.0, 9, 9, 9) fails :negative_series_count
+  expect Watcher.new(2, 1, 0.0, 9, 9, 9) fails :window_too_short
+  expect Watcher.new(2, 5, 0.0, 9, 9, 9) fails :threshold_out_of_range
+  expect Watcher.new(2, 5, 0.9, 4, 4, 4) fails :longest_gap_out_of_range
+  expect Watcher.new(2, 5, 0.9, 3, 4, 4) fails :most_filled_out_of_range
+  expect Watcher.new(2, 5, 0.9, 3, 3, 4) fails :lateness_out_of_range
+}
+
+test "a refusal says what was wrong" {
+  var watcher = Watcher.new(2, 5, 0.9), said = List<Text>()
+  _ = watcher.tick([1.0, 2.0, 3.0]) catch refusal { said.push("{refusal}") }
+  _ = watcher.hand_over_many([1, 7, -1]) catch refusal { said.push("{refusal}") }
+  watcher.give_late(2, 1, 1.0) catch refusal { said.push("{refusal}") }
+  _ = Watcher.new(2, 1, 0.9) catch refusal { said.push("{refusal}") }
+  expect said == [
+    "a tick needs one reading for each of 2 series, but has 3",
+    "there's no series 7",
+    "there's no such series",
+    "the window has to be at least 2 ticks",
+  ]
+}
+
 test "a late reading is refused for the first reason that applies" {
   var watcher = Watcher.new(1, 5, 0.9, lateness: 3)
   expect watcher.give_late(0, 1, 1.0) fails :out_of_reach
