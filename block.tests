@@ -1,6 +1,6 @@
 import random
 import ./summary { Waves }
-import ./tests/plain { normalized, pearson }
+import ./checks/plain { normalized, pearson }
 
 fn block_of(series: [List<F64>], cutoff: F64) -> Block {
   var block = Block.new(Rows.new(series[0].size, 0, cutoff))

@@ -1,7 +1,7 @@
 import math
 import random
 import ./summary { Waves }
-import ./tests/plain { normalized, pearson }
+import ./checks/plain { normalized, pearson }
 
 // Summaries that lie wholly in the given components, so that a dot product is the correlation.
 fn scattered(count: Size, components: [Int], seed: Int) -> List<Summary> {

@@ -1,10 +1,5 @@
 import random
-import ./tests/plain { pearson }
-
-fn length(readings: [F64]) -> F64 {
-  mean = readings.sum() / F64(readings.size)
-  readings.sum(x => (x - mean) * (x - mean)).sqrt()
-}
+import ./checks/plain { centered, length, pearson }
 
 test "a share is in the leeway around it" {
   share = each(0.0, 1e-200, 0.05, 0.1, 0.2, 0.5, 0.99, 1.0)
@@ -19,7 +14,8 @@ test "the cores of a pair that reaches the cutoff have what's needed" {
     (likeness, height) = (3.0 * rng.normal(), rng.normal().ldexp(rng.between(-3, most_bits)))
     a = List.filled_by(12, at => if at < 10 { rng.normal() } else { height })
     b = List.filled_by(12, at => likeness * a[at] + if at < 10 { rng.normal() } else { 0.0 })
-    limits = [a, b].map(x => Leeway.around(length(x[..10]) / length(x), 0.0, 0.0).limits())
+    shares = [a, b].map(x => length(centered(x[..10])) / length(centered(x)))
+    limits = shares.map(share => Leeway.around(share, 0.0, 0.0).limits())
     need = needed(limits[0], limits[1], rough(pearson(a, b).abs()))
     expect pearson(a[..10], b[..10]).abs() >= F64(need)
   }

@@ -1,12 +1,6 @@
+import math
 import random
-
-fn length(values: [F64]) -> F64 { dot(values, values).sqrt() }
-
-fn dot(a: [F64], b: [F64]) -> F64 {
-  var total = 0.0
-  for at, x in a { total += x * b[at] }
-  total
-}
+import ./checks/plain { length }
 
 test "the largest sum fits an i32" {
   expect 2 * rows_per_sum * largest_sample * largest_sample <= Int(i32.max_value())
@@ -42,7 +36,7 @@ test "a product is as near as the errors say, for just the lanes that were asked
       }
 
       margin = errors[a] * (length(values[b]) + errors[b]) + errors[b] * length(values[a])
-      expect (F64(products[a][b]) - dot(values[a], values[b])).abs() <= margin
+      expect (F64(products[a][b]) - math.dot(values[a], values[b])).abs() <= margin
     }
   }
 }

@@ -1,5 +1,6 @@
 import random
-import ./tests/plain { Distortion, distort, normalized, pearson }
+import ./checks/plain { normalized, pearson }
+import ./tests/plain as awkward { Distortion, distort }
 
 fn Windows.correlation(self, a: Size, b: Size) -> F64? { @correlations([(a, b)])[0] }
 

@@ -1,5 +1,5 @@
 import random
-import ./tests/plain { dot, normalized, pearson }
+import ./checks/plain { normalized, pearson }
 
 fn wave(size: Size, k: Int) -> List<F64> {
   var values = List<F64>()
@@ -21,7 +21,7 @@ test "the waves are perpendicular, and have a length of 1 or 0" {
   for j, a in waves {
     expect a.size == size
     for k, b in waves {
-      expect (dot(a, b) - if j == k and k + 1 < size { 1.0 } else { 0.0 }).abs() < 1e-13
+      expect (math.dot(a, b) - if j == k and k + 1 < size { 1.0 } else { 0.0 }).abs() < 1e-13
     }
   }
 }

@@ -3,6 +3,7 @@
 import lockstep { Bond, Pair }
 import math
 import ./link { Link, Terms }
+import ./plain
 import ./upsets { Feed, Upset }
 
 const rounding = 1e-9
@@ -22,10 +23,7 @@ fn normalized(readings: [F64], window: Int, terms: Terms) -> List<F64>? {
     recent.push(try reach.last_where(x => not x.is_nan()))
   }
 
-  shifted = recent.map(x => x - recent[0])
-  mean = math.sum(shifted) / F64(window)
-  length = math.sum_of(shifted, x => (x - mean) * (x - mean)).sqrt()
-  shifted.map(x => (x - mean) / length)
+  plain.normalized(recent)
 }
 
 // Returns a pair that the bonds have wrong, with its true correlation.

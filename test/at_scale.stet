@@ -2,17 +2,10 @@
 import lockstep { Pair, Watcher }
 import math
 import random
+import /checks/plain { normalized }
 
 data Mismatch { pair: Pair, correlation: F64 }
 data TooFewBonds { count: Size }
-
-fn normalized(readings: [F64]) -> List<F64> {
-  shifted = readings.map(x => x - readings[0])
-  mean = math.exact_sum(shifted) / F64(shifted.size)
-  centered = shifted.map(x => x - mean)
-  length = math.exact_dot(centered, centered).sqrt()
-  centered.map(x => x / length)
-}
 
 // The series are walks on a large offset, and noises that share a source. Each has a spike, which
 // has left the window by the end.

@@ -3,6 +3,7 @@
 import lockstep { Pair, Watcher }
 import math
 import random
+import /checks/plain { centered, length }
 
 // The same for every window. It's a tenth of what a correlation may fall short of the threshold by.
 const tolerance = 1e-11
@@ -40,13 +41,6 @@ fn draw(shape: Shape, window: Int, ticks: Int, edit rng: random.Rng) -> List<F64
   readings[0] += (2.5 + rng.float()) * length(centered(readings))
   readings
 }
-
-fn centered(readings: [F64]) -> List<F64> {
-  mean = math.exact_sum(readings) / F64(readings.size)
-  readings.map(x => x - mean)
-}
-
-fn length(vector: [F64]) -> F64 { math.exact_dot(vector, vector).sqrt() }
 
 // Each series mixes two drawn ones in its own way, so that the pairs have many correlations.
 fn expect_accuracy(shape: Shape, window: Int) {

@@ -2,7 +2,8 @@
 import lockstep { BadLateReading, Bond, Filled, Pair, Watcher }
 import math { tau }
 import random
-import ./plain { Distortion, distort, dot, filled_window, normalized }
+import /checks/plain { normalized }
+import ./plain as awkward { Distortion, distort, filled_window }
 
 // How near the threshold a correlation has to be for either answer to do.
 const rounding = 1e-9
@@ -148,7 +149,7 @@ fn Audit.expect_full_comparison(self, shapes: Map<Size, List<F64>>) {
   for first, a in shapes {
     for second, b in shapes {
       if first >= second { continue }
-      correlation = dot(a, b)
+      correlation = math.dot(a, b)
       if @open.get(Pair { first, second }) is some(bond) {
         expect correlation.abs() >= @threshold - rounding
         expect (bond.correlation - correlation).abs() < rounding

@@ -1,22 +1,5 @@
-// The textbook correlation, and awkward data to try the package on. It uses none of the package.
+// Filled windows, and awkward data to try the package on. It uses none of the package.
 import random
-
-// Takes the mean off, and makes the length 1. The readings can be of any size, but have to vary.
-pub fn normalized(readings: [F64]) -> List<F64> {
-  (_, exponent) = (readings.map(x => x.abs()).max() else 0.0).frexp()
-  shifted = readings.map(x => x.ldexp(-exponent) - readings[0].ldexp(-exponent))
-  mean = shifted.sum() / F64(shifted.size)
-  length = shifted.sum(x => (x - mean) * (x - mean)).sqrt()
-  shifted.map(x => (x - mean) / length)
-}
-
-pub fn dot(a: [F64], b: [F64]) -> F64 {
-  var total = 0.0
-  for i, x in a { total += x * b[i] }
-  total
-}
-
-pub fn pearson(a: [F64], b: [F64]) -> F64 { dot(normalized(a), normalized(b)) }
 
 // The last `window` readings. Each missing one is filled with the last real one before it, if that
 // came at most `longest_gap` ticks earlier.
