@@ -1,7 +1,7 @@
 // Prints a digest of all that a watcher says at every tick, down to the last bit of each
 // correlation. test/cores.sh expects the same on any number of cores.
 import lockstep { Bond }
-import ./link { Link, Terms }
+import ./link { Link, Terms, lost_and_late }
 import ./upsets { Feed, Upset }
 
 data TooFewBonds { upset: Upset, count: Size }
@@ -39,7 +39,7 @@ fn digest_of(upset: Upset, count: Size, window: Int, ticks: Int, terms: Terms = 
     for id in link.retire() { digest.add_events(watcher.hand_over(id)) }
     var readings = feed.read(tick)
     link.withhold(tick, edit readings)
-    _ = link.deliver(tick, edit watcher)
+    for late in link.arrivals(tick) { watcher.give_late(late.id, late.ticks_back, late.reading) }
     report = watcher.tick(readings)
     digest.add_events(report.events)
     digest.add_numbers(report.constant)
@@ -60,9 +60,8 @@ fn main() {
     Console.print("{upset}: {digest_of(upset, count: 2100, window: 60, ticks: 260)}")
   }
 
-  terms = Terms { loss: 0.005, longest_outage: 4, longest_gap: 2, most_filled: 5, lateness: 8 }
-  Console.print("lost and late: {digest_of(:calm, count: 2100, window: 60, ticks: 260, terms)}")
-
-  changing = Terms { ..terms, turnover: 0.002 }
-  Console.print("handed over: {digest_of(:calm, count: 2100, window: 60, ticks: 260, changing)}")
+  changing = Terms { ..lost_and_late, turnover: 0.002 }
+  for (name, terms) in [("lost and late", lost_and_late), ("handed over", changing)] {
+    Console.print("{name}: {digest_of(:calm, count: 2100, window: 60, ticks: 260, terms)}")
+  }
 }

@@ -2,8 +2,8 @@
 // that do what a survey can't foresee. test/every_tick.sh runs it, with vector code and all cores.
 import lockstep { Bond, Pair }
 import math
-import ./link { Link, Terms }
-import ./plain
+import ./link { Link, Terms, lost_and_late }
+import ./plain { Limits, Standing, standing_of }
 import ./upsets { Feed, Upset }
 
 const rounding = 1e-9
@@ -12,27 +12,18 @@ data Mismatch { upset: Upset, tick: Int, pair: Pair, correlation: F64 }
 data WrongEvents { upset: Upset, tick: Int }
 data TooFewStops { upset: Upset, count: Int }
 
-// It's none if the series is incomplete or constant.
-fn normalized(readings: [F64], window: Int, terms: Terms) -> List<F64>? {
-  if readings.size < window { return none }
-  real = readings.last_items(window).filter(x => not x.is_nan())
-  if window - real.size > terms.most_filled or real.all(x => x == real[0]) { return none }
-  var recent = List<F64>()
-  for tick in readings.size - window..readings.size {
-    reach = readings[..tick + 1].last_items(terms.longest_gap + 1)
-    recent.push(try reach.last_where(x => not x.is_nan()))
-  }
-
-  plain.normalized(recent)
-}
-
 // Returns a pair that the bonds have wrong, with its true correlation.
-fn find_mismatch(bonds: [Bond], shapes: [List<F64>?], threshold: F64) -> (Pair, F64)? {
+fn find_mismatch(bonds: [Bond], standings: [Standing], threshold: F64) -> (Pair, F64)? {
   var next = 0
-  for first, a in shapes {
-    for second in first + 1..shapes.size {
+  for first, a in standings {
+    for second in first + 1..standings.size {
       pair = Pair { first, second }
-      correlation = if a is some(x) and shapes[second] is some(y) { math.dot(x, y) } else { 0.0 }
+      correlation = if a is :varying(x) and standings[second] is :varying(y) {
+        math.dot(x, y)
+      } else {
+        0.0
+      }
+
       if bonds.get(next) is some(bond) and bond.pair == pair {
         next += 1
         is_right = (bond.correlation - correlation).abs() < 1e-10
@@ -98,16 +89,17 @@ fn compare(
     for id, reading in readings { history[id].push(reading) }
 
     before = copy watcher.bonds()
-    for late in link.deliver(tick, edit watcher) {
+    for late in link.arrivals(tick) {
+      watcher.give_late(late.id, late.ticks_back, late.reading)
       edit own = history[late.id]
-      own[own.size - 1 - (tick - late.tick)] = late.reading
+      own[own.size - 1 - late.ticks_back] = late.reading
     }
 
     events = watcher.tick(readings).events
     stops += events.count(event => event is :stopped(_))
     if not is_explained(before, events, watcher.bonds()) { fail WrongEvents { upset, tick } }
-    shapes = history.map(one => normalized(one, window, terms))
-    if find_mismatch(watcher.bonds(), shapes, threshold) is some((pair, correlation)) {
+    standings = history.map(one => standing_of(one, window, terms.limits))
+    if find_mismatch(watcher.bonds(), standings, threshold) is some((pair, correlation)) {
       fail Mismatch { upset, tick, pair, correlation }
     }
   }
@@ -118,19 +110,16 @@ fn compare(
 // Filling alone, lateness alone, both, and long outages whose readings change much of a window.
 // Then handovers, alone and among lost and late readings.
 const lossy: List<Terms> = [
-  Terms { loss: 0.02, longest_outage: 3, longest_gap: 3, most_filled: 7 },
-  Terms { loss: 0.002, lateness: 3 },
-  Terms { loss: 0.005, longest_outage: 4, longest_gap: 2, most_filled: 5, lateness: 8 },
-  Terms { loss: 0.0003, longest_outage: 110, longest_gap: 119, most_filled: 119, lateness: 40 },
-  Terms { turnover: 0.003 },
+  Terms { loss: 0.02, longest_outage: 3, limits: Limits { longest_gap: 3, most_filled: 7 } },
+  Terms { loss: 0.002, limits: Limits { lateness: 3 } },
+  lost_and_late,
   Terms {
-    loss: 0.005,
-    longest_outage: 4,
-    turnover: 0.003,
-    longest_gap: 2,
-    most_filled: 5,
-    lateness: 8,
+    loss: 0.0003,
+    longest_outage: 110,
+    limits: Limits { longest_gap: 119, most_filled: 119, lateness: 40 },
   },
+  Terms { turnover: 0.003 },
+  Terms { ..lost_and_late, turnover: 0.003 },
 ]
 
 fn main() {

@@ -2,13 +2,12 @@
 import lockstep { BadLateReading, Bond, Filled, Pair, Watcher }
 import math { tau }
 import random
-import /checks/plain { normalized }
-import ./plain as awkward { Distortion, distort, filled_window }
+import /checks/link { Link, Terms }
+import /checks/plain { Limits, lost_count, standing_of }
+import ./plain as awkward { Distortion, distort }
 
 // How near the threshold a correlation has to be for either answer to do.
 const rounding = 1e-9
-
-data Limits { longest_gap: Int = 0, most_filled: Int = 0, lateness: Int = 0 }
 
 // `open` has the bonds that a user would believe in from the events alone. `cut_short` counts the
 // bonds that handovers have stopped.
@@ -40,16 +39,17 @@ fn Audit.tick(edit self, readings: [F64]) {
   var filled = List<Filled>()
   for id, reading in readings {
     @history[id].push(reading)
-    recent = filled_window(@history[id], @window, @limits.longest_gap)
-    real = @history[id].last_items(@window).filter(x => x.is_finite())
-    count = recent.size - real.size
-    if recent.size < @window or recent.any(x => not x.is_finite()) or count > @limits.most_filled {
-      incomplete.push(id)
-      continue
+    match standing_of(@history[id], @window, @limits) {
+      :incomplete => {
+        incomplete.push(id)
+        continue
+      }
+      :constant => constant.push(id)
+      :varying(shape) => shapes[id] = shape
     }
 
+    count = lost_count(@history[id], @window)
     if count > 0 { filled.push(Filled { series: id, count }) }
-    if real.all(x => x == real[0]) { constant.push(id) } else { shapes[id] = normalized(recent) }
   }
 
   for id in 0..@unused { incomplete.push(readings.size + id) }
@@ -101,24 +101,6 @@ fn Audit.hand_over_many(edit self, ids: [Position]) {
   expect together.hand_over_many(ids) == gone.map(bond => lockstep.Event.stopped(bond))
   expect together.bonds() == @watcher.bonds()
   @watcher = together
-}
-
-// Holds some readings back. Each is given after a random delay, which may be a tick too long.
-type Link { loss: F64, rng: random.Rng = random.new(7), held: List<Held> = [] }
-data Held { id: Size, tick: Int, due: Int, reading: F64 }
-
-fn Link.pass(edit self, edit audit: Audit, tick: Int, edit readings: [F64]) {
-  @rng.shuffle(edit @held)
-  for one in @held {
-    if one.due == tick { audit.give_late(one.id, tick - one.tick, one.reading) }
-  }
-
-  @held.retain(one => one.due > tick)
-  for id, edit reading in readings {
-    if not @rng.chance(@loss) { continue }
-    @held.push(Held { id, tick, due: tick + 1 + @rng.below(audit.limits.lateness + 1), reading })
-    reading = lockstep.missing
-  }
 }
 
 fn Audit.follow_events(edit self, events: [lockstep.Event]) {
@@ -173,7 +155,8 @@ fn audit_crowd(
   loss: F64 = 0.0,
   turnover: F64 = 0.0,
 ) {
-  var rng = random.new(seed), walks = [0.0, 0.0], link = Link { loss }
+  var rng = random.new(seed), walks = [0.0, 0.0]
+  var link = Link.new(Terms { loss, is_careless: true, limits: audit.limits }, audit.history.size)
   var changes = random.new(seed + 1), levels = List.filled(audit.history.size, 0.0)
   for tick in 0..ticks {
     for edit walk in walks { walk += rng.normal() }
@@ -201,7 +184,8 @@ fn audit_crowd(
       readings.push(distort(distortion_of(id), levels[id] + signal, tick, edit rng))
     }
 
-    link.pass(edit audit, tick, edit readings)
+    link.withhold(tick, edit readings)
+    for late in link.arrivals(tick) { audit.give_late(late.id, late.ticks_back, late.reading) }
     audit.tick(readings)
   }
 }
@@ -313,12 +297,12 @@ fn limits_for(window: Int, draws: [u8; 3]) -> Limits {
 }
 
 // Late readings are tried at every distance, up to one that's too far for any window.
-data Late { id: Size where it < 4, ticks_back: Size where it <= 5, level: Level }
+data LateCall { id: Size where it < 4, ticks_back: Size where it <= 5, level: Level }
 
 test "a few levels get the full comparison's pairs, with any limits and late readings" (
   window: ShortWindow,
   draws: [u8; 3],
-  ticks: List<(List<Late>, [Level; 4])>,
+  ticks: List<(List<LateCall>, [Level; 4])>,
 ) {
   var audit = Audit.new(4, window, threshold: 0.5, limits_for(window, draws))
   for (lates, levels) in ticks {
@@ -336,7 +320,7 @@ type Position = Size where it < 4
 type Call =
   | tick([Level; 4])
   | ticks([[Level; 4]; 3])
-  | late(Late)
+  | late(LateCall)
   | hand_over(Position)
   | hand_over_many(List<Position>)
 

@@ -1,15 +1,5 @@
-// Filled windows, and awkward data to try the package on. It uses none of the package.
+// Awkward data to try the package on.
 import random
-
-// The last `window` readings. Each missing one is filled with the last real one before it, if that
-// came at most `longest_gap` ticks earlier.
-pub fn filled_window(readings: [F64], window: Int, longest_gap: Int) -> List<F64> {
-  start = max(readings.size - window, 0)
-  List.filled_by(readings.size - start, at => {
-    reach = readings[..start + at + 1].last_items(longest_gap + 1)
-    reach.last_where(x => x.is_finite()) else F64.nan()
-  })
-}
 
 // Ways to turn an ordinary signal into readings that are hard on sliding sums.
 pub type Distortion =
