@@ -1,3 +1,5 @@
+import ./tests/helpers/audit { enough_for_surveys }
+
 fn bond(first: Size, second: Size, direction: Direction, ticks: Int) -> (Pair, Direction, Int) {
   (Pair { first, second }, direction, ticks)
 }
@@ -33,7 +35,7 @@ test "a series that goes flat or misses a reading is listed, and loses its bonds
 
 test "a scaled copy stays bonded at a threshold of 1" {
   // With this many more series there are surveys, even though those never get a reading.
-  unused = List.filled(each(0, 300), missing)
+  unused = List.filled(each(0, enough_for_surveys), missing)
   var watcher = Watcher.new(3 + unused.size, window: 20, threshold: 1.0)
   for tick in 0..500 {
     x = F64(tick * tick % 37) / 7.0

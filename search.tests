@@ -1,4 +1,10 @@
 import random
+import ./tests/helpers/audit { enough_for_surveys }
+
+test "there are surveys among as many series as other tests expect" {
+  search = Search.new(window: each(2, 17, 100, 86_400), cutoff: each(1e-9, 0.9, 1.0))
+  expect search.few_series() < enough_for_surveys
+}
 
 // The surveys in the window after the first, while `idle` of the series die away toward `floor`.
 fn survey_count(count: Size, idle: Int, rate: F64, floor: F64) -> Int {

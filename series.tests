@@ -1,6 +1,6 @@
 import random
 import ./checks/plain { normalized, pearson }
-import ./tests/plain as awkward { Distortion, distort }
+import ./tests/helpers/distortion { Distortion, distort }
 
 fn Windows.correlation(self, a: Size, b: Size) -> F64? { @correlations([(a, b)])[0] }
 
