@@ -1,74 +1,33 @@
-// Worked cases of handovers. Each has a window of 4 and a threshold of 0.9. Ticks count from 1.
+// Worked cases of handovers. The threshold is 0.9, and ticks count from 1.
 import lockstep { Bond, Event, NoSuchSeries, Pair, Report, Watcher, WrongReadingCount }
 import random
+import ./helpers/run { Run }
 
+const window = 4
 const lost = lockstep.missing
 
-// A watcher, with what it said at each tick. `events` has those of the handovers too.
-type Run { watcher: Watcher, reports: List<Report> = [], events: List<Text> = [] }
-
-fn Run.new(longest_gap: Int = 0, most_filled: Int = 0, lateness: Int = 0, count: Int = 2) -> Run {
-  Run { watcher: Watcher.new(count, 4, 0.9, longest_gap, most_filled, lateness) }
-}
-
-fn Run.tick(edit self, readings: [F64]) {
-  report = @watcher.tick(readings)
-  @note(report.events, "at {@reports.size + 1}")
-  @reports.push(report)
-}
-
-// Series 1 gets these readings, and series 0 reads the tick's number.
-fn Run.read(edit self, readings: [F64]) {
-  for reading in readings { @tick([F64(@reports.size + 1), reading]) }
-}
-
-fn Run.hand_over(edit self, series: Int) {
-  stops = @watcher.hand_over(series)
-  @note(stops, "after {@reports.size}")
-}
-
-fn Run.note(edit self, events: [Event], time: Str) {
-  for event in events {
-    (kind, bond) = match event {
-      :started(bond) => ("start", bond)
-      :stopped(bond) => ("stop", bond)
-    }
-
-    expect bond.pair == Pair { first: 0, second: 1 } and bond.direction == :together
-    @events.push("{kind} {time}, length {bond.ticks}")
-  }
-}
-
-fn Run.correlations(self) -> List<Text> {
-  @watcher.bonds().map(bond => bond.correlation.to_fixed(6))
-}
-
 fn Run.lengths(self) -> List<Int> { @watcher.bonds().map(bond => bond.ticks) }
-
-fn Run.ticks_where(self, is_so: fn(Report) -> Bool) -> List<Int> {
-  List.filled_by(@reports.size, at => at + 1).filter(tick => is_so(@reports[tick - 1]))
-}
 
 fn Run.incomplete_ticks(self, series: Size) -> List<Int> {
   @ticks_where(report => report.incomplete.has(series))
 }
 
 test "a fresh start" {
-  var run = Run.new()
+  var run = Run.new(window)
   run.read([5.0, 5.0, 5.0, 5.0])
   var without = copy run
   run.hand_over(1)
   run.read([10.0, 20.0, 30.0, 40.0])
   expect run.ticks_where(report => report.constant == [1]) == [4]
   expect run.incomplete_ticks(1) == [1, 2, 3, 5, 6, 7]
-  expect run.events == ["start at 8, length 1"] and run.correlations() == ["1.000000"]
+  expect run.events == ["start at 8, length 1"] and run.correlation(8) == "1.000000"
 
   without.read([10.0, 20.0])
-  expect without.events == ["start at 6, length 1"] and without.correlations() == ["0.912871"]
+  expect without.events == ["start at 6, length 1"] and without.correlation(6) == "0.912871"
 }
 
 test "no false bond" {
-  var run = Run.new()
+  var run = Run.new(window)
   for readings in [[1.0, 5.0], [2.0, 6.0], [2.0, 7.0], [1.0, 8.0]] { run.tick(readings) }
   var without = copy run
   run.hand_over(0)
@@ -84,7 +43,7 @@ test "no false bond" {
 }
 
 test "nothing is filled from the old series" {
-  var run = Run.new(1, 1, 0)
+  var run = Run.new(window, 1, 1, 0)
   run.read([5.0, 5.0, 5.0, 5.0])
   run.hand_over(1)
   run.read([lost, 6.0, 7.0, 8.0, 9.0])
@@ -94,7 +53,7 @@ test "nothing is filled from the old series" {
 }
 
 test "late readings reach back only to the handover" {
-  var run = Run.new(1, 1, 2)
+  var run = Run.new(window, 1, 1, 2)
   run.read([5.0, 5.0, 5.0, lost])
   run.hand_over(1)
   expect run.watcher.give_late(1, 1, 4.0) fails :out_of_reach
@@ -103,11 +62,11 @@ test "late readings reach back only to the handover" {
   run.watcher.give_late(1, 1, 5.0)
   run.read([6.0, 7.0, 8.0])
   expect run.incomplete_ticks(1) == [1, 2, 3, 5, 6, 7]
-  expect run.events == ["start at 8, length 1"] and run.correlations() == ["1.000000"]
+  expect run.events == ["start at 8, length 1"] and run.correlation(8) == "1.000000"
 }
 
 test "a late reading goes with the old series" {
-  var run = Run.new(1, 1, 2)
+  var run = Run.new(window, 1, 1, 2)
   run.read([5.0, 5.0, 5.0, lost])
   run.watcher.give_late(1, 1, 4.0)
   run.hand_over(1)
@@ -117,7 +76,7 @@ test "a late reading goes with the old series" {
 }
 
 test "the others go on" {
-  var run = Run.new(count: 3)
+  var run = Run.new(window, count: 3)
   for tick in 1..=5 { run.tick([F64(tick), F64(tick), 5.0]) }
   run.hand_over(2)
   expect run.lengths() == [2]
@@ -128,7 +87,7 @@ test "the others go on" {
 }
 
 test "again and again" {
-  var run = Run.new()
+  var run = Run.new(window)
   run.hand_over(1)
   run.read([1.0, 2.0])
   run.hand_over(1)
@@ -142,7 +101,7 @@ test "again and again" {
 }
 
 test "refusals" {
-  var run = Run.new()
+  var run = Run.new(window)
   run.read([1.0, 2.0, 3.0])
   for series in [2, -1, Int.min_value(), Int.max_value()] {
     expect run.watcher.hand_over(series) fails NoSuchSeries(refusal) and refusal.series == series
@@ -153,7 +112,7 @@ test "refusals" {
 }
 
 test "a bond stops at the handover, just once, and the new series' bond starts afresh" {
-  var run = Run.new()
+  var run = Run.new(window)
   run.read([1.0, 2.0, 3.0, 4.0, 5.0])
   run.hand_over(each(0, 1))
   expect run.watcher.bonds().is_empty()
