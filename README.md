@@ -170,7 +170,7 @@ bench/main.stet gives the mean milliseconds a tick on three other kinds of serie
 
 A survey's time grows with the square of the number of series, and every tick's with the number of bonds. A short window or a low threshold means more surveys, and at 0.9 a window under 17 ticks has one at every tick. A watcher takes up to 10 bytes for each reading in its windows, and less for series that are flat or have gaps. It also needs about 1 KB for each series, and about 100 bytes for each bond, counting the pairs that are nearly bonded. Series that are dying away cost more, as their pairs with each other are followed even if they're unrelated: 3,000 of them among 30,000 took another 135 MB. Each filled reading in a window takes up to 16 bytes more, or twice that with a lateness. A lateness also takes up to 16 bytes a series for each of its ticks, and series with gaps then save no room.
 
-### Long windows, idle series, late readings and handovers
+### Long windows, dying series, late readings and handovers
 These times are from four cores of an Intel Xeon, about half as fast as the machine above. They're of ticks after the windows are full, at a threshold of 0.9. checks/pace.stet has most of the loads.
 
 **On average, a tick costs about the same at any window.** A longer one has fewer surveys, but each takes longer, and so does the tick at which the windows first fill: 1.3 s for these counters at a week's.
@@ -185,9 +185,9 @@ These times are from four cores of an Intel Xeon, about half as fast as the mach
 
 The last row is slower because a rough correlation can drift further between a long window's surveys, so more pairs that are short of the threshold have to be compared in full. Rare spikes can cost about three times as much there too, as each has its series screened against windows that no longer fit in the cache.
 
-**Series that are dying away cost more,** from when their last real movement starts to leave the window until it's constant or they wake up. Each time such a series falls to a quarter, its pairs with the others like it have to be compared afresh, or their errors would grow. So the cost goes with the square of their number, and hardly depends on the other series. This is 12,000 ticks of 1,000 load averages at a window of 86,400, of which the idle ones fall by 1.7% a tick.
+**Series that are dying away cost more,** from when their last real movement starts to leave the window until it's constant or they wake up. Each time such a series falls to a quarter, its pairs with the others like it have to be compared afresh, or their errors would grow. So the cost goes with the square of their number, and hardly depends on the other series. This is 12,000 ticks of 1,000 load averages at a window of 86,400, of which the dying ones fall by 1.7% a tick.
 
-| Idle series | Time |
+| Dying series | Time |
 |-|-:|
 | None | 0.3 s |
 | 135 | 2.1 s |
@@ -196,9 +196,9 @@ The last row is slower because a rough correlation can drift further between a l
 | 500 | 11 s |
 | 135 that sink into noise of 1e-9 | 3.2 s |
 | 135 that sink into noise of 1e-18 | 5.6 s |
-| 135, at a threshold of 0.5, where none idle takes 1.2 s | 7.2 s |
+| 135, at a threshold of 0.5, where none dying takes 1.2 s | 7.2 s |
 
-Series that sink into faint noise never come to rest, so those comparisons read whole windows until they reach it. That part does grow with the window: at 604,800, noise of 1e-18 took about a minute. At a low threshold, fewer pairs of an idle series and a busy one can be ruled out at a glance. At 0.2, a tick took 5.3 ms with 135 idle, and 1.5 ms with none.
+Series that sink into faint noise never come to rest, so those comparisons read whole windows until they reach it. That part does grow with the window: at 604,800, noise of 1e-18 took about a minute. At a low threshold, fewer pairs of a dying series and a busy one can be ruled out at a glance. At 0.2, a tick took 5.3 ms with 135 dying, and 1.5 ms with none.
 
 **Series that are always late slow every tick.** With 5,000 series of noise at a window of 3,600, a tick takes 66 ms if 15% of them always come a tick late, against 0.2 ms with none late. Once over an eighth are late, every tick has a survey.
 
@@ -232,5 +232,5 @@ These hold for any settings and readings, however long a watcher runs. The claim
 - That this is so after a handover, so that no old reading counts toward the new series' correlations, and other pairs go on as they would have. The tests and test/every_tick.sh compare the two with handovers among lost and late readings. tests/handover.tests also compares the other pairs with those of a watcher that never hands over, and expects their correlations within 1e-12.
 - That a correlation is as accurate over a long window as over a short one. test/long_windows.stet expects it within 1e-11 of the exact one, at windows of up to three million ticks, and after it has been carried for five weeks of ticks. Over a window of more than 1,024 ticks, that rests on rounding errors canceling by chance, which a little noise sees to (dither.stet).
 - That a perfect bond doesn't stop at a threshold of 1. tests/perfect_bonds.tests expects it within 2e-11 of 1, through jumps and spikes.
-- That idle series, long windows, small counts and a whole fleet's handover keep pace. The scripts test/pace_*.sh time each against a rival load, and allow at least twice the usual ratio.
+- That dying series, long windows, small counts and a whole fleet's handover keep pace. The scripts test/pace_*.sh time each against a rival load, and allow at least twice the usual ratio.
 - That the answers don't depend on the number of cores. test/cores.sh compares a digest of every report and bond, to the last bit, on 1, 2, 3, 4 and 8 cores, as far as the machine has them.

@@ -5,10 +5,10 @@
 // out.
 import masks { Lane16 }
 import math
-import ./leeway { Limits }
+import ./leeway { Bounds }
 import ./samples { Floats, Samples, Table, lanes }
 import ./streak { longest_window }
-import ./summary { Summary, slack, wave_count }
+import ./summary { Summary, wave_count }
 
 const stage_count = 4
 
@@ -39,7 +39,7 @@ fn Rows.core(self) -> Size { @stages[stage_count] }
 
 // The lanes describe cores (leeway.stet), and are all zeros for a constant one. `unseen` is the
 // length of what is left after each stage, and `errors` is how far off the samples may be. `widest`
-// covers the limits that any lane has had.
+// covers the bounds that any lane has had.
 pub type Block {
   components: [Floats; wave_count] = [[0.0; lanes]; wave_count],
   rests: Floats = [0.0; lanes],
@@ -48,7 +48,7 @@ pub type Block {
   growths: Floats = [1.0; lanes],
   outsides: Floats = [0.0; lanes],
   least_growths: Floats = [1.0; lanes],
-  pub readonly widest: Limits = Limits { growth: 1.0, outside: 0.0, least_growth: 1.0 },
+  pub readonly widest: Bounds = Bounds { growth: 1.0, outside: 0.0, least_growth: 1.0 },
   pub readonly rows: Rows,
   samples: Samples = Samples.new(),
 }
@@ -84,16 +84,16 @@ pub simd fn Block.put(edit self, lane: Lane16, summary: Summary, rest: [F64], ed
   @errors[lane] = @samples.put(lane, rest, edge) + @samples.rounding() + 16.0 * F32.epsilon()
 }
 
-pub fn Block.set_limits(edit self, lane: Lane16, limits: Limits) {
-  @growths[lane] = limits.growth
-  @outsides[lane] = limits.outside
-  @least_growths[lane] = limits.least_growth
-  @widest.growth = max(@widest.growth, limits.growth)
-  @widest.outside = max(@widest.outside, limits.outside)
+pub fn Block.set_bounds(edit self, lane: Lane16, bounds: Bounds) {
+  @growths[lane] = bounds.growth
+  @outsides[lane] = bounds.outside
+  @least_growths[lane] = bounds.least_growth
+  @widest.growth = max(@widest.growth, bounds.growth)
+  @widest.outside = max(@widest.outside, bounds.outside)
 }
 
-inline fn Block.limits(self, lane: Lane16) -> Limits {
-  Limits { growth: @growths[lane], outside: @outsides[lane], least_growth: @least_growths[lane] }
+inline fn Block.bounds(self, lane: Lane16) -> Bounds {
+  Bounds { growth: @growths[lane], outside: @outsides[lane], least_growth: @least_growths[lane] }
 }
 
 // Pairs of one block's lanes with another's. `open[own]` has a bit for each lane that `own` hasn't
@@ -105,7 +105,7 @@ pub data Tile {
   products: Table = [[0.0; lanes]; lanes],
 }
 
-// Closes the tile's pairs that can't reach the cutoff while both keep within their limits. It looks
+// Closes the tile's pairs that can't reach the cutoff while both keep within their bounds. It looks
 // at our lanes in `owns`, and returns those that are still in a pair.
 pub simd fn Block.screen(self, other: Block, cutoff: F32, owns: u16, edit tile: Tile) -> u16 {
   require @rows.all == other.rows.all
@@ -132,7 +132,7 @@ pub simd fn Block.screen(self, other: Block, cutoff: F32, owns: u16, edit tile: 
   left = narrow(edit tile.open, left, own => {
     var needs = [F32(0); lanes]
     for lane in 0..lanes {
-      needs[lane] = leeway.needed(@limits(own), other.limits(lane), cutoff)
+      needs[lane] = leeway.needed(@bounds(own), other.bounds(lane), cutoff)
     }
 
     tile.needs[own] = needs
@@ -159,25 +159,25 @@ pub simd fn Block.screen(self, other: Block, cutoff: F32, owns: u16, edit tile: 
 }
 
 // Has a bit for each of the other's lanes whose core is sure to have what's needed with ours, if
-// ours has the given limits. The pairs have to be open in a tile that has been screened.
+// ours has the given bounds. The pairs have to be open in a tile that has been screened.
 pub inline fn Block.passing(
   self,
   own: Lane16,
-  limits: Limits,
+  bounds: Bounds,
   other: Block,
   cutoff: F32,
   tile: Tile,
 ) -> u16 {
   masks.bitmask_x16(lane => {
     tile.products[own][lane].abs() - @error(own, other, lane)
-      > leeway.needed(limits, other.limits(lane), cutoff)
+      > leeway.needed(bounds, other.bounds(lane), cutoff)
   })
 }
 
 // Has a bit for each of the other's lanes whose core needs no correlation at all with ours, so that
 // no screen could rule the pair out.
 pub inline fn Block.needing_nothing(self, own: Lane16, other: Block, cutoff: F32) -> u16 {
-  masks.bitmask_x16(lane => leeway.needed(@limits(own), other.limits(lane), cutoff) <= 0.0)
+  masks.bitmask_x16(lane => leeway.needed(@bounds(own), other.bounds(lane), cutoff) <= 0.0)
 }
 
 // Adds the edges' products to a screened tile's, for our lanes in `owns`.

@@ -18,20 +18,20 @@ const row_size = 8
 pub data Runs { present: Size, equal: Size }
 
 // Each series has `chunk_count` of the chunks, one after another. Readings go to its `open_chunk`,
-// which has had `filled` of them so far, and whose place is in `open` too.
+// which has had `written` of them so far, and whose place is in `open` too.
 pub type History {
   pub readonly window: Window,
   pub readonly is_revisable: Bool,
   chunk_count: Size,
   open_chunk: Size = 0,
-  filled: Size = 0,
+  written: Size = 0,
   open: List<u32>,
   chunks: Chunks,
 }
   claim @chunks.size == chunk_size_for(@window)
   claim (@chunk_count - 1) * @chunks.size < @window <= @chunk_count * @chunks.size
   claim @chunks.places.size == @open.size * @chunk_count
-  claim @open_chunk < @chunk_count and @filled <= @chunks.size and @next_slot() <= @window
+  claim @open_chunk < @chunk_count and @written <= @chunks.size and @next_slot() <= @window
   claim every id, place in @open { is_open(@chunks, id * @chunk_count, @open_chunk, place) }
   claim every method { @is_revisable == old @is_revisable }
 
@@ -93,10 +93,10 @@ pub fn History.exchange(edit self, edit readings: [F64]) {
         }
     }
 
-    @chunks.swap(proof_only(id * @chunk_count + @open_chunk), place, @filled, edit readings[id])
+    @chunks.swap(proof_only(id * @chunk_count + @open_chunk), place, @written, edit readings[id])
   }
 
-  @filled += 1
+  @written += 1
 }
 
 // Replaces a series' latest readings, from the oldest of them on.
@@ -133,7 +133,7 @@ fn History.set(edit self, id: Size, age: Size, reading: F64) {
 }
 
 // Whether the open chunks are full.
-pub fn History.needs_tidying(self) -> Bool { @filled == @size_of(@open_chunk) }
+pub fn History.needs_tidying(self) -> Bool { @written == @size_of(@open_chunk) }
 
 // Saves what room the series' runs allow, and opens the next chunks. Only the readings that are
 // present are kept, unless the history is revisable.
@@ -170,7 +170,7 @@ pub fn History.tidy(edit self, runs: [Runs]) {
         k * count,
         count,
         last,
-        saving_for(runs[k], @is_revisable, last, @filled, @chunks.size),
+        saving_for(runs[k], @is_revisable, last, @written, @chunks.size),
       )
     }
 
@@ -180,7 +180,7 @@ pub fn History.tidy(edit self, runs: [Runs]) {
       count,
       last,
       next,
-      saving_for(one, @is_revisable, last, @filled, @chunks.size),
+      saving_for(one, @is_revisable, last, @written, @chunks.size),
     )
   }
 
@@ -194,22 +194,22 @@ pub fn History.tidy(edit self, runs: [Runs]) {
     keeps_recent(before, @chunks, id, one, age)
   }
 
-  (@open_chunk, @filled) = (next, 0)
+  (@open_chunk, @written) = (next, 0)
 }
 
 // The room that a ring can save when its open chunk is full.
 type Saving = no_saving | share_last | keep_just_last
 
-// Chunk number `last` has just been filled, with `filled` readings.
+// Chunk number `last` is full, with `written` readings.
 fn saving_for(
   runs: Runs,
   is_revisable: Bool,
   last: Size,
-  filled: Size,
+  written: Size,
   chunk_size: Size,
 ) -> Saving {
-  if runs.present < filled and not is_revisable { return :keep_just_last }
-  if last > 0 and runs.equal >= chunk_size + filled { :share_last } else { :no_saving }
+  if runs.present < written and not is_revisable { return :keep_just_last }
+  if last > 0 and runs.equal >= chunk_size + written { :share_last } else { :no_saving }
 }
 
 // Saves room in a ring of `count` chunks from `first` on, and opens its `next` after its `last`.
@@ -274,11 +274,11 @@ pub fn History.latest(self, id: Size, count: Size) -> List<F64> {
 
   claim result.size == count and every at, x in result { identical(x, @recent(id, count - 1 - at)) }
 
-  @since(id, count, count)
+  @oldest_of_latest(id, count, count)
 }
 
 // The oldest `count` of a series' latest `ticks` readings.
-pub fn History.since(self, id: Size, ticks: Size, count: Size) -> List<F64> {
+pub fn History.oldest_of_latest(self, id: Size, ticks: Size, count: Size) -> List<F64> {
   require id < @series_count() and count <= ticks <= @window
 
   claim result.size == count and every at, x in result { identical(x, @recent(id, ticks - 1 - at)) }
@@ -309,7 +309,7 @@ pub fn History.since(self, id: Size, ticks: Size, count: Size) -> List<F64> {
   readings
 }
 
-fn History.next_slot(self) -> Int { @open_chunk * @chunks.size + @filled }
+fn History.next_slot(self) -> Int { @open_chunk * @chunks.size + @written }
 
 // Starts to fetch a series' window. The processor can't guess where its chunks are.
 pub inline fn History.prefetch(self, id: Size) {
@@ -405,7 +405,7 @@ pub spec fn History.is_revised(self, before: History, id: Int, readings: [F64], 
 }
 
 spec fn History.slot_of(self, age: Int) -> Int {
-  slot = @open_chunk * @chunks.size + @filled - 1 - age
+  slot = @open_chunk * @chunks.size + @written - 1 - age
   if slot < 0 { slot + @window } else { slot }
 }
 

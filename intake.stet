@@ -32,7 +32,7 @@ pub fn Intake.new(windows: Windows, limits: Limits) -> Intake {
   Intake {
     limits,
     fillers: List.filled(
-      if limits.are_idle() { 0 } else { count },
+      if limits.need_fillers() { count } else { 0 },
       Filler.new(window, longest_gap),
     ),
     backlogs: List.filled(
@@ -42,7 +42,7 @@ pub fn Intake.new(windows: Windows, limits: Limits) -> Intake {
   }
 }
 
-fn Limits.are_idle(self) -> Bool { @longest_gap == 0 and @lateness == 0 }
+fn Limits.need_fillers(self) -> Bool { @longest_gap > 0 or @lateness > 0 }
 
 // Keeps a late reading for the next tick.
 pub fn Intake.add_late(edit self, windows: Windows, id: Size, ticks_back: Int, reading: F64)
@@ -105,7 +105,7 @@ fn Intake.restart(edit self, edit windows: Windows, id: Size) {
   }
 
   Limits { longest_gap, lateness, .. } = @limits
-  if not @limits.are_idle() { @fillers[id] = Filler.new(windows.size, longest_gap) }
+  if @limits.need_fillers() { @fillers[id] = Filler.new(windows.size, longest_gap) }
   if lateness > 0 {
     @backlogs[id] = Backlog.new(windows.size, longest_gap, lateness)
   }
@@ -133,7 +133,7 @@ pub fn Intake.feed(edit self, edit windows: Windows, readings: [F64]) -> List<Fi
     if @listed_count(windows, id) > 0 { has_series(result, id) }
   }
 
-  if @limits.are_idle() {
+  if not @limits.need_fillers() {
     windows.add(readings)
     prove every one in windows.series {
       filler.is_as_unfilled(one.streak.readings, windows.size, @limits.most_filled)
@@ -265,7 +265,7 @@ pub spec fn Intake.feeds(self, windows: Windows) -> Bool {
   count = windows.series.size
   windows.is_revisable == (@limits.lateness > 0)
     and @limits.lateness <= windows.size
-    and @fillers.size == (if @limits.are_idle() { 0 } else { count })
+    and @fillers.size == (if @limits.need_fillers() { count } else { 0 })
     and @backlogs.size == (if @limits.lateness == 0 { 0 } else { count })
     and (every one in @fillers {
       one.window == windows.size and one.longest_gap == @limits.longest_gap

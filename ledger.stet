@@ -210,8 +210,8 @@ fn update_in_parts(
   })
 
   proof join_parts(before, bonds, part_size, parts, fences, steps, matches, cutoff, count)
-  filler = Match { pair: fences[0], correlation: 1.0 }.first_bond()
-  splice.apply(edit bonds, part_size, parts, filler)
+  placeholder = Match { pair: fences[0], correlation: 1.0 }.first_bond()
+  splice.apply(edit bonds, part_size, parts, placeholder)
 
   var events = List<Event>()
   events.reserve_exact(parts.sum(part => part.changes.size))

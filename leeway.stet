@@ -30,10 +30,10 @@ pub fn Leeway.has(self, share: F64) -> Bool { @least <= share <= @most }
 pub fn Leeway.is_wide(self) -> Bool { @least < 0.5 }
 
 // A leeway, in the terms that `needed` uses: the most that 1 / c and s can be, and the least 1 / c.
-pub data Limits { growth: F32, outside: F32, least_growth: F32 }
+pub data Bounds { growth: F32, outside: F32, least_growth: F32 }
 
-pub fn Leeway.limits(self) -> Limits {
-  Limits {
+pub fn Leeway.bounds(self) -> Bounds {
+  Bounds {
     growth: F32(1.0 / @least),
     outside: F32((1.0 - @least * @least).sqrt()),
     least_growth: F32(1.0 / min(@most, 1.0)),
@@ -44,8 +44,8 @@ pub fn Leeway.limits(self) -> Limits {
 pub fn rough(cutoff: F64) -> F32 { F32(cutoff - 1e-5) }
 
 // The least correlation that two cores need, in either direction, for their windows' to reach the
-// cutoff. The second bound is for a series with a spike, which the first would let pair with any.
-pub inline fn needed(a: Limits, b: Limits, cutoff: F32) -> F32 {
+// cutoff. `by_shares` is for a series with a spike, which `by_distance` would let pair with any.
+pub inline fn needed(a: Bounds, b: Bounds, cutoff: F32) -> F32 {
   by_distance = 1.0 - (1.0 - cutoff) * a.growth * b.growth
   by_shares = (cutoff - a.outside * b.outside) * a.least_growth * b.least_growth
   if by_distance > by_shares { by_distance } else { by_shares }

@@ -15,15 +15,15 @@ test "the cores of a pair that reaches the cutoff have what's needed" {
     a = List.filled_by(12, at => if at < 10 { rng.normal() } else { height })
     b = List.filled_by(12, at => likeness * a[at] + if at < 10 { rng.normal() } else { 0.0 })
     shares = [a, b].map(x => length(centered(x[..10])) / length(centered(x)))
-    limits = shares.map(share => Leeway.around(share, 0.0, 0.0).limits())
-    need = needed(limits[0], limits[1], rough(pearson(a, b).abs()))
+    bounds = shares.map(share => Leeway.around(share, 0.0, 0.0).bounds())
+    need = needed(bounds[0], bounds[1], rough(pearson(a, b).abs()))
     expect pearson(a[..10], b[..10]).abs() >= F64(need)
   }
 }
 
 test "steady series need nearly the cutoff, and a lone spike can't pair with them" {
-  steady = Leeway.around(0.95, 0.1, 0.1).limits()
-  spike = Leeway.around(0.0, 0.0, 0.1).limits()
+  steady = Leeway.around(0.95, 0.1, 0.1).bounds()
+  spike = Leeway.around(0.0, 0.0, 0.1).bounds()
   expect needed(steady, steady, 0.9) > 0.86
   expect needed(steady, spike, each(0.5, 0.9)) > 1.0
   expect needed(spike, spike, 0.9) <= 0.0

@@ -3,7 +3,7 @@ import masks { Lane16 }
 import math
 import ./block { Block, Rows, Tile, each_bit }
 import ./grid { Grid, Region }
-import ./leeway { Leeway, Limits }
+import ./leeway { Leeway, Bounds }
 import ./portrait { Plan, Portrait }
 import ./samples { Floats, lanes }
 import ./series { Windows }
@@ -24,7 +24,7 @@ pub type Patch {
   ids: [Size; lanes] = [0; lanes],
   members: List<Member> = [],
   cores: List<Sums?> = [],
-  pub readonly former_limits: [Limits?; lanes] = [none; lanes],
+  pub readonly former_bounds: [Bounds?; lanes] = [none; lanes],
   shares: Floats = [0.0; lanes],
   pub readonly varying: u16 = 0,
   pub readonly steady: u16 = 0,
@@ -68,7 +68,7 @@ pub fn Patch.add(edit self, one: Portrait, all: Windows, is_settled: Bool, grid:
   @varying |= u16(one.share is not none) << lane
   @settled |= u16(is_settled) << lane
   grid.widen(edit @region, one.summary)
-  @block.set_limits(lane, one.leeway.limits())
+  @block.set_bounds(lane, one.leeway.bounds())
 
   core = one.core else return
   edge_size = if one.is_steady() { plan.stride } else { 0 }
@@ -111,7 +111,7 @@ pub fn Patch.id(self, lane: Lane16) -> Size { @ids[lane] }
 
 // Moves on to `age` ticks after the survey. Returns the lanes of the strays, whose pairs have to be
 // screened again: the series whose steps are broken, and those that have left their leeway. Each
-// gets a new one. Those that weren't broken have their old one in `former_limits`, as what it let
+// gets a new one. Those that weren't broken have their old one in `former_bounds`, as what it let
 // through is still followed.
 pub fn Patch.advance(
   edit self,
@@ -183,10 +183,10 @@ fn Patch.renew_leeway(edit self, lane: Lane16, all: Windows, plan: Plan) {
   claim @has_same_series(old self)
 
   edit member = @members[lane]
-  @former_limits[lane] = if member.share.is_nan() { none } else { member.leeway.limits() }
+  @former_bounds[lane] = if member.share.is_nan() { none } else { member.leeway.bounds() }
   member.share = all.share_of(@ids[lane], @cores[lane]) else never
   member.leeway = plan.leeway(member.share, expected: 0.0, smoothness: 1.0)
-  @block.set_limits(lane, member.leeway.limits())
+  @block.set_bounds(lane, member.leeway.bounds())
 }
 
 // Has a bit for each series that's dying away. Most of its length has been in readings that are

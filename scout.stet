@@ -171,7 +171,7 @@ pub simd fn Scout.chase(
     }
 
     // Screening these would read whole windows of samples for nothing. A stray that has former
-    // limits needs its products anyway.
+    // bounds needs its products anyway.
     is_any_sure = leeway.needed(ours.block.widest, other.block.widest, cutoff) <= 0.0
     each_bit(if is_any_sure { group.lanes } else { 0 }, own => {
       invariant @is_within(count)
@@ -179,7 +179,7 @@ pub simd fn Scout.chase(
         if has_bit(group.lanes, k) { are_partners(tile.open[k], patches, group.at, k, at) }
       }
 
-      if ours.former_limits[own] is none {
+      if ours.former_bounds[own] is none {
         sure = tile.open[own] & ours.block.needing_nothing(own, other.block, cutoff)
         @put_lanes_aside(ours.id(own), other, sure, count)
         tile.open[own] &= ~sure
@@ -192,8 +192,8 @@ pub simd fn Scout.chase(
         if has_bit(group.lanes, k) { are_partners(tile.open[k], patches, group.at, k, at) }
       }
 
-      if ours.former_limits[own] is some(limits) {
-        tile.open[own] &= its_strays | ~ours.block.passing(own, limits, other.block, cutoff, tile)
+      if ours.former_bounds[own] is some(bounds) {
+        tile.open[own] &= its_strays | ~ours.block.passing(own, bounds, other.block, cutoff, tile)
       }
 
       @put_lanes_aside(ours.id(own), other, tile.open[own], count)

@@ -6,14 +6,14 @@ test "there are surveys among as many series as other tests expect" {
   expect search.few_series() < enough_for_surveys
 }
 
-// The surveys in the window after the first, while `idle` of the series die away toward `floor`.
-fn survey_count(count: Size, idle: Int, rate: F64, floor: F64) -> Int {
+// The surveys in the window after the first, while `dying` of the series die away toward `floor`.
+fn survey_count(count: Size, dying: Int, rate: F64, floor: F64) -> Int {
   window = 2000
   var windows = Windows.new(count, window), search = Search.new(window, 0.9), surveys = 0
   var rng = random.new(count), readings = List.filled(count, 0.5)
   for tick in 0..2 * window {
     for id, edit x in readings {
-      x = rate * x + (1.0 - rate) * if id < idle and tick >= 3 * id { floor } else { rng.float() }
+      x = rate * x + (1.0 - rate) * if id < dying and tick >= 3 * id { floor } else { rng.float() }
     }
 
     windows.add(readings)
@@ -24,11 +24,11 @@ fn survey_count(count: Size, idle: Int, rate: F64, floor: F64) -> Int {
   surveys
 }
 
-// With no idle series there are eight.
+// With no dying series there are eight.
 test "series that die away add few surveys, however many they are and however fast they go" {
   set_time_limit(120s)
-  (count, idle) = each((100, 5), (100, 20), (100, 40), (200, 20))
-  expect survey_count(count, idle, rate: each(0.5, 0.9, 0.983), floor: each(0.0, 0.25)) <= 20
+  (count, dying) = each((100, 5), (100, 20), (100, 40), (200, 20))
+  expect survey_count(count, dying, rate: each(0.5, 0.9, 0.983), floor: each(0.0, 0.25)) <= 20
 }
 
 // The spikes come at four different ticks, so most pairs aren't bonded.

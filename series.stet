@@ -225,7 +225,7 @@ fn fresh_sums(history: History, id: Size, equal: Size) -> Sums {
 
   window = history.window
   repeats = if window / 2 + 1 < equal < window { equal - 1 } else { 0 }
-  Sums.of(history.since(id, window, window - repeats), repeats)
+  Sums.of(history.oldest_of_latest(id, window, window - repeats), repeats)
 }
 
 pub inline fn Series.status(self, verdict: Status) -> Status {

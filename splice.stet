@@ -30,12 +30,12 @@ data Spill<T: Plain> { start: Size = 0, items: List<T> = [] }
 // Items that stay together, and move from an index of the old part to one of the new.
 data Run { from: Size, to: Size, count: Size }
 
-// `filler` is any item, and only stands in new room until that's written.
+// `placeholder` is any item, and only stands in new room until that's written.
 pub fn apply<T: Plain, C: Change of T>(
   edit items: List<T>,
   part_size: Size,
   parts: [Part<C>],
-  filler: T,
+  placeholder: T,
 ) {
   proved require covers(items, part_size, parts)
 
@@ -55,7 +55,7 @@ pub fn apply<T: Plain, C: Change of T>(
   }
 
   size = starts[parts.size]
-  items.grow_to(size, filler)
+  items.grow_to(size, placeholder)
   spec grown = items
 
   prove every k in 0..parts.size {
@@ -82,7 +82,7 @@ pub fn apply<T: Plain, C: Change of T>(
     }
 
     edit room = items.chunk_up_to(at, part_size)
-    (early[at], late[at]) = rewrite(edit room, at * part_size, parts[at], starts[at], filler)
+    (early[at], late[at]) = rewrite(edit room, at * part_size, parts[at], starts[at], placeholder)
   })
 
   items.truncate(size)
@@ -104,7 +104,7 @@ fn rewrite<T: Plain, C: Change of T>(
   start: Size,
   part: Part<C>,
   to: Size,
-  filler: T,
+  placeholder: T,
 ) -> (Spill<T>, Spill<T>) {
   proved require part.size <= room.size and is_proper(part)
   proved require to + part.size + part.growth <= 1 << 56
@@ -121,8 +121,8 @@ fn rewrite<T: Plain, C: Change of T>(
   runs = runs_between_changes(part, proof_only(room[..part.size]))
   (first, size) = (start - to, part.size + part.growth)
   (low, high) = (first.clamp(0, size), (first + room.size).clamp(0, size))
-  early = gather(room, runs, part.changes, 0, low, filler, proof_only(new))
-  late = gather(room, runs, part.changes, high, size, filler, proof_only(new))
+  early = gather(room, runs, part.changes, 0, low, placeholder, proof_only(new))
+  late = gather(room, runs, part.changes, high, size, placeholder, proof_only(new))
   move_runs(edit room, first, runs, proof_only(new))
   insert_into(edit room, first, runs, part.changes, proof_only(new))
   (Spill { start: to, items: early }, Spill { start: to + high, items: late })
@@ -173,7 +173,7 @@ fn gather<T: Plain, C: Change of T>(
   changes: [C],
   low: Size,
   high: Size,
-  filler: T,
+  placeholder: T,
   new: ProofOnly<List<T>>,
 ) -> List<T> {
   proved require low <= high <= new.size
@@ -182,7 +182,7 @@ fn gather<T: Plain, C: Change of T>(
   claim identical(result, new[low..high])
 
   if low == high { return [] }
-  var items = List.filled(high - low, filler)
+  var items = List.filled(high - low, placeholder)
   for run in runs { run.copy_into(edit items, low, source) }
 
   insert_into(edit items, low, runs, changes, new)

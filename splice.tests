@@ -35,7 +35,7 @@ fn expect_splice(actions: [Action], part_size: PartSize) {
     next += Int(action != :insert)
   }
 
-  apply(edit items, part_size, parts, filler: 999)
+  apply(edit items, part_size, parts, placeholder: 999)
   expect items == expected
 }
 

@@ -1,6 +1,6 @@
 import random
 
-test "a pair is handed over once, at the tick when its exact correlation reaches the limit" {
+test "a pair is returned once, at the tick when its exact correlation reaches the limit" {
   var rng = random.new(each(1..=3)), strips = Strips.new(), exact = List<List<F64?>>()
   for own in 0..lanes {
     var row = [F32(0); lanes]
@@ -14,7 +14,7 @@ test "a pair is handed over once, at the tick when its exact correlation reaches
     }))
   }
 
-  var handed_over = 0
+  var returned = 0
   for _ in 0..40 {
     taken = List.filled_by(2 * lanes, _ => {
       if rng.chance(0.005) { return step.broken }
@@ -34,8 +34,8 @@ test "a pair is handed over once, at the tick when its exact correlation reaches
     }
 
     expect strips.advance(steps).map(((head, lane)) => (Int(head.own), Int(lane))) == expected
-    handed_over += expected.size
+    returned += expected.size
   }
 
-  expect handed_over > 10
+  expect returned > 10
 }

@@ -14,9 +14,9 @@ data TooSlow { load: Text, time: Duration, rival_time: Duration }
 data WrongReports { load: Text, events: Int, bonds: Size }
 
 // Of some load averages, the first `count` die away toward `floor`, one every ten ticks.
-data Idle { count: Int, rate: F64 = 0.983, floor: F64 = 0.0 }
+data Dying { count: Int, rate: F64 = 0.983, floor: F64 = 0.0 }
 
-type Shape = noise | counters | load_averages(Idle)
+type Shape = noise | counters | load_averages(Dying)
 
 // `time` and `events` are of the ticks since the windows filled.
 type Load {
@@ -50,9 +50,9 @@ fn Load.run(edit self, ticks: Int) {
       x = match @shape {
         :noise => @rng.float()
         :counters => x + @rng.float()
-        :load_averages(idle) => {
-          load = if id < idle.count and @tick >= 10 * id { idle.floor } else { @rng.float() }
-          idle.rate * x + (1.0 - idle.rate) * load
+        :load_averages(dying) => {
+          load = if id < dying.count and @tick >= 10 * id { dying.floor } else { @rng.float() }
+          dying.rate * x + (1.0 - dying.rate) * load
         }
       }
     }
@@ -91,32 +91,32 @@ fn race(edit load: Load, edit rival: Load, ticks: Int, times: Int) {
   expect_within(times, load.name, load.time, rival.time)
 }
 
-fn idle_hosts() {
-  var idle = Load.new(:load_averages(Idle { count: 135 }), 1000, day)
-  var busy = Load.new(:load_averages(Idle { count: 0 }), 1000, day)
-  var more = Load.new(:load_averages(Idle { count: 135 }), 2000, day)
+fn dying_hosts() {
+  var dying = Load.new(:load_averages(Dying { count: 135 }), 1000, day)
+  var busy = Load.new(:load_averages(Dying { count: 0 }), 1000, day)
+  var more = Load.new(:load_averages(Dying { count: 135 }), 2000, day)
   for _ in 0..turns {
-    idle.run(120)
+    dying.run(120)
     busy.run(120)
     more.run(120)
   }
 
-  expect_within(18, idle.name, idle.time, busy.time)
-  expect_within(2, idle.name, idle.time, more.time)
-  idle.check(are_the_idle_pairs(idle.watcher.bonds()))
-  more.check(are_the_idle_pairs(more.watcher.bonds()))
+  expect_within(18, dying.name, dying.time, busy.time)
+  expect_within(2, dying.name, dying.time, more.time)
+  dying.check(are_the_dying_pairs(dying.watcher.bonds()))
+  more.check(are_the_dying_pairs(more.watcher.bonds()))
 }
 
-fn are_the_idle_pairs(bonds: [Bond]) -> Bool {
+fn are_the_dying_pairs(bonds: [Bond]) -> Bool {
   bonds.size == 9045 and bonds.all(bond => bond.pair.second < 135 and bond.direction == :together)
 }
 
 // A series that dies away has its sums made again each time that it has fallen to a quarter. That
 // shouldn't take longer for a longer window, whatever its rate or floor, or if readings may be
 // late.
-fn idle_hosts_at_any_window() {
+fn dying_hosts_at_any_window() {
   for (rate, floor, lateness) in [(0.8, 0.0, 0), (0.9, 0.25, 0), (0.9, 0.0, 1)] {
-    shape = Shape.load_averages(Idle { count: 60, rate, floor })
+    shape = Shape.load_averages(Dying { count: 60, rate, floor })
     var long = Load.new(shape, 120, day, lateness), short = Load.new(shape, 120, 3 * hour, lateness)
     race(edit long, edit short, ticks: 10_000, times: 5)
   }
@@ -181,9 +181,9 @@ fn a_whole_fleet() {
 
 fn main() -> u8 {
   match Env.args().map(arg => "{arg}").join(" ") {
-    "idle" => {
-      idle_hosts()
-      idle_hosts_at_any_window()
+    "dying" => {
+      dying_hosts()
+      dying_hosts_at_any_window()
     }
     "long" => {
       a_week_of_noise()
@@ -195,7 +195,7 @@ fn main() -> u8 {
     }
     "fleet" => a_whole_fleet()
     else => {
-      Log.line("usage: pace idle|long|few|fleet")
+      Log.line("usage: pace dying|long|few|fleet")
       return 2
     }
   }

@@ -55,6 +55,6 @@ fn disturb(upset: Upset, x: F64, id: Int, tick: Int, edit rng: random.Rng) -> F6
 // Every 250 ticks, a series falls by up to 2.5 bits a tick, and stays down for longer than a
 // window.
 fn die_away(x: F64, id: Int, tick: Int) -> F64 {
-  idle_for = max((tick + id / 6 * 5) % 250 - 60, 0)
-  (x + 30.0) * F64(2.0).pow(-0.5 * F64(1 + id % 5) * F64(idle_for))
+  dying_for = max((tick + id / 6 * 5) % 250 - 60, 0)
+  (x + 30.0) * F64(2.0).pow(-0.5 * F64(1 + id % 5) * F64(dying_for))
 }

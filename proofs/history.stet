@@ -25,16 +25,16 @@ spec fn is_tidied(
 proof fn keeps_recent(before: History, all: Chunks, id: Int, runs: Runs, age: Int) {
   spec (count, last, size) = (before.chunk_count, before.open_chunk, before.chunks.size)
   spec slot = before.slot_of(age)
-  spec saving = saving_for(runs, before.is_revisable, last, before.filled, size)
+  spec saving = saving_for(runs, before.is_revisable, last, before.written, size)
 
   require 0 <= id < before.open.size and 0 <= age < before.kept(runs.present)
   require before.has_runs(id, runs) and before.recent(id, age).is_finite()
-  require all.size == size and before.filled == before.size_of(last)
+  require all.size == size and before.written == before.size_of(last)
   require is_tidied(all, before.chunks, id * count, count, last, saving)
 
   claim all.value(id * count + slot / size, slot % size) == before.recent(id, age)
 
-  if saving == :share_last and age < before.filled {
+  if saving == :share_last and age < before.written {
     prove before.slot_of(age + size) == slot - size
   }
 }
