@@ -18,8 +18,8 @@ pub fn Leeway.around(share: F64, expected: F64, spare: F64) -> Leeway {
   excess = 1.3 * max(1.0 / (share * share) - 1.0, expected) + spare
   least = 1.0 / (1.0 + excess).sqrt()
 
-  // A share can't grow ten times before its step breaks. So that of a series that's dying away can
-  // be kept small enough to rule out any steady partner, even at a low cutoff.
+  // A share can't grow ten times before its sums wear out. So that of a series that's dying away
+  // can be kept small enough to rule out any steady partner, even at a low cutoff.
   most = min(0.25 + 2.0 * share, 0.001 + 10.0 * share)
   Leeway { least: if least < 0.1 { 0.0 } else { least }, most }
 }

@@ -110,9 +110,9 @@ pub fn Patch.margin(self, other: Patch, ticks: Size) -> F32 {
 pub fn Patch.id(self, lane: Lane16) -> Size { @ids[lane] }
 
 // Moves on to `age` ticks after the survey. Returns the lanes of the strays, whose pairs have to be
-// screened again: the series whose steps are broken, and those that have left their leeway. Each
-// gets a new one. Those that weren't broken have their old one in `former_bounds`, as what it let
-// through is still followed.
+// screened again: the series whose steps are broken or worn, and those that have left their leeway.
+// Each gets a new one. Those whose steps are ordinary have their old one in `former_bounds`, as
+// what it let through is still followed.
 pub fn Patch.advance(
   edit self,
   all: Windows,
@@ -136,14 +136,15 @@ pub fn Patch.advance(
     rough.set(lane, taken)
     member.share *= taken.shrink()
     varying |= u16(not taken.is_idle()) << lane
+
+    // A broken or worn step makes the share NaN, which is in no leeway.
     strays |= u16(not member.leeway.has(member.share)) << lane
   }
 
   // Other cores read this, and would have to fetch it again after any write.
   if varying != @varying { @varying = varying }
   each_bit(strays & varying, lane => {
-    taken = all.steps[@ids[lane]]
-    if all.is_revisable and taken.is_broken() and not taken.is_worn() {
+    if all.is_revisable and all.steps[@ids[lane]].state() == :broken {
       @redraw(lane, all, plan, grid, age)
     }
 
@@ -154,8 +155,7 @@ pub fn Patch.advance(
 }
 
 // Describes a lane's core afresh, since late readings may have changed it. A series that has had
-// any gets a broken step, and not just a worn one, before it's paired again. So no screen goes by
-// what the survey saw of it.
+// any gets a broken step before it's paired again. So no screen goes by what the survey saw of it.
 fn Patch.redraw(edit self, lane: Lane16, all: Windows, plan: Plan, grid: Grid, age: Size) {
   proved require lane < @size() and all.is_varying(@ids[lane])
   proved require @is_for(plan) and plan.fits(all.size) and age <= plan.stride
@@ -197,7 +197,7 @@ pub fn Patch.dying(self, all: Windows) -> u16 {
 
   var mask: u16 = 0
   for lane, member in @members {
-    mask |= u16(member.leeway.is_wide() and all.steps[@ids[lane]].is_worn()) << lane
+    mask |= u16(member.leeway.is_wide() and all.steps[@ids[lane]].state() == :worn) << lane
   }
 
   mask & ~@steady

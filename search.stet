@@ -55,7 +55,7 @@ pub fn Search.new(window: Window, cutoff: Cutoff) -> Search {
 }
 
 // Moves on by a tick, and returns matches, in no order and perhaps repeated. They include each pair
-// that reaches the cutoff and either isn't a bond yet, or has a broken step.
+// that reaches the cutoff and either isn't a bond yet, or has a broken or worn step.
 pub fn Search.advance(edit self, all: Windows) -> List<Match> {
   proved require @is_for(all.series.size, all.size)
 
@@ -105,9 +105,9 @@ fn Search.follow_every_pair(edit self, all: Windows, edit matches: List<Match>) 
   edit only = @scouts[0]
   only.carry_fringe(all, @lapsed)
   for a, ours in all.steps {
-    if not ours.is_broken() { continue }
+    if not ours.spoils_correlations() { continue }
     for b, theirs in all.steps {
-      if b > a or not theirs.is_broken() { only.put_aside(a, b) }
+      if b > a or not theirs.spoils_correlations() { only.put_aside(a, b) }
     }
   }
 

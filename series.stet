@@ -18,8 +18,9 @@ const least_shard = 256
 
 pub type Series { pub readonly streak: Streak, sums: Sums? }
 
-// `steps` has each series' step at the last tick. It's broken if the series has just begun to vary,
-// or its sums have worn out. A series is varying in `statuses` only if its streak says so too.
+// `steps` has each series' step at the last tick. That's idle unless the series is varying. It's
+// broken if the series had no sums, worn if they had to be made again, and otherwise ordinary. A
+// series is varying in `statuses` only if its streak says so too.
 pub type Windows {
   pub readonly size: Window,
   pub readonly is_revisable: Bool,
@@ -172,11 +173,11 @@ simd fn add_to_shard(
     }
   }
 
-  var is_any_broken = false
+  var are_sums_due = false
   for id, edit one in series {
     invariant every k in 0..id { is_fed(series[k], (old series)[k], readings[k]) }
     invariant if is_sound {
-      every k in 0..id { is_due(series[k], statuses[k], steps[k], is_any_broken) }
+      every k in 0..id { is_due(series[k], statuses[k], steps[k], are_sums_due) }
     }
 
     invariant if is_sound {
@@ -195,19 +196,19 @@ simd fn add_to_shard(
       if not kept.is_worn() { continue }
     }
 
-    (steps[id], is_any_broken) = (if one.sums is none { step.broken } else { step.worn }, true)
+    (steps[id], are_sums_due) = (if one.sums is none { step.broken } else { step.worn }, true)
   }
 
   // This is apart from that loop, so that the loop has no calls.
-  for id in 0..if is_any_broken { series.size } else { 0 } {
+  for id in 0..if are_sums_due { series.size } else { 0 } {
     // The series before this one have their sums. Saying so spares the proof a long search.
     invariant if is_sound {
       every k in 0..series.size {
-        is_due(series[k], statuses[k], steps[k], is_any_broken and k >= id)
+        is_due(series[k], statuses[k], steps[k], are_sums_due and k >= id)
       }
     }
 
-    if steps[id].is_broken() {
+    if steps[id].spoils_correlations() {
       series[id].sums = fresh_sums(history, id, series[id].streak.equal)
     }
   }
@@ -399,10 +400,13 @@ spec fn is_in_line(one: Series, status: Status, taken: Step) -> Bool {
     and if status == :varying { one.streak.status() == :varying } else { taken == step.idle }
 }
 
-// The same, except that a varying series whose step is broken may be waiting for its sums.
+// The same, except that a varying series whose step is broken or worn may be waiting for its sums.
 spec fn is_due(one: Series, status: Status, taken: Step, may_wait: Bool) -> Bool {
   is_in_line(one, status, taken)
-    or (may_wait and taken.is_broken() and status == :varying and one.streak.status() == :varying)
+    or (may_wait
+      and taken.spoils_correlations()
+      and status == :varying
+      and one.streak.status() == :varying)
 }
 
 spec fn shard_of<T: Exact>(series: [T], shard: Int, size: Size) -> [T] {

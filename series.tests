@@ -92,8 +92,19 @@ test "a revised series' correlations can't be carried, and are found afresh" {
   windows.add([3.0, 2.0])
   windows.revise(1, earlier, [3.0])
   windows.add([4.0, 4.0])
-  expect windows.steps.map(taken => taken.is_broken()) == [false, true]
+  expect windows.steps.map(taken => taken.state()) == [:ordinary, :broken]
   expect windows.correlation(0, 1) is some(r) and r.is_near(1.0, 1e-14)
+}
+
+test "a series' step is broken as it begins to vary, and worn as a spike leaves" {
+  var windows = Windows.new(1, 3), states = List<step.State>()
+  for reading in [1.0, 1.0, 1.0, 2.0, 3.0, 1e9, 4.0, 5.0, 6.0, 7.0, F64.nan()] {
+    windows.add([reading])
+    states.push(windows.steps[0].state())
+  }
+
+  expect states[..5] == [:idle, :idle, :idle, :broken, :ordinary]
+  expect states[8..] == [:worn, :ordinary, :idle]
 }
 
 // The old series is flat at the new one's first level, so their chunks could be taken for the same.
@@ -157,14 +168,14 @@ test "awkward readings don't spoil a correlation or a unit vector" {
 
 // A correlation can take on an error at any tick, as from the other series' sums. Each step then
 // multiplies that error by its `shrink`.
-test "no run of unbroken steps magnifies an error more than eight times" {
+test "no run of ordinary steps magnifies an error more than eight times" {
   (window, distortion) = (each(2, 3, 10, 50, 300), each(Distortion.all))
   var rng = random.new(window), windows = Windows.new(1, window), magnified = 1.0
   for tick in 0..3000 {
     spike = if rng.chance(0.3 / F64(window)) { F64(2.0).pow(9.0 * rng.float()) } else { 0.0 }
     windows.add([distort(distortion, spike + rng.normal(), tick, edit rng)])
     taken = windows.steps[0]
-    magnified = if taken.is_broken() { 1.0 } else { max(magnified * taken.shrink(), 1.0) }
+    magnified = if taken.spoils_correlations() { 1.0 } else { max(magnified * taken.shrink(), 1.0) }
     expect magnified <= 8.0
   }
 }
@@ -182,12 +193,12 @@ test "a steady series is seldom added up afresh" {
   expect 2 <= refits <= 10
 }
 
-// A broken step costs a whole window's work, for the series and for each of its bonds. The series
+// A worn step costs a whole window's work, for the series and for each of its bonds. The series
 // are noise, a walk, a counter, a cycle and rare events.
-test "a plain series' step is broken at most once a window on average, however long that is" {
+test "a plain series' step is worn at most once a window on average, however long that is" {
   window = each(100, 3600, 40_000, 150_000)
   var rng = random.new(window), windows = Windows.new(5, window), readings = [0.0; 5]
-  var breaks = [0; 5]
+  var worn_counts = [0; 5]
   for tick in 0..4 * window {
     readings = [
       rng.float(),
@@ -199,10 +210,10 @@ test "a plain series' step is broken at most once a window on average, however l
 
     windows.add(readings)
     if tick < window { continue }
-    for id, taken in windows.steps { breaks[id] += Int(taken.is_broken()) }
+    for id, taken in windows.steps { worn_counts[id] += Int(taken.spoils_correlations()) }
   }
 
-  expect breaks.max() is some(most) and most <= 3
+  expect worn_counts.max() is some(most) and most <= 3
 }
 
 // Series 0 and 1 die away from the start, and series 0 wakes up for a while. Their lulls begin in
