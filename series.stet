@@ -7,6 +7,7 @@ import ./dither { Dither }
 import ./ledger { SeriesCount, most_series }
 import ./history { History, Placed, Runs }
 import ./long_sum { LongSum }
+import ./lull
 import ./step { Step }
 import ./streak { Status, Streak, Window }
 import ./sums { Sums, Weights }
@@ -220,13 +221,12 @@ simd fn add_to_shard(
   }
 }
 
-// The series' latest `equal` readings are equal. If that's most of them, just one is fetched.
+// The series' latest `equal` readings are equal.
 fn fresh_sums(history: History, id: Size, equal: Size) -> Sums {
   require id < history.series_count()
 
   window = history.window
-  repeats = if window / 2 + 1 < equal < window { equal - 1 } else { 0 }
-  Sums.of(history.oldest_of_latest(id, window, window - repeats), repeats)
+  Sums.of_oldest(history.oldest_of_latest(id, window, lull.count_to_fetch(window, equal)), window)
 }
 
 pub inline fn Series.status(self, verdict: Status) -> Status {
@@ -324,7 +324,7 @@ pub fn Windows.correlations(self, pairs: [(Size, Size)]) -> List<F64?> {
   }
 
   var longest: Size = 0
-  for (a, b) in pairs { longest = max(longest, @active_count(a, b)) }
+  for (a, b) in pairs { longest = max(longest, @count_before_lulls(a, b)) }
   legs = parallel.filled_by(longest.ceil_div(history.leg_size), leg => @products(pairs, leg))
   List.filled_by(pairs.size, at => {
     (ours, theirs) = (try @series[pairs[at].0].sums, try @series[pairs[at].1].sums)
@@ -348,7 +348,7 @@ fn Windows.products(self, pairs: [(Size, Size)], leg: Size) -> List<F64> {
     }
 
     (ours, theirs) = (@series[a].sums else continue, @series[b].sums else continue)
-    count = @active_count(a, b)
+    count = @count_before_lulls(a, b)
     if leg < count.ceil_div(history.leg_size) {
       products[at] = history.products(@placed(a, ours), @placed(b, theirs), count, leg)
     }
@@ -357,13 +357,15 @@ fn Windows.products(self, pairs: [(Size, Size)], leg: Size) -> List<F64> {
   products
 }
 
-// How many of a pair's oldest readings have products that count.
-fn Windows.active_count(self, a: Size, b: Size) -> Int {
+// How much of a pair's windows has to be read to compare them, which is none unless both are
+// varying.
+fn Windows.count_before_lulls(self, a: Size, b: Size) -> Int {
   require a < @series.size and b < @series.size
 
   claim result <= @size
 
-  @size - max(@series[a].sums?.resting else @size, @series[b].sums?.resting else @size)
+  (ours, theirs) = (@series[a].sums else return 0, @series[b].sums else return 0)
+  lull.count_before(ours.lull, theirs.lull, @size)
 }
 
 fn Windows.placed(self, id: Size, kept: Sums) -> Placed {

@@ -235,7 +235,7 @@ test "a series that dies away is compared as accurately, from just its oldest re
       if correlation.is_nan() { correlation = found }
       expected = pearson(given[0].last_items(window), given[at + 1].last_items(window))
       expect found.is_near(expected, 1e-12) and correlation.is_near(expected, 1e-12)
-      shortest = min(shortest, windows.active_count(0, 2))
+      shortest = min(shortest, windows.count_before_lulls(0, 2))
     }
   }
 

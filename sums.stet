@@ -1,7 +1,7 @@
 // Sliding sums over a varying series' window, which know when rounding has worn them out.
 import math
 import ./long_sum { LongSum }
-import ./lull
+import ./lull { Lull }
 import ./peak
 import ./step { Step }
 import ./streak { longest_window }
@@ -46,7 +46,7 @@ simd fn Frame.fit(readings: [F64]) -> Frame {
   Frame { scale, origin: rough.origin + offset }
 }
 
-// Puts the origin at a level that most of the window is at. The readings are the others.
+// Puts the origin at a lull's level. The readings are those before the lull.
 fn Frame.at(level: F64, readings: [F64]) -> Frame {
   scale = scale_for(max(peak.of(readings), level.abs()))
 
@@ -58,42 +58,39 @@ fn Frame.at(level: F64, readings: [F64]) -> Frame {
 pub inline fn Frame.place(self, reading: F64) -> F64 { reading.mul_add(@scale, -@origin) }
 
 // The sums are of the window's readings, as `frame` places them. `length` is that of the window
-// with its mean taken off. Its latest `resting` readings are at the origin, or negligibly near it,
-// and needn't be read.
+// with its mean taken off. The readings in its `lull` are placed at 0, or negligibly near it.
 pub type Sums {
   pub readonly frame: Frame,
   pub readonly mean: F64,
   pub readonly length: F64,
-  pub readonly resting: Size,
+  pub readonly lull: Lull,
   total: LongSum,
   squares: LongSum,
   wear: F64,
 }
 
-// The readings have to be finite, and not all equal. The last of them comes `repeats` more times.
-//
-// A series that's dying away wears its sums out every few ticks. But it's in a lull for most of
-// the window, and that's left unread.
-pub simd fn Sums.of(readings: [F64], repeats: Size = 0) -> Sums {
-  require readings.size >= 2 and readings.size + repeats <= longest_window
-  require repeats == 0 or repeats > readings.size
+// The readings have to be finite, and not all equal.
+pub fn Sums.of(readings: [F64]) -> Sums {
+  require 2 <= readings.size <= longest_window
 
-  size = readings.size + repeats
-  start = lull.start_of(readings)
-  (frame, active) = if 2 * start < size {
-    (Frame.at(readings[readings.size - 1], readings[..start]), readings[..start])
-  } else {
-    (Frame.fit(readings), readings)
-  }
+  Sums.of_oldest(readings, window: readings.size)
+}
 
-  total = long_sum.of(active, reading => frame.place(reading))
-  squares = long_sum.of(active, reading => frame.place(reading) * frame.place(reading))
-  mean = total / F64(size)
+// The same, from as many of a window's oldest readings as `lull.count_to_fetch` asks for.
+pub simd fn Sums.of_oldest(oldest: [F64], window: Size) -> Sums {
+  require 2 <= oldest.size <= window <= longest_window and lull.is_enough(oldest.size, window)
+
+  found = Lull.find(oldest, window)
+  before = oldest[..window - found.size]
+  frame = if found.size > 0 { Frame.at(oldest[oldest.size - 1], before) } else { Frame.fit(before) }
+  total = long_sum.of(before, reading => frame.place(reading))
+  squares = long_sum.of(before, reading => frame.place(reading) * frame.place(reading))
+  mean = total / F64(window)
   Sums {
     frame,
     mean,
     length: (squares - total * mean).sqrt(),
-    resting: size - active.size,
+    lull: found,
     total: LongSum.new(total),
     squares: LongSum.new(squares),
     wear: fresh_wear * squares,
@@ -130,8 +127,7 @@ pub inline fn Sums.slide(edit self, leaving: F64, entering: F64, weights: Weight
   squared_length = squares - total * @mean
   @wear = peak.larger(peak_wear * squared_length, @wear + weights.wear * squares.abs())
   @length = squared_length.sqrt()
-  is_at_rest = after.abs() <= lull.negligible * length_before
-  @resting = if is_at_rest { min(@resting + 1, longest_window) } else { 0 }
+  @lull.slide(after, length_before)
   per_length = 1.0 / @length
   Step {
     loss: (length_before - @length) * per_length + weights.dither,
