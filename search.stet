@@ -123,6 +123,20 @@ fn Search.follow(edit self, all: Windows, edit matches: List<Match>) -> List<Gro
   claim every group in result { group.is_of(@patches) }
   claim if are_sound(old matches, all, @cutoff) { are_sound(matches, all, @cutoff) }
 
+  stray_lanes = @advance_patches(all)
+  strays = groups_of(stray_lanes)
+  @count_down(@count_strays(strays, all))
+  @run_scouts(all, strays, stray_lanes, edit matches)
+  strays
+}
+
+// Moves the patches on by a tick, and returns the lanes of each one's strays.
+fn Search.advance_patches(edit self, all: Windows) -> List<u16> {
+  proved require @is_for(all.series.size, all.size) and @ticks_left > 0
+
+  claim @is_for(all.series.size, all.size) and @ticks_left == old @ticks_left
+  claim result.size == @patches.size and every at, patch in @patches { patch.has_lanes(result[at]) }
+
   var stray_lanes = List.filled(@patches.size, u16(0))
   spec before = @patches
   edit patches = @patches[..]
@@ -145,21 +159,62 @@ fn Search.follow(edit self, all: Windows, edit matches: List<Match>) -> List<Gro
     }
   })
 
-  var strays = List<Group>()
-  for at, lanes_set in stray_lanes {
-    invariant every group in strays {
-      group.is_of(@patches) and group.lanes == stray_lanes[group.at]
-    }
+  stray_lanes
+}
 
-    invariant @strays_left >= -lanes * at
-
-    if lanes_set == 0 { continue }
-    strays.push(Group { at, lanes: lanes_set })
-    @strays_left -= (lanes_set & ~@patches[at].dying(all)).count_ones()
+// A group for each patch that has any lanes set.
+fn groups_of(lanes_by_patch: [u16]) -> List<Group> {
+  claim result.size <= lanes_by_patch.size and every group in result {
+    group.at < lanes_by_patch.size and group.lanes == lanes_by_patch[group.at]
   }
 
+  var groups = List<Group>()
+  for at, lanes_set in lanes_by_patch {
+    if lanes_set != 0 { groups.push(Group { at, lanes: lanes_set }) }
+  }
+
+  groups
+}
+
+// Counts the strays, apart from those that are dying away, which another survey wouldn't help.
+fn Search.count_strays(self, strays: [Group], all: Windows) -> Size {
+  proved require are_laid_out(@patches, all.series.size) and strays.size <= @patches.size
+  proved require every group in strays { group.is_of(@patches) }
+
+  var count: Size = 0
+  for done, group in strays {
+    invariant count <= lanes * done
+
+    count += (group.lanes & ~@patches[group.at].dying(all)).count_ones()
+  }
+
+  count
+}
+
+// Brings the next survey a tick nearer, or makes it due at this tick if too many have strayed.
+fn Search.count_down(edit self, stray_count: Size) {
+  proved require @ticks_left > 0 and @strays_left >= 0
+
+  @strays_left -= stray_count
   @ticks_left = if @strays_left < 0 { 0 } else { @ticks_left - 1 }
-  prove are_laid_out(@patches, all.series.size)
+}
+
+// Has the scouts move their pairs on by a tick, and screen the strays' pairs again.
+fn Search.run_scouts(
+  edit self,
+  all: Windows,
+  strays: [Group],
+  stray_lanes: [u16],
+  edit matches: List<Match>,
+) {
+  proved require @is_for(all.series.size, all.size) and stray_lanes.size == @patches.size
+  proved require every group in strays {
+    group.is_of(@patches) and group.lanes == stray_lanes[group.at]
+  }
+
+  claim @is_for(all.series.size, all.size) and identical(@patches, old @patches)
+  claim if are_sound(old matches, all, @cutoff) { are_sound(matches, all, @cutoff) }
+
   count = @scouts.size
   series_count: ProofOnly<Size> = proof_only(all.series.size)
   @scouts.parallel_each((turn, edit scout) => {
@@ -185,7 +240,6 @@ fn Search.follow(edit self, all: Windows, edit matches: List<Match>) -> List<Gro
   })
 
   collect(edit @scouts, edit matches)
-  strays
 }
 
 // Says for each series whether its pairs with the other settled ones have been followed up to this
