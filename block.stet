@@ -174,6 +174,11 @@ pub inline fn Block.passing(
   })
 }
 
+// It's false if `needing_nothing` would have no bits for any of our lanes, as is usual.
+pub inline fn Block.may_need_nothing(self, other: Block, cutoff: F32) -> Bool {
+  leeway.needed(@widest, other.widest, cutoff) <= 0.0
+}
+
 // Has a bit for each of the other's lanes whose core needs no correlation at all with ours, so that
 // no screen could rule the pair out.
 pub inline fn Block.needing_nothing(self, own: Lane16, other: Block, cutoff: F32) -> u16 {
@@ -206,6 +211,15 @@ inline fn narrow(edit open: [u16; lanes], owns: u16, passing: fn(Lane16) -> u16)
   })
 
   left
+}
+
+pub const all_lanes = u16.max_value()
+
+// Has a bit for each lane after this one.
+pub inline fn lanes_after(lane: Lane16) -> u16 {
+  claim every k in 0..lanes { has_bit(result, k) == (k > lane) }
+
+  (all_lanes <<% 1) <<% lane
 }
 
 pub inline fn each_bit(mask: u16, visit: fn(Lane16)) {

@@ -1,6 +1,6 @@
 // One core's part of the search: the pairs that it has found to be near the cutoff.
 import masks
-import ./block { Tile, each_bit }
+import ./block { Tile, all_lanes, each_bit, is_part_of, lanes_after }
 import ./ledger { Cutoff, Match, Pair }
 import ./leeway
 import ./patch { Patch, are_laid_out }
@@ -91,42 +91,72 @@ pub simd fn Scout.survey(edit self, all: Windows, patches: [Patch], at: Size, pl
   var tile = Tile {}
   for later, other in patches[at..] {
     if not ours.is_near(other, cutoff) { continue }
-    tile.open = [other.varying; lanes]
-    if later == 0 {
-      for own in 0..lanes { tile.open[own] &= u16(0xfffe) <<% own }
-    }
-
-    prove every own in 0..lanes { are_partners(tile.open[own], patches, at, own, at + later) }
+    open_for_survey(edit tile, patches, at, at + later)
     left = ours.block.screen(other.block, cutoff, ours.varying, edit tile)
     if left == 0 { continue }
-    ours.block.add_edges(other.block, left & ours.steady, edit tile)
-
-    // Only the pairs that are short of the cutoff are carried by strips, and drift.
-    low = F32(@cutoff) - ours.margin(other, ticks: plan.stride)
-    high = F32(@cutoff) + ours.margin(other, ticks: 0)
-    (our_index, their_index) = (u32(at), u32(at + later))
-    each_bit(left & ours.steady, own => {
-      invariant @has_strips_of(patches)
-      invariant every k in 0..lanes { are_partners(tile.open[k], patches, at, k, at + later) }
-
-      estimates = ours.estimates(own, other, tile)
-      open = tile.open[own] & other.steady
-      short = open & masks.bitmask_x16(lane => estimates[lane].abs() < low)
-      head = Head { ours: our_index, theirs: their_index, own: u8(own), limit: low }
-      if short != 0 { @strips.add(head, short, estimates) }
-
-      // A settled pair that's well past the cutoff is a bond already.
-      settled = if (ours.settled >> own) & 1 == 1 { other.settled } else { 0 }
-      bonded = open & settled & masks.bitmask_x16(lane => estimates[lane].abs() > high)
-      tile.open[own] &= ~(short | bonded)
-    })
-
-    each_bit(left, own => @put_lanes_aside(ours.id(own), other, tile.open[own], count))
-
+    @sort_out_steady(patches, at, at + later, left & ours.steady, plan.stride, edit tile)
+    @put_tile_aside(ours, other, left, tile, count)
     if @pending.size >= lanes * lanes { @compare_pending(all) }
   }
 
   @compare_pending(all)
+}
+
+// Opens the pairs of the patch at `at` with the varying series of the one at `their_at`. If that's
+// the same patch, a pair is left to its earlier lane.
+inline fn open_for_survey(edit tile: Tile, patches: [Patch], at: Size, their_at: Size) {
+  proved require their_at < patches.size
+
+  claim has_partners(tile, all_lanes, patches, at, their_at)
+
+  tile.open = [patches[their_at].varying; lanes]
+  if their_at == at {
+    for own in 0..lanes { tile.open[own] &= lanes_after(own) }
+  }
+}
+
+// Two steady series have samples of their whole windows, which give their correlation roughly. Of
+// such pairs in a screened tile, this closes those that needn't be compared in full. The ones that
+// are well short of the cutoff go in strips, and a settled one that's well past it is a bond
+// already.
+inline fn Scout.sort_out_steady(
+  edit self,
+  patches: [Patch],
+  at: Size,
+  their_at: Size,
+  owns: u16,
+  stride: Size,
+  edit tile: Tile,
+) {
+  proved require at < patches.size <= 1 << 32 and their_at < patches.size
+  proved require patches[at].block.rows.all == patches[their_at].block.rows.all
+  proved require patches[at].has_lanes(owns) and has_partners(tile, owns, patches, at, their_at)
+  proved require @has_strips_of(patches)
+
+  claim @has_strips_of(patches) and tile.is_part_of(old tile)
+
+  spec screened = tile.open
+  (ours, other) = (patches[at], patches[their_at])
+  ours.block.add_edges(other.block, owns, edit tile)
+
+  // Only the pairs that are short of the cutoff are carried by strips, and drift.
+  low = F32(@cutoff) - ours.margin(other, ticks: stride)
+  high = F32(@cutoff) + ours.margin(other, ticks: 0)
+  (our_index, their_index) = (u32(at), u32(their_at))
+  each_bit(owns, own => {
+    invariant @has_strips_of(patches)
+    invariant every k in 0..lanes { is_part_of(tile.open[k], screened[k]) }
+
+    estimates = ours.estimates(own, other, tile)
+    open = tile.open[own] & other.steady
+    short = open & masks.bitmask_x16(lane => estimates[lane].abs() < low)
+    head = Head { ours: our_index, theirs: their_index, own: u8(own), limit: low }
+    if short != 0 { @strips.add(head, short, estimates) }
+
+    settled = if (ours.settled >> own) & 1 == 1 { other.settled } else { 0 }
+    bonded = open & settled & masks.bitmask_x16(lane => estimates[lane].abs() > high)
+    tile.open[own] &= ~(short | bonded)
+  })
 }
 
 // Screens the pairs between the strays and the patch at an index. `its_strays` are that one's own.
@@ -152,56 +182,115 @@ pub simd fn Scout.chase(
 
     ours = patches[group.at]
     if not ours.is_near(other, cutoff) { continue }
-
-    // A pair of two strays is left to the earlier one.
-    for own in 0..lanes {
-      invariant every k in 0..own {
-        if has_bit(group.lanes, k) { are_partners(tile.open[k], patches, group.at, k, at) }
-      }
-
-      earlier: u16 = if at == group.at {
-        ~(u16(0xfffe) <<% own)
-      } else if at < group.at {
-        0xffff
-      } else {
-        0
-      }
-
-      tile.open[own] = other.varying & ~(its_strays & earlier)
-    }
-
-    // Screening these would read whole windows of samples for nothing. A stray that has former
-    // bounds needs its products anyway.
-    is_any_sure = leeway.needed(ours.block.widest, other.block.widest, cutoff) <= 0.0
-    each_bit(if is_any_sure { group.lanes } else { 0 }, own => {
-      invariant @is_within(count)
-      invariant every k in 0..lanes {
-        if has_bit(group.lanes, k) { are_partners(tile.open[k], patches, group.at, k, at) }
-      }
-
-      if ours.former_bounds[own] is none {
-        sure = tile.open[own] & ours.block.needing_nothing(own, other.block, cutoff)
-        @put_lanes_aside(ours.id(own), other, sure, count)
-        tile.open[own] &= ~sure
-      }
-    })
-
-    each_bit(ours.block.screen(other.block, cutoff, group.lanes, edit tile), own => {
-      invariant @is_within(count)
-      invariant every k in 0..lanes {
-        if has_bit(group.lanes, k) { are_partners(tile.open[k], patches, group.at, k, at) }
-      }
-
-      if ours.former_bounds[own] is some(bounds) {
-        tile.open[own] &= its_strays | ~ours.block.passing(own, bounds, other.block, cutoff, tile)
-      }
-
-      @put_lanes_aside(ours.id(own), other, tile.open[own], count)
-    })
+    open_for_chase(edit tile, patches, group, at, its_strays)
+    @put_unscreenable_aside(ours, other, group.lanes, cutoff, edit tile, count)
+    left = ours.block.screen(other.block, cutoff, group.lanes, edit tile)
+    close_followed(edit tile, ours, other, left, its_strays, cutoff)
+    @put_tile_aside(ours, other, left, tile, count)
   }
 }
 
+// Opens the pairs of a group of strays with the varying series of the patch at `their_at`. A pair
+// of two strays is left to the earlier one.
+inline fn open_for_chase(
+  edit tile: Tile,
+  patches: [Patch],
+  group: Group,
+  their_at: Size,
+  their_strays: u16,
+) {
+  proved require their_at < patches.size and (group.at != their_at or group.lanes == their_strays)
+
+  claim has_partners(tile, group.lanes, patches, group.at, their_at)
+
+  varying = patches[their_at].varying
+  for own in 0..lanes {
+    invariant every k in 0..own {
+      if has_bit(group.lanes, k) { are_partners(tile.open[k], patches, group.at, k, their_at) }
+    }
+
+    later: u16 = if their_at == group.at {
+      lanes_after(own)
+    } else if their_at > group.at {
+      all_lanes
+    } else {
+      0
+    }
+
+    tile.open[own] = varying & (later | ~their_strays)
+  }
+}
+
+// Puts aside and closes the pairs that no screen could rule out, such as two series that are dying
+// away. Screening them would read whole windows of samples for nothing.
+inline fn Scout.put_unscreenable_aside(
+  edit self,
+  ours: Patch,
+  other: Patch,
+  owns: u16,
+  cutoff: F32,
+  edit tile: Tile,
+  count: ProofOnly<Size>,
+) {
+  proved require @is_within(count) and has_pairs(tile, owns, ours, other, count)
+
+  claim @is_within(count) and tile.is_part_of(old tile)
+
+  if not ours.block.may_need_nothing(other.block, cutoff) { return }
+  spec opened = tile.open
+  each_bit(owns, own => {
+    invariant @is_within(count)
+    invariant every k in 0..lanes { is_part_of(tile.open[k], opened[k]) }
+
+    // A stray that has former bounds is screened anyway, as `close_followed` needs its products.
+    if ours.former_bounds[own] is none {
+      unscreenable = tile.open[own] & ours.block.needing_nothing(own, other.block, cutoff)
+      @put_lanes_aside(ours.id(own), other, unscreenable, count)
+      tile.open[own] &= ~unscreenable
+    }
+  })
+}
+
+// Closes the pairs of a screened tile that a stray's former bounds let through, since those are
+// being followed already. That can't be told of a pair whose other series has strayed too.
+inline fn close_followed(
+  edit tile: Tile,
+  ours: Patch,
+  other: Patch,
+  owns: u16,
+  their_strays: u16,
+  cutoff: F32,
+) {
+  claim tile.is_part_of(old tile)
+
+  spec screened = tile.open
+  each_bit(owns, own => {
+    invariant every k in 0..lanes { is_part_of(tile.open[k], screened[k]) }
+
+    if ours.former_bounds[own] is some(bounds) {
+      tile.open[own] &= their_strays | ~ours.block.passing(own, bounds, other.block, cutoff, tile)
+    }
+  })
+}
+
+// Keeps a pair to be compared in full.
 pub fn Scout.put_aside(edit self, a: Size, b: Size) { @pending.push((a, b)) }
+
+// Puts aside the pairs that a tile has open for our lanes in `owns`.
+inline fn Scout.put_tile_aside(
+  edit self,
+  ours: Patch,
+  other: Patch,
+  owns: u16,
+  tile: Tile,
+  count: ProofOnly<Size>,
+) {
+  proved require @is_within(count) and has_pairs(tile, owns, ours, other, count)
+
+  claim @is_within(count)
+
+  each_bit(owns, own => @put_lanes_aside(ours.id(own), other, tile.open[own], count))
+}
 
 inline fn Scout.put_lanes_aside(
   edit self,
@@ -285,6 +374,24 @@ spec fn is_partner(patches: [Patch], ours: Int, own: Int, theirs: Int, lane: Int
 spec fn are_partners(open: u16, patches: [Patch], ours: Int, own: Int, theirs: Int) -> Bool {
   every lane in 0..lanes {
     if has_bit(open, lane) { is_partner(patches, ours, own, theirs, lane) }
+  }
+}
+
+// Whether that's so of each lane that a tile has open for our lanes in `owns`.
+spec fn has_partners(tile: Tile, owns: u16, patches: [Patch], ours: Int, theirs: Int) -> Bool {
+  every own in 0..lanes {
+    if has_bit(owns, own) { are_partners(tile.open[own], patches, ours, own, theirs) }
+  }
+}
+
+// Whether those pairs are each of two different series, of the first `count`.
+spec fn has_pairs(tile: Tile, owns: u16, ours: Patch, other: Patch, count: Int) -> Bool {
+  every own in 0..lanes {
+    every lane in 0..lanes {
+      if has_bit(owns, own) and has_bit(tile.open[own], lane) {
+        is_pair(ours.id(own), other.id(lane), count)
+      }
+    }
   }
 }
 
