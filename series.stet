@@ -200,24 +200,23 @@ simd fn add_to_shard(
     (steps[id], are_sums_due) = (if one.sums is none { step.broken } else { step.worn }, true)
   }
 
-  // This is apart from that loop, so that the loop has no calls.
-  for id in 0..if are_sums_due { series.size } else { 0 } {
+  prove every id, one in series {
+    if is_sound { has_readings(history, id, one.streak) }
+  } by {
+    has_one_more(tidied, history, id, (old series)[id].streak, one.streak, readings[id])
+  }
+
+  // Fresh sums are made apart from that loop, so that it has no calls. Most ticks need none.
+  if not are_sums_due { return }
+  for id in 0..series.size {
     // The series before this one have their sums. Saying so spares the proof a long search.
     invariant if is_sound {
-      every k in 0..series.size {
-        is_due(series[k], statuses[k], steps[k], are_sums_due and k >= id)
-      }
+      every k in 0..series.size { is_due(series[k], statuses[k], steps[k], k >= id) }
     }
 
     if steps[id].spoils_correlations() {
       series[id].sums = fresh_sums(history, id, series[id].streak.equal)
     }
-  }
-
-  prove every id, one in series {
-    if is_sound { has_readings(history, id, one.streak) }
-  } by {
-    has_one_more(tidied, history, id, (old series)[id].streak, one.streak, readings[id])
   }
 }
 
