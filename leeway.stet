@@ -11,17 +11,35 @@
 // The range of a series' share.
 pub data Leeway { least: F64, most: F64 }
 
-// An excess is the squared length outside the core, over the core's own. `expected` is what that's
-// expected to reach, and `spare` is added to be safe. Any range around the share is right. A wider
-// one lets more pairs through, and a narrower one is left more often.
-pub fn Leeway.around(share: F64, expected: F64, spare: F64) -> Leeway {
-  excess = 1.3 * max(1.0 / (share * share) - 1.0, expected) + spare
-  least = 1.0 / (1.0 + excess).sqrt()
+// Any range around a share is right, so these numbers only trade one cost for another: a wider
+// range lets more pairs through, and a narrower one is left more often. To weigh other values,
+// build bench/fleet/main.stet with each, and compare them by
+// `stet profile OLD NEW -- 5000 360 0.9 2000`. The last two are for series that are dying away,
+// which test/pace_dying.sh times.
 
-  // A share can't grow ten times before its sums wear out. So that of a series that's dying away
-  // can be kept small enough to rule out any steady partner, even at a low cutoff.
-  most = min(0.25 + 2.0 * share, 0.001 + 10.0 * share)
-  Leeway { least: if least < 0.1 { 0.0 } else { least }, most }
+// The excess may come to this many times what it is now, or is expected to reach.
+const excess_headroom = 1.3
+
+// A least share under this would rule out next to nothing, so it's taken as 0, which can't be left.
+const least_useful_share = 0.1
+
+// A share may double, and gain a quarter more, as what's outside the core leaves the window.
+const usual_growth = 2.0
+const usual_gain = 0.25
+
+// It can't grow ten times before its sums wear out (`peak_wear` in sums.stet). So that of a series
+// that's dying away can be kept small enough to rule out any steady partner, even at a low cutoff.
+// The gain leaves some room above a share of 0.
+const greatest_growth = 10.0
+const least_gain = 0.001
+
+// An excess is the squared length outside the core, over the core's own. `expected` is what that's
+// expected to reach, and `spare` is added to be safe.
+pub fn Leeway.around(share: F64, expected: F64, spare: F64) -> Leeway {
+  excess = excess_headroom * max(1.0 / (share * share) - 1.0, expected) + spare
+  least = 1.0 / (1.0 + excess).sqrt()
+  most = min(usual_gain + usual_growth * share, least_gain + greatest_growth * share)
+  Leeway { least: if least < least_useful_share { 0.0 } else { least }, most }
 }
 
 pub fn Leeway.has(self, share: F64) -> Bool { @least <= share <= @most }

@@ -5,6 +5,7 @@
 import parallel
 import ./block { Tile }
 import ./census { Census }
+import ./costs
 import ./grid { Grid }
 import ./ledger { Cutoff, Event, Match, Pair }
 import ./patch { Patch, are_laid_out }
@@ -21,7 +22,7 @@ import ./strips { Steps }
 const stride_share = 0.15
 
 // It takes about this many short strides to get past a spike.
-const cuts_for_a_spike = 16.0
+const cuts_for_a_spike = 16
 
 // The work is shared among scouts, who get at least this many patches each. With more, the series
 // that brings in a second scout could halve the time.
@@ -43,7 +44,7 @@ pub type Search {
   ticks_left: Size = 0,
   strays_left: Int = 0,
   lapsed: List<Match> = [],
-  cuts: F64 = 0.0,
+  cuts: Int = 0,
 }
   claim every scout in @scouts { scout.cutoff == @cutoff and scout.matches.is_empty() }
 
@@ -63,7 +64,7 @@ pub fn Search.advance(edit self, all: Windows) -> List<Match> {
   claim are_sound(result, all, @cutoff)
 
   var matches = List<Match>()
-  if all.series.size <= @few_series() {
+  if all.series.size <= costs.few_series(@longest_stride) {
     @follow_every_pair(all, edit matches)
   } else {
     strays: List<Group>? = if @ticks_left > 0 { @follow(all, edit matches) } else { none }
@@ -90,10 +91,6 @@ pub simd fn Search.follow_stops(edit self, events: [Event], all: Windows) {
     @lapsed.push(Match { pair: bond.pair, correlation })
   }
 }
-
-// Among this few series, following every pair takes less time than the surveys would, even for
-// noise. test/pace_few.sh times both sides of it.
-fn Search.few_series(self) -> Int { min(24 + 380 / (@longest_stride + 1), 256) }
 
 fn Search.follow_every_pair(edit self, all: Windows, edit matches: List<Match>) {
   proved require @is_for(all.series.size, all.size)
@@ -312,25 +309,24 @@ fn Search.plan_survey(edit self, all: Windows) -> Census {
     plan = Plan.new(all.size, stride)
     census = Census.of(all, plan)
     if stride == 0 or census.wide_count() <= few_strays(census) {
-      (@plan, @cuts) = (plan, @cuts + 1.0)
+      (@plan, @cuts) = (plan, @cuts + 1)
       return census
     }
   }
 
-  @cuts = 0.0
+  @cuts = 0
   uncut
 }
 
-// Whether more surveys would take less time than following all the pairs of the wide series. A
-// spike has left after a few, but series that are dying away would need them for good. The times
-// are rough nanoseconds, and only choose between two ways that are both right.
+// Whether surveys with this short a stride would take less time than following all the pairs of the
+// wide series. A spike has left after a few, but series that are dying away would need them for
+// good. So the longer that strides have been cut, the more surveys are expected, up to as many as
+// would cover an uncut stride.
 fn Search.is_worth_cutting(self, uncut: Census, window: Size, stride: Size) -> Bool {
-  (count, wide) = (F64(uncut.varying_count()), F64(uncut.wide_count()))
-  (size, ticks) = (F64(window), F64(@longest_stride) + 1.0)
-  surveying = count * (300.0 + 8.0 * size) + count * count / 2.0 * (1.0 + size / 200.0)
-  following = wide * wide / 2.0 * (50.0 + size / 4.0 + 3.0 * ticks)
-  surveys = min(max(@cuts, cuts_for_a_spike), ticks / (F64(stride) + 1.0))
-  surveys * surveying <= following
+  ticks = @longest_stride + 1
+  surveys = min(F64(max(@cuts, cuts_for_a_spike)), F64(ticks) / F64(stride + 1))
+  surveys * costs.survey_time(uncut.varying_count(), window)
+    <= costs.following_time(uncut.wide_count(), window, ticks)
 }
 
 // Chasing more series than this would take longer than another survey.

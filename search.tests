@@ -2,8 +2,7 @@ import random
 import ./tests/helpers/audit { enough_for_surveys }
 
 test "there are surveys among as many series as other tests expect" {
-  search = Search.new(window: each(2, 17, 100, 86_400), cutoff: each(1e-9, 0.9, 1.0))
-  expect search.few_series() < enough_for_surveys
+  expect costs.few_series(stride: each(0, 1, 10, 10_000)) < enough_for_surveys
 }
 
 // The surveys in the window after the first, while `dying` of the series die away toward `floor`.
