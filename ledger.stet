@@ -2,38 +2,15 @@
 part proofs/ledger
 
 import parallel
+import ./bond { Bond, Direction, Event, Pair, SeriesCount, most_series }
 import ./splice
 import ./step { Step }
-
-// With no more series than this, a pair's two positions fit in one Int.
-pub const most_series = 1 << 31
-pub type SeriesCount = Size where it <= most_series
-
-// Two series, by their positions in a tick's readings.
-pub data Pair { first: Size, second: Size } where first < second
-
-pub type Direction = together | opposed
 
 // The least size that a bond's correlation can have.
 pub type Cutoff = F64 where 0.0 < it <= 1.0
 
 // A pair whose correlation reaches the cutoff at one tick, in either direction.
 pub data Match { pair: Pair, correlation: F64 }
-
-// A pair that has matched in the same direction at `ticks` ticks in a row. The correlation is from
-// the last of them.
-pub data Bond { pair: Pair, direction: Direction, correlation: F64, ticks: Int } where ticks >= 1
-
-// A stop holds the bond as it was at the tick before, which was the last one at which it held.
-pub type Event = started(Bond) | stopped(Bond)
-
-Event is splice.Change {
-  Item = Bond
-
-  fn inserted(self) -> Bond? {
-    if self is :started(bond) { bond } else { none }
-  }
-}
 
 // `reported` is every event that has been returned so far.
 pub type Ledger { pub readonly bonds: List<Bond>, pub readonly reported: ProofOnly<List<Event>> }
@@ -238,7 +215,7 @@ fn advance_between(
 
   claim is_part(old bonds, bonds, result, low, high, steps, matches, cutoff)
 
-  ours = in_order(matches.filter(found => found.pair.is_between(low, high)), steps.size)
+  ours = in_order(matches.filter(found => is_between(found.pair, low, high)), steps.size)
   advance(edit bonds, steps, ours, cutoff)
 }
 
@@ -388,16 +365,12 @@ fn start(edit part: Part, before: Size, found: Match) {
   part.growth += 1
 }
 
-pub fn Pair.precedes(self, other: Pair) -> Bool {
-  @first < other.first or (@first == other.first and @second < other.second)
-}
-
 // This takes no branches, as it's asked of many pairs in no order.
-fn Pair.is_between(self, low: Pair, high: Pair) -> Bool {
-  claim result == (not @precedes(low) and @precedes(high))
+fn is_between(pair: Pair, low: Pair, high: Pair) -> Bool {
+  claim result == (not pair.precedes(low) and pair.precedes(high))
 
-  (low.first < @first + Int(low.second <= @second))
-    & (@first < high.first + Int(@second < high.second))
+  (low.first < pair.first + Int(low.second <= pair.second))
+    & (pair.first < high.first + Int(pair.second < high.second))
 }
 
 fn Match.direction(self) -> Direction {
@@ -408,28 +381,9 @@ fn Match.first_bond(self) -> Bond {
   Bond { pair: @pair, direction: @direction(), correlation: @correlation, ticks: 1 }
 }
 
-pub fn Event.pair(self) -> Pair {
-  match self {
-    :started(bond) | :stopped(bond) => bond.pair
-  }
-}
-
 // The claims above are written in these terms.
 
-pub spec fn Pair.is_before(self, other: Pair) -> Bool {
-  if @first == other.first { @second < other.second } else { @first < other.first }
-}
-
 pub spec fn Match.reaches(self, cutoff: F64) -> Bool { cutoff <= @correlation.abs() <= 1.0 }
-
-// Whether a correlation reaches the cutoff in this direction.
-pub spec fn Direction.has(self, correlation: F64, cutoff: F64) -> Bool {
-  if self == :together { correlation >= cutoff } else { correlation <= -cutoff }
-}
-
-pub spec fn Bond.reaches(self, cutoff: F64) -> Bool {
-  @direction.has(@correlation, cutoff) and @correlation.abs() <= 1.0
-}
 
 // Whether each start is of a pair that isn't open, and each stop is of one that is.
 pub spec fn alternates(events: [Event]) -> Bool {

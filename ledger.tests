@@ -1,3 +1,5 @@
+import ./bond { Direction }
+
 const pairs = [
   Pair { first: 0, second: 1 },
   Pair { first: 0, second: 2 },

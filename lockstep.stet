@@ -4,6 +4,7 @@
 pub module
 
 import ./backlog
+import ./bond
 import ./filler
 import ./intake { Intake, Limits }
 import ./ledger { Cutoff, Ledger }
@@ -11,10 +12,10 @@ import ./search { Search }
 import ./series { Windows }
 import ./streak
 
-pub type Pair = ledger.Pair
-pub type Direction = ledger.Direction
-pub type Bond = ledger.Bond
-pub type Event = ledger.Event
+pub type Pair = bond.Pair
+pub type Direction = bond.Direction
+pub type Bond = bond.Bond
+pub type Event = bond.Event
 pub type Filled = intake.Filled
 pub type BadLateReading = backlog.BadLateReading
 
@@ -41,7 +42,7 @@ BadSetting is Shown {
       :negative_series_count => "the number of series can't be negative"
       :window_too_short => "the window has to be at least 2 ticks"
       :threshold_out_of_range => "the threshold has to be above 0, and at most 1"
-      :too_many_series => "there can be at most {ledger.most_series} series"
+      :too_many_series => "there can be at most {bond.most_series} series"
       :window_too_long => "the window can be at most {streak.longest_window} ticks"
       :longest_gap_out_of_range => "the longest gap has to be from 0 to the window less 2"
       :most_filled_out_of_range => "the most filled has to be from 0 to the window less 2"
@@ -147,7 +148,7 @@ pub fn Watcher.new(
   if series_count < 0 { fail :negative_series_count }
   if window < 2 { fail :window_too_short }
   if not (0.0 < threshold <= 1.0) { fail :threshold_out_of_range }
-  if series_count > ledger.most_series { fail :too_many_series }
+  if series_count > bond.most_series { fail :too_many_series }
   if window > streak.longest_window { fail :window_too_long }
   if not (0 <= longest_gap <= window - 2) { fail :longest_gap_out_of_range }
   if not (0 <= most_filled <= window - 2) { fail :most_filled_out_of_range }

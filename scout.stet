@@ -1,7 +1,8 @@
 // One core's part of the search: the pairs that it has found to be near the cutoff.
 import masks
 import ./block { Tile, all_lanes, each_bit, is_part_of, lanes_after }
-import ./ledger { Cutoff, Match, Pair }
+import ./bond { Pair }
+import ./ledger { Cutoff, Match }
 import ./leeway
 import ./patch { Patch, are_laid_out }
 import ./portrait { Plan }

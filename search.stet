@@ -4,10 +4,11 @@
 // those are followed, and a series that does what the survey didn't allow for is screened again.
 import parallel
 import ./block { Tile }
+import ./bond { Event }
 import ./census { Census }
 import ./costs
 import ./grid { Grid }
-import ./ledger { Cutoff, Event, Match, Pair }
+import ./ledger { Cutoff, Match }
 import ./patch { Patch, are_laid_out }
 import ./portrait { Plan }
 import ./samples { lanes }

@@ -2,9 +2,9 @@
 part proofs/series
 
 import parallel
+import ./bond { SeriesCount, most_series }
 import ./chunks { most_chunks }
 import ./dither { Dither }
-import ./ledger { SeriesCount, most_series }
 import ./history { History, Placed, Runs }
 import ./long_sum { LongSum }
 import ./lull
