@@ -7,7 +7,9 @@ import ./backlog
 import ./bond
 import ./filler
 import ./intake { Intake, Limits }
-import ./ledger { Cutoff, Ledger }
+import ./ledger { Ledger }
+import ./ledger_terms
+import ./matches { Cutoff }
 import ./search { Search }
 import ./series { Windows }
 import ./streak
@@ -221,16 +223,18 @@ pub fn Watcher.tick(edit self, readings: [F64]) -> Report fails WrongReadingCoun
     identical(@ledger.reported, old @ledger.reported + result.events)
   }
 
-  claim if succeeds { ledger.leads_to((old self).bonds(), result.events, @bonds()) }
+  claim if succeeds {
+    ledger_terms.leads_to((old self).bonds(), result.events, @bonds())
+  }
 
   // Over the watcher's whole life, each pair's events go start, stop, start, stop. The bonds are
   // just the pairs whose last event is a start, in order and with none twice.
-  claim ledger.alternates(@ledger.reported)
+  claim ledger_terms.alternates(@ledger.reported)
   claim every pair: Pair {
-    ledger.is_open(@ledger.reported, pair) == ledger.has_pair(@bonds(), pair)
+    ledger_terms.is_open(@ledger.reported, pair) == ledger_terms.has_pair(@bonds(), pair)
   }
 
-  claim ledger.is_in_order(@bonds())
+  claim ledger_terms.is_in_order(@bonds())
 
   if readings.size != @windows.series.size {
     fail WrongReadingCount { expected: @windows.series.size, given: readings.size }
@@ -306,15 +310,15 @@ pub fn Watcher.hand_over(edit self, series: Int) -> List<Event> fails NoSuchSeri
 
   // Just its bonds go, and their stops are all that's added to the watcher's record.
   claim if succeeds {
-    ledger.is_cut((old self).bonds(), [series], result, @bonds())
+    ledger_terms.is_cut((old self).bonds(), [series], result, @bonds())
       and identical(@ledger.reported, old @ledger.reported + result)
   }
 
   // No bond is left under the new name, and no pair is left open without its bond.
   claim every bond in @bonds() { bond.pair.first != series and bond.pair.second != series }
-  claim ledger.alternates(@ledger.reported)
+  claim ledger_terms.alternates(@ledger.reported)
   claim every pair: Pair {
-    ledger.is_open(@ledger.reported, pair) == ledger.has_pair(@bonds(), pair)
+    ledger_terms.is_open(@ledger.reported, pair) == ledger_terms.has_pair(@bonds(), pair)
   }
 
   @hand_over_many([series])
@@ -340,7 +344,7 @@ pub fn Watcher.hand_over_many(edit self, series: [Int]) -> List<Event> fails NoS
 
   // Just their bonds go, and those stops are all that's added to the watcher's record.
   claim if succeeds {
-    ledger.is_cut((old self).bonds(), series, result, @bonds())
+    ledger_terms.is_cut((old self).bonds(), series, result, @bonds())
       and identical(@ledger.reported, old @ledger.reported + result)
   }
 
@@ -351,9 +355,9 @@ pub fn Watcher.hand_over_many(edit self, series: [Int]) -> List<Event> fails NoS
     }
   }
 
-  claim ledger.alternates(@ledger.reported)
+  claim ledger_terms.alternates(@ledger.reported)
   claim every pair: Pair {
-    ledger.is_open(@ledger.reported, pair) == ledger.has_pair(@bonds(), pair)
+    ledger_terms.is_open(@ledger.reported, pair) == ledger_terms.has_pair(@bonds(), pair)
   }
 
   count = @windows.series.size

@@ -2,8 +2,8 @@
 import masks
 import ./block { Tile, all_lanes, each_bit, is_part_of, lanes_after }
 import ./bond { Pair }
-import ./ledger { Cutoff, Match }
 import ./leeway
+import ./matches { Cutoff, Match }
 import ./patch { Patch, are_laid_out }
 import ./portrait { Plan }
 import ./samples { lanes }

@@ -8,7 +8,7 @@ import ./bond { Event }
 import ./census { Census }
 import ./costs
 import ./grid { Grid }
-import ./ledger { Cutoff, Match }
+import ./matches { Cutoff, Match }
 import ./patch { Patch, are_laid_out }
 import ./portrait { Plan }
 import ./samples { lanes }
