@@ -310,7 +310,8 @@ fn Search.plan_survey(edit self, all: Windows) -> Census {
     plan = Plan.new(all.size, stride)
     census = Census.of(all, plan)
     if stride == 0 or census.wide_count() <= few_strays(census) {
-      (@plan, @cuts) = (plan, @cuts + 1)
+      @plan = plan
+      @cuts += 1
       return census
     }
   }

@@ -22,7 +22,8 @@ fn survey(windows: Windows) {
   _ = search.advance(windows)
 }
 
-fn follow(windows: Windows, count: Size, ticks: Int) {
+fn follow(windows: Windows, ticks: Int) {
+  count = windows.series.size
   var scout = Scout.new(cutoff)
   for a in 0..count {
     for b in a + 1..count { scout.put_aside(a, b) }
@@ -56,7 +57,7 @@ fn main() {
     windows = windows_of_noise(300, window)
     for ticks in [0, window / 8] {
       name = "window {window}, following 300 for {ticks} ticks"
-      report(name, costs.following_time(300, window, ticks), () => follow(windows, 300, ticks))
+      report(name, costs.following_time(300, window, ticks), () => follow(windows, ticks))
     }
   }
 }
