@@ -1,7 +1,10 @@
 # lockstep
-A Stet package that finds strongly correlated pairs among thousands of live series, without comparing every pair. You give it one reading of each series at each tick. It reports the pairs that start or stop moving together or in opposition, and how long each bond has lasted.
+lockstep is a Stet package that finds strongly correlated pairs among thousands of live series, such as a fleet's metrics, without comparing every pair. You give it one reading of each series at each tick. It tells you which pairs have started or stopped moving together or in opposition, and for how long each such *bond* has lasted.
 
-Add it to your program with `stet add DIR local/lockstep`, where DIR is this folder. That takes a few seconds. Your first `stet release` after that takes two or three minutes longer, as it proves again what the package's functions require of each other. `stet add` counts some guards as unproved, since it skips the proofs that rule them out.
+The rules for its reports are [proved](#whats-proved). That it finds the right pairs is [only tested](#whats-only-tested), against a comparison of every pair.
+
+## Finding pairs
+Add the package to your program with `stet add DIR local/lockstep`, where DIR is this folder. Then make a `Watcher`, with the number of series, the number of ticks in the *window* that's compared, and the correlation that counts as a bond. Give it each tick's readings, and read the events that it returns. You can run this example as your src/main.stet, with `stet run`.
 
 ```stet
 import local/lockstep { Watcher }
@@ -25,17 +28,19 @@ fn main() {
 that lasted 2 ticks, and [2] are constant
 ```
 
-demo/main.stet is a longer example. Build it with `stet build demo/main.stet -o tmp/demo`.
+Series 0 rises while series 1 falls, so they're bonded from when the window fills until series 1 turns. Series 2 never moves, so it's listed as constant and isn't paired. There's a longer example in this folder, which `stet run demo/main.stet` runs.
+
+`stet add` takes a few seconds. It counts some guards as unproved, since it skips the proofs that rule them out. Your first `stet release` makes those proofs, and so takes two or three minutes longer.
 
 ## The calls
 | Call | What it does |
 |-|-|
-| `Watcher.new(series_count, window, threshold)` | Fails with `BadSetting` if the count is negative, the window is under 2 ticks, either is over 2³¹, or the threshold isn't above 0 and at most 1. It also takes the limits `longest_gap`, `most_filled` and `lateness`, which are 0 unless you set them. It fails too if one isn't from 0 to the window less 2. |
-| `watcher.tick(readings)` | Takes an `F64` for each series, and returns a `Report`. It fails with `WrongReadingCount` if there are too many or too few. |
-| `watcher.give_late(series, ticks_back, reading)` | Takes a reading for an earlier tick, where 1 is the latest. It fails with `BadLateReading`, as below. |
-| `watcher.hand_over(series)` | Gives a position to a new series from the next tick on, and returns a `:stopped` event for each of the old one's bonds. It fails with `NoSuchSeries` if there's no such series. |
-| `watcher.hand_over_many(series)` | Hands over each position in a list, in about the time that one takes. It returns all the stops, once each and in order of pair. The list may be empty or have repeats. If any position doesn't exist, it fails with `NoSuchSeries`, and none is handed over. |
-| `watcher.bonds()` | Returns the bonds that held at the latest tick, in order of pair, but for those that a handover has stopped since. |
+| `Watcher.new(series_count, window, threshold)` | It makes a watcher, and also takes the limits `longest_gap`, `most_filled` and `lateness`, which are 0 unless you set them. It fails with `BadSetting` if the count is negative, the window is under 2 ticks, either is over 2³¹, the threshold isn't above 0 and at most 1, or a limit isn't from 0 to the window less 2. |
+| `watcher.tick(readings)` | It takes an `F64` for each series, and returns a `Report`. It fails with `WrongReadingCount` if there are too many or too few. |
+| `watcher.bonds()` | It returns the bonds that held at the latest tick, in order of pair, but for those that a handover has stopped since. |
+| `watcher.give_late(series, ticks_back, reading)` | It takes a reading for an earlier tick, where 1 is the latest. It fails with `BadLateReading`, as below. |
+| `watcher.hand_over(series)` | It gives a position to a new series from the next tick on, and returns a `:stopped` event for each of the old one's bonds. It fails with `NoSuchSeries` if there's no such series. |
+| `watcher.hand_over_many(series)` | It hands over each position in a list, in about the time that one takes, and returns all the stops, once each and in order of pair. The list may be empty or have repeats. If any position doesn't exist, it fails with `NoSuchSeries`, and none is handed over. |
 
 - A series is known by its position in `readings`, and the number of series is fixed. Pass `lockstep.missing` for a reading that didn't arrive, or for a series that hasn't begun or has ended. Any NaN or infinity counts as missing.
 - A pair is bonded while Pearson's correlation of its last `window` readings, as they're filled, is at least `threshold` (`:together`), or at most `-threshold` (`:opposed`). Within 1e-9 of the threshold, rounding may decide.
@@ -126,84 +131,6 @@ incomplete: [], bonds: 1
 - Other pairs' bonds go on, with their lengths. Among many series, their later correlations may round differently in the last bits, as they may when any other series' readings change.
 - You can hand over any positions between two ticks, or before the first. For more than a few, use `hand_over_many`, since each call goes through all the bonds. Twice with no tick between is the same as once, so the second call returns no stops. A refused tick doesn't undo a handover, and a refused handover changes nothing.
 
-## How it works
-1. Each series keeps sliding sums, and adds them up afresh before rounding errors can matter, as after a spike (series.stet, sums.stet). On plain data that's at most about once a window, however long that is, as the errors are kept from adding up (long_sum.stet, dither.stet). For a series that has come to rest, only the readings before that are read (lull.stet). Its readings are kept in chunks from a pool (history.stet, chunks.stet). They give three numbers a tick, which carry any known correlation to the next tick (step.stet). That's how the bonds are kept up (ledger.stet).
-2. New bonds come from a *survey*, made about eight times a window at a threshold of 0.9 (search.stet). It looks at the readings that will stay in the window until the next survey, which are enough to rule most pairs out until then (leeway.stet).
-3. The survey sums each series up by its sixteen lowest frequencies (summary.stet), and places it on a grid (grid.stet). Neighbors on the grid form a patch of sixteen. Patches that are near each other are screened by their summaries, and then by rough samples (block.stet).
-4. The pairs that remain are carried roughly (strips.stet), and are compared in full when they come close to the threshold (scout.stet).
-5. A series that does what the survey didn't allow for, such as spiking or coming back from a gap, is screened again at once.
-6. Readings are filled on their way to the windows (intake.stet, filler.stet). Those that a late one could still change are kept as they were given, and are run through again if it does (backlog.stet). That series is then summed up afresh, and screened again (patch.stet).
-7. A handover starts a series' counts again, and takes its bonds out of the ledger. To the search, it's like a gap.
-
-With up to about 25 series, or as many as 256 if the window is short, it's quicker to carry every pair, and there are no surveys.
-
-## Speed
-Most of a tick's work is shared among up to eight cores, and its answers don't depend on how many there are. A tick that has a survey takes far longer than the others: about 5 ms for the first fleet below, and 15 ms for the third. These times are from four cores of an AMD EPYC with AVX-512.
-
-bench/fleet runs a made-up fleet's metrics at a threshold of 0.9. Build it with `stet build bench/fleet/main.stet -o tmp/fleet`, and run `tmp/fleet 5000 360 0.9 2000`.
-
-| Series | Window | Ticks | Bonds at the end | Time | On one core | Peak memory |
-|-:|-:|-:|-:|-:|-:|-:|
-| 5,000 | 360 | 2,000 | 63,954 | 0.67 s | 1.5 s | 40 MB |
-| 20,000 | 360 | 460 | 954,725 | 0.61 s | 1.7 s | 196 MB |
-| 5,000 | 3,600 | 4,200 | 23,589 | 0.22 s | 0.38 s | 154 MB |
-
-The first fleet can also lose readings, as in `tmp/fleet 5000 360 0.9 2000 0.01 5 36 1`. Those last numbers are the share that's lost and the three limits, and with a lateness each lost reading comes that late. These are the mean milliseconds a tick once the windows are full, with a longest gap of 5 and 36 most filled.
-
-| Readings | Bonds at the end | A tick | On one core |
-|-|-:|-:|-:|
-| None are lost | 68,724 | 0.42 | 1.0 |
-| 1% are lost | 68,714 | 0.49 | 1.0 |
-| 1% come a tick late | 68,725 | 1.1 | 3.3 |
-
-A fill costs little more than a real reading. But at the tick after a late reading, its series' whole window is read again, for itself and for each pair that's nearly bonded. So that cost grows with the window: at 3,600, with 360 most filled, a tick takes 0.4 ms at 1% loss, and 4 ms if those readings come late.
-
-bench/main.stet gives the mean milliseconds a tick on three other kinds of series, as in `tmp/bench 5000 256 0.9`.
-
-| Series | Window | Threshold | Random walks | Noisy cycles | Pure noise |
-|-:|-:|-:|-:|-:|-:|
-| 1,000 | 256 | 0.9 | 0.15 | 0.10 | 0.04 |
-| 5,000 | 256 | 0.9 | 1.3 | 0.63 | 0.26 |
-| 5,000 | 256 | 0.95 | 0.49 | 0.33 | 0.22 |
-| 5,000 | 3,600 | 0.95 | 0.40 | 0.16 | 0.11 |
-| 20,000 | 256 | 0.95 | 4.0 | 1.3 | 1.8 |
-
-A survey's time grows with the square of the number of series, and every tick's with the number of bonds. A short window or a low threshold means more surveys, and at 0.9 a window under 17 ticks has one at every tick. A watcher takes up to 10 bytes for each reading in its windows, and less for series that are flat or have gaps. It also needs about 1 KB for each series, and about 100 bytes for each bond, counting the pairs that are nearly bonded. Series that are dying away cost more, as their pairs with each other are followed even if they're unrelated: 3,000 of them among 30,000 took another 135 MB. Each filled reading in a window takes up to 16 bytes more, or twice that with a lateness. A lateness also takes up to 16 bytes a series for each of its ticks, and series with gaps then save no room.
-
-### Long windows, dying series, late readings and handovers
-These times are from four cores of an Intel Xeon, about half as fast as the machine above. They're of ticks after the windows are full, at a threshold of 0.9. checks/pace.stet has most of the loads.
-
-**On average, a tick costs about the same at any window.** A longer one has fewer surveys, but each takes longer, and so does the tick at which the windows first fill: 1.3 s for these counters at a week's.
-
-| 100,000 ticks of | Window of 3,600 | Window of 604,800 | Longest tick at 604,800 |
-|-|-:|-:|-:|
-| 96 series of noise | 0.4 s | 0.4 s | 0.1 s |
-| 400 series of noise | 1.3 s | 1.4 s | 0.5 s |
-| 400 random walks | 3.7 s | 3.6 s | 0.9 s |
-| 200 counters, all bonded | 4.2 s | 3.5 s | 0.3 s |
-| 200 series whose pairs are all at 0.89 | 1.5 s | 3.0 s | 1.0 s |
-
-The last row is slower because a rough correlation can drift further between a long window's surveys, so more pairs that are short of the threshold have to be compared in full. Rare spikes can cost about three times as much there too, as each has its series screened against windows that no longer fit in the cache.
-
-**Series that are dying away cost more,** from when their last real movement starts to leave the window until it's constant or they wake up. Each time such a series falls to a quarter, its pairs with the others like it have to be compared afresh, or their errors would grow. So the cost goes with the square of their number, and hardly depends on the other series. This is 12,000 ticks of 1,000 load averages at a window of 86,400, of which the dying ones fall by 1.7% a tick.
-
-| Dying series | Time |
-|-|-:|
-| None | 0.3 s |
-| 135 | 2.1 s |
-| 135, among 2,000 | 2.4 s |
-| 135, at a window of 604,800 | 2.0 s |
-| 500 | 11 s |
-| 135 that sink into noise of 1e-9 | 3.2 s |
-| 135 that sink into noise of 1e-18 | 5.6 s |
-| 135, at a threshold of 0.5, where none dying takes 1.2 s | 7.2 s |
-
-Series that sink into faint noise never come to rest, so those comparisons read whole windows until they reach it. That part does grow with the window: at 604,800, noise of 1e-18 took about a minute. At a low threshold, fewer pairs of a dying series and a busy one can be ruled out at a glance. At 0.2, a tick took 5.3 ms with 135 dying, and 1.5 ms with none.
-
-**Series that are always late slow every tick.** With 5,000 series of noise at a window of 3,600, a tick takes 66 ms if 15% of them always come a tick late, against 0.2 ms with none late. Once over an eighth are late, every tick has a survey.
-
-**A handover** goes through the whole list of bonds once, on one core, which takes about 2.5 ms for each million that it leaves. Handing over 3,000 series with `hand_over_many` stops their 4.5 million bonds in about 0.2 s, which is no longer than a tick of missing readings takes.
-
 ## What's proved
 The proofs cover how bonds are reported, which series may be paired, and which readings are kept. **That the right pairs are bonded, with their true correlations, is only tested.** A watcher that missed a bond, made one up or stopped one early could still meet every rule below.
 
@@ -222,15 +149,69 @@ These hold for any settings and readings, however long a watcher runs. The claim
 - Just the settings, ticks, late readings and handovers described above are refused, and a late reading is refused for the first reason that applies. A refused tick, late reading or handover changes nothing.
 - No index is out of range, no integer overflows apart from the counters below, and every loop ends (proved.stet, samples.stet).
 
-**Where the proofs stop.** Correlations, and the search for pairs, rest on floating-point error bounds that aren't proved. The list of bonds is proved to take in every pair that it's handed, and to keep one while its running correlation reaches the threshold (ledger.stet). That it's handed the right pairs and numbers is only tested. Nothing is proved about time or memory. The package has no call of `panic`, but no proof would refuse a new one. The proofs take Stet's own libraries as right, and take a parallel loop to give the results of a plain one.
+**Where the proofs stop.** Correlations, and the search for pairs, rest on floating-point error bounds that aren't proved. The list of bonds is proved to take in every pair that it's given, and to keep one while its running correlation reaches the threshold (ledger.stet, merge.stet). That it's given the right pairs and numbers is only tested. Nothing is proved about time or memory. The package has no call of `panic`, but no proof would refuse a new one. The proofs take Stet's own libraries as right, and take a parallel loop to give the results of a plain one.
 
-**Checked at run time.** Six counters, such as a bond's `ticks`, keep an overflow check, which would take 2⁶³ steps to fail. A watcher that doesn't fit in memory still stops the program.
+**Checked at run time.** Seven counters, such as a bond's `ticks`, keep an overflow check, which would take 2⁶³ steps to fail. A watcher that doesn't fit in memory still stops the program.
 
 ## What's only tested
-- That the bonds are the pairs that a full comparison finds, with the right direction and correlation. The tests compare the two at every tick, on walks, cycles and noise, with spikes, gaps, series that die away, large offsets, and the largest and smallest floats, at thresholds from 0.05 to nearly 1. test/every_tick.sh does so for an optimized build, through many surveys. test/at_scale.stet compares them at the end of runs with 5,000 series, a window of 86,400, and 100,000 ticks, and test/fleet.sh checks a tally of each fleet's reports.
-- That this is so with lost and late readings too, where the search has to notice what a late one changed. The tests and test/every_tick.sh compare the two on filled windows, with single losses and long outages, and readings that come in any order, up to the window less 2 ticks late.
-- That this is so after a handover, so that no old reading counts toward the new series' correlations, and other pairs go on as they would have. The tests and test/every_tick.sh compare the two with handovers among lost and late readings. tests/handover.tests also compares the other pairs with those of a watcher that never hands over, and expects their correlations within 1e-12.
-- That a correlation is as accurate over a long window as over a short one. test/long_windows.stet expects it within 1e-11 of the exact one, at windows of up to three million ticks, and after it has been carried for five weeks of ticks. Over a window of more than 1,024 ticks, that rests on rounding errors canceling by chance, which a little noise sees to (dither.stet).
-- That a perfect bond doesn't stop at a threshold of 1. tests/perfect_bonds.tests expects it within 2e-11 of 1, through jumps and spikes.
-- That dying series, long windows, small counts and a whole fleet's handover keep pace. The scripts test/pace_*.sh time each against a rival load, and allow at least twice the usual ratio.
-- That the answers don't depend on the number of cores. test/cores.sh compares a digest of every report and bond, to the last bit, on 1, 2, 3, 4 and 8 cores, as far as the machine has them.
+- **The bonds are the pairs that a full comparison finds,** with the right direction and correlation. The tests compare the two at every tick, on walks, cycles and noise, with spikes, gaps, series that die away, large offsets, and the largest and smallest floats, at thresholds from 0.05 to nearly 1. test/every_tick.sh does so for an optimized build, over longer runs. test/at_scale.stet compares them at the end of runs with 5,000 series, a window of 86,400, and 100,000 ticks, and test/fleet.sh checks a tally of each fleet's reports.
+- **That's so with lost and late readings too.** The tests and test/every_tick.sh compare the two on filled windows, with single losses and long outages, and readings that come in any order, up to the window less 2 ticks late.
+- **It's also so after a handover.** No old reading counts toward the new series' correlations, and other pairs go on as they would have. tests/handover.tests expects their correlations within 1e-12 of those in a watcher that never hands over.
+- **A correlation is as accurate over a long window as over a short one.** test/long_windows.stet expects it within 1e-11 of the exact one, at windows of up to three million ticks, and after it has been carried for five weeks of ticks. Over a window of more than 1,024 ticks, that rests on rounding errors canceling by chance, which a little noise sees to (dither.stet).
+- **A perfect bond doesn't stop at a threshold of 1.** tests/perfect_bonds.tests expects it within 2e-11 of 1, through jumps and spikes.
+- **The answers don't depend on the number of cores.** test/cores.sh compares a digest of every report and bond, to the last bit, on 1, 2, 3, 4 and 8 cores, as far as the machine has them.
+- **Dying series, long windows, small counts and a whole fleet's handover keep pace.** The scripts test/pace_*.sh time each against a rival load, and allow at least twice the usual ratio.
+
+## What it costs
+A tick's work is shared among up to eight cores, and grows with the number of bonds. About eight ticks a window also have a *survey* for new pairs, whose time grows with the square of the number of series. A short window or a low threshold means more surveys, and a window under 17 ticks has one at every tick. The threshold here is 0.9 unless it's given.
+
+A watcher takes up to 10 bytes for each reading in its windows, and less where a series is flat, or has gaps and no lateness. It also takes about 1 KB for each series, and 100 bytes for each pair that's bonded or nearly so. A filled reading takes up to 16 bytes more. A lateness doubles that, and adds up to 16 bytes a series for each of its ticks.
+
+These times are from four cores of an AMD EPYC with AVX-512, and one core takes up to three times as long. To time a made-up fleet yourself, run `stet build bench/fleet/main.stet -o tmp/fleet`, and then `tmp/fleet 5000 360 0.9 2000`.
+
+| Series | Window | Ticks | Bonds at the end | Time | A survey | Peak memory |
+|-:|-:|-:|-:|-:|-:|-:|
+| 5,000 | 360 | 2,000 | 63,954 | 0.67 s | 5 ms | 40 MB |
+| 20,000 | 360 | 460 | 954,725 | 0.61 s | | 196 MB |
+| 5,000 | 3,600 | 4,200 | 23,589 | 0.22 s | 15 ms | 154 MB |
+
+For the mean milliseconds a tick on other kinds of series, run `stet build bench/main.stet -o tmp/bench`, and then `tmp/bench 5000 256 0.9`.
+
+| Series | Window | Threshold | Random walks | Noisy cycles | Pure noise |
+|-:|-:|-:|-:|-:|-:|
+| 1,000 | 256 | 0.9 | 0.15 | 0.10 | 0.04 |
+| 5,000 | 256 | 0.9 | 1.3 | 0.63 | 0.26 |
+| 5,000 | 256 | 0.95 | 0.49 | 0.33 | 0.22 |
+| 5,000 | 3,600 | 0.95 | 0.40 | 0.16 | 0.11 |
+| 20,000 | 256 | 0.95 | 4.0 | 1.3 | 1.8 |
+
+**A fill costs little, but a late reading has its series' window read again.** The first fleet's tick takes 0.42 ms, or 0.49 ms if 1% of its readings are lost, or 1.1 ms if those come a tick late. To time that, add the share lost and the three limits to its command, as in `0.01 5 36 1`. At a window of 3,600, the last two take 0.4 ms and 4 ms.
+
+The remaining times are from four cores of an Intel Xeon, which is about half as fast.
+- **Series that are always late slow every tick,** and once over an eighth are late, each tick has a survey. With 15% of 5,000 series late at a window of 3,600, a tick takes 66 ms, and not 0.2 ms.
+- **A long window has longer surveys, but about the same mean tick.** At a window of 604,800 as at 3,600, 100,000 ticks take about 1.4 s for 400 series of noise, and 4 s for 400 walks or 200 bonded counters. The longest tick there takes up to 1.3 s. Pairs that are just short of the threshold cost twice as much there, and rare spikes three times as much.
+- **A spike that all the series have within a few ticks makes for a long tick.** With 4,000 series of noise at a window of 3,600, each with a spike of 1,000 within the same 40 ticks, the longest took 0.6 s.
+- **Series that are dying away cost by the square of their number,** hardly depending on the window or the other series. At a window of 86,400, 12,000 ticks of 1,000 load averages take 0.3 s, or 2.1 s if 135 are dying, or 11 s if 500 are. A low threshold costs more: the 135 take 7.2 s against 1.2 s at 0.5, and 5.3 ms a tick against 1.5 ms at 0.2. If they sink into faint noise they take up to 5.6 s, which grows to a minute at a window of 604,800. They need memory too: 3,000 of them among 30,000 took another 135 MB.
+- **A handover** takes about 2.5 ms for each million bonds that it leaves. `hand_over_many` stops the 4.5 million bonds of 3,000 series in about 0.2 s.
+
+## How it works
+1. Readings are filled on their way to the windows (intake.stet, filler.stet). Those that a late one could still change are kept as they were given, and are run through again if it does (backlog.stet).
+2. Each series keeps its readings (history.stet, chunks.stet) and sliding sums of them, which it adds up afresh before rounding errors can matter (series.stet, sums.stet). It doesn't read those that have come to rest (lull.stet).
+3. At each tick the sums give a *step*, which is three numbers that carry any known correlation on (step.stet). That keeps the bonds up (ledger.stet, merge.stet).
+4. New bonds come from the surveys (search.stet). Each looks at the readings that will stay in the window until the next one, which are enough to rule most pairs out until then (leeway.stet). Among up to about 25 series, or 256 if the window is short, it's quicker to carry every pair (costs.stet).
+5. A survey sums each series up by its sixteen lowest frequencies (summary.stet), and places it on a grid (grid.stet). Sixteen neighbors form a patch (patch.stet). Nearby patches are screened by their summaries, and then by rough samples (block.stet).
+6. The pairs that remain are carried roughly (strips.stet), and are compared in full when they come close to the threshold (scout.stet).
+7. A series that does what the survey didn't allow for, such as spiking, getting a late reading or coming back from a gap, is a *stray*, and is screened again at once. To the search, a handover is like a gap.
+
+## Working on it
+A change has to pass `stet prove --thorough`, and then `stet test --thorough --scripts`. NOTES.md has the rules that it has to keep.
+
+| Where | What belongs there |
+|-|-|
+| lockstep.stet, bond.stet | These have the calls and the main types that users see. ledger_terms.stet defines the words in their claims on bonds and events. |
+| NAME.tests | This tests NAME.stet, and can see inside it. |
+| tests/ | These tests use only the public calls. Helpers that only tests share are in tests/helpers/. |
+| test/ | These scripts try an optimized build, for its size, speed and cores. `--scripts` runs each file there, so it has no helpers. |
+| checks/ | This has the programs that those scripts build, and the modules that they share with the tests. plain.stet is the full comparison's model, and must use none of the package. |
+| bench/ | These programs print times, and check nothing. |
+| proofs/ | This has the lemmas, and the proofs that `stet prove` has saved. |
