@@ -179,8 +179,6 @@ pub simd fn Scout.chase(
 
   (other, cutoff) = (patches[at], leeway.rough(@cutoff))
   for group in strays {
-    invariant @is_within(count)
-
     ours = patches[group.at]
     if not ours.is_near(other, cutoff) { continue }
     open_for_chase(edit tile, patches, group, at, its_strays)
@@ -206,10 +204,6 @@ inline fn open_for_chase(
 
   varying = patches[their_at].varying
   for own in 0..lanes {
-    invariant every k in 0..own {
-      if has_bit(group.lanes, k) { are_partners(tile.open[k], patches, group.at, k, their_at) }
-    }
-
     later: u16 = if their_at == group.at {
       lanes_after(own)
     } else if their_at > group.at {
@@ -240,7 +234,6 @@ inline fn Scout.put_unscreenable_aside(
   if not ours.block.may_need_nothing(other.block, cutoff) { return }
   spec opened = tile.open
   each_bit(owns, own => {
-    invariant @is_within(count)
     invariant every k in 0..lanes { is_part_of(tile.open[k], opened[k]) }
 
     // A stray that has former bounds is screened anyway, as `close_followed` needs its products.

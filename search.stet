@@ -143,6 +143,7 @@ fn Search.advance_patches(edit self, all: Windows) -> List<u16> {
   age = plan.stride + 1 - @ticks_left
   size = patches.size.ceil_div(@scouts.size)
   parallel.each_index(patches.size.ceil_div(size), turn => {
+    // A patch keeps its series, so its strays are among them.
     invariant every k, one in patches {
       one.has_same_series(before[k]) and one.has_lanes(stray_lanes[k])
     }
@@ -180,9 +181,7 @@ fn Search.count_strays(self, strays: [Group], all: Windows) -> Size {
   proved require every group in strays { group.is_of(@patches) }
 
   var count: Size = 0
-  for done, group in strays {
-    invariant count <= lanes * done
-
+  for group in strays {
     count += (group.lanes & ~@patches[group.at].dying(all)).count_ones()
   }
 

@@ -181,6 +181,7 @@ simd fn add_to_shard(
       every k in 0..id { is_due(series[k], statuses[k], steps[k], are_sums_due) }
     }
 
+    // The series that are still to come are as they were at the last tick.
     invariant if is_sound {
       every k in id..series.size { is_in_line(series[k], statuses[k], steps[k]) }
     }
